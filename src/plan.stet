@@ -1,0 +1,126 @@
+// Decides which scans of the log share a pass. It knows nothing about Python.
+//
+// A script is a row of steps. A pass runs just before the step of its first scan, so the other
+// scans in it happen earlier than they used to.
+
+pub data Scan {
+  step: Size,         // The step that uses the result.
+  ready: Size,        // The first step before which the scan's inputs can be worked out.
+  needs: List<Size>,  // The scans whose final results it uses, by their positions.
+  is_mergeable: Bool,
+}
+
+// Why a scan has to be in a later pass than another.
+pub type Wait = needs_result | not_ready
+
+pub fn wait(scans: [Scan], later: Size, earlier: Size) -> Wait? {
+  require earlier < later < scans.size
+  claim (result is not none) == must_follow(scans, later, earlier)
+  claim if result is some(:needs_result) { scans[later].needs.has(earlier) }
+  claim if result is some(:not_ready) { scans[later].ready > scans[earlier].step }
+
+  if not scans[later].is_mergeable or not scans[earlier].is_mergeable { return none }
+  if scans[later].needs.has(earlier) { return :needs_result }
+  if scans[later].ready > scans[earlier].step { :not_ready } else { none }
+}
+
+spec fn must_follow(scans: [Scan], later: Int, earlier: Int) -> Bool {
+  0 <= earlier < later < scans.size
+    and scans[later].is_mergeable
+    and scans[earlier].is_mergeable
+    and (scans[later].needs.any(needed => needed == earlier)
+      or scans[later].ready > scans[earlier].step)
+}
+
+// The scans that can't be merged are in no pass, and each of the others is after all that it waits
+// for.
+spec fn is_valid(scans: [Scan], passes: [Size]) -> Bool {
+  passes.size == scans.size
+    and every i in 0..scans.size { (passes[i] != unmerged) == scans[i].is_mergeable }
+    and every i in 0..scans.size {
+      every j in 0..i {
+        if must_follow(scans, i, j) { passes[j] < passes[i] }
+      }
+    }
+}
+
+// No scan is in a later pass than something forces it to be.
+spec fn is_tight(scans: [Scan], passes: [Size]) -> Bool {
+  every i in 0..passes.size {
+    passes[i] <= 1 or any j in 0..i { must_follow(scans, i, j) and passes[j] + 1 == passes[i] }
+  }
+}
+
+// The pass number of a scan that's left to read the log by itself.
+pub const unmerged = 0
+
+// Returns the number of each scan's pass, counting from 1.
+pub fn assign_passes(scans: [Scan]) -> List<Size> {
+  claim is_valid(scans, result)
+  claim is_tight(scans, result)
+
+  // What would spoil a report: a scan runs beside one whose result it uses, or before its inputs
+  // exist, or beside one that can't be merged.
+  claim every b in 0..scans.size {
+    every a in 0..b {
+      if result[a] == result[b] and result[a] != unmerged {
+        not scans[b].needs.has(a)
+          and scans[b].ready <= scans[a].step
+          and scans[a].is_mergeable
+          and scans[b].is_mergeable
+      }
+    }
+  }
+
+  var passes = List<Size>()
+  for i, scan in scans {
+    invariant passes.size == i
+    invariant every k in 0..i { (passes[k] != unmerged) == scans[k].is_mergeable }
+    invariant every k in 0..i {
+      every j in 0..k {
+        if must_follow(scans, k, j) { passes[j] < passes[k] }
+      }
+    }
+
+    invariant is_tight(scans, passes)
+
+    passes.push(if scan.is_mergeable { last_awaited_pass(scans, passes) + 1 } else { unmerged })
+  }
+
+  passes
+}
+
+// Returns the latest pass that the next scan has to wait for, or 0.
+fn last_awaited_pass(scans: [Scan], passes: [Size]) -> Size {
+  require passes.size < scans.size
+  claim every j in 0..passes.size {
+    if must_follow(scans, passes.size, j) { passes[j] <= result }
+  }
+
+  claim result == 0
+    or any j in 0..passes.size { must_follow(scans, passes.size, j) and passes[j] == result }
+
+  var latest: Size = 0
+  for earlier, pass in passes {
+    invariant every j in 0..earlier {
+      if must_follow(scans, passes.size, j) { passes[j] <= latest }
+    }
+
+    invariant latest == 0
+      or any j in 0..earlier { must_follow(scans, passes.size, j) and passes[j] == latest }
+
+    if pass > latest and wait(scans, passes.size, earlier) is not none { latest = pass }
+  }
+
+  latest
+}
+
+// A valid plan that's tight, as the one from `assign_passes` is, has the fewest passes: no valid
+// plan puts any of the first `count` scans in an earlier one.
+pub proof fn no_plan_is_shorter(scans: [Scan], passes: [Size], other: [Size], count: Int) {
+  require is_valid(scans, passes), is_tight(scans, passes), is_valid(scans, other)
+  require 0 <= count <= scans.size
+  claim every i in 0..count { passes[i] <= other[i] }
+
+  if count > 0 { no_plan_is_shorter(scans, passes, other, count - 1) }
+}
