@@ -1,4 +1,6 @@
 // A parsed script, and the ways to move around it.
+part variables
+
 import ./python { Kind, Node, Python, Role }
 
 // A node's position in the tree. The whole script is 0.
@@ -9,11 +11,18 @@ pub data Region { first: Id, after: Id }
 
 pub fn Region.has(self, id: Id) -> Bool { @first <= id < @after }
 
-pub type Tree { pub readonly source: Text, pub readonly nodes: List<Node> }
+pub type Tree {
+  pub readonly source: Text,
+  pub readonly nodes: List<Node>,
+  pub readonly variables: List<Variable> = [],
+  variable_at: Map<Id, Var> = Map(),
+}
 
 pub fn Tree.parse(script: [u8]) -> Tree {
   parsed = Python.parse(script)
-  Tree { source: parsed.source, nodes: parsed.nodes }
+  var tree = Tree { source: parsed.source, nodes: parsed.nodes }
+  tree.resolve_names()
+  tree
 }
 
 pub fn Tree.kind(self, id: Id) -> Kind { @nodes[id].kind }

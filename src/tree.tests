@@ -34,3 +34,46 @@ test "what Python wouldn't run is refused" {
 
   expect Tree.parse([0x23, 0x0a, 0x0a, 0xff]) fails InvalidScript { message: "it isn't UTF-8" }
 }
+
+// Returns the inputs of a script's last statement.
+fn last_inputs(script: Str) -> Text {
+  tree = Tree.parse(script)
+  last = tree.children(0).last() else panic("the script has a statement")
+  tree.inputs(tree.region(last)).map(id => "{tree.name(id)}").join(" ")
+}
+
+test "a comprehension's and a function's own variables aren't inputs" {
+  expect last_inputs("[r + a for r in r]") == "a r"
+  expect last_inputs("def f(a, b=a):\n  global d\n  c = d = 1\n  return a + c + e") == "a e"
+}
+
+test "a variable is an input unless every way to it sets it" {
+  expect last_inputs("for r in rows:\n  v = r\n  total += v") == "rows total"
+  expect last_inputs("for r in rows:\n  if r: v = r\n  w = v") == "rows v"
+  expect last_inputs("for r in rows:\n  try: v = r\n  except: continue\n  w = v") == "rows"
+  expect last_inputs("for r in rows:\n  if r: v = r\n  else: assert r\n  w = v") == "rows v"
+  expect last_inputs("if a: v = 1\nelse: w = v") == "a v"
+}
+
+// Says whether the `r` of a script's loop over `rows` is read afterwards.
+fn is_left_for_later(script: Str) -> Bool {
+  tree = Tree.parse(script)
+  loops =
+    tree.all(tree.region(0), :for_loop).filter(id => tree.text(id).starts_with("for r in rows"))
+  tree.later_read(tree.variable(loops[0] + 1), loops[0]) is not none
+}
+
+test "a loop's variable may be read after it" {
+  expect is_left_for_later("for r in rows: pass\nprint(r)")
+  expect is_left_for_later("def f(): return r\nfor r in rows: pass")
+  expect is_left_for_later("while a:\n  print(r)\n  for r in rows: pass")
+  expect not is_left_for_later("for r in rows: pass\nfor r in b: print(r)\n[r for r in c]")
+}
+
+test "a library's name is known through its import, unless the script takes it over" {
+  tree = Tree.parse(
+    "import math as m\nfrom os import path\nsum = 0\nm.sqrt(); path.join(); len(); sum()"
+  )
+  expect tree.all(tree.region(0), :call).map(id => tree.called_name(id))
+    == ["math.sqrt", "os.path.join", "len", ""]
+}
