@@ -1,0 +1,196 @@
+// What Python's own functions and methods do. A call that isn't listed here may do anything.
+import ./tree { Id, Tree }
+
+pub type Behavior =
+  | computes  // Makes a new value from its arguments.
+  | reduces   // Loops over its argument, and makes a new value.
+  | picks     // Returns one of the items, or a default.
+  | copies    // Puts the items in a new collection.
+  | pairs     // Puts the items in a new collection of tuples.
+  | streams   // Returns an iterator over the items.
+  | zips      // Returns an iterator over tuples of the items.
+  | maps      // Returns an iterator over a function's results.
+  | parses    // Returns an iterator over new values.
+  | fills     // Makes a defaultdict.
+  | opens
+  | reads   // Reads from a file.
+  | stores  // Adds its arguments to the receiver.
+  | stores_items
+  | rearranges  // Changes the receiver, and may return one of its items.
+  | acts        // Prints, or has some other effect that leaves the script's values alone.
+
+fn index(groups: [(Behavior, Str, Str)]) -> Map<Text, Behavior> {
+  var behaviors = Map<Text, Behavior>()
+  for (behavior, prefix, names) in groups {
+    for name in names.words() { behaviors["{prefix}{name}"] = behavior }
+  }
+
+  behaviors
+}
+
+const functions = index([
+  (
+    :computes,
+    "",
+    "abs bool chr divmod float format hex int isinstance len ord pow range repr round str",
+  ),
+  (:computes, "", "Exception KeyError RuntimeError SystemExit TypeError ValueError"),
+  (
+    :computes,
+    "math.",
+    "ceil copysign cos degrees exp fabs floor hypot isclose isfinite isinf isnan",
+  ),
+  (:computes, "math.", "atan2 log log10 log2 pow radians sin sqrt tan trunc"),
+  (:computes, "datetime.", "date datetime time timedelta timezone date.fromisoformat"),
+  (
+    :computes,
+    "datetime.datetime.",
+    "combine fromisoformat fromtimestamp strptime utcfromtimestamp",
+  ),
+  (:computes, "re.", "compile findall fullmatch match search split sub"),
+  (:computes, "os.path.", "basename dirname join splitext"),
+  (:computes, "", "decimal.Decimal fractions.Fraction json.dumps json.loads pathlib.Path"),
+  (:computes, "", "operator.attrgetter operator.itemgetter collections.namedtuple"),
+  (:computes, "str.", "lower rstrip split strip upper"),
+  (:reduces, "", "all any sum math.fsum math.prod"),
+  (:reduces, "statistics.", "fmean mean median median_high median_low mode pstdev pvariance"),
+  (:reduces, "statistics.", "quantiles stdev variance"),
+  (:picks, "", "max min next"),
+  (:copies, "", "dict frozenset list set sorted tuple heapq.nlargest heapq.nsmallest"),
+  (:copies, "collections.", "Counter OrderedDict deque"),
+  (:streams, "", "filter iter reversed"),
+  (:streams, "itertools.", "chain islice"),
+  (:zips, "", "enumerate zip itertools.pairwise"),
+  (:maps, "", "map"),
+  (:parses, "csv.", "DictReader reader"),
+  (:fills, "", "collections.defaultdict"),
+  (:opens, "", "open bz2.open gzip.open io.open lzma.open"),
+  (
+    :acts,
+    "",
+    "exit input print quit sys.exit pprint.pprint json.dump json.load csv.DictWriter csv.writer",
+  ),
+  (:acts, "", "argparse.ArgumentParser os.path.exists time.perf_counter time.sleep time.time"),
+  (:acts, "", "datetime.date.today datetime.datetime.now sys.stderr.write sys.stdout.write"),
+  (:acts, "logging.", "basicConfig critical debug error getLogger info warning"),
+])
+
+const methods = index([
+  (
+    :computes,
+    "",
+    "capitalize casefold center count decode encode endswith find format index isalpha",
+  ),
+  (:computes, "", "isdigit ljust lower lstrip partition removeprefix removesuffix replace rjust"),
+  (:computes, "", "rpartition rsplit rstrip split splitlines startswith strip title upper zfill"),
+  (
+    :computes,
+    "",
+    "astimezone date isocalendar isoformat strftime time timestamp total_seconds weekday",
+  ),
+  (
+    :computes,
+    "",
+    "findall fullmatch group groupdict groups match search is_integer quantize total",
+  ),
+  (:reduces, "", "join issubset issuperset"),
+  (:picks, "", "get"),
+  (:copies, "", "copy difference intersection keys union values"),
+  (:pairs, "", "items most_common"),
+  (:opens, "", "open"),
+  (:reads, "", "read read_text readline readlines"),
+  (:stores, "", "add append appendleft insert setdefault"),
+  (:stores_items, "", "extend update"),
+  (:rearranges, "", "clear discard pop popitem popleft remove reverse sort subtract"),
+  (:acts, "", "close flush write write_text writeheader writelines writerow writerows"),
+  (:acts, "", "add_argument parse_args critical debug error info warning"),
+])
+
+const plain_values = [
+  "sys.argv", "sys.maxsize", "sys.stderr", "sys.stdout", "math.e", "math.inf", "math.nan",
+  "math.pi", "datetime.timezone.utc", "datetime.datetime.max", "datetime.datetime.min",
+]
+
+// Says whether a library's name is one that unrecognized code isn't expected to change.
+pub fn is_known(name: Str) -> Bool { functions.has(name) or plain_values.has(name) }
+
+pub type Callee =
+  | function(Behavior)
+  | method(Behavior, Id)  // This has the receiver.
+  | own(Id)               // This has the script's def or lambda.
+  | record_class
+  | unknown
+
+// Says what calling an expression would do.
+pub fn callee(tree: Tree, id: Id) -> Callee {
+  if tree.library_name(id) is some(name) and functions.get(name) is some(behavior) {
+    return :function(behavior)
+  }
+
+  if tree.kind(id) == :attribute and methods.get(tree.name(id)) is some(behavior) {
+    return :method(behavior, tree.part(id, :value))
+  }
+
+  definition = tree.definition(id) else id
+  match tree.kind(definition) {
+    :function | :lambda if tree.child(definition, :decorator) is none => :own(definition)
+    :class if is_record_class(tree, definition) => :record_class
+    else => match tree.called_name(definition) {
+      "collections.namedtuple" => :record_class
+      "operator.attrgetter" | "operator.itemgetter" => :function(:picks)
+      else => :unknown
+    }
+  }
+}
+
+pub fn called(tree: Tree, call: Id) -> Callee { callee(tree, tree.part(call, :callee)) }
+
+// A dataclass or a NamedTuple that has only fields.
+fn is_record_class(tree: Tree, class: Id) -> Bool {
+  [maker] = tree.children(class).filter(child => tree.role(child) != :body) else return false
+  name = tree.library_name(maker) else tree.called_name(maker)
+  name is "dataclasses.dataclass" | "typing.NamedTuple"
+    and tree.children_as(class, :body)
+      .all(field => tree.kind(field) is :pass | :assign | :expression_statement)
+    and tree.children_as(class, :body).all(field => tree.all(tree.region(field), :call).is_empty())
+}
+
+// Returns the arguments that a library's function will call.
+pub fn callbacks(tree: Tree, call: Id) -> List<Id> {
+  var found = List<Id>()
+  if tree.keyword(call, "key") is some(key) and tree.called_name(call) != "dict" { found.push(key) }
+  if tree.called_name(call) is "map" | "filter" | "collections.defaultdict"
+      and tree.child(call, :argument) is some(first) {
+    found.push(first)
+  }
+
+  found.filter(id => tree.kind(id) != :constant)
+}
+
+// Says whether a call of `open` only reads.
+pub fn opens_to_read(tree: Tree, call: Id) -> Bool {
+  position = if called(tree, call) is :method(_, _) { 0 } else { 1 }
+  arguments = tree.children_as(call, :argument)
+  mode: Id = tree.keyword(call, "mode") else arguments.get(position) else return true
+  tree.kind(mode) == :string and tree.name(mode) is "r" | "rt" | "rb"
+}
+
+// Says whether the code around an expression loops over its value.
+pub fn is_iterated(tree: Tree, id: Id) -> Bool {
+  parent = tree.parent(id)
+  if tree.role(id) == :iterable or tree.kind(parent) == :starred { return true }
+  if tree.kind(parent) == :yield_value { return tree.text(parent).starts_with("yield from") }
+  if tree.kind(parent) == :assign and tree.role(id) == :value {
+    return tree.kind(tree.part(parent, :target)) is :tuple | :list
+  }
+
+  if tree.kind(parent) != :call or tree.role(id) != :argument { return false }
+  match called(tree, parent) {
+    :function(:picks) if tree.called_name(parent) == "next" => tree.child(parent, :argument) == id
+    :function(:picks) => tree.children_as(parent, :argument).size == 1
+    :function(behavior) => behavior is :reduces | :copies | :streams | :zips | :maps | :parses
+    :method(:acts, _) => tree.name(tree.part(parent, :callee)) is "writelines" | "writerows"
+    :method(behavior, _) => behavior is :reduces | :copies | :stores_items
+    else => false
+  }
+}
