@@ -1,0 +1,350 @@
+// Follows objects from one variable to another, so that a change made through any of an object's
+// names counts as a change to it.
+//
+// A holder's depth is the number of collections between it and the object. If `r` is the object,
+// `[r]` has depth 1. The order of the statements is ignored, which errs on the side of sharing.
+import ./library { Behavior }
+import ./python
+import ./tree { Id, Tree, Var }
+
+pub type Holder =
+  | variable(Var)
+  | loop_item(Id)  // A for loop's variable, inside that loop. Scripts reuse such names freely.
+  | returned_by(Id)
+  // These stand for sorts of object, so that the same search finds which variables may hold one.
+  | iterator
+  | defaultdict
+  | collection
+  | outside  // Whatever unrecognized code returns or can reach.
+
+// A value that's made by taking items out of a holder `down` times, and wrapping them `up` times.
+pub data Share { holder: Holder, down: Size = 0, up: Size = 0 }
+
+pub data Flow { at: Id, to: Holder, from: Share }
+
+fn items(shares: [Share]) -> List<Share> {
+  shares.map(share => if share.up > 0 {
+    Share { ..share, up: share.up - 1 }
+  } else {
+    Share { ..share, down: share.down + 1 }
+  })
+}
+
+fn wrapped(shares: [Share]) -> List<Share> {
+  shares.map(share => Share { ..share, up: share.up + 1 })
+}
+
+fn only(holder: Holder) -> List<Share> { [Share { holder }] }
+fn collected(shares: [Share]) -> List<Share> { wrapped(shares) + only(:collection) }
+fn streamed(shares: [Share]) -> List<Share> { wrapped(shares) + only(:iterator) }
+
+pub fn holder_of(tree: Tree, name: Id) -> Holder {
+  variable = tree.variable(name)
+  for outer in tree.path_up(name) {
+    around = tree.parent(outer)
+    if tree.kind(around) != :for_loop or tree.role(outer) != :body { continue }
+    if tree.variables[variable].bindings.filter(id => tree.contains(around, id)) is [binding]
+        and tree.contains(tree.part(around, :target), binding) {
+      return :loop_item(binding)
+    }
+  }
+
+  :variable(variable)
+}
+
+// Returns what an expression's value may have in common with other values.
+pub fn shares(tree: Tree, id: Id) -> List<Share> {
+  if tree.library_name(id) is some(name) {
+    if library.is_known(name) {
+      return if tree.kind(id) == :load { [] } else { shares_of_module(tree, id) }
+    }
+
+    return if name == "sys.stdin" { only(:iterator) } else { only(:outside) }
+  }
+
+  match tree.kind(id) {
+    :load | :store => only(holder_of(tree, id))
+    :attribute | :store_part | :starred => items(shares_of(tree, id, :value))
+    :subscript if tree.kind(tree.part(id, :key)) == :slice =>
+      wrapped(items(shares_of(tree, id, :value)))
+    :subscript => items(shares_of(tree, id, :value))
+    :logic | :named_value => shares_of(tree, id, :value)
+    :choice => shares_of(tree, id, :body) + shares_of(tree, id, :orelse)
+    :operation if tree.name(id) is "Add" | "Mult" | "Sub" | "BitOr" | "BitAnd" | "BitXor" =>
+      wrapped(items(shares_of(tree, id, :value)))
+    :tuple => wrapped(shares_of(tree, id, :value))
+    :list | :set | :list_comprehension | :set_comprehension =>
+      collected(shares_of(tree, id, :value))
+    :dict | :dict_comprehension =>
+      collected(shares_of(tree, id, :value) + items(shares_of(tree, id, :iterable)))
+    :generator => streamed(shares_of(tree, id, :value))
+    :call => shares_of_call(tree, id)
+    else => []
+  }
+}
+
+fn shares_of(tree: Tree, id: Id, role: python.Role) -> List<Share> {
+  tree.children_as(id, role).flat_map(child => shares(tree, child))
+}
+
+// A value such as sys.argv is a part of its module's variable.
+fn shares_of_module(tree: Tree, attribute: Id) -> List<Share> {
+  only(holder_of(tree, tree.all(tree.region(attribute), :load)[0]))
+}
+
+// Returns the shares of all that's passed to a call, by position or by name.
+pub fn shares_of_arguments(tree: Tree, call: Id) -> List<Share> {
+  shares_of(tree, call, :argument) + shares_of_keywords(tree, call)
+}
+
+fn shares_of_keywords(tree: Tree, call: Id) -> List<Share> {
+  tree.children_as(call, :other).flat_map(keyword => shares_of(tree, keyword, :value))
+}
+
+fn shares_of_call(tree: Tree, call: Id) -> List<Share> {
+  match library.called(tree, call) {
+    :function(behavior) => shares_of_function(tree, call, behavior)
+    :method(behavior, receiver) => match behavior {
+      :picks | :stores | :rearranges =>
+        items(shares(tree, receiver)) + shares_of_default(tree, call)
+      :copies => collected(items(shares(tree, receiver) + shares_of(tree, call, :argument)))
+      :pairs => wrapped(wrapped(items(shares(tree, receiver))))
+      :opens => only(:iterator)
+      else => []
+    }
+    :own(function) => only(:returned_by(function))
+    :record_class => wrapped(shares_of_arguments(tree, call))
+    :unknown => only(:outside)
+  }
+}
+
+// The second argument of get, pop or setdefault.
+fn shares_of_default(tree: Tree, call: Id) -> List<Share> {
+  if tree.children_as(call, :argument) is [_, default] { shares(tree, default) } else { [] }
+}
+
+fn shares_of_function(tree: Tree, call: Id, behavior: Behavior) -> List<Share> {
+  var inside = shares_of_keywords(tree, call)
+  for argument in tree.children_as(call, :argument) {
+    given = shares(tree, argument)
+    is_pairs = tree.called_name(call) == "dict"
+      and (tree.is_comprehension(argument) or tree.kind(argument) == :call)
+    inside.append(
+      if is_pairs {
+        items(items(given))
+      } else if library.is_iterated(tree, argument) {
+        items(given)
+      } else {
+        given
+      }
+    )
+  }
+
+  match behavior {
+    :picks => inside
+    :copies => collected(inside)
+    :streams => streamed(inside)
+    :zips => streamed(wrapped(inside))
+    :maps => streamed(shares_of_callback(tree, call, inside))
+    :parses | :opens => only(:iterator)
+    :fills => collected(shares_of_callback(tree, call, [])) + only(:defaultdict)
+    else => []
+  }
+}
+
+fn shares_of_callback(tree: Tree, call: Id, given: [Share]) -> List<Share> {
+  library.callbacks(tree, call).flat_map(callback => match library.callee(tree, callback) {
+    :own(function) => only(:returned_by(function))
+    :function(:computes | :reduces) => []
+    :function(:copies) => collected(items(given))
+    :method(_, receiver) => items(shares(tree, receiver))
+    else => items(given)
+  })
+}
+
+// Returns every way in which the script passes an object from one holder to another.
+pub fn all_flows(tree: Tree) -> List<Flow> {
+  var finder = Finder { tree }
+  for id in 0..tree.nodes.size { finder.visit(id) }
+  finder.flows
+}
+
+type Finder { tree: read Tree, flows: List<Flow> = [] }
+
+fn Finder.add(edit self, at: Id, to: Holder, value: [Share]) {
+  for from in value { @flows.push(Flow { at, to, from }) }
+}
+
+fn Finder.visit(edit self, id: Id) {
+  tree = @tree
+  match tree.kind(id) {
+    :assign | :named_value | :with_item => for target in tree.children_as(id, :target) {
+      @assign(target, shares_of(tree, id, :value))
+    }
+    :update => @assign(tree.part(id, :target), wrapped(items(shares_of(tree, id, :value))))
+    :for_loop | :clause => @assign(tree.part(id, :target), items(shares_of(tree, id, :iterable)))
+    :parameter =>
+      @assign(id, shares_of(tree, id, :value) + shares_from_callers(tree, tree.parent(id)))
+    :lambda => @add(id, :returned_by(id), shares_of(tree, id, :body))
+    :return_statement =>
+      @add(id, :returned_by(function_around(tree, id)), shares_of(tree, id, :value))
+    :yield_value => {
+      value = shares_of(tree, id, :value)
+      yielded = if tree.text(id).starts_with("yield from") { items(value) } else { value }
+      @add(id, :returned_by(function_around(tree, id)), streamed(yielded))
+    }
+    :call => @visit_call(id)
+    else => {}
+  }
+}
+
+// Returns the def or lambda that a node is in, or 0.
+pub fn function_around(tree: Tree, id: Id) -> Id {
+  tree.path_up(tree.parent(id)).first_where(outer => tree.kind(outer) is :function | :lambda) else 0
+}
+
+// A method or a decorated function is called in ways that aren't followed.
+fn shares_from_callers(tree: Tree, function: Id) -> List<Share> {
+  is_followed =
+    tree.kind(tree.parent(function)) != :class and tree.child(function, :decorator) is none
+  if is_followed { [] } else { only(:outside) }
+}
+
+fn Finder.assign(edit self, target: Id, value: [Share]) {
+  tree = @tree
+  match tree.kind(target) {
+    :tuple | :list => for part in tree.children(target) { @assign(part, items(value)) }
+    :starred => @assign(tree.part(target, :value), collected(value))
+    :store_part => @store(tree.part(target, :value), value)
+    else => {
+      @add(target, :loop_item(target), if loop_of(tree, target) is none { [] } else { value })
+      if outlives_its_loop(tree, target) { @add(target, :variable(tree.variable(target)), value) }
+    }
+  }
+}
+
+// Returns the for loop whose variable a name is.
+fn loop_of(tree: Tree, target: Id) -> Id? {
+  var outer = target
+  while tree.role(outer) == :value { outer = tree.parent(outer) }
+  if tree.role(outer) == :target and tree.kind(tree.parent(outer)) == :for_loop {
+    tree.parent(outer)
+  } else {
+    none
+  }
+}
+
+fn outlives_its_loop(tree: Tree, target: Id) -> Bool {
+  around = loop_of(tree, target) else return true
+  variable = tree.variable(target)
+  tree.later_read(variable, around) is not none
+    or tree.variables[variable].bindings.count(id => tree.contains(around, id)) > 1
+    or tree.child(around, :orelse) is not none
+}
+
+fn Finder.store(edit self, container: Id, value: [Share]) {
+  for share in shares(@tree, container) {
+    if share.up > 0 or share.holder is :iterator | :defaultdict | :collection | :outside {
+      continue
+    }
+
+    @add(container, share.holder, value.map(from => Share { ..from, up: from.up + share.down + 1 }))
+  }
+}
+
+fn Finder.visit_call(edit self, call: Id) {
+  tree = @tree
+  arguments = tree.children_as(call, :argument)
+  match library.called(tree, call) {
+    :method(:stores, receiver) => if arguments.last() is some(last) {
+      @store(receiver, shares(tree, last))
+    }
+    :method(:stores_items, receiver) => {
+      @store(receiver, items(shares_of(tree, call, :argument)) + shares_of_keywords(tree, call))
+    }
+    :own(function) => @pass_arguments(call, function)
+    :function(_) => for callback in library.callbacks(tree, call) {
+      :own(function) = library.callee(tree, callback) else continue
+      given = items(shares_of(tree, call, :argument))
+      for parameter in tree.children_as(function, :argument) {
+        @add(call, :variable(tree.variable(parameter)), given)
+      }
+    }
+    else => {}
+  }
+}
+
+fn Finder.pass_arguments(edit self, call: Id, function: Id) {
+  tree = @tree
+  arguments = tree.children_as(call, :argument)
+  is_spread = arguments.any(id => tree.kind(id) == :starred) or tree.keyword(call, "") is not none
+  for position, parameter in tree.children(function).filter(id => tree.kind(id) == :parameter) {
+    value = if is_spread {
+      items(shares_of_keywords(tree, call)) + shares_of_arguments(tree, call)
+    } else if tree.keyword(call, tree.name(parameter)) is some(named) {
+      shares(tree, named)
+    } else if tree.role(parameter) != :argument {
+      wrapped(shares_of_arguments(tree, call))
+    } else if arguments.get(position) is some(argument) {
+      shares(tree, argument)
+    } else {
+      []
+    }
+
+    @add(call, :variable(tree.variable(parameter)), value)
+  }
+}
+
+// Whether a part of an object counts as the object.
+pub type Parts =
+  | ignored
+  | included
+  | until_stored  // A record's fields are nearly always numbers or text, which can't be changed.
+
+// The holders that may reach some objects, and how deep those lie in each.
+pub type Reach { depths: Map<Holder, Int>, parts: Parts }
+
+pub fn Reach.of(flows: [Flow], holders: [Holder], parts: Parts, depth: Int = 0) -> Reach {
+  var reach = Reach { depths: Map.of(holders, holder => (holder, depth)), parts }, has_grown = true
+  while has_grown {
+    has_grown = false
+    for flow in flows {
+      found = reach.depth(flow.from) else continue
+      if reach.depths.get(flow.to) is some(known) and known <= found { continue }
+      reach.depths[flow.to] = found
+      has_grown = true
+    }
+  }
+
+  reach
+}
+
+fn Reach.depth(self, share: Share) -> Int? {
+  left = (try @depths.get(share.holder)) - share.down
+  if left >= 0 { return left + share.up }
+  match @parts {
+    :ignored => none
+    :included => share.up
+    :until_stored => if share.up == 0 { 0 } else { none }
+  }
+}
+
+pub fn Reach.may_be(self, value: [Share]) -> Bool { value.any(share => @depth(share) == 0) }
+
+pub fn Reach.may_hold(self, value: [Share]) -> Bool {
+  value.any(share => @depth(share) is not none)
+}
+
+// Returns a holder and all those that it may have taken something from.
+pub fn origins(flows: [Flow], holder: Holder) -> List<Holder> {
+  var found = Set.of([holder]), has_grown = true
+  while has_grown {
+    has_grown = false
+    for flow in flows {
+      if flow.from.holder is :iterator | :defaultdict | :collection { continue }
+      if found.has(flow.to) and found.add(flow.from.holder) { has_grown = true }
+    }
+  }
+
+  found.keys()
+}
