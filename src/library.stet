@@ -114,6 +114,11 @@ const plain_values = [
 // Says whether a library's name is one that unrecognized code isn't expected to change.
 pub fn is_known(name: Str) -> Bool { functions.has(name) or plain_values.has(name) }
 
+pub fn is_known_module(name: Str) -> Bool {
+  module = name.cut('.').0
+  functions.any((function, _) => function.starts_with("{module}."))
+}
+
 pub type Callee =
   | function(Behavior)
   | method(Behavior, Id)  // This has the receiver.

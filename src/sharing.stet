@@ -14,8 +14,11 @@ pub type Holder =
   // These stand for sorts of object, so that the same search finds which variables may hold one.
   | iterator
   | defaultdict
+  | inner_defaultdict
   | collection
   | outside  // Whatever unrecognized code returns or can reach.
+
+fn Holder.is_sort(self) -> Bool { self is not :variable(_) | :loop_item(_) | :returned_by(_) }
 
 // A value that's made by taking items out of a holder `down` times, and wrapping them `up` times.
 pub data Share { holder: Holder, down: Size = 0, up: Size = 0 }
@@ -147,7 +150,13 @@ fn shares_of_function(tree: Tree, call: Id, behavior: Behavior) -> List<Share> {
     :zips => streamed(wrapped(inside))
     :maps => streamed(shares_of_callback(tree, call, inside))
     :parses | :opens => only(:iterator)
-    :fills => collected(shares_of_callback(tree, call, [])) + only(:defaultdict)
+    :fills => {
+      made = collected(shares_of_callback(tree, call, [])) + only(:defaultdict)
+      is_nested = tree.all(tree.region(call), :call)
+          .count(id => tree.called_name(id) == tree.called_name(call))
+        > 1
+      if is_nested { made + wrapped(only(:inner_defaultdict)) } else { made }
+    }
     else => []
   }
 }
@@ -183,8 +192,7 @@ fn Finder.visit(edit self, id: Id) {
     }
     :update => @assign(tree.part(id, :target), wrapped(items(shares_of(tree, id, :value))))
     :for_loop | :clause => @assign(tree.part(id, :target), items(shares_of(tree, id, :iterable)))
-    :parameter =>
-      @assign(id, shares_of(tree, id, :value) + shares_from_callers(tree, tree.parent(id)))
+    :parameter => @assign(id, shares_of(tree, id, :value) + shares_from_callers(tree, id))
     :lambda => @add(id, :returned_by(id), shares_of(tree, id, :body))
     :return_statement =>
       @add(id, :returned_by(function_around(tree, id)), shares_of(tree, id, :value))
@@ -203,11 +211,14 @@ pub fn function_around(tree: Tree, id: Id) -> Id {
   tree.path_up(tree.parent(id)).first_where(outer => tree.kind(outer) is :function | :lambda) else 0
 }
 
-// A method or a decorated function is called in ways that aren't followed.
-fn shares_from_callers(tree: Tree, function: Id) -> List<Share> {
+// A method or a decorated function is called in ways that aren't followed, and a default such as
+// `[]` is kept from one call to the next.
+fn shares_from_callers(tree: Tree, parameter: Id) -> List<Share> {
+  function = tree.parent(parameter)
   is_followed =
     tree.kind(tree.parent(function)) != :class and tree.child(function, :decorator) is none
-  if is_followed { [] } else { only(:outside) }
+  is_kept = shares_of(tree, parameter, :value).any(share => share.holder == :collection)
+  if is_followed and not is_kept { [] } else { only(:outside) }
 }
 
 fn Finder.assign(edit self, target: Id, value: [Share]) {
@@ -244,9 +255,7 @@ fn outlives_its_loop(tree: Tree, target: Id) -> Bool {
 
 fn Finder.store(edit self, container: Id, value: [Share]) {
   for share in shares(@tree, container) {
-    if share.up > 0 or share.holder is :iterator | :defaultdict | :collection | :outside {
-      continue
-    }
+    if share.up > 0 or share.holder.is_sort() { continue }
 
     @add(container, share.holder, value.map(from => Share { ..from, up: from.up + share.down + 1 }))
   }
@@ -341,7 +350,7 @@ pub fn origins(flows: [Flow], holder: Holder) -> List<Holder> {
   while has_grown {
     has_grown = false
     for flow in flows {
-      if flow.from.holder is :iterator | :defaultdict | :collection { continue }
+      if flow.from.holder.is_sort() and flow.from.holder != :outside { continue }
       if found.has(flow.to) and found.add(flow.from.holder) { has_grown = true }
     }
   }

@@ -126,7 +126,7 @@ pub fn Tree.bound_in(self, region: Region) -> List<Var> {
   var bound = List<Var>()
   for id in region.first..region.after {
     if @is_binding(id) and not @is_local_to(@variable(id), region) {
-      _ = bound.push_unique(@variable(id))
+      bound.push_unique(@variable(id))
     }
   }
 
