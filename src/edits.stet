@@ -1,0 +1,79 @@
+// Changes to a script's text. All that isn't edited, comments included, stays as it was written.
+import ./tree { Id, Tree }
+
+pub data Edit { start: Size, end: Size, text: Text }
+
+pub fn replacing(tree: Tree, id: Id, text: Str) -> Edit {
+  Edit { start: tree.nodes[id].start, end: tree.nodes[id].end, text }
+}
+
+pub fn before(tree: Tree, id: Id, text: Str) -> Edit {
+  Edit { start: tree.nodes[id].start, end: tree.nodes[id].start, text }
+}
+
+pub fn after(tree: Tree, id: Id, text: Str) -> Edit {
+  Edit { start: tree.nodes[id].end, end: tree.nodes[id].end, text }
+}
+
+// Returns a part of the source with the edits that fall in it. An edit inside another is dropped,
+// and of two that replace the same text, the first wins.
+pub fn apply(source: Str, start: Size, end: Size, edits: [Edit]) -> Text {
+  inside = edits.filter(change => start <= change.start and change.end <= end)
+  var text = "", at = start
+  for change in inside.sorted_by(change => (change.start, change.end > change.start, -change.end)) {
+    if change.start < at { continue }
+    text.add(source[at..change.start])
+    text.add(change.text)
+    at = change.end
+  }
+
+  text + source[at..end]
+}
+
+fn start_of_line(tree: Tree, id: Id) -> Str {
+  earlier = tree.source[..tree.nodes[id].start]
+  earlier.cut_last('\n').1 else earlier
+}
+
+fn leading_space(line: Str) -> Str { line[..line.size - line.trim_start().size] }
+
+// Returns a statement's indentation, or what it would be on a line of its own.
+pub fn indentation(tree: Tree, statement: Id) -> Text {
+  first = tree.children_as(tree.parent(statement), tree.role(statement))[0]
+  line = start_of_line(tree, first)
+  if line.is_blank() { line } else { leading_space(line) + "    " }
+}
+
+// Moves a statement that follows a colon or a semicolon to a line of its own.
+pub fn own_line(tree: Tree, statement: Id) -> Edit? {
+  line = start_of_line(tree, statement)
+  if line.is_blank() { return none }
+  end = tree.nodes[statement].start
+  var start = end
+  while tree.source[start - 1] is ' ' | '\t' | ';' { start -= 1 }
+  Edit { start, end, text: "\n{indentation(tree, statement)}" }
+}
+
+// Returns a statement's edited text, for a place whose lines begin with `indent`.
+pub fn statement_text(tree: Tree, id: Id, edits: [Edit], indent: Str) -> Text {
+  node = tree.nodes[id]
+  own = leading_space(start_of_line(tree, id))
+  strings = tree.all(tree.region(id), :string) + tree.all(tree.region(id), :format_string)
+  var all = copy edits
+  for at in node.start + 1..node.end {
+    if tree.source[at - 1] != '\n' or tree.source[at] == '\n' { continue }
+    if strings.any(string => tree.nodes[string].start < at < tree.nodes[string].end) { continue }
+    end = if tree.source[at..].starts_with(own) { at + own.size } else { at }
+    all.push(Edit { start: at, end, text: indent })
+  }
+
+  apply(tree.source, node.start, node.end, all)
+}
+
+// The brackets that let an expression span lines, or make it a tuple, may be outside its own text.
+pub fn expression_text(tree: Tree, id: Id, edits: [Edit], indent: Str) -> Text {
+  text = statement_text(tree, id, edits, indent)
+  is_closed = tree.is_comprehension(id) or tree.kind(id) is :call | :list | :dict | :set
+  starts_open = tree.kind(id) == :call and tree.text(tree.part(id, :callee)).has('\n')
+  if text.has('\n') and (starts_open or not is_closed) { "({text})" } else { text }
+}
