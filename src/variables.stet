@@ -156,7 +156,7 @@ pub fn Tree.later_read(self, variable: Var, statement: Id) -> Id? {
   none
 }
 
-fn Tree.may_read_from(self, name: Id, statement: Id) -> Bool {
+pub fn Tree.may_read_from(self, name: Id, statement: Id) -> Bool {
   if @contains(statement, name) { return false }
   if name > statement { return not @is_set_since(@after(statement), name) }
 

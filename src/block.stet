@@ -1,0 +1,76 @@
+// The row of statements in which the log is loaded and scanned.
+import ./effects { Effects, Script, Watch }
+import ./library
+import ./tree { Id, Region, Tree }
+
+// A statement, or just the first line of a `with open(…)`, whose statements are steps too.
+pub data Step { statement: Id, region: Region, effects: Effects }
+
+pub type Block { pub readonly steps: List<Step> }
+
+fn is_with_open(tree: Tree, id: Id) -> Bool {
+  tree.kind(id) == :with_statement and tree.children_as(id, :other).all(item => {
+    opened = tree.part(item, :value)
+    tree.kind(opened) == :call
+      and library.called(tree, opened) is :function(:opens) | :method(:opens, _)
+  })
+}
+
+// Returns the first statement of the block that a statement is a step of.
+pub fn start_of(tree: Tree, statement: Id) -> Id {
+  var outer = statement
+  while is_with_open(tree, tree.parent(outer)) { outer = tree.parent(outer) }
+  tree.children_as(tree.parent(outer), tree.role(outer))[0]
+}
+
+pub fn Block.around(script: Script, statement: Id) -> Block {
+  tree = script.tree
+  first = start_of(tree, statement)
+  var steps = List<Step>()
+  var pending = tree.children_as(tree.parent(first), tree.role(first)).reversed()
+  while pending.pop() is some(id) {
+    var region = tree.region(id)
+    if is_with_open(tree, id) {
+      region.after = tree.part(id, :body)
+      pending.append(tree.children_as(id, :body).reversed())
+    }
+
+    steps.push(Step { statement: id, region, effects: script.effects([region]) })
+  }
+
+  Block { steps }
+}
+
+pub fn Block.step_at(self, id: Id) -> Size? {
+  Size(try @steps.find_where(step => step.region.has(id)))
+}
+
+// Returns the last step in `from..to` that may change a value, and the place where it does.
+pub fn Block.last_change(self, tree: Tree, watch: Watch, from: Size, to: Size) -> (Size, Id)? {
+  for step in reverse from..to {
+    if watch.possible_changes(tree, @steps[step].effects).first() is some(at) {
+      return (Size(step), at)
+    }
+  }
+
+  none
+}
+
+// Returns the loop, comprehension or lambda that may run a node many times in one run of its
+// statement.
+pub fn repeater(tree: Tree, id: Id, statement: Id) -> Id? {
+  for inner in tree.path_up(id) {
+    if inner == statement { break }
+    outer = tree.parent(inner)
+    is_repeated = match tree.kind(outer) {
+      :for_loop => tree.role(inner) == :body
+      :while_loop | :lambda => true
+      else => tree.is_comprehension(outer)
+        and not tree.contains(tree.part(tree.all_clauses(outer)[0], :iterable), id)
+    }
+
+    if is_repeated { return outer }
+  }
+
+  none
+}

@@ -1,0 +1,231 @@
+// Recognizes the code that loads the log, and checks that it can be run again for each pass.
+import ./block { Block }
+import ./edits { Edit }
+import ./effects { Script }
+import ./library
+import ./streams
+import ./tree { Id, Region, Tree, Var }
+
+// Why a script can't be streamed.
+pub data Obstacle { line: Size, reason: Text }
+
+pub fn obstacle(tree: Tree, id: Id, reason: Str) -> Obstacle {
+  Obstacle { line: tree.line(id), reason }
+}
+
+// A step that fills a list: `xs = [… for …]`, or a loop that appends to an empty list.
+pub data Filling {
+  list: Var,
+  binding: Id,  // The xs of `xs = …`.
+  step: Size,
+  edits: List<Edit>,  // These make the step yield the items.
+}
+
+pub fn filling(script: Script, block: Block, assignment: Size) -> Filling? {
+  tree = script.tree
+  statement = block.steps[assignment].statement
+  list = try tree.assigned(statement)
+  binding = tree.part(statement, :target)
+  value = tree.part(statement, :value)
+  if streams.listing(tree, value) is not none {
+    return Filling { list, binding, step: assignment, edits: yielding_from(tree, statement) }
+  }
+
+  if tree.text(value) is not "[]" | "list()" { return none }
+  first_use = try tree.variables[list].reads.first_where(id => id > statement)
+  step = try block.step_at(first_use)
+  for_loop = block.steps[step].statement
+  if tree.kind(for_loop) != :for_loop { return none }
+  if tree.variables[list].bindings.any(id => binding < id < tree.after(for_loop)) { return none }
+
+  var yields = streams.streaming(tree, tree.part(for_loop, :iterable))
+  for id in tree.variables[list].reads.filter(id => tree.contains(for_loop, id)) {
+    method = tree.parent(id)
+    call = tree.parent(method)
+    is_append = tree.name(method) == "append"
+      and tree.role(method) == :callee
+      and tree.kind(tree.parent(call)) == :expression_statement
+    [_, item] = tree.children(call) else return none
+    if not is_append or tree.kind(item) == :starred { return none }
+    yields.push(edits.replacing(tree, method, "yield "))
+
+    // A comma after the item would make it a tuple.
+    end = tree.nodes[item].end
+    if tree.source[end..tree.nodes[call].end].find(',') is some(comma) {
+      yields.push(Edit { start: end + comma, end: end + comma + 1, text: "" })
+    }
+  }
+
+  Filling { list, binding, step, edits: yields }
+}
+
+// Turns `xs = […]` or `return […]` into `yield from (…)`.
+fn yielding_from(tree: Tree, statement: Id) -> List<Edit> {
+  value = tree.part(statement, :value)
+  start = tree.nodes[statement].start
+  var end = tree.nodes[value].start
+  for at in reverse start..end {
+    if tree.source[at] == '(' { end = at } else if not tree.source[at].is_space() { break }
+  }
+
+  [Edit { start, end, text: "yield from " }] + streams.streaming(tree, value)
+}
+
+pub data Load {
+  filling: Filling,
+  steps: List<Size>,   // The steps that open the file, prepare its reader and fill the list.
+  readers: List<Var>,  // The file and the iterators over it.
+}
+
+// Returns the load that begins with an assignment, if the assignment's list comes from a file.
+pub fn load_at(script: Script, block: Block, assignment: Size) -> Load? {
+  tree = script.tree
+  filled = try filling(script, block, assignment)
+  var steps = List<Size>(), readers = List<Var>(), unopened = List<Var>()
+  for step in reverse 0..=filled.step {
+    region = block.steps[step].region
+    names = tree.all(region, :load) + tree.all(region, :store)
+    if step != filled.step and not names.any(id => unopened.has(tree.variable(id))) { continue }
+    steps.insert(0, step)
+    unopened.retain(reader => not tree.bound_in(region).has(reader))
+    for id in tree.inputs(region) {
+      if script.may_be_iterator(id) and tree.library_name(id) is none {
+        unopened.push_unique(tree.variable(id))
+        readers.push_unique(tree.variable(id))
+      }
+    }
+  }
+
+  reads_input = steps.any(
+    step => block.steps[step].effects.others.any(
+      ((id, effect)) => effect == :reads_file or tree.library_name(id) == "sys.stdin"
+    )
+  )
+  if reads_input and unopened.is_empty() { Load { filling: filled, steps, readers } } else { none }
+}
+
+pub fn Load.regions(self, block: Block) -> List<Region> {
+  @steps.map(step => block.steps[step].region)
+}
+
+// Returns the names that loading takes from the rest of the script.
+pub fn Load.inputs(self, tree: Tree, block: Block) -> List<Id> {
+  first = block.steps[@steps[0]].statement
+  @regions(block).flat_map(region => tree.inputs(region)).filter(id => {
+    variable = tree.variable(id)
+    variable != @filling.list
+      and not @readers.has(variable)
+      and tree.library_name(id) is none
+      and not (tree.is_set_since(first, id)
+        and @regions(block).any(region => tree.bound_in(region).has(variable)))
+  })
+}
+
+// Fails unless running the load again gives the same records and does nothing else.
+pub fn Load.check(self, script: Script, block: Block) {
+  tree = script.tree
+  statement = block.steps[@filling.step].statement
+  done = script.effects(@regions(block), @readers + [@filling.list])
+  for (id, _) in done.others {
+    if tree.library_name(id) == "sys.stdin" {
+      fail obstacle(tree, id, "standard input can't be read a second time")
+    }
+  }
+
+  if script.first_effect(done, may_read_files: true) is some(effect) {
+    fail obstacle(tree, statement, "loading is repeated for each pass, but {effect}")
+  }
+
+  check_items_are_final(script, statement, @filling.list)
+  @check_nothing_is_left_behind(tree, block)
+  @check_inputs_stay(script, block, done.called_inputs)
+  @check_memory(script, done.regions)
+}
+
+// A record is handed on as soon as it's appended, so it can't be filled in afterwards.
+pub fn check_items_are_final(script: Script, statement: Id, list: Var) {
+  tree = script.tree
+  appends = tree.variables[list].reads.filter(id => tree.contains(statement, id))
+  first = appends.first() else return
+  bound = tree.bound_in(tree.region(statement))
+  carries = tree.inputs(tree.region(statement)).any(id => bound.has(tree.variable(id)))
+  for change in script.changes {
+    if not tree.contains(statement, change.at)
+        or change.manner != :writes
+        or appends.has(change.at + 2) {
+      continue
+    }
+
+    if carries or change.at > first or block.repeater(tree, first, statement) != statement {
+      fail obstacle(
+        tree,
+        change.at,
+        "{tree.quote(change.at)} may change a record after it's appended",
+      )
+    }
+  }
+}
+
+// The filling step no longer runs in its place, so it sets no variables and leaves the file unread.
+fn Load.check_nothing_is_left_behind(self, tree: Tree, block: Block) {
+  step = block.steps[@filling.step]
+  for variable in tree.bound_in(step.region) + @readers {
+    if variable == @filling.list { continue }
+    for id in tree.variables[variable].reads {
+      if @regions(block).any(region => region.has(id)) or tree.name(tree.parent(id)) == "close" {
+        continue
+      }
+
+      if tree.may_read_from(id, step.statement) {
+        fail obstacle(
+          tree,
+          id,
+          "`{tree.name(id)}` is left over from loading, which no longer happens first",
+        )
+      }
+    }
+  }
+}
+
+// The load keeps the values that its own names had, but not those of the functions that it calls.
+fn Load.check_inputs_stay(self, script: Script, block: Block, called_inputs: [Id]) {
+  tree = script.tree
+  for id in @inputs(tree, block) + called_inputs {
+    watch = script.watch(id)
+    for step in @steps[0]..block.steps.size {
+      for at in watch.visible_changes(tree, block.steps[step].effects) {
+        is_kept = step >= @filling.step and tree.kind(at) == :store and not called_inputs.has(id)
+        is_unused = step < @filling.step and at < id and not @steps.has(step)
+        if not is_kept and not is_unused {
+          fail obstacle(
+            tree,
+            at,
+            "this changes `{tree.name(id)}`, which loading needs again for each pass",
+          )
+        }
+      }
+    }
+  }
+}
+
+fn Load.check_memory(self, script: Script, regions: [Region]) {
+  tree = script.tree
+  for region in regions {
+    for call in tree.all(region, :call) {
+      callee = tree.part(call, :callee)
+      is_whole = match library.called(tree, call) {
+        :method(:reads, _) =>
+          tree.name(callee) != "readline" and tree.child(call, :argument) is none
+        :function(:copies) => tree.kind(region.first) != :function
+          and block.repeater(tree, call, region.first) is none
+          and tree.children_as(call, :argument).any(id => script.may_be_iterator(id))
+        else => false
+      }
+
+      last = tree.nodes[callee].end
+      if is_whole and not @filling.edits.any(change => change.start < last <= change.end) {
+        fail obstacle(tree, call, "{tree.quote(call)} takes in the whole log at once")
+      }
+    }
+  }
+}
