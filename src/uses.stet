@@ -1,0 +1,164 @@
+// Recognizes what a script does with the records each time that it names their list.
+import ./edits { Edit }
+import ./effects { Script }
+import ./library
+import ./streams
+import ./tree { Id, Tree }
+
+// A result that's `is_reusable` can be handed out many times, since it isn't a new collection.
+pub table Purpose | label: Str        | is_reusable: Bool {
+  count           | "count"           | true
+  sum             | "sum"             | true
+  average         | "average"         | true
+  extreme         | "extreme"         | true
+  search          | "search"          | true
+  item            | "first or last"   | true
+  few             | "first or last"   | false
+  top             | "extremes"        | false
+  grouped         | "grouped total"   | false
+  distinct        | "distinct values" | false
+  list            | "list"            | false
+  for_loop        | "loop"            | false
+  walk            | "scan"            | false
+}
+
+pub data Use {
+  name: Id,
+  node: Id,  // The whole calculation, or the loop.
+  purpose: Purpose,
+  edits: List<Edit>,  // These let it take the records one at a time.
+}
+
+// Returns none if the use needs a real list.
+pub fn use_of(script: Script, name: Id) -> Use? {
+  tree = script.tree
+  var at = name, changes = List<Edit>(), is_list = true
+  var built: Use? = none  // The last list on the way whose items take any work.
+  var sliced: Use? = none
+  loop {
+    if streams.lazy_reader(tree, at) is some(reader) {
+      at = reader
+      is_list = false
+      continue
+    }
+
+    maker = if tree.is_outermost_iterable(at) {
+      tree.parent(tree.parent(at))
+    } else {
+      tree.parent(at)
+    }
+
+    listing = streams.listing(tree, maker) else break
+    if listing.source != at { break }
+    if built is not none and has_effects(script, maker) { return built }
+    if tree.kind(maker) == :subscript {
+      whole = [edits.before(tree, maker, "[*")]
+        + listing.edits
+        + changes
+        + [edits.after(tree, maker, "]")]
+      sliced = Use { name, node: maker, purpose: :list, edits: whole }
+    } else {
+      built = Use { name, node: maker, purpose: :list, edits: changes }
+    }
+
+    changes = listing.edits + changes
+    at = maker
+    is_list = true
+  }
+
+  (node, purpose, own) = consumer(tree, at, is_list) else return built else sliced
+
+  // Skipping a list on the way is only safe if all of it is read at once, by code that just reads.
+  may_stop = purpose is :search | :item | :few | :for_loop | :walk
+  if built is not none and (may_stop or has_effects(script, node)) { return built }
+  Use { name, node, purpose, edits: own + changes }
+}
+
+fn has_effects(script: Script, id: Id) -> Bool {
+  region = script.tree.region(id)
+  script.first_effect(script.effects([region])) is not none
+    or not script.tree.bound_in(region).is_empty()
+}
+
+fn consumer(tree: Tree, id: Id, is_list: Bool) -> (Id, Purpose, List<Edit>)? {
+  parent = tree.parent(id)
+  if is_list {
+    if is_tested(tree, id) {
+      return (id, :count, [edits.before(tree, id, "_count("), edits.after(tree, id, ")")])
+    }
+
+    if tree.called_name(parent) == "len" and tree.role(id) == :argument {
+      return (parent, :count, [edits.replacing(tree, tree.part(parent, :callee), "_count")])
+    }
+
+    if tree.kind(parent) == :subscript and tree.role(id) == :value {
+      return item_at_an_end(tree, parent)
+    }
+  }
+
+  if not library.is_iterated(tree, id) { return none }
+  if tree.kind(parent) == :for_loop { return (parent, :for_loop, []) }
+  if tree.kind(parent) == :call { return (parent, try purpose_of_call(tree, parent, id), []) }
+  if not tree.is_outermost_iterable(id) { return (id, :walk, []) }
+  comprehension = tree.parent(parent)
+  (
+    comprehension,
+    if tree.kind(comprehension) == :set_comprehension { :distinct } else { :grouped },
+    [],
+  )
+}
+
+// Says whether all that matters about a value is whether it's true, which for a list means not
+// empty.
+fn is_tested(tree: Tree, id: Id) -> Bool {
+  parent = tree.parent(id)
+  tree.role(id) == :condition
+    or (tree.kind(parent) == :operation and tree.name(parent) == "Not")
+    or (tree.called_name(parent) == "bool" and tree.role(id) == :argument)
+    or (tree.kind(parent) == :logic and is_tested(tree, parent))
+}
+
+// Recognizes the likes of `xs[0]`, `xs[-1]`, `xs[:5]` and `xs[-5:]`.
+fn item_at_an_end(tree: Tree, subscript: Id) -> (Id, Purpose, List<Edit>)? {
+  (from, to) = streams.slice_bounds(tree, subscript) else {
+    index = tree.text(tree.part(subscript, :key))
+    _ = try index.to_int()
+    return (subscript, :item, streams.as_call(tree, subscript, "_item", index))
+  }
+
+  bounds = if from is "" | "0" and to.parse_digits(10) is not none {
+    to
+  } else if to.is_empty() and from.to_int() is some(start) and start < 0 {
+    "{from}, None"
+  } else {
+    return none
+  }
+
+  (subscript, :few, streams.as_call(tree, subscript, "_item", "_py.slice({bounds})"))
+}
+
+fn purpose_of_call(tree: Tree, call: Id, records: Id) -> Purpose? {
+  if library.called(tree, call) is :method(behavior, _) {
+    return match behavior {
+      :reduces => :list
+      :copies => :distinct
+      else => :walk
+    }
+  }
+
+  name = tree.called_name(call)
+  if name is "heapq.nlargest" | "heapq.nsmallest" { return :top }
+  if tree.child(call, :argument) != records { return none }
+  match name {
+    "sum" if tree.child(records, :value) is some(item) and tree.text(item) == "1" => :count
+    "sum" | "math.fsum" | "math.prod" => :sum
+    "statistics.mean" | "statistics.fmean" | "statistics.stdev" | "statistics.pstdev" => :average
+    "statistics.variance" | "statistics.pvariance" => :average
+    "min" | "max" => :extreme
+    "any" | "all" | "next" => :search
+    "dict" | "collections.Counter" | "collections.OrderedDict" => :grouped
+    "set" | "frozenset" => :distinct
+    "reversed" => none
+    else => :list
+  }
+}

@@ -1,0 +1,53 @@
+// Describes the use of `rows` in a statement, and gives its streaming form.
+fn described(statement: Str) -> Text? {
+  script = Script.new(Tree.parse("import collections; rows = 0\n{statement}"))
+  tree = script.tree
+  name = tree.all(tree.region(0), :load).first_where(id => tree.name(id) == "rows")
+    else panic("it's there")
+  found = try use_of(script, name)
+  "{found.purpose.label}: {edits.statement_text(tree, found.node, found.edits, "")}"
+}
+
+test "counts, sums, extremes and grouped totals are recognized" {
+  expect described("print(len(rows))") == "count: _count(rows)"
+  expect described("if not rows: pass") == "count: _count(rows)"
+  expect described("n = sum(1 for r in rows if r)") == "count: sum(1 for r in rows if r)"
+  expect described("t = sum(map(float, rows)) / 2") == "sum: sum(map(float, rows))"
+  expect described("m = max(rows, key=len)[0]") == "extreme: max(rows, key=len)"
+  expect described("c = collections.Counter(r[0] for r in rows)")
+    == "grouped total: collections.Counter(r[0] for r in rows)"
+  expect described("last = rows[-1]") == "first or last: _item(rows, -1)"
+  expect described("few = rows[:5]") == "first or last: _item(rows, _py.slice(5))"
+}
+
+test "a list that's only built to be counted or added up is skipped" {
+  expect described("len([r for r in rows[1:] if r])")
+    == "count: _count((r for r in _itertools.islice(rows, 1, None) if r))"
+  expect described("len(list(filter(None, rows)))") == "count: _count(_py.iter(filter(None, rows)))"
+}
+
+test "a list is still built if its reader may stop early or has effects" {
+  statement = each(
+    "any([r for r in rows])",
+    "sum(print(x) for x in [r for r in rows])",
+    "for x in [r for r in rows]: pass",
+  )
+  expect described(statement) == "list: [r for r in rows]"
+}
+
+expect described("print(rows[1:])") == "list: [*_itertools.islice(rows, 1, None)]"
+
+test "some uses need a real list" {
+  expect described(
+    each(
+      "rows.sort()",
+      "print(rows)",
+      "rows[n]",
+      "rows[2:5]",
+      "max(rows, [1])",
+      "x = rows or []",
+      "g = (r for r in rows)",
+      "for r in reversed(rows): pass",
+    )
+  ) is none
+}
