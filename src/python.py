@@ -121,6 +121,7 @@ def find_expression(expression, data, start, end):
                 continue
             if ast.dump(found) == wanted:
                 locate(found, text, opening.start())
+                ast.increment_lineno(found, data.count(b"\n", 0, opening.start()))
                 return found, closing.start()
     raise InvalidScript(f"line {expression.lineno}: a field of this f-string couldn't be located")
 

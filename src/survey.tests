@@ -1,0 +1,36 @@
+fn surveyed(source: Str) -> Text {
+  script =
+    Script.new(Tree.parse("import json\nrows = [json.loads(x) for x in open('log')]\n{source}"))
+  survey = Survey.of(script) catch Obstacle(found) { return "{found.line}: {found.reason}" }
+  survey.uses.map(use => "{use.purpose.label}").join(", ")
+}
+
+expect surveyed("print(sum(r / len(rows) for r in rows))\nfor r in rows: print(r)\ndel rows")
+  == "count, sum, loop"
+
+test "the log is the list that's scanned most" {
+  expect surveyed("sites = list(open('sites'))\nprint(sites[0], max(rows), min(rows))")
+    == "extreme, extreme"
+}
+
+expect Survey.of(Script.new(Tree.parse("print(1)"))) fails NoLog {}
+
+test "a script that can't do without its list is refused" {
+  expect surveyed("rows.sort()") == "3: `rows.sort()` needs `rows` as a real list"
+  expect surveyed("rows = []") == "3: `rows` holds the log, but is given another value here"
+  expect surveyed("def f(): return len(rows)")
+    == "3: `rows` is used in the function `f`, and scans there aren't followed"
+  expect surveyed(each("f = lambda: len(rows)", "print(f'\{len(rows) = }')"))
+    == "3: `len(rows)` needs `rows` as a real list"
+  expect surveyed("eval('rows')") == "3: `eval('rows')` can use or set any variable"
+  expect surveyed("_log = 1") == "3: the rewrite needs the name `_log` for itself"
+}
+
+test "a script that changes records, or compares their identities, is refused" {
+  expect surveyed(
+    each("top = max(rows)\ntop['a'] = 1", "def mark(top):\n  top['a'] = 1\nfor r in rows: mark(r)")
+  ) == "4: `top['a']` may change a record, which is only possible while it's being loaded"
+  expect surveyed("top = max(rows)\nmax(r for r in rows if r is not top)")
+    .starts_with("4: `r is not top` tells")
+  expect surveyed("top = max(rows, default=None)\nprint(top is None)") == "extreme"
+}
