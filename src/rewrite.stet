@@ -1,0 +1,122 @@
+// Writes the streaming version of a script.
+import ./edits { Edit }
+import ./library
+import ./survey { Survey, reserved }
+import ./tree { Id, Region, Tree, Var }
+
+const helpers: [u8] = embed "helpers.py"
+
+pub fn streaming_version(tree: Tree, survey: Survey) -> Text {
+  var writer = Writer {
+    tree,
+    survey,
+    taken: Set.of(tree.variables.map(variable => "{variable.name}")),
+  }
+
+  writer.taken.extend(reserved.words().map(name => "{name}"))
+
+  var changes = survey.block.steps.filter_map(step => edits.own_line(tree, step.statement))
+  changes.append(helper_edits(tree))
+  changes.push(writer.load_edit())
+  for use in survey.uses { changes.append(use.edits) }
+  edits.apply(tree.source, 0, tree.source.size, changes)
+}
+
+// The helpers go after the script's docstring and its first imports.
+fn helper_edits(tree: Tree) -> List<Edit> {
+  text = helpers.utf8() else panic("helpers.py is UTF-8")
+  statements = tree.children(0)
+  position = statements.find_where(
+    id => tree.kind(id) != :import_statement
+      and (tree.kind(id) != :expression_statement or tree.kind(id + 1) != :string)
+  ) else panic("the script loads a log")
+  next = statements[position]
+  if edits.own_line(tree, next) is some(move) {
+    return [move, edits.before(tree, next, "{text}\n\n")]
+  }
+
+  if position == 0 { return [edits.before(tree, next, "{text}\n\n")] }
+  end = tree.nodes[statements[position - 1]].end
+  line_end = end + tree.source[end..].find_or_end('\n')
+  [Edit { start: line_end, end: line_end, text: "\n\n\n{text}" }]
+}
+
+type Writer { tree: read Tree, survey: read Survey, taken: Set<Text> }
+
+// Returns a name that nothing else in the script has.
+fn Writer.new_name(edit self, base: Str) -> Text {
+  var name = "_{base.trim_chars("_")}", number = 1
+  while not @taken.add(name) {
+    number += 1
+    name = "_{base.trim_chars("_")}_{number}"
+  }
+
+  name
+}
+
+// Returns parameters such as `limit=limit`, which give a function its own copies of variables.
+fn kept_values(tree: Tree, variables: [Var]) -> List<Text> {
+  names =
+    variables.map(variable => "{tree.variables[variable].name}={tree.variables[variable].name}")
+  Set.of(names).keys()
+}
+
+// Replaces the step that fills the list with a generator that does all the steps of the load.
+fn Writer.load_edit(edit self) -> Edit {
+  tree = @tree
+  load = @survey.load
+  steps = @survey.block.steps
+  statement = steps[load.filling.step].statement
+  list = tree.variables[load.filling.list].name
+  reader = @new_name("read_{list}")
+  set_again = load.inputs(tree, @survey.block)
+    .map(id => tree.variable(id))
+    .filter(
+      variable => tree.variables[variable].bindings.any(id => id > steps[load.steps[0]].statement)
+    )
+
+  indent = edits.indentation(tree, statement)
+  var text = "def {reader}({kept_values(tree, set_again).join(", ")}):\n", inner = "{indent}    "
+  for at in load.steps {
+    step = steps[at]
+    changes = copy load.filling.edits + file_checks(tree, step.region)
+    if step.region == tree.region(step.statement) {
+      text.add("{inner}{edits.statement_text(tree, step.statement, changes, inner)}\n")
+    } else {
+      text.add("{inner}{with_header(tree, step.statement, changes, inner)}\n")
+      inner.add("    ")
+    }
+  }
+
+  edits.replacing(tree, statement, "{text}{indent}{list} = _log = _Log({reader})")
+}
+
+fn with_header(tree: Tree, statement: Id, changes: [Edit], indent: Str) -> Text {
+  items = tree.children_as(statement, :other).map(item => {
+    opened = edits.expression_text(tree, tree.part(item, :value), changes, indent)
+    if tree.child(item, :target) is some(target) {
+      "{opened} as {tree.text(target)}"
+    } else {
+      opened
+    }
+  })
+
+  "with {items.join(", ")}:"
+}
+
+// A pipe would seem empty the second time, so each path that's opened is checked first.
+fn file_checks(tree: Tree, region: Region) -> List<Edit> {
+  var changes = List<Edit>()
+  for call in tree.all(region, :call) {
+    path = match library.called(tree, call) {
+      :function(:opens) => tree.keyword(call, "file") else tree.child(call, :argument) else continue
+      :method(:opens, receiver) => receiver
+      else => continue
+    }
+
+    if tree.kind(path) == :starred { continue }
+    changes.append([edits.before(tree, path, "_rereadable("), edits.after(tree, path, ")")])
+  }
+
+  changes
+}
