@@ -1,5 +1,5 @@
 // Changes to a script's text. All that isn't edited, comments included, stays as it was written.
-import ./tree { Id, Tree }
+import ./tree { Id, Region, Tree }
 
 pub data Edit { start: Size, end: Size, text: Text }
 
@@ -23,6 +23,12 @@ pub fn apply(source: Str, start: Size, end: Size, edits: [Edit]) -> Text {
   for change in inside.sorted_by(change => (change.start, change.end > change.start, -change.end)) {
     if change.start < at { continue }
     text.add(source[at..change.start])
+
+    // A name can't follow a keyword as closely as the bracket in `not[…]` can.
+    if text.bytes.last() is some(last) and last.is_letter() and change.text.starts_with("_") {
+      text.push(' ')
+    }
+
     text.add(change.text)
     at = change.end
   }
@@ -54,15 +60,35 @@ pub fn own_line(tree: Tree, statement: Id) -> Edit? {
   Edit { start, end, text: "\n{indentation(tree, statement)}" }
 }
 
+// Inserts lines before a statement and the comment above it. They end with its indentation.
+pub fn above(tree: Tree, statement: Id, lines: Str) -> Edit {
+  var at = tree.nodes[statement].start
+  own = start_of_line(tree, statement)
+  while own.is_blank() and at > own.size {
+    earlier = tree.source[..at - own.size - 1]
+    line = earlier.cut_last('\n').1 else earlier
+    start = earlier.size - line.size + own.size
+    if not line.starts_with("{own}#") or is_in_string(tree, tree.region(0), start) { break }
+    at = start
+  }
+
+  Edit { start: at, end: at, text: lines }
+}
+
+fn is_in_string(tree: Tree, region: Region, at: Int) -> Bool {
+  tree.nodes[region.first..region.after].any(
+    node => node.kind is :string | :format_string and node.start < at < node.end
+  )
+}
+
 // Returns a statement's edited text, for a place whose lines begin with `indent`.
 pub fn statement_text(tree: Tree, id: Id, edits: [Edit], indent: Str) -> Text {
   node = tree.nodes[id]
   own = leading_space(start_of_line(tree, id))
-  strings = tree.all(tree.region(id), :string) + tree.all(tree.region(id), :format_string)
   var all = copy edits
   for at in node.start + 1..node.end {
     if tree.source[at - 1] != '\n' or tree.source[at] == '\n' { continue }
-    if strings.any(string => tree.nodes[string].start < at < tree.nodes[string].end) { continue }
+    if is_in_string(tree, tree.region(id), at) { continue }
     end = if tree.source[at..].starts_with(own) { at + own.size } else { at }
     all.push(Edit { start: at, end, text: indent })
   }

@@ -7,6 +7,8 @@ pub type Script {
   pub readonly tree: Tree,
   pub readonly flows: List<Flow>,
   pub readonly changes: List<Change> = [],
+  // Any sum may depend on a setting such as Decimal's precision, without naming it.
+  pub readonly has_hidden_settings: Bool,
   given_away: List<Share> = [],  // What's passed to unrecognized code.
   iterators: Reach,
   defaultdicts: Reach,
@@ -28,6 +30,9 @@ pub fn Script.new(take tree: Tree) -> Script {
     inner_defaultdicts: Reach.of(flows, [:inner_defaultdict], :included),
     collections: Reach.of(flows, [:collection], :ignored),
     outside: Reach.of(flows, [:outside], :included),
+    has_hidden_settings: tree.nodes.any(
+      node => node.name is "getcontext" | "localcontext" | "setcontext" | "setlocale" | "tzset"
+    ),
     tree,
     flows,
   }
@@ -225,10 +230,28 @@ pub fn Script.first_effect(self, effects: Effects, may_read_files: Bool = false)
 // What it takes to tell whether other code may change the value that a name reads.
 pub type Watch { variable: Var, aliases: Reach, pub readonly is_exposed: Bool }
 
+// An unknown module's values are among those that unrecognized code can reach.
+fn is_unknown_import(tree: Tree, name: Id) -> Bool {
+  var at = name
+  while tree.library_name(at) is some(dotted) {
+    if library.is_known(dotted) { return false }
+    if tree.kind(tree.parent(at)) != :attribute { return true }
+    at = tree.parent(at)
+  }
+
+  false
+}
+
+// Names with the same answer here have the same Watch.
+pub fn Script.watch_key(self, name: Id) -> (Holder, Bool) {
+  (sharing.holder_of(@tree, name), is_unknown_import(@tree, name))
+}
+
 pub fn Script.watch(self, name: Id) -> Watch {
   tree = @tree
   variable = tree.variable(name)
-  origins = sharing.origins(@flows, sharing.holder_of(tree, name))
+  var origins = sharing.origins(@flows, sharing.holder_of(tree, name))
+  if is_unknown_import(tree, name) { origins.push(:outside) }
   aliases = Reach.of(@flows, origins, :included)
 
   // Unrecognized code can change what it was given, and can call the script's functions.

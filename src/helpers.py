@@ -1,8 +1,11 @@
 # ---- Added by single-pass: what it takes to stream the log. ----
 import builtins as _py
 import collections as _collections
+import contextvars as _contextvars
 import itertools as _itertools
 import os as _os
+import queue as _queue
+import threading as _threading
 
 
 class _Log:
@@ -48,6 +51,58 @@ class _Log:
     def check_unchanged(records, text):
         if _py.repr(records) != text:
             raise _py.SystemExit("single-pass: a record was changed, and later passes wouldn't see that")
+
+
+class _Pass:
+    """Reads the log once, and hands each batch of records to each calculation in turn."""
+
+    def __init__(self, log):
+        self.log, self.calculations = log, []
+
+    def add(self, calculate):
+        self.calculations.append(_Calculation(calculate))
+        return self.calculations[-1].result
+
+    def run(self):
+        for batch in _itertools.chain(self.log.batches(), [None]):
+            for calculation in self.calculations:
+                calculation.feed(batch)
+
+
+class _Calculation:
+    """Runs the script's own code, so sums round and ties break exactly as they did.
+
+    Its thread is only there to pause it between batches: no two ever run at once. An error is kept
+    until the script asks for the result, which is where it happened before.
+    """
+
+    def __init__(self, calculate):
+        self.inbox, self.paused = _queue.SimpleQueue(), _queue.SimpleQueue()
+        self.is_done, self.value, self.error = False, None, None
+        _threading.Thread(target=_contextvars.copy_context().run, args=(self.work, calculate), daemon=True).start()
+        self.paused.get()
+
+    def work(self, calculate):
+        try:
+            self.value = calculate(_itertools.chain.from_iterable(_py.iter(self.next_batch, None)))
+        except _py.BaseException as error:
+            self.error = error
+        self.is_done = True
+        self.paused.put(None)
+
+    def next_batch(self):
+        self.paused.put(None)
+        return self.inbox.get()
+
+    def feed(self, batch):
+        if not self.is_done:
+            self.inbox.put(batch)
+            self.paused.get()
+
+    def result(self):
+        if self.error is not None:
+            raise self.error
+        return self.value
 
 
 def _rereadable(path):

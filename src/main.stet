@@ -8,6 +8,7 @@ import ./effects { Script }
 import ./loading { Obstacle }
 import ./python { InvalidScript }
 import ./rewrite
+import ./schedule { Schedule }
 import ./survey { NoLog, Survey }
 import ./tree { Tree }
 
@@ -29,7 +30,8 @@ type Failure { trouble: Trouble, message: Text }
 
 fn rewritten(source: [u8]) -> Text {
   script = Script.new(Tree.parse(source))
-  text = rewrite.streaming_version(script.tree, Survey.of(script))
+  survey = Survey.of(script)
+  text = rewrite.streaming_version(script.tree, survey, Schedule.of(script, survey))
   _ = Tree.parse(text) catch e { panic("the rewrite isn't valid Python: {e.message}") }
   text
 }

@@ -1,15 +1,17 @@
 // Writes the streaming version of a script.
 import ./edits { Edit }
 import ./library
+import ./schedule { Calculation, Schedule }
 import ./survey { Survey, reserved }
 import ./tree { Id, Region, Tree, Var }
 
 const helpers: [u8] = embed "helpers.py"
 
-pub fn streaming_version(tree: Tree, survey: Survey) -> Text {
+pub fn streaming_version(tree: Tree, survey: Survey, schedule: Schedule) -> Text {
   var writer = Writer {
     tree,
     survey,
+    schedule,
     taken: Set.of(tree.variables.map(variable => "{variable.name}")),
   }
 
@@ -18,7 +20,12 @@ pub fn streaming_version(tree: Tree, survey: Survey) -> Text {
   var changes = survey.block.steps.filter_map(step => edits.own_line(tree, step.statement))
   changes.append(helper_edits(tree))
   changes.push(writer.load_edit())
-  for use in survey.uses { changes.append(use.edits) }
+  for members in schedule.shared_passes() { changes.push(writer.pass_edit(members)) }
+  changes.append(writer.results)
+  for calculation in schedule.calculations {
+    if calculation.why_unmerged is not none { changes.append(calculation.use.edits) }
+  }
+
   edits.apply(tree.source, 0, tree.source.size, changes)
 }
 
@@ -41,7 +48,13 @@ fn helper_edits(tree: Tree) -> List<Edit> {
   [Edit { start: line_end, end: line_end, text: "\n\n\n{text}" }]
 }
 
-type Writer { tree: read Tree, survey: read Survey, taken: Set<Text> }
+type Writer {
+  tree: read Tree,
+  survey: read Survey,
+  schedule: read Schedule,
+  taken: Set<Text>,
+  results: List<Edit> = [],  // These replace each calculation with a call for its result.
+}
 
 // Returns a name that nothing else in the script has.
 fn Writer.new_name(edit self, base: Str) -> Text {
@@ -119,4 +132,62 @@ fn file_checks(tree: Tree, region: Region) -> List<Edit> {
   }
 
   changes
+}
+
+// Inserts a pass above the step of its first calculation.
+fn Writer.pass_edit(edit self, members: [Size]) -> Edit {
+  tree = @tree
+  step = @schedule.calculations[members[0]].step
+  statement = @survey.block.steps[step].statement
+  indent = edits.indentation(tree, statement)
+  var text = "_pass = _Pass(_log)\n\n", written = Map<Text, Text>(), results = List<Edit>()
+  for member in members {
+    calculation = @schedule.calculations[member]
+    use = calculation.use
+    definition = @definition(calculation, step, "{indent}    ")
+    if not use.purpose.is_reusable or not written.has(definition) {
+      name = @new_name(suggested_name(tree, calculation))
+      text.add("{indent}@_pass.add\n{indent}def {name}{definition}\n")
+      written[definition] = name
+    }
+
+    results.push(
+      edits.replacing(
+        tree,
+        use.node,
+        "{written.get(definition) else panic("it was just written")}()",
+      )
+    )
+  }
+
+  @results.append(results)
+  edits.above(tree, statement, "{text}{indent}_pass.run()\n\n{indent}")
+}
+
+fn suggested_name(tree: Tree, calculation: Calculation) -> Text {
+  use = calculation.use
+  if tree.assigned(tree.parent(use.node)) is some(variable) { return tree.variables[variable].name }
+  "{use.purpose.name}_{tree.line(use.node)}"
+}
+
+// Returns the parameters and the body of a calculation's function, for a pass before the step
+// `first`.
+fn Writer.definition(self, calculation: Calculation, first: Size, indent: Str) -> Text {
+  tree = @tree
+  use = calculation.use
+  repeated = calculation.preparation.keys()
+    .filter(step => step >= first)
+    .sorted()
+    .map(step => @survey.block.steps[step])
+  var lines = repeated.map(step => edits.statement_text(tree, step.statement, @results, indent))
+  lines.push("return {edits.expression_text(tree, use.node, use.edits + @results, indent)}")
+
+  // A variable that the function sets is its own, so the script's value has to be passed in.
+  own = repeated.flat_map(step => tree.bound_in(step.region))
+  live = calculation.readings.filter(
+    reading => reading.step >= first and (reading.source else -1) < first
+  )
+  parameters = ["{tree.name(use.name)}"]
+    + kept_values(tree, live.map(reading => reading.variable).filter(variable => own.has(variable)))
+  "({parameters.join(", ")}):\n{lines.map(line => "{indent}{line}\n").join("")}"
 }

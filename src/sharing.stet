@@ -58,9 +58,7 @@ pub fn holder_of(tree: Tree, name: Id) -> Holder {
 // Returns what an expression's value may have in common with other values.
 pub fn shares(tree: Tree, id: Id) -> List<Share> {
   if tree.library_name(id) is some(name) {
-    if library.is_known(name) {
-      return if tree.kind(id) == :load { [] } else { shares_of_module(tree, id) }
-    }
+    if library.is_known(name) { return shares_of_module(tree, id) }
 
     return if name == "sys.stdin" { only(:iterator) } else { only(:outside) }
   }

@@ -220,3 +220,14 @@ pub fn Tree.always_sets(self, statement: Id, variable: Var) -> Bool {
 fn Tree.block_sets(self, statement: Id, role: Role, variable: Var) -> Bool {
   @children_as(statement, role).any(inner => @always_sets(inner, variable))
 }
+
+// Returns a variable that a statement both reads and sets, and that may have no value before it.
+pub fn Tree.unset_input(self, statement: Id) -> Var? {
+  bound = @bound_in(@region(statement))
+  for id in @inputs(@region(statement)) {
+    variable = @variable(id)
+    if bound.has(variable) and not @is_set_between(variable, 0, statement) { return variable }
+  }
+
+  none
+}

@@ -70,6 +70,77 @@ case("""
         if i > 2: break
     """, 2)
 
+# Calculations that don't depend on each other share a pass.
+case('''
+    print(len(rows), sum(r['fuel'] for r in rows), math.fsum(r['fuel'] for r in rows))
+    print(max(rows, key=lambda r: r['temp']), min(rows, key=lambda r: r['temp']))  # These have ties.
+    print(Counter(r['site'] for r in rows).most_common(), heapq.nlargest(3, rows, key=lambda r: r['temp']))
+    alerts.send(sorted({r['state'] for r in rows}))
+    LIMIT = 80
+    print(f"""é {len([r for r in rows
+      if r['temp'] > LIMIT]):>{len(rows) % 7}}
+    # {any(r['temp'] > LIMIT for r in rows)}""")
+    LIMIT += 5
+    print(rows[0], rows[-1], rows[:2], statistics.mean(r['temp'] for r in rows if r['temp'] > LIMIT))
+    for site in 'AB': print(site, 100 / len(rows), not[r for r in rows if r['temp'] > 99])
+    ''', 1)
+
+# A calculation waits for the results that it needs, and for no others.
+case("""
+    average = sum(r['temp'] for r in rows) / len(rows)
+    print(sum(1 for r in rows if r['temp'] > average))
+    if rows: average = statistics.mean(r['fuel'] for r in rows)
+    else: average = 0
+    average = round(average, 2)
+    print(sum(1 for r in rows if r['fuel'] > average))
+    """, 2)
+case("""
+    top = max(r['temp'] for r in rows)
+    second = max(r['temp'] for r in rows if r['temp'] < top)
+    print(max(r['temp'] for r in rows if r['temp'] < second), len(rows))
+    """, 3)
+case("print(sum(r['temp'] / len(rows) for r in rows))", 2)
+case("""
+    limit = 70
+    print(len(rows))
+    if len(sys.argv) > 5: limit = 80
+    limit = limit + 1
+    print(sum(r['temp'] > limit for r in rows))
+    """, 1)
+
+# It also waits for whatever may change its inputs.
+for change in ["alerts.lower()", "alerts.limits['temp'] = 80"]:
+    case(f"print(len(rows))\n{change}\nprint(sum(r['temp'] > alerts.limits['temp'] for r in rows))", 2)
+case("""
+    sites = {'A'}
+    same = sites
+    print(sum(r['site'] in sites for r in rows))
+    same.add('B')
+    print(sum(r['site'] in sites for r in rows))
+    """, 2)
+case("""
+    def is_hot(r): return r['temp'] > limit
+    limit = 70
+    print(sum(map(is_hot, rows)))
+    limit = 80
+    print(sum(map(is_hot, rows)))
+    """, 2)
+case("""
+    import decimal
+    print(sum(decimal.Decimal(r['temp']) / 7 for r in rows))
+    decimal.getcontext().prec = 5
+    print(sum(decimal.Decimal(r['temp']) / 7 for r in rows))
+    """, 2)
+case("for site in 'ABC': print(sum(r['fuel'] for r in rows if r['site'] == site))", 3)
+
+# An error comes where it did before, and only if that line is reached.
+case("""
+    print(len(rows))
+    if len(rows) < 5: print(max(r['missing'] for r in rows))
+    try: print(sum(1 / (r['temp'] - 75) for r in rows))
+    except ZeroDivisionError as error: print(error)
+    """, 1)
+
 for size in [2500, 1000, 1, 0]:
     write_log(size)
     for source, opens in cases:

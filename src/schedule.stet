@@ -1,0 +1,245 @@
+// Works out what each use of the records depends on, and has the planner put them in passes.
+//
+// A calculation that joins an earlier pass runs before the lines that prepare its inputs. If those
+// lines only work out values, it repeats them for itself. Otherwise it has to wait for them.
+import ./block { Block, repeater }
+import ./effects { Effects, Script, Watch }
+import ./plan { Scan }
+import ./sharing { Holder }
+import ./survey { Survey }
+import ./tree { Id, Tree, Var }
+import ./uses { Use }
+
+// A variable that's read at one step, and the step that last changed it since the load.
+pub data Reading { variable: Var, step: Size, source: Size? }
+
+// A place that a calculation can't be moved above, and the input that it may change.
+pub data Barrier { step: Size, at: Id, name: Id? }
+
+pub data Calculation {
+  use: Use,
+  step: Size,
+  why_unmerged: Text? = none,
+  needs: Map<Size, Id> = Map(),  // Each calculation that it needs, and the name that brings it in.
+  barrier: Barrier? = none,  // The last one.
+  preparation: Set<Size> = Set(),  // The steps that it can repeat.
+  readings: List<Reading> = [],
+}
+
+pub data Schedule { calculations: List<Calculation>, scans: List<Scan>, passes: List<Size> }
+
+pub fn Schedule.of(script: Script, survey: Survey) -> Schedule {
+  var tracer = Tracer { script, survey }
+  for use in survey.uses {
+    calculation = tracer.trace(use)
+    tracer.done.push(calculation)
+  }
+
+  scans = tracer.done.map(calculation => Scan {
+    step: calculation.step,
+    ready: if calculation.barrier is some(barrier) { barrier.step + 1 } else { 0 },
+    needs: calculation.needs.keys(),
+    is_mergeable: calculation.why_unmerged is none,
+  })
+
+  Schedule { calculations: tracer.done, passes: plan.assign_passes(scans), scans }
+}
+
+// Returns the calculations in each shared pass.
+pub fn Schedule.shared_passes(self) -> List<List<Size>> {
+  var members = List.filled(@passes.max() else 0, List<Size>())
+  for position, pass in @passes {
+    if pass != plan.unmerged { members[pass - 1].push(position) }
+  }
+
+  members
+}
+
+type Tracer {
+  script: read Script,
+  survey: read Survey,
+  done: List<Calculation> = [],
+  watches: Map<(Holder, Bool), Watch> = Map(),
+}
+
+// A name whose value is needed at a step. `cause` is the calculation's own name that led to it.
+data Need { name: Id, step: Size, cause: Id, can_repeat: Bool }
+
+fn Tracer.trace(edit self, use: Use) -> Calculation {
+  script = @script
+  tree = script.tree
+  step = @survey.block.step_at(use.name) else panic("the survey only has uses in the block")
+  var calculation = Calculation { use, step }
+  done = script.effects([tree.region(use.node)])
+  names =
+    @outside_calculations(tree.inputs(tree.region(use.node)), use.node).filter(id => id != use.name)
+  calculation.why_unmerged =
+    @objection(use, step, done) else @objection_to_inputs(use, step, names + done.called_inputs)
+  if calculation.why_unmerged is not none { return calculation }
+
+  for inner in @calculations_in(use.node) { calculation.needs[inner] = @done[inner].use.node }
+  var pending = names.map(name => Need { name, step, cause: name, can_repeat: true })
+  pending.append(done.called_inputs.map(name => Need {
+    name,
+    step,
+    cause: name,
+    can_repeat: false,
+  }))
+
+  while pending.pop() is some(need) { pending.append(@follow(edit calculation, need)) }
+  if script.has_hidden_settings { @wait_for_settings(edit calculation) }
+  calculation
+}
+
+fn Tracer.calculations_in(self, id: Id) -> List<Size> {
+  var found = List<Size>()
+  for position, calculation in @done {
+    if @script.tree.contains(id, calculation.use.node) { found.push(position) }
+  }
+
+  found
+}
+
+// Leaves out the names that belong to the calculations inside a node.
+fn Tracer.outside_calculations(self, names: [Id], id: Id) -> List<Id> {
+  inner = @calculations_in(id)
+  names.filter(
+    name => not inner.any(position => @script.tree.contains(@done[position].use.node, name))
+  )
+}
+
+fn Tracer.watch(edit self, name: Id) -> Watch {
+  script = @script
+  @watches.get_or_insert_by(script.watch_key(name), () => script.watch(name))
+}
+
+// Says why a use can't run at another time, whatever its inputs are.
+fn Tracer.objection(self, use: Use, step: Size, done: Effects) -> Text? {
+  tree = @script.tree
+  statement = @survey.block.steps[step].statement
+  if @script.first_effect(done) is some(effect) { return effect }
+  if use.purpose is :walk | :for_loop {
+    return "{tree.quote(tree.parent(use.node))} isn't a recognized calculation"
+  }
+
+  if tree.bound_in(tree.region(use.node)) is [variable, ..] {
+    return "it also sets `{tree.variables[variable].name}`"
+  }
+
+  inner = @calculations_in(use.node).filter(position => @done[position].why_unmerged is none)
+  for other in @survey.uses {
+    is_known =
+      other.name == use.name or inner.any(position => @done[position].use.name == other.name)
+    if tree.contains(use.node, other.name) and not is_known {
+      return "it has another scan inside it, on line {tree.line(other.name)}"
+    }
+  }
+
+  if not use.purpose.is_reusable and repeater(tree, use.node, statement) is some(outer) {
+    return "it makes a new collection each time around line {tree.line(outer)}"
+  }
+
+  if @script.has_hidden_settings and @survey.block.steps[step].effects.unknown_code() is [at, ..] {
+    return "{tree.quote(at)} on line {tree.line(at)} may change how numbers are worked out"
+  }
+
+  none
+}
+
+// A pass runs between steps, so it can't see what its own step does first.
+fn Tracer.objection_to_inputs(edit self, use: Use, step: Size, names: [Id]) -> Text? {
+  tree = @script.tree
+  around = @survey.block.steps[step]
+  outer = repeater(tree, use.node, around.statement)
+  for name in names {
+    is_local = tree.is_local_to(tree.variable(name), around.region)
+    changes = @watch(name)
+      .possible_changes(tree, around.effects)
+      .filter(
+        at => not tree.contains(use.node, at)
+          and (outer is not none or not runs_after(tree, at, use.node))
+      )
+    if not is_local and changes.is_empty() { continue }
+    if outer is some(repeating) {
+      return "it runs again each time around line {tree.line(repeating)}, where `{tree.name(name)}` may differ"
+    }
+
+    return "it uses `{tree.name(name)}`, which may change inside the same statement, from line {tree.line(around.statement)}"
+  }
+
+  none
+}
+
+// Says whether a change is sure to come after an expression of the same step.
+fn runs_after(tree: Tree, change: Id, expression: Id) -> Bool {
+  tree.contains(change, expression) or tree.path_up(change).any(outer => {
+    is_its_target = tree.role(outer) == :target
+      and tree.kind(tree.parent(outer)) is :assign | :update
+      and tree.contains(tree.parent(outer), expression)
+      and not tree.contains(outer, expression)
+    is_its_target
+      or (outer > expression and tree.kind(outer) is :assign | :update | :expression_statement)
+  })
+}
+
+// Records where a value comes from, and returns what's needed to work it out.
+fn Tracer.follow(edit self, edit calculation: Calculation, need: Need) -> List<Need> {
+  tree = @script.tree
+  variable = tree.variable(need.name)
+  watch = @watch(need.name)
+  last = @survey.block.last_change(tree, watch, @survey.load.filling.step + 1, need.step)
+  calculation.readings.push(Reading {
+    variable,
+    step: need.step,
+    source: last.map(change => change.0),
+  })
+
+  (source, at) = last else return []
+  step = @survey.block.steps[source]
+  is_always_set = tree.always_sets(step.statement, variable)
+  has_value = is_always_set or tree.is_set_between(variable, 0, step.statement)
+  if not need.can_repeat or not has_value or not @can_repeat(source) {
+    calculation.wait_for(Barrier { step: source, at, name: need.name })
+    return []
+  }
+
+  var more = if is_always_set { List<Need>() } else { [Need { ..need, step: source }] }
+  if not calculation.preparation.add(source) { return more }
+  for inner in @calculations_in(step.statement) {
+    _ = calculation.needs.get_or_insert(inner, need.cause)
+  }
+
+  for name in @outside_calculations(tree.inputs(step.region), step.statement) {
+    more.push(Need { name, step: source, cause: need.cause, can_repeat: true })
+  }
+
+  // A function reads the script's own variables, and wouldn't see a calculation's copies.
+  more + step.effects.called_inputs.map(name => Need {
+    name,
+    step: source,
+    cause: need.cause,
+    can_repeat: false,
+  })
+}
+
+fn Tracer.can_repeat(self, position: Size) -> Bool {
+  tree = @script.tree
+  step = @survey.block.steps[position]
+  tree.kind(step.statement) is not :with_statement | :class | :delete
+    and @script.first_effect(step.effects) is none
+    and @calculations_in(step.statement).all(inner => @done[inner].why_unmerged is none)
+    and tree.unset_input(step.statement) is none
+}
+
+fn Calculation.wait_for(edit self, barrier: Barrier) {
+  if @barrier is some(known) and known.step >= barrier.step { return }
+  @barrier = barrier
+}
+
+fn Tracer.wait_for_settings(self, edit calculation: Calculation) {
+  for step in @survey.load.filling.step + 1..calculation.step {
+    if @survey.block.steps[step].effects.unknown_code() is [at, ..] {
+      calculation.wait_for(Barrier { step, at, name: none })
+    }
+  }
+}
