@@ -20,7 +20,11 @@ pub type Script {
 pub type Manner = writes | looks_up | consumes
 
 // A place where an object may be changed.
-pub data Change { at: Id, manner: Manner, object: List<Share> }
+pub data Change { at: Id, manner: Manner, subject: Id, object: List<Share> }
+
+fn Change.of(tree: Tree, at: Id, manner: Manner, subject: Id) -> Change {
+  Change { at, manner, subject, object: sharing.shares(tree, subject) }
+}
 
 pub fn Script.new(take tree: Tree) -> Script {
   flows = sharing.all_flows(tree)
@@ -48,11 +52,7 @@ pub fn Script.new(take tree: Tree) -> Script {
     }
 
     if script.is_consumed(id) {
-      script.changes.push(Change {
-        at: id,
-        manner: :consumes,
-        object: sharing.shares(script.tree, id),
-      })
+      script.changes.push(Change.of(script.tree, id, :consumes, id))
     }
   }
 
@@ -71,29 +71,24 @@ fn Script.is_consumed(self, id: Id) -> Bool {
 fn Script.change_at(self, id: Id) -> Change? {
   tree = @tree
   match tree.kind(id) {
-    :store_part => Change {
-      at: id,
-      manner: :writes,
-      object: sharing.shares(tree, tree.part(id, :value)),
-    }
+    :store_part => Change.of(tree, id, :writes, tree.part(id, :value))
     :update => {
-      object = sharing.shares(tree, tree.part(id, :target))
-      is_in_place = @collections.may_be(object + sharing.shares(tree, tree.part(id, :value)))
-      if is_in_place { Change { at: id, manner: :writes, object } } else { none }
+      change = Change.of(tree, id, :writes, tree.part(id, :target))
+      added = sharing.shares(tree, tree.part(id, :value))
+      is_in_place = @collections.may_be(change.object + added) or @outside.may_be(change.object)
+      if is_in_place { change } else { none }
     }
     :subscript => {
-      object = sharing.shares(tree, tree.part(id, :value))
-      may_add_key = @defaultdicts.may_be(object) or @inner_defaultdicts.may_be(object)
-      if may_add_key { Change { at: id, manner: :looks_up, object } } else { none }
+      change = Change.of(tree, id, :looks_up, tree.part(id, :value))
+      may_add_key = @defaultdicts.may_be(change.object) or @inner_defaultdicts.may_be(change.object)
+      if may_add_key { change } else { none }
     }
-    :call => {
-      :method(behavior, receiver) = library.called(tree, id) else return none
-      object = sharing.shares(tree, receiver)
-      match behavior {
-        :stores | :stores_items | :rearranges => Change { at: id, manner: :writes, object }
-        :reads if @may_be_iterator(receiver) => Change { at: id, manner: :consumes, object }
-        else => none
-      }
+    :call => match library.called(tree, id) {
+      :method(:stores | :stores_items | :rearranges, receiver) =>
+        Change.of(tree, id, :writes, receiver)
+      :method(:reads, receiver) if @may_be_iterator(receiver) =>
+        Change.of(tree, id, :consumes, receiver)
+      else => none
     }
     else => none
   }

@@ -152,7 +152,7 @@ pub fn check_items_are_final(script: Script, statement: Id, list: Var) {
   for change in script.changes {
     if not tree.contains(statement, change.at)
         or change.manner != :writes
-        or appends.has(change.at + 2) {
+        or appends.has(change.subject) {
       continue
     }
 

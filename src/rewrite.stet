@@ -151,21 +151,24 @@ fn Writer.pass_edit(edit self, members: [Size]) -> Edit {
       written[definition] = name
     }
 
-    results.push(
-      edits.replacing(
-        tree,
-        use.node,
-        "{written.get(definition) else panic("it was just written")}()",
-      )
-    )
+    function = written.get(definition) else panic("it was just written")
+    outputs = output_names(tree, calculation)
+    assignment = if outputs.is_empty() { "" } else { "{outputs.join(", ")} = " }
+    results.push(edits.replacing(tree, use.node, "{assignment}{function}()"))
   }
 
   @results.append(results)
   edits.above(tree, statement, "{text}{indent}_pass.run()\n\n{indent}")
 }
 
+fn output_names(tree: Tree, calculation: Calculation) -> List<Text> {
+  totals = calculation.totals else return []
+  totals.outputs.map(variable => "{tree.variables[variable].name}")
+}
+
 fn suggested_name(tree: Tree, calculation: Calculation) -> Text {
   use = calculation.use
+  if output_names(tree, calculation) is [first, ..] { return first }
   if tree.assigned(tree.parent(use.node)) is some(variable) { return tree.variables[variable].name }
   "{use.purpose.name}_{tree.line(use.node)}"
 }
@@ -180,10 +183,33 @@ fn Writer.definition(self, calculation: Calculation, first: Size, indent: Str) -
     .sorted()
     .map(step => @survey.block.steps[step])
   var lines = repeated.map(step => edits.statement_text(tree, step.statement, @results, indent))
-  lines.push("return {edits.expression_text(tree, use.node, use.edits + @results, indent)}")
+  var own = repeated.flat_map(step => tree.bound_in(step.region))
+  for other in @schedule.calculations {
+    if other.totals is some(totals)
+        and calculation.preparation.has(other.step)
+        and other.step >= first {
+      own.append(copy totals.outputs)
+    }
+  }
+
+  if calculation.totals is some(totals) {
+    for start in totals.starts {
+      lines.push(
+        "{tree.variables[start.variable].name} = {edits.expression_text(tree, start.value, [], indent)}"
+      )
+    }
+
+    lines.push(edits.statement_text(tree, use.node, use.edits + @results, indent))
+    if not totals.outputs.is_empty() {
+      lines.push("return {output_names(tree, calculation).join(", ")}")
+    }
+
+    own.append(tree.bound_in(tree.region(use.node)))
+  } else {
+    lines.push("return {edits.expression_text(tree, use.node, use.edits + @results, indent)}")
+  }
 
   // A variable that the function sets is its own, so the script's value has to be passed in.
-  own = repeated.flat_map(step => tree.bound_in(step.region))
   live = calculation.readings.filter(
     reading => reading.step >= first and (reading.source else -1) < first
   )

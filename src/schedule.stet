@@ -7,6 +7,7 @@ import ./effects { Effects, Script, Watch }
 import ./plan { Scan }
 import ./sharing { Holder }
 import ./survey { Survey }
+import ./totals { Totals }
 import ./tree { Id, Tree, Var }
 import ./uses { Use }
 
@@ -19,6 +20,7 @@ pub data Barrier { step: Size, at: Id, name: Id? }
 pub data Calculation {
   use: Use,
   step: Size,
+  totals: Totals? = none,  // A loop that's a step of its own has these.
   why_unmerged: Text? = none,
   needs: Map<Size, Id> = Map(),  // Each calculation that it needs, and the name that brings it in.
   barrier: Barrier? = none,  // The last one.
@@ -70,11 +72,19 @@ fn Tracer.trace(edit self, use: Use) -> Calculation {
   tree = script.tree
   step = @survey.block.step_at(use.name) else panic("the survey only has uses in the block")
   var calculation = Calculation { use, step }
-  done = script.effects([tree.region(use.node)])
-  names =
-    @outside_calculations(tree.inputs(tree.region(use.node)), use.node).filter(id => id != use.name)
+  if use.purpose == :for_loop and use.node == @survey.block.steps[step].statement {
+    calculation.totals = Totals.of(script, @survey, step)
+  }
+
+  (done, inputs) = match calculation.totals {
+    some(totals) =>
+      (totals.effects(script, use.node, tree.variable(use.name)), totals.inputs(tree, use.node))
+    none => (script.effects([tree.region(use.node)]), tree.inputs(tree.region(use.node)))
+  }
+
+  names = @outside_calculations(inputs, use.node).filter(id => id != use.name)
   calculation.why_unmerged =
-    @objection(use, step, done) else @objection_to_inputs(use, step, names + done.called_inputs)
+    @objection(calculation, done) else @objection_to_inputs(use, step, names + done.called_inputs)
   if calculation.why_unmerged is not none { return calculation }
 
   for inner in @calculations_in(use.node) { calculation.needs[inner] = @done[inner].use.node }
@@ -114,15 +124,18 @@ fn Tracer.watch(edit self, name: Id) -> Watch {
 }
 
 // Says why a use can't run at another time, whatever its inputs are.
-fn Tracer.objection(self, use: Use, step: Size, done: Effects) -> Text? {
+fn Tracer.objection(self, calculation: Calculation, done: Effects) -> Text? {
   tree = @script.tree
+  Calculation { use, step, .. } = calculation
   statement = @survey.block.steps[step].statement
   if @script.first_effect(done) is some(effect) { return effect }
-  if use.purpose is :walk | :for_loop {
-    return "{tree.quote(tree.parent(use.node))} isn't a recognized calculation"
-  }
-
-  if tree.bound_in(tree.region(use.node)) is [variable, ..] {
+  if calculation.totals is some(totals) {
+    if totals.objection(tree, use.node, done) is some(reason) { return reason }
+  } else if use.purpose == :for_loop {
+    return "it's inside the statement on line {tree.line(statement)}"
+  } else if use.purpose == :walk {
+    return "it isn't a recognized calculation"
+  } else if tree.bound_in(tree.region(use.node)) is [variable, ..] {
     return "it also sets `{tree.variables[variable].name}`"
   }
 
@@ -187,7 +200,16 @@ fn Tracer.follow(edit self, edit calculation: Calculation, need: Need) -> List<N
   tree = @script.tree
   variable = tree.variable(need.name)
   watch = @watch(need.name)
-  last = @survey.block.last_change(tree, watch, @survey.load.filling.step + 1, need.step)
+  first = @survey.load.filling.step + 1
+  var last = @survey.block.last_change(tree, watch, first, need.step)
+
+  // A merged loop is known to change nothing but its outputs.
+  while last is some((position, _))
+      and @merged_loop(position) is some(totals)
+      and not totals.outputs.has(variable) {
+    last = @survey.block.last_change(tree, watch, first, position)
+  }
+
   calculation.readings.push(Reading {
     variable,
     step: need.step,
@@ -196,9 +218,10 @@ fn Tracer.follow(edit self, edit calculation: Calculation, need: Need) -> List<N
 
   (source, at) = last else return []
   step = @survey.block.steps[source]
-  is_always_set = tree.always_sets(step.statement, variable)
+  merged_loop = @merged_loop(source)
+  is_always_set = tree.always_sets(step.statement, variable) or merged_loop is not none
   has_value = is_always_set or tree.is_set_between(variable, 0, step.statement)
-  if not need.can_repeat or not has_value or not @can_repeat(source) {
+  if not need.can_repeat or not has_value or (merged_loop is none and not @can_repeat(source)) {
     calculation.wait_for(Barrier { step: source, at, name: need.name })
     return []
   }
@@ -220,6 +243,18 @@ fn Tracer.follow(edit self, edit calculation: Calculation, need: Need) -> List<N
     cause: need.cause,
     can_repeat: false,
   })
+}
+
+fn Tracer.merged_loop(self, step: Size) -> Totals? {
+  for calculation in @done {
+    if calculation.step == step
+        and calculation.totals is not none
+        and calculation.why_unmerged is none {
+      return calculation.totals
+    }
+  }
+
+  none
 }
 
 fn Tracer.can_repeat(self, position: Size) -> Bool {

@@ -169,7 +169,10 @@ fn Survey.check_records(self, script: Script) {
   records = @records(script)
   loader = script.effects(@load.regions(@block))
   for change in script.changes {
-    if change.manner == :writes and not loader.covers(change.at) and records.may_be(change.object) {
+    if change.manner == :writes
+        and not loader.covers(change.at)
+        and records.may_be(change.object)
+        and not is_own_field(tree, records, change.subject) {
       reason = "{tree.quote(change.at)} may change a record, which is only possible while it's being loaded"
       fail obstacle(tree, change.at, reason)
     }
@@ -187,4 +190,27 @@ fn Survey.check_records(self, script: Script) {
       )
     }
   }
+}
+
+// A summary such as `{"top": r, "values": []}` may hold a record in one field, and the script's own
+// list in another. This says whether `summary["values"]` is a field that's never given a record.
+fn is_own_field(tree: Tree, records: Reach, id: Id) -> Bool {
+  if tree.kind(id) is not :subscript | :store_part or records.may_be(sharing.shares(tree, id + 1)) {
+    return false
+  }
+
+  key = tree.child(id, :key) else return false
+  if tree.kind(key) != :string { return false }
+
+  var values = List<Id>()
+  for same in tree.all(tree.region(0), :string) {
+    if tree.role(same) != :key or tree.name(same) != tree.name(key) { continue }
+    owner = tree.parent(same)
+    if tree.kind(owner) == :dict { values.push(tree.after(same)) }
+    if tree.kind(owner) == :store_part and tree.kind(tree.parent(owner)) == :assign {
+      values.push(tree.part(tree.parent(owner), :value))
+    }
+  }
+
+  not values.is_empty() and not values.any(value => records.may_be(sharing.shares(tree, value)))
 }

@@ -34,3 +34,10 @@ test "a script that changes records, or compares their identities, is refused" {
     .starts_with("4: `r is not top` tells")
   expect surveyed("top = max(rows, default=None)\nprint(top is None)") == "extreme"
 }
+
+test "a summary's own fields can be changed, but not a record that it holds" {
+  summary = "s = \{'top': rows[0], 'all': []}\n"
+  expect surveyed("{summary}s['all'].append(1)") == "first or last"
+  expect surveyed("{summary}s['top'].clear()")
+    .starts_with("4: `s['top'].clear()` may change a record")
+}

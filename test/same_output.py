@@ -133,6 +133,75 @@ case("""
     """, 2)
 case("for site in 'ABC': print(sum(r['fuel'] for r in rows if r['site'] == site))", 3)
 
+# Loops that only build their own totals are merged too.
+case("""
+    total, count = 0.0, 0
+    by_site = defaultdict(float)
+    stats = {}
+    worst = best = None
+    print(len(rows))
+    for r in rows:
+        if r['state'] == 'off': continue
+        total += r['fuel']
+        count += 1
+    for r in rows:
+        site = r['site']
+        by_site[site] += r['fuel']
+    for r in rows:
+        entry = stats.setdefault(r['site'], {'name': r['site'], 'temps': set(), 'top': r})
+        entry['temps'].add(r['temp'])
+        if r['temp'] >= entry['top']['temp']: entry['top'] = r
+    for r in rows:
+        if worst is None or r['temp'] > worst['temp']: worst = r
+    for n, r in enumerate(rows):
+        best = r
+        if n == 1200: break
+    print(total, count, by_site, stats, worst, best)
+    """, 1)
+case("""
+    totals, counts = {}, Counter()
+    print(sum(r['temp'] > len(rows) / 30 for r in rows))
+    for r in rows:
+        totals[r['site']] = totals.get(r['site'], 0) + r['temp']
+        counts[r['site']] += 1
+    averages = {site: totals[site] / counts[site] for site in totals}
+    above = 0
+    for r in rows:
+        if r['temp'] > averages[r['site']]: above += 1
+    print(averages, above)
+    """, 2)
+
+# A loop isn't moved if another line could tell.
+for middle, last in [
+    ("same = seen", "print(same)"),
+    ("print(seen)", "print(seen)"),
+    ("", "print(r)"),
+    ("seen = {'all': others}", "print(others)"),
+]:
+    case(f"""
+        seen = {{'all': set()}}
+        others = set()
+        print(len(rows), others)
+        {middle}
+        for r in rows: seen['all'].add(r['site'])
+        {last}
+        """, 2)
+case("""
+    known = defaultdict(int)
+    print(len(rows), known)
+    print(sum(known[r['site']] for r in rows))
+    print(known)
+    """, 2)
+whole("""
+    try:
+        rows = list(open('log.csv'))
+        n = len(rows)
+        total = 0
+        for r in rows: total += 1 / (total < 3)
+    except ZeroDivisionError:
+        print(total)
+    """, 3)
+
 # An error comes where it did before, and only if that line is reached.
 case("""
     print(len(rows))

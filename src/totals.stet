@@ -1,0 +1,145 @@
+// Recognizes the variables that a loop over the records works out.
+//
+// A merged loop runs early, so it mustn't change anything that the script can see. It starts its
+// own totals afresh, and hands them over where the loop used to be.
+import ./effects { Effects, Script }
+import ./sharing
+import ./survey { Survey }
+import ./tree { Id, Tree, Var }
+
+// The `total = 0` before a loop.
+pub data Start { variable: Var, statement: Id, value: Id }
+
+pub data Totals { starts: List<Start> = [], outputs: List<Var> = [] }
+
+pub fn Totals.of(script: Script, survey: Survey, step: Size) -> Totals {
+  tree = script.tree
+  for_loop = survey.block.steps[step]
+  var totals = Totals {}
+  for name in tree.inputs(for_loop.region) {
+    variable = tree.variable(name)
+    if totals.outputs.has(variable)
+        or script.watch(name).visible_changes(tree, for_loop.effects).is_empty() {
+      continue
+    }
+
+    if start_of(script, survey, step, variable) is some(start) {
+      totals.starts.push(start)
+      totals.outputs.push(variable)
+    }
+  }
+
+  for variable in tree.bound_in(for_loop.region) {
+    if tree.later_read(variable, for_loop.statement) is not none {
+      totals.outputs.push_unique(variable)
+    }
+  }
+
+  totals
+}
+
+pub fn Totals.owns(self, variable: Var) -> Bool { @starts.any(start => start.variable == variable) }
+
+// Returns a variable's first value, if nothing can have seen the variable between there and the
+// loop.
+fn start_of(script: Script, survey: Survey, loop_step: Size, variable: Var) -> Start? {
+  tree = script.tree
+  steps = survey.block.steps
+  known = tree.variables[variable]
+  mentions = known.bindings + known.reads
+  is_in_function = mentions.any(id => {
+    around = sharing.function_around(tree, id)
+    around != known.scope and tree.kind(around) == :function
+  })
+
+  position = try steps[..loop_step].find_last_where(
+    step => mentions.any(id => step.effects.covers(id))
+      or (is_in_function and not step.effects.unknown_code().is_empty())
+  )
+
+  step = steps[position]
+  value = try first_value(tree, step.statement, variable)
+  if script.first_effect(step.effects) is not none
+      or survey.uses.any(use => step.region.has(use.name)) {
+    return none
+  }
+
+  for name in tree.inputs(step.region) + step.effects.called_inputs {
+    if survey.block.last_change(tree, script.watch(name), position, loop_step) is not none {
+      return none
+    }
+  }
+
+  Start { variable, statement: step.statement, value }
+}
+
+// Finds the value in `x = value`, `x, y = value, other` or `x = y = 0`.
+fn first_value(tree: Tree, statement: Id, variable: Var) -> Id? {
+  if tree.kind(statement) != :assign { return none }
+  value = tree.part(statement, :value)
+  targets = tree.children_as(statement, :target)
+  if targets.size > 1 and tree.kind(value) != :constant { return none }
+  if targets.any(id => is_name_of(tree, id, variable)) { return value }
+
+  if tree.kind(targets[0]) != :tuple or tree.kind(value) != :tuple { return none }
+  names = tree.children(targets[0])
+  values = tree.children(value)
+  if names.size != values.size or (names + values).any(id => tree.kind(id) == :starred) {
+    return none
+  }
+
+  values[try names.find_last_where(id => is_name_of(tree, id, variable))]
+}
+
+fn is_name_of(tree: Tree, id: Id, variable: Var) -> Bool {
+  tree.kind(id) == :store and tree.variable(id) == variable
+}
+
+// Returns what a loop does, apart from building its own totals.
+// The survey has made sure that it leaves the records alone.
+pub fn Totals.effects(self, script: Script, for_loop: Id, records: Var) -> Effects {
+  regions =
+    @starts.map(start => script.tree.region(start.statement)) + [script.tree.region(for_loop)]
+  script.effects(regions, @starts.map(start => start.variable) + [records])
+}
+
+// Returns the names whose values a loop needs. An output keeps its old value if the loop doesn't
+// set it.
+pub fn Totals.inputs(self, tree: Tree, for_loop: Id) -> List<Id> {
+  var names = tree.inputs(tree.region(for_loop))
+  for output in @outputs {
+    names.append(tree.variables[output].bindings.filter(id => tree.contains(for_loop, id)))
+  }
+
+  names.filter(name => not @owns(tree.variable(name)))
+    + @starts.flat_map(start => tree.inputs(tree.region(start.value)))
+}
+
+// Says why a loop's variables can't be moved into a function of their own.
+pub fn Totals.objection(self, tree: Tree, for_loop: Id, done: Effects) -> Text? {
+  if tree.unset_input(for_loop) is some(variable) {
+    return "it may read `{tree.variables[variable].name}` before that has a value"
+  }
+
+  for output in @outputs {
+    if not tree.is_set_between(output, 0, for_loop) {
+      return "it leaves `{tree.variables[output].name}` set for later lines"
+    }
+
+    if is_read_after_error(tree, output, for_loop) {
+      return "`{tree.variables[output].name}` may be read after an error stops it halfway"
+    }
+  }
+
+  own = tree.bound_in(tree.region(for_loop)) + @outputs
+  name = try done.called_inputs.first_where(id => own.has(tree.variable(id)))
+  "it shares `{tree.name(name)}` with a function, on line {tree.line(name)}"
+}
+
+fn is_read_after_error(tree: Tree, variable: Var, for_loop: Id) -> Bool {
+  tree.path_up(for_loop).any(outer => {
+    tree.kind(outer) == :try_statement
+      and tree.children_as(outer, :body).last() is some(last)
+      and tree.variables[variable].reads.any(id => id >= tree.after(last))
+  })
+}
