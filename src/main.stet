@@ -3,8 +3,10 @@
 // Rewrites a Python script that loads a log and scans it many times, so that it streams the log.
 import cli
 import io
+import printf
 import system
 import ./effects { Script }
+import ./explain
 import ./loading { Obstacle }
 import ./python { InvalidScript }
 import ./rewrite
@@ -28,12 +30,22 @@ table Trouble   | exit_code: u8 {
 
 type Failure { trouble: Trouble, message: Text }
 
-fn rewritten(source: [u8]) -> Text {
+data Rewritten { text: Text, explanation: Text }
+
+fn rewritten(source: [u8]) -> Rewritten {
   script = Script.new(Tree.parse(source))
   survey = Survey.of(script)
-  text = rewrite.streaming_version(script.tree, survey, Schedule.of(script, survey))
+  schedule = Schedule.of(script, survey)
+  text = rewrite.streaming_version(script.tree, survey, schedule)
   _ = Tree.parse(text) catch e { panic("the rewrite isn't valid Python: {e.message}") }
-  text
+  Rewritten { text, explanation: explain.explanation(script, survey, schedule) }
+}
+
+// The explanation keeps out of the way of a script that's printed.
+fn write(options: Options, made: Rewritten) {
+  io.save_or_print(options.out?.path(), add => add(made.text))
+  lines = made.explanation.lines().map(line => printf.replace_control_chars(line)).join("\n")
+  if options.out is none { io.print_error(lines) } else { io.write_stdout("{lines}\n") }
 }
 
 fn read_script(options: Options) -> List<u8> {
@@ -53,7 +65,7 @@ fn run(options: Options) {
     fail Failure { trouble: :bad_input, message: "{e}" }
   }
 
-  text = rewritten(source) catch e {
+  made = rewritten(source) catch e {
     (trouble, problem) = match e {
       InvalidScript(invalid) => (Trouble.bad_input, "isn't valid Python: {invalid.message}")
       NoLog(_) => (
@@ -67,9 +79,7 @@ fn run(options: Options) {
     fail Failure { trouble, message: "{options.script} {problem}" }
   }
 
-  io.save_or_print(options.out?.path(), add => add(text)) catch e {
-    fail Failure { trouble: :lost_output, message: "{e}" }
-  }
+  write(options, made) catch e { fail Failure { trouble: :lost_output, message: "{e}" } }
 }
 
 fn main() -> u8 {

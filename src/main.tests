@@ -13,10 +13,11 @@ fn failure(exit_code: u8, message: Str) -> CommandResult {
 
 test "the new script is printed or saved" with scenarios {
   with_tool(() => {
-    printed = run_command("report.py").stdout
-    expect printed.contains("rows = _log = _Log(_read_rows)\n")
-    expect run_command("report.py -o new.py").exit_code == 0
-    expect read_file("new.py") == printed
+    printed = run_command("report.py")
+    expect printed.stderr.contains("has 2 scans of it. The rewrite streams it in 1 pass.")
+    expect printed.stdout.contains("rows = _log = _Log(_read_rows)\n")
+    expect run_command("report.py -o new.py") == CommandResult { stdout: printed.stderr }
+    expect read_file("new.py") == printed.stdout
   })
 }
 

@@ -1,0 +1,162 @@
+// Says what each pass of the rewritten script does, and why it's needed.
+import ./block { repeater }
+import ./effects { Script }
+import ./library
+import ./plan
+import ./schedule { Calculation, Schedule }
+import ./sharing
+import ./survey { Survey }
+import ./tree { Id, Tree }
+
+type Report {
+  script: read Script,
+  survey: read Survey,
+  schedule: read Schedule,
+  // The calculations in each pass, shared or not, in the order that they run.
+  passes: List<List<Size>>,
+}
+
+pub fn explanation(script: Script, survey: Survey, schedule: Schedule) -> Text {
+  tree = script.tree
+  var passes = schedule.shared_passes()
+  for position, pass in schedule.passes {
+    if pass == plan.unmerged { passes.push([Size(position)]) }
+  }
+
+  passes.sort_by(members => schedule.calculations[members[0]].step)
+  report = Report { script, survey, schedule, passes }
+
+  log = survey.load.filling.binding
+  var text = "The script loads `{tree.name(log)}` on line {tree.line(log)}, and has "
+  text.add("{schedule.calculations.size.with_noun("scan", "scans")} of it. ")
+  text.add("The rewrite streams it in {passes.size.with_noun("pass", "passes")}.\n")
+  for index, members in passes {
+    text.add("\nPass {index + 1} is needed {report.reason(members)}.\n")
+    for member in members { text.add(report.listing(schedule.calculations[member])) }
+  }
+
+  text + section("Still held in memory", report.memory()) + section("Assumed", report.assumptions())
+}
+
+fn section(title: Str, lines: [Text]) -> Text {
+  if lines.is_empty() { "" } else { "\n{title}:\n{lines.map(line => "  {line}\n").join("")}" }
+}
+
+fn Report.listing(self, calculation: Calculation) -> Text {
+  tree = @script.tree
+  line = "line {tree.line(calculation.use.node)}"
+  "  {line.pad_end(9)} {label(tree, calculation).pad_end(15)} {tree.quote(calculation.use.node)}\n"
+}
+
+fn label(tree: Tree, calculation: Calculation) -> Text {
+  use = calculation.use
+  if use.purpose != :for_loop or calculation.why_unmerged is not none { return use.purpose.label }
+  body = tree.region(use.node)
+  updates = tree.all(body, :update).filter(id => tree.name(id) == "Add")
+  if not tree.all(body, :store_part).is_empty() { return "grouped total" }
+  if not updates.is_empty() {
+    return if updates.all(id => tree.text(tree.part(id, :value)) == "1") { "count" } else { "sum" }
+  }
+
+  if tree.all(body, :call).any(call => is_appending(tree, call)) { return "list" }
+  is_ranked = tree.all(body, :compare).any(id => tree.name(id) is "Lt" | "LtE" | "Gt" | "GtE")
+    or tree.all(body, :call).any(id => tree.called_name(id) is "min" | "max")
+  if is_ranked { "extreme" } else { "loop" }
+}
+
+fn is_appending(tree: Tree, call: Id) -> Bool {
+  library.called(tree, call) is :method(_, _)
+    and tree.name(tree.part(call, :callee)) is "append" | "appendleft" | "extend" | "insert"
+}
+
+fn Report.reason(self, members: [Size]) -> Text {
+  tree = @script.tree
+  first = @schedule.calculations[members[0]]
+  if first.why_unmerged is some(why) {
+    outer = repeater(tree, first.use.node, @survey.block.steps[first.step].statement)
+    return "by itself, {if outer is none { "" } else { "as many times as it's reached, " }}because {why}"
+  }
+
+  pass = @schedule.passes[members[0]]
+  if pass == 1 { return "for the results that wait for no other shared pass" }
+  for wanted in plan.Wait.all {
+    for member in members {
+      for earlier in 0..member {
+        if @schedule.passes[earlier] == pass - 1
+            and plan.wait(@schedule.scans, member, earlier) == wanted {
+          return "because {@describe_wait(wanted, member, earlier)}"
+        }
+      }
+    }
+  }
+
+  panic("a tight plan has a reason for each pass")
+}
+
+fn Report.describe_wait(self, wait: plan.Wait, later: Size, earlier: Size) -> Text {
+  tree = @script.tree
+  waiting = @schedule.calculations[later]
+  awaited = @schedule.calculations[earlier]
+  subject = "the {label(tree, waiting)} on line {tree.line(waiting.use.node)}"
+  other = "the {label(tree, awaited)} on line {tree.line(awaited.use.node)}"
+  pass = (@passes.find_where(members => members.has(earlier)) else panic("it's in a pass")) + 1
+  if wait == :needs_result {
+    cause = waiting.needs.get(earlier) else panic("the planner was given these needs")
+    through = if cause == awaited.use.node { "" } else { " uses `{tree.name(cause)}`, which" }
+    return "{subject}{through} needs the final result of {other}, from pass {pass}"
+  }
+
+  barrier = waiting.barrier else panic("only a barrier keeps a scan from being ready")
+  input = if barrier.name is some(name) {
+    "`{tree.name(name)}`"
+  } else {
+    "how numbers are worked out"
+  }
+
+  "{subject} depends on {input}, which line {tree.line(barrier.at)} may change. That line can't be run early, and pass {pass} can't wait, since {other} comes first"
+}
+
+fn Report.memory(self) -> List<Text> {
+  tree = @script.tree
+  var notes = List<Text>()
+  for calculation in @schedule.calculations {
+    use = calculation.use
+    parent = tree.parent(use.node)
+    kept = match use.purpose {
+      :list => use.node
+      :for_loop => tree.all(tree.region(use.node), :call)
+          .first_where(call => is_appending(tree, call))
+        else continue
+      :walk if tree.kind(parent) is :starred | :assign => parent
+      :walk if tree.kind(use.node) == :call and is_appending(tree, use.node) => use.node
+      else => continue
+    }
+
+    notes.push("line {tree.line(kept)}: {tree.quote(kept)} keeps every item that it's given.")
+    if tree.called_name(kept) == "sorted" and tree.kind(parent) == :subscript {
+      notes.push("  For the first few, heapq.nsmallest or heapq.nlargest would keep only those.")
+    }
+  }
+
+  notes
+}
+
+// The rewritten script can only check this for the record that a loop has just been given.
+fn Report.assumptions(self) -> List<Text> {
+  tree = @script.tree
+  records = @survey.records(@script)
+  var notes = Set<Text>()
+  for step in @survey.block.steps {
+    for call in step.effects.unknown_code() {
+      if tree.kind(call) != :call or not records.may_hold(sharing.shares_of_arguments(tree, call)) {
+        continue
+      }
+
+      notes.add(
+        "line {tree.line(call)}: {tree.quote(call)} doesn't change the records that it's given."
+      )
+    }
+  }
+
+  notes.keys()
+}

@@ -1,0 +1,52 @@
+fn explained(body: Str) -> Text {
+  script = Script.new(Tree.parse("import alerts\nrows = [float(x) for x in open('log')]\n{body}"))
+  survey = Survey.of(script)
+  explanation(script, survey, Schedule.of(script, survey))
+}
+
+test "each pass has its reason" {
+  expect explained("""
+    average = sum(rows) / len(rows)
+    above = 0
+    for r in rows:
+      if r > average: above += 1
+    for r in rows: alerts.send(r)
+    print(max(rows), sorted(rows)[:3])
+    """)
+    == """
+      The script loads `rows` on line 2, and has 6 scans of it. The rewrite streams it in 3 passes.
+
+      Pass 1 is needed for the results that wait for no other shared pass.
+        line 3    sum             `sum(rows)`
+        line 3    count           `len(rows)`
+        line 8    extreme         `max(rows)`
+        line 8    list            `sorted(rows)`
+
+      Pass 2 is needed because the count on line 5 uses `average`, which needs the final result of the sum on line 3, from pass 1.
+        line 5    count           `for r in rows: ...`
+
+      Pass 3 is needed by itself, because `alerts.send(r)` on line 7 has effects that aren't recognized.
+        line 7    loop            `for r in rows: alerts.send(r)`
+
+      Still held in memory:
+        line 8: `sorted(rows)` keeps every item that it's given.
+          For the first few, heapq.nsmallest or heapq.nlargest would keep only those.
+
+      Assumed:
+        line 7: `alerts.send(r)` doesn't change the records that it's given.
+
+      """
+}
+
+test "a pass that waits for an input names the line that sets it" {
+  expect explained("print(len(rows))\nlimit = float(input())\nprint(sum(r > limit for r in rows))")
+    .contains(
+      "Pass 2 is needed because the sum on line 5 depends on `limit`, which line 4 may change. That line can't be run early, and pass 1 can't wait, since the count on line 3 comes first."
+    )
+}
+
+test "a scan that's repeated says so" {
+  expect explained("for n in range(3): print(sum(r > n for r in rows))").contains(
+    "by itself, as many times as it's reached, because it runs again each time around line 3, where `n` may differ."
+  )
+}
