@@ -28,14 +28,22 @@ pub fn explanation(script: Script, survey: Survey, schedule: Schedule) -> Text {
 
   log = survey.load.filling.binding
   var text = "The script loads `{tree.name(log)}` on line {tree.line(log)}, and has "
-  text.add("{schedule.calculations.size.with_noun("scan", "scans")} of it. ")
+  text.add(
+    "{(schedule.calculations.size + survey.lists.filters.size).with_noun("scan", "scans")} of it. "
+  )
   text.add("The rewrite streams it in {passes.size.with_noun("pass", "passes")}.\n")
   for index, members in passes {
     text.add("\nPass {index + 1} is needed {report.reason(members)}.\n")
     for member in members { text.add(report.listing(schedule.calculations[member])) }
   }
 
-  text + section("Still held in memory", report.memory()) + section("Assumed", report.assumptions())
+  filters = survey.lists.filters.map(
+    filter => "line {tree.line(filter.source.node)}: `{tree.name(filter.filling.binding)}`"
+  )
+  text
+    + section("Filters that need no pass, as they're applied to each record on its way", filters)
+    + section("Still held in memory", report.memory())
+    + section("Assumed", report.assumptions())
 }
 
 fn section(title: Str, lines: [Text]) -> Text {
@@ -133,6 +141,10 @@ fn Report.memory(self) -> List<Text> {
     }
 
     notes.push("line {tree.line(kept)}: {tree.quote(kept)} keeps every item that it's given.")
+    if @survey.lists.held.get(calculation.step) is some(why) {
+      notes.push("  It can't be streamed because of line {why.line}: {why.reason}.")
+    }
+
     if tree.called_name(kept) == "sorted" and tree.kind(parent) == :subscript {
       notes.push("  For the first few, heapq.nsmallest or heapq.nlargest would keep only those.")
     }

@@ -50,3 +50,16 @@ test "a scan that's repeated says so" {
     "by itself, as many times as it's reached, because it runs again each time around line 3, where `n` may differ."
   )
 }
+
+test "a filter is either streamed, or named as a list that's kept" {
+  text = explained("hot = [r for r in rows if r > 9]\ntop = [r for r in hot if r > 99]\ntop.sort()")
+  expect text.ends_with("""
+    Filters that need no pass, as they're applied to each record on its way:
+      line 3: `hot`
+
+    Still held in memory:
+      line 4: `[r for r in hot if r > 99]` keeps every item that it's given.
+        It can't be streamed because of line 5: `top.sort()` needs `top` as a real list.
+
+    """)
+}

@@ -53,6 +53,17 @@ class _Log:
             raise _py.SystemExit("single-pass: a record was changed, and later passes wouldn't see that")
 
 
+class _Filter:
+    """Stands in for a list that was made from the records."""
+
+    def __init__(self, records, select):
+        self.records, self.select = records, select
+
+    def __iter__(self):
+        for record in self.select(self.records):
+            yield from _Log.lend([record])
+
+
 class _Pass:
     """Reads the log once, and hands each batch of records to each calculation in turn."""
 

@@ -1,7 +1,9 @@
 // Writes the streaming version of a script.
 import ./edits { Edit }
 import ./library
+import ./lists { Filter }
 import ./schedule { Calculation, Schedule }
+import ./streams
 import ./survey { Survey, reserved }
 import ./tree { Id, Region, Tree, Var }
 
@@ -20,6 +22,7 @@ pub fn streaming_version(tree: Tree, survey: Survey, schedule: Schedule) -> Text
   var changes = survey.block.steps.filter_map(step => edits.own_line(tree, step.statement))
   changes.append(helper_edits(tree))
   changes.push(writer.load_edit())
+  for filter in survey.lists.filters { changes.push(writer.filter_edit(filter)) }
   for members in schedule.shared_passes() { changes.push(writer.pass_edit(members)) }
   changes.append(writer.results)
   for calculation in schedule.calculations {
@@ -53,7 +56,8 @@ type Writer {
   survey: read Survey,
   schedule: read Schedule,
   taken: Set<Text>,
-  results: List<Edit> = [],  // These replace each calculation with a call for its result.
+  selectors: Map<Size, Text> = Map(),  // The function that each step's filtering loop has become.
+  results: List<Edit> = [],            // These replace each calculation with a call for its result.
 }
 
 // Returns a name that nothing else in the script has.
@@ -134,6 +138,53 @@ fn file_checks(tree: Tree, region: Region) -> List<Edit> {
   changes
 }
 
+// Replaces the step that fills a filter's list with a stand-in for the list.
+fn Writer.filter_edit(edit self, filter: Filter) -> Edit {
+  tree = @tree
+  statement = @survey.block.steps[filter.filling.step].statement
+  indent = edits.indentation(tree, statement)
+  list = tree.name(filter.filling.binding)
+  source = tree.name(filter.source.name)
+  if filter.source.node != statement {
+    return edits.replacing(
+      tree,
+      filter.source.node,
+      "_Filter({source}, lambda {source}: {selection(tree, filter, indent)})",
+    )
+  }
+
+  selector = @new_name("select_{list}")
+  @selectors[filter.filling.step] = selector
+  definition = selector_definition(tree, filter, selector, indent)
+  edits.replacing(tree, statement, "{definition}\n{indent}{list} = _Filter({source}, {selector})")
+}
+
+fn selection(tree: Tree, filter: Filter, indent: Str) -> Text {
+  edits.expression_text(
+    tree,
+    filter.source.node,
+    streams.streaming(tree, filter.source.node),
+    indent,
+  )
+}
+
+fn selector_definition(tree: Tree, filter: Filter, name: Str, indent: Str) -> Text {
+  body = edits.statement_text(tree, filter.source.node, filter.filling.edits, "{indent}    ")
+  "def {name}({tree.name(filter.source.name)}):\n{indent}    {body}"
+}
+
+// Returns the lines with which a calculation applies a filter for itself.
+fn Writer.filter_lines(self, filter: Filter, indent: Str) -> List<Text> {
+  tree = @tree
+  list = tree.name(filter.filling.binding)
+  selector =
+    @selectors.get(filter.filling.step) else return ["{list} = {selection(tree, filter, indent)}"]
+  [
+    selector_definition(tree, filter, selector, indent),
+    "{list} = {selector}({tree.name(filter.source.name)})",
+  ]
+}
+
 // Inserts a pass above the step of its first calculation.
 fn Writer.pass_edit(edit self, members: [Size]) -> Edit {
   tree = @tree
@@ -183,6 +234,10 @@ fn Writer.definition(self, calculation: Calculation, first: Size, indent: Str) -
     .sorted()
     .map(step => @survey.block.steps[step])
   var lines = repeated.map(step => edits.statement_text(tree, step.statement, @results, indent))
+  for filter in @survey.lists.chain(tree, @survey.block, use.name) {
+    lines.append(@filter_lines(filter, indent))
+  }
+
   var own = repeated.flat_map(step => tree.bound_in(step.region))
   for other in @schedule.calculations {
     if other.totals is some(totals)
@@ -213,7 +268,7 @@ fn Writer.definition(self, calculation: Calculation, first: Size, indent: Str) -
   live = calculation.readings.filter(
     reading => reading.step >= first and (reading.source else -1) < first
   )
-  parameters = ["{tree.name(use.name)}"]
+  parameters = ["{tree.name(@survey.load.filling.binding)}"]
     + kept_values(tree, live.map(reading => reading.variable).filter(variable => own.has(variable)))
   "({parameters.join(", ")}):\n{lines.map(line => "{indent}{line}\n").join("")}"
 }

@@ -82,19 +82,17 @@ fn Tracer.trace(edit self, use: Use) -> Calculation {
     none => (script.effects([tree.region(use.node)]), tree.inputs(tree.region(use.node)))
   }
 
+  filters = @survey.lists.chain(tree, @survey.block, use.name)
   names = @outside_calculations(inputs, use.node).filter(id => id != use.name)
+    + filters.flat_map(filter => copy filter.inputs)
+  called_inputs = done.called_inputs + filters.flat_map(filter => copy filter.called_inputs)
   calculation.why_unmerged =
-    @objection(calculation, done) else @objection_to_inputs(use, step, names + done.called_inputs)
+    @objection(calculation, done) else @objection_to_inputs(use, step, names + called_inputs)
   if calculation.why_unmerged is not none { return calculation }
 
   for inner in @calculations_in(use.node) { calculation.needs[inner] = @done[inner].use.node }
   var pending = names.map(name => Need { name, step, cause: name, can_repeat: true })
-  pending.append(done.called_inputs.map(name => Need {
-    name,
-    step,
-    cause: name,
-    can_repeat: false,
-  }))
+  pending.append(called_inputs.map(name => Need { name, step, cause: name, can_repeat: false }))
 
   while pending.pop() is some(need) { pending.append(@follow(edit calculation, need)) }
   if script.has_hidden_settings { @wait_for_settings(edit calculation) }

@@ -2,15 +2,16 @@
 // list.
 import ./block { Block }
 import ./effects { Script }
-import ./library
-import ./loading { Load, Obstacle, obstacle }
+import ./lists { Lists }
+import ./loading { Load, obstacle }
 import ./sharing { Reach }
-import ./tree { Id, Tree, Var }
+import ./tree { Id, Tree }
 import ./uses { Use }
 
 pub data Survey {
   block: Block,
   load: Load,
+  lists: Lists,
   // A use comes after those inside it, and otherwise they're in the script's order.
   uses: List<Use>,
 }
@@ -25,17 +26,8 @@ pub fn Survey.of(script: Script) -> Survey {
   check_names(tree)
   (block, load) = busiest_load(script) else fail NoLog {}
   load.check(script, block)
-  check_bindings(tree, load)
-
-  var found = List<Use>()
-  for name in reads_of(tree, block, load, load.filling.list) {
-    found.push(
-      use_in_block(script, block, load.filling.step, name) else fail needs_list(tree, name)
-    )
-  }
-
-  found.sort_by(use => (tree.after(use.node), -use.node))
-  survey = Survey { block, load, uses: found }
+  lists = Lists.streamable(script, block, load)
+  survey = Survey { uses: lists.scans(script, block), block, load, lists }
   survey.check_records(script)
   survey
 }
@@ -78,7 +70,8 @@ fn busiest_load(script: Script) -> (Block, Load)? {
     steps = Block.around(script, statement)
     for step in 0..steps.steps.size {
       found = loading.load_at(script, steps, step) else continue
-      scans = reads_of(tree, steps, found, found.filling.list)
+      scans = Lists.find(script, steps, found)
+        .reads(tree, steps)
         .count(name => uses.use_of(script, name) is not none)
       if scans > most {
         most = scans
@@ -90,77 +83,13 @@ fn busiest_load(script: Script) -> (Block, Load)? {
   best
 }
 
-fn is_deleted(tree: Tree, name: Id) -> Bool { tree.kind(tree.parent(name)) == :delete }
-
-fn reads_of(tree: Tree, block: Block, load: Load, list: Var) -> List<Id> {
-  filling = block.steps[load.filling.step].region
-  tree.variables[list].reads.filter(name => not filling.has(name) and not is_deleted(tree, name))
-}
-
-fn check_bindings(tree: Tree, load: Load) {
-  for id in tree.variables[load.filling.list].bindings {
-    if id != load.filling.binding and not is_deleted(tree, id) {
-      fail obstacle(tree, id, "`{tree.name(id)}` holds the log, but is given another value here")
-    }
-  }
-}
-
-// Returns a use of a list that's filled at a step, if it's one that can be streamed.
-fn use_in_block(script: Script, block: Block, filled_at: Size, name: Id) -> Use? {
-  tree = script.tree
-  step = try block.step_at(name)
-  if step <= filled_at { return none }
-  use = try uses.use_of(script, name)
-  for outer in tree.path_up(use.node) {
-    if not block.steps[step].region.has(outer) { break }
-    if is_put_off(tree, outer) or is_echoed(tree, outer) { return none }
-  }
-
-  use
-}
-
-// Says whether code may run at some later time, instead of where it stands.
-fn is_put_off(tree: Tree, id: Id) -> Bool {
-  call = if tree.kind(tree.parent(id)) == :keyword {
-    tree.parent(tree.parent(id))
-  } else {
-    tree.parent(id)
-  }
-
-  match tree.kind(id) {
-    :function | :class => true
-    :lambda =>
-      tree.kind(call) != :call or library.called(tree, call) is not :function(:picks | :copies)
-    :generator => not library.is_iterated(tree, id)
-    else => false
-  }
-}
-
-// `f"{x=}"` prints its own code, so that can't be edited.
-fn is_echoed(tree: Tree, id: Id) -> Bool {
-  tree.kind(tree.parent(id)) == :format_field
-    and tree.role(id) == :value
-    and tree.source[tree.nodes[id].end..].trim_chars(ascii_set(" )")).starts_with("=")
-}
-
-fn needs_list(tree: Tree, name: Id) -> Obstacle {
-  scope = tree.variables[tree.variable(name)].scope
-  function = sharing.function_around(tree, name)
-  if function != scope and tree.kind(function) == :function {
-    return obstacle(
-      tree,
-      name,
-      "`{tree.name(name)}` is used in the function `{tree.name(function)}`, and scans there aren't followed",
-    )
-  }
-
-  var shown = tree.parent(name)
-  if tree.role(shown) == :callee or tree.kind(shown) == :keyword { shown = tree.parent(shown) }
-  obstacle(tree, name, "{tree.quote(shown)} needs `{tree.name(name)}` as a real list")
-}
-
 pub fn Survey.records(self, script: Script) -> Reach {
-  Reach.of(script.flows, [:variable(@load.filling.list)], :until_stored, depth: 1)
+  Reach.of(
+    script.flows,
+    @lists.variables().map(list => sharing.Holder.variable(list)),
+    :until_stored,
+    depth: 1,
+  )
 }
 
 // Each pass reads new copies of the records, so they can't be changed or told apart by identity.

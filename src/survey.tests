@@ -1,3 +1,5 @@
+import ./loading { Obstacle }
+
 fn surveyed(source: Str) -> Text {
   script =
     Script.new(Tree.parse("import json\nrows = [json.loads(x) for x in open('log')]\n{source}"))
@@ -17,7 +19,7 @@ expect Survey.of(Script.new(Tree.parse("print(1)"))) fails NoLog {}
 
 test "a script that can't do without its list is refused" {
   expect surveyed("rows.sort()") == "3: `rows.sort()` needs `rows` as a real list"
-  expect surveyed("rows = []") == "3: `rows` holds the log, but is given another value here"
+  expect surveyed("rows = []") == "3: `rows` is also given a value here that can't be streamed"
   expect surveyed("def f(): return len(rows)")
     == "3: `rows` is used in the function `f`, and scans there aren't followed"
   expect surveyed(each("f = lambda: len(rows)", "print(f'\{len(rows) = }')"))

@@ -202,6 +202,40 @@ whole("""
         print(total)
     """, 3)
 
+# Filters take no pass of their own.
+case("""
+    rows = [r for r in rows if r['state'] == 'on']
+    print(len(rows))
+    limit = 80
+    hot = list(filter(lambda r: r['temp'] > limit, rows[1:]))
+    fuel = [r['fuel'] for r in hot]
+    print(sum(fuel), max(hot, key=lambda r: r['temp']), fuel[-1])
+    limit = 85
+    hot = []
+    for r in rows:
+        margin = r['temp'] - limit
+        if margin > 0: hot.append((r['id'], margin))
+    print(len(hot), hot[:3])
+    """, 1)
+case("""
+    temps = [r['temp'] for r in rows]
+    average = sum(temps) / len(temps)
+    above = [r for r in rows if r['temp'] > average]
+    print(len(above))
+    for r in above[1100:]: print(r)
+    """, 3)
+
+# A filter's list is built if its inputs change before it's used.
+case("""
+    limit = 88
+    hot = [r for r in rows if r['temp'] > limit]
+    limit = 0
+    print(len(hot), len(rows))
+    warm = [r for r in rows if r['temp'] > limit]
+    for r in warm: limit += 1
+    print(limit)
+    """, 1)
+
 # An error comes where it did before, and only if that line is reached.
 case("""
     print(len(rows))

@@ -1,0 +1,215 @@
+// Finds the lists that needn't be built: the log's own, and the filters that are made from it.
+import ./block { Block }
+import ./effects { Script }
+import ./library
+import ./loading { Filling, Load, Obstacle, obstacle }
+import ./sharing
+import ./tree { Id, Tree, Var }
+import ./uses { Use }
+
+// A list that's made by selecting or converting records. Each scan of it runs the filter again.
+pub data Filter { filling: Filling, source: Use, inputs: List<Id>, called_inputs: List<Id> }
+
+pub data Lists {
+  load: Filling,
+  filters: List<Filter> = [],
+  held: Map<Size, Obstacle> = Map(),  // The steps whose filters have to build their lists, and why.
+}
+
+// Finds every filter, whether or not the rest of the script can do without its list.
+pub fn Lists.find(
+  script: Script,
+  block: Block,
+  load: Load,
+  take held: Map<Size, Obstacle> = Map(),
+) -> Lists {
+  var fillings = List<Filling>(), lists = Lists { load: load.filling, held }
+  for step in 0..block.steps.size {
+    if loading.filling(script, block, step) is some(found) { fillings.push(found) }
+  }
+
+  for filling in fillings.sorted_by(found => found.step) {
+    if filling.step <= load.filling.step or lists.held.has(filling.step) { continue }
+    if lists.filter_at(script, block, filling) is some(filter) { lists.filters.push(filter) }
+  }
+
+  lists
+}
+
+// Gives up on one filter at a time, until all that are left can be streamed.
+pub fn Lists.streamable(script: Script, block: Block, load: Load) -> Lists {
+  var lists = Lists.find(script, block, load)
+  while lists.first_problem(script, block) is some((list, problem)) {
+    if list == load.filling.list { fail problem }
+    var held = lists.held
+    for filter in lists.filters {
+      if filter.filling.list == list { held[filter.filling.step] = problem }
+    }
+
+    lists = Lists.find(script, block, load, held)
+  }
+
+  lists
+}
+
+pub fn Lists.variables(self) -> List<Var> {
+  Set.of(@fillings().map(filling => filling.list)).keys()
+}
+
+fn Lists.fillings(self) -> List<Filling> { [@load] + @filters.map(filter => filter.filling) }
+
+fn Lists.filter_at(self, script: Script, block: Block, filling: Filling) -> Filter? {
+  tree = script.tree
+  step = block.steps[filling.step]
+  is_loop = tree.kind(step.statement) == :for_loop
+  lists = @variables()
+  [name] = tree.all(step.region, :load).filter(
+    id => lists.has(tree.variable(id)) and not (is_loop and tree.variable(id) == filling.list)
+  ) else return none
+  source = try uses.use_of(script, name)
+  if source.node != if is_loop { step.statement } else { tree.part(step.statement, :value) } {
+    return none
+  }
+
+  done = script.effects([step.region], [filling.list, tree.variable(name)])
+  if script.first_effect(done) is not none { return none }
+  if tree.bound_in(step.region)
+      .any(set => set != filling.list and tree.later_read(set, step.statement) is not none) {
+    return none
+  }
+
+  loading.check_items_are_final(script, step.statement, filling.list) catch _ { return none }
+  inputs = tree.inputs(step.region).filter(id => id != name and tree.variable(id) != filling.list)
+  Filter { filling, source, inputs, called_inputs: done.called_inputs }
+}
+
+// Returns the names that read a list, apart from those that fill one.
+pub fn Lists.reads(self, tree: Tree, block: Block) -> List<Id> {
+  filling = @fillings().map(each => block.steps[each.step].region)
+  @variables()
+    .flat_map(list => copy tree.variables[list].reads)
+    .filter(name => not is_deleted(tree, name) and not filling.any(region => region.has(name)))
+}
+
+fn is_deleted(tree: Tree, name: Id) -> Bool { tree.kind(tree.parent(name)) == :delete }
+
+// Returns the filters between the log and the list that a name reads, starting at the log.
+pub fn Lists.chain(self, tree: Tree, block: Block, name: Id) -> List<Filter> {
+  var chain = List<Filter>(), at = name
+  loop {
+    step = block.step_at(at) else panic("a streamed list is only used in its block")
+    filter = @filters.last_where(
+      each => each.filling.list == tree.variable(at) and each.filling.step < step
+    ) else return chain.reversed()
+    chain.push(filter)
+    at = filter.source.name
+  }
+}
+
+// Returns a list that can't be streamed, and the reason. Filters come first, as they may be the
+// cause.
+fn Lists.first_problem(self, script: Script, block: Block) -> (Var, Obstacle)? {
+  tree = script.tree
+  fillings = @fillings()
+  reads = @reads(tree, block)
+  for list in @variables().reversed() {
+    for id in tree.variables[list].bindings {
+      if not is_deleted(tree, id) and not fillings.any(filling => filling.binding == id) {
+        return (
+          list,
+          obstacle(tree, id, "`{tree.name(id)}` is also given a value here that can't be streamed"),
+        )
+      }
+    }
+
+    first = fillings.first_where(filling => filling.list == list) else panic("each list is filled")
+    for name in reads.filter(id => tree.variable(id) == list) {
+      if use_in_block(script, block, first.step, name) is none {
+        return (list, needs_list(tree, name))
+      }
+    }
+  }
+
+  for name in reads {
+    if @changed_input(script, block, name) is some(problem) { return problem }
+  }
+
+  none
+}
+
+// A filter runs when it's scanned, so its inputs have to stay the same until then.
+fn Lists.changed_input(self, script: Script, block: Block, name: Id) -> (Var, Obstacle)? {
+  tree = script.tree
+  step = block.step_at(name) else panic("the use was checked")
+  for filter in @chain(tree, block, name) {
+    for input in filter.inputs + filter.called_inputs {
+      (_, at) =
+        block.last_change(tree, script.watch(input), filter.filling.step, step + 1) else continue
+      reason = "this may change `{tree.name(input)}`, which the filter for `{tree.name(filter.filling.binding)}` needs again"
+      return (filter.filling.list, obstacle(tree, at, reason))
+    }
+  }
+
+  none
+}
+
+// Returns the scans of the lists. Each comes after those inside it, and otherwise they're in order.
+pub fn Lists.scans(self, script: Script, block: Block) -> List<Use> {
+  @reads(script.tree, block)
+    .map(name => uses.use_of(script, name) else panic("the use was checked"))
+    .sorted_by(use => (script.tree.after(use.node), -use.node))
+}
+
+// Returns a use of a list that's filled at a step, if it's one that can be streamed.
+fn use_in_block(script: Script, block: Block, filled_at: Size, name: Id) -> Use? {
+  tree = script.tree
+  step = try block.step_at(name)
+  if step <= filled_at { return none }
+  use = try uses.use_of(script, name)
+  for outer in tree.path_up(use.node) {
+    if not block.steps[step].region.has(outer) { break }
+    if is_put_off(tree, outer) or is_echoed(tree, outer) { return none }
+  }
+
+  use
+}
+
+// Says whether code may run at some later time, instead of where it stands.
+fn is_put_off(tree: Tree, id: Id) -> Bool {
+  call = if tree.kind(tree.parent(id)) == :keyword {
+    tree.parent(tree.parent(id))
+  } else {
+    tree.parent(id)
+  }
+
+  match tree.kind(id) {
+    :function | :class => true
+    :lambda =>
+      tree.kind(call) != :call or library.called(tree, call) is not :function(:picks | :copies)
+    :generator => not library.is_iterated(tree, id)
+    else => false
+  }
+}
+
+// `f"{x=}"` prints its own code, so that can't be edited.
+fn is_echoed(tree: Tree, id: Id) -> Bool {
+  tree.kind(tree.parent(id)) == :format_field
+    and tree.role(id) == :value
+    and tree.source[tree.nodes[id].end..].trim_chars(ascii_set(" )")).starts_with("=")
+}
+
+fn needs_list(tree: Tree, name: Id) -> Obstacle {
+  scope = tree.variables[tree.variable(name)].scope
+  function = sharing.function_around(tree, name)
+  if function != scope and tree.kind(function) == :function {
+    return obstacle(
+      tree,
+      name,
+      "`{tree.name(name)}` is used in the function `{tree.name(function)}`, and scans there aren't followed",
+    )
+  }
+
+  var shown = tree.parent(name)
+  if tree.role(shown) == :callee or tree.kind(shown) == :keyword { shown = tree.parent(shown) }
+  obstacle(tree, name, "{tree.quote(shown)} needs `{tree.name(name)}` as a real list")
+}
