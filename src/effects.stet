@@ -144,6 +144,7 @@ fn Script.is_unknown(self, callee: library.Callee) -> Bool {
 // What some regions do, along with the script's functions that they call.
 pub data Effects {
   regions: List<Region>,
+  functions: List<Id>,
   others: List<(Id, Effect)> = [],
   changes: List<Change> = [],    // These are only the changes to objects that existed before.
   called_inputs: List<Id> = [],  // The names that the called functions read.
@@ -153,7 +154,7 @@ pub data Effects {
 pub fn Script.effects(self, regions: [Region], owned: [Var] = []) -> Effects {
   tree = @tree
   called = @called_functions(regions)
-  var effects = Effects { regions: regions + called }
+  var effects = Effects { regions: regions + called, functions: called.map(region => region.first) }
   for function in called { effects.called_inputs.append(tree.inputs(function)) }
 
   for region in effects.regions {
@@ -262,8 +263,9 @@ pub fn Script.watch(self, name: Id) -> Watch {
 
 // Returns the places in some code that set the watched variable or change its object.
 pub fn Watch.visible_changes(self, tree: Tree, effects: Effects) -> List<Id> {
-  tree.variables[@variable].bindings.filter(id => effects.covers(id))
-    + effects.changes.filter(change => @aliases.may_be(change.object)).map(change => change.at)
+  tree.variables[@variable].bindings.filter(
+    id => effects.covers(id) and not effects.functions.has(id)
+  ) + effects.changes.filter(change => @aliases.may_be(change.object)).map(change => change.at)
 }
 
 pub fn Watch.possible_changes(self, tree: Tree, effects: Effects) -> List<Id> {

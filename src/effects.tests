@@ -75,6 +75,7 @@ test "a value that nothing else can reach is left alone" {
     each(
       "import lib\nlimit = [1]\nlib.refresh()",
       "limit = [1]\nprint(limit)",
+      "def limit(): return 1\nprint(limit())",
       "limit = [1]\nother = list(limit)\nprint(other)",
     )
   )

@@ -71,7 +71,40 @@ fn yielding_from(tree: Tree, statement: Id) -> List<Edit> {
   [Edit { start, end, text: "yield from " }] + streams.streaming(tree, value)
 }
 
+// A function that loads a list and returns it, and the edits that make a generator of it.
+pub data Loader { function: Id, appending: (Id, Var)? = none, edits: List<Edit> }
+
+fn loader_called_by(script: Script, call: Id) -> Loader? {
+  tree = script.tree
+  if tree.kind(call) != :call { return none }
+  :own(function) = library.called(tree, call) else return none
+  [returning] = tree.all(tree.region(function), :return_statement) else return none
+  body = Block.around(script, tree.part(function, :body))
+  if body.steps.last()?.statement != returning
+      or not tree.all(tree.region(function), :yield_value).is_empty() {
+    return none
+  }
+
+  value = try tree.child(returning, :value)
+  if streams.listing(tree, value) is not none {
+    return Loader { function, edits: yielding_from(tree, returning) }
+  }
+
+  if tree.kind(value) != :load { return none }
+  list = tree.variables[tree.variable(value)]
+  [binding] = list.bindings else return none
+  filled = try filling(script, body, try body.step_at(binding))
+  step = body.steps[filled.step]
+  if list.reads.any(id => id != value and not step.region.has(id)) { return none }
+  Loader {
+    function,
+    appending: (step.statement, filled.list),
+    edits: filled.edits + [edits.replacing(tree, returning, "return")],
+  }
+}
+
 pub data Load {
+  loader: Loader?,  // The script's function, if the list is what that returns.
   filling: Filling,
   steps: List<Size>,   // The steps that open the file, prepare its reader and fill the list.
   readers: List<Var>,  // The file and the iterators over it.
@@ -80,7 +113,20 @@ pub data Load {
 // Returns the load that begins with an assignment, if the assignment's list comes from a file.
 pub fn load_at(script: Script, block: Block, assignment: Size) -> Load? {
   tree = script.tree
-  filled = try filling(script, block, assignment)
+  statement = block.steps[assignment].statement
+  list = try tree.assigned(statement)
+  loader = loader_called_by(script, tree.part(statement, :value))
+  filled = if loader is none {
+    try filling(script, block, assignment)
+  } else {
+    Filling {
+      list,
+      binding: tree.part(statement, :target),
+      step: assignment,
+      edits: yielding_from(tree, statement),
+    }
+  }
+
   var steps = List<Size>(), readers = List<Var>(), unopened = List<Var>()
   for step in reverse 0..=filled.step {
     region = block.steps[step].region
@@ -101,7 +147,11 @@ pub fn load_at(script: Script, block: Block, assignment: Size) -> Load? {
       ((id, effect)) => effect == :reads_file or tree.library_name(id) == "sys.stdin"
     )
   )
-  if reads_input and unopened.is_empty() { Load { filling: filled, steps, readers } } else { none }
+  if reads_input and unopened.is_empty() {
+    Load { loader, filling: filled, steps, readers }
+  } else {
+    none
+  }
 }
 
 pub fn Load.regions(self, block: Block) -> List<Region> {
@@ -137,6 +187,10 @@ pub fn Load.check(self, script: Script, block: Block) {
   }
 
   check_items_are_final(script, statement, @filling.list)
+  if @loader is some(loader) and loader.appending is some((filler, list)) {
+    check_items_are_final(script, filler, list)
+  }
+
   @check_nothing_is_left_behind(tree, block)
   @check_inputs_stay(script, block, done.called_inputs)
   @check_memory(script, done.regions)
@@ -210,20 +264,26 @@ fn Load.check_inputs_stay(self, script: Script, block: Block, called_inputs: [Id
 
 fn Load.check_memory(self, script: Script, regions: [Region]) {
   tree = script.tree
+  streamed = @filling.edits + (@loader.map(loader => copy loader.edits) else [])
   for region in regions {
-    for call in tree.all(region, :call) {
+    calls = tree.all(region, :call)
+    is_for_one_record = tree.kind(region.first) is :function | :lambda
+      and not calls.any(
+        call => library.called(tree, call) is :function(:opens) | :method(:opens, _)
+      )
+    for call in calls {
       callee = tree.part(call, :callee)
       is_whole = match library.called(tree, call) {
         :method(:reads, _) =>
           tree.name(callee) != "readline" and tree.child(call, :argument) is none
-        :function(:copies) => tree.kind(region.first) != :function
+        :function(:copies) => not is_for_one_record
           and block.repeater(tree, call, region.first) is none
           and tree.children_as(call, :argument).any(id => script.may_be_iterator(id))
         else => false
       }
 
       last = tree.nodes[callee].end
-      if is_whole and not @filling.edits.any(change => change.start < last <= change.end) {
+      if is_whole and not streamed.any(change => change.start < last <= change.end) {
         fail obstacle(tree, call, "{tree.quote(call)} takes in the whole log at once")
       }
     }

@@ -56,3 +56,11 @@ test "a load that wouldn't save memory is refused" {
   expect refusal("rows = [x for x in sorted(open('a'))]")
     == "`sorted(open('a'))` takes in the whole log at once"
 }
+
+test "a function's list is a load, unless the function does more with it" {
+  start = "def load(path):\n  rows = []\n  for x in open(path): rows.append(x)\n"
+  expect load_lines("{start}  return rows\nlog = load('a')") == [5]
+  expect load_lines("{start}  rows.sort()\n  return rows\nlog = load('a')") is none
+  expect refusal("def load():\n  return [x for x in sorted(open('a'))]\nlog = load()")
+    == "`sorted(open('a'))` takes in the whole log at once"
+}

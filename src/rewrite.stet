@@ -2,6 +2,7 @@
 import ./edits { Edit }
 import ./library
 import ./lists { Filter }
+import ./loading { Loader }
 import ./schedule { Calculation, Schedule }
 import ./streams
 import ./survey { Survey, reserved }
@@ -21,7 +22,7 @@ pub fn streaming_version(tree: Tree, survey: Survey, schedule: Schedule) -> Text
 
   var changes = survey.block.steps.filter_map(step => edits.own_line(tree, step.statement))
   changes.append(helper_edits(tree))
-  changes.push(writer.load_edit())
+  changes.append(writer.load_edits())
   for filter in survey.lists.filters { changes.push(writer.filter_edit(filter)) }
   for members in schedule.shared_passes() { changes.push(writer.pass_edit(members)) }
   changes.append(writer.results)
@@ -79,7 +80,7 @@ fn kept_values(tree: Tree, variables: [Var]) -> List<Text> {
 }
 
 // Replaces the step that fills the list with a generator that does all the steps of the load.
-fn Writer.load_edit(edit self) -> Edit {
+fn Writer.load_edits(edit self) -> List<Edit> {
   tree = @tree
   load = @survey.load
   steps = @survey.block.steps
@@ -92,11 +93,20 @@ fn Writer.load_edit(edit self) -> Edit {
       variable => tree.variables[variable].bindings.any(id => id > steps[load.steps[0]].statement)
     )
 
+  var yielding = copy load.filling.edits, made = List<Edit>()
+  if load.loader is some(loader) {
+    generator = @new_name("stream_{tree.name(loader.function)}")
+    yielding.push(
+      edits.replacing(tree, tree.part(tree.part(statement, :value), :callee), generator)
+    )
+    made.push(generator_copy(tree, loader, generator))
+  }
+
   indent = edits.indentation(tree, statement)
   var text = "def {reader}({kept_values(tree, set_again).join(", ")}):\n", inner = "{indent}    "
   for at in load.steps {
     step = steps[at]
-    changes = copy load.filling.edits + file_checks(tree, step.region)
+    changes = copy yielding + file_checks(tree, step.region)
     if step.region == tree.region(step.statement) {
       text.add("{inner}{edits.statement_text(tree, step.statement, changes, inner)}\n")
     } else {
@@ -105,7 +115,20 @@ fn Writer.load_edit(edit self) -> Edit {
     }
   }
 
-  edits.replacing(tree, statement, "{text}{indent}{list} = _log = _Log({reader})")
+  made + [edits.replacing(tree, statement, "{text}{indent}{list} = _log = _Log({reader})")]
+}
+
+// The function itself stays, since other code may call it.
+fn generator_copy(tree: Tree, loader: Loader, name: Str) -> Edit {
+  function = loader.function
+  indent = edits.indentation(tree, function)
+  text = edits.statement_text(
+    tree,
+    function,
+    loader.edits + file_checks(tree, tree.region(function)),
+    indent,
+  )
+  edits.above(tree, function, "def {name}{text[text.find_or_end('(')..]}\n\n\n{indent}")
 }
 
 fn with_header(tree: Tree, statement: Id, changes: [Edit], indent: Str) -> Text {

@@ -60,6 +60,23 @@ whole('''
     \tmain()
     ''', 3)
 whole("list = len = iter = next = hash = 0\nrows = [x for x in open('log.csv').readlines()[1:]]\nprint(rows[-2:])", 2)
+for body in [
+    "return [parse(line) for line in f.readlines()[1:]]",
+    "next(f); found = list(map(parse, f))\n        return found",
+    "found = []\n        for line in f:\n            try: found.append(parse(line))\n"
+    "            except ValueError: pass\n    return found",
+]:
+    whole(f"""
+def parse(line): return int(line.split(',')[4])
+def load(path):
+    with open(path) as f:
+        {body}
+def main(path):
+    rows = load(path)
+    print(sum(rows), len(rows))
+main('log.csv')
+""", 2)
+whole("def read(path):\n    with open(path) as f: yield from f\nrows = list(read('log.csv'))\n" + SCANS, 2)
 
 # Loops with unrecognized effects read the log by themselves.
 case("""
