@@ -192,7 +192,7 @@ fn Script.called_functions(self, regions: [Region]) -> List<Region> {
 }
 
 // Says whether a node hands control to code outside its region.
-fn Script.leaves(self, id: Id, region: Region) -> Bool {
+pub fn Script.leaves(self, id: Id, region: Region) -> Bool {
   match @tree.kind(id) {
     :return_statement | :yield_value => not region.has(sharing.function_around(@tree, id))
     :jump => not @tree.path_up(id).any(inner => {

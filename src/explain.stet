@@ -27,21 +27,22 @@ pub fn explanation(script: Script, survey: Survey, schedule: Schedule) -> Text {
   report = Report { script, survey, schedule, passes }
 
   log = survey.load.filling.binding
+  scans = schedule.calculations.size + survey.lists.filters.size + survey.lists.conversions.size
   var text = "The script loads `{tree.name(log)}` on line {tree.line(log)}, and has "
-  text.add(
-    "{(schedule.calculations.size + survey.lists.filters.size).with_noun("scan", "scans")} of it. "
-  )
+  text.add("{scans.with_noun("scan", "scans")} of it. ")
   text.add("The rewrite streams it in {passes.size.with_noun("pass", "passes")}.\n")
   for index, members in passes {
     text.add("\nPass {index + 1} is needed {report.reason(members)}.\n")
     for member in members { text.add(report.listing(schedule.calculations[member])) }
   }
 
-  filters = survey.lists.filters.map(
-    filter => "line {tree.line(filter.source.node)}: `{tree.name(filter.filling.binding)}`"
-  )
+  conversions = survey.lists.conversions.map(step => survey.block.steps[step].statement)
+  filters = conversions.map(id => "line {tree.line(id)}: {tree.quote(id)}")
+    + survey.lists.filters.map(
+      filter => "line {tree.line(filter.source.node)}: `{tree.name(filter.filling.binding)}`"
+    )
   text
-    + section("Filters that need no pass, as they're applied to each record on its way", filters)
+    + section("Done to each record on its way, with no pass of its own", filters)
     + section("Still held in memory", report.memory())
     + section("Assumed", report.assumptions())
 }

@@ -54,7 +54,7 @@ test "a scan that's repeated says so" {
 test "a filter is either streamed, or named as a list that's kept" {
   text = explained("hot = [r for r in rows if r > 9]\ntop = [r for r in hot if r > 99]\ntop.sort()")
   expect text.ends_with("""
-    Filters that need no pass, as they're applied to each record on its way:
+    Done to each record on its way, with no pass of its own:
       line 3: `hot`
 
     Still held in memory:

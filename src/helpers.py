@@ -24,6 +24,9 @@ class _Log:
         for batch in self.batches():
             yield from _Log.lend(batch)
 
+    def through(self, convert):
+        return _Log(lambda: convert(self.read()))
+
     def batches(self):
         _Log.check_unchanged(*_Log.last_lent)  # A loop that ends with a break skips its own check.
         records = _itertools.islice(self.read(), self.size)

@@ -1,5 +1,6 @@
 // Finds the lists that needn't be built: the log's own, and the filters that are made from it.
 import ./block { Block }
+import ./conversions { conversions }
 import ./effects { Script }
 import ./library
 import ./loading { Filling, Load, Obstacle, obstacle }
@@ -12,6 +13,7 @@ pub data Filter { filling: Filling, source: Use, inputs: List<Id>, called_inputs
 
 pub data Lists {
   load: Filling,
+  conversions: List<Size>,  // The steps that finish off the records.
   filters: List<Filter> = [],
   held: Map<Size, Obstacle> = Map(),  // The steps whose filters have to build their lists, and why.
 }
@@ -23,7 +25,8 @@ pub fn Lists.find(
   load: Load,
   take held: Map<Size, Obstacle> = Map(),
 ) -> Lists {
-  var fillings = List<Filling>(), lists = Lists { load: load.filling, held }
+  var fillings = List<Filling>()
+  var lists = Lists { load: load.filling, conversions: conversions(script, block, load), held }
   for step in 0..block.steps.size {
     if loading.filling(script, block, step) is some(found) { fillings.push(found) }
   }
@@ -85,7 +88,8 @@ fn Lists.filter_at(self, script: Script, block: Block, filling: Filling) -> Filt
 
 // Returns the names that read a list, apart from those that fill one.
 pub fn Lists.reads(self, tree: Tree, block: Block) -> List<Id> {
-  filling = @fillings().map(each => block.steps[each.step].region)
+  filling =
+    (@fillings().map(each => each.step) + @conversions).map(step => block.steps[step].region)
   @variables()
     .flat_map(list => copy tree.variables[list].reads)
     .filter(name => not is_deleted(tree, name) and not filling.any(region => region.has(name)))

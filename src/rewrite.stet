@@ -23,6 +23,7 @@ pub fn streaming_version(tree: Tree, survey: Survey, schedule: Schedule) -> Text
   var changes = survey.block.steps.filter_map(step => edits.own_line(tree, step.statement))
   changes.append(helper_edits(tree))
   changes.append(writer.load_edits())
+  for step in survey.lists.conversions { changes.push(writer.conversion_edit(step)) }
   for filter in survey.lists.filters { changes.push(writer.filter_edit(filter)) }
   for members in schedule.shared_passes() { changes.push(writer.pass_edit(members)) }
   changes.append(writer.results)
@@ -159,6 +160,23 @@ fn file_checks(tree: Tree, region: Region) -> List<Edit> {
   }
 
   changes
+}
+
+// Replaces a loop that finishes off the records with a generator that the log is read through.
+fn Writer.conversion_edit(edit self, step: Size) -> Edit {
+  tree = @tree
+  for_loop = @survey.block.steps[step].statement
+  list = tree.name(@survey.load.filling.binding)
+  name = @new_name("convert_{list}")
+  indent = edits.indentation(tree, for_loop)
+  inner = "{indent}        "
+  record = tree.name(tree.part(for_loop, :target))
+  body = tree.children_as(for_loop, :body)
+    .map(id => "{inner}{edits.statement_text(tree, id, [], inner)}\n")
+    .join("")
+  definition =
+    "def {name}({list}):\n{indent}    for {record} in {list}:\n{body}{inner}yield {record}\n"
+  edits.replacing(tree, for_loop, "{definition}{indent}{list} = _log = _log.through({name})")
 }
 
 // Replaces the step that fills a filter's list with a stand-in for the list.

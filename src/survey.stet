@@ -96,10 +96,10 @@ pub fn Survey.records(self, script: Script) -> Reach {
 fn Survey.check_records(self, script: Script) {
   tree = script.tree
   records = @records(script)
-  loader = script.effects(@load.regions(@block))
+  loading_steps = @load.steps + @lists.conversions
   for change in script.changes {
     if change.manner == :writes
-        and not loader.covers(change.at)
+        and not @is_only_run_by(tree, loading_steps, change.at)
         and records.may_be(change.object)
         and not is_own_field(tree, records, change.subject) {
       reason = "{tree.quote(change.at)} may change a record, which is only possible while it's being loaded"
@@ -119,6 +119,17 @@ fn Survey.check_records(self, script: Script) {
       )
     }
   }
+}
+
+fn Survey.is_only_run_by(self, tree: Tree, steps: [Size], id: Id) -> Bool {
+  var is_run = false
+  for position, step in @block.steps {
+    if not step.effects.covers(id) or tree.kind(step.statement) == :function { continue }
+    if not steps.has(position) { return false }
+    is_run = true
+  }
+
+  is_run
 }
 
 // A summary such as `{"top": r, "values": []}` may hold a record in one field, and the script's own

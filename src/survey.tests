@@ -30,7 +30,10 @@ test "a script that can't do without its list is refused" {
 
 test "a script that changes records, or compares their identities, is refused" {
   expect surveyed(
-    each("top = max(rows)\ntop['a'] = 1", "def mark(top):\n  top['a'] = 1\nfor r in rows: mark(r)")
+    each(
+      "top = max(rows)\ntop['a'] = 1",
+      "def mark(top):\n  top['a'] = 1\nfor r in rows: mark(r)\nmark(max(rows))",
+    )
   ) == "4: `top['a']` may change a record, which is only possible while it's being loaded"
   expect surveyed("top = max(rows)\nmax(r for r in rows if r is not top)")
     .starts_with("4: `r is not top` tells")
@@ -42,4 +45,17 @@ test "a summary's own fields can be changed, but not a record that it holds" {
   expect surveyed("{summary}s['all'].append(1)") == "first or last"
   expect surveyed("{summary}s['top'].clear()")
     .starts_with("4: `s['top'].clear()` may change a record")
+}
+
+test "records can be converted in place, but only before anything else sees them" {
+  expect surveyed("for r in rows: r['a'] = 1\nlen(rows)") == "count"
+  expect surveyed(
+    each(
+      "len(rows)\nfor r in rows: r['a'] = 1",
+      "def mark(r):\n  r['a'] = 1\nlen(rows)\nfor r in rows: mark(r)",
+      "for r in rows:\n  r['a'] = 1\n  break",
+      "for r in rows:\n  r['a'] = 1\n  print(r)",
+      "n = 0\nfor r in rows: r['a'] = n\nn = 1",
+    )
+  ).starts_with("4: `r['a']` may change a record")
 }

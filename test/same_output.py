@@ -77,6 +77,16 @@ def main(path):
 main('log.csv')
 """, 2)
 whole("def read(path):\n    with open(path) as f: yield from f\nrows = list(read('log.csv'))\n" + SCANS, 2)
+whole("""
+    import csv
+    rows = list(csv.DictReader(open('log.csv')))
+    for r in rows:
+        for column in ('fuel', 'temp'):
+            if not r[column]: continue
+            r[column] = float(r[column])  # A comment.
+    for r in rows: r['temp'] *= 2; del r['state']
+    print(sum(r['temp'] for r in rows), max(rows, key=lambda r: r['temp']))
+    """, 4)
 
 # Loops with unrecognized effects read the log by themselves.
 case("""
