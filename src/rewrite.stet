@@ -300,7 +300,7 @@ fn Writer.definition(self, calculation: Calculation, first: Size, indent: Str) -
       lines.push("return {output_names(tree, calculation).join(", ")}")
     }
 
-    own.append(tree.bound_in(tree.region(use.node)))
+    own.append(tree.bound_in(tree.region(use.node)) + totals.outputs)
   } else {
     lines.push("return {edits.expression_text(tree, use.node, use.edits + @results, indent)}")
   }

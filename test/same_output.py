@@ -197,6 +197,14 @@ case("""
         if r['temp'] > averages[r['site']]: above += 1
     print(averages, above)
     """, 2)
+case("""
+    seen = {'A'}
+    print(len(rows))
+    before = len(seen)
+    seen = set()
+    for r in rows: seen.add(r['temp'] // 9 + before)
+    print(seen)
+    """, 1)
 
 # A loop isn't moved if another line could tell.
 for middle, last in [
