@@ -125,6 +125,13 @@ def _rereadable(path):
     return path
 
 
+def _uncaught(records):
+    try:
+        yield from records
+    except _py.Exception as error:
+        raise _py.SystemExit(f"single-pass: a record couldn't be read or filtered: {error!r}")
+
+
 def _split_lines(file):
     return (part for line in file for part in line.splitlines())
 

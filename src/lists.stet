@@ -1,6 +1,7 @@
 // Finds the lists that needn't be built: the log's own, and the filters that are made from it.
 import ./block { Block }
 import ./conversions { conversions }
+import ./edits
 import ./effects { Script }
 import ./library
 import ./loading { Filling, Load, Obstacle, obstacle }
@@ -160,8 +161,24 @@ fn Lists.changed_input(self, script: Script, block: Block, name: Id) -> (Var, Ob
 // Returns the scans of the lists. Each comes after those inside it, and otherwise they're in order.
 pub fn Lists.scans(self, script: Script, block: Block) -> List<Use> {
   @reads(script.tree, block)
-    .map(name => uses.use_of(script, name) else panic("the use was checked"))
+    .map(
+      name => guarded(
+        script.tree,
+        block,
+        uses.use_of(script, name) else panic("the use was checked"),
+      )
+    )
     .sorted_by(use => (script.tree.after(use.node), -use.node))
+}
+
+// The `try` around a scan wasn't around the load or the filters, so it mustn't catch their errors.
+fn guarded(tree: Tree, block: Block, take use: Use) -> Use {
+  step = block.steps[block.step_at(use.name) else panic("the use was checked")]
+  if tree.path_up(use.name).any(id => step.region.has(id) and tree.kind(id) == :try_statement) {
+    use.edits.append([edits.before(tree, use.name, "_uncaught("), edits.after(tree, use.name, ")")])
+  }
+
+  use
 }
 
 // Returns a use of a list that's filled at a step, if it's one that can be streamed.
