@@ -201,8 +201,10 @@ pub fn check_items_are_final(script: Script, statement: Id, list: Var) {
   tree = script.tree
   appends = tree.variables[list].reads.filter(id => tree.contains(statement, id))
   first = appends.first() else return
-  bound = tree.bound_in(tree.region(statement))
-  carries = tree.inputs(tree.region(statement)).any(id => bound.has(tree.variable(id)))
+
+  // Each time around the loop that appends, it may only change what it has just made.
+  inner = block.repeater(tree, first, statement) else statement
+  existing = script.effects([tree.region(inner)], [list]).changes
   for change in script.changes {
     if not tree.contains(statement, change.at)
         or change.manner != :writes
@@ -210,7 +212,7 @@ pub fn check_items_are_final(script: Script, statement: Id, list: Var) {
       continue
     }
 
-    if carries or change.at > first or block.repeater(tree, first, statement) != statement {
+    if change.at > first or existing.has(change) {
       fail obstacle(
         tree,
         change.at,

@@ -64,3 +64,11 @@ test "a function's list is a load, unless the function does more with it" {
   expect refusal("def load():\n  return [x for x in sorted(open('a'))]\nlog = load()")
     == "`sorted(open('a'))` takes in the whole log at once"
 }
+
+test "records from several files can be converted, but one record can't be reused" {
+  files =
+    "rows = []\nfor path in sys.argv[1:]:\n  same = \{}\n  for row in csv.DictReader(open(path)):\n"
+  expect load_lines("{files}    row['a'] = 1\n    rows.append(row)") == [2]
+  expect refusal("{files}    same['a'] = row\n    rows.append(same)")
+    == "`same['a']` may change a record after it's appended"
+}

@@ -28,7 +28,11 @@ pub fn streaming_version(tree: Tree, survey: Survey, schedule: Schedule) -> Text
   for members in schedule.shared_passes() { changes.push(writer.pass_edit(members)) }
   changes.append(writer.results)
   for calculation in schedule.calculations {
-    if calculation.why_unmerged is not none { changes.append(calculation.use.edits) }
+    if calculation.why_unmerged is none { continue }
+
+    // Two scans in one expression, as in `zip(xs, xs[1:])`, ask for the same edits around them.
+    fresh = calculation.use.edits.filter(change => not changes.has(change))
+    changes.append(fresh)
   }
 
   edits.apply(tree.source, 0, tree.source.size, changes)
@@ -232,7 +236,9 @@ fn Writer.pass_edit(edit self, members: [Size]) -> Edit {
   step = @schedule.calculations[members[0]].step
   statement = @survey.block.steps[step].statement
   indent = edits.indentation(tree, statement)
-  var text = "_pass = _Pass(_log)\n\n", written = Map<Text, Text>(), results = List<Edit>()
+  var text = "_pass = _Pass(_log)  # These calculations share one reading of the log.\n\n"
+  var written = Map<Text, Text>()
+  var results = List<Edit>()
   for member in members {
     calculation = @schedule.calculations[member]
     use = calculation.use

@@ -271,6 +271,9 @@ case("""
     print(limit)
     """, 1)
 
+# Two scans that move together each read the log.
+case("print(sum([b['temp'] - a['temp'] for a, b in zip(rows, rows[1:])][1:]))", 2)
+
 # An error comes where it did before, and only if that line is reached.
 case("""
     print(len(rows))
