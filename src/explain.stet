@@ -2,11 +2,14 @@
 import ./block { repeater }
 import ./effects { Script }
 import ./library
+import ./lists
 import ./plan
 import ./schedule { Calculation, Schedule }
 import ./sharing
+import ./streams
 import ./survey { Survey }
 import ./tree { Id, Tree }
+import ./uses { Use }
 
 type Report {
   script: read Script,
@@ -130,28 +133,51 @@ fn Report.memory(self) -> List<Text> {
   var notes = List<Text>()
   for calculation in @schedule.calculations {
     use = calculation.use
-    parent = tree.parent(use.node)
-    kept = match use.purpose {
-      :list => use.node
-      :for_loop => tree.all(tree.region(use.node), :call)
-          .first_where(call => is_appending(tree, call))
-        else continue
-      :walk if tree.kind(parent) is :starred | :assign => parent
-      :walk if tree.kind(use.node) == :call and is_appending(tree, use.node) => use.node
-      else => continue
-    }
-
-    notes.push("line {tree.line(kept)}: {tree.quote(kept)} keeps every item that it's given.")
+    if use.purpose == :passed { notes.append(@memory_in_function(use.name)) }
+    kept = kept_items(tree, use) else continue
+    notes.push(keeps(tree, kept))
     if @survey.lists.held.get(calculation.step) is some(why) {
       notes.push("  It can't be streamed because of line {why.line}: {why.reason}.")
     }
 
-    if tree.called_name(kept) == "sorted" and tree.kind(parent) == :subscript {
+    if tree.called_name(kept) == "sorted" and tree.kind(tree.parent(kept)) == :subscript {
       notes.push("  For the first few, heapq.nsmallest or heapq.nlargest would keep only those.")
     }
   }
 
   notes
+}
+
+// A function's code isn't edited, so it still builds every list that it did.
+fn Report.memory_in_function(self, argument: Id) -> List<Text> {
+  tree = @script.tree
+  var notes = List<Text>()
+  for use in lists.scans_in_function(@script, argument) else panic("the survey checked it") {
+    on_the_way = tree.path_up(use.name).filter(id => tree.contains(use.node, id))
+    built = on_the_way.first_where(id => streams.listing(tree, id) is not none)
+    if (built else kept_items(tree, use)) is some(kept) { notes.push(keeps(tree, kept)) }
+  }
+
+  notes
+}
+
+fn keeps(tree: Tree, id: Id) -> Text {
+  "line {tree.line(id)}: {tree.quote(id)} keeps every item that it's given."
+}
+
+// Returns the part of a scan that collects its items.
+fn kept_items(tree: Tree, use: Use) -> Id? {
+  parent = tree.parent(use.node)
+  match use.purpose {
+    :list => use.node
+    :for_loop => {
+      calls = tree.all(tree.region(use.node), :call)
+      Id(try calls.first_where(call => is_appending(tree, call)))
+    }
+    :walk if tree.kind(parent) is :starred | :assign => parent
+    :walk if tree.kind(use.node) == :call and is_appending(tree, use.node) => use.node
+    else => none
+  }
 }
 
 // The rewritten script can only check this for the record that a loop has just been given.

@@ -63,3 +63,8 @@ test "a filter is either streamed, or named as a list that's kept" {
 
     """)
 }
+
+test "a function's own lists are named" {
+  expect explained("def f(xs): return len([x for x in xs if x])\nf(rows)")
+    .contains("line 3: `[x for x in xs if x]` keeps every item")
+}

@@ -67,6 +67,24 @@ class _Filter:
             yield from _Log.lend([record])
 
 
+class _Listlike:
+    """Stands in for a list in one of the script's own functions, whose code is left as it is."""
+
+    def __init__(self, records):
+        self.records = records
+
+    def __iter__(self):
+        return _uncaught(self.records)
+
+    def __len__(self):
+        return _count(self)
+
+    def __getitem__(self, index):
+        if _py.isinstance(index, _py.slice) and index.stop is None and index.start >= 0:
+            return [*_py.iter(self)][index]
+        return _item(_py.iter(self), index)
+
+
 class _Pass:
     """Reads the log once, and hands each batch of records to each calculation in turn."""
 

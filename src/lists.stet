@@ -173,6 +173,7 @@ pub fn Lists.scans(self, script: Script, block: Block) -> List<Use> {
 
 // The `try` around a scan wasn't around the load or the filters, so it mustn't catch their errors.
 fn guarded(tree: Tree, block: Block, take use: Use) -> Use {
+  if use.purpose == :passed { return use }  // _Listlike sees to this.
   step = block.steps[block.step_at(use.name) else panic("the use was checked")]
   if tree.path_up(use.name).any(id => step.region.has(id) and tree.kind(id) == :try_statement) {
     use.edits.append([edits.before(tree, use.name, "_uncaught("), edits.after(tree, use.name, ")")])
@@ -192,7 +193,35 @@ fn use_in_block(script: Script, block: Block, filled_at: Size, name: Id) -> Use?
     if is_put_off(tree, outer) or is_echoed(tree, outer) { return none }
   }
 
+  if use.purpose == :passed { _ = try scans_in_function(script, name) }
   use
+}
+
+// Returns what a function does with a list that it's given, if it's done with it when it returns.
+// `callers` are the parameters that the list has already been passed through.
+pub fn scans_in_function(script: Script, argument: Id, callers: [Id] = []) -> List<Use>? {
+  tree = script.tree
+  parameter = try uses.parameter_for(tree, argument)
+  function = tree.parent(parameter)
+  variable = tree.variables[tree.variable(parameter)]
+  is_generator = not tree.all(tree.region(function), :yield_value).is_empty()
+  if callers.has(parameter) or variable.bindings.size > 1 or is_generator { return none }
+
+  var found = List<Use>()
+  for name in variable.reads {
+    use = try uses.use_of(script, name)
+    if tree.path_up(use.node).any(outer => outer > function and is_put_off(tree, outer)) {
+      return none
+    }
+
+    if use.purpose == :passed {
+      found.append(try scans_in_function(script, name, callers + [parameter]))
+    }
+
+    found.push(use)
+  }
+
+  found
 }
 
 // Says whether code may run at some later time, instead of where it stands.
@@ -226,7 +255,15 @@ fn needs_list(tree: Tree, name: Id) -> Obstacle {
     return obstacle(
       tree,
       name,
-      "`{tree.name(name)}` is used in the function `{tree.name(function)}`, and scans there aren't followed",
+      "`{tree.name(name)}` is used in the function `{tree.name(function)}`, so pass it in as an argument",
+    )
+  }
+
+  if uses.parameter_for(tree, name) is not none {
+    return obstacle(
+      tree,
+      name,
+      "{tree.quote(tree.parent(name))} does more with `{tree.name(name)}` than scan it",
     )
   }
 

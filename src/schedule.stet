@@ -126,6 +126,10 @@ fn Tracer.objection(self, calculation: Calculation, done: Effects) -> Text? {
   tree = @script.tree
   Calculation { use, step, .. } = calculation
   statement = @survey.block.steps[step].statement
+  if use.purpose == :passed {
+    return "the scans inside a function aren't merged, so each reads the log"
+  }
+
   if @script.first_effect(done) is some(effect) { return effect }
   if calculation.totals is some(totals) {
     if totals.objection(tree, use.node, done) is some(reason) { return reason }

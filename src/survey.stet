@@ -19,7 +19,7 @@ pub data Survey {
 pub data NoLog {}
 
 // The names that the rewrite adds, apart from those that it picks to suit the script.
-pub const reserved = "_Calculation _Filter _Log _Pass _collections _contextvars _count _item _itertools _log _os _pass _py _queue _rereadable _split_lines _threading _uncaught"
+pub const reserved = "_Calculation _Filter _Listlike _Log _Pass _collections _contextvars _count _item _itertools _log _os _pass _py _queue _rereadable _split_lines _threading _uncaught"
 
 pub fn Survey.of(script: Script) -> Survey {
   tree = script.tree

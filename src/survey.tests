@@ -21,7 +21,7 @@ test "a script that can't do without its list is refused" {
   expect surveyed("rows.sort()") == "3: `rows.sort()` needs `rows` as a real list"
   expect surveyed("rows = []") == "3: `rows` is also given a value here that can't be streamed"
   expect surveyed("def f(): return len(rows)")
-    == "3: `rows` is used in the function `f`, and scans there aren't followed"
+    == "3: `rows` is used in the function `f`, so pass it in as an argument"
   expect surveyed(each("f = lambda: len(rows)", "print(f'\{len(rows) = }')"))
     == "3: `len(rows)` needs `rows` as a real list"
   expect surveyed("eval('rows')") == "3: `eval('rows')` can use or set any variable"
@@ -58,4 +58,16 @@ test "records can be converted in place, but only before anything else sees them
       "n = 0\nfor r in rows: r['a'] = n\nn = 1",
     )
   ).starts_with("4: `r['a']` may change a record")
+}
+
+test "the list can be passed to a function that only scans it" {
+  expect surveyed("def f(xs): return sum(xs) / len(xs)\nf(rows)") == "function call"
+  expect surveyed(
+    each(
+      "def f(xs): xs.sort()",
+      "def f(xs): return xs",
+      "def f(xs): f(xs)",
+      "def f(xs): yield from xs",
+    ) + "\nf(rows)"
+  ) == "4: `f(rows)` does more with `rows` than scan it"
 }

@@ -20,6 +20,7 @@ pub table Purpose | label: Str        | is_reusable: Bool {
   list            | "list"            | false
   for_loop        | "loop"            | false
   walk            | "scan"            | false
+  passed          | "function call"   | false
 }
 
 pub data Use {
@@ -96,6 +97,10 @@ fn consumer(tree: Tree, id: Id, is_list: Bool) -> (Id, Purpose, List<Edit>)? {
     }
   }
 
+  if tree.kind(id) == :load and parameter_for(tree, id) is not none {
+    return (parent, :passed, [edits.before(tree, id, "_Listlike("), edits.after(tree, id, ")")])
+  }
+
   if not library.is_iterated(tree, id) { return none }
   if tree.kind(parent) == :for_loop { return (parent, :for_loop, []) }
   if tree.kind(parent) == :call { return (parent, try purpose_of_call(tree, parent, id), []) }
@@ -106,6 +111,17 @@ fn consumer(tree: Tree, id: Id, is_list: Bool) -> (Id, Purpose, List<Edit>)? {
     if tree.kind(comprehension) == :set_comprehension { :distinct } else { :grouped },
     [],
   )
+}
+
+// Returns the parameter that an argument of one of the script's own functions becomes.
+pub fn parameter_for(tree: Tree, argument: Id) -> Id? {
+  call = tree.parent(argument)
+  if tree.kind(call) != :call or tree.role(argument) != :argument { return none }
+  :own(function) = library.called(tree, call) else return none
+  arguments = tree.children_as(call, :argument)
+  if arguments.any(id => tree.kind(id) == :starred) { return none }
+  parameters = tree.children_as(function, :argument)
+  Id(try parameters.get(try arguments.find(argument)))
 }
 
 // Says whether all that matters about a value is whether it's true, which for a list means not

@@ -274,6 +274,15 @@ case("""
 # Two scans that move together each read the log.
 case("print(sum([b['temp'] - a['temp'] for a, b in zip(rows, rows[1:])][1:]))", 2)
 
+# Each scan inside a function reads the log.
+case("""
+    def mean(title, xs): return title, bool(xs) and sum(x['temp'] for x in xs) / len(xs)
+    def show(xs): print(mean('hot', xs), xs[-1], xs[:2], xs[2400:])
+    hot = [r for r in rows if r['temp'] > 60]
+    try: show(hot)
+    except IndexError: print("none")
+    """, 6)
+
 # An error comes where it did before, and only if that line is reached.
 case("""
     print(len(rows))
