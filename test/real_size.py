@@ -1,0 +1,50 @@
+#!/usr/bin/env python3
+"""Checks the memory that twenty scans of a large log take, and the time to rewrite a long script.
+
+To try a larger log, pass its number of records.
+"""
+import subprocess
+import sys
+import time
+
+sys.dont_write_bytecode = True
+from harness import rewrite, write_log
+
+START = "import csv\nwith open('log.csv') as f:\n    rows = list(csv.DictReader(f))\n"
+SECTION = """
+running{n} = [r for r in rows if r['state'] == 'on' and int(r['temp']) > 60 + {n} % 9]
+average{n} = sum(float(r['temp']) for r in running{n}) / len(running{n})
+print(sum(1 for r in rows if float(r['temp']) > average{n}))
+fuel{n} = {{}}
+for r in running{n}:
+    fuel{n}[r['site']] = fuel{n}.get(r['site'], 0) + float(r['fuel'])
+print(fuel{n})
+"""
+MEASURING = """
+import resource, runpy, sys
+runpy.run_path(sys.argv[1])
+print(resource.getrusage(resource.RUSAGE_SELF).ru_maxrss >> (20 if sys.platform == "darwin" else 10), file=sys.stderr)
+"""
+
+
+def report(sections):
+    return START + "".join(SECTION.format(n=n) for n in range(sections))
+
+
+def measure(name):
+    """Returns a script's output, and its peak memory in megabytes."""
+    start = time.monotonic()
+    done = subprocess.run([sys.executable, "-c", MEASURING, name], capture_output=True, text=True, check=True)
+    print(f"{name}: {time.monotonic() - start:.1f} s, {int(done.stderr)} MB")
+    return done.stdout, int(done.stderr)
+
+
+write_log(int(sys.argv[1]) if sys.argv[1:] else 400_000)
+assert "has 20 scans of it. The rewrite streams it in 2 passes." in rewrite(report(4)).stdout
+(old_output, old_memory), (new_output, new_memory) = measure("old.py"), measure("new.py")
+assert old_output == new_output
+assert new_memory < 40 < old_memory / 3
+
+start = time.monotonic()
+assert "has 1,000 scans of it. The rewrite streams it in 2 passes." in rewrite(report(200)).stdout
+print(f"rewriting 1,600 lines: {time.monotonic() - start:.1f} s")
