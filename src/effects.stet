@@ -51,6 +51,14 @@ pub fn Script.new(take tree: Tree) -> Script {
       }
     }
 
+    // A method such as `xs.append` that's handed on can be called from anywhere.
+    if script.tree.kind(id) == :attribute
+        and script.tree.role(id) != :callee
+        and library.callee(script.tree, id)
+          is :method(:stores | :stores_items | :rearranges, receiver) {
+      script.given_away.append(sharing.shares(script.tree, receiver))
+    }
+
     if script.is_consumed(id) {
       script.changes.push(Change.of(script.tree, id, :consumes, id))
     }

@@ -61,6 +61,8 @@ test "a value can be changed through another name, a function or a library" {
   expect may_change_limit(
     each(
       "limit = 1\nlimit = 2",
+      "limit = []\nadd = limit.append\nadd(1)",
+      "limit = []\nbox = \{}\nsame = box\nsame['a'] = limit\nbox['a'].clear()",
       "limit = [1]\nother = limit\nother.append(2)",
       "settings = \{'a': [1]}\nlimit = settings['a']\nsettings['a'].clear()",
       "limit = 1\ndef lower():\n  global limit\n  limit = 0\nlower()",

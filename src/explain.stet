@@ -90,7 +90,10 @@ fn Report.reason(self, members: [Size]) -> Text {
   }
 
   pass = @schedule.passes[members[0]]
-  if pass == 1 { return "for the results that wait for no other shared pass" }
+  if pass == 1 {
+    return "for the calculations that don't have to wait for others"
+  }
+
   for wanted in plan.Wait.all {
     for member in members {
       for earlier in 0..member {
@@ -125,7 +128,7 @@ fn Report.describe_wait(self, wait: plan.Wait, later: Size, earlier: Size) -> Te
     "how numbers are worked out"
   }
 
-  "{subject} depends on {input}, which line {tree.line(barrier.at)} may change. That line can't be run early, and pass {pass} can't wait, since {other} comes first"
+  "{subject} depends on {input}, which line {tree.line(barrier.at)} sets or may change. That line can't be run early, and pass {pass} can't wait, since {other} comes first"
 }
 
 fn Report.memory(self) -> List<Text> {

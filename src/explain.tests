@@ -16,7 +16,7 @@ test "each pass has its reason" {
     == """
       The script loads `rows` on line 2, and has 6 scans of it. The rewrite streams it in 3 passes.
 
-      Pass 1 is needed for the results that wait for no other shared pass.
+      Pass 1 is needed for the calculations that don't have to wait for others.
         line 3    sum             `sum(rows)`
         line 3    count           `len(rows)`
         line 8    extreme         `max(rows)`
@@ -41,7 +41,7 @@ test "each pass has its reason" {
 test "a pass that waits for an input names the line that sets it" {
   expect explained("print(len(rows))\nlimit = float(input())\nprint(sum(r > limit for r in rows))")
     .contains(
-      "Pass 2 is needed because the sum on line 5 depends on `limit`, which line 4 may change. That line can't be run early, and pass 1 can't wait, since the count on line 3 comes first."
+      "Pass 2 is needed because the sum on line 5 depends on `limit`, which line 4 sets or may change. That line can't be run early, and pass 1 can't wait, since the count on line 3 comes first."
     )
 }
 

@@ -173,10 +173,11 @@ fn shares_of_callback(tree: Tree, call: Id, given: [Share]) -> List<Share> {
 pub fn all_flows(tree: Tree) -> List<Flow> {
   var finder = Finder { tree }
   for id in 0..tree.nodes.size { finder.visit(id) }
+  finder.add_stores()
   finder.flows
 }
 
-type Finder { tree: read Tree, flows: List<Flow> = [] }
+type Finder { tree: read Tree, flows: List<Flow> = [], stores: List<(Id, List<Share>)> = [] }
 
 fn Finder.add(edit self, at: Id, to: Holder, value: [Share]) {
   for from in value { @flows.push(Flow { at, to, from }) }
@@ -252,10 +253,28 @@ fn outlives_its_loop(tree: Tree, target: Id) -> Bool {
 }
 
 fn Finder.store(edit self, container: Id, value: [Share]) {
-  for share in shares(@tree, container) {
-    if share.up > 0 or share.holder.is_sort() { continue }
+  if not value.is_empty() { @stores.push((container, copy value)) }
+}
 
-    @add(container, share.holder, value.map(from => Share { ..from, up: from.up + share.down + 1 }))
+// What's stored in an object is in it under all its names, including those that it had earlier.
+fn Finder.add_stores(edit self) {
+  var sources = Map<Holder, List<Share>>()
+  for flow in @flows { sources.get_or_insert(flow.to, []).push(flow.from) }
+  for (container, value) in copy @stores {
+    var pending = shares(@tree, container).filter(share => share.up == 0), seen = Set<Holder>()
+    while pending.pop() is some(place) {
+      if place.holder.is_sort() or not seen.add(place.holder) { continue }
+      @add(container, place.holder, value.map(from => Share {
+        ..from,
+        up: from.up + place.down + 1,
+      }))
+
+      for source in sources.get(place.holder) else continue {
+        if source.up <= place.down {
+          pending.push(Share { holder: source.holder, down: source.down + place.down - source.up })
+        }
+      }
+    }
   }
 }
 

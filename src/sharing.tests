@@ -13,6 +13,7 @@ test "a record is followed through collections and calls" {
       "top = min((r for r in rows if r), default=None)\ntop",
       "for i, r in enumerate(sorted(rows)[:3]): r",
       "for r in rows: pass\nr",
+      "def keep(d, r): d['a'] = r\nbox = \{}\nkeep(box, rows[0])\nbox['a']",
       "by = \{}\nfor r in rows: by.setdefault(1, []).append(r)\nfor k, v in by.items(): v[0]",
       "def second(a, b): return b\nsecond(1, b=rows[0])",
       "def each(xs):\n  yield from xs\nnext(each(rows))",

@@ -42,7 +42,7 @@ test "a script that changes records, or compares their identities, is refused" {
 
 test "a summary's own fields can be changed, but not a record that it holds" {
   summary = "s = \{'top': rows[0], 'all': []}\n"
-  expect surveyed("{summary}s['all'].append(1)") == "first or last"
+  expect surveyed("{summary}s['all'].append(1)") == "lookup"
   expect surveyed("{summary}s['top'].clear()")
     .starts_with("4: `s['top'].clear()` may change a record")
 }

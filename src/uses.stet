@@ -12,8 +12,8 @@ pub table Purpose | label: Str        | is_reusable: Bool {
   average         | "average"         | true
   extreme         | "extreme"         | true
   search          | "search"          | true
-  item            | "first or last"   | true
-  few             | "first or last"   | false
+  item            | "lookup"          | true
+  few             | "lookup"          | false
   top             | "extremes"        | false
   grouped         | "grouped total"   | false
   distinct        | "distinct values" | false

@@ -16,8 +16,8 @@ test "counts, sums, extremes and grouped totals are recognized" {
   expect described("m = max(rows, key=len)[0]") == "extreme: max(rows, key=len)"
   expect described("c = collections.Counter(r[0] for r in rows)")
     == "grouped total: collections.Counter(r[0] for r in rows)"
-  expect described("last = rows[-1]") == "first or last: _item(rows, -1)"
-  expect described("few = rows[:5]") == "first or last: _item(rows, _py.slice(5))"
+  expect described("last = rows[-1]") == "lookup: _item(rows, -1)"
+  expect described("few = rows[:5]") == "lookup: _item(rows, _py.slice(5))"
 }
 
 test "a list that's only built to be counted or added up is skipped" {
