@@ -1,9 +1,11 @@
 // The row of statements in which the log is loaded and scanned.
 import ./effects { Effects, Script, Watch }
 import ./library
+import ./python { Role }
 import ./tree { Id, Region, Tree }
 
-// A statement, or just the first line of a `with open(…)`, whose statements are steps too.
+// A statement, or just the first line of a `with open(…)` or an `if`, whose statements are steps
+// too.
 pub data Step { statement: Id, region: Region, effects: Effects }
 
 pub type Block { pub readonly steps: List<Step> }
@@ -26,19 +28,48 @@ pub fn start_of(tree: Tree, statement: Id) -> Id {
 pub fn Block.around(script: Script, statement: Id) -> Block {
   tree = script.tree
   first = start_of(tree, statement)
-  var steps = List<Step>()
-  var pending = tree.children_as(tree.parent(first), tree.role(first)).reversed()
-  while pending.pop() is some(id) {
-    var region = tree.region(id)
-    if is_with_open(tree, id) {
-      region.after = tree.part(id, :body)
-      pending.append(tree.children_as(id, :body).reversed())
-    }
+  Block { steps: steps_of(script, tree.children_as(tree.parent(first), tree.role(first))) }
+}
 
-    steps.push(Step { statement: id, region, effects: script.effects([region]) })
+fn steps_of(script: Script, statements: [Id]) -> List<Step> {
+  tree = script.tree
+  statements.flat_map(id => {
+    if not is_with_open(tree, id) { return [Step.of(script, id, tree.region(id))] }
+    [header(script, id)] + steps_of(script, tree.children_as(id, :body))
+  })
+}
+
+fn Step.of(script: Script, statement: Id, region: Region) -> Step {
+  Step { statement, region, effects: script.effects([region]) }
+}
+
+fn header(script: Script, statement: Id) -> Step {
+  Step.of(script, statement, Region { first: statement, after: script.tree.part(statement, :body) })
+}
+
+// A report is often inside an `if records:`. If the last of some names are all in one branch of an
+// `if`, this returns a block that ends with that branch's statements.
+pub fn Block.entering_branch(self, script: Script, names: [Id]) -> Block? {
+  tree = script.tree
+  position = try @step_at(try names.max())
+  step = @steps[position]
+  if tree.kind(step.statement) != :if_statement or step.region != tree.region(step.statement) {
+    return none
   }
 
-  Block { steps }
+  inside = names.filter(name => name >= tree.part(step.statement, :body))
+  if inside.is_empty() { return none }
+  for role in [Role.body, Role.orelse] {
+    branch = tree.children_as(step.statement, role)
+    if inside.all(name => branch.any(id => tree.contains(id, name)))
+        and not tree.text(branch[0]).starts_with("elif") {
+      return Block {
+        steps: @steps[..position] + [header(script, step.statement)] + steps_of(script, branch),
+      }
+    }
+  }
+
+  none
 }
 
 pub fn Block.step_at(self, id: Id) -> Size? {

@@ -87,6 +87,11 @@ fn Lists.filter_at(self, script: Script, block: Block, filling: Filling) -> Filt
   Filter { filling, source, inputs, called_inputs: done.called_inputs }
 }
 
+// Returns every place where one of the lists is read or set.
+pub fn Lists.names(self, tree: Tree) -> List<Id> {
+  @variables().flat_map(list => copy tree.variables[list].reads + tree.variables[list].bindings)
+}
+
 // Returns the names that read a list, apart from those that fill one.
 pub fn Lists.reads(self, tree: Tree, block: Block) -> List<Id> {
   filling =

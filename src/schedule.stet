@@ -262,7 +262,8 @@ fn Tracer.merged_loop(self, step: Size) -> Totals? {
 fn Tracer.can_repeat(self, position: Size) -> Bool {
   tree = @script.tree
   step = @survey.block.steps[position]
-  tree.kind(step.statement) is not :with_statement | :class | :delete
+  step.region == tree.region(step.statement)
+    and tree.kind(step.statement) is not :with_statement | :class | :delete
     and @script.first_effect(step.effects) is none
     and @calculations_in(step.statement).all(inner => @done[inner].why_unmerged is none)
     and tree.unset_input(step.statement) is none

@@ -24,8 +24,13 @@ pub const reserved = "_Calculation _Filter _Listlike _Log _Pass _collections _co
 pub fn Survey.of(script: Script) -> Survey {
   tree = script.tree
   check_names(tree)
-  (block, load) = busiest_load(script) else fail NoLog {}
-  load.check(script, block)
+  (outermost, load) = busiest_load(script) else fail NoLog {}
+  load.check(script, outermost)
+  var block = outermost
+  while block.entering_branch(script, Lists.find(script, block, load).names(tree)) is some(inner) {
+    block = inner
+  }
+
   lists = Lists.streamable(script, block, load)
   survey = Survey { uses: lists.scans(script, block), block, load, lists }
   survey.check_records(script)

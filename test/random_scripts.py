@@ -80,6 +80,9 @@ def expand(rng, word):
 
 def tangled_script(rng):
     statements = [expand(rng, "statement") for _ in range(rng.randint(3, 12))]
+    if rng.random() < 0.3:
+        at = rng.randrange(len(statements))
+        statements[at:] = [f"if {expand(rng, 'number')} != 1:", indent("\n".join(statements[at:]), "    ")]
     body = LOAD + VARIABLES + "\n".join(statements) + "\nprint(a, b, c, sorted(s), sorted(t), d, e, top)\n"
     return START + rng.choice([body, f"def main():\n{indent(body, '  ')}main()\n"])
 

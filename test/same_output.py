@@ -274,6 +274,17 @@ case("""
 # Two scans that move together each read the log.
 case("print(sum([b['temp'] - a['temp'] for a, b in zip(rows, rows[1:])][1:]))", 2)
 
+# A report inside an `if` is planned like any other.
+case("""
+    if not rows:
+        print('nothing')
+    else:
+        hot = [r for r in rows if r['temp'] > 70]
+        average = sum(r['temp'] for r in hot) / len(hot)
+        if average: above = sum(r['temp'] > average for r in rows); print(above, sum(r['temp'] < average for r in hot))
+    print('done')
+    """, 2)
+
 # Each scan inside a function reads the log.
 case("""
     def mean(title, xs): return title, bool(xs) and sum(x['temp'] for x in xs) / len(xs)
