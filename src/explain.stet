@@ -33,7 +33,9 @@ pub fn explanation(script: Script, survey: Survey, schedule: Schedule) -> Text {
   scans = schedule.calculations.size + survey.lists.filters.size + survey.lists.conversions.size
   var text = "The script loads `{tree.name(log)}` on line {tree.line(log)}, and has "
   text.add("{scans.with_noun("scan", "scans")} of it. ")
-  text.add("The rewrite streams it in {passes.size.with_noun("pass", "passes")}.\n")
+  text.add("The rewrite streams it in {passes.size.with_noun("pass", "passes")}")
+  repeats = schedule.calculations.any(calculation => report.may_repeat(calculation))
+  text.add(if repeats { ", not counting repeats.\n" } else { ".\n" })
   for index, members in passes {
     text.add("\nPass {index + 1} is needed {report.reason(members)}.\n")
     for member in members { text.add(report.listing(schedule.calculations[member])) }
@@ -81,12 +83,17 @@ fn is_appending(tree: Tree, call: Id) -> Bool {
     and tree.name(tree.part(call, :callee)) is "append" | "appendleft" | "extend" | "insert"
 }
 
+fn Report.may_repeat(self, calculation: Calculation) -> Bool {
+  statement = @survey.block.steps[calculation.step].statement
+  calculation.why_unmerged is not none
+    and (calculation.use.purpose == :passed
+      or repeater(@script.tree, calculation.use.node, statement) is not none)
+}
+
 fn Report.reason(self, members: [Size]) -> Text {
-  tree = @script.tree
   first = @schedule.calculations[members[0]]
   if first.why_unmerged is some(why) {
-    outer = repeater(tree, first.use.node, @survey.block.steps[first.step].statement)
-    return "by itself, {if outer is none { "" } else { "as many times as it's reached, " }}because {why}"
+    return "by itself, {if @may_repeat(first) { "perhaps many times, " } else { "" }}because {why}"
   }
 
   pass = @schedule.passes[members[0]]

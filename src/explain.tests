@@ -47,7 +47,7 @@ test "a pass that waits for an input names the line that sets it" {
 
 test "a scan that's repeated says so" {
   expect explained("for n in range(3): print(sum(r > n for r in rows))").contains(
-    "by itself, as many times as it's reached, because it runs again each time around line 3, where `n` may differ."
+    "in 1 pass, not counting repeats.\n\nPass 1 is needed by itself, perhaps many times, because it runs again each time around line 3, where `n` may differ."
   )
 }
 
