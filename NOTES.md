@@ -2,12 +2,24 @@
 
 ## Open questions
 - The spec doesn't say what to do when a script can't do without its list, as when it sorts the list in place or changes its records. Nothing is written, and the line is named, since a rewrite that still held the log wouldn't help.
+- Is printing an unrecognized effect? It's taken to be one, so a loop that prints keeps a pass to itself.
 
 ## Rules that must always hold
-1. The rewritten script prints what the original printed.
+1. The rewritten script prints what the original printed, given a log that the original could load and filter.
 2. Each total sees the same records in the same order as before, and ties pick the same record.
 3. A calculation never shares a pass with one whose final result it needs.
 4. A loop with unrecognized effects is never merged.
 5. There are no more passes than the dependencies force, and the reason given for each is true.
-6. The log isn't held in memory. Where a part of it still is, the explanation says so.
+6. The log isn't held in memory. Where a scan still collects its items in a list, the explanation says so.
 7. The original script is never run and never overwritten.
+
+## Other rules
+- One log is streamed: the loaded list that's scanned most. Other files are loaded as before.
+- A calculation's error is raised on its original line, and only if that line is reached. An error in loading or in a filter comes when a scan reaches the bad record, which may be later than before, or never.
+- The first thousand records are also read where the load used to be. Lines that are added to the log after its first full reading are left out.
+- A line that only works out a value is repeated inside a calculation that needs it early. Any other line that may change an input makes the calculation wait for it.
+- Looking up a key in a `defaultdict` counts as changing it. `.get` doesn't.
+- A scan that depends on an enclosing loop's variable reads the log each time around, and so does each scan in a function that's passed the list. A loop inside an `if` is only merged if the script's last scans are all in that branch, and one inside a `try` only if the load is too.
+- A filter's list is still built if something needs it as a list, or if its inputs may change before its last scan.
+- Scripts that use `eval`, `exec`, `globals()`, `locals()`, `vars()`, `import *` or a name of the added helpers, such as `_log`, are refused. So is one that compares records with `is`, or whose functions use the list without being passed it.
+- A script has to be UTF-8, in syntax that the Python this was built with can read. The new one has plain line ends.
