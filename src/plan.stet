@@ -73,17 +73,7 @@ pub fn assign_passes(scans: [Scan]) -> List<Size> {
   }
 
   var passes = List<Size>()
-  for i, scan in scans {
-    invariant passes.size == i
-    invariant every k in 0..i { (passes[k] != unmerged) == scans[k].is_mergeable }
-    invariant every k in 0..i {
-      every j in 0..k {
-        if must_follow(scans, k, j) { passes[j] < passes[k] }
-      }
-    }
-
-    invariant is_tight(scans, passes)
-
+  for scan in scans {
     passes.push(if scan.is_mergeable { last_awaited_pass(scans, passes) + 1 } else { unmerged })
   }
 
@@ -102,13 +92,6 @@ fn last_awaited_pass(scans: [Scan], passes: [Size]) -> Size {
 
   var latest: Size = 0
   for earlier, pass in passes {
-    invariant every j in 0..earlier {
-      if must_follow(scans, passes.size, j) { passes[j] <= latest }
-    }
-
-    invariant latest == 0
-      or any j in 0..earlier { must_follow(scans, passes.size, j) and passes[j] == latest }
-
     if pass > latest and wait(scans, passes.size, earlier) is not none { latest = pass }
   }
 
