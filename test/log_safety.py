@@ -1,12 +1,18 @@
 #!/usr/bin/env python3
-"""Checks what a rewritten script does when it changes its own log, or the folder that it's in."""
+"""Checks what a rewritten script does when it changes its own log, or the folder that it's in.
+
+It either does all that the original does, files included, or stops and leaves the log alone. To try
+other random scripts, pass the first and the last seed.
+"""
 import bz2
 import gzip
 import os
+import random
 import shutil
 import subprocess
 import sys
 from pathlib import Path
+from textwrap import indent
 
 sys.dont_write_bytecode = True
 from harness import rewrite, write_log
@@ -84,3 +90,145 @@ with open(sys.argv[1], "w") as f:
 CSV = "import csv, os, sys\nwith open(sys.argv[1]) as f:\n    rows = list(csv.DictReader(f))\n"
 expect_stop(CSV + 'os.rename(sys.argv[1], "done.csv")\nprint(len(rows))\n')
 expect_original(CSV + 'os.chdir("reports")\nprint(len(rows))\n')
+
+START = """\
+import bz2, contextlib, fileinput, gzip, io, mmap, os, shutil, sys
+from pathlib import Path
+log = sys.argv[1]
+"""
+LOAD = "with open(log) as f:\n    rows = f.readlines()\n"
+SCAN = "for r in rows: print(r)\n"
+SEVERAL = "rows = []\nfor path in ['logs/b.csv', log]:\n    with open(path) as f:\n        for r in f: rows.append(r)\n"
+
+# Each of these stops the script before the last scan, and works after it.
+for harm in [
+    "open(log, 'w').close()",
+    "Path(log).write_text('new')",
+    "open('hard.csv', 'wb')",
+    "open('link.csv', 'w+')",
+    "os.close(os.open('linked/a.csv', os.O_WRONLY | os.O_TRUNC))",
+    "os.write(os.open(log, os.O_RDWR), b'new')",
+    "io.FileIO(log, 'r+').write(b'new')",
+    "with open(log, 'r+') as out: out.write('new')",
+    "with open(log, 'a+') as out: out.truncate(9)",
+    "with open(log, 'r+b') as out: mmap.mmap(out.fileno(), 0)[:3] = b'new'",
+    "os.truncate(log, 0)",
+    "shutil.copy('other.txt', log)",
+    "os.replace('other.txt', log)",
+    "shutil.move(log, 'reports')",
+    "os.rename('logs', 'old')",
+    "Path('reports/../logs/a.csv').unlink()",
+    "os.remove(b'a.csv', dir_fd=os.open('logs', os.O_RDONLY))",
+    "os.chdir('logs'); os.remove('a.csv')",
+    "shutil.rmtree('logs')",
+    "for line in fileinput.input(log, inplace=True): print(line.upper())",
+    "try: os.remove(log)\nexcept BaseException: print('hidden')",
+]:
+    expect_stop(f"{START}{LOAD}{harm}\n{SCAN}")
+    expect_original(f"{START}{LOAD}{SCAN}{harm}\n")
+
+# These work at any time.
+for harmless in [
+    "with open(log, 'r+') as out: out.seek(0, 2); out.write('more')",
+    "with open(log, 'a') as out:\n    for r in rows: out.write(r)",
+    "open('other.txt', 'w').write('new'); os.rename('other.txt', 'logs/c.csv'); shutil.rmtree('reports')",
+    "shutil.copy(log, 'copy.csv'); os.remove('link.csv')",
+    "os.chdir('reports'); os.remove(log)",
+    "os.mkdir('gone'); os.chdir('gone'); os.rmdir('../gone')",
+    "with contextlib.suppress(FileExistsError): open(log, 'x')",
+    "plain = open('c.txt', 'w'); plain.write('open'); packed = bz2.open('c.bz2', 'wt'); packed.write('open')",
+]:
+    expect_original(f"{START}{LOAD}{harmless}\n{SCAN}")
+
+# However the log is loaded, and whichever of its files is changed. Its last line has no line end.
+for load, name in [
+    ("rows = list(Path(log).open())\n", "logs/a.csv"),
+    ("rows = list(open('link.csv'))\n", "logs/a.csv"),
+    ("rows = list(open('link.csv'))\n", "link.csv"),
+    ("rows = list(gzip.open('logs/a.gz'))\n", "logs/a.gz"),
+    ("rows = list(bz2.open('logs/a.bz2'))\n", "logs/a.bz2"),
+    ("def load():\n    with open(log) as f: return [(f.name, r) for r in f]\nrows = load()\n", "logs/a.csv"),
+    ("def read(p): yield from open(p)\nrows = [r for p in ['logs/b.csv', log] for r in read(p)]\n", "logs/a.csv"),
+    (SEVERAL, "logs/a.csv"),
+    (SEVERAL, "logs/b.csv"),
+]:
+    expect_stop(f"{START}{load}os.remove('{name}')\n{SCAN}")
+    expect_original(f"{START}{load}os.chdir('reports')\n{SCAN}os.remove('../{name}')\n")
+    expect_original(f"{START}{load}open('{name}', 'a').write('more\\n')\n{SCAN}{SCAN}", LOG.rstrip())
+
+# The log counts from when it's opened, and so does a file that was already open for writing.
+expect_stop(f"{START}with open(log) as f:\n    os.remove(log)\n    rows = list(f)\n{SCAN}")
+expect_original(f"{START}f = open(log)\nos.chdir('reports')\nrows = list(f)\n{SCAN}")
+expect_stop(f"{START}out = open(log, 'a')\n{LOAD}out.truncate(0)\n{SCAN}")
+
+# The last scan can be anywhere.
+SAVE = "def save(xs):\n    with open('new', 'w') as out: out.writelines(xs)\n    os.replace('new', log)\n"
+for body in [
+    "print(len(rows))\nos.remove(log)\nprint(max(rows))",
+    "Path(log).write_text(''.join(r for r in rows if 'on' in r))",
+    "Path(log).write_text(''.join([os.fspath(r) for r in rows]))",
+    "try:\n    with open('new', 'w') as out: out.writelines(rows)\n    os.replace('new', log)\nexcept OSError: pass",
+    "if len(log) > 99: print(*rows)\nelif log: os.remove(log)",
+    f"if log: os.remove(log); sys.exit()\n{SCAN}",
+    "for r in rows:\n    if 'off' in r:\n        os.remove(log)\n        break",
+    "@contextlib.contextmanager\ndef saving():\n    with open('new', 'w') as out: yield out\n    os.replace('new', log)\n"
+    "with saving() as out:\n    for r in rows: print(r, file=out)",
+    f"{SAVE}save(rows)",
+    f"{SAVE}def report(xs):\n    print(len(xs))\n    save(xs)\nreport(rows)",
+    "def render(xs): return ''.join(xs)\nPath(log).write_text(render(rows))",
+]:
+    expect_original(f"{START}{LOAD}{body}\n")
+for ending in ["return sum(1 for r in rows if os.fspath(r))", f"if log: return\n{SCAN}", f"1 / 0\n{SCAN}"]:
+    main = f"def main():\n{indent(LOAD + ending, '    ')}\n"
+    expect_original(f"{START}{main}try: main()\nexcept ZeroDivisionError: pass\nos.remove(log)\n")
+expect_original(f"{START}for log in ['logs/a.csv', 'logs/b.csv']:\n{indent(LOAD + SCAN, '  ')}  os.remove(log)\n")
+for body in [
+    f"for n in range(2):\n    {SCAN}    open(log, 'w')",
+    f"{SAVE}save(rows)\nsave(rows)",
+    f"{SAVE}def report(xs):\n    save(xs)\n    print(len(xs))\nreport(rows)",
+    f"try:\n    os.remove(log)\n    sys.exit()\nfinally:\n    {SCAN}",
+]:
+    expect_stop(f"{START}{LOAD}{body}\n")
+
+# The original fails at a bad record, and so keeps its log, even if no scan gets that far.
+BAD = b"1\n" * 1200 + b"bad\n"
+NUMBERS = "rows = [int(r) for r in open(log)]\n"
+for body in [
+    f"{NUMBERS}for r in rows: print(r); break\nos.remove(log)",
+    f"{NUMBERS}try:\n    {SCAN}finally: os.remove(log)",
+    f"{LOAD}ns = [int(r) for r in rows]\nprint(len(rows))\nos.remove(log)\nprint(max(ns))",
+    f"{LOAD}ns = [int(r) for r in rows]\nprint(any(ns))\nos.remove(log)",
+]:
+    expect_stop(f"{START}{body}\n", BAD)
+    expect_original(f"{START}{body}\n", BAD[:-4])
+expect_original(f"{START}try:\n    {NUMBERS}    print(max(rows))\nexcept ValueError: os.rename(log, 'bad')\n", BAD)
+expect_original(f"{START}{LOAD}n = 0\nids = [r[n] for r in rows]\nprint(max(ids))\nn = 999\nos.remove(log)\n")
+
+
+def random_block(rng, depth, jumps):
+    """Scans, and emptyings of the log, in any nest of statements."""
+    simple = ["print(len(rows))", "print(max(rows, key=os.fspath))", "for r in rows: print(r)", "show(rows)",
+              "both(rows)", "open(log, 'w').close()", "Path(log).write_text(max(rows, key=os.fspath))"]
+    compound = ["if flip():\n{}", "if flip():\n{}\nelif flip():\n{}\nelse:\n{}", "try:\n{}\nexcept KeyError:\n{}",
+                "try:\n{}\nexcept KeyError:\n{}\nelse:\n{}", "try:\n{}\nfinally:\n{}",
+                "with contextlib.suppress(KeyError):\n{}", "for n in range(2):\n{}\nelse:\n{}", "for r in rows:\n{}"]
+    statements = []
+    for _ in range(rng.randint(1, 3)):
+        form = rng.choice(compound) if depth and rng.random() < 0.5 else rng.choice(simple)
+        jumps_inside = [jumps + ["break", "continue"] * form.startswith("for"), jumps, jumps]
+        statements.append(form.format(*(indent(random_block(rng, depth - 1, inner), "  ")
+                                        for inner in jumps_inside[:form.count("{}")])))
+    return "\n".join(statements + [rng.choice(jumps)] * (rng.random() < 0.3))
+
+
+first, last = map(int, sys.argv[1:] or [0, 60])
+for seed in range(first, last):
+    rng = random.Random(seed)
+    jumps = ["return", "raise KeyError", "sys.exit()"]
+    show, both, main = (indent(random_block(rng, depth, jumps), "  ") for depth in (1, 1, 2))
+    source = (f"{START}import random\ncoin = random.Random({seed})\ndef flip(): return coin.random() < 0.5\n"
+              f"def show(rows):\n{show.replace('show(rows)', 'pass').replace('both(rows)', 'pass')}\n"
+              f"def both(rows):\n{both.replace('both(rows)', 'show(rows)')}\n"
+              f"def main():\n{indent(LOAD, '  ')}{main}\nmain()\n")
+    found = rewritten_outcome(source, b"a\nb\n")
+    assert has_stopped(found, b"a\nb\n") or is_original(found, b"a\nb\n"), f"seed {seed}\n{source}\ngave {found[:3]}"
