@@ -10,12 +10,23 @@ pub data Step { statement: Id, region: Region, effects: Effects }
 
 pub type Block { pub readonly steps: List<Step> }
 
-fn is_with_open(tree: Tree, id: Id) -> Bool {
+pub fn is_with_open(tree: Tree, id: Id) -> Bool {
   tree.kind(id) == :with_statement and tree.children_as(id, :other).all(item => {
     opened = tree.part(item, :value)
     tree.kind(opened) == :call
       and library.called(tree, opened) is :function(:opens) | :method(:opens, _)
   })
+}
+
+// Says whether a statement exits, raises or returns.
+pub fn is_ending(tree: Tree, statement: Id) -> Bool {
+  match tree.kind(statement) {
+    :return_statement => true
+    :raise => tree.text(statement).starts_with("raise")
+    :expression_statement =>
+      tree.called_name(statement + 1) is "sys.exit" | "exit" | "quit" | "os._exit"
+    else => false
+  }
 }
 
 // Returns the first statement of the block that a statement is a step of.

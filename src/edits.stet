@@ -41,6 +41,8 @@ fn start_of_line(tree: Tree, id: Id) -> Str {
   earlier.cut_last('\n').1 else earlier
 }
 
+pub fn starts_line(tree: Tree, id: Id) -> Bool { start_of_line(tree, id).is_blank() }
+
 fn leading_space(line: Str) -> Str { line[..line.size - line.trim_start().size] }
 
 // Returns a statement's indentation, or what it would be on a line of its own.
@@ -79,6 +81,27 @@ fn is_in_string(tree: Tree, region: Region, at: Int) -> Bool {
   tree.nodes[region.first..region.after].any(
     node => node.kind is :string | :format_string and node.start < at < node.end
   )
+}
+
+// Indents the lines from a statement's end to the end of its block, apart from those in strings.
+pub fn indenting_after(tree: Tree, statement: Id) -> List<Edit> {
+  own = indentation(tree, statement)
+  siblings = tree.children_as(tree.parent(statement), tree.role(statement))
+  strings = tree.nodes.filter(
+    node => node.kind is :string | :format_string and tree.source[node.start..node.end].has('\n')
+  )
+
+  var indents = List<Edit>()
+  for at in tree.nodes[statement].end + 1..tree.nodes[siblings[siblings.size - 1]].end {
+    if tree.source[at - 1] != '\n' or tree.source[at] == '\n' { continue }
+    if strings.any(node => node.start < at < node.end) { continue }
+
+    // Spaces that came before a tab wouldn't count.
+    start = if tree.source[at..].starts_with(own) { at + own.size } else { at }
+    indents.push(Edit { start, end: start, text: "    " })
+  }
+
+  indents
 }
 
 // Returns a statement's edited text, for a place whose lines begin with `indent`.

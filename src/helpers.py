@@ -1,23 +1,29 @@
 # ---- Added by single-pass: what it takes to stream the log. ----
+import atexit as _atexit
 import builtins as _py
 import collections as _collections
+import contextlib as _contextlib
 import contextvars as _contextvars
 import itertools as _itertools
+import math as _math
 import os as _os
 import queue as _queue
+import sys as _sys
 import threading as _threading
+import weakref as _weakref
 
 
 class _Log:
     """Stands in for the list of records, and reads them again each time it's looped over.
 
-    Every reading is checked against the first, and lines added to the log since then are left out.
+    Every reading is checked against the first.
     """
     BATCH_SIZE = 1000
     last_lent = [], "[]"
 
-    def __init__(self, read):
-        self.read, self.size, self.checksums = read, None, []
+    def __init__(self, read, guard):
+        self.read, self.guard, self.size, self.checksums = read, guard, None, []
+        guard.begin(self)
         _py.next(self.batches())  # A missing file is reported here, as it was before.
 
     def __iter__(self):
@@ -25,13 +31,13 @@ class _Log:
             yield from _Log.lend(batch)
 
     def through(self, convert):
-        return _Log(lambda: convert(self.read()))
+        return _Log(lambda: convert(self.read()), self.guard)
 
     def batches(self):
         _Log.check_unchanged(*_Log.last_lent)  # A loop that ends with a break skips its own check.
         records = _itertools.islice(self.read(), self.size)
         for index in _itertools.count():
-            batch = [*_itertools.islice(records, self.BATCH_SIZE)]
+            batch = self.guard.load(_itertools.islice(records, self.BATCH_SIZE))
             checksum = _py.hash(_py.repr(batch))
             if index == _py.len(self.checksums):
                 self.checksums.append(checksum)
@@ -137,10 +143,231 @@ class _Calculation:
         return self.value
 
 
-def _rereadable(path):
-    if _py.isinstance(path, _py.int) or _os.path.exists(path) and not _os.path.isfile(path):
+class _Guard:
+    """Keeps the log's files where they were and as they were, until it's released."""
+    active = []
+
+    def __init__(self, has_several_files=False):
+        self.has_several_files, self.is_released, self.log = has_several_files, False, None
+        self.paths = {}  # The real path of each name that the load opens.
+        self.sizes = {}  # Each file's size when it was loaded, by its identity.
+        self.parts = {}  # The log's name, by the identity of each file, link and folder that leads to it.
+
+    def __enter__(self):
+        _Guard.active.append(self)
+        return self
+
+    def __exit__(self, *_):
+        self.release()
+        _Guard.active.remove(self)
+
+    def release(self):
+        self.is_released = True
+
+    def begin(self, log):
+        if self.log is None:
+            self.folder = _Guard.working_folder()
+        self.log = log
+
+    def load(self, records):
+        """Runs the load's own code. The files that it opens meanwhile are the log."""
+        _Watch.state.loading = self
+        try:
+            return [*records]
+        finally:
+            _Watch.state.loading = None
+
+    def add(self, path):
+        """Counts a file as part of the log. A pipe won't do, as it would seem empty the second time."""
+        if not _py.isinstance(path, _py.int):
+            name = _os.fsdecode(path)
+            whole = _os.path.join(self.folder if self.log else _Guard.working_folder(), name)
+            if name not in self.paths and _os.path.isfile(whole):
+                self.paths[name] = _os.path.realpath(whole)
+                for part in [*_Guard.folders_to(self.paths[name]), *_Guard.links_to(whole)]:
+                    self.parts[_Watch.identity(_os.lstat(part))] = name
+            if name in self.paths or _os.path.isdir(whole) or not _os.path.exists(whole):
+                return path
         raise _py.SystemExit(f"single-pass: {path} has to be a regular file, since it's read more than once")
-    return path
+
+    @_py.staticmethod
+    def working_folder():
+        try:
+            return _os.getcwd()
+        except _py.FileNotFoundError:
+            return ""  # It's been deleted, so only a whole path can be opened.
+
+    @_py.staticmethod
+    def folders_to(path):
+        parent = _os.path.dirname(path)
+        return [] if parent == path else [*_Guard.folders_to(parent), path]
+
+    @_py.staticmethod
+    def links_to(path):
+        for part in _py.filter(_os.path.islink, _Guard.folders_to(path)):
+            yield part
+            yield from _Guard.links_to(_os.path.join(_os.path.dirname(part), _os.readlink(part)))
+
+    def reopen(self, path, *args, **options):
+        """Opens a file of the log, from any folder, and without what's been added since the load."""
+        name = _os.fsdecode(self.add(path))
+        try:
+            file = _Watch.real_open(self.paths.get(name) or _os.path.join(self.folder, name), *args, **options)
+        except _py.OSError as error:
+            error.filename = _os.fspath(path)
+            raise
+        raw = _Watch.raw(file)
+        status, read_into = _os.fstat(raw.fileno()), raw.readinto
+        size = self.sizes.setdefault(_Watch.identity(status), status.st_size)
+
+        def read_loaded_part(buffer):
+            left, count = size - raw.tell(), read_into(buffer)
+            has_grown = count > left and _os.fstat(raw.fileno()).st_size > size
+            return _py.max(left, 0) if has_grown else count
+
+        raw.name, raw.readinto = _os.fspath(path), read_loaded_part
+        return file
+
+    def check(self, identity, verb, start):
+        """Stops the script if it mustn't change a file from the byte `start` on."""
+        if self.is_released:
+            return
+        if self.has_several_files and self.log and self.log.size is None:
+            _count(_uncaught(self.log.batches()))  # Only a full reading finds them all.
+        if identity in self.parts and start < self.sizes.get(identity, _math.inf):
+            _Watch.stop(f"stopped before {verb} the log {self.parts[identity]!r}, since a scan of it may still be to come")
+
+
+class _Watch:
+    """Tells the guards of each change that the script is about to make to a file.
+
+    Python announces most of them to an audit hook. Writes to an open file are the exception, so
+    `open` is replaced by a version that watches its files.
+    """
+
+    class State(_threading.local):
+        loading = None  # The guard whose load this thread is running.
+        is_in_open = is_stopping = False
+
+    WHOLE, END = -1, _math.inf  # Where a change starts.
+    real_open = _py.staticmethod(_py.open)
+    state = State()
+    files = _weakref.WeakKeyDictionary()  # Each file that was opened for writing, by its raw file.
+    stopping = _threading.Lock()
+
+    @_py.staticmethod
+    def start():
+        checks = {"open": _Watch.on_open, "os.truncate": _Watch.on_truncate, "os.rename": _Watch.on_rename,
+                  "os.remove": _Watch.on_remove, "shutil.rmtree": _Watch.on_remove, "mmap.__new__": _Watch.on_map}
+        # A hook is never removed. If it held on to this script's variables, its files wouldn't close at the end.
+        _sys.addaudithook(_py.eval("lambda event, args: event in checks and checks[event](*args)", {"checks": checks}))
+        modules = [_py.vars(_sys.modules[name]) for name in ("builtins", "io", "bz2") if name in _sys.modules]
+        replaced = [(names, name) for names in [_py.globals(), *modules] for name in names if names[name] is _Watch.real_open]
+        for names, name in replaced:
+            names[name] = _py.vars(_Watch)["open"]
+
+        @_atexit.register
+        def finish():
+            checks.clear()
+            for names, name in replaced:
+                names[name] = _Watch.real_open
+            for raw in [*_Watch.files]:
+                del raw.write, raw.truncate
+
+    @_py.staticmethod
+    def open(file, *args, **options):
+        if _Watch.state.loading:
+            return _Watch.state.loading.reopen(file, *args, **options)
+        _Watch.state.is_in_open = True
+        try:
+            opened = _Watch.real_open(file, *args, **options)
+        finally:
+            _Watch.state.is_in_open = False
+        if opened.writable() and opened.seekable():
+            _Watch.files[_Watch.raw(opened)] = _weakref.ref(opened)
+            _Watch.watch_writes(_Watch.raw(opened))
+        return opened
+
+    @_py.staticmethod
+    def watch_writes(raw):
+        write, truncate = raw.write, raw.truncate
+
+        def checked_write(data):
+            _Watch.check(raw.fileno(), "writing over", _Watch.END if "a" in raw.mode else raw.tell())
+            return write(data)
+
+        def checked_truncate(size=None):
+            _Watch.on_truncate(raw.fileno(), raw.tell() if size is None else size)
+            return truncate(size)
+
+        raw.write, raw.truncate = checked_write, checked_truncate
+
+    @_py.staticmethod
+    def on_open(path, _mode, flags):
+        if _py.isinstance(path, _py.int) or flags & _os.O_EXCL or not flags & (_os.O_WRONLY | _os.O_RDWR):
+            return
+        if flags & _os.O_TRUNC:
+            _Watch.check(path, "emptying", _Watch.WHOLE)
+        elif not _Watch.state.is_in_open:
+            _Watch.check(path, "writing over", _Watch.END if flags & _os.O_APPEND else _Watch.WHOLE)
+
+    @_py.staticmethod
+    def on_truncate(file, size):
+        _Watch.check(file, "cutting", size)
+
+    @_py.staticmethod
+    def on_map(descriptor, _length, access, _offset):
+        is_read_only = access == _sys.modules["mmap"].ACCESS_READ
+        if not is_read_only and _py.any(not raw.closed and raw.fileno() == descriptor for raw in [*_Watch.files]):
+            _Watch.check(descriptor, "writing over", _Watch.WHOLE)
+
+    @_py.staticmethod
+    def on_remove(path, folder=None, verb="deleting"):
+        _Watch.check(path, verb, _Watch.WHOLE, dir_fd=None if folder == -1 else folder, follow_symlinks=False)
+
+    @_py.staticmethod
+    def on_rename(source, target, source_folder, target_folder):
+        _Watch.on_remove(source, source_folder, "moving")
+        _Watch.on_remove(target, target_folder, "replacing")
+
+    @_py.staticmethod
+    def check(file, verb, start, **options):
+        if not _Guard.active or _Watch.state.loading or _Watch.state.is_stopping:
+            return
+        try:
+            identity = _Watch.identity(_os.stat(file, **options))
+        except (_py.OSError, _py.ValueError):
+            return  # There's nothing there to lose.
+        for guard in [*_Guard.active]:
+            guard.check(identity, verb, start)
+
+    @_py.staticmethod
+    def stop(reason):
+        """Ends the script at once, since a handler could hide an exception, or try another way."""
+        _Watch.stopping.acquire()
+        _Watch.state.is_stopping = True
+        logs = {identity for guard in _Guard.active for identity in guard.parts}
+        for raw, file in [*_Watch.files.items()]:
+            with _contextlib.suppress(_py.Exception):
+                if _Watch.identity(_os.fstat(raw.fileno())) not in logs:
+                    file().flush()
+        with _contextlib.suppress(_py.Exception):
+            _sys.__stdout__.flush()
+        with _contextlib.suppress(_py.OSError):
+            _os.write(2, f"single-pass: {reason}\n".encode(errors="replace"))
+        _os._exit(1)
+
+    @_py.staticmethod
+    def identity(status):
+        return status.st_dev, status.st_ino
+
+    @_py.staticmethod
+    def raw(file):
+        buffer = _py.getattr(file, "buffer", file)
+        return _py.getattr(buffer, "raw", buffer)
+
+
+_Watch.start()
 
 
 def _uncaught(records):

@@ -3,6 +3,7 @@ import ./block { Block }
 import ./edits { Edit }
 import ./effects { Script }
 import ./library
+import ./sharing
 import ./streams
 import ./tree { Id, Region, Tree, Var }
 
@@ -156,6 +157,30 @@ pub fn load_at(script: Script, block: Block, assignment: Size) -> Load? {
 
 pub fn Load.regions(self, block: Block) -> List<Region> {
   @steps.map(step => block.steps[step].region)
+}
+
+// Says whether the load may open more files than its first records come from.
+pub fn Load.has_several_files(self, script: Script, block: Block) -> Bool {
+  tree = script.tree
+  regions = script.effects(@regions(block)).regions
+  opens = regions
+    .flat_map(region => tree.all(region, :call))
+    .filter(call => library.called(tree, call) is :function(:opens) | :method(:opens, _))
+  [only] = opens else return true
+  not runs_once(tree, regions, only)
+}
+
+// `regions` are some steps, and the functions that they call.
+fn runs_once(tree: Tree, regions: [Region], id: Id) -> Bool {
+  outer = (regions.first_where(region => region.has(id)) else panic("it's in a region")).first
+  if block.repeater(tree, id, outer) is not none { return false }
+  function = sharing.function_around(tree, id)
+  if function < outer or function == 0 { return true }
+  [name] = regions
+      .flat_map(region => tree.all(region, :load))
+      .filter(name => library.callee(tree, name) == :own(function))
+    else return false
+  tree.role(name) == :callee and runs_once(tree, regions, name)
 }
 
 // Returns the names that loading takes from the rest of the script.

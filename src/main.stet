@@ -36,7 +36,7 @@ fn rewritten(source: [u8]) -> Rewritten {
   script = Script.new(Tree.parse(source))
   survey = Survey.of(script)
   schedule = Schedule.of(script, survey)
-  text = rewrite.streaming_version(script.tree, survey, schedule)
+  text = rewrite.streaming_version(script, survey, schedule)
   _ = Tree.parse(text) catch e { panic("the rewrite isn't valid Python: {e.message}") }
   Rewritten { text, explanation: explain.explanation(script, survey, schedule) }
 }

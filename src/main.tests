@@ -15,7 +15,7 @@ test "the new script is printed or saved" with scenarios {
   with_tool(() => {
     printed = run_command("report.py")
     expect printed.stderr.contains("has 2 scans of it. The rewrite streams it in 1 pass.")
-    expect printed.stdout.contains("rows = _log = _Log(_read_rows)\n")
+    expect printed.stdout.contains("rows = _log = _Log(_read_rows, _guard)\n")
     expect run_command("report.py -o new.py") == CommandResult { stdout: printed.stderr }
     expect read_file("new.py") == printed.stdout
   })

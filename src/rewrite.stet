@@ -1,16 +1,18 @@
 // Writes the streaming version of a script.
 import ./edits { Edit }
-import ./library
+import ./effects { Script }
+import ./guarding
 import ./lists { Filter }
 import ./loading { Loader }
 import ./schedule { Calculation, Schedule }
 import ./streams
 import ./survey { Survey, reserved }
-import ./tree { Id, Region, Tree, Var }
+import ./tree { Id, Tree, Var }
 
 const helpers: [u8] = embed "helpers.py"
 
-pub fn streaming_version(tree: Tree, survey: Survey, schedule: Schedule) -> Text {
+pub fn streaming_version(script: Script, survey: Survey, schedule: Schedule) -> Text {
+  tree = script.tree
   var writer = Writer {
     tree,
     survey,
@@ -22,10 +24,12 @@ pub fn streaming_version(tree: Tree, survey: Survey, schedule: Schedule) -> Text
 
   var changes = survey.block.steps.filter_map(step => edits.own_line(tree, step.statement))
   changes.append(helper_edits(tree))
+  changes.append(guarding.opening(script, survey))
   changes.append(writer.load_edits())
   for step in survey.lists.conversions { changes.push(writer.conversion_edit(step)) }
   for filter in survey.lists.filters { changes.push(writer.filter_edit(filter)) }
   for members in schedule.shared_passes() { changes.push(writer.pass_edit(members)) }
+  changes.append(guarding.releases(script, survey, schedule))
   changes.append(writer.results)
   for calculation in schedule.calculations {
     if calculation.why_unmerged is none { continue }
@@ -35,7 +39,7 @@ pub fn streaming_version(tree: Tree, survey: Survey, schedule: Schedule) -> Text
     changes.append(fresh)
   }
 
-  edits.apply(tree.source, 0, tree.source.size, changes)
+  guarding.enclosed(edits.apply(tree.source, 0, tree.source.size, changes))
 }
 
 // The helpers go after the script's docstring and its first imports.
@@ -111,28 +115,22 @@ fn Writer.load_edits(edit self) -> List<Edit> {
   var text = "def {reader}({kept_values(tree, set_again).join(", ")}):\n", inner = "{indent}    "
   for at in load.steps {
     step = steps[at]
-    changes = copy yielding + file_checks(tree, step.region)
     if step.region == tree.region(step.statement) {
-      text.add("{inner}{edits.statement_text(tree, step.statement, changes, inner)}\n")
+      text.add("{inner}{edits.statement_text(tree, step.statement, yielding, inner)}\n")
     } else {
-      text.add("{inner}{with_header(tree, step.statement, changes, inner)}\n")
+      text.add("{inner}{with_header(tree, step.statement, yielding, inner)}\n")
       inner.add("    ")
     }
   }
 
-  made + [edits.replacing(tree, statement, "{text}{indent}{list} = _log = _Log({reader})")]
+  made + [edits.replacing(tree, statement, "{text}{indent}{list} = _log = _Log({reader}, _guard)")]
 }
 
 // The function itself stays, since other code may call it.
 fn generator_copy(tree: Tree, loader: Loader, name: Str) -> Edit {
   function = loader.function
   indent = edits.indentation(tree, function)
-  text = edits.statement_text(
-    tree,
-    function,
-    loader.edits + file_checks(tree, tree.region(function)),
-    indent,
-  )
+  text = edits.statement_text(tree, function, loader.edits, indent)
   edits.above(tree, function, "def {name}{text[text.find_or_end('(')..]}\n\n\n{indent}")
 }
 
@@ -147,23 +145,6 @@ fn with_header(tree: Tree, statement: Id, changes: [Edit], indent: Str) -> Text 
   })
 
   "with {items.join(", ")}:"
-}
-
-// A pipe would seem empty the second time, so each path that's opened is checked first.
-fn file_checks(tree: Tree, region: Region) -> List<Edit> {
-  var changes = List<Edit>()
-  for call in tree.all(region, :call) {
-    path = match library.called(tree, call) {
-      :function(:opens) => tree.keyword(call, "file") else tree.child(call, :argument) else continue
-      :method(:opens, receiver) => receiver
-      else => continue
-    }
-
-    if tree.kind(path) == :starred { continue }
-    changes.append([edits.before(tree, path, "_rereadable("), edits.after(tree, path, ")")])
-  }
-
-  changes
 }
 
 // Replaces a loop that finishes off the records with a generator that the log is read through.

@@ -19,7 +19,7 @@ pub data Survey {
 pub data NoLog {}
 
 // The names that the rewrite adds, apart from those that it picks to suit the script.
-pub const reserved = "_Calculation _Filter _Listlike _Log _Pass _collections _contextvars _count _item _itertools _log _os _pass _py _queue _rereadable _split_lines _threading _uncaught"
+pub const reserved = "_Calculation _Filter _Guard _Listlike _Log _Pass _Watch _atexit _collections _contextlib _contextvars _count _guard _item _itertools _log _math _os _pass _py _queue _split_lines _sys _threading _uncaught _weakref"
 
 pub fn Survey.of(script: Script) -> Survey {
   tree = script.tree

@@ -11,10 +11,11 @@ START = "import csv, other\nrows = list(csv.DictReader(open('log.csv')))\n"
 TWO_PASSES = "n = len(rows)\nother.{}()\nprint(n, sum(1 for r in rows if n))\n"
 
 Path("other.py").write_text("""
+import subprocess, sys
 def append(): open('log.csv', 'a').write('9999,A,on,1,1\\n')
 def edit():
-    text = open('log.csv').read()
-    open('log.csv', 'w').write(text.replace('\\n2400,', '\\n2401,'))
+    code = "t = open('log.csv').read(); open('log.csv', 'w').write(t.replace('2400,', '2401,'))"
+    subprocess.run([sys.executable, '-c', code], check=True)
 def mark(r): r['seen'] = True
 """)
 
@@ -33,6 +34,8 @@ def expect_stop(source, message):
 
 # A log that's still being written is cut off at the same place in each pass.
 assert outcome(START + TWO_PASSES.format("append")) == (0, "2500 2500\n", [])
+
+# A change that another program makes can only be noticed afterwards.
 expect_stop(START + TWO_PASSES.format("edit"), "the log changed while this script was reading it")
 
 for loop in [
