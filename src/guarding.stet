@@ -4,10 +4,11 @@ import ./block
 import ./edits { Edit }
 import ./effects { Script }
 import ./library
-import ./plan
+import ./lists
 import ./schedule { Schedule }
 import ./survey { Survey }
 import ./tree { Id, Region, Tree }
+import ./uses { Use }
 
 // Returns the statement in which loading begins, and those after it.
 fn guarded_statements(tree: Tree, survey: Survey) -> List<Id> {
@@ -54,29 +55,48 @@ pub fn enclosed(rewritten: Str) -> Text {
   edits.apply(tree.source, 0, tree.source.size, changes)
 }
 
-// Releases the guard wherever the script gets past its last reading of the log.
-pub fn releases(script: Script, survey: Survey, schedule: Schedule) -> List<Edit> {
+// The edits that release the guard wherever the script gets past its last reading of the log. They
+// go around any other edits in the same place.
+pub data Releases { starts: List<Edit> = [], ends: List<Edit> = [] }
+
+pub fn Releases.of(script: Script, survey: Survey, schedule: Schedule) -> Releases {
   steps = survey.block.steps.map(step => step.statement)
   loading = (survey.lists.conversions + [survey.load.filling.step]).map(step => steps[step])
   scans = schedule.calculations.filter(each => each.why_unmerged is not none).map(each => each.use)
+  if scans.any(use => may_scan_after_returning(script, use)) { return Releases {} }
   var releaser = Releaser {
     script,
     steps: Set.of(steps),
-    readings: loading + scans.map(use => use.name),
+    loading,
     passes: schedule.shared_passes().map(members => steps[schedule.calculations[members[0]].step]),
+    scope: Scope { scans },
   }
 
   _ = releaser.visit_block(guarded_statements(script.tree, survey), Onward {})
-  releaser.changes
+  releaser.releases
+}
+
+// An `async def` runs at some time after it's called.
+fn may_scan_after_returning(script: Script, use: Use) -> Bool {
+  tree = script.tree
+  lists.with_inner_scans(script, use).any(
+    inner => uses.parameter_for(tree, inner.name) is some(parameter)
+      and tree.text(tree.parent(parameter)).starts_with("async")
+  )
 }
 
 type Releaser {
   script: read Script,
-  steps: Set<Id>,      // The statements that the rewrite gives a line of their own.
-  readings: List<Id>,  // The code that reads the log by itself.
-  passes: List<Id>,    // The statements that have a pass above them.
-  changes: List<Edit> = [],
+  steps: Set<Id>,     // The statements that the rewrite gives a line of their own.
+  loading: List<Id>,  // The statements that load the log.
+  passes: List<Id>,   // The statements that have a pass above them.
+  scope: Scope,
+  visited: Map<Id, Bool> = Map(),  // Whether each parameter's function was given a release.
+  releases: Releases = Releases {},
 }
+
+// The scans that read the log by themselves, in the load's block or through a function's parameter.
+data Scope { scans: List<Use>, parameter: Id? = none }
 
 // Whether the log may be read after each way out of some statements. Code is only visited if no
 // reading can follow an exception or a return from it.
@@ -85,7 +105,9 @@ data Onward { next: Bool = false, after_break: Bool = false, after_continue: Boo
 // Leaves out a pass above the statement itself.
 fn Releaser.reads_in(self, statement: Id) -> Bool {
   region = @script.tree.region(statement)
-  @readings.any(id => region.has(id)) or @passes.any(id => id != statement and region.has(id))
+  @scope.scans.any(use => region.has(use.name))
+    or @loading.any(id => region.has(id))
+    or @passes.any(id => id != statement and region.has(id))
 }
 
 fn Releaser.reads_in_any(self, statements: [Id]) -> Bool {
@@ -165,8 +187,63 @@ fn Releaser.visit(edit self, statement: Id, onward: Onward) {
         _ = @visit_block(body, Onward { ..onward, next: @reads_in_any(orelse) })
       }
     }
+    :assign | :update | :expression_statement | :return_statement if not onward.next =>
+      @visit_last_scan(statement)
     else => {}
   }
+}
+
+// The rest of a statement, or of a function that it calls, can come after the last scan too.
+fn Releaser.visit_last_scan(edit self, statement: Id) {
+  script = @script
+  tree = script.tree
+  [use] = @scope.scans.filter(each => tree.contains(statement, each.name)) else return
+  if block.repeater(tree, use.node, statement) is not none { return }
+
+  // An f-string may print its own code.
+  whole: Id = tree.path_up(use.node).last_where(id => tree.kind(id) == :format_string) else use.node
+  has_more_calls =
+    tree.all(tree.region(statement), :call).any(call => not tree.contains(whole, call))
+  if use.purpose != :walk and has_more_calls and may_change_files(script, tree.region(statement)) {
+    @wrap(whole, @release_call(has_value: true), ")")
+  }
+
+  if whole == use.node
+      and uses.parameter_for(tree, use.name) is some(parameter)
+      and @visit_function(parameter) {
+    user = if @scope.parameter is some(own) { "{own}" } else { "None" }
+    @wrap(use.name, "_Listlike.hand_on(", ", {user}, {parameter})")
+  }
+}
+
+fn Releaser.visit_function(edit self, parameter: Id) -> Bool {
+  script = @script
+  tree = script.tree
+  function = tree.parent(parameter)
+  if tree.kind(function) != :function { return false }
+  if @visited.get(parameter) is some(has_release) { return has_release }
+
+  names = tree.variables[tree.variable(parameter)].reads
+  scans = names.map(name => uses.use_of(script, name) else panic("the survey checked it"))
+  caller = replace(edit @scope, Scope { scans, parameter })
+  earlier = @releases.starts.size + @releases.ends.size
+  _ = @visit_block(tree.children_as(function, :body), Onward {})
+  @scope = caller
+  has_release = @releases.starts.size + @releases.ends.size > earlier
+  @visited[parameter] = has_release
+  has_release
+}
+
+fn Releaser.wrap(edit self, id: Id, start: Str, end: Str) {
+  @releases.starts.push(edits.before(@script.tree, id, start))
+  @releases.ends.insert(0, edits.after(@script.tree, id, end))
+}
+
+// Returns the call without its closing bracket. A function's release only counts when the function
+// was handed the list for the last scan.
+fn Releaser.release_call(self, has_value: Bool = false) -> Text {
+  parameter = @scope.parameter else return "_guard.release("
+  "_Listlike.release({@script.tree.name(parameter)}, {parameter}{if has_value { ", " } else { "" }}"
 }
 
 fn Releaser.separator(self, statement: Id) -> Text {
@@ -176,7 +253,9 @@ fn Releaser.separator(self, statement: Id) -> Text {
 }
 
 fn Releaser.release_before(edit self, statement: Id) {
-  @changes.push(edits.before(@script.tree, statement, "_guard.release(){@separator(statement)}"))
+  @releases.starts.push(
+    edits.before(@script.tree, statement, "{@release_call()}){@separator(statement)}")
+  )
 }
 
 fn Releaser.release_after(edit self, statements: [Id]) {
@@ -184,5 +263,5 @@ fn Releaser.release_after(edit self, statements: [Id]) {
   separator = @separator(statements[0])
   var end = tree.nodes[statements[statements.size - 1]].end
   if separator.has('\n') { end += tree.source[end..].find_or_end('\n') }
-  @changes.push(Edit { start: end, end, text: "{separator}_guard.release()" })
+  @releases.ends.push(Edit { start: end, end, text: "{separator}{@release_call()})" })
 }

@@ -66,7 +66,7 @@ class _Filter:
     """Stands in for a list that was made from the records."""
 
     def __init__(self, records, select):
-        self.records, self.select = records, select
+        self.records, self.select, self.guard = records, select, records.guard
 
     def __iter__(self):
         for record in self.select(self.records):
@@ -74,10 +74,23 @@ class _Filter:
 
 
 class _Listlike:
-    """Stands in for a list in one of the script's own functions, whose code is left as it is."""
+    """Stands in for a list in one of the script's own functions, whose scans are left as they are."""
 
     def __init__(self, records):
         self.records = records
+        self.last_user = None  # The number of the parameter, if any, through which the last scan is made.
+
+    @_py.staticmethod
+    def hand_on(records, user, next_user):
+        if _py.isinstance(records, _Listlike) and records.last_user == user:
+            records.last_user = next_user
+        return records
+
+    @_py.staticmethod
+    def release(records, user, value=None):
+        if _py.isinstance(records, _Listlike) and records.last_user == user:
+            records.records.guard.release()
+        return value
 
     def __iter__(self):
         return _uncaught(self.records)
@@ -161,8 +174,9 @@ class _Guard:
         self.release()
         _Guard.active.remove(self)
 
-    def release(self):
+    def release(self, value=None):
         self.is_released = True
+        return value
 
     def begin(self, log):
         if self.log is None:

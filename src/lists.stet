@@ -229,6 +229,12 @@ pub fn scans_in_function(script: Script, argument: Id, callers: [Id] = []) -> Li
   found
 }
 
+// Returns a scan, and those in the functions that it passes the list to.
+pub fn with_inner_scans(script: Script, use: Use) -> List<Use> {
+  if use.purpose != :passed { return [use] }
+  [use] + (scans_in_function(script, use.name) else panic("the use was checked"))
+}
+
 // Says whether code may run at some later time, instead of where it stands.
 fn is_put_off(tree: Tree, id: Id) -> Bool {
   call = if tree.kind(tree.parent(id)) == :keyword {

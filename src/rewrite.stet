@@ -29,7 +29,8 @@ pub fn streaming_version(script: Script, survey: Survey, schedule: Schedule) -> 
   for step in survey.lists.conversions { changes.push(writer.conversion_edit(step)) }
   for filter in survey.lists.filters { changes.push(writer.filter_edit(filter)) }
   for members in schedule.shared_passes() { changes.push(writer.pass_edit(members)) }
-  changes.append(guarding.releases(script, survey, schedule))
+  releases = guarding.Releases.of(script, survey, schedule)
+  changes.append(copy releases.starts)
   changes.append(writer.results)
   for calculation in schedule.calculations {
     if calculation.why_unmerged is none { continue }
@@ -39,6 +40,7 @@ pub fn streaming_version(script: Script, survey: Survey, schedule: Schedule) -> 
     changes.append(fresh)
   }
 
+  changes.append(copy releases.ends)
   guarding.enclosed(edits.apply(tree.source, 0, tree.source.size, changes))
 }
 
