@@ -23,8 +23,9 @@ class _Log:
 
     def __init__(self, read, guard):
         self.read, self.guard, self.size, self.checksums = read, guard, None, []
-        guard.begin(self)
+        guard.folder = guard.folder or _Guard.working_folder()
         _py.next(self.batches())  # A missing file is reported here, as it was before.
+        guard.log = self
 
     def __iter__(self):
         for batch in self.batches():
@@ -65,11 +66,12 @@ class _Log:
 class _Filter:
     """Stands in for a list that was made from the records."""
 
-    def __init__(self, records, select):
-        self.records, self.select, self.guard = records, select, records.guard
+    def __init__(self, records, number, select):
+        self.records, self.number, self.select, self.guard = records, number, select, records.guard
+        self.guard.filters.append(self)
 
     def __iter__(self):
-        for record in self.select(self.records):
+        for record in self.guard.filtering(self.number, self.select(self.records)):
             yield from _Log.lend([record])
 
 
@@ -157,11 +159,17 @@ class _Calculation:
 
 
 class _Guard:
-    """Keeps the log's files where they were and as they were, until it's released."""
+    """Keeps the log's files where they were and as they were, until it's released.
+
+    The original got no further than its load or a filter if a record was bad, and so kept its log.
+    Even after the release, then, a file is only given up once those have been through every record.
+    """
     active = []
 
     def __init__(self, has_several_files=False):
-        self.has_several_files, self.is_released, self.log = has_several_files, False, None
+        self.has_several_files, self.is_released = has_several_files, False
+        self.folder = self.log = self.raised = None
+        self.filters, self.finished = [], _py.set()
         self.paths = {}  # The real path of each name that the load opens.
         self.sizes = {}  # Each file's size when it was loaded, by its identity.
         self.parts = {}  # The log's name, by the identity of each file, link and folder that leads to it.
@@ -170,18 +178,22 @@ class _Guard:
         _Guard.active.append(self)
         return self
 
-    def __exit__(self, *_):
-        self.release()
-        _Guard.active.remove(self)
+    def __exit__(self, raised, *_):
+        self.is_released, self.raised = True, raised
+        if not self.unfinished():
+            _Guard.active.remove(self)
 
     def release(self, value=None):
         self.is_released = True
         return value
 
-    def begin(self, log):
-        if self.log is None:
-            self.folder = _Guard.working_folder()
-        self.log = log
+    def filtering(self, number, records):
+        """Passes on a filter's records, and notes it if they're all taken."""
+        return _itertools.chain(records, _py.iter(lambda: self.finished.add(number), None))
+
+    def unfinished(self):
+        log = [self.log] if self.log and self.log.size is None else []
+        return log + [each for each in self.filters if each.number not in self.finished]
 
     def load(self, records):
         """Runs the load's own code. The files that it opens meanwhile are the log."""
@@ -195,7 +207,7 @@ class _Guard:
         """Counts a file as part of the log. A pipe won't do, as it would seem empty the second time."""
         if not _py.isinstance(path, _py.int):
             name = _os.fsdecode(path)
-            whole = _os.path.join(self.folder if self.log else _Guard.working_folder(), name)
+            whole = _os.path.join(self.folder or _Guard.working_folder(), name)
             if name not in self.paths and _os.path.isfile(whole):
                 self.paths[name] = _os.path.realpath(whole)
                 for part in [*_Guard.folders_to(self.paths[name]), *_Guard.links_to(whole)]:
@@ -242,14 +254,27 @@ class _Guard:
         raw.name, raw.readinto = _os.fspath(path), read_loaded_part
         return file
 
-    def check(self, identity, verb, start):
+    def check(self, status, verb, start):
         """Stops the script if it mustn't change a file from the byte `start` on."""
-        if self.is_released:
+        if self.is_released and start >= status.st_size:
             return
-        if self.has_several_files and self.log and self.log.size is None:
-            _count(_uncaught(self.log.batches()))  # Only a full reading finds them all.
-        if identity in self.parts and start < self.sizes.get(identity, _math.inf):
+        if self.has_several_files and self.log in self.unfinished():
+            self.finish(self.log)  # Only a full reading finds them all.
+        identity = _Watch.identity(status)
+        if identity not in self.parts or start >= self.sizes.get(identity, _math.inf):
+            return
+        if not self.is_released:
             _Watch.stop(f"stopped before {verb} the log {self.parts[identity]!r}, since a scan of it may still be to come")
+        while unfinished := self.unfinished():
+            self.finish(unfinished[-1])
+
+    def finish(self, records):
+        try:
+            _count(records)
+        except _py.Exception as error:
+            if _py.type(error) is not self.raised:
+                _Watch.stop(f"stopped before changing a file, since a record couldn't be read or filtered: {error!r}")
+            self.log, self.filters = None, []  # The script has had this error, as the original did.
 
 
 class _Watch:
@@ -349,11 +374,11 @@ class _Watch:
         if not _Guard.active or _Watch.state.loading or _Watch.state.is_stopping:
             return
         try:
-            identity = _Watch.identity(_os.stat(file, **options))
+            status = _os.stat(file, **options)
         except (_py.OSError, _py.ValueError):
             return  # There's nothing there to lose.
         for guard in [*_Guard.active]:
-            guard.check(identity, verb, start)
+            guard.check(status, verb, start)
 
     @_py.staticmethod
     def stop(reason):

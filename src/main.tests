@@ -51,3 +51,76 @@ test "nothing is written for a script that can't be read or streamed" with scena
 test "whatever fails, the output is whole or absent" with scenarios {
   with_tool(() => check_all_or_nothing("report.py -o new.py"))
 }
+
+fn expect_answer(script: Str, explanation: Str) {
+  with_tool(() => {
+    write_file("report.py", script)
+    expect run_command("report.py -o new.py") == CommandResult { stdout: explanation }
+  })
+}
+
+test "a script that saves its log back is planned as usual" with scenarios {
+  expect_answer(
+    """
+      import sys
+      with open(sys.argv[1]) as f:
+          lines = f.readlines()
+      print(len(lines))
+      with open(sys.argv[1], "w") as f:
+          for line in lines:
+              if ",off," not in line:
+                  f.write(line)
+
+      """,
+    """
+      The script loads `lines` on line 3, and has 2 scans of it. The rewrite streams it in 2 passes.
+
+      Pass 1 is needed for the calculations that don't have to wait for others.
+        line 4    count           `len(lines)`
+
+      Pass 2 is needed by itself, because `f.write(line)` on line 8 has effects that aren't recognized.
+        line 6    loop            `for line in lines: ...`
+
+      """,
+  )
+}
+
+test "so is one that moves its log" with scenarios {
+  expect_answer(
+    """
+      import csv, os, sys
+      with open(sys.argv[1]) as f:
+          rows = list(csv.DictReader(f))
+      os.rename(sys.argv[1], "done.csv")
+      print(len(rows))
+
+      """,
+    """
+      The script loads `rows` on line 3, and has 1 scan of it. The rewrite streams it in 1 pass.
+
+      Pass 1 is needed for the calculations that don't have to wait for others.
+        line 5    count           `len(rows)`
+
+      """,
+  )
+}
+
+test "so is one that changes folder" with scenarios {
+  expect_answer(
+    """
+      import csv, os, sys
+      with open(sys.argv[1]) as f:
+          rows = list(csv.DictReader(f))
+      os.chdir("reports")
+      print(len(rows))
+
+      """,
+    """
+      The script loads `rows` on line 3, and has 1 scan of it. The rewrite streams it in 1 pass.
+
+      Pass 1 is needed for the calculations that don't have to wait for others.
+        line 5    count           `len(rows)`
+
+      """,
+  )
+}

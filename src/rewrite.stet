@@ -177,14 +177,18 @@ fn Writer.filter_edit(edit self, filter: Filter) -> Edit {
     return edits.replacing(
       tree,
       filter.source.node,
-      "_Filter({source}, lambda {source}: {selection(tree, filter, indent)})",
+      "_Filter({source}, {filter.filling.step}, lambda {source}: {selection(tree, filter, indent)})",
     )
   }
 
   selector = @new_name("select_{list}")
   @selectors[filter.filling.step] = selector
   definition = selector_definition(tree, filter, selector, indent)
-  edits.replacing(tree, statement, "{definition}\n{indent}{list} = _Filter({source}, {selector})")
+  edits.replacing(
+    tree,
+    statement,
+    "{definition}\n{indent}{list} = _Filter({source}, {filter.filling.step}, {selector})",
+  )
 }
 
 fn selection(tree: Tree, filter: Filter, indent: Str) -> Text {
@@ -205,11 +209,12 @@ fn selector_definition(tree: Tree, filter: Filter, name: Str, indent: Str) -> Te
 fn Writer.filter_lines(self, filter: Filter, indent: Str) -> List<Text> {
   tree = @tree
   list = tree.name(filter.filling.binding)
+  start = "{list} = _guard.filtering({filter.filling.step}, "
   selector =
-    @selectors.get(filter.filling.step) else return ["{list} = {selection(tree, filter, indent)}"]
+    @selectors.get(filter.filling.step) else return ["{start}{selection(tree, filter, indent)})"]
   [
     selector_definition(tree, filter, selector, indent),
-    "{list} = {selector}({tree.name(filter.source.name)})",
+    "{start}{selector}({tree.name(filter.source.name)}))",
   ]
 }
 
