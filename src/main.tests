@@ -124,3 +124,88 @@ test "so is one that changes folder" with scenarios {
       """,
   )
 }
+
+test "a filter that's searched for each record is built as a list" with scenarios {
+  expect_answer(
+    """
+      import csv, sys
+      with open(sys.argv[1]) as f:
+          rows = list(csv.DictReader(f))
+      faulty = [r["id"] for r in rows if r["state"] == "fault"]
+      print(sum(1 for r in rows if r["id"] not in faulty))
+
+      """,
+    """
+      The script loads `rows` on line 3, and has 2 scans of it. The rewrite streams it in 2 passes.
+
+      Pass 1 is needed for the calculations that don't have to wait for others.
+        line 4    list            `[r["id"] for r in rows if r["state"] == "fault"]`
+
+      Pass 2 is needed because the count on line 5 uses `faulty`, which needs the final result of the list on line 4, from pass 1.
+        line 5    count           `sum(1 for r in rows if r["id"] not in faulty)`
+
+      Still held in memory:
+        line 4: `[r["id"] for r in rows if r["state"] == "fault"]` keeps every item that it's given.
+          It can't be streamed because of line 5: `r["id"] not in faulty` needs `faulty` as a real list.
+
+      """,
+  )
+}
+
+test "so is one that a loop searches" with scenarios {
+  expect_answer(
+    """
+      import csv, sys
+      with open(sys.argv[1]) as f:
+          rows = list(csv.DictReader(f))
+      faulty = [r["site"] for r in rows if r["state"] == "fault"]
+      fuel = 0
+      for r in rows:
+          if r["site"] in faulty:
+              fuel += float(r["fuel"])
+      print(fuel, len(rows))
+
+      """,
+    """
+      The script loads `rows` on line 3, and has 3 scans of it. The rewrite streams it in 2 passes.
+
+      Pass 1 is needed for the calculations that don't have to wait for others.
+        line 4    list            `[r["site"] for r in rows if r["state"] == "fault"]`
+        line 9    count           `len(rows)`
+
+      Pass 2 is needed because the sum on line 6 uses `faulty`, which needs the final result of the list on line 4, from pass 1.
+        line 6    sum             `for r in rows: ...`
+
+      Still held in memory:
+        line 4: `[r["site"] for r in rows if r["state"] == "fault"]` keeps every item that it's given.
+          It can't be streamed because of line 7: `r["site"] in faulty` needs `faulty` as a real list.
+
+      """,
+  )
+}
+
+test "a filter that's searched once is streamed" with scenarios {
+  expect_answer(
+    """
+      import csv, sys
+      with open(sys.argv[1]) as f:
+          rows = list(csv.DictReader(f))
+      states = [r["state"] for r in rows]
+      print("fault" in states, len(rows))
+
+      """,
+    """
+      The script loads `rows` on line 3, and has 3 scans of it. The rewrite streams it in 2 passes.
+
+      Pass 1 is needed for the calculations that don't have to wait for others.
+        line 5    count           `len(rows)`
+
+      Pass 2 is needed by itself, because it isn't a recognized calculation.
+        line 5    scan            `states`
+
+      Done to each record on its way, with no pass of its own:
+        line 4: `states`
+
+      """,
+  )
+}
