@@ -14,6 +14,7 @@
 6. The log isn't held in memory. Where a scan still collects its items in a list, the explanation says so.
 7. The original script is never run and never overwritten.
 8. Running a rewritten script never loses a record that the original would have kept, within the limit that README.md gives.
+9. Searching a list never makes the number of readings grow with the size of the log.
 
 ## Other rules
 - One log is streamed: the loaded list that's scanned most. Other files are loaded as before.
@@ -27,5 +28,6 @@
 - Looking up a key in a `defaultdict` counts as changing it. `.get` doesn't.
 - A scan that depends on an enclosing loop's variable reads the log each time around, and so does each scan in a function that's passed the list. A loop inside an `if` is only merged if the script's last scans are all in that branch, and one inside a `try` only if the load is too.
 - A filter's list is still built if something needs it as a list, or if its inputs may change before its last scan.
+- A search is an `in` or a `not in`, here or in a function that's passed the list. It builds the filter's list if the loop around it may get longer with the log. `any`, `all` and `next` count too, when they're called for each record. Other scans inside a loop still read the log each time around.
 - Scripts that use `eval`, `exec`, `globals()`, `locals()`, `vars()`, `import *` or a name of the added helpers, such as `_log`, are refused. So is one that compares records with `is`, or whose functions use the list without being passed it.
 - A script has to be UTF-8, in syntax that the Python this was built with can read. The new one has plain line ends.

@@ -41,8 +41,13 @@ pub fn Lists.find(
 }
 
 // Gives up on one filter at a time, until all that are left can be streamed.
-pub fn Lists.streamable(script: Script, block: Block, load: Load) -> Lists {
-  var lists = Lists.find(script, block, load)
+pub fn Lists.streamable(
+  script: Script,
+  block: Block,
+  load: Load,
+  known: Map<Size, Obstacle>,
+) -> Lists {
+  var lists = Lists.find(script, block, load, known)
   while lists.first_problem(script, block) is some((list, problem)) {
     if list == load.filling.list { fail problem }
     var held = lists.held

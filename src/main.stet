@@ -10,8 +10,8 @@ import ./explain
 import ./loading { Obstacle }
 import ./python { InvalidScript }
 import ./rewrite
-import ./schedule { Schedule }
-import ./survey { NoLog, Survey }
+import ./searches
+import ./survey { NoLog }
 import ./tree { Tree }
 
 // Rewrites a Python script to stream its log in as few passes as possible, and explains each pass.
@@ -34,8 +34,7 @@ data Rewritten { text: Text, explanation: Text }
 
 fn rewritten(source: [u8]) -> Rewritten {
   script = Script.new(Tree.parse(source))
-  survey = Survey.of(script)
-  schedule = Schedule.of(script, survey)
+  (survey, schedule) = searches.planned(script)
   text = rewrite.streaming_version(script, survey, schedule)
   _ = Tree.parse(text) catch e { panic("the rewrite isn't valid Python: {e.message}") }
   Rewritten { text, explanation: explain.explanation(script, survey, schedule) }

@@ -150,7 +150,8 @@ fn Tracer.objection(self, calculation: Calculation, done: Effects) -> Text? {
     }
   }
 
-  if not use.purpose.is_reusable and repeater(tree, use.node, statement) is some(outer) {
+  can_share = use.purpose.is_reusable or uses.is_searched(tree, use.node)
+  if not can_share and repeater(tree, use.node, statement) is some(outer) {
     return "it makes a new collection each time around line {tree.line(outer)}"
   }
 

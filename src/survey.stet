@@ -3,7 +3,7 @@
 import ./block { Block }
 import ./effects { Script }
 import ./lists { Lists }
-import ./loading { Load, obstacle }
+import ./loading { Load, Obstacle, obstacle }
 import ./sharing { Reach }
 import ./tree { Id, Tree }
 import ./uses { Use }
@@ -21,7 +21,8 @@ pub data NoLog {}
 // The names that the rewrite adds, apart from those that it picks to suit the script.
 pub const reserved = "_Calculation _Filter _Guard _Listlike _Log _Pass _Watch _atexit _collections _contextlib _contextvars _count _guard _item _itertools _log _math _os _pass _py _queue _split_lines _sys _threading _uncaught _weakref"
 
-pub fn Survey.of(script: Script) -> Survey {
+// `held` has the steps whose filters are known to need their lists, and why.
+pub fn Survey.of(script: Script, held: Map<Size, Obstacle> = Map()) -> Survey {
   tree = script.tree
   check_names(tree)
   (outermost, load) = busiest_load(script) else fail NoLog {}
@@ -31,7 +32,7 @@ pub fn Survey.of(script: Script) -> Survey {
     block = inner
   }
 
-  lists = Lists.streamable(script, block, load)
+  lists = Lists.streamable(script, block, load, held)
   survey = Survey { uses: lists.scans(script, block), block, load, lists }
   survey.check_records(script)
   survey

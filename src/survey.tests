@@ -1,5 +1,3 @@
-import ./loading { Obstacle }
-
 fn surveyed(source: Str) -> Text {
   script =
     Script.new(Tree.parse("import json\nrows = [json.loads(x) for x in open('log')]\n{source}"))

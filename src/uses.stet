@@ -124,6 +124,16 @@ pub fn parameter_for(tree: Tree, argument: Id) -> Id? {
   Id(try parameters.get(try arguments.find(argument)))
 }
 
+// Says whether a value is what an `in` or a `not in` looks through.
+pub fn is_searched(tree: Tree, id: Id) -> Bool {
+  tree.role(id) == :iterable and tree.kind(tree.parent(id)) == :compare
+}
+
+// Returns the `in` or `not in` that looks through a value, or through something that's made of it.
+pub fn comparison_around(tree: Tree, id: Id) -> Id? {
+  tree.parent(try tree.path_up(id).first_where(outer => is_searched(tree, outer)))
+}
+
 // Says whether all that matters about a value is whether it's true, which for a list means not
 // empty.
 fn is_tested(tree: Tree, id: Id) -> Bool {

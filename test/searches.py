@@ -61,6 +61,7 @@ for made in FILTERS:
     for repeat, item in REPEATS + INDIRECT_REPEATS:
         assert "needs `off` as a real list" in check(made + repeat.format(f"{item} in off")), made + repeat
 check(FILTER + "print(matches(rows, off))")
+check(FILTER + "ids = sorted(r['id'] for r in rows)\nfor i in ids: print(any(x == i for x in off))")
 
 # A search that isn't repeated with the log's size needs no list.
 for body in [
