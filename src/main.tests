@@ -209,3 +209,48 @@ test "a filter that's searched once is streamed" with scenarios {
       """,
   )
 }
+
+test "a load inside a try is streamed, if its handlers are for a missing log" with scenarios {
+  expect_answer(
+    """
+      import csv, sys
+      try:
+          with open(sys.argv[1]) as f:
+              rows = list(csv.DictReader(f))
+      except FileNotFoundError:
+          sys.exit("no log")
+      print(len(rows), max(float(r["temp"]) for r in rows))
+
+      """,
+    """
+      The script loads `rows` on line 4, and has 2 scans of it. The rewrite streams it in 1 pass.
+
+      Pass 1 is needed for the calculations that don't have to wait for others.
+        line 7    count           `len(rows)`
+        line 7    extreme         `max(float(r["temp"]) for r in rows)`
+
+      """,
+  )
+}
+
+test "a load inside any other try is refused for that" with scenarios {
+  with_tool(() => {
+    write_file(
+      "report.py",
+      """
+        import csv, sys
+        try:
+            with open(sys.argv[1]) as f:
+                temps = [float(r["temp"]) for r in csv.DictReader(f)]
+        except ValueError:
+            print("bad log")
+            sys.exit(3)
+        print(len(temps), max(temps))
+
+        """,
+    )
+    refused = run_command("report.py -o new.py")
+    expect refused.exit_code == 1 and refused.stdout == ""
+    expect refused.stderr.contains("line 2: `temps` is loaded inside this `try`")
+  })
+}
