@@ -4,6 +4,7 @@
 - The spec doesn't say what to do when a script can't do without its list, as when it sorts the list in place or changes its records. Nothing is written, and the line is named, since a rewrite that still held the log wouldn't help.
 - Is printing an unrecognized effect? It's taken to be one, so a loop that prints keeps a pass to itself.
 - Is a scan "still to come" if it was merged into a pass that has already run? It's taken not to be, since the script can then do all that the original did.
+- Does `except OSError` catch "only failures to open a file"? It's taken to, as are `IOError`, `EnvironmentError`, `FileNotFoundError`, `PermissionError`, `IsADirectoryError` and `NotADirectoryError`. A failure to read that comes after the first thousand records may miss such a handler.
 
 ## Rules that must always hold
 1. The rewritten script prints what the original printed, given a log that the original could load and filter.
@@ -15,6 +16,7 @@
 7. The original script is never run and never overwritten.
 8. Running a rewritten script never loses a record that the original would have kept, within the limit that README.md gives.
 9. Searching a list never makes the number of readings grow with the size of the log.
+10. A refusal gives the real cause, and the line to change.
 
 ## Other rules
 - One log is streamed: the loaded list that's scanned most. Other files are loaded as before.
@@ -23,7 +25,8 @@
 - A scan may still be to come if any way through the script leads to one, whatever its conditions are. If the list is passed to an `async def`, that's so until the load's block ends.
 - A script that's stopped to save its log runs no handlers, `finally` blocks or exit functions. Its other files are flushed.
 - Before a script gives up its log after the last scan, any load or filter that hasn't been through every record is run to its end. A bad record then stops it, as it would have stopped the original.
-- A log of several files is read once more if the script writes a file before the first full reading, to find out which files they are.
+- A log of several files is read once more if the script writes a file before the first full reading, to find out which files they are. If there's a handler for a missing file, that reading is always made, where the load used to be.
+- A handler also ends by exiting if it calls argparse's `error` or `exit`, or a function of the script's that always exits. One in a function whose result is the log can't return. The list can't be scanned in a handler or the `finally` of its load's `try`.
 - A line that only works out a value is repeated inside a calculation that needs it early. Any other line that may change an input makes the calculation wait for it.
 - Looking up a key in a `defaultdict` counts as changing it. `.get` doesn't.
 - A scan that depends on an enclosing loop's variable reads the log each time around, and so does each scan in a function that's passed the list. A loop inside an `if` is only merged if the script's last scans are all in that branch, and one inside a `try` only if the load is too.

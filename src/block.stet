@@ -1,11 +1,12 @@
 // The row of statements in which the log is loaded and scanned.
 import ./effects { Effects, Script, Watch }
+import ./enclosing
 import ./library
 import ./python { Role }
 import ./tree { Id, Region, Tree }
 
-// A statement, or just the first line of a `with open(…)` or an `if`, whose statements are steps
-// too.
+// A statement, or just the first line of a `with open(…)`, an `if` or a `try`, whose statements are
+// steps too.
 pub data Step { statement: Id, region: Region, effects: Effects }
 
 pub type Block { pub readonly steps: List<Step> }
@@ -18,15 +19,43 @@ pub fn is_with_open(tree: Tree, id: Id) -> Bool {
   })
 }
 
-// Says whether a statement exits, raises or returns.
-pub fn is_ending(tree: Tree, statement: Id) -> Bool {
+pub fn is_elif(tree: Tree, id: Id) -> Bool {
+  tree.kind(id) == :if_statement and tree.text(id).starts_with("elif")
+}
+
+// Says whether a statement exits, raises or returns. `callers` are the functions that led to it.
+pub fn is_ending(tree: Tree, statement: Id, callers: [Id] = []) -> Bool {
   match tree.kind(statement) {
     :return_statement => true
     :raise => tree.text(statement).starts_with("raise")
-    :expression_statement =>
-      tree.called_name(statement + 1) is "sys.exit" | "exit" | "quit" | "os._exit"
+    :if_statement => ends_by_leaving(tree, statement, :body, callers)
+      and ends_by_leaving(tree, statement, :orelse, callers)
+    :expression_statement if tree.kind(statement + 1) == :call =>
+      never_returns(tree, statement + 1, callers)
     else => false
   }
+}
+
+pub fn ends_by_leaving(tree: Tree, outer: Id, branch: Role, callers: [Id] = []) -> Bool {
+  tree.children_as(outer, branch).last() is some(last) and is_ending(tree, last, callers)
+}
+
+fn never_returns(tree: Tree, call: Id, callers: [Id]) -> Bool {
+  if library.called(tree, call) is :own(function) {
+    region = tree.region(function)
+    return not callers.has(function)
+      and not tree.text(function).starts_with("async")
+      and (tree.all(region, :return_statement) + tree.all(region, :yield_value)).is_empty()
+      and ends_by_leaving(tree, function, :body, callers + [function])
+  }
+
+  callee = tree.part(call, :callee)
+  if tree.kind(callee) == :attribute and tree.definition(callee + 1) is some(made) {
+    return tree.called_name(made) == "argparse.ArgumentParser"
+      and tree.name(callee) is "error" | "exit"
+  }
+
+  tree.called_name(call) is "sys.exit" | "exit" | "quit" | "os._exit"
 }
 
 // Returns the first statement of the block that a statement is a step of.
@@ -55,7 +84,47 @@ fn Step.of(script: Script, statement: Id, region: Region) -> Step {
 }
 
 fn header(script: Script, statement: Id) -> Step {
-  Step.of(script, statement, Region { first: statement, after: script.tree.part(statement, :body) })
+  body: Id = script.tree.child(statement, :body) else statement + 1
+  Step.of(script, statement, Region { first: statement, after: body })
+}
+
+// Makes a statement a step, if all that's around it is harmless `try` statements. Entering the
+// other kinds too gives a block that's only good for recognizing a load.
+pub fn Block.entering(self, script: Script, target: Id, enters_any: Bool = false) -> Block {
+  tree = script.tree
+  var steps = copy @steps
+  for inner in reverse tree.path_up(target) {
+    outer = tree.parent(inner)
+    position = steps.find_where(step => step.region == tree.region(outer)) else continue
+    inside = if enclosing.is_in_harmless_try(tree, inner) {
+      steps_of_try(script, outer)
+    } else if enters_any {
+      steps_of(script, tree.children_as(outer, tree.role(inner)))
+    } else {
+      break
+    }
+
+    steps = steps[..position] + [header(script, outer)] + inside + steps[position + 1..]
+  }
+
+  Block { steps }
+}
+
+// Its handlers leave the block. Its `finally` runs even if the load failed, so that's a step that
+// has effects but can hold no scans.
+fn steps_of_try(script: Script, statement: Id) -> List<Step> {
+  tree = script.tree
+  steps =
+    steps_of(script, tree.children_as(statement, :body) + tree.children_as(statement, :orelse))
+  first = tree.child(statement, :finally) else return steps
+  after = tree.after(statement)
+  steps + [
+    Step {
+      statement,
+      region: Region { first: after, after },
+      effects: script.effects([Region { first, after }]),
+    },
+  ]
 }
 
 // A report is often inside an `if records:`. If the last of some names are all in one branch of an
@@ -73,7 +142,7 @@ pub fn Block.entering_branch(self, script: Script, names: [Id]) -> Block? {
   for role in [Role.body, Role.orelse] {
     branch = tree.children_as(step.statement, role)
     if inside.all(name => branch.any(id => tree.contains(id, name)))
-        and not tree.text(branch[0]).starts_with("elif") {
+        and not is_elif(tree, branch[0]) {
       return Block {
         steps: @steps[..position] + [header(script, step.statement)] + steps_of(script, branch),
       }

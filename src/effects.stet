@@ -158,15 +158,22 @@ pub data Effects {
   called_inputs: List<Id> = [],  // The names that the called functions read.
 }
 
-// The regions make the objects in `owned` themselves, so they're free to change them.
-pub fn Script.effects(self, regions: [Region], owned: [Var] = []) -> Effects {
+// The regions make the objects in `owned` themselves, so they're free to change them. The calls and
+// the other effects in `skipped` are left out.
+pub fn Script.effects(
+  self,
+  regions: [Region],
+  owned: [Var] = [],
+  skipped: [Region] = [],
+) -> Effects {
   tree = @tree
-  called = @called_functions(regions)
+  called = @called_functions(regions, skipped)
   var effects = Effects { regions: regions + called, functions: called.map(region => region.first) }
   for function in called { effects.called_inputs.append(tree.inputs(function)) }
 
   for region in effects.regions {
     for id in region.first..region.after {
+      if skipped.any(part => part.has(id)) { continue }
       if @effect_at(id) is some(effect) { effects.others.push((id, effect)) }
       if @leaves(id, region) { effects.others.push((id, :acts)) }
     }
@@ -184,12 +191,15 @@ pub fn Script.effects(self, regions: [Region], owned: [Var] = []) -> Effects {
 
 pub fn Effects.covers(self, id: Id) -> Bool { @regions.any(region => region.has(id)) }
 
-fn Script.called_functions(self, regions: [Region]) -> List<Region> {
+fn Script.called_functions(self, regions: [Region], skipped: [Region]) -> List<Region> {
   var found = List<Region>(), pending = copy regions
   while pending.pop() is some(region) {
     for name in @tree.all(region, :load) {
       :own(function) = library.callee(@tree, name) else continue
-      if regions.any(given => given.has(function)) { continue }
+      if regions.any(given => given.has(function)) or skipped.any(part => part.has(name)) {
+        continue
+      }
+
       if found.has(@tree.region(function)) { continue }
       found.push(@tree.region(function))
       pending.push(@tree.region(function))

@@ -145,7 +145,7 @@ fn Releaser.visit_block(edit self, statements: [Id], onward: Onward) -> Bool {
   }
 
   for (id, is_needed, is_read_next) in reverse ahead {
-    if is_needed or (tree.kind(id) == :if_statement and tree.text(id).starts_with("elif")) {
+    if is_needed or block.is_elif(tree, id) {
       @visit(id, Onward { ..onward, next: is_read_next })
     } else {
       rest = Region { first: id, after: tree.after(statements[statements.size - 1]) }

@@ -21,10 +21,12 @@ class _Log:
     BATCH_SIZE = 1000
     last_lent = [], "[]"
 
-    def __init__(self, read, guard):
+    def __init__(self, read, guard, reads_all=False):
         self.read, self.guard, self.size, self.checksums = read, guard, None, []
         guard.folder = guard.folder or _Guard.working_folder()
-        _py.next(self.batches())  # A missing file is reported here, as it was before.
+        for _ in self.batches():  # A missing file is reported here, as it was before.
+            if not reads_all:
+                break
         guard.log = self
 
     def __iter__(self):

@@ -3,6 +3,7 @@ import ./block { Block }
 import ./conversions { conversions }
 import ./edits
 import ./effects { Script }
+import ./enclosing
 import ./library
 import ./loading { Filling, Load, Obstacle, obstacle }
 import ./sharing
@@ -128,8 +129,15 @@ fn Lists.first_problem(self, script: Script, block: Block) -> (Var, Obstacle)? {
   fillings = @fillings()
   reads = @reads(tree, block)
   for list in @variables().reversed() {
+    first = fillings.first_where(filling => filling.list == list) else panic("each list is filled")
+    own_reads = reads.filter(id => tree.variable(id) == list)
+
+    // A statement that cuts the list off from its scans is also why it's given other values.
+    is_cut_off = own_reads.any(name => @cut_off(script, block, first, name) is not none)
     for id in tree.variables[list].bindings {
-      if not is_deleted(tree, id) and not fillings.any(filling => filling.binding == id) {
+      if not is_cut_off
+          and not is_deleted(tree, id)
+          and not fillings.any(filling => filling.binding == id) {
         return (
           list,
           obstacle(tree, id, "`{tree.name(id)}` is also given a value here that can't be streamed"),
@@ -137,10 +145,9 @@ fn Lists.first_problem(self, script: Script, block: Block) -> (Var, Obstacle)? {
       }
     }
 
-    first = fillings.first_where(filling => filling.list == list) else panic("each list is filled")
-    for name in reads.filter(id => tree.variable(id) == list) {
+    for name in own_reads {
       if use_in_block(script, block, first.step, name) is none {
-        return (list, needs_list(tree, name))
+        return (list, @cut_off(script, block, first, name) else needs_list(tree, name))
       }
     }
   }
@@ -150,6 +157,28 @@ fn Lists.first_problem(self, script: Script, block: Block) -> (Var, Obstacle)? {
   }
 
   none
+}
+
+// Says why a scan can't be streamed, if that's because of where it is and not of what it does.
+fn Lists.cut_off(self, script: Script, block: Block, filling: Filling, name: Id) -> Obstacle? {
+  tree = script.tree
+  step = block.steps[filling.step]
+  around = sharing.function_around(tree, name)
+  is_in_function =
+    around != tree.variables[filling.list].scope and not tree.contains(around, step.statement)
+  if is_in_function or (block.step_at(name) else -1) > filling.step { return none }
+  _ = try uses.use_of(script, name)
+  verb = if filling.list == @load.list { "loaded" } else { "made" }
+  if name < step.statement {
+    return obstacle(
+      tree,
+      name,
+      "`{tree.name(name)}` is scanned here, above the line where it's {verb}",
+    )
+  }
+
+  (statement, why) = try enclosing.enclosure(tree, step.statement, name)
+  obstacle(tree, statement, "`{tree.name(name)}` is {verb} {why}")
 }
 
 // A filter runs when it's scanned, so its inputs have to stay the same until then.

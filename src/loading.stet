@@ -2,10 +2,12 @@
 import ./block { Block }
 import ./edits { Edit }
 import ./effects { Script }
+import ./enclosing
 import ./library
 import ./sharing
 import ./streams
 import ./tree { Id, Region, Tree, Var }
+import ./uses
 
 // Why a script can't be streamed.
 pub data Obstacle { line: Size, reason: Text }
@@ -60,6 +62,38 @@ pub fn filling(script: Script, block: Block, assignment: Size) -> Filling? {
   Filling { list, binding, step, edits: yields }
 }
 
+// Returns the statement that would fill an assignment's list, however deep that is.
+pub fn filler(tree: Tree, assignment: Id) -> Id? {
+  list = try tree.assigned(assignment)
+  value = tree.part(assignment, :value)
+  if streams.listing(tree, value) is not none or own_function_called_by(tree, value) is not none {
+    return assignment
+  }
+
+  if tree.text(value) is not "[]" | "list()" { return none }
+  first_use = try tree.variables[list].reads.first_where(id => id > assignment)
+  around = tree.path_up(first_use)
+  Id(try around.last_where(id => id > assignment and tree.kind(id) == :for_loop))
+}
+
+fn own_function_called_by(tree: Tree, call: Id) -> Id? {
+  if tree.kind(call) == :call and library.called(tree, call) is :own(function) {
+    function
+  } else {
+    none
+  }
+}
+
+// Returns the statement that fills the list that a `return` gives.
+fn filler_of_result(tree: Tree, returning: Id) -> Id? {
+  value = try tree.child(returning, :value)
+  if streams.listing(tree, value) is not none { return returning }
+  if tree.kind(value) != :load { return none }
+  bindings = tree.variables[tree.variable(value)].bindings
+  fillers = bindings.filter_map(binding => filler(tree, tree.parent(binding)))
+  Id(try fillers.first())
+}
+
 // Turns `xs = […]` or `return […]` into `yield from (…)`.
 fn yielding_from(tree: Tree, statement: Id) -> List<Edit> {
   value = tree.part(statement, :value)
@@ -77,11 +111,11 @@ pub data Loader { function: Id, appending: (Id, Var)? = none, edits: List<Edit> 
 
 fn loader_called_by(script: Script, call: Id) -> Loader? {
   tree = script.tree
-  if tree.kind(call) != :call { return none }
-  :own(function) = library.called(tree, call) else return none
+  function = try own_function_called_by(tree, call)
   [returning] = tree.all(tree.region(function), :return_statement) else return none
   body = Block.around(script, tree.part(function, :body))
-  if body.steps.last()?.statement != returning
+    .entering(script, try filler_of_result(tree, returning))
+  if body.steps.last_where(step => step.region.has(step.statement))?.statement != returning
       or not tree.all(tree.region(function), :yield_value).is_empty() {
     return none
   }
@@ -155,6 +189,42 @@ pub fn load_at(script: Script, block: Block, assignment: Size) -> Load? {
   }
 }
 
+// Returns the load that begins with an assignment, and the block in which its lines are steps.
+pub fn load_from(
+  script: Script,
+  block: Block,
+  assignment: Id,
+  enters_any: Bool = false,
+) -> (Block, Load)? {
+  entered = block.entering(script, try filler(script.tree, assignment), enters_any)
+  load = try load_at(script, entered, try entered.step_at(assignment))
+  (entered, load)
+}
+
+// Says why a load wasn't recognized, if it's because of a statement that it's inside.
+pub fn hidden_load(script: Script, assignment: Id) -> Obstacle? {
+  tree = script.tree
+  own = try filler(tree, assignment)
+  list = tree.variables[try tree.assigned(assignment)]
+  scan =
+    try list.reads.last_where(id => id >= tree.after(own) and uses.use_of(script, id) is not none)
+  if own_function_called_by(tree, tree.part(assignment, :value)) is some(function)
+      and script.effects([tree.region(function)]).others.any(other => other.1 == :reads_file) {
+    for returning in tree.all(tree.region(function), :return_statement) {
+      inner = filler_of_result(tree, returning) else continue
+      (statement, why) = enclosing.enclosure(tree, inner, scan) else continue
+      if statement != function {
+        return obstacle(tree, statement, "`{list.name}` is loaded {why}")
+      }
+    }
+  }
+
+  (statement, why) = try enclosing.enclosure(tree, own, scan)
+  whole = Block.around(script, tree.part(sharing.function_around(tree, assignment), :body))
+  _ = try load_from(script, whole, assignment, enters_any: true)
+  obstacle(tree, statement, "`{list.name}` is loaded {why}")
+}
+
 pub fn Load.regions(self, block: Block) -> List<Region> {
   @steps.map(step => block.steps[step].region)
 }
@@ -168,6 +238,34 @@ pub fn Load.has_several_files(self, script: Script, block: Block) -> Bool {
     .filter(call => library.called(tree, call) is :function(:opens) | :method(:opens, _))
   [only] = opens else return true
   not runs_once(tree, regions, only)
+}
+
+// Returns the handlers for a missing file that are part of the load. They end it for good, so what
+// they do isn't repeated.
+fn Load.final_handlers(self, script: Script, steps: Block) -> List<Region> {
+  tree = script.tree
+  regions = script.effects(@regions(steps)).regions
+  trying = regions.flat_map(region => tree.all(region, :try_statement))
+  withs = regions.flat_map(region => tree.all(region, :with_statement))
+  catchers = trying.filter(id => not enclosing.is_harmless_try(tree, id, may_return: false))
+    + withs.filter(id => not block.is_with_open(tree, id))
+  trying
+    .filter(id => not catchers.any(outer => may_run(script, outer, id)))
+    .flat_map(id => enclosing.handlers(tree, id).map(handler => tree.region(handler)))
+    .filter(handler => (tree.all(handler, :jump) + tree.all(handler, :yield_value)).is_empty())
+}
+
+fn may_run(script: Script, outer: Id, inner: Id) -> Bool {
+  script.effects([script.tree.region(outer)]).covers(inner)
+}
+
+// Says whether the script has a handler for a missing log.
+pub fn Load.is_tried(self, script: Script, block: Block) -> Bool {
+  tree = script.tree
+  not @final_handlers(script, block).is_empty()
+    or tree.path_up(block.steps[@filling.step].statement).any(
+      id => enclosing.is_harmless_try(tree, id) and not enclosing.handlers(tree, id).is_empty()
+    )
 }
 
 // `regions` are some steps, and the functions that they call.
@@ -200,7 +298,7 @@ pub fn Load.inputs(self, tree: Tree, block: Block) -> List<Id> {
 pub fn Load.check(self, script: Script, block: Block) {
   tree = script.tree
   statement = block.steps[@filling.step].statement
-  done = script.effects(@regions(block), @readers + [@filling.list])
+  done = script.effects(@regions(block), @readers + [@filling.list], @final_handlers(script, block))
   for (id, _) in done.others {
     if tree.library_name(id) == "sys.stdin" {
       fail obstacle(tree, id, "standard input can't be read a second time")

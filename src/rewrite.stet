@@ -14,6 +14,7 @@ const helpers: [u8] = embed "helpers.py"
 pub fn streaming_version(script: Script, survey: Survey, schedule: Schedule) -> Text {
   tree = script.tree
   var writer = Writer {
+    script,
     tree,
     survey,
     schedule,
@@ -64,6 +65,7 @@ fn helper_edits(tree: Tree) -> List<Edit> {
 }
 
 type Writer {
+  script: read Script,
   tree: read Tree,
   survey: read Survey,
   schedule: read Schedule,
@@ -125,7 +127,11 @@ fn Writer.load_edits(edit self) -> List<Edit> {
     }
   }
 
-  made + [edits.replacing(tree, statement, "{text}{indent}{list} = _log = _Log({reader}, _guard)")]
+  // A handler has to hear of any file that's missing, and not only of the first.
+  reads_all =
+    load.is_tried(@script, @survey.block) and load.has_several_files(@script, @survey.block)
+  log = "_Log({reader}, _guard{if reads_all { ", reads_all=True" } else { "" }})"
+  made + [edits.replacing(tree, statement, "{text}{indent}{list} = _log = {log}")]
 }
 
 // The function itself stays, since other code may call it.

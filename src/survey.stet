@@ -2,6 +2,7 @@
 // list.
 import ./block { Block }
 import ./effects { Script }
+import ./enclosing
 import ./lists { Lists }
 import ./loading { Load, Obstacle, obstacle }
 import ./sharing { Reach }
@@ -25,14 +26,22 @@ pub const reserved = "_Calculation _Filter _Guard _Listlike _Log _Pass _Watch _a
 pub fn Survey.of(script: Script, held: Map<Size, Obstacle> = Map()) -> Survey {
   tree = script.tree
   check_names(tree)
-  (outermost, load) = busiest_load(script) else fail NoLog {}
+  (outermost, load, scans) = busiest_load(script) else {
+    check_hidden_loads(script)
+    fail NoLog {}
+  }
+
   load.check(script, outermost)
   var block = outermost
   while block.entering_branch(script, Lists.find(script, block, load).names(tree)) is some(inner) {
     block = inner
   }
 
-  lists = Lists.streamable(script, block, load, held)
+  lists = Lists.streamable(script, block, load, held) catch problem {
+    if scans == 0 { check_hidden_loads(script) }  // This list may only be a function's result.
+    fail problem
+  }
+
   survey = Survey { uses: lists.scans(script, block), block, load, lists }
   survey.check_records(script)
   survey
@@ -63,30 +72,59 @@ fn check_names(tree: Tree) {
   }
 }
 
-// A script may load small tables too. The log is the list that's scanned most.
-fn busiest_load(script: Script) -> (Block, Load)? {
-  tree = script.tree
-  var best: (Block, Load)? = none, most = -1, starts = Set<Id>()
-  for statement in tree.all(tree.region(0), :assign) {
-    if tree.kind(tree.parent(statement)) == :class
-        or not starts.add(block.start_of(tree, statement)) {
-      continue
-    }
+fn check_hidden_loads(script: Script) {
+  for assignment in script.tree.all(script.tree.region(0), :assign) {
+    if loading.hidden_load(script, assignment) is some(problem) { fail problem }
+  }
+}
 
-    steps = Block.around(script, statement)
-    for step in 0..steps.steps.size {
-      found = loading.load_at(script, steps, step) else continue
+// A script may load small tables too. The log is the list that's scanned most.
+fn busiest_load(script: Script) -> (Block, Load, Int)? {
+  tree = script.tree
+  var best: (Block, Load, Int)? = none, most = -1, blocks = Map<Id, Block>(), starts = Set<Id>()
+  for statement in tree.all(tree.region(0), :assign) {
+    start = block.start_of(tree, statement)
+    if tree.kind(tree.parent(statement)) == :class or not starts.add(start) { continue }
+
+    own = copy blocks.get_or_insert_by(start, () => Block.around(script, statement))
+    wider = enclosing.outermost_try(tree, statement).map(
+      outer => blocks
+        .get_or_insert_by(block.start_of(tree, outer), () => Block.around(script, outer))
+        .entering(script, statement)
+    )
+
+    for step in own.steps {
+      (steps, found) = load_with_its_scans(script, own, wider, step.statement) else continue
       scans = Lists.find(script, steps, found)
         .reads(tree, steps)
         .count(name => uses.use_of(script, name) is not none)
       if scans > most {
         most = scans
-        best = (steps, found)
+        best = (steps, found, scans)
       }
     }
   }
 
   best
+}
+
+// `wider` is the block around any harmless `try` that the assignment is in.
+fn load_with_its_scans(
+  script: Script,
+  own: Block,
+  wider: Block?,
+  assignment: Id,
+) -> (Block, Load)? {
+  found = loading.load_from(script, own, assignment)
+  around = wider else return found
+  if found is some((steps, load))
+      and Lists.find(script, steps, load)
+        .names(script.tree)
+        .all(name => steps.step_at(name) is not none) {
+    return found
+  }
+
+  loading.load_from(script, around, assignment) else found
 }
 
 pub fn Survey.records(self, script: Script) -> Reach {

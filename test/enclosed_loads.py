@@ -108,6 +108,8 @@ for body in [
     f"try:\n    {LOAD}\n    print(len(rows))\nexcept OSError: die(1)\nelse: print(rows[0])\n{SCANS}",
     f"try:\n    try: {LOAD}\n    except FileNotFoundError: return\nexcept OSError: die(1)\n{SCANS}",
     f"f = open('log.csv')\ntry: rows = list(csv.DictReader(f))\nfinally: f.close()\n{SCANS}",
+    "rows = []\nfor path in ['first.csv', 'log.csv']:\n    try:\n        for r in open(path): rows.append(r)\n"
+    "    except OSError as e: die(e)\nprint('loaded')\nprint(len(rows))",
     f"limit = 70\ntry:\n    {LOAD}\n    print(len(rows))\nexcept OSError: return\nfinally: limit = 80\n"
     "print(sum(int(r['temp']) > limit for r in rows))",
 ]:
@@ -125,6 +127,9 @@ for read in [
 # A scan can't be where the load may have failed, or outside the function that loads.
 expect_refusal(in_main(f"try: {LOAD}\nexcept OSError: return\nfinally: print(len(rows))"), 7, "try")
 expect_refusal(in_main(f"global rows\n{LOAD}") + SCANS, 6, "def")
+expect_refusal(in_main(f"global rows\nif sys.argv: {LOAD}\n{SCANS}"), 8, "if")
+early = rewrite(f"{START}for n in range(2):\n    if n: print(len(rows))\n    {LOAD}\n")
+assert "line 7: `rows` is scanned here, above the line where it's loaded" in early.stderr, early
 
 # A filter that's scanned below such a statement is held for the same cause.
 source = in_main(f"if sys.argv:\n    {LOAD}\n    ids = [r['id'] for r in rows]\nprint(len(ids))")

@@ -14,6 +14,7 @@ import csv, alerts
 from collections import Counter, defaultdict
 """
 LOAD = "rows = [dict(r, fuel=float(r['fuel']), temp=int(r['temp'])) for r in csv.DictReader(open('log.csv'))]\n"
+TRIED_LOAD = f"try:\n    {LOAD}except OSError:\n    raise SystemExit('no log')\n"
 VARIABLES = """\
 a, b, c = 65, 75, 85
 s, t = {'A'}, {'B'}
@@ -78,12 +79,12 @@ def expand(rng, word):
     return re.sub(r"<([a-z]+)(1?)>", choose, rng.choice(GRAMMAR[word]))
 
 
-def tangled_script(rng):
+def tangled_script(rng, load=LOAD):
     statements = [expand(rng, "statement") for _ in range(rng.randint(3, 12))]
     if rng.random() < 0.3:
         at = rng.randrange(len(statements))
         statements[at:] = [f"if {expand(rng, 'number')} != 1:", indent("\n".join(statements[at:]), "    ")]
-    body = LOAD + VARIABLES + "\n".join(statements) + "\nprint(a, b, c, sorted(s), sorted(t), d, e, top)\n"
+    body = load + VARIABLES + "\n".join(statements) + "\nprint(a, b, c, sorted(s), sorted(t), d, e, top)\n"
     return START + rng.choice([body, f"def main():\n{indent(body, '  ')}main()\n"])
 
 
@@ -121,3 +122,5 @@ for seed in range(first, last):
         source, depth = layered_script(rng)
         explanation = check(seed, source)
         assert times_opened() == depth + 1 and f"in {depth} pass" in explanation, f"seed {seed}\n{source}{explanation}"
+    if seed % 4 == 1:
+        check(seed, tangled_script(rng, TRIED_LOAD))
