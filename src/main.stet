@@ -8,7 +8,7 @@ import system
 import ./effects { Script }
 import ./explain
 import ./loading { Obstacle }
-import ./python { InvalidScript }
+import ./python { InvalidScript, Python }
 import ./rewrite
 import ./searches
 import ./survey { NoLog }
@@ -36,7 +36,7 @@ fn rewritten(source: [u8]) -> Rewritten {
   script = Script.new(Tree.parse(source))
   (survey, schedule) = searches.planned(script)
   text = rewrite.streaming_version(script, survey, schedule)
-  _ = Tree.parse(text) catch e { panic("the rewrite isn't valid Python: {e.message}") }
+  Python.check(text) catch e { panic("the rewrite isn't valid Python: {e.message}") }
   Rewritten { text, explanation: explain.explanation(script, survey, schedule) }
 }
 

@@ -44,7 +44,12 @@ ROLES = {
 SKIPPED_FIELDS = {"ctx", "op", "ops", "annotation", "returns"}
 
 
-def parse(script):
+def check(script):
+    checked(script)
+
+
+def checked(script):
+    """Returns a valid script's source and tree."""
     try:
         source = decode(script)
         with warnings.catch_warnings():
@@ -59,7 +64,11 @@ def parse(script):
         raise InvalidScript(str(error))
     except (RecursionError, MemoryError):
         raise InvalidScript("it's nested too deeply for Python")
+    return source, tree
 
+
+def parse(script):
+    source, tree = checked(script)
     data = source.encode()
     locate(tree, data, 0)
     if sys.version_info < (3, 12):

@@ -91,4 +91,7 @@ pub data InvalidScript { message: Text }
 pub port Python {
   // The source comes back with plain line ends and no byte-order mark.
   parse(script: [u8]) readonly -> Parsed fails InvalidScript
+
+  // This is quicker, where the nodes aren't needed.
+  check(script: [u8]) readonly fails InvalidScript
 }
