@@ -387,7 +387,7 @@ class _Watch:
         """Ends the script at once, since a handler could hide an exception, or try another way."""
         _Watch.stopping.acquire()
         _Watch.state.is_stopping = True
-        logs = {identity for guard in _Guard.active for identity in guard.parts}
+        logs = {identity for guard in [*_Guard.active] for identity in [*guard.parts]}
         for raw, file in [*_Watch.files.items()]:
             with _contextlib.suppress(_py.Exception):
                 if _Watch.identity(_os.fstat(raw.fileno())) not in logs:

@@ -190,6 +190,12 @@ for body in [
 ]:
     expect_stop(f"{START}{LOAD}{body}\n")
 
+# Threads that harm the log at once give one line, and each thread's own load is guarded by itself.
+POOL = "from concurrent.futures import ThreadPoolExecutor\npool = ThreadPoolExecutor(4)\n"
+expect_stop(f"{START}{POOL}{LOAD}list(pool.map(os.remove, [log, 'hard.csv'] * 4))\n{SCAN}")
+job = indent(LOAD + "n = len(rows)\nn += sum(len(r) > n for r in rows)\nos.remove(log)\nreturn n", "    ")
+expect_original(f"{START}{POOL}def job(log):\n{job}\nprint(*pool.map(job, [log, 'logs/b.csv', 'other.txt']))\n")
+
 # The original fails at a bad record, and so keeps its log, even if no scan gets that far.
 BAD = b"1\n" * 1200 + b"bad\n"
 NUMBERS = "rows = [int(r) for r in open(log)]\n"
