@@ -49,6 +49,7 @@ test "nothing is written for a script that can't be read or streamed" with scena
 }
 
 test "whatever fails, the output is whole or absent" with scenarios {
+  set_time_limit(120s)
   with_tool(() => check_all_or_nothing("report.py -o new.py"))
 }
 
