@@ -21,8 +21,8 @@ type Report {
 
 pub fn explanation(script: Script, survey: Survey, schedule: Schedule) -> Text {
   tree = script.tree
-  var passes = schedule.shared_passes()
-  for position, pass in schedule.passes {
+  var passes = schedule.plan.passes.map(pass => copy pass.members)
+  for position, pass in schedule.plan.numbers {
     if pass == plan.unmerged { passes.push([Size(position)]) }
   }
 
@@ -96,7 +96,7 @@ fn Report.reason(self, members: [Size]) -> Text {
     return "by itself, {if @may_repeat(first) { "perhaps many times, " } else { "" }}because {why}"
   }
 
-  pass = @schedule.passes[members[0]]
+  pass = @schedule.plan.numbers[members[0]]
   if pass == 1 {
     return "for the calculations that don't have to wait for others"
   }
@@ -104,8 +104,8 @@ fn Report.reason(self, members: [Size]) -> Text {
   for wanted in plan.Wait.all {
     for member in members {
       for earlier in 0..member {
-        if @schedule.passes[earlier] == pass - 1
-            and plan.wait(@schedule.scans, member, earlier) == wanted {
+        if @schedule.plan.numbers[earlier] == pass - 1
+            and plan.wait(@schedule.plan.scans, member, earlier) == wanted {
           return "because {@describe_wait(wanted, member, earlier)}"
         }
       }

@@ -68,7 +68,7 @@ pub fn Releases.of(script: Script, survey: Survey, schedule: Schedule) -> Releas
     script,
     steps: Set.of(steps),
     loading,
-    passes: schedule.shared_passes().map(members => steps[schedule.calculations[members[0]].step]),
+    passes: schedule.plan.passes.map(pass => steps[pass.step]),
     scope: Scope { scans },
   }
 

@@ -54,8 +54,94 @@ spec fn is_tight(scans: [Scan], passes: [Size]) -> Bool {
 // The pass number of a scan that's left to read the log by itself.
 pub const unmerged = 0
 
-// Returns the number of each scan's pass, counting from 1.
-pub fn assign_passes(scans: [Scan]) -> List<Size> {
+// One reading of the log, which runs just before `step`, and the positions of the scans that share
+// it.
+pub data Pass { step: Size, members: List<Size> }
+
+// The explanation, the new script and the log's guard are all made from one of these.
+pub type Plan {
+  pub readonly scans: List<Scan>,
+  pub readonly numbers: List<Size>,  // The number of each scan's pass, counting from 1.
+  pub readonly passes: List<Pass>,
+}
+  claim is_in_order(@scans) and is_valid(@scans, @numbers) and is_tight(@scans, @numbers)
+  claim is_grouped(@scans, @numbers, @passes, @scans.size)
+
+// The scans are in the script's order, and a merged one only depends on what's merged above it.
+fn is_in_order(scans: [Scan]) -> Bool {
+  for at, scan in scans {
+    if scan.ready > scan.step or scans[..at].any(earlier => earlier.step > scan.step) {
+      return false
+    }
+
+    if scan.is_mergeable
+        and scan.needs.any(needed => needed >= at or not scans[needed].is_mergeable) {
+      return false
+    }
+  }
+
+  true
+}
+
+// Each of the first `count` scans is in the pass that has its number and in no other, and each pass
+// runs at the step of its first scan.
+spec fn is_grouped(scans: [Scan], numbers: [Size], passes: [Pass], count: Int) -> Bool {
+  0 <= count <= scans.size
+    and numbers.size == scans.size
+    and every i in 0..count {
+      numbers[i] == unmerged
+        or (numbers[i] <= passes.size and passes[numbers[i] - 1].members.has(i))
+    }
+    and every p, pass in passes {
+      pass.members.size > 0
+        and every member in pass.members {
+          pass.members[0] <= member < count and numbers[member] == p + 1
+        }
+        and pass.step == scans[pass.members[0]].step
+    }
+}
+
+pub fn Plan.of(take scans: List<Scan>) -> Plan {
+  require is_in_order(scans)
+  claim result.scans == old scans
+
+  numbers = assign_passes(scans)
+  var passes = List<Pass>()
+  for position, number in numbers {
+    invariant is_grouped(scans, numbers, passes, position)
+
+    if number > passes.size {
+      passes.push(Pass { step: scans[position].step, members: [position] })
+    } else if number != unmerged {
+      passes[number - 1].members.push(position)
+    }
+  }
+
+  Plan { scans, numbers, passes }
+}
+
+// What would spoil a report: a pass runs before a scan's inputs exist, or after its result is
+// wanted, or before a pass that works out something that it needs.
+pub proof fn every_pass_runs_in_time(plan: Plan, p: Size, member: Size) {
+  require p < plan.passes.size, plan.passes[p].members.has(member)
+  claim plan.scans[member].ready <= plan.passes[p].step <= plan.scans[member].step
+  claim every needed in plan.scans[member].needs {
+    any q in 0..p { plan.passes[q].members.has(needed) }
+  }
+
+  claim every q in 0..p { plan.passes[q].step <= plan.passes[p].step }
+
+  // The first scan of a pass waits for one in the pass before, so that pass starts no later.
+  if p > 0 {
+    spec first = plan.passes[p].members[0]
+    prove any j in 0..first { plan.numbers[j] == p }
+    prove plan.passes[p - 1].members[0] < first
+    every_pass_runs_in_time(plan, p - 1, plan.passes[p - 1].members[0])
+  }
+}
+
+// Returns the number of each scan's pass.
+fn assign_passes(scans: [Scan]) -> List<Size> {
   claim is_valid(scans, result)
   claim is_tight(scans, result)
 

@@ -16,3 +16,17 @@ test "a scan waits for an input that doesn't exist yet" {
 test "scans on both sides of an unmerged one still share a pass" {
   expect assign_passes([scan(1), Scan { ..scan(2), is_mergeable: false }, scan(3)]) == [1, 0, 1]
 }
+
+test "a pass runs at the step of its first scan" {
+  scans = [Scan { ..scan(1), is_mergeable: false }, scan(2), scan(4, [1]), scan(5)]
+  expect Plan.of(scans).passes
+    == [Pass { step: 2, members: [1, 3] }, Pass { step: 4, members: [2] }]
+}
+
+test "scans aren't in order if one depends on what can't have happened" {
+  expect is_in_order([scan(1), scan(1, [0], ready: 1)])
+  expect not is_in_order([scan(2), scan(1)])
+  expect not is_in_order([scan(1, ready: 2)])
+  expect not is_in_order([scan(1, [1]), scan(2)])
+  expect not is_in_order([Scan { ..scan(1), is_mergeable: false }, scan(2, [0])])
+}

@@ -4,6 +4,7 @@ import ./effects { Script }
 import ./guarding
 import ./lists { Filter }
 import ./loading { Loader }
+import ./plan { Pass }
 import ./schedule { Calculation, Schedule }
 import ./streams
 import ./survey { Survey, reserved }
@@ -29,7 +30,7 @@ pub fn streaming_version(script: Script, survey: Survey, schedule: Schedule) -> 
   changes.append(writer.load_edits())
   for step in survey.lists.conversions { changes.push(writer.conversion_edit(step)) }
   for filter in survey.lists.filters { changes.push(writer.filter_edit(filter)) }
-  for members in schedule.shared_passes() { changes.push(writer.pass_edit(members)) }
+  for pass in schedule.plan.passes { changes.push(writer.pass_edit(pass)) }
   releases = guarding.Releases.of(script, survey, schedule)
   changes.append(copy releases.starts)
   changes.append(writer.results)
@@ -225,9 +226,9 @@ fn Writer.filter_lines(self, filter: Filter, indent: Str) -> List<Text> {
 }
 
 // Inserts a pass above the step of its first calculation.
-fn Writer.pass_edit(edit self, members: [Size]) -> Edit {
+fn Writer.pass_edit(edit self, pass: Pass) -> Edit {
   tree = @tree
-  step = @schedule.calculations[members[0]].step
+  Pass { step, members } = pass
   statement = @survey.block.steps[step].statement
   indent = edits.indentation(tree, statement)
   var text = "_pass = _Pass(_log)  # These calculations share one reading of the log.\n\n"

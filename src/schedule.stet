@@ -4,7 +4,7 @@
 // lines only work out values, it repeats them for itself. Otherwise it has to wait for them.
 import ./block { Block, repeater }
 import ./effects { Effects, Script, Watch }
-import ./plan { Scan }
+import ./plan { Plan, Scan }
 import ./sharing { Holder }
 import ./survey { Survey }
 import ./totals { Totals }
@@ -28,7 +28,21 @@ pub data Calculation {
   readings: List<Reading> = [],
 }
 
-pub data Schedule { calculations: List<Calculation>, scans: List<Scan>, passes: List<Size> }
+pub type Schedule { pub readonly calculations: List<Calculation>, pub readonly plan: Plan }
+  // The planner is told all that was found.
+  claim @plan.scans.size == @calculations.size
+    and every i in 0..@calculations.size { describes(@plan.scans[i], @calculations[i]) }
+
+spec fn describes(scan: Scan, calculation: Calculation) -> Bool {
+  scan.step == calculation.step
+    and scan.is_mergeable == (calculation.why_unmerged is none)
+    and every other: Size { scan.needs.has(other) == calculation.needs.has(other) }
+    and if calculation.barrier is some(barrier) {
+      scan.ready == barrier.step + 1
+    } else {
+      scan.ready == 0
+    }
+}
 
 pub fn Schedule.of(script: Script, survey: Survey) -> Schedule {
   var tracer = Tracer { script, survey }
@@ -44,17 +58,7 @@ pub fn Schedule.of(script: Script, survey: Survey) -> Schedule {
     is_mergeable: calculation.why_unmerged is none,
   })
 
-  Schedule { calculations: tracer.done, passes: plan.assign_passes(scans), scans }
-}
-
-// Returns the calculations in each shared pass.
-pub fn Schedule.shared_passes(self) -> List<List<Size>> {
-  var members = List.filled(@passes.max() else 0, List<Size>())
-  for position, pass in @passes {
-    if pass != plan.unmerged { members[pass - 1].push(position) }
-  }
-
-  members
+  Schedule { calculations: tracer.done, plan: Plan.of(scans) }
 }
 
 type Tracer {
