@@ -3,7 +3,7 @@ import ./block { repeater }
 import ./effects { Script }
 import ./library
 import ./lists
-import ./plan
+import ./plan { Reason }
 import ./schedule { Calculation, Schedule }
 import ./sharing
 import ./streams
@@ -96,26 +96,13 @@ fn Report.reason(self, members: [Size]) -> Text {
     return "by itself, {if @may_repeat(first) { "perhaps many times, " } else { "" }}because {why}"
   }
 
-  pass = @schedule.plan.numbers[members[0]]
-  if pass == 1 {
-    return "for the calculations that don't have to wait for others"
-  }
-
-  for wanted in plan.Wait.all {
-    for member in members {
-      for earlier in 0..member {
-        if @schedule.plan.numbers[earlier] == pass - 1
-            and plan.wait(@schedule.plan.scans, member, earlier) == wanted {
-          return "because {@describe_wait(wanted, member, earlier)}"
-        }
-      }
-    }
-  }
-
-  panic("a tight plan has a reason for each pass")
+  reason = @schedule.plan.reason(@schedule.plan.numbers[members[0]] - 1)
+    else return "for the calculations that don't have to wait for others"
+  "because {@describe_wait(reason)}"
 }
 
-fn Report.describe_wait(self, wait: plan.Wait, later: Size, earlier: Size) -> Text {
+fn Report.describe_wait(self, reason: Reason) -> Text {
+  Reason { wait, later, earlier } = reason
   tree = @script.tree
   waiting = @schedule.calculations[later]
   awaited = @schedule.calculations[earlier]

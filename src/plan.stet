@@ -13,7 +13,7 @@ pub data Scan {
 // Why a scan has to be in a later pass than another.
 pub type Wait = needs_result | not_ready
 
-pub fn wait(scans: [Scan], later: Size, earlier: Size) -> Wait? {
+fn wait(scans: [Scan], later: Size, earlier: Size) -> Wait? {
   require earlier < later < scans.size
   claim (result is not none) == must_follow(scans, later, earlier)
   claim if result is some(:needs_result) { scans[later].needs.has(earlier) }
@@ -138,6 +138,50 @@ pub proof fn every_pass_runs_in_time(plan: Plan, p: Size, member: Size) {
     prove plan.passes[p - 1].members[0] < first
     every_pass_runs_in_time(plan, p - 1, plan.passes[p - 1].members[0])
   }
+}
+
+// A scan that has to wait for one in the pass before its own.
+pub data Reason { wait: Wait, later: Size, earlier: Size }
+
+// Says why a pass can't be joined to the one before it. A needed result is the better reason.
+pub fn Plan.reason(self, p: Size) -> Reason? {
+  require p < @passes.size
+  claim (result is none) == (p == 0)
+  claim if result is some(Reason { wait, later, earlier }) {
+    @passes[p].members.has(later) and @passes[p - 1].members.has(earlier) and match wait {
+      :needs_result => @scans[later].needs.has(earlier)
+      :not_ready => @scans[later].ready > @scans[earlier].step
+    }
+  }
+
+  // The plan is tight, so the pass's first scan waits for something.
+  spec first = @passes[p].members[0]
+  prove p == 0 or any j in 0..first { must_follow(@scans, first, j) and @numbers[j] == p }
+  @first_wait(p, :needs_result) else @first_wait(p, :not_ready)
+}
+
+fn Plan.first_wait(self, p: Size, wanted: Wait) -> Reason? {
+  require p < @passes.size
+  claim match result {
+    some(found) => found.wait == wanted
+      and @passes[p].members.has(found.later)
+      and found.earlier < found.later
+      and @numbers[found.earlier] == p
+      and wait(@scans, found.later, found.earlier) == wanted
+    none => every later in @passes[p].members {
+      every j in 0..later { @numbers[j] != p or wait(@scans, later, j) != wanted }
+    }
+  }
+
+  for later in @passes[p].members {
+    for earlier in 0..later {
+      if @numbers[earlier] == p and wait(@scans, later, earlier) == wanted {
+        return Reason { wait: wanted, later, earlier }
+      }
+    }
+  }
+
+  none
 }
 
 // Returns the number of each scan's pass.

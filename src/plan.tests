@@ -30,3 +30,10 @@ test "scans aren't in order if one depends on what can't have happened" {
   expect not is_in_order([scan(1, [1]), scan(2)])
   expect not is_in_order([Scan { ..scan(1), is_mergeable: false }, scan(2, [0])])
 }
+
+test "a needed result is given as the reason before an input that isn't ready" {
+  plan = Plan.of([scan(1), scan(3, ready: 3), scan(4, [0]), scan(6, ready: 6)])
+  expect plan.reason(0) is none
+  expect plan.reason(1) == Reason { wait: :needs_result, later: 2, earlier: 0 }
+  expect plan.reason(2) == Reason { wait: :not_ready, later: 3, earlier: 1 }
+}
