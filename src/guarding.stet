@@ -45,8 +45,7 @@ fn opened_paths(tree: Tree, region: Region) -> List<Id> {
 
 // Turns the new script's `_guard = …` into a `with` around the rest of its block, so that the guard
 // ends however the block is left. That's done last, as it indents the added lines too.
-pub fn enclosed(rewritten: Str) -> Text {
-  tree = Tree.parse(rewritten) catch e { panic("the rewrite isn't valid Python: {e.message}") }
+pub fn enclosed(tree: Tree) -> Text {
   guard = tree.variables.first_where(each => each.name == "_guard" and not each.bindings.is_empty())
     else panic("`opening` made it")
   statement = tree.parent(guard.bindings[0])

@@ -4,6 +4,7 @@ import ./effects { Script }
 import ./guarding
 import ./lists { Filter }
 import ./loading { Loader }
+import ./outline { Merged, Outline }
 import ./plan { Pass }
 import ./schedule { Calculation, Schedule }
 import ./streams
@@ -13,6 +14,25 @@ import ./tree { Id, Tree, Var }
 const helpers: [u8] = embed "helpers.py"
 
 pub fn streaming_version(script: Script, survey: Survey, schedule: Schedule) -> Text {
+  // All that's left to do by then is to indent the script under its guard.
+  claim before guarding.enclosed(written) {
+    any draft(_, _, _) returned made { Outline.of(written).follows(schedule.plan, made.merged) }
+  }
+
+  claim if succeeds { last guarding.enclosed returned text and text == result }
+
+  Draft { text, merged } = draft(script, survey, schedule)
+  written = Tree.parse(text) catch e { panic("the rewrite isn't valid Python: {e.message}") }
+  if not Outline.of(written).follows(schedule.plan, merged) {
+    panic("the rewrite doesn't have the passes that were planned")
+  }
+
+  guarding.enclosed(written)
+}
+
+data Draft { text: Text, merged: List<Merged?> }
+
+fn draft(script: Script, survey: Survey, schedule: Schedule) -> Draft {
   tree = script.tree
   var writer = Writer {
     script,
@@ -43,7 +63,7 @@ pub fn streaming_version(script: Script, survey: Survey, schedule: Schedule) -> 
   }
 
   changes.append(copy releases.ends)
-  guarding.enclosed(edits.apply(tree.source, 0, tree.source.size, changes))
+  Draft { text: edits.apply(tree.source, 0, tree.source.size, changes), merged: writer.merged() }
 }
 
 // The helpers go after the script's docstring and its first imports.
@@ -72,6 +92,7 @@ type Writer {
   schedule: read Schedule,
   taken: Set<Text>,
   selectors: Map<Size, Text> = Map(),  // The function that each step's filtering loop has become.
+  functions: Map<Size, Text> = Map(),  // The function that each merged calculation has become.
   results: List<Edit> = [],            // These replace each calculation with a call for its result.
 }
 
@@ -245,6 +266,7 @@ fn Writer.pass_edit(edit self, pass: Pass) -> Edit {
     }
 
     function = written.get(definition) else panic("it was just written")
+    @functions[member] = function
     outputs = output_names(tree, calculation)
     assignment = if outputs.is_empty() { "" } else { "{outputs.join(", ")} = " }
     results.push(edits.replacing(tree, use.node, "{assignment}{function}()"))
@@ -252,6 +274,21 @@ fn Writer.pass_edit(edit self, pass: Pass) -> Edit {
 
   @results.append(results)
   edits.above(tree, statement, "{text}{indent}_pass.run()\n\n{indent}")
+}
+
+fn Writer.merged(self) -> List<Merged?> {
+  calculations = @schedule.calculations
+  var merged = List<Merged?>()
+  for position, calculation in calculations {
+    // A calculation comes after those inside it.
+    outer = calculations[position + 1..].find_where(
+      other => other.why_unmerged is none and @tree.contains(other.use.node, calculation.use.node)
+    )
+    caller = if outer is some(offset) { @functions.get(position + 1 + offset) } else { none }
+    merged.push(@functions.get(position).map(function => Merged { function, caller }))
+  }
+
+  merged
 }
 
 fn output_names(tree: Tree, calculation: Calculation) -> List<Text> {
