@@ -28,6 +28,7 @@
 - A log of several files is read once more if the script writes a file before the first full reading, to find out which files they are. If there's a handler for a missing file, that reading is always made, where the load used to be.
 - A handler also ends by exiting if it calls argparse's `error` or `exit`, or a function of the script's that always exits. One in a function whose result is the log can't return. The list can't be scanned in a handler or the `finally` of its load's `try`.
 - A line that only works out a value is repeated inside a calculation that needs it early. Any other line that may change an input makes the calculation wait for it.
+- Dependencies are found cautiously, in four ways. All that a statement sets needs all that it reads. Two names that share an object anywhere do so on every line. A change to a collection may change whatever was taken from it, and a record's field counts as the record. Unrecognized code may change whatever it was given, or one of the script's functions changes. "Needs" and "may change" in the explanation mean no more than that.
 - Looking up a key in a `defaultdict` counts as changing it. `.get` doesn't.
 - A scan that depends on an enclosing loop's variable reads the log each time around, and so does each scan in a function that's passed the list. A loop inside an `if` is only merged if the script's last scans are all in that branch, and one inside a `try` only if the load is too.
 - A filter's list is still built if something needs it as a list, or if its inputs may change before its last scan.

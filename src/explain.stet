@@ -97,8 +97,18 @@ fn Report.reason(self, members: [Size]) -> Text {
   }
 
   reason = @schedule.plan.reason(@schedule.plan.numbers[members[0]] - 1)
-    else return "for the calculations that don't have to wait for others"
+    else return "for the calculations that don't have to wait for {@not_awaited(members)}"
   "because {@describe_wait(reason)}"
+}
+
+// A calculation that needs an unmerged scan's result has a barrier at that scan or below it.
+fn Report.not_awaited(self, members: [Size]) -> Text {
+  calculations = @schedule.calculations
+  unmerged = calculations.first_where(each => each.why_unmerged is not none) else return "others"
+  may_all_wait = members.all(
+    member => calculations[member].barrier is some(barrier) and barrier.step >= unmerged.step
+  )
+  if may_all_wait { "other merged ones" } else { "others" }
 }
 
 fn Report.describe_wait(self, reason: Reason) -> Text {

@@ -68,3 +68,21 @@ test "a function's own lists are named" {
   expect explained("def f(xs): return len([x for x in xs if x])\nf(rows)")
     .contains("line 3: `[x for x in xs if x]` keeps every item")
 }
+
+test "a pass that waits for an unmerged scan doesn't say that it waits for none" {
+  script = "top = max(alerts.rate(r) for r in rows)\nprint(sum(r > top for r in rows))"
+  reason = "Pass 2 is needed for the calculations that don't have to wait for"
+  expect explained(script).contains("{reason} other merged ones.")
+  expect explained("{script}\nprint(len(rows))").contains("{reason} others.")
+}
+
+test "naming a builtin error is no reason for another pass" {
+  expect explained("""
+    n = len(rows)
+    alerts.send(1)
+    try: limit = 1 / 3
+    except ZeroDivisionError: limit = 0
+    print(sum(r > limit for r in rows))
+    """)
+    .contains("streams it in 1 pass.")
+}

@@ -112,7 +112,10 @@ const plain_values = [
 ]
 
 // Says whether a library's name is one that unrecognized code isn't expected to change.
-pub fn is_known(name: Str) -> Bool { functions.has(name) or plain_values.has(name) }
+pub fn is_known(name: Str) -> Bool {
+  is_builtin_error = not name.has('.') and (name.ends_with("Error") or name == "StopIteration")
+  functions.has(name) or plain_values.has(name) or is_builtin_error
+}
 
 pub fn is_known_module(name: Str) -> Bool {
   module = name.cut('.').0

@@ -9,6 +9,7 @@ from pathlib import Path
 sys.dont_write_bytecode = True
 from explained import Explained, list_names, position, with_distinct_scans
 from harness import rewrite, run, times_opened, write_log
+from reasons import Judge
 from tangled import LOAD, TRIED_LOAD, tangled_script
 
 # Notes in the file `scanned` each time that the original reads one of its lists.
@@ -61,6 +62,7 @@ for seed in range(first, last):
         assert rewritten.returncode == 0 and run("old.py") == run("new.py")
         explained = Explained(source, rewritten.stdout)
         plain_runs += check_readings(explained)
+        Judge(explained).check()
     except AssertionError as failure:
         numbered = "".join(f"{n:3} {line}\n" for n, line in enumerate(source.splitlines(), 1))
         failure.add_note(f"seed {seed}\n{numbered}{rewritten.stdout}{rewritten.stderr}")
