@@ -73,8 +73,12 @@ fn label(tree: Tree, calculation: Calculation) -> Text {
   }
 
   if tree.all(body, :call).any(call => is_appending(tree, call)) { return "list" }
-  is_ranked = tree.all(body, :compare).any(id => tree.name(id) is "Lt" | "LtE" | "Gt" | "GtE")
-    or tree.all(body, :call).any(id => tree.called_name(id) is "min" | "max")
+
+  // An extreme compares each record with the best that the loop has found so far.
+  rankings = tree.all(body, :compare).filter(id => tree.name(id) is "Lt" | "LtE" | "Gt" | "GtE")
+    + tree.all(body, :call).filter(id => tree.called_name(id) is "min" | "max")
+  carried = tree.inputs(body).filter(name => tree.bound_in(body).has(tree.variable(name)))
+  is_ranked = rankings.any(ranking => carried.any(name => tree.contains(ranking, name)))
   if is_ranked { "extreme" } else { "loop" }
 }
 

@@ -86,3 +86,13 @@ test "naming a builtin error is no reason for another pass" {
     """)
     .contains("streams it in 1 pass.")
 }
+
+test "a loop is only called an extreme if it compares with what it has found" {
+  (body, label) = each(
+    ("if best is None or r > best: best = r", "extreme"),
+    ("best = max(best, r)", "extreme"),
+    ("if r > 9: best = r", "loop"),
+    ("if r > 9: break", "loop"),
+  )
+  expect explained("best = 0\nfor r in rows:\n  {body}\nprint(best)").contains("line 4    {label} ")
+}
