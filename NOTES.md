@@ -24,7 +24,7 @@
 - The first thousand records are also read where the load used to be. Lines that are added to a file of the log after it's first read are left out.
 - A scan may still be to come if any way through the script leads to one, whatever its conditions are. If the list is passed to an `async def`, that's so until the load's block ends.
 - A script that's stopped to save its log runs no handlers, `finally` blocks or exit functions. Its other files are flushed.
-- Before a script gives up its log after the last scan, any load or filter that hasn't been through every record is run to its end. A bad record then stops it, as it would have stopped the original.
+- Before a script gives up its log after the last scan, any load or filter that hasn't been through every record is run to its end. A bad record then stops it, as it would have stopped the original. If such a filter is made after the log has been changed, it can't be run, so the script stops before a second change.
 - A log of several files is read once more if the script writes a file before the first full reading, to find out which files they are. If there's a handler for a missing file, that reading is always made, where the load used to be.
 - A handler also ends by exiting if it calls argparse's `error` or `exit`, or a function of the script's that always exits. One in a function whose result is the log can't return. The list can't be scanned in a handler or the `finally` of its load's `try`.
 - A line that only works out a value is repeated inside a calculation that needs it early. Any other line that may change an input makes the calculation wait for it.

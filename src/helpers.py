@@ -169,7 +169,7 @@ class _Guard:
     active = []
 
     def __init__(self, has_several_files=False):
-        self.has_several_files, self.is_released = has_several_files, False
+        self.has_several_files, self.is_released, self.has_given_up = has_several_files, False, False
         self.folder = self.log = self.raised = None
         self.filters, self.finished = [], _py.set()
         self.paths = {}  # The real path of each name that the load opens.
@@ -269,11 +269,16 @@ class _Guard:
             _Watch.stop(f"stopped before {verb} the log {self.parts[identity]!r}, since a scan of it may still be to come")
         while unfinished := self.unfinished():
             self.finish(unfinished[-1])
+        self.has_given_up = True
 
     def finish(self, records):
         try:
             _count(records)
-        except _py.Exception as error:
+        except (_py.Exception, _py.SystemExit) as error:
+            if self.has_given_up:
+                _Watch.stop("stopped before changing the log again, since a filter made after the first change can't be checked")
+            if _py.isinstance(error, _py.SystemExit):
+                raise
             if _py.type(error) is not self.raised:
                 _Watch.stop(f"stopped before changing a file, since a record couldn't be read or filtered: {error!r}")
             self.log, self.filters = None, []  # The script has had this error, as the original did.

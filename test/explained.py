@@ -21,6 +21,10 @@ def position(node):
     return node.lineno, node.col_offset
 
 
+def is_inside(inner, outer):
+    return any(node is inner for node in ast.walk(outer))
+
+
 def quote(source, node):
     text = ast.get_source_segment(source, node)
     shown = text.partition("\n")[0][:60]
@@ -52,12 +56,18 @@ def with_distinct_scans(source):
     return source
 
 
+def failure_note(seed, source, rewritten):
+    numbered = "".join(f"{n:3} {line}\n" for n, line in enumerate(source.splitlines(), 1))
+    return f"seed {seed}\n{numbered}{rewritten.stdout}{rewritten.stderr}"
+
+
 class Explained:
     def __init__(self, source, explanation):
         self.source, self.tree = source, ast.parse(source)
         summary, *sections = explanation.split("\n\n")
         self.count = int(re.search(r"streams it in (\d+) pass", summary)[1])
         self.has_repeats = "not counting repeats" in summary
+        self.filter_lines = [int(line) for line in re.findall(r"^  line (\d+): `\w+`$", explanation, re.M)]
         self.passes = []
         for heading, *lines in map(str.splitlines, sections):
             if found := re.fullmatch(r"Pass (\d+) is needed (.*)\.", heading):

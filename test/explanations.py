@@ -7,7 +7,7 @@ from collections import Counter
 from pathlib import Path
 
 sys.dont_write_bytecode = True
-from explained import Explained, list_names, position, with_distinct_scans
+from explained import Explained, failure_note, list_names, position, with_distinct_scans
 from harness import rewrite, run, times_opened, write_log
 from reasons import Judge
 from tangled import LOAD, TRIED_LOAD, tangled_script
@@ -64,8 +64,7 @@ for seed in range(first, last):
         plain_runs += check_readings(explained)
         Judge(explained).check()
     except AssertionError as failure:
-        numbered = "".join(f"{n:3} {line}\n" for n, line in enumerate(source.splitlines(), 1))
-        failure.add_note(f"seed {seed}\n{numbered}{rewritten.stdout}{rewritten.stderr}")
+        failure.add_note(failure_note(seed, source, rewritten))
         raise
 
 assert plain_runs > (last - first) / 2, f"only {plain_runs} scripts made each pass once"

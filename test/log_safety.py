@@ -210,6 +210,12 @@ for body in [
 expect_original(f"{START}try:\n    {NUMBERS}    print(max(rows))\nexcept ValueError: os.rename(log, 'bad')\n", BAD)
 expect_original(f"{START}{LOAD}n = 0\nids = [r[n] for r in rows]\nprint(max(ids))\nn = 999\nos.remove(log)\n")
 
+# A filter that's made after the log has changed can't be tried, and might have saved what's left.
+for first_change in "os.rename(log, 'done')", "os.link(log, 'done'); os.truncate(log, 2)":
+    found = rewritten_outcome(f"{START}{LOAD}print(len(rows))\n{first_change}\nns = [int(r) for r in rows]\n"
+                              "try: os.remove('done')\nfinally: os.remove('done')\n", BAD)
+    assert found[0] == 1 and found[3]["done"].startswith(b"1\n") and "can't be checked" in found[2][0], found[:3]
+
 
 def random_block(rng, depth, jumps):
     """Scans, and emptyings of the log, in any nest of statements."""

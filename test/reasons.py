@@ -6,17 +6,13 @@ allows a dependency that isn't real only in the ways that NOTES.md lists as caut
 import ast
 import re
 
-from explained import position, quote
+from explained import is_inside, position, quote
 
 ALIASES = [{"s", "t"}, {"d", "e"}]
 
 
 def names(node, context=ast.expr_context):
     return {each.id for each in ast.walk(node) if isinstance(each, ast.Name) and isinstance(each.ctx, context)} - {"r"}
-
-
-def is_inside(inner, outer):
-    return any(node is inner for node in ast.walk(outer))
 
 
 def called(node):

@@ -4,7 +4,7 @@ from pathlib import Path
 from textwrap import indent
 
 START = """\
-import csv, alerts
+import csv, os, alerts
 from collections import Counter, defaultdict
 """
 LOAD = "rows = [dict(r, fuel=float(r['fuel']), temp=int(r['temp'])) for r in csv.DictReader(open('log.csv'))]\n"
@@ -62,21 +62,21 @@ def lower():
 """)
 
 
-def expand(rng, word):
+def expand(rng, grammar, word):
     fixed = {}
 
     def choose(match):
         if match[2]:
-            return fixed.setdefault(match[1], expand(rng, match[1]))
-        return expand(rng, match[1])
+            return fixed.setdefault(match[1], expand(rng, grammar, match[1]))
+        return expand(rng, grammar, match[1])
 
-    return re.sub(r"<([a-z]+)(1?)>", choose, rng.choice(GRAMMAR[word]))
+    return re.sub(r"<([a-z]+)(1?)>", choose, rng.choice(grammar[word]))
 
 
-def tangled_script(rng, load=LOAD):
-    statements = [expand(rng, "statement") for _ in range(rng.randint(3, 12))]
+def tangled_script(rng, load=LOAD, grammar=GRAMMAR):
+    statements = [expand(rng, grammar, "statement") for _ in range(rng.randint(3, 12))]
     if rng.random() < 0.3:
         at = rng.randrange(len(statements))
-        statements[at:] = [f"if {expand(rng, 'number')} != 1:", indent("\n".join(statements[at:]), "    ")]
+        statements[at:] = [f"if {expand(rng, grammar, 'number')} != 1:", indent("\n".join(statements[at:]), "    ")]
     body = load + VARIABLES + "\n".join(statements) + "\nprint(a, b, c, sorted(s), sorted(t), d, e, top)\n"
     return START + rng.choice([body, f"def main():\n{indent(body, '  ')}main()\n"])
