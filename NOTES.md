@@ -31,6 +31,7 @@
 - Dependencies are found cautiously, in four ways. All that a statement sets needs all that it reads. Two names that share an object anywhere do so on every line. A change to a collection may change whatever was taken from it, and a record's field counts as the record. Unrecognized code may change whatever it was given, or one of the script's functions changes. "Needs" and "may change" in the explanation mean no more than that.
 - Looking up a key in a `defaultdict` counts as changing it. `.get` doesn't.
 - A scan that depends on an enclosing loop's variable reads the log each time around, and so does each scan in a function that's passed the list. A loop inside an `if` is only merged if the script's last scans are all in that branch, and one inside a `try` only if the load is too.
+- A scan in a generator or a lambda that's kept for later needs a real list, even if it's handed on through `enumerate` or `map`.
 - A filter's list is still built if something needs it as a list, or if its inputs may change before its last scan.
 - A search is an `in` or a `not in`, here or in a function that's passed the list. It builds the filter's list if the loop around it may get longer with the log. `any`, `all` and `next` count too, when they're called for each record. Other scans inside a loop still read the log each time around.
 - Scripts that use `eval`, `exec`, `globals()`, `locals()`, `vars()`, `import *` or a name of the added helpers, such as `_log`, are refused. So is one that compares records with `is`, or whose functions use the list without being passed it.

@@ -7,6 +7,7 @@ import ./enclosing
 import ./library
 import ./loading { Filling, Load, Obstacle, obstacle }
 import ./sharing
+import ./streams
 import ./tree { Id, Tree, Var }
 import ./uses { Use }
 
@@ -229,7 +230,7 @@ fn use_in_block(script: Script, block: Block, filled_at: Size, name: Id) -> Use?
   use = try uses.use_of(script, name)
   for outer in tree.path_up(use.node) {
     if not block.steps[step].region.has(outer) { break }
-    if is_put_off(tree, outer) or is_echoed(tree, outer) { return none }
+    if is_put_off(tree, outer, use) or is_echoed(tree, outer) { return none }
   }
 
   if use.purpose == :passed { _ = try scans_in_function(script, name) }
@@ -249,7 +250,7 @@ pub fn scans_in_function(script: Script, argument: Id, callers: [Id] = []) -> Li
   var found = List<Use>()
   for name in variable.reads {
     use = try uses.use_of(script, name)
-    if tree.path_up(use.node).any(outer => outer > function and is_put_off(tree, outer)) {
+    if tree.path_up(use.node).any(outer => outer > function and is_put_off(tree, outer, use)) {
       return none
     }
 
@@ -269,8 +270,8 @@ pub fn with_inner_scans(script: Script, use: Use) -> List<Use> {
   [use] + (scans_in_function(script, use.name) else panic("the use was checked"))
 }
 
-// Says whether code may run at some later time, instead of where it stands.
-fn is_put_off(tree: Tree, id: Id) -> Bool {
+// Says whether code around a scan may run it at some later time, instead of where it stands.
+fn is_put_off(tree: Tree, id: Id, use: Use) -> Bool {
   call = if tree.kind(tree.parent(id)) == :keyword {
     tree.parent(tree.parent(id))
   } else {
@@ -279,11 +280,19 @@ fn is_put_off(tree: Tree, id: Id) -> Bool {
 
   match tree.kind(id) {
     :function | :class => true
-    :lambda =>
-      tree.kind(call) != :call or library.called(tree, call) is not :function(:picks | :copies)
-    :generator => not library.is_iterated(tree, id)
+    :lambda => tree.kind(call) != :call
+      or library.called(tree, call) is not :function(:picks | :copies)
+      or not library.callbacks(tree, call).has(id)
+    :generator => not tree.contains(tree.part(tree.all_clauses(id)[0], :iterable), use.node)
+      and not is_consumed(tree, id)
     else => false
   }
+}
+
+// An `enumerate` or a `map` only hands an iterator on.
+fn is_consumed(tree: Tree, iterator: Id) -> Bool {
+  reader = streams.lazy_reader(tree, iterator) else return library.is_iterated(tree, iterator)
+  is_consumed(tree, reader)
 }
 
 // `f"{x=}"` prints its own code, so that can't be edited.

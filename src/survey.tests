@@ -26,6 +26,15 @@ test "a script that can't do without its list is refused" {
   expect surveyed("_log = 1") == "3: the rewrite needs the name `_log` for itself"
 }
 
+test "a scan can't be kept for later, however it's handed on" {
+  expect surveyed(
+    each("kept = enumerate(len(rows) for n in 'ab')", "kept = dict(f=lambda: len(rows))")
+  ) == "3: `len(rows)` needs `rows` as a real list"
+  expect surveyed(
+    each("list(enumerate(len(rows) for n in 'ab'))", "max('ab', key=lambda n: len(rows))")
+  ) == "count"
+}
+
 test "a script that changes records, or compares their identities, is refused" {
   expect surveyed(
     each(

@@ -190,6 +190,18 @@ for body in [
 ]:
     expect_stop(f"{START}{LOAD}{body}\n")
 
+# A scan that's kept for later would come after the last one in the text. Only a filter can be built for it.
+EACH = "(sum(n < r for r in xs) for n in '12')"
+for kept, use in [(f"dict(count=lambda: [*{EACH}])", "kept['count']()"), (f"max([], default=lambda: [*{EACH}])", "kept()")] + [
+    (lazy.format(EACH), "*kept") for lazy in ["{}", "enumerate({})", "map(str, filter(None, {}))", "zip('ab', {})", "(n for n in {})"]
+]:
+    later = f"kept = {kept}\nos.remove(log)\nprint({use})"
+    for body in later.replace("xs", "rows"), f"def show(xs):\n{indent(later, '  ')}\nshow(rows)":
+        assert rewrite(f"{START}{LOAD}{body}\n").returncode == 1, body
+    expect_original(f"{START}{LOAD}xs = rows[1:]\n{later}\n")
+expect_original(f"{START}{LOAD}print(*enumerate({EACH.replace('xs', 'rows')}))\nos.remove(log)\n")
+expect_original(f"{START}{LOAD}kept = enumerate(r for r in sorted(rows))\nos.remove(log)\nprint(*kept)\n")
+
 # Threads that harm the log at once give one line, and each thread's own load is guarded by itself.
 POOL = "from concurrent.futures import ThreadPoolExecutor\npool = ThreadPoolExecutor(4)\n"
 expect_stop(f"{START}{POOL}{LOAD}list(pool.map(os.remove, [log, 'hard.csv'] * 4))\n{SCAN}")
