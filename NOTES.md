@@ -22,7 +22,8 @@
 - One log is streamed: the loaded list that's scanned most. Other files are loaded as before.
 - A calculation's error is raised on its original line, and only if that line is reached. An error in loading or in a filter comes when a scan reaches the bad record, which may be later than before, or never.
 - The first thousand records are also read where the load used to be. Lines that are added to a file of the log after it's first read are left out.
-- A scan may still be to come if any way through the script leads to one, whatever its conditions are. If the list is passed to an `async def`, that's so until the load's block ends.
+- A scan may still be to come if any way through the script leads to one, whatever its conditions are. Any call may raise, any handler may catch that, and any `with` but a file's may swallow it. If the list is passed to an `async def`, a scan may be to come until the load's block ends.
+- The guard is released before a statement, at the end of a `with`'s body, or right after the expression that has the last scans. So it still holds in a condition or a `with` item that's reached without passing one of those, in a `with` that an exception leaves before its last scan, and all through an `async for`, an `async with` or a `try` with `except*` that has a scan. A function only releases it if its call is the statement's one scan, and no scan can follow however the call ends.
 - A script that's stopped to save its log runs no handlers, `finally` blocks or exit functions. Its other files are flushed.
 - Before a script gives up its log after the last scan, any load or filter that hasn't been through every record is run to its end. A bad record then stops it, as it would have stopped the original. If such a filter is made after the log has been changed, it can't be run, so the script stops before a second change.
 - A log of several files is read once more if the script writes a file before the first full reading, to find out which files they are. If there's a handler for a missing file, that reading is always made, where the load used to be.

@@ -75,18 +75,27 @@ spec fn reads_after(flow: Flow, way: Way, place: Place) -> Bool {
   run(flow, way, place) is some(found) and found.has_passed and found.ending == :reads
 }
 
+spec fn passes(flow: Flow, way: Way, place: Place) -> Bool {
+  run(flow, way, place) is some(found) and found.has_passed
+}
+
 // The places in a flow at which the log has to be under guard.
-pub type Guarded { flow: Flow, places: Set<Place> }
-  claim every place: Place { @places.has(place) == endings_via(@flow, place).reads }
+pub type Guarded { flow: Flow, before_reading: Set<Place>, reached: Set<Place> }
+  claim every place: Place {
+    @before_reading.has(place) == endings_via(@flow, place).reads
+      and @reached.has(place) == endings_via(@flow, place).meets(all_endings)
+  }
 
 pub fn Guarded.of(take flow: Flow) -> Guarded {
   claim result.flow == old flow
 
-  var places = Set<Place>()
-  add_places(flow, Endings { reads: true }, edit places)
-  Guarded { flow, places }
+  var before_reading = Set<Place>(), reached = Set<Place>()
+  add_places(flow, Endings { reads: true }, edit before_reading)
+  add_places(flow, all_endings, edit reached)
+  Guarded { flow, before_reading, reached }
 }
 
+// A place that no way reaches stays under guard, in case it was left out of the flow by mistake.
 pub fn Guarded.has(self, place: Place) -> Bool {
   // A release at any other place loses no record, whichever way the script goes.
   claim every way: Way {
@@ -95,14 +104,17 @@ pub fn Guarded.has(self, place: Place) -> Bool {
     covers_every_way(@flow, way, place)
   }
 
-  // The guard is only needed at a place from which some way does lead to a reading.
-  claim if result {
-    any way: Way { reads_after(@flow, way, place) }
+  // A script that comes to a place is only kept under guard if some way from there does read.
+  claim every way: Way {
+    if result and passes(@flow, way, place) {
+      any other: Way { reads_after(@flow, other, place) }
+    }
   } by {
+    covers_every_way(@flow, way, place)
     some_way_reads(@flow, place)
   }
 
-  @places.has(place)
+  @before_reading.has(place) or not @reached.has(place)
 }
 
 data Endings {
@@ -156,6 +168,8 @@ const all_but_reading = Endings {
   raises: true,
   returns: true,
 }
+
+const all_endings = Endings { ..all_but_reading, reads: true }
 
 // Returns each way in which a flow may end.
 fn endings(flow: Flow) -> Endings {

@@ -8,6 +8,11 @@ test "a place is guarded if a reading comes after it" {
   expect not needs_guard([:either(:place(here), :end(:reads))])
 }
 
+test "so is a place that isn't in the flow, or can't be reached" {
+  expect needs_guard([])
+  expect needs_guard([:end(:returns), :place(here)])
+}
+
 test "a loop may go round to a reading, unless it's left" {
   (ending, is_guarded) =
     each((Ending.finishes, true), (Ending.continues, true), (Ending.breaks, false))

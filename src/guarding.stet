@@ -1,8 +1,10 @@
 // Puts the log under a guard in the new script, from its load until no scan can come any more.
 // _Guard in helpers.py stops the script if it's about to harm the log in between.
 import ./block
+import ./control { Readings, after, before }
 import ./edits { Edit }
 import ./effects { Script }
+import ./flow { Guarded, Place }
 import ./library
 import ./lists
 import ./schedule { Schedule }
@@ -63,15 +65,10 @@ pub fn Releases.of(script: Script, survey: Survey, schedule: Schedule) -> Releas
   loading = (survey.lists.conversions + [survey.load.filling.step]).map(step => steps[step])
   scans = schedule.calculations.filter(each => each.why_unmerged is not none).map(each => each.use)
   if scans.any(use => may_scan_after_returning(script, use)) { return Releases {} }
-  var releaser = Releaser {
-    script,
-    steps: Set.of(steps),
-    loading,
-    passes: schedule.plan.passes.map(pass => steps[pass.step]),
-    scope: Scope { scans },
-  }
-
-  _ = releaser.visit_block(guarded_statements(script.tree, survey), Onward {})
+  readings = Readings { scans, loading, passes: schedule.plan.passes.map(pass => steps[pass.step]) }
+  statements = guarded_statements(script.tree, survey)
+  var releaser = Releaser { script, steps: Set.of(steps) }
+  _ = releaser.visit_block(Scope.of(script, readings, statements), statements)
   releaser.releases
 }
 
@@ -86,40 +83,30 @@ fn may_scan_after_returning(script: Script, use: Use) -> Bool {
 
 type Releaser {
   script: read Script,
-  steps: Set<Id>,     // The statements that the rewrite gives a line of their own.
-  loading: List<Id>,  // The statements that load the log.
-  passes: List<Id>,   // The statements that have a pass above them.
-  scope: Scope,
+  steps: Set<Id>,                  // The statements that the rewrite gives a line of their own.
   visited: Map<Id, Bool> = Map(),  // Whether each parameter's function was given a release.
   releases: Releases = Releases {},
 }
 
-// The scans that read the log by themselves, in the load's block or through a function's parameter.
-data Scope { scans: List<Use>, parameter: Id? = none }
+// The load's block, or the body of a function that's handed the list through a parameter.
+data Scope { readings: Readings, guarded: Guarded, parameter: Id? }
 
-// Whether the log may be read after each way out of some statements. Code is only visited if no
-// reading can follow an exception or a return from it.
-data Onward { next: Bool = false, after_break: Bool = false, after_continue: Bool = false }
-
-// Leaves out a pass above the statement itself.
-fn Releaser.reads_in(self, statement: Id) -> Bool {
-  region = @script.tree.region(statement)
-  @scope.scans.any(use => region.has(use.name))
-    or @loading.any(id => region.has(id))
-    or @passes.any(id => id != statement and region.has(id))
+fn Scope.of(
+  script: Script,
+  take readings: Readings,
+  statements: [Id],
+  parameter: Id? = none,
+) -> Scope {
+  Scope { guarded: Guarded.of(readings.flow_of(script, statements)), readings, parameter }
 }
 
-fn Releaser.reads_in_any(self, statements: [Id]) -> Bool {
-  statements.any(id => @passes.has(id) or @reads_in(id))
-}
+// Returns the call that releases the guard at a place, without its closing bracket. A function's
+// release only counts when the function was handed the list for the last scan.
+fn Scope.release_call(self, tree: Tree, place: Place, has_value: Bool = false) -> Text {
+  proved require not @guarded.has(place)
 
-fn Releaser.jumps_to_reading(self, statement: Id, onward: Onward) -> Bool {
-  tree = @script.tree
-  region = tree.region(statement)
-  tree.all(region, :jump).any(
-    jump => @script.leaves(jump, region)
-      and if tree.text(jump) == "break" { onward.after_break } else { onward.after_continue }
-  )
+  parameter = @parameter else return "_guard.release("
+  "_Listlike.release({tree.name(parameter)}, {parameter}{if has_value { ", " } else { "" }}"
 }
 
 // Printing and leaving are all that most scripts go on to do, and they need no release.
@@ -130,87 +117,91 @@ fn may_change_files(script: Script, region: Region) -> Bool {
   )
 }
 
-// Returns whether the guard is released by the end of the statements.
-fn Releaser.visit_block(edit self, statements: [Id], onward: Onward) -> Bool {
+// Leaving a `with` may be what writes or replaces the log.
+fn acts_when_left(tree: Tree, statement: Id) -> Bool {
+  not block.is_with_open(tree, statement)
+    or tree.children_as(statement, :other)
+      .any(item => not library.opens_to_read(tree, tree.part(item, :value)))
+}
+
+// Releases the guard at the first place that doesn't need it, and returns whether it did.
+// `has_cleanup` says that a `with` or a `finally` may change files however the statements are left.
+fn Releaser.visit_block(
+  edit self,
+  scope: Scope,
+  statements: [Id],
+  has_cleanup: Bool = false,
+) -> Bool {
   tree = @script.tree
-
-  // Whether the log may be read from the start of each statement on, and after its end.
-  var ahead = List<(Id, Bool, Bool)>(), is_read_later = onward.next
-  for id in reverse statements {
-    is_read_next = is_read_later and tree.kind(id) != :jump and not block.is_ending(tree, id)
-    is_needed = is_read_next or @reads_in(id) or @jumps_to_reading(id, onward)
-    ahead.push((id, is_needed, is_read_next))
-    is_read_later = is_needed or @passes.has(id)
-  }
-
-  for (id, is_needed, is_read_next) in reverse ahead {
-    if is_needed or block.is_elif(tree, id) {
-      @visit(id, Onward { ..onward, next: is_read_next })
-    } else {
-      rest = Region { first: id, after: tree.after(statements[statements.size - 1]) }
-      if not may_change_files(@script, rest) { return false }
-      @release_before(id)
-      return true
+  for id in statements {
+    if scope.guarded.has(before(id)) or block.is_elif(tree, id) {
+      @visit(scope, id, has_cleanup)
+      continue
     }
+
+    rest = Region { first: id, after: tree.after(statements[statements.size - 1]) }
+    if not has_cleanup and not may_change_files(@script, rest) { return false }
+    call = scope.release_call(tree, before(id))
+    @releases.starts.push(edits.before(tree, id, "{call}){@separator(id)}"))
+    return true
   }
 
   false
 }
 
-fn Releaser.visit(edit self, statement: Id, onward: Onward) {
+fn Releaser.visit(edit self, scope: Scope, statement: Id, has_cleanup: Bool) {
   tree = @script.tree
+  if scope.readings.loading.has(statement) { return }
   body = tree.children_as(statement, :body)
   orelse = tree.children_as(statement, :orelse)
-
-  // A `try` or a `with` may go on from here even if its body raises or exits.
-  may_resume = onward.next or @jumps_to_reading(statement, onward)
+  cases = control.cases_of(tree, statement).map(id => tree.children_as(id, :body))
   match tree.kind(statement) {
-    :if_statement => for branch in [body, orelse] { _ = @visit_block(branch, onward) }
-    :for_loop | :while_loop => {
-      _ = @visit_block(body, Onward { next: true, after_break: onward.next, after_continue: true })
-      _ = @visit_block(orelse, onward)
+    :if_statement | :while_loop | :for_loop => {
+      header = tree.child(statement, :condition) else tree.part(statement, :iterable)
+      @visit_last_scans(scope, header)
+      for branch in [body, orelse] { _ = @visit_block(scope, branch, has_cleanup) }
     }
-    :with_statement if block.is_with_open(tree, statement) => _ = @visit_block(body, onward)
-    :with_statement if not may_resume => {
-      // Leaving it may be what replaces the log.
-      if not @visit_block(body, onward) { @release_after(body) }
+    :with_statement => {
+      acts = acts_when_left(tree, statement)
+      if not @visit_block(scope, body, has_cleanup or acts) and acts {
+        @release_after(scope, statement)
+      }
     }
     :try_statement => {
       finally = tree.children_as(statement, :finally)
-      _ = @visit_block(finally, Onward { ..onward, next: may_resume })
-      if not finally.is_empty() and (may_resume or @reads_in_any(finally)) { return }
-      handlers = tree.children_as(statement, :other)
-      for handler in handlers { _ = @visit_block(tree.children_as(handler, :body), onward) }
-      _ = @visit_block(orelse, onward)
-      if not may_resume and not @reads_in_any(handlers) {
-        _ = @visit_block(body, Onward { ..onward, next: @reads_in_any(orelse) })
+      for part in [body, orelse] + cases {
+        _ = @visit_block(scope, part, has_cleanup or not finally.is_empty())
       }
+
+      _ = @visit_block(scope, finally, has_cleanup)
     }
-    :assign | :update | :expression_statement | :return_statement if not onward.next =>
-      @visit_last_scan(statement)
+    :other if control.is_match(tree, statement) => for case in cases {
+      _ = @visit_block(scope, case, has_cleanup)
+    }
+    :assign | :update | :expression_statement => @visit_last_scans(scope, statement)
+    :return_statement | :raise => @visit_last_scans(scope, statement, has_cleanup)
     else => {}
   }
 }
 
-// The rest of a statement, or of a function that it calls, can come after the last scan too.
-fn Releaser.visit_last_scan(edit self, statement: Id) {
+// The rest of a statement or a condition, or of a function that it calls, can come after the last
+// scan too.
+fn Releaser.visit_last_scans(edit self, scope: Scope, code: Id, has_cleanup: Bool = false) {
   script = @script
   tree = script.tree
-  [use] = @scope.scans.filter(each => tree.contains(statement, each.name)) else return
-  if block.repeater(tree, use.node, statement) is not none { return }
-
-  // An f-string may print its own code.
-  whole: Id = tree.path_up(use.node).last_where(id => tree.kind(id) == :format_string) else use.node
-  has_more_calls =
-    tree.all(tree.region(statement), :call).any(call => not tree.contains(whole, call))
-  if use.purpose != :walk and has_more_calls and may_change_files(script, tree.region(statement)) {
-    @wrap(whole, @release_call(has_value: true), ")")
+  if scope.guarded.has(after(code)) { return }
+  scans = scope.readings.scans_in(tree, code)
+  whole = control.finisher(tree, scans, code) else return
+  has_more_calls = tree.all(tree.region(code), :call).any(call => not tree.contains(whole, call))
+  if has_cleanup or (has_more_calls and may_change_files(script, tree.region(code))) {
+    @wrap(whole, scope.release_call(tree, after(code), has_value: true), ")")
   }
 
-  if whole == use.node
+  if scans is [use]
+      and whole == use.node
       and uses.parameter_for(tree, use.name) is some(parameter)
       and @visit_function(parameter) {
-    user = if @scope.parameter is some(own) { "{own}" } else { "None" }
+    user = if scope.parameter is some(own) { "{own}" } else { "None" }
     @wrap(use.name, "_Listlike.hand_on(", ", {user}, {parameter})")
   }
 }
@@ -224,10 +215,9 @@ fn Releaser.visit_function(edit self, parameter: Id) -> Bool {
 
   names = tree.variables[tree.variable(parameter)].reads
   scans = names.map(name => uses.use_of(script, name) else panic("the survey checked it"))
-  caller = replace(edit @scope, Scope { scans, parameter })
+  body = tree.children_as(function, :body)
   earlier = @releases.starts.size + @releases.ends.size
-  _ = @visit_block(tree.children_as(function, :body), Onward {})
-  @scope = caller
+  _ = @visit_block(Scope.of(script, Readings { scans }, body, parameter), body)
   has_release = @releases.starts.size + @releases.ends.size > earlier
   @visited[parameter] = has_release
   has_release
@@ -238,29 +228,20 @@ fn Releaser.wrap(edit self, id: Id, start: Str, end: Str) {
   @releases.ends.insert(0, edits.after(@script.tree, id, end))
 }
 
-// Returns the call without its closing bracket. A function's release only counts when the function
-// was handed the list for the last scan.
-fn Releaser.release_call(self, has_value: Bool = false) -> Text {
-  parameter = @scope.parameter else return "_guard.release("
-  "_Listlike.release({@script.tree.name(parameter)}, {parameter}{if has_value { ", " } else { "" }}"
-}
-
 fn Releaser.separator(self, statement: Id) -> Text {
   tree = @script.tree
   has_line = @steps.has(statement) or edits.starts_line(tree, statement)
   if has_line { "\n{edits.indentation(tree, statement)}" } else { "; " }
 }
 
-fn Releaser.release_before(edit self, statement: Id) {
-  @releases.starts.push(
-    edits.before(@script.tree, statement, "{@release_call()}){@separator(statement)}")
-  )
-}
-
-fn Releaser.release_after(edit self, statements: [Id]) {
+// Releases the guard at the end of a `with`'s body, if it's not needed there.
+fn Releaser.release_after(edit self, scope: Scope, statement: Id) {
   tree = @script.tree
-  separator = @separator(statements[0])
-  var end = tree.nodes[statements[statements.size - 1]].end
+  if scope.guarded.has(after(statement)) { return }
+  body = tree.children_as(statement, :body)
+  separator = @separator(body[0])
+  var end = tree.nodes[body[body.size - 1]].end
   if separator.has('\n') { end += tree.source[end..].find_or_end('\n') }
-  @releases.ends.push(Edit { start: end, end, text: "{separator}{@release_call()})" })
+  call = scope.release_call(tree, after(statement))
+  @releases.ends.push(Edit { start: end, end, text: "{separator}{call})" })
 }

@@ -80,14 +80,14 @@ class _Filter:
 class _Listlike:
     """Stands in for a list in one of the script's own functions, whose scans are left as they are."""
 
-    def __init__(self, records):
+    def __init__(self, records, last_user=None):
         self.records = records
-        self.last_user = None  # The number of the parameter, if any, through which the last scan is made.
+        self.last_user = last_user  # The number of the parameter, if any, through which the last scan is made.
 
     @_py.staticmethod
     def hand_on(records, user, next_user):
         if _py.isinstance(records, _Listlike) and records.last_user == user:
-            records.last_user = next_user
+            return _Listlike(records.records, next_user)  # The caller's own can still release the guard.
         return records
 
     @_py.staticmethod

@@ -175,6 +175,13 @@ for body in [
     "with saving() as out:\n    for r in rows: print(r, file=out)",
     f"{SAVE}save(rows)",
     f"{SAVE}def report(xs):\n    print(len(xs))\n    save(xs)\nreport(rows)",
+    "Path(log).write_text(max(rows, key=os.fspath) + min(rows, key=os.fspath))",
+    "Path(log).write_text(''.join(max(r for r in rows if site in r) for site in 'AB'))",
+    "for r in sorted(rows, key=os.fspath)[:3]: Path(log).write_text(r)",
+    "with open(log, 'r+') as out:\n    for r in rows:\n        if r.startswith('7,'): out.write(r)",
+    "match log:\n    case str():\n        print(*rows)\n        os.remove(log)",
+    f"{SAVE}if save(rows): print('saved')",
+    "def size(xs): return len(xs)\ndef archive(xs):\n    size(xs)\n    os.remove(log)\narchive(rows)",
     "def render(xs): return ''.join(xs)\nPath(log).write_text(render(rows))",
 ]:
     expect_original(f"{START}{LOAD}{body}\n")
@@ -185,6 +192,10 @@ expect_original(f"{START}for log in ['logs/a.csv', 'logs/b.csv']:\n{indent(LOAD 
 for body in [
     f"for n in range(2):\n    {SCAN}    open(log, 'w')",
     f"{SAVE}save(rows)\nsave(rows)",
+    "for r in (r for n in 'ab' for r in rows): open(log, 'w')",
+    "for r in map(str, rows): open(log, 'w')",
+    "print([(max(rows, key=os.fspath), open(log, 'w').close()) for n in 'ab'])",
+    "match 1 if log else 2:\n    case 1: os.remove(log)\nprint(*rows)",
     f"{SAVE}def report(xs):\n    save(xs)\n    print(len(xs))\nreport(rows)",
     f"try:\n    os.remove(log)\n    sys.exit()\nfinally:\n    {SCAN}",
 ]:
