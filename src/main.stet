@@ -14,6 +14,9 @@ import ./searches
 import ./survey { NoLog }
 import ./tree { Tree }
 
+// Saving the new script is the only change that's made to any file.
+claim never uses files except [io.read, io.is_same_file, io.save_or_print]
+
 // Rewrites a Python script to stream its log in as few passes as possible, and explains each pass.
 data Options {
   script: cli.File,
@@ -60,6 +63,16 @@ fn read_script(options: Options) -> List<u8> {
 }
 
 fn run(options: Options) {
+  // The original isn't overwritten.
+  claim before io.save_or_print(out, _) {
+    if out is some(path) { io.is_same_file(options.script.path(), path) returned false }
+  }
+
+  // Nothing is saved unless the whole rewrite and its checks have succeeded.
+  claim before io.save_or_print(_, _) {
+    rewrite.streaming_version returned _ and Python.check returned _
+  }
+
   source = read_script(options) catch io.Error(e) {
     fail Failure { trouble: :bad_input, message: "{e}" }
   }
