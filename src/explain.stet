@@ -145,7 +145,7 @@ fn Report.memory(self) -> List<Text> {
   for calculation in @schedule.calculations {
     use = calculation.use
     if use.purpose == :passed { notes.append(@memory_in_function(use.name)) }
-    kept = kept_items(tree, use) else continue
+    kept = kept_items(@script, use) else continue
     notes.push(keeps(tree, kept))
     if @survey.lists.held.get(calculation.step) is some(why) {
       notes.push("  It can't be streamed because of line {why.line}: {why.reason}.")
@@ -166,7 +166,7 @@ fn Report.memory_in_function(self, argument: Id) -> List<Text> {
   for use in lists.scans_in_function(@script, argument) else panic("the survey checked it") {
     on_the_way = tree.path_up(use.name).filter(id => tree.contains(use.node, id))
     built = on_the_way.first_where(id => streams.listing(tree, id) is not none)
-    if (built else kept_items(tree, use)) is some(kept) { notes.push(keeps(tree, kept)) }
+    if (built else kept_items(@script, use)) is some(kept) { notes.push(keeps(tree, kept)) }
   }
 
   notes
@@ -177,18 +177,43 @@ fn keeps(tree: Tree, id: Id) -> Text {
 }
 
 // Returns the part of a scan that collects its items.
-fn kept_items(tree: Tree, use: Use) -> Id? {
+fn kept_items(script: Script, use: Use) -> Id? {
+  tree = script.tree
   parent = tree.parent(use.node)
   match use.purpose {
     :list => use.node
+    :passed => none
     :for_loop => {
-      calls = tree.all(tree.region(use.node), :call)
-      Id(try calls.first_where(call => is_appending(tree, call)))
+      for id in use.node..tree.after(use.node) {
+        if lengthens_list(tree, id) { return id }
+      }
+
+      kept_by_function(script, use)
     }
     :walk if tree.kind(parent) is :starred | :assign => parent
-    :walk if tree.kind(use.node) == :call and is_appending(tree, use.node) => use.node
-    else => none
+    :walk if lengthens_list(tree, use.node) => use.node
+    else => kept_by_function(script, use)
   }
+}
+
+// Recognizes `xs.append(x)`, `xs += [x]` and `xs = xs + [x]`.
+fn lengthens_list(tree: Tree, id: Id) -> Bool {
+  if tree.kind(id) == :call { return is_appending(tree, id) }
+  if tree.kind(id) is not :update | :operation or tree.name(id) != "Add" { return false }
+  parts = tree.children(id)
+  is_saved = tree.kind(id) == :update
+    or (tree.kind(tree.parent(id)) == :assign
+      and parts.any(part => tree.text(part) == tree.text(tree.part(tree.parent(id), :target))))
+  is_saved and parts.any(part => tree.kind(part) is :list | :list_comprehension | :tuple)
+}
+
+// A function's own lists don't count, as they're gone when it returns.
+fn kept_by_function(script: Script, use: Use) -> Id? {
+  tree = script.tree
+  region = tree.region(use.node)
+  if not tree.all(region, :load).any(name => library.callee(tree, name) is :own(_)) { return none }
+  changes = script.effects([region]).changes
+  changes.first_where(change => lengthens_list(tree, change.at))?.at
 }
 
 // The rewritten script can only check this for the record that a loop has just been given.

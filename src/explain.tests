@@ -96,3 +96,9 @@ test "a loop is only called an extreme if it compares with what it has found" {
   )
   expect explained("best = 0\nfor r in rows:\n  {body}\nprint(best)").contains("line 4    {label} ")
 }
+
+test "a list is named however a loop adds to it" {
+  adding = each("kept += [r]", "kept = kept + [r]", "keep(r)")
+  expect explained("kept = []\ndef keep(r): kept.append(r)\nfor r in rows: {adding}\nprint(kept)")
+    .contains("keeps every item")
+}

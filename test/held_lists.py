@@ -1,0 +1,86 @@
+#!/usr/bin/env python3
+"""Checks that a rewritten script's memory grows with its log just when the explanation says so."""
+import subprocess
+import sys
+
+sys.dont_write_bytecode = True
+from harness import rewrite, write_log
+
+IMPORTS = "import collections, csv, heapq, json, math, statistics, sys\n"
+LOAD = "rows = [dict(r, fuel=float(r['fuel'])) for r in csv.DictReader(open('log.csv'))]\n"
+FUEL = "r['fuel'] for r in rows"
+
+# Small batches let a short log show it. The script's output is thrown away.
+MEASURING = IMPORTS + """
+import contextlib, contextvars, os, queue, threading, tracemalloc, weakref
+script = compile(open('new.py').read().replace('BATCH_SIZE = 1000', 'BATCH_SIZE = 50'), 'new.py', 'exec')
+sys.stdout = open(os.devnull, 'w', buffering=1)
+tracemalloc.start()
+exec(script, {})
+print(tracemalloc.get_traced_memory()[1], file=sys.stderr)
+"""
+
+
+def peak(size):
+    write_log(size)
+    return int(subprocess.run([sys.executable, "-S", "-c", MEASURING], capture_output=True, check=True).stderr)
+
+
+def check(source, is_held):
+    rewritten = rewrite(IMPORTS + source)
+    assert rewritten.returncode == 0, source + rewritten.stderr
+    growth = (peak(6000) - peak(1000)) / 5000
+    found = growth > 6, "Still held in memory" in rewritten.stdout  # A list takes 8 bytes an item.
+    assert found == (is_held, is_held), f"{source}\ntook {growth:.0f} bytes a record\n{rewritten.stdout}"
+
+
+for load in [
+    LOAD,
+    "rows = open('log.csv').readlines()[1:]\n",
+    "with open('log.csv') as f: rows = f.read().splitlines()\n",
+    "rows = list(csv.DictReader(open('log.csv').readlines()))\n",
+    "rows = []\nfor line in open('log.csv').readlines(): rows.append(line)\n",
+    "def load():\n    with open('log.csv') as f: return [x for x in list(f)]\nrows = load()\n",
+    LOAD + "for r in rows: r['temp'] = int(r['temp'])\n",
+]:
+    check(load + "print(len(rows))", is_held=False)
+
+for body in [
+    f"print(sum([{FUEL}]), math.fsum({FUEL}), len([{FUEL}]), max([{FUEL}]), bool([{FUEL}]))",
+    f"print(statistics.mean({FUEL}), statistics.fmean({FUEL}), statistics.stdev({FUEL}))",
+    f"print(heapq.nlargest(3, ({FUEL})), rows[0], rows[-1], rows[:5], rows[-5:], all({FUEL}))",
+    "print(collections.Counter([r['site'] for r in rows]), {r['site'] for r in rows}, {r['site']: r for r in rows})",
+    f"fuel = [{FUEL}]\nfull = list(filter(None, fuel[1:]))\nprint(sum(full), full[-1])",
+    "on = []\nfor r in rows:\n    if r['fuel']: on.append(r)\nprint(len(on))\nfor r in on: print(r)",
+    "for n, r in enumerate(rows[1:]): print(n, r)",
+    "for a, b in zip(rows, rows[1:]): print(a, b)",
+    "def show(xs): print(len(xs), xs[0], xs[-1], sum(x['fuel'] for x in xs))\nshow(rows)",
+    "sys.stdout.writelines(r['id'] + '\\n' for r in rows)",
+    "print({} in rows)",
+    "for r in rows: print(['id'] + [r['id']])",
+    "def cells(r):\n    found = []\n    found.append(r['id'])\n    return found\nfor r in rows: print(cells(r))",
+]:
+    check(LOAD + body, is_held=False)
+
+for body in [
+    f"print(sorted({FUEL})[0])",
+    f"print(statistics.median({FUEL}))",
+    f"fuel = [{FUEL}]\nfuel.sort()",
+    f"print(any([{FUEL}]))",
+    f"for fuel in [{FUEL}]: print(fuel)",
+    "print(len(','.join(r['id'] for r in rows)))",
+    "print(*rows)",
+    "first, *rest = rows",
+    "kept = []\nkept.extend(rows)",
+    "sites = {}\nfor r in rows: sites.setdefault(r['site'], []).append(r)\nprint(len(sites))",
+    "sites = collections.defaultdict(list)\nfor r in rows: sites[r['site']] += [r]\nprint(len(sites))",
+    "kept = []\nfor r in rows: kept = kept + [r['fuel']]\nprint(len(kept))",
+    "kept = []\ndef keep(r): kept.append(r)\nfor r in rows: keep(r)",
+    "kept = []\ndef keep(r): kept.append(r)\nprint(any(map(keep, rows)))",
+    f"fuel = [{FUEL}]\nprint(sum(r['fuel'] in fuel for r in rows))",
+    "def show(xs): print(len([x for x in xs]))\nshow(rows)",
+    "def show(xs):\n    for x in xs[1:]: print(x)\nshow(rows)",
+    "def show(xs): print(sorted(xs, key=len)[0])\nshow(rows)",
+    "print(len(rows[1:][1:]), json.dumps(rows[1:])[0])",
+]:
+    check(LOAD + body, is_held=True)
