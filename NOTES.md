@@ -4,6 +4,7 @@
 - The spec doesn't say what to do when a script can't do without its list, as when it sorts the list in place or changes its records. Nothing is written, and the line is named, since a rewrite that still held the log wouldn't help.
 - Is printing an unrecognized effect? It's taken to be one, so a loop that prints keeps a pass to itself.
 - Is a scan "still to come" if it was merged into a pass that has already run? It's taken not to be, since the script can then do all that the original did.
+- Is a pass's reason "true" if the dependency that it names is only a cautious guess? It's taken to be, in the four ways listed below, since a wrong guess the other way would change a report.
 - Does `except OSError` catch "only failures to open a file"? It's taken to, as are `IOError`, `EnvironmentError`, `FileNotFoundError`, `PermissionError`, `IsADirectoryError` and `NotADirectoryError`. A failure to read that comes after the first thousand records may miss such a handler.
 
 ## Rules that must always hold
@@ -28,6 +29,7 @@
 - Before a script gives up its log after the last scan, any load or filter that hasn't been through every record is run to its end. A bad record then stops it, as it would have stopped the original. If such a filter is made after the log has been changed, it can't be run, so the script stops before a second change.
 - A log of several files is read once more if the script writes a file before the first full reading, to find out which files they are. If there's a handler for a missing file, that reading is always made, where the load used to be.
 - A handler also ends by exiting if it calls argparse's `error` or `exit`, or a function of the script's that always exits. One in a function whose result is the log can't return. The list can't be scanned in a handler or the `finally` of its load's `try`.
+- If every calculation in the first shared pass may wait for an unmerged scan, its reason says that they don't wait for "other merged ones".
 - A line that only works out a value is repeated inside a calculation that needs it early. Any other line that may change an input makes the calculation wait for it.
 - Dependencies are found cautiously, in four ways. All that a statement sets needs all that it reads. Two names that share an object anywhere do so on every line. A change to a collection may change whatever was taken from it, and a record's field counts as the record. Unrecognized code may change whatever it was given, or one of the script's functions changes. "Needs" and "may change" in the explanation mean no more than that.
 - Looking up a key in a `defaultdict` counts as changing it. `.get` doesn't.
