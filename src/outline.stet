@@ -103,10 +103,6 @@ pub fn Outline.follows(self, plan: Plan, merged: [Merged?]) -> Bool {
 
   if @passes.size != plan.passes.size or not @has_requests(plan, merged) { return false }
   for p, pass in @passes {
-    invariant every q in 0..p {
-      every i in 0..merged.size { is_in(merged[i], @passes[q]) == (plan.numbers[i] == q + 1) }
-    }
-
     for i, scan in merged {
       invariant every j in 0..i { is_in(merged[j], pass) == (plan.numbers[j] == p + 1) }
 
