@@ -109,6 +109,14 @@ fn Scope.release_call(self, tree: Tree, place: Place, has_value: Bool = false) -
   "_Listlike.release({tree.name(parameter)}, {parameter}{if has_value { ", " } else { "" }}"
 }
 
+// Returns the end of the call that lets a function release the guard. `place` follows the function.
+fn Scope.handing_on(self, place: Place, parameter: Id) -> Text {
+  proved require not @guarded.has(place)
+
+  user = if @parameter is some(own) { "{own}" } else { "None" }
+  ", {user}, {parameter})"
+}
+
 // Printing and leaving are all that most scripts go on to do, and they need no release.
 fn may_change_files(script: Script, region: Region) -> Bool {
   script.effects([region]).others.any(
@@ -201,8 +209,7 @@ fn Releaser.visit_last_scans(edit self, scope: Scope, code: Id, has_cleanup: Boo
       and whole == use.node
       and uses.parameter_for(tree, use.name) is some(parameter)
       and @visit_function(parameter) {
-    user = if scope.parameter is some(own) { "{own}" } else { "None" }
-    @wrap(use.name, "_Listlike.hand_on(", ", {user}, {parameter})")
+    @wrap(use.name, "_Listlike.hand_on(", scope.handing_on(after(code), parameter))
   }
 }
 
