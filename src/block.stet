@@ -19,6 +19,13 @@ pub fn is_with_open(tree: Tree, id: Id) -> Bool {
   })
 }
 
+// Says whether an error inside a statement may go no further. Any `with` but a file's may swallow
+// one.
+pub fn may_catch(tree: Tree, id: Id) -> Bool {
+  tree.kind(id) == :try_statement
+    or (tree.kind(id) == :with_statement and not is_with_open(tree, id))
+}
+
 pub fn is_elif(tree: Tree, id: Id) -> Bool {
   tree.kind(id) == :if_statement and tree.text(id).starts_with("elif")
 }

@@ -191,6 +191,10 @@ pub fn Script.effects(
 
 pub fn Effects.covers(self, id: Id) -> Bool { @regions.any(region => region.has(id)) }
 
+pub fn Script.may_run(self, outer: Id, inner: Id) -> Bool {
+  @effects([@tree.region(outer)]).covers(inner)
+}
+
 fn Script.called_functions(self, regions: [Region], skipped: [Region]) -> List<Region> {
   var found = List<Region>(), pending = copy regions
   while pending.pop() is some(region) {

@@ -250,13 +250,9 @@ fn Load.final_handlers(self, script: Script, steps: Block) -> List<Region> {
   catchers = trying.filter(id => not enclosing.is_harmless_try(tree, id, may_return: false))
     + withs.filter(id => not block.is_with_open(tree, id))
   trying
-    .filter(id => not catchers.any(outer => may_run(script, outer, id)))
+    .filter(id => not catchers.any(outer => script.may_run(outer, id)))
     .flat_map(id => enclosing.handlers(tree, id).map(handler => tree.region(handler)))
     .filter(handler => (tree.all(handler, :jump) + tree.all(handler, :yield_value)).is_empty())
-}
-
-fn may_run(script: Script, outer: Id, inner: Id) -> Bool {
-  script.effects([script.tree.region(outer)]).covers(inner)
 }
 
 // Says whether the script has a handler for a missing log.
@@ -351,10 +347,8 @@ fn Load.check_nothing_is_left_behind(self, tree: Tree, block: Block) {
   for variable in tree.bound_in(step.region) + @readers {
     if variable == @filling.list { continue }
     for id in tree.variables[variable].reads {
-      if @regions(block).any(region => region.has(id)) or tree.name(tree.parent(id)) == "close" {
-        continue
-      }
-
+      is_loading = @readers.has(variable) and @regions(block).any(region => region.has(id))
+      if is_loading or tree.name(tree.parent(id)) == "close" { continue }
       if tree.may_read_from(id, step.statement) {
         fail obstacle(
           tree,

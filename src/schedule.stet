@@ -136,7 +136,7 @@ fn Tracer.objection(self, calculation: Calculation, done: Effects) -> Text? {
 
   if @script.first_effect(done) is some(effect) { return effect }
   if calculation.totals is some(totals) {
-    if totals.objection(tree, use.node, done) is some(reason) { return reason }
+    if totals.objection(@script, use.node, done) is some(reason) { return reason }
   } else if use.purpose == :for_loop {
     return "it's inside the statement on line {tree.line(statement)}"
   } else if use.purpose == :walk {

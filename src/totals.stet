@@ -2,10 +2,11 @@
 //
 // A merged loop runs early, so it mustn't change anything that the script can see. It starts its
 // own totals afresh, and hands them over where the loop used to be.
+import ./block
 import ./effects { Effects, Script }
 import ./sharing
 import ./survey { Survey }
-import ./tree { Id, Tree, Var }
+import ./tree { Id, Tree, Var, Variable }
 
 // The `total = 0` before a loop.
 pub data Start { variable: Var, statement: Id, value: Id }
@@ -116,7 +117,8 @@ pub fn Totals.inputs(self, tree: Tree, for_loop: Id) -> List<Id> {
 }
 
 // Says why a loop's variables can't be moved into a function of their own.
-pub fn Totals.objection(self, tree: Tree, for_loop: Id, done: Effects) -> Text? {
+pub fn Totals.objection(self, script: Script, for_loop: Id, done: Effects) -> Text? {
+  tree = script.tree
   if tree.unset_input(for_loop) is some(variable) {
     return "it may read `{tree.variables[variable].name}` before that has a value"
   }
@@ -126,7 +128,7 @@ pub fn Totals.objection(self, tree: Tree, for_loop: Id, done: Effects) -> Text? 
       return "it leaves `{tree.variables[output].name}` set for later lines"
     }
 
-    if is_read_after_error(tree, output, for_loop) {
+    if is_read_after_error(script, output, for_loop) {
       return "`{tree.variables[output].name}` may be read after an error stops it halfway"
     }
   }
@@ -136,10 +138,17 @@ pub fn Totals.objection(self, tree: Tree, for_loop: Id, done: Effects) -> Text? 
   "it shares `{tree.name(name)}` with a function, on line {tree.line(name)}"
 }
 
-fn is_read_after_error(tree: Tree, variable: Var, for_loop: Id) -> Bool {
-  tree.path_up(for_loop).any(outer => {
-    tree.kind(outer) == :try_statement
-      and tree.children_as(outer, :body).last() is some(last)
-      and tree.variables[variable].reads.any(id => id >= tree.after(last))
-  })
+fn is_read_after_error(script: Script, variable: Var, for_loop: Id) -> Bool {
+  tree = script.tree
+  Variable { scope, reads, .. } = tree.variables[variable]
+  is_outside = scope != sharing.function_around(tree, for_loop)
+  for catcher in scope..tree.after(scope) {
+    if not block.may_catch(tree, catcher) { continue }
+    catches = tree.contains(catcher, for_loop) or (is_outside and script.may_run(catcher, for_loop))
+    body = tree.children_as(catcher, :body)
+    end = tree.after(body[body.size - 1])
+    if catches and reads.any(id => id >= end or tree.may_read_from(id, catcher)) { return true }
+  }
+
+  false
 }

@@ -1,6 +1,7 @@
 // A parsed script, and the ways to move around it.
 part variables
 
+import ./block
 import ./python { Kind, Node, Python, Role }
 
 // A node's position in the tree. The whole script is 0.

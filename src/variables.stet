@@ -157,16 +157,16 @@ pub fn Tree.later_read(self, variable: Var, statement: Id) -> Id? {
 }
 
 pub fn Tree.may_read_from(self, name: Id, statement: Id) -> Bool {
-  if @contains(statement, name) { return false }
-  if name > statement { return not @is_set_since(@after(statement), name) }
+  if name >= @after(statement) { return not @is_set_since(@after(statement), name) }
 
-  // An earlier line can run afterwards if it's in a function, or in a loop around both.
+  // An earlier line can run afterwards if it's in a function. So can any line of a loop or a
+  // function around the statement, even one of the statement's own.
   @path_up(name).any(outer => {
-    if @contains(outer, statement) {
-      @kind(outer) is :for_loop | :while_loop and not @is_set_since(outer, name)
-    } else {
-      @kind(outer) is :function | :lambda | :generator
-    }
+    if @contains(statement, outer) { return false }
+    if not @contains(outer, statement) { return @kind(outer) is :function | :lambda | :generator }
+    @kind(outer) is :for_loop | :while_loop | :function
+      and not @is_local_to(@variable(name), @region(outer))
+      and not @is_set_since(outer, name)
   })
 }
 
@@ -186,7 +186,7 @@ fn Tree.reaches(self, binding: Id, id: Id) -> Bool {
   var branch = id
   while branch != outer and @parent(branch) != outer { branch = @parent(branch) }
 
-  if branch == inner { return false }
+  if branch == inner or @kind(inner) == :handler { return false }  // Only one handler runs.
   if @role(inner) == :target or @kind(inner) is :with_item | :parameter {
     return @role(branch) == :body and @sets(inner, @variable(binding))
   }
@@ -207,7 +207,9 @@ pub fn Tree.always_sets(self, statement: Id, variable: Var) -> Bool {
     :function | :class => @variable(statement) == variable
     :jump | :return_statement => true
     :raise => @text(statement).starts_with("raise")
-    :with_statement | :handler => @block_sets(statement, :body, variable)
+    :handler => @block_sets(statement, :body, variable)
+    :with_statement =>
+      not block.may_catch(self, statement) and @block_sets(statement, :body, variable)
     :if_statement =>
       @block_sets(statement, :body, variable) and @block_sets(statement, :orelse, variable)
     :try_statement => (@block_sets(statement, :body, variable)
