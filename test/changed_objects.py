@@ -33,4 +33,62 @@ expect_refusal("""
     for r in rows: print(len(r['alarms']))
     """, "may change a record")
 
+TABLES = """
+import argparse, re
+def made(): return 'A B'.split()
+regions = {'north': ['A', 'B']}
+settings = json.loads('{"sites": ["A", "B"], "limit": 70}')
+parser = argparse.ArgumentParser()
+parser.add_argument('logs', nargs='+')
+args = parser.parse_args()
+"""
+LISTS = [
+    "['A', 'B']", "'A,B'.split(',')", "['A'] * 2", "made() + made()", "made()[1:]", "made().copy()", "sorted('AB')",
+    "re.findall('.', 'AB')", "sum([['A'], ['B']], [])", "collections.Counter('AB').most_common()", "next(csv.reader(['A,B']))",
+    "regions['north']", "regions.get('north')", "settings['sites']", "args.logs", "sys.argv[1:]",
+]
+
+# A change is made just once, and no sooner than it was.
+for made in LISTS:
+    for change in [f"xs += {made}", "xs += ('C',)", "xs *= 2"]:
+        expect_same(f"{TABLES}xs = {made}\nLOAD\nprint(len(rows))\n{change}\nprint(sum(len(xs) for r in rows), xs)")
+    expect_same(f"{TABLES}xs = {made}\nLOAD\nprint(len(rows), xs)\nfor r in rows: xs += (r['site'],)\nprint(xs)")
+for copied in ["known.copy()", "known | known", "[known][0]", "{'a': {'b': known}}['a']['b']"]:
+    expect_same(f"known = collections.defaultdict(int)\nd = {copied}\nLOAD\n"
+                "print(len(rows), d)\nprint(sum(d[r['site']] for r in rows), d)")
+
+# No record can be changed once it's loaded, and no list in one.
+PRINTING = "\nfor r in rows: print(r)"
+for records in ["list(csv.reader(f))", "[line.split(',') for line in f]"]:
+    for change in ["r += ['']", "r += ('',) * 2", "r *= 2", "r += rows[0]"]:
+        expect_refusal(f"f = open('log.csv')\nrows = {records}\nfor r in rows: {change}{PRINTING}", "may change a record")
+JSON = """rows = [json.loads('{"site": "A", "fuel": 2, "tags": [1]}') for line in open('log.csv')]"""
+for load in [JSON, "rows = [{'site': 'A', 'tags': line.split(',')} for line in open('log.csv')]"]:
+    for change in [
+        "for r in rows: r |= {'new': 1}",
+        "tags = rows[0]['tags']\ntags += ['new']",
+        "kept = [rows[0]['tags']]\nkept[0].clear()",
+        "kept = {r['site']: r['tags'] for r in rows}\nfor tags in kept.values(): tags.reverse()",
+        "kept = {}\nfor r in rows: kept.setdefault(r['site'], r['tags']).append(2)",
+    ]:
+        expect_refusal(f"{load}\n{change}{PRINTING}", "may change a record")
+
+# Totals of a JSON record's fields still share a pass.
+expect_same(JSON + """
+total, by_site, summaries = 0, {}, {}
+print(len(rows))
+for r in rows:
+    fuel = r['fuel']
+    fuel *= 2
+    total += fuel
+for r in rows:
+    if r['site'] in by_site: by_site[r['site']] += r['fuel']
+    else: by_site[r['site']] = r['fuel']
+for r in rows:
+    summary = summaries.setdefault(r['site'], {'name': r['site'], 'fuel': 0, 'tags': set()})
+    summary['fuel'] += r['fuel']
+    summary['tags'].update(r['tags'])
+print(total, by_site, summaries)
+""", "in 1 pass.")
+
 report()
