@@ -1,6 +1,6 @@
 // Finds out what a piece of a script does besides working out a value.
 import ./library
-import ./sharing { Flow, Holder, Reach, Share }
+import ./sharing { Flow, Holder, Reach, Share, Sort }
 import ./tree { Id, Region, Tree, Var }
 
 pub type Script {
@@ -10,14 +10,18 @@ pub type Script {
   // Any sum may depend on a setting such as Decimal's precision, without naming it.
   pub readonly has_hidden_settings: Bool,
   given_away: List<Share> = [],  // What's passed to unrecognized code.
-  iterators: Reach,
-  defaultdicts: Reach,
-  inner_defaultdicts: Reach,
-  collections: Reach,
+  iterators: Sort,
+  defaultdicts: Sort,
+  collections: Sort,
+  parsed: Sort,
   outside: Reach,
 }
 
-pub type Manner = writes | looks_up | consumes
+pub type Manner =
+  | writes
+  | extends  // An update such as `+=`, of a value that's more likely a number than a collection.
+  | looks_up
+  | consumes
 
 // A place where an object may be changed.
 pub data Change { at: Id, manner: Manner, subject: Id, object: List<Share> }
@@ -29,10 +33,10 @@ fn Change.of(tree: Tree, at: Id, manner: Manner, subject: Id) -> Change {
 pub fn Script.new(take tree: Tree) -> Script {
   flows = sharing.all_flows(tree)
   var script = Script {
-    iterators: Reach.of(flows, [:iterator], :ignored),
-    defaultdicts: Reach.of(flows, [:defaultdict], :ignored),
-    inner_defaultdicts: Reach.of(flows, [:inner_defaultdict], :included),
-    collections: Reach.of(flows, [:collection], :ignored),
+    iterators: Sort.of(flows, :iterator),
+    defaultdicts: Sort.of(flows, :defaultdict),
+    collections: Sort.of(flows, :collection),
+    parsed: Sort.of(flows, :parsed),
     outside: Reach.of(flows, [:outside], :included),
     has_hidden_settings: tree.nodes.any(
       node => node.name is "getcontext" | "localcontext" | "setcontext" | "setlocale" | "tzset"
@@ -80,16 +84,10 @@ fn Script.change_at(self, id: Id) -> Change? {
   tree = @tree
   match tree.kind(id) {
     :store_part => Change.of(tree, id, :writes, tree.part(id, :value))
-    :update => {
-      change = Change.of(tree, id, :writes, tree.part(id, :target))
-      added = sharing.shares(tree, tree.part(id, :value))
-      is_in_place = @collections.may_be(change.object + added) or @outside.may_be(change.object)
-      if is_in_place { change } else { none }
-    }
+    :update => Change.of(tree, id, try @manner_of_update(id), tree.part(id, :target))
     :subscript => {
       change = Change.of(tree, id, :looks_up, tree.part(id, :value))
-      may_add_key = @defaultdicts.may_be(change.object) or @inner_defaultdicts.may_be(change.object)
-      if may_add_key { change } else { none }
+      if @defaultdicts.may_be(change.object) { change } else { none }
     }
     :call => match library.called(tree, id) {
       :method(:stores | :stores_items | :rearranges, receiver) =>
@@ -100,6 +98,28 @@ fn Script.change_at(self, id: Id) -> Change? {
     }
     else => none
   }
+}
+
+// Returns none if an update such as `+=` can only make a new value.
+fn Script.manner_of_update(self, update: Id) -> Manner? {
+  tree = @tree
+  (target, value) = (tree.part(update, :target), tree.part(update, :value))
+  object = sharing.shares(tree, target)
+  if @outside.may_be(object) { return :writes }
+  may_repeat_items = tree.name(update) == "Mult" and tree.name(value).to_int() is not none
+  if tree.kind(value) == :constant and not may_repeat_items { return none }
+
+  // A field may only seem to be a collection because the one beside it is.
+  whole = sharing.shares(tree, value).filter(share => share.down <= share.up)
+  if @collections.may_be(if tree.kind(target) == :store { object + whole } else { whole }) {
+    return :writes
+  }
+
+  if @may_be_collection(object) { :extends } else { none }
+}
+
+pub fn Script.may_be_collection(self, value: [Share]) -> Bool {
+  @collections.may_be(value) or @parsed.may_be(value)
 }
 
 pub type Effect = reads_file | acts | unknown
@@ -238,6 +258,7 @@ pub fn Script.first_effect(self, effects: Effects, may_read_files: Bool = false)
   change = try effects.changes.first()
   verb = match change.manner {
     :writes => "changes an object that other code can see"
+    :extends => "may change an object that other code can see"
     :looks_up => "may add a key to a defaultdict"
     :consumes => "may use up an iterator"
   }

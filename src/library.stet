@@ -3,6 +3,7 @@ import ./tree { Id, Tree }
 
 pub type Behavior =
   | computes  // Makes a new value from its arguments.
+  | splits    // Makes a new list or dict of text or numbers.
   | reduces   // Loops over its argument, and makes a new value.
   | picks     // Returns one of the items, or a default.
   | copies    // Puts the items in a new collection.
@@ -47,11 +48,12 @@ const functions = index([
     "datetime.datetime.",
     "combine fromisoformat fromtimestamp strptime utcfromtimestamp",
   ),
-  (:computes, "re.", "compile findall fullmatch match search split sub"),
+  (:computes, "re.", "compile fullmatch match search sub"),
   (:computes, "os.path.", "basename dirname join splitext"),
   (:computes, "", "decimal.Decimal fractions.Fraction json.dumps json.loads pathlib.Path"),
   (:computes, "", "operator.attrgetter operator.itemgetter collections.namedtuple"),
-  (:computes, "str.", "lower rstrip split strip upper"),
+  (:computes, "str.", "lower rstrip strip upper"),
+  (:splits, "", "re.findall re.split str.split"),
   (:reduces, "", "all any sum math.fsum math.prod"),
   (:reduces, "statistics.", "fmean mean median median_high median_low mode pstdev pvariance"),
   (:reduces, "statistics.", "quantiles stdev variance"),
@@ -82,17 +84,14 @@ const methods = index([
     "capitalize casefold center count decode encode endswith find format index isalpha",
   ),
   (:computes, "", "isdigit ljust lower lstrip partition removeprefix removesuffix replace rjust"),
-  (:computes, "", "rpartition rsplit rstrip split splitlines startswith strip title upper zfill"),
+  (:computes, "", "rpartition rstrip startswith strip title upper zfill"),
   (
     :computes,
     "",
     "astimezone date isocalendar isoformat strftime time timestamp total_seconds weekday",
   ),
-  (
-    :computes,
-    "",
-    "findall fullmatch group groupdict groups match search is_integer quantize total",
-  ),
+  (:computes, "", "fullmatch group groups match search is_integer quantize total"),
+  (:splits, "", "findall groupdict rsplit split splitlines"),
   (:reduces, "", "join issubset issuperset"),
   (:picks, "", "get"),
   (:copies, "", "copy difference intersection keys union values"),
@@ -173,6 +172,12 @@ pub fn callbacks(tree: Tree, call: Id) -> List<Id> {
   }
 
   found.filter(id => tree.kind(id) != :constant)
+}
+
+// Says whether a call makes values that could be of any shape.
+pub fn is_parsing(tree: Tree, call: Id) -> Bool {
+  tree.called_name(call) is "json.load" | "json.loads"
+    or tree.name(tree.part(call, :callee)) == "parse_args"
 }
 
 // Says whether a call of `open` only reads.

@@ -14,20 +14,21 @@ pub type Holder =
   // These stand for sorts of object, so that the same search finds which variables may hold one.
   | iterator
   | defaultdict
-  | inner_defaultdict
   | collection
+  | parsed   // JSON or a command line, any part of which may be a collection.
   | outside  // Whatever unrecognized code returns or can reach.
 
 fn Holder.is_sort(self) -> Bool { self is not :variable(_) | :loop_item(_) | :returned_by(_) }
 
 // A value that's made by taking items out of a holder `down` times, and wrapping them `up` times.
-pub data Share { holder: Holder, down: Size = 0, up: Size = 0 }
+// If it `is_copy`, the first wrapping is of the same sort as what the items were last taken from.
+pub data Share { holder: Holder, down: Size = 0, up: Size = 0, is_copy: Bool = false }
 
 pub data Flow { at: Id, to: Holder, from: Share }
 
 fn items(shares: [Share]) -> List<Share> {
   shares.map(share => if share.up > 0 {
-    Share { ..share, up: share.up - 1 }
+    Share { ..share, up: share.up - 1, is_copy: share.is_copy and share.up > 1 }
   } else {
     Share { ..share, down: share.down + 1 }
   })
@@ -35,6 +36,14 @@ fn items(shares: [Share]) -> List<Share> {
 
 fn wrapped(shares: [Share]) -> List<Share> {
   shares.map(share => Share { ..share, up: share.up + 1 })
+}
+
+fn copied(shares: [Share]) -> List<Share> {
+  shares.map(share => if share.up > 0 {
+    share
+  } else {
+    Share { ..share, down: share.down + 1, up: 1, is_copy: true }
+  })
 }
 
 fn only(holder: Holder) -> List<Share> { [Share { holder }] }
@@ -58,6 +67,7 @@ pub fn holder_of(tree: Tree, name: Id) -> Holder {
 // Returns what an expression's value may have in common with other values.
 pub fn shares(tree: Tree, id: Id) -> List<Share> {
   if tree.library_name(id) is some(name) {
+    if name == "sys.argv" { return shares_of_module(tree, id) + only(:collection) }
     if library.is_known(name) { return shares_of_module(tree, id) }
 
     return if name == "sys.stdin" { only(:iterator) } else { only(:outside) }
@@ -66,13 +76,12 @@ pub fn shares(tree: Tree, id: Id) -> List<Share> {
   match tree.kind(id) {
     :load | :store => only(holder_of(tree, id))
     :attribute | :store_part | :starred => items(shares_of(tree, id, :value))
-    :subscript if tree.kind(tree.part(id, :key)) == :slice =>
-      wrapped(items(shares_of(tree, id, :value)))
+    :subscript if tree.kind(tree.part(id, :key)) == :slice => copied(shares_of(tree, id, :value))
     :subscript => items(shares_of(tree, id, :value))
     :logic | :named_value => shares_of(tree, id, :value)
     :choice => shares_of(tree, id, :body) + shares_of(tree, id, :orelse)
     :operation if tree.name(id) is "Add" | "Mult" | "Sub" | "BitOr" | "BitAnd" | "BitXor" =>
-      wrapped(items(shares_of(tree, id, :value)))
+      copied(shares_of(tree, id, :value))
     :tuple => wrapped(shares_of(tree, id, :value))
     :list | :set | :list_comprehension | :set_comprehension =>
       collected(shares_of(tree, id, :value))
@@ -103,13 +112,18 @@ fn shares_of_keywords(tree: Tree, call: Id) -> List<Share> {
 }
 
 fn shares_of_call(tree: Tree, call: Id) -> List<Share> {
+  name = tree.name(tree.part(call, :callee))
   match library.called(tree, call) {
+    :function(:splits) | :method(:splits, _) => only(:collection)
+    :function(_) | :method(_, _) if library.is_parsing(tree, call) => only(:parsed)
     :function(behavior) => shares_of_function(tree, call, behavior)
     :method(behavior, receiver) => match behavior {
       :picks | :stores | :rearranges =>
         items(shares(tree, receiver)) + shares_of_default(tree, call)
+      :copies if name == "copy" => copied(shares(tree, receiver)) + only(:collection)
       :copies => collected(items(shares(tree, receiver) + shares_of(tree, call, :argument)))
-      :pairs => wrapped(wrapped(items(shares(tree, receiver))))
+      :pairs => collected(wrapped(items(shares(tree, receiver))))
+      :reads if name == "readlines" => only(:collection)
       :opens => only(:iterator)
       else => []
     }
@@ -147,22 +161,25 @@ fn shares_of_function(tree: Tree, call: Id, behavior: Behavior) -> List<Share> {
     :streams => streamed(inside)
     :zips => streamed(wrapped(inside))
     :maps => streamed(shares_of_callback(tree, call, inside))
-    :parses | :opens => only(:iterator)
-    :fills => {
-      made = collected(shares_of_callback(tree, call, [])) + only(:defaultdict)
-      is_nested = tree.all(tree.region(call), :call)
-          .count(id => tree.called_name(id) == tree.called_name(call))
-        > 1
-      if is_nested { made + wrapped(only(:inner_defaultdict)) } else { made }
-    }
+    :parses => streamed(only(:collection))
+    :opens => only(:iterator)
+    :fills => collected(shares_of_callback(tree, call, [])) + only(:defaultdict)
+    :reduces if tree.called_name(call) == "sum" and has_start(tree, call) => copied(inside)
     else => []
   }
 }
 
+// Without a start such as `[]`, a sum is a number.
+fn has_start(tree: Tree, sum: Id) -> Bool {
+  tree.children(sum) is [_, _, start] and tree.kind(start) != :constant
+}
+
 fn shares_of_callback(tree: Tree, call: Id, given: [Share]) -> List<Share> {
   library.callbacks(tree, call).flat_map(callback => match library.callee(tree, callback) {
+    :function(_) if tree.library_name(callback) == "json.loads" => only(:parsed)
     :own(function) => only(:returned_by(function))
     :function(:computes | :reduces) => []
+    :function(:splits) | :method(:splits, _) => only(:collection)
     :function(:copies) => collected(items(given))
     :method(_, receiver) => items(shares(tree, receiver))
     else => items(given)
@@ -321,11 +338,43 @@ fn Finder.pass_arguments(edit self, call: Id, function: Id) {
   }
 }
 
+// Where objects of some sort may be. Each holder has a bit for each depth at which it may hold one.
+pub type Sort { depths: Map<Holder, u64> }
+
+pub fn Sort.of(flows: [Flow], holder: Holder) -> Sort {
+  own = if holder == :parsed { u64.max_value() } else { 1 }
+  var sort = Sort { depths: Map.of_pairs([(holder, own)]) }, has_grown = true
+  while has_grown {
+    has_grown = false
+    for flow in flows {
+      known = sort.depths.get(flow.to) else 0
+      found = known | sort.depths_in(flow.from)
+      if found == known { continue }
+      sort.depths[flow.to] = found
+      has_grown = true
+    }
+  }
+
+  sort
+}
+
+fn Sort.depths_in(self, share: Share) -> u64 {
+  depths = @depths.get(share.holder) else return 0
+
+  // A copy has the sorts that the original has, at the same depths.
+  skipped = if share.is_copy { 1 } else { 0 }
+  (down, up) = (share.down - skipped, share.up - skipped)
+  if down < 64 and up < 64 { (depths >> down) <<% up } else { 0 }
+}
+
+pub fn Sort.may_be(self, value: [Share]) -> Bool {
+  value.any(share => (@depths_in(share) & 1) == 1)
+}
+
 // Whether a part of an object counts as the object.
 pub type Parts =
-  | ignored
   | included
-  | until_stored  // A record's fields are nearly always numbers or text, which can't be changed.
+  | until_stored  // This is for records whose fields are numbers or text, which can't be changed.
 
 // The holders that may reach some objects, and how deep those lie in each.
 pub type Reach { depths: Map<Holder, Int>, parts: Parts }
@@ -349,7 +398,6 @@ fn Reach.depth(self, share: Share) -> Int? {
   left = (try @depths.get(share.holder)) - share.down
   if left >= 0 { return left + share.up }
   match @parts {
-    :ignored => none
     :included => share.up
     :until_stored => if share.up == 0 { 0 } else { none }
   }

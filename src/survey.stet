@@ -5,7 +5,7 @@ import ./effects { Script }
 import ./enclosing
 import ./lists { Lists }
 import ./loading { Load, Obstacle, obstacle }
-import ./sharing { Reach }
+import ./sharing { Reach, Share }
 import ./tree { Id, Tree }
 import ./uses { Use }
 
@@ -128,12 +128,9 @@ fn load_with_its_scans(
 }
 
 pub fn Survey.records(self, script: Script) -> Reach {
-  Reach.of(
-    script.flows,
-    @lists.variables().map(list => sharing.Holder.variable(list)),
-    :until_stored,
-    depth: 1,
-  )
+  lists = @lists.variables().map(list => sharing.Holder.variable(list))
+  has_collections = script.may_be_collection(lists.map(holder => Share { holder, down: 2 }))
+  Reach.of(script.flows, lists, if has_collections { :included } else { :until_stored }, depth: 1)
 }
 
 // Each pass reads new copies of the records, so they can't be changed or told apart by identity.
