@@ -33,6 +33,16 @@ expect_refusal("""
     for r in rows: print(len(r['alarms']))
     """, "may change a record")
 
+# A record is handed on before it's finished.
+expect_refusal("""
+    def convert(r): r['temp'] = int(r['temp'])
+    rows = []
+    for r in csv.DictReader(open('log.csv')):
+        rows.append(r)
+        convert(r)
+    print(max(r['temp'] for r in rows))
+    """, "may change a record after it's appended")
+
 TABLES = """
 import argparse, re
 def made(): return 'A B'.split()
