@@ -3,7 +3,7 @@
 import sys
 
 sys.dont_write_bytecode = True
-from compared import expect_refusal, expect_same, report
+from compared import expect_refusal, expect_same, filled, report
 from harness import write_log
 
 write_log(40)
@@ -100,5 +100,42 @@ for r in rows:
     summary['tags'].update(r['tags'])
 print(total, by_site, summaries)
 """, "in 1 pass.")
+
+# A record is finished before it's handed on, whether that's by a load or a filter.
+FINISHING = """
+def finish(d): d['n'] += 1
+def finish_too(d): finish(d)
+def finished(d):
+    finish(d)
+    return d
+"""
+for filling, is_late in [
+    ("d = {'n': 0}\nxs.append(d)\nd['n'] += 1", True),
+    ("d = {'n': 0}\nxs.append(d)\nfinish(d)", True),
+    ("d = {'n': 0}\nif x: xs.append(d)\nfinish_too(d)", True),
+    ("d = {'n': 0}\ntry: xs.append(d)\nfinally: done = finished(d)", True),
+    ("d = {'n': 0}\ntry: xs.append(d)\nexcept KeyError: pass\nelse: finish(d)", True),
+    ("d = {'n': 0}\nfor i in 'ab':\n    finish(d)\n    xs.append(d)", True),
+    ("d = {'n': 0}\nfinish(d)\nxs.append(d)", False),
+    ("d = {'n': 0}\nif not x: xs.append(d)\nelse: xs.append(finished(d))", False),
+    ("d = {'n': 0}\nif not x:\n    xs.append(d)\n    continue\nxs.append(finished(d))", False),
+]:
+    script = filled(FINISHING + "xs = []\nfor x in SOURCE:\n    BODY\nprint(sum(each['n'] for each in xs))", BODY=filling)
+    expect_same("LOAD\n" + script.replace("SOURCE", "rows"))
+    loading = script.replace("SOURCE", "open('log.csv')")
+    if is_late:
+        expect_refusal(loading, "after it's appended")
+    else:
+        expect_same(loading)
+expect_refusal("""
+    def load():
+        found = []
+        for r in csv.DictReader(open('log.csv')):
+            found.append(r)
+        r['is_last'] = True
+        return found
+    rows = load()
+    print(rows[-1])
+    """, "after it's appended")
 
 report()
