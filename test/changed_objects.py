@@ -138,4 +138,20 @@ expect_refusal("""
     print(rows[-1])
     """, "after it's appended")
 
+# A record that has just been read can be converted, whether or not its reader has a name.
+for reader in ["csv.DictReader(f)", "csv.reader(f)", "(line.split(',') for line in f)"]:
+    for converting in ["r[0] = 1\nrows.append(r)", "convert(r)\nrows.append(r)", "rows.append(convert(r))"]:
+        for source in "reader", reader:
+            expect_same(filled(f"""
+                def convert(r):
+                    r[0] = 1
+                    return r
+                rows = []
+                with open('log.csv') as f:
+                    reader = {reader}
+                    for r in {source}:
+                        BODY
+                print(rows[-1])
+                """, BODY=converting))
+
 report()
