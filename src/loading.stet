@@ -107,7 +107,7 @@ fn yielding_from(tree: Tree, statement: Id) -> List<Edit> {
 }
 
 // A function that loads a list and returns it, and the edits that make a generator of it.
-pub data Loader { function: Id, appending: (Id, Var)? = none, edits: List<Edit> }
+pub data Loader { function: Id, list: Var? = none, edits: List<Edit> }
 
 fn loader_called_by(script: Script, call: Id) -> Loader? {
   tree = script.tree
@@ -133,7 +133,7 @@ fn loader_called_by(script: Script, call: Id) -> Loader? {
   if list.reads.any(id => id != value and not step.region.has(id)) { return none }
   Loader {
     function,
-    appending: (step.statement, filled.list),
+    list: filled.list,
     edits: filled.edits + [edits.replacing(tree, returning, "return")],
   }
 }
@@ -306,8 +306,8 @@ pub fn Load.check(self, script: Script, block: Block) {
   }
 
   check_items_are_final(script, statement, @filling.list)
-  if @loader is some(loader) and loader.appending is some((filler, list)) {
-    check_items_are_final(script, filler, list)
+  if @loader is some(loader) and loader.list is some(list) {
+    check_items_are_final(script, loader.function, list)
   }
 
   @check_nothing_is_left_behind(tree, block)
@@ -321,17 +321,15 @@ pub fn check_items_are_final(script: Script, statement: Id, list: Var) {
   appends = tree.variables[list].reads.filter(id => tree.contains(statement, id))
   first = appends.first() else return
 
-  // Each time around the loop that appends, it may only change what it has just made.
-  inner = block.repeater(tree, first, statement) else statement
-  existing = script.effects([tree.region(inner)], [list]).changes
-  for change in script.changes {
-    if not tree.contains(statement, change.at)
-        or change.manner != :writes
-        or appends.has(change.subject) {
-      continue
-    }
-
-    if change.at > first or existing.has(change) {
+  // Each time around the loop that appends, it may only change what it has just read or made.
+  each_time = tree.region(block.repeater(tree, first, statement) else statement)
+  readers = tree.inputs(each_time).filter(id => script.may_be_iterator(id))
+  later = appends.flat_map(append => statements_after(tree, append, statement))
+  changes = script.changes.filter(each => tree.contains(statement, each.at) and each.at > first)
+    + script.effects([each_time], readers.map(id => tree.variable(id)) + [list]).changes
+    + later.flat_map(id => script.effects([tree.region(id)], [list]).changes)
+  for change in changes {
+    if change.manner == :writes and not appends.has(change.subject) {
       fail obstacle(
         tree,
         change.at,
@@ -339,6 +337,25 @@ pub fn check_items_are_final(script: Script, statement: Id, list: Var) {
       )
     }
   }
+}
+
+// Returns the statements inside `outer` that may follow a node, before any loop goes around again.
+fn statements_after(tree: Tree, id: Id, outer: Id) -> List<Id> {
+  var found = List<Id>(), has_continued = false
+  for inner in tree.path_up(id).filter(each => each > outer) {
+    around = tree.parent(inner)
+    is_try = tree.kind(around) == :try_statement
+    for next in tree.children(around).filter(each => each > inner) {
+      is_in_block = tree.role(next) == tree.role(inner) and tree.role(next) is :body | :orelse
+      follows = is_in_block or (is_try and tree.role(next) == :orelse)
+      if tree.role(next) == :finally or (follows and not has_continued) { found.push(next) }
+      if is_in_block and tree.text(next) == "continue" { has_continued = true }
+    }
+
+    if tree.kind(around) is :for_loop | :while_loop { has_continued = false }
+  }
+
+  found
 }
 
 // The filling step no longer runs in its place, so it sets no variables and leaves the file unread.
