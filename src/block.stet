@@ -12,11 +12,8 @@ pub data Step { statement: Id, region: Region, effects: Effects }
 pub type Block { pub readonly steps: List<Step> }
 
 pub fn is_with_open(tree: Tree, id: Id) -> Bool {
-  tree.kind(id) == :with_statement and tree.children_as(id, :other).all(item => {
-    opened = tree.part(item, :value)
-    tree.kind(opened) == :call
-      and library.called(tree, opened) is :function(:opens) | :method(:opens, _)
-  })
+  tree.kind(id) == :with_statement
+    and tree.children_as(id, :other).all(item => library.is_opening(tree, tree.part(item, :value)))
 }
 
 // Says whether an error inside a statement may go no further. Any `with` but a file's may swallow

@@ -1,19 +1,22 @@
 // Finds out what a piece of a script does besides working out a value.
 import ./library
+import ./settings { Settings }
 import ./sharing { Flow, Holder, Reach, Share, Sort }
+import ./streams
 import ./tree { Id, Region, Tree, Var }
 
 pub type Script {
   pub readonly tree: Tree,
   pub readonly flows: List<Flow>,
   pub readonly changes: List<Change> = [],
-  // Any sum may depend on a setting such as Decimal's precision, without naming it.
-  pub readonly has_hidden_settings: Bool,
+  pub readonly settings: Settings,
+  implicit_methods: List<Id>,
   given_away: List<Share> = [],  // What's passed to unrecognized code.
   iterators: Sort,
   defaultdicts: Sort,
   collections: Sort,
   parsed: Sort,
+  instances: Sort,
   outside: Reach,
 }
 
@@ -38,9 +41,9 @@ pub fn Script.new(take tree: Tree) -> Script {
     collections: Sort.of(flows, :collection),
     parsed: Sort.of(flows, :parsed),
     outside: Reach.of(flows, [:outside], :included),
-    has_hidden_settings: tree.nodes.any(
-      node => node.name is "getcontext" | "localcontext" | "setcontext" | "setlocale" | "tzset"
-    ),
+    instances: Sort.of(flows, :instance),
+    settings: Settings.of(tree),
+    implicit_methods: tree.all(tree.region(0), :function).filter(id => is_implicit(tree, id)),
     tree,
     flows,
   }
@@ -48,11 +51,7 @@ pub fn Script.new(take tree: Tree) -> Script {
   for id in 1..script.tree.nodes.size {
     if script.change_at(id) is some(change) { script.changes.push(change) }
     if script.tree.kind(id) == :call and script.effect_of_call(id) == :unknown {
-      script.given_away.append(sharing.shares_of_arguments(script.tree, id))
-      callee = script.tree.part(id, :callee)
-      if script.tree.kind(callee) == :attribute {
-        script.given_away.append(sharing.shares(script.tree, callee + 1))
-      }
+      script.given_away.append(given_to(script.tree, id))
     }
 
     // A method such as `xs.append` that's handed on can be called from anywhere.
@@ -69,6 +68,19 @@ pub fn Script.new(take tree: Tree) -> Script {
   }
 
   script
+}
+
+// Returns a call's arguments, and its receiver if it has one.
+fn given_to(tree: Tree, call: Id) -> List<Share> {
+  callee = tree.part(call, :callee)
+  sharing.shares_of_arguments(tree, call)
+    + if tree.kind(callee) == :attribute { sharing.shares(tree, callee + 1) } else { [] }
+}
+
+// Says whether a call is handed a name's collection, or one that's inside it.
+pub fn Script.is_given(self, call: Id, name: Id) -> Bool {
+  given = given_to(@tree, call).filter(share => @collections.may_be([share]))
+  Reach.of(@flows, [sharing.holder_of(@tree, name)], :included).may_be(given)
 }
 
 pub fn Script.may_be_iterator(self, id: Id) -> Bool { @iterators.may_be(sharing.shares(@tree, id)) }
@@ -130,7 +142,8 @@ fn Script.effect_at(self, id: Id) -> Effect? {
     :call => @effect_of_call(id)
     :other => :unknown
     :import_name if not library.is_known_module(tree.nodes[id].origin) => :unknown
-    :function if tree.child(id, :decorator) is not none => :unknown
+    :function if tree.children_as(id, :decorator).any(each => tree.text(each) != "property") =>
+      :unknown
     :load | :attribute if tree.library_name(id) == "sys.stdin" => :acts
     else => none
   }
@@ -218,19 +231,41 @@ pub fn Script.may_run(self, outer: Id, inner: Id) -> Bool {
 fn Script.called_functions(self, regions: [Region], skipped: [Region]) -> List<Region> {
   var found = List<Region>(), pending = copy regions
   while pending.pop() is some(region) {
-    for name in @tree.all(region, :load) {
-      :own(function) = library.callee(@tree, name) else continue
-      if regions.any(given => given.has(function)) or skipped.any(part => part.has(name)) {
-        continue
-      }
+    for id in region.first..region.after {
+      if skipped.any(part => part.has(id)) { continue }
+      for function in @functions_run_by(id) {
+        if regions.any(given => given.has(function)) or found.has(@tree.region(function)) {
+          continue
+        }
 
-      if found.has(@tree.region(function)) { continue }
-      found.push(@tree.region(function))
-      pending.push(@tree.region(function))
+        found.push(@tree.region(function))
+        pending.push(@tree.region(function))
+      }
     }
   }
 
   found
+}
+
+fn Script.functions_run_by(self, id: Id) -> List<Id> {
+  tree = @tree
+  if tree.kind(id) is not :load | :attribute | :store_part { return [] }
+  if tree.kind(id) == :load and library.callee(tree, id) is :own(function) { return [function] }
+  @implicit_methods.filter(method => match tree.name(method) {
+    "__getattr__" | "__getattribute__" | "__setattr__" =>
+      tree.kind(id) != :load and @instances.may_be(sharing.shares(tree, id + 1))
+    name if name.starts_with("__") =>
+      tree.kind(tree.parent(id)) != :attribute and @instances.may_hold(sharing.shares(tree, id))
+    name => tree.kind(id) != :load and tree.name(id) == name
+  })
+}
+
+// Says whether a method can run with no call in sight, as a property or an operator does.
+fn is_implicit(tree: Tree, function: Id) -> Bool {
+  name = tree.name(function)
+  tree.kind(tree.parent(function)) == :class
+    and (tree.child(function, :decorator) is not none
+      or (name.starts_with("__") and name.ends_with("__") and name != "__init__"))
 }
 
 // Says whether a node hands control to code outside its region.
@@ -267,7 +302,12 @@ pub fn Script.first_effect(self, effects: Effects, may_read_files: Bool = false)
 }
 
 // What it takes to tell whether other code may change the value that a name reads.
-pub type Watch { variable: Var, aliases: Reach, pub readonly is_exposed: Bool }
+pub type Watch {
+  variable: Var,
+  aliases: Reach,
+  is_changed_from_afar: Bool,  // Whether a function or a generator of the script's changes it.
+  is_exposed: Bool,
+}
 
 // An unknown module's values are among those that unrecognized code can reach.
 fn is_unknown_import(tree: Tree, name: Id) -> Bool {
@@ -293,15 +333,16 @@ pub fn Script.watch(self, name: Id) -> Watch {
   if is_unknown_import(tree, name) { origins.push(:outside) }
   aliases = Reach.of(@flows, origins, :included)
 
-  // Unrecognized code can change what it was given, and can call the script's functions.
   scope = tree.variables[variable].scope
-  is_exposed = origins.has(:outside)
-    or tree.variables[variable].bindings.any(id => sharing.function_around(tree, id) != scope)
-    or @changes.any(
-      change => aliases.may_be(change.object) and sharing.function_around(tree, change.at) != scope
-    )
-    or aliases.may_hold(@given_away)
-  Watch { variable, aliases, is_exposed }
+  places = tree.variables[variable].bindings
+    + @changes.filter(change => aliases.may_be(change.object)).map(change => change.at)
+  is_changed_from_afar = places.any(
+    id => sharing.function_around(tree, id) != scope or streams.is_kept_for_later(tree, id)
+  )
+
+  // Unrecognized code can change what it was given, and can call the script's functions.
+  is_exposed = origins.has(:outside) or is_changed_from_afar or aliases.may_hold(@given_away)
+  Watch { variable, aliases, is_changed_from_afar, is_exposed }
 }
 
 // Returns the places in some code that set the watched variable or change its object.
@@ -312,7 +353,15 @@ pub fn Watch.visible_changes(self, tree: Tree, effects: Effects) -> List<Id> {
 }
 
 pub fn Watch.possible_changes(self, tree: Tree, effects: Effects) -> List<Id> {
-  @visible_changes(tree, effects) + if @is_exposed { effects.unknown_code() } else { [] }
+  var places = @visible_changes(tree, effects)
+  if @is_exposed { places.append(effects.unknown_code()) }
+
+  // An iterator runs its code when it's used.
+  for change in effects.changes {
+    if @is_changed_from_afar and change.manner == :consumes { places.push(change.at) }
+  }
+
+  places
 }
 
 pub fn Effects.unknown_code(self) -> List<Id> {

@@ -49,7 +49,7 @@ pub fn explanation(script: Script, survey: Survey, schedule: Schedule) -> Text {
   text
     + section("Done to each record on its way, with no pass of its own", filters)
     + section("Still held in memory", report.memory())
-    + section("Assumed", report.assumptions())
+    + section("Assumed", report.assumptions() + report.assumptions_of_load())
 }
 
 fn section(title: Str, lines: [Text]) -> Text {
@@ -230,6 +230,28 @@ fn Report.assumptions(self) -> List<Text> {
       notes.add(
         "line {tree.line(call)}: {tree.quote(call)} doesn't change the records that it's given."
       )
+    }
+  }
+
+  notes.keys()
+}
+
+// Nothing checks these, unless the records that have been read so far come out differently.
+fn Report.assumptions_of_load(self) -> List<Text> {
+  tree = @script.tree
+  steps = @survey.block.steps
+  inputs = @survey.loading_steps()
+    .flat_map(step => tree.inputs(steps[step].region) + steps[step].effects.called_inputs)
+    .filter(name => tree.variable(name) != @survey.load.filling.list)
+    .filter(name => @script.may_be_collection(sharing.shares(tree, name)))
+  var notes = Set<Text>()
+  for step in steps[@survey.load.filling.step + 1..] {
+    for call in step.effects.unknown_code().filter(id => tree.kind(id) == :call) {
+      for name in inputs.filter(name => @script.is_given(call, name)) {
+        notes.add(
+          "line {tree.line(call)}: {tree.quote(call)} doesn't change `{tree.name(name)}`, which loading needs again."
+        )
+      }
     }
   }
 

@@ -180,6 +180,10 @@ pub fn is_parsing(tree: Tree, call: Id) -> Bool {
     or tree.name(tree.part(call, :callee)) == "parse_args"
 }
 
+pub fn is_opening(tree: Tree, id: Id) -> Bool {
+  tree.kind(id) == :call and called(tree, id) is :function(:opens) | :method(:opens, _)
+}
+
 // Says whether a call of `open` only reads.
 pub fn opens_to_read(tree: Tree, call: Id) -> Bool {
   position = if called(tree, call) is :method(_, _) { 0 } else { 1 }

@@ -193,6 +193,11 @@ fn Lists.changed_input(self, script: Script, block: Block, name: Id) -> (Var, Ob
       reason = "this may change `{tree.name(input)}`, which the filter for `{tree.name(filter.filling.binding)}` needs again"
       return (filter.filling.list, obstacle(tree, at, reason))
     }
+
+    steps = block.steps[filter.filling.step..step + 1]
+    if loading.changed_setting(script, steps[0].effects, steps[1..]) is some(problem) {
+      return (filter.filling.list, problem)
+    }
   }
 
   none
@@ -284,15 +289,9 @@ fn is_put_off(tree: Tree, id: Id, use: Use) -> Bool {
       or library.called(tree, call) is not :function(:picks | :copies)
       or not library.callbacks(tree, call).has(id)
     :generator => not tree.contains(tree.part(tree.all_clauses(id)[0], :iterable), use.node)
-      and not is_consumed(tree, id)
+      and not streams.is_consumed(tree, id)
     else => false
   }
-}
-
-// An `enumerate` or a `map` only hands an iterator on.
-fn is_consumed(tree: Tree, iterator: Id) -> Bool {
-  reader = streams.lazy_reader(tree, iterator) else return library.is_iterated(tree, iterator)
-  is_consumed(tree, reader)
 }
 
 // `f"{x=}"` prints its own code, so that can't be edited.

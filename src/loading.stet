@@ -1,7 +1,7 @@
 // Recognizes the code that loads the log, and checks that it can be run again for each pass.
-import ./block { Block }
+import ./block { Block, Step }
 import ./edits { Edit }
-import ./effects { Script }
+import ./effects { Effects, Script }
 import ./enclosing
 import ./library
 import ./sharing
@@ -235,7 +235,7 @@ pub fn Load.has_several_files(self, script: Script, block: Block) -> Bool {
   regions = script.effects(@regions(block)).regions
   opens = regions
     .flat_map(region => tree.all(region, :call))
-    .filter(call => library.called(tree, call) is :function(:opens) | :method(:opens, _))
+    .filter(call => library.is_opening(tree, call))
   [only] = opens else return true
   not runs_once(tree, regions, only)
 }
@@ -398,15 +398,25 @@ fn Load.check_inputs_stay(self, script: Script, block: Block, called_inputs: [Id
   }
 }
 
+// Finds a later step that changes a setting which some code would need when it's run again.
+pub fn changed_setting(script: Script, code: Effects, later: [Step]) -> Obstacle? {
+  for step in later {
+    at = script.settings.change_for(script.tree, code, step.effects) else continue
+    line = script.tree.line(code.regions[0].first)
+    reason = "this changes how numbers are worked out, and line {line} is run again for each pass"
+    return obstacle(script.tree, at, reason)
+  }
+
+  none
+}
+
 fn Load.check_memory(self, script: Script, regions: [Region]) {
   tree = script.tree
   streamed = @filling.edits + (@loader.map(loader => copy loader.edits) else [])
   for region in regions {
     calls = tree.all(region, :call)
     is_for_one_record = tree.kind(region.first) is :function | :lambda
-      and not calls.any(
-        call => library.called(tree, call) is :function(:opens) | :method(:opens, _)
-      )
+      and not calls.any(call => library.is_opening(tree, call))
     for call in calls {
       callee = tree.part(call, :callee)
       is_whole = match library.called(tree, call) {

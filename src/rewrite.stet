@@ -125,7 +125,9 @@ fn Writer.load_edits(edit self) -> List<Edit> {
   set_again = load.inputs(tree, @survey.block)
     .map(id => tree.variable(id))
     .filter(
-      variable => tree.variables[variable].bindings.any(id => id > steps[load.steps[0]].statement)
+      variable => tree.variables[variable].bindings.any(
+        id => steps[load.steps[0]..].any(step => step.effects.covers(id))
+      )
     )
 
   var yielding = copy load.filling.edits, made = List<Edit>()

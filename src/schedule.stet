@@ -6,6 +6,7 @@ import ./block { Block, repeater }
 import ./effects { Effects, Script, Watch }
 import ./plan { Plan, Scan }
 import ./sharing { Holder }
+import ./streams
 import ./survey { Survey }
 import ./totals { Totals }
 import ./tree { Id, Tree, Var }
@@ -99,7 +100,7 @@ fn Tracer.trace(edit self, use: Use) -> Calculation {
   pending.append(called_inputs.map(name => Need { name, step, cause: name, can_repeat: false }))
 
   while pending.pop() is some(need) { pending.append(@follow(edit calculation, need)) }
-  if script.has_hidden_settings { @wait_for_settings(edit calculation) }
+  @wait_for_settings(edit calculation)
   calculation
 }
 
@@ -159,7 +160,7 @@ fn Tracer.objection(self, calculation: Calculation, done: Effects) -> Text? {
     return "it makes a new collection each time around line {tree.line(outer)}"
   }
 
-  if @script.has_hidden_settings and @survey.block.steps[step].effects.unknown_code() is [at, ..] {
+  if @script.settings.possible_change(@survey.block.steps[step].effects) is some(at) {
     return "{tree.quote(at)} on line {tree.line(at)} may change how numbers are worked out"
   }
 
@@ -177,7 +178,7 @@ fn Tracer.objection_to_inputs(edit self, use: Use, step: Size, names: [Id]) -> T
       .possible_changes(tree, around.effects)
       .filter(
         at => not tree.contains(use.node, at)
-          and (outer is not none or not runs_after(tree, at, use.node))
+          and (outer is not none or not around.region.has(at) or not runs_after(tree, at, use.node))
       )
     if not is_local and changes.is_empty() { continue }
     if outer is some(repeating) {
@@ -190,7 +191,7 @@ fn Tracer.objection_to_inputs(edit self, use: Use, step: Size, names: [Id]) -> T
   none
 }
 
-// Says whether a change is sure to come after an expression of the same step.
+// Says whether a change in a step's own text is sure to come after one of its expressions.
 fn runs_after(tree: Tree, change: Id, expression: Id) -> Bool {
   tree.contains(change, expression) or tree.path_up(change).any(outer => {
     is_its_target = tree.role(outer) == :target
@@ -228,7 +229,8 @@ fn Tracer.follow(edit self, edit calculation: Calculation, need: Need) -> List<N
   merged_loop = @merged_loop(source)
   is_always_set = tree.always_sets(step.statement, variable) or merged_loop is not none
   has_value = is_always_set or tree.is_set_between(variable, 0, step.statement)
-  if not need.can_repeat or not has_value or (merged_loop is none and not @can_repeat(source)) {
+  can_copy = need.can_repeat and has_value and not streams.is_kept_for_later(tree, need.name)
+  if not can_copy or (merged_loop is none and not @can_repeat(source)) {
     calculation.wait_for(Barrier { step: source, at, name: need.name })
     return []
   }
@@ -281,7 +283,7 @@ fn Calculation.wait_for(edit self, barrier: Barrier) {
 
 fn Tracer.wait_for_settings(self, edit calculation: Calculation) {
   for step in @survey.load.filling.step + 1..calculation.step {
-    if @survey.block.steps[step].effects.unknown_code() is [at, ..] {
+    if @script.settings.possible_change(@survey.block.steps[step].effects) is some(at) {
       calculation.wait_for(Barrier { step, at, name: none })
     }
   }

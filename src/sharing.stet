@@ -3,6 +3,7 @@
 //
 // A holder's depth is the number of collections between it and the object. If `r` is the object,
 // `[r]` has depth 1. The order of the statements is ignored, which errs on the side of sharing.
+import ./control
 import ./library { Behavior }
 import ./python
 import ./tree { Id, Tree, Var }
@@ -15,8 +16,9 @@ pub type Holder =
   | iterator
   | defaultdict
   | collection
-  | parsed   // JSON or a command line, any part of which may be a collection.
-  | outside  // Whatever unrecognized code returns or can reach.
+  | parsed    // JSON or a command line, any part of which may be a collection.
+  | instance  // Of one of the script's own classes.
+  | outside   // Whatever unrecognized code returns or can reach.
 
 fn Holder.is_sort(self) -> Bool { self is not :variable(_) | :loop_item(_) | :returned_by(_) }
 
@@ -129,8 +131,15 @@ fn shares_of_call(tree: Tree, call: Id) -> List<Share> {
     }
     :own(function) => only(:returned_by(function))
     :record_class => wrapped(shares_of_arguments(tree, call))
-    :unknown => only(:outside)
+    :unknown => only(:outside) + if names_class(tree, call) { only(:instance) } else { [] }
   }
+}
+
+// Recognizes `Settings(…)` and `Settings.load(…)`.
+fn names_class(tree: Tree, call: Id) -> Bool {
+  callee = tree.part(call, :callee)
+  name: Id = if tree.kind(callee) == :attribute { callee + 1 } else { callee }
+  tree.definition(name) is some(found) and tree.kind(found) == :class
 }
 
 // The second argument of get, pop or setdefault.
@@ -218,7 +227,21 @@ fn Finder.visit(edit self, id: Id) {
       @add(id, :returned_by(function_around(tree, id)), streamed(yielded))
     }
     :call => @visit_call(id)
+    :other if control.is_match(tree, id) => for case in control.cases_of(tree, id) {
+      @capture(case + 1, shares(tree, id + 1))
+    }
     else => {}
+  }
+}
+
+// The patterns inside a pattern match either its value or that value's items.
+fn Finder.capture(edit self, pattern: Id, value: [Share]) {
+  for part in @tree.children(pattern) {
+    if @tree.kind(part) == :store {
+      @assign(part, value)
+    } else {
+      @capture(part, Set.of(value + items(value)).keys())
+    }
   }
 }
 
@@ -370,6 +393,8 @@ fn Sort.depths_in(self, share: Share) -> u64 {
 pub fn Sort.may_be(self, value: [Share]) -> Bool {
   value.any(share => (@depths_in(share) & 1) == 1)
 }
+
+pub fn Sort.may_hold(self, value: [Share]) -> Bool { value.any(share => @depths_in(share) != 0) }
 
 // Whether a part of an object counts as the object.
 pub type Parts =

@@ -99,6 +99,25 @@ pub fn lazy_reader(tree: Tree, id: Id) -> Id? {
   }
 }
 
+// An `enumerate` or a `map` only hands an iterator on.
+pub fn is_consumed(tree: Tree, iterator: Id) -> Bool {
+  reader = lazy_reader(tree, iterator) else return library.is_iterated(tree, iterator)
+  is_consumed(tree, reader)
+}
+
+// Says whether a node is in a generator or a lambda that outlasts the expression around it.
+pub fn is_kept_for_later(tree: Tree, id: Id) -> Bool {
+  tree.path_up(id).any(outer => match tree.kind(outer) {
+    :generator => not is_consumed(tree, outer)
+    :lambda => {
+      call = tree.path_up(outer).first_where(each => tree.kind(each) == :call) else return true
+      is_lazy = library.called(tree, call) is :function(:streams | :maps | :fills)
+      not library.callbacks(tree, call).has(outer) or (is_lazy and not is_consumed(tree, call))
+    }
+    else => false
+  })
+}
+
 // Returns the edits that stream an expression, along with each list that feeds it.
 pub fn streaming(tree: Tree, id: Id) -> List<Edit> {
   if listing(tree, id) is some(list) { return list.edits + streaming(tree, list.source) }

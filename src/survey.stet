@@ -44,6 +44,7 @@ pub fn Survey.of(script: Script, held: Map<Size, Obstacle> = Map()) -> Survey {
 
   survey = Survey { uses: lists.scans(script, block), block, load, lists }
   survey.check_records(script)
+  survey.check_settings(script)
   survey
 }
 
@@ -127,6 +128,20 @@ fn load_with_its_scans(
   loading.load_from(script, around, assignment) else found
 }
 
+// Returns the steps that are run again for each reading of the log.
+pub fn Survey.loading_steps(self) -> List<Size> { @load.steps + @lists.conversions }
+
+fn Survey.check_settings(self, script: Script) {
+  steps = @block.steps
+  last = @uses.filter_map(use => @block.step_at(use.name)).max() else return
+  for at in @loading_steps().filter(step => step < last) {
+    if loading.changed_setting(script, steps[at].effects, steps[at + 1..last + 1])
+        is some(problem) {
+      fail problem
+    }
+  }
+}
+
 pub fn Survey.records(self, script: Script) -> Reach {
   lists = @lists.variables().map(list => sharing.Holder.variable(list))
   has_collections = script.may_be_collection(lists.map(holder => Share { holder, down: 2 }))
@@ -137,7 +152,7 @@ pub fn Survey.records(self, script: Script) -> Reach {
 fn Survey.check_records(self, script: Script) {
   tree = script.tree
   records = @records(script)
-  loading_steps = @load.steps + @lists.conversions
+  loading_steps = @loading_steps()
   for change in script.changes {
     if change.manner == :writes
         and not @is_only_run_by(tree, loading_steps, change.at)

@@ -129,6 +129,7 @@ for change in ["decimal.getcontext().prec = 3", "context.prec = 3", "decimal.set
     expect_same(f"{start}LOAD\nif context:\n    {change}\n    print(sum({SEVENTH} for r in rows))\nprint(len(rows))")
     expect_same(f"{start}LOAD\ncosts = [{SEVENTH} for r in rows]\n{change}\nprint(max(costs))")
     expect_same(f"{start}LOAD\non = [r for r in rows if r['state'] == 'on']\n{change}\nprint(len(on))", "no pass of its own")
+    expect_same(f"{start}rows = list(open('log' + '.csv'))\n{change}\nprint(len(rows))")
     for loading in [f"rows = [{SEVENTH} for r in csv.DictReader(open('log.csv'))]", f"LOAD\nfor r in rows: r['cost'] = {SEVENTH}"]:
         expect_same(f"{start}{change}\n{loading}\nprint(rows[0])")
         expect_refusal(f"{start}{loading}\n{change}\nprint(rows[0])", "how numbers are worked out")
