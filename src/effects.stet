@@ -134,6 +134,22 @@ pub fn Script.may_be_collection(self, value: [Share]) -> Bool {
   @collections.may_be(value) or @parsed.may_be(value)
 }
 
+// Says whether a value may hold a collection that its own code, or a function that it calls, makes.
+pub fn Script.makes_collection(self, value: [Share]) -> Bool {
+  made = value.filter(share => share.holder is not :variable(_) | :loop_item(_) or share.is_copy)
+  @collections.may_hold(made) or made.any(share => share == Share { holder: :parsed })
+}
+
+// Says whether it would show if a result held a copy of what a region makes: it holds some of that,
+// which is changed by code outside the `scan`.
+pub fn Script.would_show_copy(self, region: Region, result: [Share], scan: Id) -> Bool {
+  made = @flows.filter(flow => region.has(flow.at) and @makes_collection([flow.from]))
+  if made.is_empty() or not @collections.may_hold(result) { return false }
+  copies = Reach.of(@flows, made.map(flow => flow.to), :included)
+  copies.may_hold(result)
+    and @changes.any(change => not @tree.contains(scan, change.at) and copies.may_be(change.object))
+}
+
 pub type Effect = reads_file | acts | unknown
 
 fn Script.effect_at(self, id: Id) -> Effect? {

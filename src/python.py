@@ -26,6 +26,7 @@ KINDS = {
         "yield_value": "Yield YieldFrom", "list": "List", "tuple": "Tuple", "set": "Set",
         "dict": "Dict", "list_comprehension": "ListComp", "set_comprehension": "SetComp",
         "dict_comprehension": "DictComp", "generator": "GeneratorExp", "clause": "comprehension",
+        "hint": "Hint",
     }.items()
     for ast_class in ast_classes.split()
 }
@@ -41,7 +42,14 @@ ROLES = {
     for field in fields.split()
 }
 
-SKIPPED_FIELDS = {"ctx", "op", "ops", "annotation", "returns"}
+SKIPPED_FIELDS = {"ctx", "op", "ops", "annotation"}
+
+
+class Hint(ast.AST):
+    """Stands for the type hint of a parameter or a result, whose parts aren't looked at."""
+
+    def __init__(self, hint):
+        self.lineno, self.span = hint.lineno, hint.span
 
 
 def check(script):
@@ -198,6 +206,8 @@ def children(node):
             for name in node.names:
                 yield (Kind.shared_name, name, type(node).__name__.lower()), Role.other
         case ast.arg():
+            if node.annotation:
+                yield Hint(node.annotation), Role.other
             if node.default:
                 yield node.default, Role("value")
             return
@@ -217,6 +227,8 @@ def children(node):
     for field, value in ast.iter_fields(node):
         if isinstance(value, ast.arguments):
             yield from parameters(value)
+        elif field == "returns" and value:
+            yield Hint(value), Role.other
         elif field not in SKIPPED_FIELDS:
             for child in value if isinstance(value, list) else [value]:
                 if isinstance(child, ast.AST):

@@ -55,6 +55,7 @@ pub type Kind =
   | dict_comprehension
   | generator
   | clause
+  | hint
   | other
 
 // What a node is to its parent.

@@ -261,7 +261,7 @@ fn Writer.pass_edit(edit self, pass: Pass) -> Edit {
     calculation = @schedule.calculations[member]
     use = calculation.use
     definition = @definition(calculation, step, "{indent}    ")
-    if not use.purpose.is_reusable or not written.has(definition) {
+    if not use.is_reusable(@script) or not written.has(definition) {
       name = @new_name(suggested_name(tree, calculation))
       text.add("{indent}@_pass.add\n{indent}def {name}{definition}\n")
       written[definition] = name
@@ -314,7 +314,11 @@ fn Writer.definition(self, calculation: Calculation, first: Size, indent: Str) -
     .filter(step => step >= first)
     .sorted()
     .map(step => @survey.block.steps[step])
-  var lines = repeated.map(step => edits.statement_text(tree, step.statement, @results, indent))
+
+  // A hint may name what doesn't exist yet.
+  hints = tree.all(tree.region(0), :hint).map(id => edits.replacing(tree, id, "..."))
+  changes = hints + @results
+  var lines = repeated.map(step => edits.statement_text(tree, step.statement, changes, indent))
   for filter in @survey.lists.chain(tree, @survey.block, use.name) {
     lines.append(@filter_lines(filter, indent))
   }
@@ -335,14 +339,14 @@ fn Writer.definition(self, calculation: Calculation, first: Size, indent: Str) -
       )
     }
 
-    lines.push(edits.statement_text(tree, use.node, use.edits + @results, indent))
+    lines.push(edits.statement_text(tree, use.node, use.edits + changes, indent))
     if not totals.outputs.is_empty() {
       lines.push("return {output_names(tree, calculation).join(", ")}")
     }
 
     own.append(tree.bound_in(tree.region(use.node)) + totals.outputs)
   } else {
-    lines.push("return {edits.expression_text(tree, use.node, use.edits + @results, indent)}")
+    lines.push("return {edits.expression_text(tree, use.node, use.edits + changes, indent)}")
   }
 
   // A variable that the function sets is its own, so the script's value has to be passed in.

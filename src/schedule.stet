@@ -5,7 +5,7 @@
 import ./block { Block, repeater }
 import ./effects { Effects, Script, Watch }
 import ./plan { Plan, Scan }
-import ./sharing { Holder }
+import ./sharing { Holder, Share }
 import ./streams
 import ./survey { Survey }
 import ./totals { Totals }
@@ -155,7 +155,7 @@ fn Tracer.objection(self, calculation: Calculation, done: Effects) -> Text? {
     }
   }
 
-  can_share = use.purpose.is_reusable or uses.is_searched(tree, use.node)
+  can_share = use.is_reusable(@script) or uses.is_searched(tree, use.node)
   if not can_share and repeater(tree, use.node, statement) is some(outer) {
     return "it makes a new collection each time around line {tree.line(outer)}"
   }
@@ -230,7 +230,7 @@ fn Tracer.follow(edit self, edit calculation: Calculation, need: Need) -> List<N
   is_always_set = tree.always_sets(step.statement, variable) or merged_loop is not none
   has_value = is_always_set or tree.is_set_between(variable, 0, step.statement)
   can_copy = need.can_repeat and has_value and not streams.is_kept_for_later(tree, need.name)
-  if not can_copy or (merged_loop is none and not @can_repeat(source)) {
+  if not can_copy or (merged_loop is none and not @can_repeat(source, calculation)) {
     calculation.wait_for(Barrier { step: source, at, name: need.name })
     return []
   }
@@ -266,14 +266,20 @@ fn Tracer.merged_loop(self, step: Size) -> Totals? {
   none
 }
 
-fn Tracer.can_repeat(self, position: Size) -> Bool {
+fn Tracer.can_repeat(self, position: Size, calculation: Calculation) -> Bool {
   tree = @script.tree
   step = @survey.block.steps[position]
   step.region == tree.region(step.statement)
     and tree.kind(step.statement) is not :with_statement | :class | :delete
     and @script.first_effect(step.effects) is none
     and @calculations_in(step.statement).all(inner => @done[inner].why_unmerged is none)
-    and tree.unset_input(step.statement) is none
+    and tree.unset_input(step.statement, @survey.block.steps[calculation.step].region.after) is none
+    and not @script.would_show_copy(step.region, calculation.result(tree), calculation.use.node)
+}
+
+fn Calculation.result(self, tree: Tree) -> List<Share> {
+  totals = @totals else return sharing.shares(tree, @use.node)
+  totals.outputs.map(variable => Share { holder: :variable(variable) })
 }
 
 fn Calculation.wait_for(edit self, barrier: Barrier) {

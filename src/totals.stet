@@ -119,7 +119,7 @@ pub fn Totals.inputs(self, tree: Tree, for_loop: Id) -> List<Id> {
 // Says why a loop's variables can't be moved into a function of their own.
 pub fn Totals.objection(self, script: Script, for_loop: Id, done: Effects) -> Text? {
   tree = script.tree
-  if tree.unset_input(for_loop) is some(variable) {
+  if tree.unset_input(for_loop, tree.after(for_loop)) is some(variable) {
     return "it may read `{tree.variables[variable].name}` before that has a value"
   }
 

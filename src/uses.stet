@@ -1,26 +1,26 @@
 // Recognizes what a script does with the records each time that it names their list.
 import ./edits { Edit }
-import ./effects { Script }
+import ./effects { Effects, Script }
 import ./library
+import ./sharing
 import ./streams
 import ./tree { Id, Tree }
 
-// A result that's `is_reusable` can be handed out many times, since it isn't a new collection.
-pub table Purpose | label: Str        | is_reusable: Bool {
-  count           | "count"           | true
-  sum             | "sum"             | true
-  average         | "average"         | true
-  extreme         | "extreme"         | true
-  search          | "search"          | true
-  item            | "lookup"          | true
-  few             | "lookup"          | false
-  top             | "extremes"        | false
-  grouped         | "grouped total"   | false
-  distinct        | "distinct values" | false
-  list            | "list"            | false
-  for_loop        | "loop"            | false
-  walk            | "scan"            | false
-  passed          | "function call"   | false
+pub table Purpose | label: Str        | is_collection: Bool {
+  count           | "count"           | false
+  sum             | "sum"             | false
+  average         | "average"         | false
+  extreme         | "extreme"         | false
+  search          | "search"          | false
+  item            | "lookup"          | false
+  few             | "lookup"          | true
+  top             | "extremes"        | true
+  grouped         | "grouped total"   | true
+  distinct        | "distinct values" | true
+  list            | "list"            | true
+  for_loop        | "loop"            | true
+  walk            | "scan"            | true
+  passed          | "function call"   | true
 }
 
 pub data Use {
@@ -28,6 +28,12 @@ pub data Use {
   node: Id,  // The whole calculation, or the loop.
   purpose: Purpose,
   edits: List<Edit>,  // These let it take the records one at a time.
+}
+
+// Says whether a result can be handed out many times, since it has no new collection in it.
+pub fn Use.is_reusable(self, script: Script) -> Bool {
+  if @purpose == :count { return true }  // Its node may be the list that's counted.
+  not @purpose.is_collection and not script.makes_collection(sharing.shares(script.tree, @node))
 }
 
 // Returns none if the use needs a real list.
@@ -77,8 +83,16 @@ pub fn use_of(script: Script, name: Id) -> Use? {
 
 fn has_effects(script: Script, id: Id) -> Bool {
   region = script.tree.region(id)
-  script.first_effect(script.effects([region])) is not none
+  done = script.effects([region])
+  script.first_effect(done) is not none
     or not script.tree.bound_in(region).is_empty()
+    or may_stop_iteration(script.tree, done)
+}
+
+// A generator would turn it into a RuntimeError, which the script's handler doesn't expect.
+fn may_stop_iteration(tree: Tree, done: Effects) -> Bool {
+  done.regions.any(region => tree.all(region, :call).any(call => tree.called_name(call) == "next"))
+    and tree.variables.any(variable => variable.name == "StopIteration")
 }
 
 fn consumer(tree: Tree, id: Id, is_list: Bool) -> (Id, Purpose, List<Edit>)? {

@@ -176,7 +176,17 @@ pub fn Tree.is_set_since(self, first: Id, name: Id) -> Bool {
 }
 
 pub fn Tree.is_set_between(self, variable: Var, first: Id, id: Id) -> Bool {
-  @variables[variable].bindings.any(binding => first <= binding < id and @reaches(binding, id))
+  bindings = @variables[variable].bindings
+
+  // A handler deletes its variable when it ends.
+  deleted: Id = bindings.last_where(
+    each => each < id and match @kind(@parent(each)) {
+      :delete => true
+      :handler => not @contains(@parent(each), id)
+      else => false
+    }
+  ) else 0
+  bindings.any(binding => max(first, deleted) <= binding < id and @reaches(binding, id))
 }
 
 fn Tree.reaches(self, binding: Id, id: Id) -> Bool {
@@ -223,12 +233,13 @@ fn Tree.block_sets(self, statement: Id, role: Role, variable: Var) -> Bool {
   @children_as(statement, role).any(inner => @always_sets(inner, variable))
 }
 
-// Returns a variable that a statement both reads and sets, and that may have no value before it.
-pub fn Tree.unset_input(self, statement: Id) -> Var? {
-  bound = @bound_in(@region(statement))
+// Returns a variable that a statement reads, that may have no value before it, and that's set
+// between its start and the node `end`.
+pub fn Tree.unset_input(self, statement: Id, end: Id) -> Var? {
   for id in @inputs(@region(statement)) {
     variable = @variable(id)
-    if bound.has(variable) and not @is_set_between(variable, 0, statement) { return variable }
+    is_bound = @variables[variable].bindings.any(binding => statement <= binding < end)
+    if is_bound and not @is_set_between(variable, 0, statement) { return variable }
   }
 
   none

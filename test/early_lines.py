@@ -65,7 +65,7 @@ for making in ["table = {'A': [], 'B': [], 'C': []}", "table = {site: made() for
 # A collection that a scan makes is new each time.
 for scan in [
     "sum(([r['id']] for r in rows), [])", "max([r['temp']] for r in rows)", "min(cells(r) for r in rows)",
-    "next(r['id'].split() for r in rows)", "max((r['id'] for r in rows if not r), default=[])", "sorted(r['id'] for r in rows)",
+    "next(r['id'].split() for r in rows)", "max((len(r) for r in rows if not r), default=[])", "sorted(r['id'] for r in rows)",
 ]:
     for repeating in [f"for n in 1, 2:\n    xs = {scan}\n    xs.append(n)\n    print(xs)", f"xs = {scan}\nys = {scan}\nxs.append(1)\nprint(ys)"]:
         expect_same(f"def cells(r): return [r['id']]\nLOAD\n{repeating}")
