@@ -172,6 +172,8 @@ def describe(node):
             return Kind.store_part if is_stored else kind, getattr(node, "attr", ""), ""
         case ast.Constant(value=str(text)):
             return Kind.string, text.encode(errors="backslashreplace").decode(), ""
+        case ast.Constant(value=bytes(data)):
+            return Kind.string, repr(data), ""
         case ast.Constant(value=value):
             is_short = value is None or isinstance(value, int) and value < 2**63
             return kind, repr(value) if is_short else "", ""
