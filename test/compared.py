@@ -37,6 +37,15 @@ def expect_refusal(body, saying):
          f"wasn't refused with {saying!r}\n{rewritten.stderr}")
 
 
+def expect_stop(body, saying):
+    """The new script has to stop with one of its own complaints, before it prints anything."""
+    source = f"{IMPORTS}{filled(body)}\n"
+    rewritten = rewrite(source)
+    assert rewritten.returncode == 0, source + rewritten.stderr
+    code, output, complaint = found = run("new.py")
+    note(source, (code, output) == (1, "") and "".join(complaint).startswith(f"single-pass: {saying}"), f"gave {found}")
+
+
 def report():
     if found := [fault for fault in faults if fault]:
         sys.exit("\n".join(found) + f"\n{len(found)} of {len(faults)} rewrites are at fault")
