@@ -40,12 +40,17 @@ class _Log:
         _Log.check_unchanged(*_Log.last_lent)  # A loop that ends with a break skips its own check.
         records = _itertools.islice(self.read(), self.size)
         for index in _itertools.count():
-            batch = self.guard.load(_itertools.islice(records, self.BATCH_SIZE))
+            try:
+                batch = self.guard.load(_itertools.islice(records, self.BATCH_SIZE))
+            except _py.Exception as error:
+                if index < _py.len(self.checksums):  # These records could be read before.
+                    self.guard.stop(f"the log changed while this script was reading it: {error!r}")
+                raise
             checksum = _py.hash(_py.repr(batch))
             if index == _py.len(self.checksums):
                 self.checksums.append(checksum)
             elif self.checksums[index] != checksum:
-                raise _py.SystemExit("single-pass: the log changed while this script was reading it")
+                self.guard.stop("the log changed while this script was reading it")
             if _py.len(batch) < self.BATCH_SIZE:
                 self.size = index * self.BATCH_SIZE + _py.len(batch)
                 yield batch
@@ -62,7 +67,7 @@ class _Log:
     @_py.staticmethod
     def check_unchanged(records, text):
         if _py.repr(records) != text:
-            raise _py.SystemExit("single-pass: a record was changed, and later passes wouldn't see that")
+            _Watch.stop("a record was changed, and later passes wouldn't see that")
 
 
 class _Filter:
@@ -131,6 +136,9 @@ class _Calculation:
     until the script asks for the result, which is where it happened before.
     """
 
+    class Failure(_py.BaseException):
+        """A reason to stop the script, if it gets as far as asking for the result."""
+
     def __init__(self, calculate):
         self.inbox, self.paused = _queue.SimpleQueue(), _queue.SimpleQueue()
         self.is_done, self.value, self.error = False, None, None
@@ -138,6 +146,7 @@ class _Calculation:
         self.paused.get()
 
     def work(self, calculate):
+        _Watch.state.is_calculating = True
         try:
             self.value = calculate(_itertools.chain.from_iterable(_py.iter(self.next_batch, None)))
         except _py.BaseException as error:
@@ -155,9 +164,17 @@ class _Calculation:
             self.paused.get()
 
     def result(self):
+        if _py.isinstance(self.error, _Calculation.Failure):
+            _Calculation.fail(*self.error.args)
         if self.error is not None:
             raise self.error
         return self.value
+
+    @_py.staticmethod
+    def fail(reason):
+        if _Watch.state.is_calculating:
+            raise _Calculation.Failure(reason)
+        _Watch.stop(reason)
 
 
 class _Guard:
@@ -216,7 +233,7 @@ class _Guard:
                     self.parts[_Watch.identity(_os.lstat(part))] = name
             if name in self.paths or _os.path.isdir(whole) or not _os.path.exists(whole):
                 return path
-        raise _py.SystemExit(f"single-pass: {path} has to be a regular file, since it's read more than once")
+        self.stop(f"{path} has to be a regular file, since it's read more than once")
 
     @_py.staticmethod
     def working_folder():
@@ -275,13 +292,16 @@ class _Guard:
         try:
             _count(records)
         except (_py.Exception, _py.SystemExit) as error:
-            if self.has_given_up:
-                _Watch.stop("stopped before changing the log again, since a filter made after the first change can't be checked")
-            if _py.isinstance(error, _py.SystemExit):
+            if _py.isinstance(error, _py.SystemExit) and not self.has_given_up:
                 raise
-            if _py.type(error) is not self.raised:
-                _Watch.stop(f"stopped before changing a file, since a record couldn't be read or filtered: {error!r}")
+            if _py.type(error) is not self.raised or self.has_given_up:
+                self.stop(f"stopped before changing a file, since a record couldn't be read or filtered: {error!r}")
             self.log, self.filters = None, []  # The script has had this error, as the original did.
+
+    def stop(self, reason):
+        if self.has_given_up:
+            reason = "stopped before changing the log again, since a filter made after the first change can't be checked"
+        _Watch.stop(reason)
 
 
 class _Watch:
@@ -293,7 +313,7 @@ class _Watch:
 
     class State(_threading.local):
         loading = None  # The guard whose load this thread is running.
-        is_in_open = is_stopping = False
+        is_in_open = is_stopping = is_calculating = False
 
     WHOLE, END = -1, _math.inf  # Where a change starts.
     real_open = _py.staticmethod(_py.open)
@@ -311,14 +331,22 @@ class _Watch:
         replaced = [(names, name) for names in [_py.globals(), *modules] for name in names if names[name] is _Watch.real_open]
         for names, name in replaced:
             names[name] = _py.vars(_Watch)["open"]
+        complain = _sys.unraisablehook
+        _sys.unraisablehook = lambda problem: _Watch.is_from_closing(problem.exc_value) or complain(problem)
 
         @_atexit.register
         def finish():
             checks.clear()
+            _sys.unraisablehook = complain
             for names, name in replaced:
                 names[name] = _Watch.real_open
             for raw in [*_Watch.files]:
                 del raw.write, raw.truncate
+
+    @_py.staticmethod
+    def is_from_closing(error):
+        """A reading that stops early closes the load's generators, which a bare `except` takes for a bad record."""
+        return _py.isinstance(error.__context__, _py.GeneratorExit) or error.args == ("generator ignored GeneratorExit",)
 
     @_py.staticmethod
     def open(file, *args, **options):
@@ -420,7 +448,7 @@ def _uncaught(records):
     try:
         yield from records
     except _py.Exception as error:
-        raise _py.SystemExit(f"single-pass: a record couldn't be read or filtered: {error!r}")
+        _Calculation.fail(f"a record couldn't be read or filtered: {error!r}")
 
 
 def _split_lines(file):

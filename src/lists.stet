@@ -216,11 +216,12 @@ pub fn Lists.scans(self, script: Script, block: Block) -> List<Use> {
     .sorted_by(use => (script.tree.after(use.node), -use.node))
 }
 
-// The `try` around a scan wasn't around the load or the filters, so it mustn't catch their errors.
-fn guarded(tree: Tree, block: Block, take use: Use) -> Use {
+// A `try` or a `with` around a scan wasn't around the load or the filters, so it mustn't catch
+// their errors.
+fn guarded(tree: Tree, steps: Block, take use: Use) -> Use {
   if use.purpose == :passed { return use }  // _Listlike sees to this.
-  step = block.steps[block.step_at(use.name) else panic("the use was checked")]
-  if tree.path_up(use.name).any(id => step.region.has(id) and tree.kind(id) == :try_statement) {
+  step = steps.steps[steps.step_at(use.name) else panic("the use was checked")]
+  if tree.path_up(use.name).any(id => step.region.has(id) and block.may_catch(tree, id)) {
     use.edits.append([edits.before(tree, use.name, "_uncaught("), edits.after(tree, use.name, ")")])
   }
 
