@@ -1,9 +1,10 @@
 #!/usr/bin/env python3
 """Checks that a script is refused if the stand-in for its list wouldn't do, and not broken."""
 import sys
+import zipfile
 
 sys.dont_write_bytecode = True
-from compared import expect_refusal, report
+from compared import expect_refusal, expect_same, expect_stop, report
 from harness import write_log
 
 write_log(40)
@@ -23,5 +24,37 @@ expect_refusal("""
     LOAD
     Summary().update(rows)
     """, "needs `rows` as a real list")
+
+# A load is only accepted if it can open its file again.
+with zipfile.ZipFile("logs.zip", "w") as archive:
+    archive.write("log.csv")
+START = """
+import argparse, codecs, io, pathlib, zipfile
+parser = argparse.ArgumentParser()
+parser.add_argument('log', type=argparse.FileType())
+args = parser.parse_args()
+def load(f): return f.readlines()
+"""
+for loading in ["rows = FILE.readlines()", "rows = FILE.read().splitlines()[1:]", "rows = [x for x in FILE.readlines()]", "rows = load(FILE)"]:
+    script = f"{START}{loading}\nprint(len(rows))"
+    for file in ["open('log.csv')", "pathlib.Path('log.csv').open(mode='r')", "codecs.open('log.csv', mode='r', encoding='utf-8')"]:
+        expect_same(script.replace("FILE", file))
+    expect_refusal(script.replace("FILE", "args.log"), "may use up an iterator")
+    for file in ["zipfile.ZipFile('logs.zip').open('log.csv', mode='r')", "io.StringIO('a')"]:
+        expect_refusal(script.replace("FILE", file), "no code that loads a file")
+expect_stop(f"{START}path = zipfile.Path('logs.zip', 'log.csv')\nwith path.open() as f: rows = list(f)\nprint(len(rows))",
+            "logs.zip/log.csv has to be a regular file")
+
+# A record that's an iterator can only be read once, and no two readings would agree on it.
+for record in ["map(str, line)", "(c for c in line)", "{'cells': zip('ab', line)}"]:
+    expect_refusal(f"rows = [{record} for line in open('log.csv')]\nprint(len(rows))", "has an iterator in it")
+
+# Code that may do more than loop over the list never gets the stand-in.
+for method in "update", "extend", "union", "join", "writerows", "writelines":
+    for records in "rows", "enumerate(rows)":
+        expect_refusal(f"class Keeper:\n    def {method}(self, xs): self.xs = xs\nLOAD\nKeeper().{method}({records})", "as a real list")
+for use in ["import queue\nqueue.Queue().queue.extend(rows)", "first, *rest = same = rows", "same = first, *rest = rows", "print({} in rows == [])"]:
+    expect_refusal(f"LOAD\n{use}", "as a real list")
+expect_same("import os, tempfile\nrows = list(open('log.csv'))\ntempfile.TemporaryFile('w').writelines(rows)\nprint(os.linesep.join(rows))")
 
 report()
