@@ -85,11 +85,13 @@ pub fn Script.is_given(self, call: Id, name: Id) -> Bool {
 
 pub fn Script.may_be_iterator(self, id: Id) -> Bool { @iterators.may_be(sharing.shares(@tree, id)) }
 
+pub fn Script.may_hold_iterator(self, value: [Share]) -> Bool { @iterators.may_hold(value) }
+pub fn Script.may_be_outside(self, id: Id) -> Bool { @outside.may_be(sharing.shares(@tree, id)) }
+
 // Looping over an iterator uses it up, and unrecognized code may have returned one.
 fn Script.is_consumed(self, id: Id) -> Bool {
   library.is_iterated(@tree, id)
-    and (@may_be_iterator(id)
-      or (@tree.kind(id) == :load and @outside.may_be(sharing.shares(@tree, id))))
+    and (@may_be_iterator(id) or (@tree.kind(id) == :load and @may_be_outside(id)))
 }
 
 fn Script.change_at(self, id: Id) -> Change? {
@@ -104,7 +106,7 @@ fn Script.change_at(self, id: Id) -> Change? {
     :call => match library.called(tree, id) {
       :method(:stores | :stores_items | :rearranges, receiver) =>
         Change.of(tree, id, :writes, receiver)
-      :method(:reads, receiver) if @may_be_iterator(receiver) =>
+      :method(:reads, receiver) if tree.name(tree.part(id, :callee)) != "read_text" =>
         Change.of(tree, id, :consumes, receiver)
       else => none
     }
@@ -191,11 +193,7 @@ fn Script.effect_of_call(self, call: Id) -> Effect? {
 
 // A method's name only says what it does if its receiver is an ordinary value.
 fn Script.is_unknown(self, callee: library.Callee) -> Bool {
-  if callee is :method(_, receiver) {
-    @outside.may_be(sharing.shares(@tree, receiver))
-  } else {
-    callee == :unknown
-  }
+  if callee is :method(_, receiver) { @may_be_outside(receiver) } else { callee == :unknown }
 }
 
 // What some regions do, along with the script's functions that they call.

@@ -224,7 +224,7 @@ class _Guard:
 
     def add(self, path):
         """Counts a file as part of the log. A pipe won't do, as it would seem empty the second time."""
-        if not _py.isinstance(path, _py.int):
+        if _py.isinstance(path, (_py.str, _py.bytes, _os.PathLike)):
             name = _os.fsdecode(path)
             whole = _os.path.join(self.folder or _Guard.working_folder(), name)
             if name not in self.paths and _os.path.isfile(whole):

@@ -66,7 +66,7 @@ const functions = index([
   (:maps, "", "map"),
   (:parses, "csv.", "DictReader reader"),
   (:fills, "", "collections.defaultdict"),
-  (:opens, "", "open bz2.open gzip.open io.open lzma.open"),
+  (:opens, "", "open bz2.open codecs.open gzip.open io.open lzma.open"),
   (
     :acts,
     "",
@@ -188,6 +188,10 @@ pub fn is_opening(tree: Tree, id: Id) -> Bool {
 pub fn opens_to_read(tree: Tree, call: Id) -> Bool {
   position = if called(tree, call) is :method(_, _) { 0 } else { 1 }
   arguments = tree.children_as(call, :argument)
+  if arguments.size > position and tree.keyword(call, "mode") is not none {
+    return false  // It's some other `open` than a Path's.
+  }
+
   mode: Id = tree.keyword(call, "mode") else arguments.get(position) else return true
   tree.kind(mode) == :string and tree.name(mode) is "r" | "rt" | "rb"
 }
@@ -198,7 +202,7 @@ pub fn is_iterated(tree: Tree, id: Id) -> Bool {
   if tree.role(id) == :iterable or tree.kind(parent) == :starred { return true }
   if tree.kind(parent) == :yield_value { return tree.text(parent).starts_with("yield from") }
   if tree.kind(parent) == :assign and tree.role(id) == :value {
-    return tree.kind(tree.part(parent, :target)) is :tuple | :list
+    return tree.children_as(parent, :target).all(target => tree.kind(target) is :tuple | :list)
   }
 
   if tree.kind(parent) != :call or tree.role(id) != :argument { return false }

@@ -152,6 +152,11 @@ pub fn Survey.records(self, script: Script) -> Reach {
 fn Survey.check_records(self, script: Script) {
   tree = script.tree
   records = @records(script)
+  list = @load.filling.binding
+  if script.may_hold_iterator(sharing.shares(tree, list)) {
+    fail obstacle(tree, list, "each record has an iterator in it, so make that a list")
+  }
+
   loading_steps = @loading_steps()
   for change in script.changes {
     if change.manner == :writes

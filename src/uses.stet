@@ -73,12 +73,26 @@ pub fn use_of(script: Script, name: Id) -> Use? {
     is_list = true
   }
 
+  if may_do_more_than_loop(script, at, is_list) { return built else sliced }
   (node, purpose, own) = consumer(tree, at, is_list) else return built else sliced
 
   // Skipping a list on the way is only safe if all of it is read at once, by code that just reads.
   may_stop = purpose is :search | :item | :few | :for_loop | :walk
   if built is not none and (may_stop or has_effects(script, node)) { return built }
   Use { name, node, purpose, edits: own + changes }
+}
+
+// Says whether a value only seems to be looped over, as when a method's name is all that's known.
+fn may_do_more_than_loop(script: Script, id: Id, is_list: Bool) -> Bool {
+  tree = script.tree
+  parent = tree.parent(id)
+  if is_searched(tree, id) { return tree.after(id) < tree.after(parent) }  // It's compared again.
+  if tree.kind(parent) != :call { return false }
+  :method(behavior, receiver) = library.called(tree, parent) else return false
+  if not script.may_be_outside(receiver) { return false }
+  name = tree.name(tree.part(parent, :callee))
+  (is_list and behavior is :copies | :stores_items)
+    or tree.all(tree.region(0), :function).any(function => tree.name(function) == name)
 }
 
 fn has_effects(script: Script, id: Id) -> Bool {

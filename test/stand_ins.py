@@ -40,8 +40,8 @@ for loading in ["rows = FILE.readlines()", "rows = FILE.read().splitlines()[1:]"
     for file in ["open('log.csv')", "pathlib.Path('log.csv').open(mode='r')", "codecs.open('log.csv', mode='r', encoding='utf-8')"]:
         expect_same(script.replace("FILE", file))
     expect_refusal(script.replace("FILE", "args.log"), "may use up an iterator")
-    for file in ["zipfile.ZipFile('logs.zip').open('log.csv', mode='r')", "io.StringIO('a')"]:
-        expect_refusal(script.replace("FILE", file), "no code that loads a file")
+    expect_refusal(script.replace("FILE", "zipfile.ZipFile('logs.zip').open('log.csv', mode='r')"), "loading is repeated")
+    expect_refusal(script.replace("FILE", "io.StringIO('a')"), "no code that loads a file")
 expect_stop(f"{START}path = zipfile.Path('logs.zip', 'log.csv')\nwith path.open() as f: rows = list(f)\nprint(len(rows))",
             "logs.zip/log.csv has to be a regular file")
 
