@@ -140,6 +140,13 @@ for harmless in [
 ]:
     expect_original(f"{START}{LOAD}{harmless}\n{SCAN}")
 
+# A log is saved back through a temporary file beside it.
+expect_original(f"""{START}import tempfile\n{LOAD}
+with tempfile.NamedTemporaryFile('w', dir='logs', delete=False) as out:
+    for r in rows[1:]: out.write(r)
+os.replace(out.name, log)
+""")
+
 # However the log is loaded, and whichever of its files is changed. Its last line has no line end.
 for load, name in [
     ("rows = list(Path(log).open())\n", "logs/a.csv"),
