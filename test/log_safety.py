@@ -147,6 +147,17 @@ with tempfile.NamedTemporaryFile('w', dir='logs', delete=False) as out:
 os.replace(out.name, log)
 """)
 
+# Nothing that's made, or that fails to be, in a folder on the way to the log is a change to it.
+for folder in "logs", "linked", ".":
+    for making in [
+        "with tempfile.TemporaryFile(dir={!r}) as out: out.write(b'new')",
+        "with tempfile.NamedTemporaryFile('w', dir={!r}) as out: out.write('new')",
+        "with tempfile.TemporaryDirectory(dir={!r}) as made: Path(made, 'a.csv').write_text('new')",
+        "os.remove(tempfile.mkstemp(dir={!r})[1])",
+        "with contextlib.suppress(IsADirectoryError): open({!r}, 'w')",
+    ]:
+        expect_original(f"{START}import tempfile\n{LOAD}{making.format(folder)}\n{SCAN}")
+
 # However the log is loaded, and whichever of its files is changed. Its last line has no line end.
 for load, name in [
     ("rows = list(Path(log).open())\n", "logs/a.csv"),
