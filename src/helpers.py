@@ -380,6 +380,8 @@ class _Watch:
     def on_open(path, _mode, flags):
         if _py.isinstance(path, _py.int) or flags & _os.O_EXCL or not flags & (_os.O_WRONLY | _os.O_RDWR):
             return
+        if _os.path.isdir(path):  # tempfile opens a folder's name to make a file in it.
+            return
         if flags & _os.O_TRUNC:
             _Watch.check(path, "emptying", _Watch.WHOLE)
         elif not _Watch.state.is_in_open:
