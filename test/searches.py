@@ -63,6 +63,9 @@ for made in FILTERS:
 check(FILTER + "print(matches(rows, off))")
 check(FILTER + "ids = sorted(r['id'] for r in rows)\nfor i in ids: print(any(x == i for x in off))")
 
+# A list's length and its ends took no time to look up, so they mustn't cost a reading for each record.
+check("def report(xs):\n    for x in xs: print(int(x['temp']) / len(xs))\nreport(rows)")
+
 # A search that isn't repeated with the log's size needs no list.
 for body in [
     "print('5' in off, has(off, '6'))",
