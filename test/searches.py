@@ -65,6 +65,18 @@ check(FILTER + "ids = sorted(r['id'] for r in rows)\nfor i in ids: print(any(x =
 
 # A list's length and its ends took no time to look up, so they mustn't cost a reading for each record.
 check("def report(xs):\n    for x in xs: print(int(x['temp']) / len(xs))\nreport(rows)")
+for lookup in ["len(xs)", "bool(xs)", "xs[0]", "xs[-1]", "xs[:2]", "xs[-2:]"]:
+    for listed in "rows", "off":
+        here = lookup.replace("xs", listed)
+        for body in [
+            f"def report(xs):\n    for x in xs: print({lookup})\nreport({listed})",
+            f"def look(xs): return {lookup}\nfor r in rows: print(look({listed}))",
+            f"for r in rows: print({here})",
+            f"for r in rows:\n    try: print({here})\n    except IndexError: pass",
+            f"import decimal\nfor r in rows: print({here}, decimal.getcontext().prec)",
+        ]:
+            check(FILTER + body)
+check("for r in rows:\n    last = rows[-2:]\n    last.pop()\n    print(len(last))")
 
 # A search that isn't repeated with the log's size needs no list.
 for body in [
