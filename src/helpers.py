@@ -22,7 +22,7 @@ class _Log:
     last_lent = [], "[]"
 
     def __init__(self, read, guard, reads_all=False):
-        self.read, self.guard, self.size, self.checksums = read, guard, None, []
+        self.read, self.guard, self.size, self.checksums, self.known = read, guard, None, [], {}
         guard.folder = guard.folder or _Guard.working_folder()
         for _ in self.batches():  # A missing file is reported here, as it was before.
             if not reads_all:
@@ -75,6 +75,7 @@ class _Filter:
 
     def __init__(self, records, number, select):
         self.records, self.number, self.select, self.guard = records, number, select, records.guard
+        self.known = {}
         self.guard.filters.append(self)
 
     def __iter__(self):
@@ -82,11 +83,24 @@ class _Filter:
             yield from _Log.lend([record])
 
 
-class _Listlike:
+class _Uncaught:
+    """Keeps a bad record's error from the handlers around a scan, which weren't around the load."""
+
+    def __init__(self, records):
+        self.records, self.known = records, _py.getattr(records, "known", {})
+
+    def __iter__(self):
+        try:
+            yield from self.records
+        except _py.Exception as error:
+            _Calculation.fail(f"a record couldn't be read or filtered: {error!r}")
+
+
+class _Listlike(_Uncaught):
     """Stands in for a list in one of the script's own functions, whose scans are left as they are."""
 
     def __init__(self, records, last_user=None):
-        self.records = records
+        _Uncaught.__init__(self, records)
         self.last_user = last_user  # The number of the parameter, if any, through which the last scan is made.
 
     @_py.staticmethod
@@ -101,16 +115,13 @@ class _Listlike:
             records.records.guard.release()
         return value
 
-    def __iter__(self):
-        return _uncaught(self.records)
-
     def __len__(self):
         return _count(self)
 
     def __getitem__(self, index):
         if _py.isinstance(index, _py.slice) and index.stop is None and index.start >= 0:
             return [*_py.iter(self)][index]
-        return _item(_py.iter(self), index)
+        return _item(self, index)
 
 
 class _Pass:
@@ -446,19 +457,20 @@ class _Watch:
 _Watch.start()
 
 
-def _uncaught(records):
-    try:
-        yield from records
-    except _py.Exception as error:
-        _Calculation.fail(f"a record couldn't be read or filtered: {error!r}")
-
-
 def _split_lines(file):
     return (part for line in file for part in line.splitlines())
 
 
+def _recall(records, question, answer):
+    """A stand-in is only read once for its length or its ends, however often those are asked for."""
+    known = _py.getattr(records, "known", {})
+    if question not in known:
+        known[question] = answer(_py.iter(records))
+    return known[question]
+
+
 def _count(records):
-    return _py.sum(1 for _ in records)
+    return _recall(records, "count", lambda items: _py.sum(1 for _ in items))
 
 
 def _item(records, index):
@@ -468,6 +480,6 @@ def _item(records, index):
     else:
         reach = index if index < 0 else index + 1
     if reach >= 0:
-        return [*_itertools.islice(records, reach)][index]
-    return [*_collections.deque(records, maxlen=-reach)][index]
+        return _recall(records, reach, lambda items: [*_itertools.islice(items, reach)])[index]
+    return _recall(records, reach, lambda items: [*_collections.deque(items, maxlen=-reach)])[index]
 # ---- End of what single-pass added. ----

@@ -222,7 +222,7 @@ fn guarded(tree: Tree, steps: Block, take use: Use) -> Use {
   if use.purpose == :passed { return use }  // _Listlike sees to this.
   step = steps.steps[steps.step_at(use.name) else panic("the use was checked")]
   if tree.path_up(use.name).any(id => step.region.has(id) and block.may_catch(tree, id)) {
-    use.edits.append([edits.before(tree, use.name, "_uncaught("), edits.after(tree, use.name, ")")])
+    use.edits.append([edits.before(tree, use.name, "_Uncaught("), edits.after(tree, use.name, ")")])
   }
 
   use
