@@ -84,3 +84,7 @@ for body in [
     "print(len(rows[1:][1:]), json.dumps(rows[1:])[0])",
 ]:
     check(LOAD + body, is_held=True)
+
+# A load can build a list on the way to the one that's streamed.
+READ = "def read(path):\n    with open(path) as f: return [line.split(',') for line in f]\n"
+check(f"{READ}rows = [r for r in read('log.csv') if r[2] == 'on']\nprint(len(rows))", is_held=True)
