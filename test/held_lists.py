@@ -88,3 +88,24 @@ for body in [
 # A load can build a list on the way to the one that's streamed.
 READ = "def read(path):\n    with open(path) as f: return [line.split(',') for line in f]\n"
 check(f"{READ}rows = [r for r in read('log.csv') if r[2] == 'on']\nprint(len(rows))", is_held=True)
+for source in ["f", "csv.reader(f)", "enumerate(f)", "(line for line in f)"]:
+    for loading in [
+        "f = open('log.csv')\nreader = iter([x for x in SOURCE])\nrows = list(reader)",
+        "def read(f): return [x for x in SOURCE]\nrows = [x for x in read(open('log.csv'))]",
+        "def read(f):\n    found = []\n    for x in SOURCE: found.append(x)\n    return found\nrows = list(read(open('log.csv')))",
+        "def read(f): return list(SOURCE)\nrows = [x for x in read(open('log.csv'))]",
+        "rows = []\nfor path in ['log.csv']:\n    f = open(path)\n    for x in sorted(SOURCE): rows.append(x)",
+    ]:
+        check(loading.replace("SOURCE", source) + "\nprint(len(rows))", is_held=True)
+for record in ["dict(zip('abc', line))", "[c for c in map(str, line)]", "list(next(csv.reader([line])))"]:
+    check(f"rows = [{record} for line in open('log.csv')]\nprint(len(rows))", is_held=False)
+
+# So can a scan that adds lists up, or adds to a text.
+for body in [
+    "print(len(sum(([r['fuel']] for r in rows), [])))",
+    "text = ''\nfor r in rows: text += f'{r}'\nprint(len(text))",
+    "text = ''\nfor r in rows: text = text + r['id'] * 9\nprint(len(text))",
+    "texts = collections.defaultdict(str)\nfor r in rows: texts[r['site']] += r['id'] + ' is listed'\nprint(len(texts))",
+]:
+    check(LOAD + body, is_held=True)
+check(LOAD + "for r in rows:\n    line = ''\n    line += f'{r}'\n    print(line)", is_held=False)
