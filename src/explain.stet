@@ -72,7 +72,7 @@ fn label(tree: Tree, calculation: Calculation) -> Text {
     return if updates.all(id => tree.text(tree.part(id, :value)) == "1") { "count" } else { "sum" }
   }
 
-  if tree.all(body, :call).any(call => is_appending(tree, call)) { return "list" }
+  if tree.all(body, :call).any(call => library.is_appending(tree, call)) { return "list" }
 
   // An extreme compares each record with the best that the loop has found so far.
   rankings = tree.all(body, :compare).filter(id => tree.name(id) is "Lt" | "LtE" | "Gt" | "GtE")
@@ -80,11 +80,6 @@ fn label(tree: Tree, calculation: Calculation) -> Text {
   carried = tree.inputs(body).filter(name => tree.bound_in(body).has(tree.variable(name)))
   is_ranked = rankings.any(ranking => carried.any(name => tree.contains(ranking, name)))
   if is_ranked { "extreme" } else { "loop" }
-}
-
-fn is_appending(tree: Tree, call: Id) -> Bool {
-  library.called(tree, call) is :method(_, _)
-    and tree.name(tree.part(call, :callee)) is "append" | "appendleft" | "extend" | "insert"
 }
 
 fn Report.may_repeat(self, calculation: Calculation) -> Bool {
@@ -141,7 +136,7 @@ fn Report.describe_wait(self, reason: Reason) -> Text {
 
 fn Report.memory(self) -> List<Text> {
   tree = @script.tree
-  var notes = List<Text>()
+  var notes = @survey.load.kept_lists(@script, @survey.block).map(id => keeps(tree, id))
   for calculation in @schedule.calculations {
     use = calculation.use
     if use.purpose == :passed { notes.append(@memory_in_function(use.name)) }
@@ -182,10 +177,11 @@ fn kept_items(script: Script, use: Use) -> Id? {
   parent = tree.parent(use.node)
   match use.purpose {
     :list => use.node
+    :sum if tree.children(use.node).last() is some(start) and tree.text(start) == "[]" => use.node
     :passed => none
     :for_loop => {
       for id in use.node..tree.after(use.node) {
-        if lengthens_list(tree, id) { return id }
+        if lengthens_list(tree, id) or lengthens_text(tree, id, use.node) { return id }
       }
 
       kept_by_function(script, use)
@@ -198,13 +194,33 @@ fn kept_items(script: Script, use: Use) -> Id? {
 
 // Recognizes `xs.append(x)`, `xs += [x]` and `xs = xs + [x]`.
 fn lengthens_list(tree: Tree, id: Id) -> Bool {
-  if tree.kind(id) == :call { return is_appending(tree, id) }
-  if tree.kind(id) is not :update | :operation or tree.name(id) != "Add" { return false }
-  parts = tree.children(id)
-  is_saved = tree.kind(id) == :update
-    or (tree.kind(tree.parent(id)) == :assign
-      and parts.any(part => tree.text(part) == tree.text(tree.part(tree.parent(id), :target))))
-  is_saved and parts.any(part => tree.kind(part) is :list | :list_comprehension | :tuple)
+  if tree.kind(id) == :call { return library.is_appending(tree, id) }
+  added_to(tree, id) is not none
+    and tree.children(id).any(part => tree.kind(part) is :list | :list_comprehension | :tuple)
+}
+
+// Recognizes an addition to a text that lasts from one round of a loop to the next.
+fn lengthens_text(tree: Tree, id: Id, for_loop: Id) -> Bool {
+  target = added_to(tree, id) else return false
+  if tree.kind(target) != :store { return tree.children(id).any(part => is_text(tree, part)) }
+  values = tree.variables[tree.variable(target)].bindings.filter_map(
+    binding => tree.child(tree.parent(binding), :value)
+  )
+  values.any(value => is_text(tree, value)) and not tree.is_set_since(for_loop, target)
+}
+
+fn is_text(tree: Tree, id: Id) -> Bool {
+  tree.kind(id) is :string | :format_string
+    or (tree.kind(id) == :operation and tree.children(id).any(part => is_text(tree, part)))
+}
+
+// Returns the x of `x += y` or `x = x + y`.
+fn added_to(tree: Tree, id: Id) -> Id? {
+  if tree.kind(id) is not :update | :operation or tree.name(id) != "Add" { return none }
+  if tree.kind(id) == :update { return tree.part(id, :target) }
+  if tree.kind(tree.parent(id)) != :assign { return none }
+  target = tree.part(tree.parent(id), :target)
+  if tree.children(id).any(part => tree.text(part) == tree.text(target)) { target } else { none }
 }
 
 // A function's own lists don't count, as they're gone when it returns.

@@ -180,6 +180,11 @@ pub fn is_parsing(tree: Tree, call: Id) -> Bool {
     or tree.name(tree.part(call, :callee)) == "parse_args"
 }
 
+pub fn is_appending(tree: Tree, call: Id) -> Bool {
+  called(tree, call) is :method(_, _)
+    and tree.name(tree.part(call, :callee)) is "append" | "appendleft" | "extend" | "insert"
+}
+
 pub fn is_opening(tree: Tree, id: Id) -> Bool {
   tree.kind(id) == :call and called(tree, id) is :function(:opens) | :method(:opens, _)
 }

@@ -412,7 +412,6 @@ pub fn changed_setting(script: Script, code: Effects, later: [Step]) -> Obstacle
 
 fn Load.check_memory(self, script: Script, regions: [Region]) {
   tree = script.tree
-  streamed = @filling.edits + (@loader.map(loader => copy loader.edits) else [])
   for region in regions {
     calls = tree.all(region, :call)
     is_for_one_record = tree.kind(region.first) is :function | :lambda
@@ -428,10 +427,60 @@ fn Load.check_memory(self, script: Script, regions: [Region]) {
         else => false
       }
 
-      last = tree.nodes[callee].end
-      if is_whole and not streamed.any(change => change.start < last <= change.end) {
+      if is_whole and not @rewrites_end_of(tree, callee) {
         fail obstacle(tree, call, "{tree.quote(call)} takes in the whole log at once")
       }
     }
   }
+}
+
+// A list's closing bracket, or the name of the function that builds it, is replaced to stream it.
+fn Load.rewrites_end_of(self, tree: Tree, id: Id) -> Bool {
+  changes = @filling.edits + (@loader.map(loader => copy loader.edits) else [])
+  changes.any(change => change.start < tree.nodes[id].end <= change.end)
+}
+
+// Returns the parts of the load that still collect what a file has in it.
+pub fn Load.kept_lists(self, script: Script, block: Block) -> List<Id> {
+  tree = script.tree
+  var kept = List<Id>()
+  for region in script.effects(@regions(block)).regions {
+    for id in region.first..region.after {
+      if sources_of(tree, id, region).any(source => is_from_file(script, source))
+          and not @rewrites_end_of(tree, tree.child(id, :callee) else id) {
+        kept.push(id)
+      }
+    }
+  }
+
+  kept
+}
+
+// Returns what's looped over to fill a list, if a node builds or lengthens one.
+fn sources_of(tree: Tree, id: Id, region: Region) -> List<Id> {
+  if tree.kind(id) == :list_comprehension {
+    return tree.all_clauses(id).map(clause => tree.part(clause, :iterable))
+  }
+
+  if tree.kind(id) != :call { return [] }
+  if library.called(tree, id) is :function(:copies) { return tree.children_as(id, :argument) }
+  if not library.is_appending(tree, id) { return [] }
+  list = tree.all(tree.region(id), :load)[0]
+  tree.path_up(id)
+    .filter(outer => region.has(outer) and tree.kind(outer) == :for_loop)
+    .filter(for_loop => not tree.is_set_since(for_loop, list))
+    .map(for_loop => tree.part(for_loop, :iterable))
+}
+
+// An iterator that's made on the spot, from text or lists, is only over one record.
+fn is_from_file(script: Script, id: Id) -> Bool {
+  tree = script.tree
+  if not script.may_be_iterator(id) { return false }
+  if tree.kind(id) == :generator {
+    return tree.all_clauses(id).any(clause => is_from_file(script, tree.part(clause, :iterable)))
+  }
+
+  is_wrapper = tree.kind(id) == :call
+    and library.called(tree, id) is :function(:streams | :zips | :maps | :parses)
+  not is_wrapper or tree.children_as(id, :argument).any(inner => is_from_file(script, inner))
 }
