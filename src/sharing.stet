@@ -399,7 +399,7 @@ pub fn Sort.may_hold(self, value: [Share]) -> Bool { value.any(share => @depths_
 // Whether a part of an object counts as the object.
 pub type Parts =
   | included
-  | until_stored  // This is for records whose fields are numbers or text, which can't be changed.
+  | until_stored  // A record's fields are nearly always numbers or text, which can't be changed.
 
 // The holders that may reach some objects, and how deep those lie in each.
 pub type Reach { depths: Map<Holder, Int>, parts: Parts }

@@ -1,11 +1,11 @@
 // Finds a script's log and every use of its records, and checks that the script can do without the
 // list.
 import ./block { Block }
-import ./effects { Script }
+import ./effects { Change, Script }
 import ./enclosing
 import ./lists { Lists }
 import ./loading { Load, Obstacle, obstacle }
-import ./sharing { Reach, Share }
+import ./sharing { Holder, Reach, Share, Sort }
 import ./tree { Id, Tree }
 import ./uses { Use }
 
@@ -142,10 +142,21 @@ fn Survey.check_settings(self, script: Script) {
   }
 }
 
+fn Survey.holders(self) -> List<Holder> { @lists.variables().map(list => Holder.variable(list)) }
+
 pub fn Survey.records(self, script: Script) -> Reach {
-  lists = @lists.variables().map(list => sharing.Holder.variable(list))
-  has_collections = script.may_be_collection(lists.map(holder => Share { holder, down: 2 }))
-  Reach.of(script.flows, lists, if has_collections { :included } else { :until_stored }, depth: 1)
+  Reach.of(script.flows, @holders(), :until_stored, depth: 1)
+}
+
+// Returns the changes to a record's list or dict that has been stored in some other collection.
+// Where the script keeps its own lists beside such a field, a change is taken to be to one of
+// those.
+fn Survey.changes_to_stored_fields(self, script: Script) -> List<Change> {
+  lists = @holders()
+  if not script.may_be_collection(lists.map(holder => Share { holder, down: 2 })) { return [] }
+  fields = Reach.of(script.flows, lists, :included, depth: 1)
+  own = Sort.of(script.flows.filter(flow => not lists.has(flow.to)), :collection)
+  script.changes.filter(change => fields.may_be(change.object) and not own.may_be(change.object))
 }
 
 // Each pass reads new copies of the records, so they can't be changed or told apart by identity.
@@ -158,11 +169,11 @@ fn Survey.check_records(self, script: Script) {
   }
 
   loading_steps = @loading_steps()
-  for change in script.changes {
-    if change.manner == :writes
-        and not @is_only_run_by(tree, loading_steps, change.at)
-        and records.may_be(change.object)
-        and not is_own_field(tree, records, change.subject) {
+  direct = script.changes.filter(
+    change => records.may_be(change.object) and not is_own_field(tree, records, change.subject)
+  )
+  for change in direct + @changes_to_stored_fields(script) {
+    if change.manner == :writes and not @is_only_run_by(tree, loading_steps, change.at) {
       reason = "{tree.quote(change.at)} may change a record, which is only possible while it's being loaded"
       fail obstacle(tree, change.at, reason)
     }

@@ -101,6 +101,13 @@ for r in rows:
 print(total, by_site, summaries)
 """, "in 1 pass.")
 
+# A summary can keep a field beside lists of its own.
+for summing in [
+    "report = {'most': rows[0]['fuel'], 'sites': {}}\nfor r in rows: report['sites'].setdefault(r['site'], []).append(1)",
+    "report = {}\nfor r in rows:\n    entry = report.setdefault(r['site'], [r['fuel'], []])\n    entry[1].append(1)",
+]:
+    expect_same(f"{JSON}\n{summing}\nprint(report)")
+
 # A record is finished before it's handed on, whether that's by a load or a filter.
 FINISHING = """
 def finish(d): d['n'] += 1
