@@ -161,4 +161,21 @@ for reader in ["csv.DictReader(f)", "csv.reader(f)", "(line.split(',') for line 
                 print(rows[-1])
                 """, BODY=converting))
 
+
+# A generator's record is handed on when it's yielded.
+def generating(body):
+    return filled(FINISHING + """
+def read():
+    d = {'n': 0}
+    for line in open('log.csv'):
+        BODY
+rows = list(read())
+print(rows[0], rows[-1])
+""", BODY=body)
+
+
+expect_refusal(generating("d = {'n': 0}\nyield d\nd['n'] += 1"), "after it's yielded")
+
+expect_refusal("LOAD\nsetattr(rows[0], 'is_first', True)", "may change a record")
+
 report()

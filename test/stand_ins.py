@@ -57,4 +57,7 @@ for use in ["import queue\nqueue.Queue().queue.extend(rows)", "first, *rest = sa
     expect_refusal(f"LOAD\n{use}", "as a real list")
 expect_same("import os, tempfile\nrows = list(open('log.csv'))\ntempfile.TemporaryFile('w').writelines(rows)\nprint(os.linesep.join(rows))")
 
+# A line of text isn't a list of records.
+expect_same("header = open('log.csv').readline()[1:]\nLOAD\nprint('temp' in header, len(rows))")
+
 report()
