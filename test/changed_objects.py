@@ -175,7 +175,17 @@ print(rows[0], rows[-1])
 
 
 expect_refusal(generating("d = {'n': 0}\nyield d\nd['n'] += 1"), "after it's yielded")
+for late in ["d = {'n': 0}\nyield line, d\nfinish(d)", "finish(d)\nyield d", "if 'A' in line:\n    d = {'n': 0}\n    yield d\nelse: finish(d)"]:
+    expect_refusal(generating(late), "after it's yielded")
+for in_time in [
+    "d = {'n': 0}\nfinish(d)\nyield d",
+    "finish(d)\nyield dict(d)",
+    "finish(d)\nyield d['n']",
+    "if 'A' in line:\n    if d: yield d\n    d = {'n': 0}\nfinish(d)",
+]:
+    expect_same(generating(in_time))
 
-expect_refusal("LOAD\nsetattr(rows[0], 'is_first', True)", "may change a record")
+for change in ["setattr(rows[0], 'is_first', True)", "delattr(max(rows), 'site')"]:
+    expect_refusal(f"LOAD\n{change}", "may change a record")
 
 report()

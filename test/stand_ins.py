@@ -58,6 +58,8 @@ for use in ["import queue\nqueue.Queue().queue.extend(rows)", "first, *rest = sa
 expect_same("import os, tempfile\nrows = list(open('log.csv'))\ntempfile.TemporaryFile('w').writelines(rows)\nprint(os.linesep.join(rows))")
 
 # A line of text isn't a list of records.
-expect_same("header = open('log.csv').readline()[1:]\nLOAD\nprint('temp' in header, len(rows))")
+for line in ["open('log.csv').readline()", "next(open('log.csv'))", "open('log.csv').read(30)"]:
+    for sliced in "[1:]", "[1:][1:]":
+        expect_same(f"header = {line}{sliced}\nLOAD\nprint('temp' in header, len(rows))")
 
 report()
