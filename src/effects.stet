@@ -103,6 +103,8 @@ fn Script.change_at(self, id: Id) -> Change? {
       change = Change.of(tree, id, :looks_up, tree.part(id, :value))
       if @defaultdicts.may_be(change.object) { change } else { none }
     }
+    :call if tree.called_name(id) is "setattr" | "delattr" =>
+      Change.of(tree, id, :writes, try tree.child(id, :argument))
     :call => match library.called(tree, id) {
       :method(:stores | :stores_items | :rearranges, receiver) =>
         Change.of(tree, id, :writes, receiver)

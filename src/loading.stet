@@ -4,7 +4,7 @@ import ./edits { Edit }
 import ./effects { Effects, Script }
 import ./enclosing
 import ./library
-import ./sharing
+import ./sharing { Reach }
 import ./streams
 import ./tree { Id, Region, Tree, Var }
 import ./uses
@@ -310,6 +310,10 @@ pub fn Load.check(self, script: Script, block: Block) {
     check_items_are_final(script, loader.function, list)
   }
 
+  for id in done.regions.flat_map(region => tree.all(region, :yield_value)) {
+    check_yield_is_final(script, id)
+  }
+
   @check_nothing_is_left_behind(tree, block)
   @check_inputs_stay(script, block, done.called_inputs)
   @check_memory(script, done.regions)
@@ -335,6 +339,36 @@ pub fn check_items_are_final(script: Script, statement: Id, list: Var) {
         change.at,
         "{tree.quote(change.at)} may change a record after it's appended",
       )
+    }
+  }
+}
+
+// Nor can one that's yielded, until its variable is given another.
+fn check_yield_is_final(script: Script, yielding: Id) {
+  tree = script.tree
+  function = sharing.function_around(tree, yielding)
+  held =
+    sharing.shares(tree, tree.child(yielding, :value) else return).filter(share => share.down == 0)
+  for name in tree.all(tree.region(yielding), :load) {
+    holder = sharing.holder_of(tree, name)
+    if not held.any(share => share.holder == holder) { continue }
+    var later = statements_after(tree, yielding, function)
+    if later.find_where(id => tree.always_sets(id, tree.variable(name))) is some(renewal) {
+      later.truncate(renewal)
+    } else if block.repeater(tree, yielding, function) is some(outer)
+        and tree.inputs(tree.region(outer)).any(id => tree.variable(id) == tree.variable(name)) {
+      later.push(outer)
+    }
+
+    record = Reach.of(script.flows, [holder], :until_stored)
+    for change in later.flat_map(id => script.effects([tree.region(id)]).changes) {
+      if change.manner == :writes and record.may_be(change.object) {
+        fail obstacle(
+          tree,
+          change.at,
+          "{tree.quote(change.at)} may change a record after it's yielded",
+        )
+      }
     }
   }
 }

@@ -20,6 +20,9 @@ pub fn listing(tree: Tree, id: Id) -> Listing? {
   if node.kind == :subscript {
     (skipped, stop) = try slice_bounds(tree, id)
     if skipped.parse_digits(10) is none or not stop.is_empty() { return none }
+
+    // It may be text.
+    if tree.kind(id + 1) != :load and listing(tree, id + 1) is none { return none }
     return Listing {
       source: id + 1,
       edits: as_call(tree, id, "_itertools.islice", "{skipped}, None"),
