@@ -144,14 +144,26 @@ pub fn Script.makes_collection(self, value: [Share]) -> Bool {
   @collections.may_hold(made) or made.any(share => share == Share { holder: :parsed })
 }
 
-// Says whether it would show if a result held a copy of what a region makes: it holds some of that,
-// which is changed by code outside the `scan`.
-pub fn Script.would_show_copy(self, region: Region, result: [Share], scan: Id) -> Bool {
-  made = @flows.filter(flow => region.has(flow.at) and @makes_collection([flow.from]))
-  if made.is_empty() or not @collections.may_hold(result) { return false }
-  copies = Reach.of(@flows, made.map(flow => flow.to), :included)
-  copies.may_hold(result)
-    and @changes.any(change => not @tree.contains(scan, change.at) and copies.may_be(change.object))
+// Says whether it would show if a scan ran some code for itself: the scan's result would hold its
+// own copy of a collection that the code makes, and that's changed outside the scan. The scan gives
+// the variables in `restarted` new values before it reads them.
+pub fn Script.would_show_copy(
+  self,
+  code: Effects,
+  scan: Id,
+  result: [Share],
+  restarted: [Holder],
+) -> Bool {
+  made = @flows.filter(flow => code.covers(flow.at) and not restarted.has(flow.to))
+  if not made.any(flow => @makes_collection([flow.from])) { return false }
+  flows = made + @flows.filter(flow => not flow.from.holder.is_sort())
+  [Holder.collection, Holder.parsed].any(sort => {
+    copies = Sort.of(flows, sort)
+    copies.may_hold(result.filter(share => share.holder != sort))
+      and @changes.any(
+        change => not @tree.contains(scan, change.at) and copies.may_be(change.object)
+      )
+  })
 }
 
 pub type Effect = reads_file | acts | unknown

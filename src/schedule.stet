@@ -274,12 +274,18 @@ fn Tracer.can_repeat(self, position: Size, calculation: Calculation) -> Bool {
     and @script.first_effect(step.effects) is none
     and @calculations_in(step.statement).all(inner => @done[inner].why_unmerged is none)
     and tree.unset_input(step.statement, @survey.block.steps[calculation.step].region.after) is none
-    and not @script.would_show_copy(step.region, calculation.result(tree), calculation.use.node)
+    and not calculation.would_show_copy(@script, step.effects)
 }
 
-fn Calculation.result(self, tree: Tree) -> List<Share> {
-  totals = @totals else return sharing.shares(tree, @use.node)
-  totals.outputs.map(variable => Share { holder: :variable(variable) })
+fn Calculation.would_show_copy(self, script: Script, code: Effects) -> Bool {
+  totals = @totals
+    else return script.would_show_copy(code, @use.node, sharing.shares(script.tree, @use.node), [])
+  script.would_show_copy(
+    code,
+    @use.node,
+    totals.outputs.map(variable => Share { holder: :variable(variable) }),
+    totals.starts.map(start => Holder.variable(start.variable)),
+  )
 }
 
 fn Calculation.wait_for(edit self, barrier: Barrier) {

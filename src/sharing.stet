@@ -20,7 +20,7 @@ pub type Holder =
   | instance  // Of one of the script's own classes.
   | outside   // Whatever unrecognized code returns or can reach.
 
-fn Holder.is_sort(self) -> Bool { self is not :variable(_) | :loop_item(_) | :returned_by(_) }
+pub fn Holder.is_sort(self) -> Bool { self is not :variable(_) | :loop_item(_) | :returned_by(_) }
 
 // A value that's made by taking items out of a holder `down` times, and wrapping them `up` times.
 // If it `is_copy`, the first wrapping is of the same sort as what the items were last taken from.

@@ -80,4 +80,24 @@ for item in ["next(site for site in 'A' if site == r['site'])", "known(r)"]:
         except StopIteration: print('unknown site')
         """)
 
+# A record that's taken from a list isn't a copy of the list.
+expect_same("""
+    LOAD
+    hot = [r for r in rows if r['temp'] > 70]
+    top = max(hot, key=lambda r: r['temp'])
+    print(max(rows, key=lambda r: r['fuel'], default=top))
+    hot.reverse()
+    """, "uses `top`, which needs the final result")
+
+# Nor is a total that has the name of an earlier one.
+expect_same("""
+    LOAD
+    print(len(rows))
+    seen = set()
+    seen_before = len(seen)
+    seen = set()
+    for r in rows: seen.add(r['temp'] + seen_before)
+    seen.clear()
+    """, "in 1 pass.")
+
 report()
