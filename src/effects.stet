@@ -127,11 +127,21 @@ fn Script.manner_of_update(self, update: Id) -> Manner? {
 
   // A field may only seem to be a collection because the one beside it is.
   whole = sharing.shares(tree, value).filter(share => share.down <= share.up)
-  if @collections.may_be(if tree.kind(target) == :store { object + whole } else { whole }) {
+  if @collections.may_be(if may_be_field(tree, target) { whole } else { object + whole }) {
     return :writes
   }
 
   if @may_be_collection(object) { :extends } else { none }
+}
+
+// Recognizes `x['a']`, and a name that's set by unpacking or from a named field.
+fn may_be_field(tree: Tree, target: Id) -> Bool {
+  tree.kind(target) != :store or tree.variables[tree.variable(target)].bindings.any(binding => {
+    around = tree.parent(binding)
+    is_named = tree.kind(around) == :assign
+      and tree.nodes[around..tree.after(around)].any(node => node.kind is :string | :attribute)
+    is_named or tree.kind(around) == :tuple
+  })
 }
 
 pub fn Script.may_be_collection(self, value: [Share]) -> Bool {

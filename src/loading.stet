@@ -499,7 +499,7 @@ fn sources_of(tree: Tree, id: Id, region: Region) -> List<Id> {
   if tree.kind(id) != :call { return [] }
   if library.called(tree, id) is :function(:copies) { return tree.children_as(id, :argument) }
   if not library.is_appending(tree, id) { return [] }
-  list = tree.all(tree.region(id), :load)[0]
+  [list, ..] = tree.all(tree.region(id), :load) else return []
   tree.path_up(id)
     .filter(outer => region.has(outer) and tree.kind(outer) == :for_loop)
     .filter(for_loop => not tree.is_set_since(for_loop, list))

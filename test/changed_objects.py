@@ -101,6 +101,15 @@ for r in rows:
 print(total, by_site, summaries)
 """, "in 1 pass.")
 
+# A number or a text isn't taken for the collection beside it.
+TAGGED = "rows = [dict(r, temp=int(r['temp']), tags=r['state'].split()) for r in csv.DictReader(open('log.csv'))]\nstep = 2"
+for updating in [
+    "for n, r in enumerate(rows):\n    n += step\n    print(n)",
+    "for r in rows:\n    temp = r['temp']\n    temp *= step\n    print(temp)",
+    "for site, r in {r['site']: r for r in rows}.items():\n    site += ':'\n    print(site, r)",
+]:
+    expect_same(f"{TAGGED}\n{updating}")
+
 # A summary can keep a field beside lists of its own.
 for summing in [
     "report = {'most': rows[0]['fuel'], 'sites': {}}\nfor r in rows: report['sites'].setdefault(r['site'], []).append(1)",

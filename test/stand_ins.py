@@ -57,6 +57,9 @@ for use in ["import queue\nqueue.Queue().queue.extend(rows)", "first, *rest = sa
     expect_refusal(f"LOAD\n{use}", "as a real list")
 expect_same("import os, tempfile\nrows = list(open('log.csv'))\ntempfile.TemporaryFile('w').writelines(rows)\nprint(os.linesep.join(rows))")
 
+# A load can append to something that has no name.
+expect_same("rows = [[].append(1) or line for line in open('log.csv')]\nprint(len(rows))")
+
 # A line of text isn't a list of records.
 for line in ["open('log.csv').readline()", "next(open('log.csv'))", "open('log.csv').read(30)"]:
     for sliced in "[1:]", "[1:][1:]":
