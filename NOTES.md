@@ -5,6 +5,10 @@
 - Is printing an unrecognized effect? It's taken to be one, so a loop that prints keeps a pass to itself.
 - Is a scan "still to come" if it was merged into a pass that has already run? It's taken not to be, since the script can then do all that the original did.
 - Is a pass's reason "true" if the dependency that it names is only a cautious guess? It's taken to be, in the four ways listed below, since a wrong guess the other way would change a report.
+- Should the new script check every record before it does anything else? It doesn't, since that costs a pass. So with a bad record after the first thousand, it may empty its old report or send some alerts before it fails, or never fail at all, where the original would have stopped at the load.
+- Should a dict or a set with a key for each record, such as `{r["id"]: r for r in rows}`, be listed as held in memory? It isn't, since it can't be told from a total for each site, but it can hold the whole log.
+- Should a script be refused if unrecognized code may change its records, or what its load uses? It isn't, since most such calls only read, and README.md says what's assumed. `bisect.insort(skipped, …)` after the load does change the report.
+- Should a calculation with a `while` loop wait for each line above it that may exit? It doesn't, since that can cost a pass. So it can loop for ever on an option, such as a step of 0, that the original would have rejected first.
 - Does `except OSError` catch "only failures to open a file"? It's taken to, as are `IOError`, `EnvironmentError`, `FileNotFoundError`, `PermissionError`, `IsADirectoryError` and `NotADirectoryError`. A failure to read that comes after the first thousand records may miss such a handler.
 
 ## Rules that must always hold
@@ -13,10 +17,10 @@
 3. A calculation never shares a pass with one whose final result it needs.
 4. A loop with unrecognized effects is never merged.
 5. There are no more passes than the dependencies force, and the reason given for each is true.
-6. The log isn't held in memory. Where a scan still collects its items in a list, the explanation says so.
+6. The log isn't held in memory. Where a scan or the load still collects items in a list, or a loop adds them to a text, the explanation says so.
 7. The original script is never run and never overwritten.
 8. Running a rewritten script never loses a record that the original would have kept, within the limit that README.md gives.
-9. Searching a list never makes the number of readings grow with the size of the log.
+9. Searching a list, or asking for its length or its ends, never makes the number of readings grow with the size of the log.
 10. A refusal gives the real cause, and the line to change.
 
 ## Other rules
@@ -25,17 +29,20 @@
 - The first thousand records are also read where the load used to be. Lines that are added to a file of the log after it's first read are left out.
 - A scan may still be to come if any way through the script leads to one, whatever its conditions are. Any call may raise, any handler may catch that, and any `with` but a file's may swallow it. If the list is passed to an `async def`, a scan may be to come until the load's block ends.
 - The guard is released before a statement, at the end of a `with`'s body, or right after the expression that has the last scans. So it still holds in a condition or a `with` item that's reached without passing one of those, in a `with` that an exception leaves before its last scan, and all through an `async for`, an `async with` or a `try` with `except*` that has a scan. A function only releases it if its call is the statement's one scan, and no scan can follow however the call ends.
-- A script that's stopped to save its log runs no handlers, `finally` blocks or exit functions. Its other files are flushed.
+- A script that's stopped, to save its log or by one of its checks, runs no handlers, `finally` blocks or exit functions. Its other files are flushed. A bad record stops it in that way if the scan is in a function that's passed the list, or in a `try` or a `with` that the load isn't in, other than a file's.
 - Before a script gives up its log after the last scan, any load or filter that hasn't been through every record is run to its end. A bad record then stops it, as it would have stopped the original. If such a filter is made after the log has been changed, it can't be run, so the script stops before a second change.
 - A log of several files is read once more if the script writes a file before the first full reading, to find out which files they are. If there's a handler for a missing file, that reading is always made, where the load used to be.
 - A handler also ends by exiting if it calls argparse's `error` or `exit`, or a function of the script's that always exits. One in a function whose result is the log can't return. The list can't be scanned in a handler or the `finally` of its load's `try`.
 - If every calculation in the first shared pass may wait for an unmerged scan, its reason says that they don't wait for "other merged ones".
-- A line that only works out a value is repeated inside a calculation that needs it early. Any other line that may change an input makes the calculation wait for it.
+- A line that only works out a value is repeated inside a calculation that needs it early. Any other line that may change an input makes the calculation wait for it. So does one that makes a table which the result holds and the script changes, or that sets a variable which a lambda keeps for later.
 - Dependencies are found cautiously, in four ways. All that a statement sets needs all that it reads. Two names that share an object anywhere do so on every line. A change to a collection may change whatever was taken from it, and a record's field counts as the record. Unrecognized code may change whatever it was given, or one of the script's functions changes. "Needs" and "may change" in the explanation mean no more than that.
+- `+=` and the like on a part of some JSON, or on an option, may count as changing a collection. A property or an operator of the script's own classes counts as a call.
 - Looking up a key in a `defaultdict` counts as changing it. `.get` doesn't.
-- A scan that depends on an enclosing loop's variable reads the log each time around, and so does each scan in a function that's passed the list. A loop inside an `if` is only merged if the script's last scans are all in that branch, and one inside a `try` only if the load is too.
+- A scan that depends on an enclosing loop's variable reads the log each time around, and so does each scan in a function that's passed the list, and each that makes a new collection. The list's length and its ends are only read once. A loop inside an `if` is only merged if the script's last scans are all in that branch, and one inside a `try` only if the load is too.
 - A scan in a generator or a lambda that's kept for later needs a real list, even if it's handed on through `enumerate` or `map`.
-- A filter's list is still built if something needs it as a list, or if its inputs may change before its last scan.
+- A filter's list is still built if something needs it as a list, or if its inputs may change before its last scan. Decimal's settings count as an input of any arithmetic, and the locale and the time zone of any work on dates. A script that changes one of those after its load has used it is refused.
+- A load is refused if it carries a variable over to the next time that it runs, changes a record after appending or yielding it, or puts an iterator in a record.
+- `heapq.nlargest` and `nsmallest` may put values in another order if one is NaN and they're asked for all the values that there are.
 - A search is an `in` or a `not in`, here or in a function that's passed the list. It builds the filter's list if the loop around it may get longer with the log. `any`, `all` and `next` count too, when they're called for each record. Other scans inside a loop still read the log each time around.
 - Scripts that use `eval`, `exec`, `globals()`, `locals()`, `vars()`, `import *` or a name of the added helpers, such as `_log`, are refused. So is one that compares records with `is`, or whose functions use the list without being passed it.
 - A script has to be UTF-8, in syntax that the Python this was built with can read. The new one has plain line ends.
