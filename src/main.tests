@@ -255,3 +255,54 @@ test "a load inside any other try is refused for that" with scenarios {
     expect refused.stderr.contains("line 2: `temps` is loaded inside this `try`")
   })
 }
+
+test "checking the load before a report is emptied isn't a pass" with scenarios {
+  expect_answer(
+    """
+      import csv, sys
+      with open(sys.argv[1]) as f:
+          temps = [float(r["temp"]) for r in csv.DictReader(f)]
+      with open("report.txt", "w") as out:
+          out.write("Generator report\\n")
+          out.write(f"\{len(temps)} readings, hottest \{max(temps)}\\n")
+
+      """,
+    """
+      The script loads `temps` on line 3, and has 2 scans of it. The rewrite streams it in 1 pass.
+
+      Pass 1 is needed for the calculations that don't have to wait for others.
+        line 6    count           `len(temps)`
+        line 6    extreme         `max(temps)`
+
+      """,
+  )
+}
+
+test "nor is checking a filter" with scenarios {
+  expect_answer(
+    """
+      import csv, sys
+      with open(sys.argv[1]) as f:
+          rows = list(csv.DictReader(f))
+      hot = [r for r in rows if float(r["temp"]) > 90]
+      print(len(rows))
+      with open("report.txt", "w") as out:
+          for r in hot:
+              out.write(r["id"] + "\\n")
+
+      """,
+    """
+      The script loads `rows` on line 3, and has 3 scans of it. The rewrite streams it in 2 passes.
+
+      Pass 1 is needed for the calculations that don't have to wait for others.
+        line 5    count           `len(rows)`
+
+      Pass 2 is needed by itself, because `out.write(r["id"] + "\\n")` on line 8 has effects that aren't recognized.
+        line 7    loop            `for r in hot: ...`
+
+      Done to each record on its way, with no pass of its own:
+        line 4: `hot`
+
+      """,
+  )
+}
