@@ -20,11 +20,13 @@ fn guarded_statements(tree: Tree, survey: Survey) -> List<Id> {
 }
 
 // Makes the guard, and tells it of the files that the script opens before it fills the list.
-pub fn opening(script: Script, survey: Survey) -> List<Edit> {
+pub fn opening(script: Script, survey: Survey, schedule: Schedule) -> List<Edit> {
   tree = script.tree
   first = guarded_statements(tree, survey)[0]
-  is_several = survey.load.has_several_files(script, survey.block)
-  guard = "_guard = _Guard({if is_several { "has_several_files=True" } else { "" }})"
+  var options = List<Str>()
+  if survey.load.has_several_files(script, survey.block) { options.push("has_several_files=True") }
+  if leaves_trace(script, survey, schedule) { options.push("leaves_trace=True") }
+  guard = "_guard = _Guard({options.join(", ")})"
   var changes: List<Edit> = [edits.before(tree, first, "{guard}\n{edits.indentation(tree, first)}")]
   for step in survey.load.steps.filter(step => step != survey.load.filling.step) {
     for path in opened_paths(tree, survey.block.steps[step].region) {
@@ -33,6 +35,36 @@ pub fn opening(script: Script, survey: Survey) -> List<Edit> {
   }
 
   changes
+}
+
+// A bad record's error comes later than it did. This says whether code that runs after the error
+// could tell, because the lines in between do more than print and set variables of their own.
+fn leaves_trace(script: Script, survey: Survey, schedule: Schedule) -> Bool {
+  tree = script.tree
+  steps = survey.block.steps
+  first = survey.load.filling.step + 1
+  end = if survey.lists.filters.is_empty() and schedule.plan.passes.first() is some(pass) {
+    pass.step
+  } else {
+    (schedule.calculations.last()?.step else 0) + 1
+  }
+
+  if end <= first { return false }
+  between = Region { first: steps[first - 1].region.after, after: steps[end - 1].region.after }
+  done = script.effects([between], [survey.load.filling.list])
+  guarded = guarded_statements(tree, survey)
+  is_seen_outside = done.regions
+    .flat_map(region => tree.bound_in(region))
+    .any(
+      set => (tree.variables[set].bindings + tree.variables[set].reads).any(
+        id => not guarded.any(statement => tree.contains(statement, id))
+      )
+    )
+
+  is_seen_outside
+    or not done.changes.is_empty()
+    or may_change_files(script, between)
+    or done.others.any(other => tree.keyword(other.0, "file") is not none)
 }
 
 fn opened_paths(tree: Tree, region: Region) -> List<Id> {

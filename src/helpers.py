@@ -8,6 +8,7 @@ import itertools as _itertools
 import math as _math
 import os as _os
 import queue as _queue
+import stat as _py_stat
 import sys as _sys
 import threading as _threading
 import weakref as _weakref
@@ -20,9 +21,10 @@ class _Log:
     """
     BATCH_SIZE = 1000
     last_lent = [], "[]"
+    number = -1  # A filter's number is its step in the script, and the load comes before them all.
 
     def __init__(self, read, guard, reads_all=False):
-        self.read, self.guard, self.size, self.checksums, self.known = read, guard, None, [], {}
+        self.read, self.guard, self.size, self.checksums, self.known = read, guard, None, {}, {}
         guard.folder = guard.folder or _Guard.working_folder()
         for _ in self.batches():  # A missing file is reported here, as it was before.
             if not reads_all:
@@ -43,13 +45,11 @@ class _Log:
             try:
                 batch = self.guard.load(_itertools.islice(records, self.BATCH_SIZE))
             except _py.Exception as error:
-                if index < _py.len(self.checksums):  # These records could be read before.
+                if index in self.checksums:  # These records could be read before.
                     self.guard.stop(f"the log changed while this script was reading it: {error!r}")
                 raise
             checksum = _py.hash(_py.repr(batch))
-            if index == _py.len(self.checksums):
-                self.checksums.append(checksum)
-            elif self.checksums[index] != checksum:
+            if self.checksums.setdefault(index, checksum) != checksum:
                 self.guard.stop("the log changed while this script was reading it")
             if _py.len(batch) < self.BATCH_SIZE:
                 self.size = index * self.BATCH_SIZE + _py.len(batch)
@@ -81,6 +81,17 @@ class _Filter:
     def __iter__(self):
         for record in self.guard.filtering(self.number, self.select(self.records)):
             yield from _Log.lend([record])
+
+    def made_from(self, log):
+        source = self.records.made_from(log) if _py.isinstance(self.records, _Filter) else log
+        return self.guard.filtering(self.number, self.select(source))
+
+    def check(self, log):
+        _Watch.state.is_checking = True
+        try:
+            _count(self.made_from(log))
+        except _py.BaseException as error:
+            self.guard.outcomes[self.number] = error
 
 
 class _Uncaught:
@@ -157,11 +168,14 @@ class _Calculation:
         self.paused.get()
 
     def work(self, calculate):
-        _Watch.state.is_calculating = True
+        _Watch.state.is_calculating, _Watch.state.early_filters = True, []
         try:
             self.value = calculate(_itertools.chain.from_iterable(_py.iter(self.next_batch, None)))
         except _py.BaseException as error:
             self.error = error
+        for records in _py.reversed(_Watch.state.early_filters):  # The log may be gone by the time that they're made.
+            with _contextlib.suppress(_py.BaseException):
+                _count(records)
         self.is_done = True
         self.paused.put(None)
 
@@ -191,15 +205,17 @@ class _Calculation:
 class _Guard:
     """Keeps the log's files where they were and as they were, until it's released.
 
-    The original got no further than its load or a filter if a record was bad, and so kept its log.
-    Even after the release, then, a file is only given up once those have been through every record.
+    The original got no further than its load or a filter if a record was bad, and so kept every file.
+    Even after the release, then, no file's contents are given up until those have been through every record.
     """
     active = []
 
-    def __init__(self, has_several_files=False):
-        self.has_several_files, self.is_released, self.has_given_up = has_several_files, False, False
+    def __init__(self, has_several_files=False, leaves_trace=False):
+        self.has_several_files, self.leaves_trace = has_several_files, leaves_trace
+        self.is_released = self.has_given_up = False
         self.folder = self.log = self.raised = None
-        self.filters, self.finished = [], _py.set()
+        self.filters, self.checking = [], _threading.Lock()
+        self.outcomes = {}  # By its number, the error that ended the load or a filter, or None for a filter that finished.
         self.paths = {}  # The real path of each name that the load opens.
         self.sizes = {}  # Each file's size when it was loaded, by its identity.
         self.parts = {}  # The log's name, by the identity of each file, link and folder that leads to it.
@@ -210,7 +226,7 @@ class _Guard:
 
     def __exit__(self, raised, *_):
         self.is_released, self.raised = True, raised
-        if not self.unfinished():
+        if self.is_checked():
             _Guard.active.remove(self)
 
     def release(self, value=None):
@@ -218,12 +234,32 @@ class _Guard:
         return value
 
     def filtering(self, number, records):
-        """Passes on a filter's records, and notes it if they're all taken."""
-        return _itertools.chain(records, _py.iter(lambda: self.finished.add(number), None))
+        """Passes on a filter's records, and notes how they end."""
+        def noted():
+            try:
+                for record in records:
+                    yield record
+            except (_py.Exception, _py.SystemExit) as error:
+                self.outcomes[number] = error
+                raise
+            self.outcomes[number] = None
+
+        passed_on = noted()
+        if _Watch.state.is_calculating and _py.all(each.number != number for each in self.filters):
+            _Watch.state.early_filters.append(passed_on)
+        return passed_on
 
     def unfinished(self):
         log = [self.log] if self.log and self.log.size is None else []
-        return log + [each for each in self.filters if each.number not in self.finished]
+        return [each for each in log + self.filters if each.number not in self.outcomes]
+
+    def first_error(self):
+        """Returns the error that the original would have stopped at, of those that are known."""
+        errors = (self.outcomes.get(each.number) for each in [_Log, *self.filters])
+        return _py.next((error for error in errors if error is not None), None)
+
+    def is_checked(self):
+        return not self.unfinished() and self.first_error() is None
 
     def load(self, records):
         """Runs the load's own code. The files that it opens meanwhile are the log."""
@@ -286,28 +322,44 @@ class _Guard:
 
     def check(self, status, verb, start):
         """Stops the script if it mustn't change a file from the byte `start` on."""
-        if self.is_released and start >= status.st_size:
-            return
-        if self.has_several_files and self.log in self.unfinished():
-            self.finish(self.log)  # Only a full reading finds them all.
         identity = _Watch.identity(status)
-        if identity not in self.parts or start >= self.sizes.get(identity, _math.inf):
+        has_unknown_files = self.has_several_files and self.log in self.unfinished()
+        if start >= status.st_size or (verb == "emptying" and not status.st_size and identity not in self.parts):
+            if has_unknown_files:
+                self.sizes.setdefault(identity, status.st_size)  # It may turn out to be one of the log's.
             return
-        if not self.is_released:
+        if has_unknown_files:
+            self.finish()  # Only a full reading finds them all.
+        is_log = identity in self.parts and start < self.sizes.get(identity, _math.inf)
+        if is_log and not self.is_released:
             _Watch.stop(f"stopped before {verb} the log {self.parts[identity]!r}, since a scan of it may still be to come")
-        while unfinished := self.unfinished():
-            self.finish(unfinished[-1])
-        self.has_given_up = True
+        if not is_log and not status.st_size and not _py_stat.S_ISDIR(status.st_mode):
+            return
+        if is_log or not self.has_given_up:
+            self.finish()
+        error = self.first_error()
+        if _py.type(error) is self.raised and not self.leaves_trace:
+            self.log, self.filters, self.outcomes = None, [], {}  # The script has had this error, as the original did.
+        elif error is not None:
+            _Watch.stop(f"stopped before {verb} a file, since a record couldn't be read or filtered: {error!r}")
+        self.has_given_up = self.has_given_up or is_log
 
-    def finish(self, records):
-        try:
-            _count(records)
-        except (_py.Exception, _py.SystemExit) as error:
-            if _py.isinstance(error, _py.SystemExit) and not self.has_given_up:
-                raise
-            if _py.type(error) is not self.raised or self.has_given_up:
-                self.stop(f"stopped before changing a file, since a record couldn't be read or filtered: {error!r}")
-            self.log, self.filters = None, []  # The script has had this error, as the original did.
+    def finish(self):
+        """Takes the load and the filters through every record in one reading, unless they all have been."""
+        with self.checking:
+            if not self.unfinished() or _Log.number in self.outcomes:
+                return
+            reading = _Pass(self.log)
+            for each in self.unfinished():
+                if each is not self.log:
+                    reading.add(each.check)
+            _Watch.state.is_checking = True
+            try:
+                reading.run()
+            except (_py.Exception, _py.SystemExit) as error:
+                self.outcomes[_Log.number] = error
+            finally:
+                _Watch.state.is_checking = False
 
     def stop(self, reason):
         if self.has_given_up:
@@ -324,7 +376,7 @@ class _Watch:
 
     class State(_threading.local):
         loading = None  # The guard whose load this thread is running.
-        is_in_open = is_stopping = is_calculating = False
+        is_in_open = is_stopping = is_calculating = is_checking = False
 
     WHOLE, END = -1, _math.inf  # Where a change starts.
     real_open = _py.staticmethod(_py.open)
@@ -347,6 +399,10 @@ class _Watch:
 
         @_atexit.register
         def finish():
+            for raw, file in [*_Watch.files.items()]:  # Python only closes them once nothing is watching.
+                with _contextlib.suppress(_py.Exception):
+                    if _Watch.is_unsafe_to_flush(raw):
+                        file().flush()
             checks.clear()
             _sys.unraisablehook = complain
             for names, name in replaced:
@@ -414,12 +470,14 @@ class _Watch:
 
     @_py.staticmethod
     def on_rename(source, target, source_folder, target_folder):
+        if _os.path.basename(_os.path.dirname(_os.fsdecode(target))) == "__pycache__":  # An import does this.
+            return
         _Watch.on_remove(source, source_folder, "moving")
         _Watch.on_remove(target, target_folder, "replacing")
 
     @_py.staticmethod
     def check(file, verb, start, **options):
-        if not _Guard.active or _Watch.state.loading or _Watch.state.is_stopping:
+        if not _Guard.active or _Watch.state.loading or _Watch.state.is_stopping or _Watch.state.is_checking:
             return
         try:
             status = _os.stat(file, **options)
@@ -436,13 +494,19 @@ class _Watch:
         logs = {identity for guard in [*_Guard.active] for identity in [*guard.parts]}
         for raw, file in [*_Watch.files.items()]:
             with _contextlib.suppress(_py.Exception):
-                if _Watch.identity(_os.fstat(raw.fileno())) not in logs:
+                if _Watch.identity(_os.fstat(raw.fileno())) not in logs and not _Watch.is_unsafe_to_flush(raw):
                     file().flush()
         with _contextlib.suppress(_py.Exception):
             _sys.__stdout__.flush()
         with _contextlib.suppress(_py.OSError):
             _os.write(2, f"single-pass: {reason}\n".encode(errors="replace"))
         _os._exit(1)
+
+    @_py.staticmethod
+    def is_unsafe_to_flush(raw):
+        """Says whether a file's buffer may write over its contents, while a record may still be bad."""
+        start = _Watch.END if "a" in raw.mode else 0 if raw.readable() else raw.tell()
+        return start < _os.fstat(raw.fileno()).st_size and not _py.all(guard.is_checked() for guard in [*_Guard.active])
 
     @_py.staticmethod
     def identity(status):

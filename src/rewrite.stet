@@ -46,7 +46,7 @@ fn draft(script: Script, survey: Survey, schedule: Schedule) -> Draft {
 
   var changes = survey.block.steps.filter_map(step => edits.own_line(tree, step.statement))
   changes.append(helper_edits(tree))
-  changes.append(guarding.opening(script, survey))
+  changes.append(guarding.opening(script, survey, schedule))
   changes.append(writer.load_edits())
   for step in survey.lists.conversions { changes.push(writer.conversion_edit(step)) }
   for filter in survey.lists.filters { changes.push(writer.filter_edit(filter)) }
