@@ -260,6 +260,32 @@ pub fn Script.effects(
   effects
 }
 
+// Returns what may be done to objects once a region has run, whether or not that's in its block.
+// `whole` is the effects of the whole script.
+pub fn Script.effects_after(self, whole: Effects, region: Region) -> Effects {
+  function = sharing.function_around(@tree, region.first)
+  next_call = if function == 0 {
+    List<Change>()
+  } else {
+    @effects([@tree.region(function)]).changes
+  }
+
+  Effects {
+    regions: [],
+    functions: [],
+    others: whole.others.filter(other => may_follow(@tree, other.0, region)),
+    changes: @changes.filter(change => may_follow(@tree, change.at, region)) + next_call,
+  }
+}
+
+fn may_follow(tree: Tree, id: Id, region: Region) -> Bool {
+  id >= region.after or tree.path_up(id).any(outer => match tree.kind(outer) {
+    :function | :lambda => not tree.contains(outer, region.first)
+    :for_loop | :while_loop => outer < region.first and tree.contains(outer, region.first)
+    else => false
+  })
+}
+
 pub fn Effects.covers(self, id: Id) -> Bool { @regions.any(region => region.has(id)) }
 
 pub fn Script.may_run(self, outer: Id, inner: Id) -> Bool {

@@ -256,9 +256,7 @@ fn Report.assumptions(self) -> List<Text> {
 fn Report.assumptions_of_load(self) -> List<Text> {
   tree = @script.tree
   steps = @survey.block.steps
-  inputs = @survey.loading_steps()
-    .flat_map(step => tree.inputs(steps[step].region) + steps[step].effects.called_inputs)
-    .filter(name => tree.variable(name) != @survey.load.filling.list)
+  inputs = @survey.loading_inputs(tree)
     .filter(name => @script.may_be_collection(sharing.shares(tree, name)))
   var notes = Set<Text>()
   for step in steps[@survey.load.filling.step + 1..] {

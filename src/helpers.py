@@ -4,6 +4,7 @@ import builtins as _py
 import collections as _collections
 import contextlib as _contextlib
 import contextvars as _contextvars
+import copy as _py_copy
 import itertools as _itertools
 import math as _math
 import os as _os
@@ -11,6 +12,7 @@ import queue as _queue
 import stat as _py_stat
 import sys as _sys
 import threading as _threading
+import types as _py_types
 import weakref as _weakref
 
 
@@ -23,8 +25,9 @@ class _Log:
     last_lent = [], "[]"
     number = -1  # A filter's number is its step in the script, and the load comes before them all.
 
-    def __init__(self, read, guard, reads_all=False):
+    def __init__(self, read, guard, reads_all=False, inputs_change=False):
         self.read, self.guard, self.size, self.checksums, self.known = read, guard, None, {}, {}
+        self.frozen_read, self.inputs_change = _Frozen(inputs_change).function(read), inputs_change
         guard.folder = guard.folder or _Guard.working_folder()
         for _ in self.batches():  # A missing file is reported here, as it was before.
             if not reads_all:
@@ -35,12 +38,14 @@ class _Log:
         for batch in self.batches():
             yield from _Log.lend(batch)
 
-    def through(self, convert):
-        return _Log(lambda: convert(self.read()), self.guard)
+    def through(self, convert, inputs_change=False):
+        read = self.read
+        return _Log(lambda: convert(read()), self.guard, inputs_change=inputs_change)
 
-    def batches(self):
+    def batches(self, is_frozen=False):
         _Log.check_unchanged(*_Log.last_lent)  # A loop that ends with a break skips its own check.
-        records = _itertools.islice(self.read(), self.size)
+        records = _itertools.islice(self.frozen_read() if is_frozen else self.read(), self.size)
+        is_comparable = not (is_frozen and self.inputs_change) or self.guard.has_given_up  # A copy may print differently.
         for index in _itertools.count():
             try:
                 batch = self.guard.load(_itertools.islice(records, self.BATCH_SIZE))
@@ -49,7 +54,7 @@ class _Log:
                     self.guard.stop(f"the log changed while this script was reading it: {error!r}")
                 raise
             checksum = _py.hash(_py.repr(batch))
-            if self.checksums.setdefault(index, checksum) != checksum:
+            if is_comparable and self.checksums.setdefault(index, checksum) != checksum:
                 self.guard.stop("the log changed while this script was reading it")
             if _py.len(batch) < self.BATCH_SIZE:
                 self.size = index * self.BATCH_SIZE + _py.len(batch)
@@ -73,9 +78,9 @@ class _Log:
 class _Filter:
     """Stands in for a list that was made from the records."""
 
-    def __init__(self, records, number, select):
+    def __init__(self, records, number, select, inputs_change=False):
         self.records, self.number, self.select, self.guard = records, number, select, records.guard
-        self.known = {}
+        self.frozen_select, self.known = _Frozen(inputs_change).function(select), {}
         self.guard.filters.append(self)
 
     def __iter__(self):
@@ -84,7 +89,7 @@ class _Filter:
 
     def made_from(self, log):
         source = self.records.made_from(log) if _py.isinstance(self.records, _Filter) else log
-        return self.guard.filtering(self.number, self.select(source))
+        return self.guard.filtering(self.number, self.frozen_select(source))
 
     def check(self, log):
         _Watch.state.is_checking = True
@@ -92,6 +97,50 @@ class _Filter:
             _count(self.made_from(log))
         except _py.BaseException as error:
             self.guard.outcomes[self.number] = error
+
+
+class _Frozen:
+    """Makes functions that go on seeing the values which their variables have now.
+
+    The guard may run a load or a filter long after its last scan, when the script has moved on.
+    """
+
+    def __init__(self, copies_objects):
+        self.copies_objects, self.functions, self.copies = copies_objects, {}, {}
+
+    def function(self, original):
+        if original not in self.functions:
+            names, variables = _Frozen.names_in(original.__code__), {"__builtins__": _py, "__name__": __name__}
+            cells = [_py_types.CellType() for _ in original.__closure__ or []]
+            made = self.functions[original] = _py_types.FunctionType(original.__code__, variables, closure=(*cells,))
+            made.__defaults__ = (*(self.value(value, names) for value in original.__defaults__ or []),)
+            made.__kwdefaults__ = {name: self.value(value, names) for name, value in (original.__kwdefaults__ or {}).items()}
+            variables.update({name: self.value(_py.globals()[name], names) for name in names if name in _py.globals()})
+            for cell, source in _py.zip(cells, original.__closure__ or []):
+                with _contextlib.suppress(_py.ValueError):  # It has no value yet.
+                    cell.cell_contents = self.value(source.cell_contents, names)
+        return self.functions[original]
+
+    @_py.staticmethod
+    def names_in(code):
+        inner = [each for each in code.co_consts if _py.isinstance(each, _py_types.CodeType)]
+        return {*code.co_names}.union(*_py.map(_Frozen.names_in, inner))
+
+    def value(self, value, names):
+        if _py.isinstance(value, _py_types.FunctionType) and value.__globals__ is _py.globals():
+            return self.function(value)
+        if not self.copies_objects:
+            return value
+        if _py.isinstance(value, _py_types.ModuleType):
+            return _py_types.SimpleNamespace(**{name: self.copy(part) if name in names else part
+                                                for name, part in _py.vars(value).items()})
+        return self.copy(value)
+
+    def copy(self, value):
+        try:
+            return _py_copy.deepcopy(value, self.copies)
+        except _py.Exception:
+            return value
 
 
 class _Uncaught:
@@ -145,8 +194,8 @@ class _Pass:
         self.calculations.append(_Calculation(calculate))
         return self.calculations[-1].result
 
-    def run(self):
-        for batch in _itertools.chain(self.log.batches(), [None]):
+    def run(self, is_frozen=False):
+        for batch in _itertools.chain(self.log.batches(is_frozen), [None]):
             for calculation in self.calculations:
                 calculation.feed(batch)
 
@@ -355,7 +404,7 @@ class _Guard:
                     reading.add(each.check)
             _Watch.state.is_checking = True
             try:
-                reading.run()
+                reading.run(is_frozen=True)
             except (_py.Exception, _py.SystemExit) as error:
                 self.outcomes[_Log.number] = error
             finally:

@@ -1,6 +1,6 @@
 // Writes the streaming version of a script.
 import ./edits { Edit }
-import ./effects { Script }
+import ./effects { Effects, Script }
 import ./guarding
 import ./lists { Filter }
 import ./loading { Loader }
@@ -39,6 +39,7 @@ fn draft(script: Script, survey: Survey, schedule: Schedule) -> Draft {
     tree,
     survey,
     schedule,
+    whole: script.effects([tree.region(0)]),
     taken: Set.of(tree.variables.map(variable => "{variable.name}")),
   }
 
@@ -90,6 +91,7 @@ type Writer {
   tree: read Tree,
   survey: read Survey,
   schedule: read Schedule,
+  whole: Effects,
   taken: Set<Text>,
   selectors: Map<Size, Text> = Map(),  // The function that each step's filtering loop has become.
   functions: Map<Size, Text> = Map(),  // The function that each merged calculation has become.
@@ -112,6 +114,14 @@ fn kept_values(tree: Tree, variables: [Var]) -> List<Text> {
   names =
     variables.map(variable => "{tree.variables[variable].name}={tree.variables[variable].name}")
   Set.of(names).keys()
+}
+
+// The guard may have to check a load or a filter after its last scan. This returns the argument
+// that has it copy the step's inputs, if their objects may have been changed by then.
+fn Writer.copying(self, step: Size, inputs: [Id]) -> Text {
+  later = @script.effects_after(@whole, @survey.block.steps[step].region)
+  may_change = inputs.any(name => not @script.watch(name).possible_changes(@tree, later).is_empty())
+  if may_change { ", inputs_change=True" } else { "" }
 }
 
 // Replaces the step that fills the list with a generator that does all the steps of the load.
@@ -154,7 +164,8 @@ fn Writer.load_edits(edit self) -> List<Edit> {
   // A handler has to hear of any file that's missing, and not only of the first.
   reads_all =
     load.is_tried(@script, @survey.block) and load.has_several_files(@script, @survey.block)
-  log = "_Log({reader}, _guard{if reads_all { ", reads_all=True" } else { "" }})"
+  copying = @copying(load.filling.step, @survey.loading_inputs(tree))
+  log = "_Log({reader}, _guard{if reads_all { ", reads_all=True" } else { "" }}{copying})"
   made + [edits.replacing(tree, statement, "{text}{indent}{list} = _log = {log}")]
 }
 
@@ -193,7 +204,12 @@ fn Writer.conversion_edit(edit self, step: Size) -> Edit {
     .join("")
   definition =
     "def {name}({list}):\n{indent}    for {record} in {list}:\n{body}{inner}yield {record}\n"
-  edits.replacing(tree, for_loop, "{definition}{indent}{list} = _log = _log.through({name})")
+  copying = @copying(step, @survey.loading_inputs(tree))
+  edits.replacing(
+    tree,
+    for_loop,
+    "{definition}{indent}{list} = _log = _log.through({name}{copying})",
+  )
 }
 
 // Replaces the step that fills a filter's list with a stand-in for the list.
@@ -203,11 +219,12 @@ fn Writer.filter_edit(edit self, filter: Filter) -> Edit {
   indent = edits.indentation(tree, statement)
   list = tree.name(filter.filling.binding)
   source = tree.name(filter.source.name)
+  copying = @copying(filter.filling.step, filter.inputs + filter.called_inputs)
   if filter.source.node != statement {
     return edits.replacing(
       tree,
       filter.source.node,
-      "_Filter({source}, {filter.filling.step}, lambda {source}: {selection(tree, filter, indent)})",
+      "_Filter({source}, {filter.filling.step}, lambda {source}: {selection(tree, filter, indent)}{copying})",
     )
   }
 
@@ -217,7 +234,7 @@ fn Writer.filter_edit(edit self, filter: Filter) -> Edit {
   edits.replacing(
     tree,
     statement,
-    "{definition}\n{indent}{list} = _Filter({source}, {filter.filling.step}, {selector})",
+    "{definition}\n{indent}{list} = _Filter({source}, {filter.filling.step}, {selector}{copying})",
   )
 }
 

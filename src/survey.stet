@@ -20,7 +20,7 @@ pub data Survey {
 pub data NoLog {}
 
 // The names that the rewrite adds, apart from those that it picks to suit the script.
-pub const reserved = "_Calculation _Filter _Guard _Listlike _Log _Pass _Uncaught _Watch _atexit _collections _contextlib _contextvars _count _guard _item _itertools _log _math _os _pass _py _py_stat _queue _recall _split_lines _sys _threading _weakref"
+pub const reserved = "_Calculation _Filter _Frozen _Guard _Listlike _Log _Pass _Uncaught _Watch _atexit _collections _contextlib _contextvars _count _guard _item _itertools _log _math _os _pass _py _py_copy _py_stat _py_types _queue _recall _split_lines _sys _threading _weakref"
 
 // `held` has the steps whose filters are known to need their lists, and why.
 pub fn Survey.of(script: Script, held: Map<Size, Obstacle> = Map()) -> Survey {
@@ -130,6 +130,15 @@ fn load_with_its_scans(
 
 // Returns the steps that are run again for each reading of the log.
 pub fn Survey.loading_steps(self) -> List<Size> { @load.steps + @lists.conversions }
+
+// Returns the names that those steps read, themselves or in the functions that they call.
+pub fn Survey.loading_inputs(self, tree: Tree) -> List<Id> {
+  @loading_steps()
+    .flat_map(
+      step => tree.inputs(@block.steps[step].region) + @block.steps[step].effects.called_inputs
+    )
+    .filter(name => tree.variable(name) != @load.filling.list)
+}
 
 fn Survey.check_settings(self, script: Script) {
   steps = @block.steps

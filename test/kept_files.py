@@ -197,6 +197,15 @@ expect_kept(filled(f"""
         FIRST
     {WRITE}
     """, FIRST=FIRST))
+expect_kept(f"""
+    class Site: pass
+    sites = dict(A=Site(), B=Site(), C=Site())
+    if sys.argv:
+        rows = [(sites[r['site']], int(r['temp'])) for r in csv.DictReader(open('log.csv'))]
+        for r in rows: print(r[1]); break
+    sites.clear()
+    {WRITE}
+    """)
 
 # It takes one reading for any number of filters and changes, and none if they've all been through.
 FILTERS = f"{ROWS}\n{HOT}\nids = [r['id'] for r in hot]\noff = [r for r in rows if r['state'] == 'off']"
