@@ -5,7 +5,6 @@
 - Is printing an unrecognized effect? It's taken to be one, so a loop that prints keeps a pass to itself.
 - Is a scan "still to come" if it was merged into a pass that has already run? It's taken not to be, since the script can then do all that the original did.
 - Is a pass's reason "true" if the dependency that it names is only a cautious guess? It's taken to be, in the four ways listed below, since a wrong guess the other way would change a report.
-- Should the new script check every record before it does anything else? It doesn't, since that costs a pass. So with a bad record after the first thousand, it may empty its old report or send some alerts before it fails, or never fail at all, where the original would have stopped at the load.
 - Should a dict or a set with a key for each record, such as `{r["id"]: r for r in rows}`, be listed as held in memory? It isn't, since it can't be told from a total for each site, but it can hold the whole log.
 - Should a script be refused if unrecognized code may change its records, or what its load uses? It isn't, since most such calls only read, and README.md says what's assumed. `bisect.insort(skipped, …)` after the load does change the report.
 - Should a calculation with a `while` loop wait for each line above it that may exit? It doesn't, since that can cost a pass. So it can loop for ever on an option, such as a step of 0, that the original would have rejected first.
@@ -22,6 +21,7 @@
 8. Running a rewritten script never loses a record that the original would have kept, within the limit that README.md gives.
 9. Searching a list, or asking for its length or its ends, never makes the number of readings grow with the size of the log.
 10. A refusal gives the real cause, and the line to change.
+11. A log that the original couldn't load or filter never costs a file's contents that the original would have kept, within the limit that README.md gives.
 
 ## Other rules
 - One log is streamed: the loaded list that's scanned most. Other files are loaded as before.
@@ -29,9 +29,11 @@
 - The first thousand records are also read where the load used to be. Lines that are added to a file of the log after it's first read are left out.
 - A scan may still be to come if any way through the script leads to one, whatever its conditions are. Any call may raise, any handler may catch that, and any `with` but a file's may swallow it. If the list is passed to an `async def`, a scan may be to come until the load's block ends.
 - The guard is released before a statement, at the end of a `with`'s body, or right after the expression that has the last scans. So it still holds in a condition or a `with` item that's reached without passing one of those, in a `with` that an exception leaves before its last scan, and all through an `async for`, an `async with` or a `try` with `except*` that has a scan. A function only releases it if its call is the statement's one scan, and no scan can follow however the call ends.
-- A script that's stopped, to save its log or by one of its checks, runs no handlers, `finally` blocks or exit functions. Its other files are flushed. A bad record stops it in that way if the scan is in a function that's passed the list, or in a `try` or a `with` that the load isn't in, other than a file's.
-- Before a script gives up its log after the last scan, any load or filter that hasn't been through every record is run to its end. A bad record then stops it, as it would have stopped the original. If such a filter is made after the log has been changed, it can't be run, so the script stops before a second change.
-- A log of several files is read once more if the script writes a file before the first full reading, to find out which files they are. If there's a handler for a missing file, that reading is always made, where the load used to be.
+- A script that's stopped, to save its log or by one of its checks, runs no handlers, `finally` blocks or exit functions. Its other files are flushed, unless that may write over their contents while a record may still be bad. A bad record stops it in that way if the scan is in a function that's passed the list, or in a `try` or a `with` that the load isn't in, other than a file's.
+- The check for bad records counts a link, and any folder that's moved or deleted as a whole, as having contents. So is a temporary file that the script has written, but not a module that Python saves in `__pycache__`.
+- A handler for a bad record's error can change files as it did in the original, if the script had only printed and set variables of the load's own block since the load. Otherwise the check stops it.
+- A filter that's never scanned, and is made after the log has been changed, can't be checked. The script stops before a second change to the log, and goes on with any other file, as rule 1 asks.
+- A log of several files is read once more if the script moves or deletes even an empty file before the first full reading, to find out which files they are. If there's a handler for a missing file, that reading is always made, where the load used to be.
 - A handler also ends by exiting if it calls argparse's `error` or `exit`, or a function of the script's that always exits. One in a function whose result is the log can't return. The list can't be scanned in a handler or the `finally` of its load's `try`.
 - If every calculation in the first shared pass may wait for an unmerged scan, its reason says that they don't wait for "other merged ones".
 - A line that only works out a value is repeated inside a calculation that needs it early. Any other line that may change an input makes the calculation wait for it. So does one that makes a table which the result holds and the script changes, or that sets a variable which a lambda keeps for later.
