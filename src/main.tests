@@ -306,3 +306,30 @@ test "nor is checking a filter" with scenarios {
       """,
   )
 }
+
+test "joining lists is planned like a sum" with scenarios {
+  expect_answer(
+    """
+      import json, sys
+      with open(sys.argv[1]) as f:
+          rows = [json.loads(line) for line in f]
+      alarms = \{}
+      for r in rows:
+          if r["site"] not in alarms:
+              alarms[r["site"]] = r["alarms"]
+          else:
+              alarms[r["site"]] += r["alarms"]
+      print(alarms)
+      print(max(len(r["alarms"]) for r in rows))
+
+      """,
+    """
+      The script loads `rows` on line 3, and has 2 scans of it. The rewrite streams it in 1 pass.
+
+      Pass 1 is needed for the calculations that don't have to wait for others.
+        line 5    grouped total   `for r in rows: ...`
+        line 11   extreme         `max(len(r["alarms"]) for r in rows)`
+
+      """,
+  )
+}
