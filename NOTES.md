@@ -22,6 +22,7 @@
 9. Searching a list, or asking for its length or its ends, never makes the number of readings grow with the size of the log.
 10. A refusal gives the real cause, and the line to change.
 11. A log that the original couldn't load or filter never costs a file's contents that the original would have kept, within the limit that README.md gives.
+12. A list that's changed inside a record by `+=` never gives a wrong report.
 
 ## Other rules
 - One log is streamed: the loaded list that's scanned most. Other files are loaded as before.
@@ -39,6 +40,7 @@
 - A line that only works out a value is repeated inside a calculation that needs it early. Any other line that may change an input makes the calculation wait for it. So does one that makes a table which the result holds and the script changes, or that sets a variable which a lambda keeps for later.
 - Dependencies are found cautiously, in four ways. All that a statement sets needs all that it reads. Two names that share an object anywhere do so on every line. A change to a collection may change whatever was taken from it, and a record's field counts as the record. Unrecognized code may change whatever it was given, or one of the script's functions changes. "Needs" and "may change" in the explanation mean no more than that.
 - `+=` and the like on a part of some JSON, or on an option, may count as changing a collection. A property or an operator of the script's own classes counts as a call.
+- If `+=`, `-=`, `*=`, `|=`, `&=` or `^=` is about to be done to a list, a dict or a set that's in a record or in a filter's item, the script stops, even if no later scan would see it. Adding an empty list doesn't count, and nor does finishing a record while it's loaded.
 - Looking up a key in a `defaultdict` counts as changing it. `.get` doesn't.
 - A scan that depends on an enclosing loop's variable reads the log each time around, and so does each scan in a function that's passed the list, and each that makes a new collection. The list's length and its ends are only read once. A loop inside an `if` is only merged if the script's last scans are all in that branch, and one inside a `try` only if the load is too.
 - A scan in a generator or a lambda that's kept for later needs a real list, even if it's handed on through `enumerate` or `map`.

@@ -83,6 +83,8 @@ pub fn Script.is_given(self, call: Id, name: Id) -> Bool {
   Reach.of(@flows, [sharing.holder_of(@tree, name)], :included).may_be(given)
 }
 
+pub fn Script.gives_away(self, objects: Reach) -> Bool { objects.may_hold(@given_away) }
+
 pub fn Script.may_be_iterator(self, id: Id) -> Bool { @iterators.may_be(sharing.shares(@tree, id)) }
 
 pub fn Script.may_hold_iterator(self, value: [Share]) -> Bool { @iterators.may_hold(value) }

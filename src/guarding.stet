@@ -20,12 +20,18 @@ fn guarded_statements(tree: Tree, survey: Survey) -> List<Id> {
 }
 
 // Makes the guard, and tells it of the files that the script opens before it fills the list.
-pub fn opening(script: Script, survey: Survey, schedule: Schedule) -> List<Edit> {
+pub fn opening(
+  script: Script,
+  survey: Survey,
+  schedule: Schedule,
+  tracks_owners: Bool,
+) -> List<Edit> {
   tree = script.tree
   first = guarded_statements(tree, survey)[0]
   var options = List<Str>()
   if survey.load.has_several_files(script, survey.block) { options.push("has_several_files=True") }
   if leaves_trace(script, survey, schedule) { options.push("leaves_trace=True") }
+  if tracks_owners { options.push("tracks_owners=True") }
   guard = "_guard = _Guard({options.join(", ")})"
   var changes: List<Edit> = [edits.before(tree, first, "{guard}\n{edits.indentation(tree, first)}")]
   for step in survey.load.steps.filter(step => step != survey.load.filling.step) {

@@ -5,6 +5,7 @@ import collections as _collections
 import contextlib as _contextlib
 import contextvars as _contextvars
 import copy as _py_copy
+import gc as _py_gc
 import itertools as _itertools
 import math as _math
 import os as _os
@@ -39,8 +40,12 @@ class _Log:
             yield from _Log.lend(batch)
 
     def through(self, convert, inputs_change=False):
-        read = self.read
-        return _Log(lambda: convert(read()), self.guard, inputs_change=inputs_change)
+        def converted(read=self.read):  # The load is done with a batch before any of it is converted.
+            records = read()
+            batches = _py.iter(lambda: [*_itertools.islice(records, _Log.BATCH_SIZE)], [])
+            return convert(_itertools.chain.from_iterable(batches))
+
+        return _Log(converted, self.guard, inputs_change=inputs_change)
 
     def batches(self, is_frozen=False):
         _Log.check_unchanged(*_Log.last_lent)  # A loop that ends with a break skips its own check.
@@ -53,6 +58,8 @@ class _Log:
                 if index in self.checksums:  # These records could be read before.
                     self.guard.stop(f"the log changed while this script was reading it: {error!r}")
                 raise
+            if self.guard.tracks_owners:
+                _Owned.add(batch)
             checksum = _py.hash(_py.repr(batch))
             if is_comparable and self.checksums.setdefault(index, checksum) != checksum:
                 self.guard.stop("the log changed while this script was reading it")
@@ -143,6 +150,46 @@ class _Frozen:
             return value
 
 
+class _Owned:
+    """Knows the records and the collections inside them, for as long as the script can reach them."""
+    CHANGEABLE = _py.list, _py.dict, _py.set, _collections.deque
+    PLAIN = {_py.str, _py.float, _py.int, _py.bool, _py.type(None)}
+    known, room = {}, 0  # Each is kept by its id, which nothing else can have meanwhile.
+
+    @_py.staticmethod
+    def check_sort(target, operand):
+        """Comes before a `+=` or the like whose target is one of them, if it's a collection at all."""
+        if _py.type(target) not in _Owned.PLAIN and _py.isinstance(target, _Owned.CHANGEABLE) and operand not in ([], ()):
+            _Calculation.fail("an update such as += would change a collection inside a record, and other scans "
+                              "wouldn't see that. Make it start from a copy")
+        return operand
+
+    @_py.staticmethod
+    def check_owner(target, operand):
+        """Comes before one whose target may also be a collection of the script's own."""
+        return _Owned.check_sort(target, operand) if _py.id(target) in _Owned.known else operand
+
+    @_py.staticmethod
+    def add(values):
+        known, plain, kind = _Owned.known, _Owned.PLAIN, _py.type
+        if _py.len(known) > _Owned.room:
+            for key in [*known]:
+                if _sys.getrefcount(known.get(key)) <= 2:  # Only this table and this call have it.
+                    known.pop(key, None)
+            _Owned.room = 2 * _py.len(known) + _Log.BATCH_SIZE
+        while values := [value for value in values if kind(value) not in plain and _py.id(value) not in known and (
+                _py.isinstance(value, (_Owned.CHANGEABLE, _py.tuple)) or _py.hasattr(kind(value), "__dataclass_fields__"))]:
+            known.update(_py.zip(_py.map(_py.id, values), values))
+            values = _py_gc.get_referents(*values)
+
+    @_py.staticmethod
+    def adding(records):
+        for record in records:
+            if _py.type(record) not in _Owned.PLAIN and _py.id(record) not in _Owned.known:
+                _Owned.add([record])
+            yield record
+
+
 class _Uncaught:
     """Keeps a bad record's error from the handlers around a scan, which weren't around the load."""
 
@@ -225,7 +272,7 @@ class _Calculation:
         for records in _py.reversed(_Watch.state.early_filters):  # The log may be gone by the time that they're made.
             with _contextlib.suppress(_py.BaseException):
                 _count(records)
-        self.is_done = True
+        self.is_done, self.error = True, _Watch.state.failure or self.error
         self.paused.put(None)
 
     def next_batch(self):
@@ -247,7 +294,8 @@ class _Calculation:
     @_py.staticmethod
     def fail(reason):
         if _Watch.state.is_calculating:
-            raise _Calculation.Failure(reason)
+            _Watch.state.failure = _Calculation.Failure(reason)  # A handler in the calculation may catch it.
+            raise _Watch.state.failure
         _Watch.stop(reason)
 
 
@@ -259,8 +307,8 @@ class _Guard:
     """
     active = []
 
-    def __init__(self, has_several_files=False, leaves_trace=False):
-        self.has_several_files, self.leaves_trace = has_several_files, leaves_trace
+    def __init__(self, has_several_files=False, leaves_trace=False, tracks_owners=False):
+        self.has_several_files, self.leaves_trace, self.tracks_owners = has_several_files, leaves_trace, tracks_owners
         self.is_released = self.has_given_up = False
         self.folder = self.log = self.raised = None
         self.filters, self.checking = [], _threading.Lock()
@@ -286,7 +334,7 @@ class _Guard:
         """Passes on a filter's records, and notes how they end."""
         def noted():
             try:
-                for record in records:
+                for record in _Owned.adding(records) if self.tracks_owners else records:
                     yield record
             except (_py.Exception, _py.SystemExit) as error:
                 self.outcomes[number] = error
@@ -425,6 +473,7 @@ class _Watch:
 
     class State(_threading.local):
         loading = None  # The guard whose load this thread is running.
+        failure = None
         is_in_open = is_stopping = is_calculating = is_checking = False
 
     WHOLE, END = -1, _math.inf  # Where a change starts.

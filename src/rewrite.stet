@@ -10,6 +10,7 @@ import ./schedule { Calculation, Schedule }
 import ./streams
 import ./survey { Survey, reserved }
 import ./tree { Id, Tree, Var }
+import ./updates { Updates }
 
 const helpers: [u8] = embed "helpers.py"
 
@@ -22,7 +23,7 @@ pub fn streaming_version(script: Script, survey: Survey, schedule: Schedule) -> 
   claim if succeeds { last guarding.enclosed returned text and text == result }
 
   Draft { text, merged } = draft(script, survey, schedule)
-  written = Tree.parse(text) catch e { panic("the rewrite isn't valid Python: {e.message}") }
+  written = parsed(text)
   if not Outline.of(written).follows(schedule.plan, merged) {
     panic("the rewrite doesn't have the passes that were planned")
   }
@@ -47,7 +48,8 @@ fn draft(script: Script, survey: Survey, schedule: Schedule) -> Draft {
 
   var changes = survey.block.steps.filter_map(step => edits.own_line(tree, step.statement))
   changes.append(helper_edits(tree))
-  changes.append(guarding.opening(script, survey, schedule))
+  updates = Updates.of(script, survey)
+  changes.append(guarding.opening(script, survey, schedule, updates.need_owners()))
   changes.append(writer.load_edits())
   for step in survey.lists.conversions { changes.push(writer.conversion_edit(step)) }
   for filter in survey.lists.filters { changes.push(writer.filter_edit(filter)) }
@@ -64,7 +66,13 @@ fn draft(script: Script, survey: Survey, schedule: Schedule) -> Draft {
   }
 
   changes.append(copy releases.ends)
-  Draft { text: edits.apply(tree.source, 0, tree.source.size, changes), merged: writer.merged() }
+  var text = edits.apply(tree.source, 0, tree.source.size, changes)
+  if updates.need_checks() { text = updates.applied(parsed(text)) }
+  Draft { text, merged: writer.merged() }
+}
+
+fn parsed(text: Str) -> Tree {
+  Tree.parse(text) catch e { panic("the rewrite isn't valid Python: {e.message}") }
 }
 
 // The helpers go after the script's docstring and its first imports.

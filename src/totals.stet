@@ -20,6 +20,7 @@ pub fn Totals.of(script: Script, survey: Survey, step: Size) -> Totals {
   for name in tree.inputs(for_loop.region) {
     variable = tree.variable(name)
     if totals.outputs.has(variable)
+        or survey.lists.variables().has(variable)
         or script.watch(name).visible_changes(tree, for_loop.effects).is_empty() {
       continue
     }

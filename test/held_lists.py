@@ -109,3 +109,13 @@ for body in [
 ]:
     check(LOAD + body, is_held=True)
 check(LOAD + "for r in rows:\n    line = ''\n    line += f'{r}'\n    print(line)", is_held=False)
+
+# Watching for a joined list holds no records, whether they're the log's or a filter's.
+ADDING = """totals = {'own': []}
+for r in rows:
+    if r['site'] in totals: totals[r['site']] += r['fuel']
+    else: totals[r['site']] = r['fuel']
+print(totals)"""
+PARSING = "rows = [json.loads(json.dumps(dict(site='A', fuel=2, cells=[line.split(',')]))) for line in lines]\n"
+for source in "open('log.csv')", "list(open('log.csv'))":
+    check(f"lines = {source}\n{PARSING}{ADDING}", is_held=False)

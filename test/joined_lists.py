@@ -116,10 +116,22 @@ for sites in 3, 1100:
         ("r['fuel']", "joined[site] += r['fuel']"),
         ("r['fuel']", "joined[site] *= -1; joined[site] -= r['fuel']"),
         ("r['alarms'][:]", "joined[site] += r['alarms']"),
+        ("r['alarms'] + r['none'] if site else r['none']", "joined[site] += r['alarms' if site else 'none']"),
+        ("json.loads('[]') if site else r['fuel']", "joined[site] += r['alarms' if site else 'fuel']"),
         ("r['none']", "joined[site] += r['none']"),
         ("{'name': site, 'alarms': [], 'fuel': 0}", "joined[site]['alarms'] += r['alarms']; joined[site]['fuel'] += r['fuel']"),
     ]:
         expect_same(f"{JSON}\n{joining(first, update)}\nprint(joined)\n{SIZES}", "in 1 pass.")
+
+# A record can still be finished off while it's loaded or filtered.
+FINISH = "r['alarms'] += r['unit']['alarms']"
+for making in [
+    f"{JSON}\nfor r in rows: {FINISH}",
+    f"def finish(r): {FINISH}\n{JSON}\nfor r in rows: finish(r)",
+    f"rows = []\nfor line in open('log.csv'):\n    r = json.loads(line)\n    {FINISH}\n    rows.append(r)",
+    f"lines = list(open('log.csv'))\nrows = []\nfor line in lines:\n    r = json.loads(line)\n    {FINISH}\n    rows.append(r)",
+]:
+    expect_same(f"{making}\n{SIZES}")
 
 # An update that's never reached stops nothing, and each part of one is worked out once, in its old order.
 expect_same(f"{JSON}\nif len(rows): sys.exit()\n{JOIN}")
