@@ -333,3 +333,56 @@ test "joining lists is planned like a sum" with scenarios {
       """,
   )
 }
+
+test "a dict of whole records is listed as held" with scenarios {
+  expect_answer(
+    """
+      import csv, sys
+      with open(sys.argv[1]) as f:
+          rows = list(csv.DictReader(f))
+      by_id = \{r["id"]: r for r in rows}
+      print(by_id["7"], len(rows))
+
+      """,
+    """
+      The script loads `rows` on line 3, and has 2 scans of it. The rewrite streams it in 1 pass.
+
+      Pass 1 is needed for the calculations that don't have to wait for others.
+        line 4    grouped total   `\{r["id"]: r for r in rows}`
+        line 5    count           `len(rows)`
+
+      Still held in memory:
+        line 4: `\{r["id"]: r for r in rows}` keeps a record for each distinct key.
+
+      """,
+  )
+}
+
+test "so is one that a loop fills, but not a dict of totals" with scenarios {
+  expect_answer(
+    """
+      import csv, sys
+      with open(sys.argv[1]) as f:
+          rows = list(csv.DictReader(f))
+      latest = \{}
+      for r in rows:
+          latest[r["site"]] = r
+      fuel = \{}
+      for r in rows:
+          fuel[r["site"]] = fuel.get(r["site"], 0) + float(r["fuel"])
+      print(latest, fuel)
+
+      """,
+    """
+      The script loads `rows` on line 3, and has 2 scans of it. The rewrite streams it in 1 pass.
+
+      Pass 1 is needed for the calculations that don't have to wait for others.
+        line 5    grouped total   `for r in rows: ...`
+        line 8    grouped total   `for r in rows: ...`
+
+      Still held in memory:
+        line 6: `latest[r["site"]] = r` keeps a record for each distinct key.
+
+      """,
+  )
+}
