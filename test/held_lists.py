@@ -49,7 +49,7 @@ for body in [
     f"print(sum([{FUEL}]), math.fsum({FUEL}), len([{FUEL}]), max([{FUEL}]), bool([{FUEL}]))",
     f"print(statistics.mean({FUEL}), statistics.fmean({FUEL}), statistics.stdev({FUEL}))",
     f"print(heapq.nlargest(3, ({FUEL})), rows[0], rows[-1], rows[:5], rows[-5:], all({FUEL}))",
-    "print(collections.Counter([r['site'] for r in rows]), {r['site'] for r in rows}, {r['site']: r for r in rows})",
+    "print(collections.Counter([r['site'] for r in rows]), {r['site'] for r in rows}, {r['site']: r['id'] for r in rows})",
     f"fuel = [{FUEL}]\nfull = list(filter(None, fuel[1:]))\nprint(sum(full), full[-1])",
     "on = []\nfor r in rows:\n    if r['fuel']: on.append(r)\nprint(len(on))\nfor r in on: print(r)",
     "for n, r in enumerate(rows[1:]): print(n, r)",
