@@ -5,7 +5,6 @@
 - Is printing an unrecognized effect? It's taken to be one, so a loop that prints keeps a pass to itself.
 - Is a scan "still to come" if it was merged into a pass that has already run? It's taken not to be, since the script can then do all that the original did.
 - Is a pass's reason "true" if the dependency that it names is only a cautious guess? It's taken to be, in the four ways listed below, since a wrong guess the other way would change a report.
-- Should a dict or a set with a key for each record, such as `{r["id"]: r for r in rows}`, be listed as held in memory? It isn't, since it can't be told from a total for each site, but it can hold the whole log.
 - Should a script be refused if unrecognized code may change its records, or what its load uses? It isn't, since most such calls only read, and README.md says what's assumed. `bisect.insort(skipped, …)` after the load does change the report.
 - Should a calculation with a `while` loop wait for each line above it that may exit? It doesn't, since that can cost a pass. So it can loop for ever on an option, such as a step of 0, that the original would have rejected first.
 - Does `except OSError` catch "only failures to open a file"? It's taken to, as are `IOError`, `EnvironmentError`, `FileNotFoundError`, `PermissionError`, `IsADirectoryError` and `NotADirectoryError`. A failure to read that comes after the first thousand records may miss such a handler.
@@ -16,7 +15,7 @@
 3. A calculation never shares a pass with one whose final result it needs.
 4. A loop with unrecognized effects is never merged.
 5. There are no more passes than the dependencies force, and the reason given for each is true.
-6. The log isn't held in memory. Where a scan or the load still collects items in a list, or a loop adds them to a text, the explanation says so.
+6. The log isn't held in memory. Where a scan or the load still collects items in a list, or keeps whole records by key, or a loop adds them to a text, the explanation says so.
 7. The original script is never run and never overwritten.
 8. Running a rewritten script never loses a record that the original would have kept, within the limit that README.md gives.
 9. Searching a list, or asking for its length or its ends, never makes the number of readings grow with the size of the log.
@@ -41,6 +40,7 @@
 - Dependencies are found cautiously, in four ways. All that a statement sets needs all that it reads. Two names that share an object anywhere do so on every line. A change to a collection may change whatever was taken from it, and a record's field counts as the record. Unrecognized code may change whatever it was given, or one of the script's functions changes. "Needs" and "may change" in the explanation mean no more than that.
 - `+=` and the like on a part of some JSON, or on an option, may count as changing a collection. A property or an operator of the script's own classes counts as a call.
 - If `+=`, `-=`, `*=`, `|=`, `&=` or `^=` is about to be done to a list, a dict or a set that's in a record or in a filter's item, the script stops, even if no later scan would see it. Adding an empty list doesn't count, and nor does finishing a record while it's loaded.
+- A whole record is an item of the load, unless that's plainly one field, or a dict or the like that a filter makes. So is a copy of one, a line that's stripped, split or parsed, anything that holds one, and what a library returns when it's given one. A value that a scan builds field by field isn't, and records that are only a dict's keys, as in a `Counter`, aren't listed.
 - Looking up a key in a `defaultdict` counts as changing it. `.get` doesn't.
 - A scan that depends on an enclosing loop's variable reads the log each time around, and so does each scan in a function that's passed the list, and each that makes a new collection. The list's length and its ends are only read once. A loop inside an `if` is only merged if the script's last scans are all in that branch, and one inside a `try` only if the load is too.
 - A scan in a generator or a lambda that's kept for later needs a real list, even if it's handed on through `enumerate` or `map`.

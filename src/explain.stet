@@ -1,6 +1,7 @@
 // Says what each pass of the rewritten script does, and why it's needed.
 import ./block { repeater }
 import ./effects { Script }
+import ./keeping
 import ./library
 import ./lists
 import ./plan { Reason }
@@ -10,6 +11,7 @@ import ./streams
 import ./survey { Survey }
 import ./tree { Id, Tree }
 import ./uses { Use }
+import ./whole { Records }
 
 type Report {
   script: read Script,
@@ -48,7 +50,7 @@ pub fn explanation(script: Script, survey: Survey, schedule: Schedule) -> Text {
     )
   text
     + section("Done to each record on its way, with no pass of its own", filters)
-    + section("Still held in memory", report.memory())
+    + section("Still held in memory", report.memory() + report.records_by_key())
     + section("Assumed", report.assumptions() + report.assumptions_of_load())
 }
 
@@ -152,6 +154,24 @@ fn Report.memory(self) -> List<Text> {
   }
 
   notes
+}
+
+// Lists of records for each key have been named already, if they're lengthened.
+fn Report.records_by_key(self) -> List<Text> {
+  tree = @script.tree
+  records = Records.of(@script, @survey)
+  var keepers = keeping.in_load(@script, records, @survey)
+  for use in @survey.uses.flat_map(use => lists.with_inner_scans(@script, use)) {
+    found = keeping.in_scan(@script, records, use)
+    keepers.append(
+      found.filter(keeper => not keeper.is_in_lists or kept_items(@script, use) is none)
+    )
+  }
+
+  Set.of(keepers.map(keeper => keeper.at))
+    .keys()
+    .sorted()
+    .map(id => "line {tree.line(id)}: {tree.quote(id)} keeps a record for each distinct key.")
 }
 
 // A function's code isn't edited, so it still builds every list that it did.

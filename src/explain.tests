@@ -102,3 +102,12 @@ test "a list is named however a loop adds to it" {
   expect explained("kept = []\ndef keep(r): kept.append(r)\nfor r in rows: {adding}\nprint(kept)")
     .contains("keeps every item")
 }
+
+test "a total of records that are numbers isn't a record" {
+  expect not explained("d = \{}\nfor r in rows: d[int(r)] = d.get(int(r), 0) + r").contains("held")
+}
+
+test "a list for each key is only named once" {
+  expect explained("d = \{}\nfor r in rows:\n  if r in d: d[r].append(r)\n  else: d[r] = [r]")
+    .ends_with("memory:\n  line 5: `d[r].append(r)` keeps every item that it's given.\n")
+}

@@ -76,7 +76,7 @@ fn start_of(script: Script, survey: Survey, loop_step: Size, variable: Var) -> S
 }
 
 // Finds the value in `x = value`, `x, y = value, other` or `x = y = 0`.
-fn first_value(tree: Tree, statement: Id, variable: Var) -> Id? {
+pub fn first_value(tree: Tree, statement: Id, variable: Var) -> Id? {
   if tree.kind(statement) != :assign { return none }
   value = tree.part(statement, :value)
   targets = tree.children_as(statement, :target)

@@ -52,7 +52,7 @@ class Index:
 for keeping in [
     "d = «{r['id']: VALUE for r in rows}»",
     "d = «dict((r['id'], VALUE) for r in rows)»",
-    "d = {}\n«d.update([(r['id'], VALUE) for r in rows])»",
+    "d = {}\n«d.update((r['id'], VALUE) for r in rows)»",
     "d = {}\nfor r in rows: «d[r['id']] = VALUE»",
     "d = {}\nfor n, r in enumerate(rows):\n    value = VALUE\n    «d.setdefault(n, value)»",
 ]:
@@ -74,6 +74,9 @@ for body in [
     "d = {}\nfor r in rows: «d |= {r['id']: r}»",
     "d = {}\nfor r in rows: «d = {**d, r['id']: r}»",
     "d = {}\nfor r in rows: «d.update({r['id']: r})»",
+    "d = {}\nfor r in rows: «d.setdefault(r['id'], {}).update(r)»",
+    "d = collections.defaultdict(dict)\nfor r in rows: «d[r['id']] |= r»",
+    "d = {}\nfor r in rows: d.update(r)",
     "d = {}\nfor r in rows: d.update(site=r['site'])",
     "d, e = {}, {}\nfor r in rows:\n    «d[r['id']] = r»\n    «e[r['site']] = r»\n    print(r['id'])",
     "d = collections.defaultdict(dict)\nfor r in rows: «d[r['site']][r['id']] = r»",
@@ -108,6 +111,8 @@ for body in [
     "s = set()\nfor line in rows: «s.add(line[:-1])»",
     "s = set()\nfor line in rows: «s |= {line}»",
     "d = {}\nfor line in rows:\n    cells = line.split(',')\n    «d[cells[0]] = cells»",
+    "def parse(line):\n    n, rest = line.split(',', 1)\n    return {'id': n, 'rest': rest}\nd = «dict(enumerate(map(parse, rows)))»",
+    "parsed = list(csv.DictReader(rows))\nd = «{r['id']: r for r in parsed}»",
     "s = {line.split(',')[0] for line in rows}",
     "s = {line[:4] for line in rows}",
     "s = set()\nfor line in rows: s.update(line.split(',')[:2])",
@@ -119,6 +124,7 @@ for body in [
     "f = open('log.csv')\nrows = list(«{r['id']: r for r in csv.DictReader(f)}».values())\nprint(len(rows))",
     "def read():\n    seen = set()\n    for line in open('log.csv'):\n        if line not in seen: yield line\n        «seen.add(line)»\n"
     "rows = list(read())\nprint(len(rows))",
+    "rows = []\nfor line in open('log.csv'):\n    r = line.split(',')\n    r[0] = line\n    rows.append(r)\nprint(len(rows))",
     "ids = [int(r['id']) for r in csv.DictReader(open('log.csv'))]\ns = set(ids)",
     "rows = [(r['id'], r['notes']) for r in csv.DictReader(open('log.csv'))]\ns = «set(rows)»",
 ]:
