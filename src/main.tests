@@ -386,3 +386,65 @@ test "so is one that a loop fills, but not a dict of totals" with scenarios {
       """,
   )
 }
+
+test "a while loop waits for a line that may end the script" with scenarios {
+  expect_answer(
+    """
+      import csv, sys
+      with open(sys.argv[1]) as f:
+          rows = list(csv.DictReader(f))
+      step = int(sys.argv[2])
+      print(len(rows))
+      if step <= 0:
+          sys.exit("the step must be positive")
+      n = 0
+      for r in rows:
+          t = int(r["temp"])
+          while t > 70:
+              t -= step
+              n += 1
+      print(n)
+
+      """,
+    """
+      The script loads `rows` on line 3, and has 2 scans of it. The rewrite streams it in 2 passes.
+
+      Pass 1 is needed for the calculations that don't have to wait for others.
+        line 5    count           `len(rows)`
+
+      Pass 2 is needed because the count on line 9 has a `while` loop, which has to wait in case line 7 ends the script. That line can't be run early, and pass 1 can't wait, since the count on line 5 comes first.
+        line 9    count           `for r in rows: ...`
+
+      """,
+  )
+}
+
+test "that costs no pass if the line is above the first scan" with scenarios {
+  expect_answer(
+    """
+      import csv, sys
+      with open(sys.argv[1]) as f:
+          rows = list(csv.DictReader(f))
+      step = int(sys.argv[2])
+      if step <= 0:
+          sys.exit("the step must be positive")
+      print(len(rows))
+      n = 0
+      for r in rows:
+          t = int(r["temp"])
+          while t > 70:
+              t -= step
+              n += 1
+      print(n)
+
+      """,
+    """
+      The script loads `rows` on line 3, and has 2 scans of it. The rewrite streams it in 1 pass.
+
+      Pass 1 is needed for the calculations that don't have to wait for others.
+        line 7    count           `len(rows)`
+        line 9    count           `for r in rows: ...`
+
+      """,
+  )
+}
