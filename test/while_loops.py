@@ -43,4 +43,79 @@ expect_ending("""
     print(n)
     """, 2)
 
+START = """
+import argparse
+step = int(sys.argv[2])
+parser = argparse.ArgumentParser()
+def cool(t):
+    while t > 70: t -= step
+    return t
+def cooled(r): return cool(r['temp'])
+def check(n):
+    if n <= 0: raise ValueError('bad step')
+    return n
+def check_too(): check(step)
+class Options:
+    def __init__(self, n=1): assert n > 0
+    def verify(self): check(step)
+"""
+MAIN = "START\ndef main():\n    BODY\nmain()"
+SUM = "print(sum(cool(r['temp']) for r in rows))"
+EXIT = "if step <= 0: sys.exit('bad step')"
+
+# However the script ends, it costs a pass below the first scan, and none above it.
+for ending in [
+    EXIT,
+    "if step <= 0: return",
+    "if step <= 0: raise SystemExit(2)",
+    "assert step > 0",
+    "step or sys.exit(3)",
+    "if step <= 0: parser.error('bad step')",
+    "check_too()",
+    "Options(step)",
+    "Options().verify()",
+    "print(list(map(lambda n: check(n), [step])))",
+    "try: 1 / step\nexcept ZeroDivisionError: return",
+]:
+    expect_ending(MAIN, 2, START=START, BODY=f"LOAD\nprint(len(rows))\n{ending}\n{SUM}")
+    expect_ending(MAIN, 1, START=START, BODY=f"LOAD\n{ending}\nprint(len(rows))\n{SUM}")
+
+# Wherever the loop is, if the calculation would run it.
+for looping in [
+    "print(max(rows, key=cooled))",
+    "n = 0\nfor r in rows: n += cooled(r)\nprint(n)",
+    "n = cool(80)\nfor r in rows: n += 1\nprint(n)",
+    "cold = [cooled(r) for r in rows]\nsome = cold[1:]\nprint(some[0])",
+    "cold = []\nfor r in rows:\n    t = r['temp']\n    while t > 70: t -= step\n    cold.append(t)\nprint(len(cold))",
+    "limit = 80\nwhile limit > 70: limit -= step\nprint(sum(r['temp'] > limit for r in rows))",
+    "limit = cool(80) + 1\nprint(sum(r['temp'] > limit for r in rows))",
+    "def low(t):\n    while t > 70: t -= step\n    return t\nprint(sum(low(r['temp']) for r in rows))",
+]:
+    expect_ending(f"START\nLOAD\nprint(len(rows))\n{EXIT}\n{looping}", 2, START=START)
+
+# Wherever the line is, if it's on the way to the calculation.
+for body, passes in [
+    (f"LOAD\nprint(len(rows))\n{EXIT}\nelse: {SUM}", 2),
+    (f"LOAD\nprint(len(rows))\nif step > 0: {SUM}\nelse: sys.exit()", 2),
+    (f"LOAD\n{EXIT}\nelse: {SUM}\nprint(len(rows))", 2),
+    (f"LOAD\nif step > 0: {SUM}\nelse: sys.exit()\nprint(len(rows))", 2),
+    ("LOAD\nprint(check(step), sum(map(cooled, rows)))", 1),
+    (f"LOAD\nprint(sum(check(step) for r in rows))\n{SUM}", 2),
+    (f"for n in 1, 2:\n    LOAD\n    print(len(rows))\n    if step <= 0: continue\n    {SUM}", 2),
+    (f"try:\n    LOAD\n    print(len(rows))\n    open('log.csv' if step else 'none')\nexcept OSError: sys.exit()\n{SUM}", 2),
+]:
+    expect_ending(f"START\n{body}", passes, START=START)
+
+# Nothing else waits.
+for body in [
+    f"print(len(rows))\n{EXIT}\nprint(sum(r['temp'] for r in rows))",
+    f"{EXIT}\nprint(len(rows))\n{SUM}\nif len(rows) < 2: sys.exit()",
+    f"{EXIT}\nprint(len(rows))\ndef unused(): sys.exit()\nfor n in 1, 2: break\nprint(cool(9))\n{SUM}",
+    f"{EXIT}\nprint(len(rows))\nprint(check(sum(map(cooled, rows))))",
+    f"{EXIT}\nprint(len(rows))\nassert sum(map(cooled, rows))",
+    f"{EXIT}\nprint(len(rows))\nprint(sum(check(cooled(r)) for r in rows))",
+    f"{EXIT}\nprint(len(rows))\ncold = [cooled(r) for r in rows]\nassert step < 9\nprint(len(cold))",
+]:
+    expect_ending(f"START\nLOAD\n{body}", 1, START=START)
+
 report()
