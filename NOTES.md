@@ -1,13 +1,7 @@
 # Notes
 
 ## Open questions
-- The spec doesn't say what to do when a script can't do without its list, as when it sorts the list in place or changes its records. Nothing is written, and the line is named, since a rewrite that still held the log wouldn't help.
-- Is printing an unrecognized effect? It's taken to be one, so a loop that prints keeps a pass to itself.
-- Is a scan "still to come" if it was merged into a pass that has already run? It's taken not to be, since the script can then do all that the original did.
-- Is a pass's reason "true" if the dependency that it names is only a cautious guess? It's taken to be, in the four ways listed below, since a wrong guess the other way would change a report.
-- Should a script be refused if unrecognized code may change its records, or what its load uses? It isn't, since most such calls only read, and README.md says what's assumed. `bisect.insort(skipped, …)` after the load does change the report.
-- Should a calculation with a `while` loop wait for each line above it that may exit? It doesn't, since that can cost a pass. So it can loop for ever on an option, such as a step of 0, that the original would have rejected first.
-- Does `except OSError` catch "only failures to open a file"? It's taken to, as are `IOError`, `EnvironmentError`, `FileNotFoundError`, `PermissionError`, `IsADirectoryError` and `NotADirectoryError`. A failure to read that comes after the first thousand records may miss such a handler.
+- Should a `while` loop also wait for an `if` around it that never exits, as in `if step > 0:` with no `else`? It doesn't, since the ticket only names lines that end the script, and `if rows:` would cost a pass. So it can still be run early with a step of 0, and never end. So can one below a line that only fails by itself, such as `1 / step`, or below a filter that raises and hasn't been scanned.
 
 ## Rules that must always hold
 1. The rewritten script prints what the original printed, given a log that the original could load and filter.
@@ -24,19 +18,26 @@
 12. A list that's changed inside a record by `+=` never gives a wrong report.
 
 ## Other rules
+- A script that can't do without its list, as when it sorts the list in place or changes its records, is refused. Nothing is written, and the line is named.
+- Printing is an unrecognized effect, so a loop that prints keeps a pass to itself.
+- A scan that was merged into a pass which has already run isn't "still to come".
+- A pass's reason is true if the dependency that it names is a cautious guess, in one of the four ways listed below.
+- A script isn't refused because unrecognized code, such as `bisect.insort(skipped, …)`, may change its records or what its load uses. README.md says what's assumed.
+- `except OSError` catches "only failures to open a file", as do `IOError`, `EnvironmentError`, `FileNotFoundError`, `PermissionError`, `IsADirectoryError` and `NotADirectoryError`. A failure to read that comes after the first thousand records may miss such a handler.
 - One log is streamed: the loaded list that's scanned most. Other files are loaded as before.
 - A calculation's error is raised on its original line, and only if that line is reached. An error in loading or in a filter comes when a scan reaches the bad record, which may be later than before, or never.
 - The first thousand records are also read where the load used to be. Lines that are added to a file of the log after it's first read are left out.
 - A scan may still be to come if any way through the script leads to one, whatever its conditions are. Any call may raise, any handler may catch that, and any `with` but a file's may swallow it. If the list is passed to an `async def`, a scan may be to come until the load's block ends.
 - The guard is released before a statement, at the end of a `with`'s body, or right after the expression that has the last scans. So it still holds in a condition or a `with` item that's reached without passing one of those, in a `with` that an exception leaves before its last scan, and all through an `async for`, an `async with` or a `try` with `except*` that has a scan. A function only releases it if its call is the statement's one scan, and no scan can follow however the call ends.
 - A script that's stopped, to save its log or by one of its checks, runs no handlers, `finally` blocks or exit functions. Its other files are flushed, unless that may write over their contents while a record may still be bad. A bad record stops it in that way if the scan is in a function that's passed the list, or in a `try` or a `with` that the load isn't in, other than a file's.
-- The check for bad records counts a link, and any folder that's moved or deleted as a whole, as having contents. So is a temporary file that the script has written, but not a module that Python saves in `__pycache__`.
+- The check for bad records counts a link, and any folder that's moved or deleted as a whole, as having contents. It counts a temporary file that the script has written too, but not a module that Python saves in `__pycache__`.
 - A handler for a bad record's error can change files as it did in the original, if the script had only printed and set variables of the load's own block since the load. Otherwise the check stops it.
 - A filter that's never scanned, and is made after the log has been changed, can't be checked. The script stops before a second change to the log, and goes on with any other file, as rule 1 asks.
 - A log of several files is read once more if the script moves or deletes even an empty file before the first full reading, to find out which files they are. If there's a handler for a missing file, that reading is always made, where the load used to be.
 - A handler also ends by exiting if it calls argparse's `error` or `exit`, or a function of the script's that always exits. One in a function whose result is the log can't return. The list can't be scanned in a handler or the `finally` of its load's `try`.
 - If every calculation in the first shared pass may wait for an unmerged scan, its reason says that they don't wait for "other merged ones".
 - A line that only works out a value is repeated inside a calculation that needs it early. Any other line that may change an input makes the calculation wait for it. So does one that makes a table which the result holds and the script changes, or that sets a variable which a lambda keeps for later.
+- A calculation that has a `while` loop, itself or in a function that it calls, waits for each line above it that may exit, return or raise by the script's own words. Those include `assert`, a parser's `error`, a `break` or `continue` that skips it, the script's functions and methods that exit or raise, and the other branch of an `if` around it. If that line is in the calculation's own statement, it isn't merged. A loop in a filter or a repeated line waits for what's above that line.
 - Dependencies are found cautiously, in four ways. All that a statement sets needs all that it reads. Two names that share an object anywhere do so on every line. A change to a collection may change whatever was taken from it, and a record's field counts as the record. Unrecognized code may change whatever it was given, or one of the script's functions changes. "Needs" and "may change" in the explanation mean no more than that.
 - `+=` and the like on a part of some JSON, or on an option, may count as changing a collection. A property or an operator of the script's own classes counts as a call.
 - If `+=`, `-=`, `*=`, `|=`, `&=` or `^=` is about to be done to a list, a dict or a set that's in a record or in a filter's item, the script stops, even if no later scan would see it. Adding an empty list doesn't count, and nor does finishing a record while it's loaded.

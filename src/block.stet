@@ -53,6 +53,12 @@ fn never_returns(tree: Tree, call: Id, callers: [Id]) -> Bool {
       and ends_by_leaving(tree, function, :body, callers + [function])
   }
 
+  is_exit(tree, call)
+}
+
+// Recognizes a call of one of Python's own ways to exit.
+pub fn is_exit(tree: Tree, call: Id) -> Bool {
+  if tree.kind(call) != :call { return false }
   callee = tree.part(call, :callee)
   if tree.kind(callee) == :attribute and tree.definition(callee + 1) is some(made) {
     return tree.called_name(made) == "argparse.ArgumentParser"

@@ -127,13 +127,14 @@ fn Report.describe_wait(self, reason: Reason) -> Text {
   }
 
   barrier = waiting.barrier else panic("only a barrier keeps a scan from being ready")
-  input = if barrier.name is some(name) {
-    "`{tree.name(name)}`"
-  } else {
-    "how numbers are worked out"
+  line = "line {tree.line(barrier.at)}"
+  why = match barrier.cause {
+    :changes_input(name) => "depends on `{tree.name(name)}`, which {line} sets or may change"
+    :changes_setting => "depends on how numbers are worked out, which {line} sets or may change"
+    :ends_script => "has a `while` loop, which has to wait in case {line} ends the script"
   }
 
-  "{subject} depends on {input}, which line {tree.line(barrier.at)} sets or may change. That line can't be run early, and pass {pass} can't wait, since {other} comes first"
+  "{subject} {why}. That line can't be run early, and pass {pass} can't wait, since {other} comes first"
 }
 
 fn Report.memory(self) -> List<Text> {

@@ -4,6 +4,7 @@
 // lines only work out values, it repeats them for itself. Otherwise it has to wait for them.
 import ./block { Block, repeater }
 import ./effects { Effects, Script, Watch }
+import ./endings
 import ./plan { Plan, Scan }
 import ./sharing { Holder, Share }
 import ./streams
@@ -15,8 +16,10 @@ import ./uses { Use }
 // A variable that's read at one step, and the step that last changed it since the load.
 pub data Reading { variable: Var, step: Size, source: Size? }
 
-// A place that a calculation can't be moved above, and the input that it may change.
-pub data Barrier { step: Size, at: Id, name: Id? }
+// A place that a calculation can't be moved above, and what may happen there.
+pub data Barrier { step: Size, at: Id, cause: Cause }
+
+pub type Cause = changes_input(Id) | changes_setting | ends_script
 
 pub data Calculation {
   use: Use,
@@ -101,6 +104,7 @@ fn Tracer.trace(edit self, use: Use) -> Calculation {
 
   while pending.pop() is some(need) { pending.append(@follow(edit calculation, need)) }
   @wait_for_settings(edit calculation)
+  @wait_for_endings(edit calculation, done, filters.map(filter => filter.filling.step))
   calculation
 }
 
@@ -162,6 +166,11 @@ fn Tracer.objection(self, calculation: Calculation, done: Effects) -> Text? {
 
   if @script.settings.possible_change(@survey.block.steps[step].effects) is some(at) {
     return "{tree.quote(at)} on line {tree.line(at)} may change how numbers are worked out"
+  }
+
+  if endings.has_while(tree, done)
+      and endings.in_same_statement(@script, statement, use.node) is some(at) {
+    return "it has a `while` loop, which has to wait in case line {tree.line(at)} ends the script"
   }
 
   none
@@ -231,7 +240,7 @@ fn Tracer.follow(edit self, edit calculation: Calculation, need: Need) -> List<N
   has_value = is_always_set or tree.is_set_between(variable, 0, step.statement)
   can_copy = need.can_repeat and has_value and not streams.is_kept_for_later(tree, need.name)
   if not can_copy or (merged_loop is none and not @can_repeat(source, calculation)) {
-    calculation.wait_for(Barrier { step: source, at, name: need.name })
+    calculation.wait_for(Barrier { step: source, at, cause: :changes_input(need.name) })
     return []
   }
 
@@ -296,7 +305,20 @@ fn Calculation.wait_for(edit self, barrier: Barrier) {
 fn Tracer.wait_for_settings(self, edit calculation: Calculation) {
   for step in @survey.load.filling.step + 1..calculation.step {
     if @script.settings.possible_change(@survey.block.steps[step].effects) is some(at) {
-      calculation.wait_for(Barrier { step, at, name: none })
+      calculation.wait_for(Barrier { step, at, cause: :changes_setting })
     }
+  }
+}
+
+// A loop in a filter or in a repeated line only waits for what's above that line.
+fn Tracer.wait_for_endings(self, edit calculation: Calculation, done: Effects, filters: [Size]) {
+  tree = @script.tree
+  var looping = (calculation.preparation.keys() + filters).filter(
+    step => endings.has_while(tree, @survey.block.steps[step].effects)
+  )
+  if endings.has_while(tree, done) { looping.push(calculation.step) }
+  last = looping.max() else return
+  if endings.last_above(@script, @survey.block, last) is some((step, at)) {
+    calculation.wait_for(Barrier { step, at, cause: :ends_script })
   }
 }

@@ -90,6 +90,11 @@ pub fn Tree.all(self, region: Region, kind: Kind) -> List<Id> {
   found
 }
 
+// Returns the methods that have some name, in any of the script's classes.
+pub fn Tree.methods_named(self, name: Str) -> List<Id> {
+  @all(@region(0), :function).filter(id => @kind(@parent(id)) == :class and @name(id) == name)
+}
+
 // Returns the start of a node's text, to quote in a message.
 pub fn Tree.quote(self, id: Id) -> Text {
   text = @text(id)

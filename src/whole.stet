@@ -165,10 +165,7 @@ fn Records.visit_call(edit self, call: Id) {
 // Returns the script's function that a call runs, or its methods that have the right name.
 pub fn functions_called(tree: Tree, call: Id) -> List<Id> {
   if library.called(tree, call) is :own(function) { return [function] }
-  if tree.kind(call + 1) != :attribute { return [] }
-  tree.all(tree.region(0), :class)
-    .flat_map(class => tree.children_as(class, :body))
-    .filter(id => tree.kind(id) == :function and tree.name(id) == tree.name(call + 1))
+  if tree.kind(call + 1) == :attribute { tree.methods_named(tree.name(call + 1)) } else { [] }
 }
 
 fn Records.held_by(self, holder: Holder) -> List<Way> { (@found.get(holder) else return []).keys() }

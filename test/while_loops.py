@@ -71,6 +71,7 @@ for ending in [
     "assert step > 0",
     "step or sys.exit(3)",
     "if step <= 0: parser.error('bad step')",
+    "for each in [parser]: step or each.error('bad step')",
     "check_too()",
     "Options(step)",
     "Options().verify()",
@@ -112,6 +113,7 @@ for body in [
     f"{EXIT}\nprint(len(rows))\n{SUM}\nif len(rows) < 2: sys.exit()",
     f"{EXIT}\nprint(len(rows))\ndef unused(): sys.exit()\nfor n in 1, 2: break\nprint(cool(9))\n{SUM}",
     f"{EXIT}\nprint(len(rows))\nprint(check(sum(map(cooled, rows))))",
+    f"{EXIT}\nprint(len(rows))\nimport logging\nlog = logging.getLogger()\nlog.error('a')\nlogging.error('b')\n{SUM}",
     f"{EXIT}\nprint(len(rows))\nassert sum(map(cooled, rows))",
     f"{EXIT}\nprint(len(rows))\nprint(sum(check(cooled(r)) for r in rows))",
     f"{EXIT}\nprint(len(rows))\ncold = [cooled(r) for r in rows]\nassert step < 9\nprint(len(cold))",
