@@ -57,6 +57,7 @@ class _Log:
             except _py.Exception as error:
                 if index in self.checksums:  # These records could be read before.
                     self.guard.stop(f"the log changed while this script was reading it: {error!r}")
+                self.guard.errors.append(error)
                 raise
             if self.guard.tracks_owners:
                 _Owned.add(batch)
@@ -312,6 +313,7 @@ class _Guard:
         self.is_released = self.has_given_up = False
         self.folder = self.log = self.raised = None
         self.filters, self.checking = [], _threading.Lock()
+        self.errors = []  # Each error that a bad record has caused.
         self.outcomes = {}  # By its number, the error that ended the load or a filter, or None for a filter that finished.
         self.paths = {}  # The real path of each name that the load opens.
         self.sizes = {}  # Each file's size when it was loaded, by its identity.
@@ -321,8 +323,10 @@ class _Guard:
         _Guard.active.append(self)
         return self
 
-    def __exit__(self, raised, *_):
-        self.is_released, self.raised = True, raised
+    def __exit__(self, raised, error, _):
+        self.is_released = True
+        if error in self.errors and not self.leaves_trace:
+            self.raised = raised
         if self.is_checked():
             _Guard.active.remove(self)
 
@@ -338,6 +342,7 @@ class _Guard:
                     yield record
             except (_py.Exception, _py.SystemExit) as error:
                 self.outcomes[number] = error
+                self.errors.append(error)
                 raise
             self.outcomes[number] = None
 
@@ -435,7 +440,7 @@ class _Guard:
         if is_log or not self.has_given_up:
             self.finish()
         error = self.first_error()
-        if _py.type(error) is self.raised and not self.leaves_trace:
+        if _py.type(error) is self.raised:
             self.log, self.filters, self.outcomes = None, [], {}  # The script has had this error, as the original did.
         elif error is not None:
             _Watch.stop(f"stopped before {verb} a file, since a record couldn't be read or filtered: {error!r}")

@@ -173,6 +173,10 @@ for trace, seeing in [
     expect_kept(f"done, out = [], open('report.txt', 'r+')\ndef start():\n    global done\n    done = 1\n"
                 f"try:\n    LOAD\n    {trace}\n    print(len(rows))\nexcept ValueError: pass\n{seeing}")
 
+# Some other error of the same type isn't the bad record's.
+expect_kept(f"done = []\ntry:\n    {ROWS}\n    {HOT}\n    print(any(hot))\n    done.append(1)\n    int('x')\n"
+            f"except ValueError:\n    if done: {WRITE}")
+
 # The check goes by the values that a filter or a load had, whatever they've become since.
 for setting, column, change in [
     ("column = 'temp'", "column", "column = NEW"),
