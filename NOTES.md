@@ -9,7 +9,7 @@
 3. A calculation never shares a pass with one whose final result it needs.
 4. A loop with unrecognized effects is never merged.
 5. There are no more passes than the dependencies force, and the reason given for each is true.
-6. The log isn't held in memory. Where a scan or the load still collects items in a list, or keeps whole records by key, or a loop adds them to a text, the explanation says so.
+6. The log isn't held in memory. Where a scan or the load still collects items in a list or keeps whole records by key, or a loop adds items to a text, the explanation says so.
 7. The original script is never run and never overwritten.
 8. Running a rewritten script never loses a record that the original would have kept, within the limit that README.md gives.
 9. Searching a list, or asking for its length or its ends, never makes the number of readings grow with the size of the log.

@@ -4,7 +4,6 @@ import builtins as _py
 import collections as _collections
 import contextlib as _contextlib
 import contextvars as _contextvars
-import copy as _py_copy
 import gc as _py_gc
 import itertools as _itertools
 import math as _math
@@ -145,8 +144,9 @@ class _Frozen:
         return self.copy(value)
 
     def copy(self, value):
+        from copy import deepcopy  # Few scripts need this, and one may have a copy.py of its own beside it.
         try:
-            return _py_copy.deepcopy(value, self.copies)
+            return deepcopy(value, self.copies)
         except _py.Exception:
             return value
 
