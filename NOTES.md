@@ -1,7 +1,7 @@
 # Notes
 
 ## Open questions
-- Should a `while` loop also wait for an `if` around it that never exits, as in `if step > 0:` with no `else`? It doesn't, since the ticket only names lines that end the script, and `if rows:` would cost a pass. So it can still be run early with a step of 0, and never end. So can one below a line that only fails by itself, such as `1 / step`, or below a filter that raises and hasn't been scanned.
+None.
 
 ## Rules that must always hold
 1. The rewritten script prints what the original printed, given a log that the original could load and filter.
@@ -16,9 +16,15 @@
 10. A refusal gives the real cause, and the line to change.
 11. A log that the original couldn't load or filter never costs a file's contents that the original would have kept, within the limit that README.md gives.
 12. A list that's changed inside a record by `+=` never gives a wrong report.
+13. Moving scans into a function whose calls can be merged never costs a pass, and never makes the rewrite hold records that it didn't hold before.
+14. Calls never get mixed up: each one returns, prints and raises what it did in the original, from its own arguments.
 
 ## Other rules
 - A script that can't do without its list, as when it sorts the list in place or changes its records, is refused. Nothing is written, and the line is named.
+- A call that's given the log or a filter, or whose function uses one by name, is planned as if the function's body were written there, with its own variables. Each argument is worked out, and each effect happens, as often as before and in the same order.
+- A function that returns a filter makes a filter. An early `return` costs no pass, unless a `while` loop has to wait for it. What a function can't do without a real list is refused at its own line.
+- A call is left as it is if a loop or a comprehension repeats it, or if its function is decorated, recursive, a generator, a method or async, or takes `*` or `**` arguments. If the script is accepted, the call's reason gives that cause.
+- Scans and filters are listed once for each call, with " in `CALL` on line N" for each call that leads to them, innermost first. So are lines under "Still held in memory". A returned filter is listed once, by the caller's name and line for it.
 - Printing is an unrecognized effect, so a loop that prints keeps a pass to itself.
 - A scan that was merged into a pass which has already run isn't "still to come".
 - A pass's reason is true if the dependency that it names is a cautious guess, in one of the four ways listed below.
@@ -38,6 +44,7 @@
 - If every calculation in the first shared pass may wait for an unmerged scan, its reason says that they don't wait for "other merged ones".
 - A line that only works out a value is repeated inside a calculation that needs it early. Any other line that may change an input makes the calculation wait for it. So does one that makes a table which the result holds and the script changes, or that sets a variable which a lambda keeps for later.
 - A calculation that has a `while` loop, itself or in a function that it calls, waits for each line above it that may exit, return or raise by the script's own words. Those include `assert`, a parser's `error`, a `break` or `continue` that skips it, the script's functions and methods that exit or raise, and the other branch of an `if` around it. If that line is in the calculation's own statement, it isn't merged. A loop in a filter or a repeated line waits for what's above that line.
+- Such a calculation is never run before each `if` around it has let it through, even if that costs a pass.
 - Dependencies are found cautiously, in four ways. All that a statement sets needs all that it reads. Two names that share an object anywhere do so on every line. A change to a collection may change whatever was taken from it, and a record's field counts as the record. Unrecognized code may change whatever it was given, or one of the script's functions changes. "Needs" and "may change" in the explanation mean no more than that.
 - `+=` and the like on a part of some JSON, or on an option, may count as changing a collection. A property or an operator of the script's own classes counts as a call.
 - If `+=`, `-=`, `*=`, `|=`, `&=` or `^=` is about to be done to a list, a dict or a set that's in a record or in a filter's item, the script stops, even if no later scan would see it. Adding an empty list doesn't count, and nor does finishing a record while it's loaded.
@@ -49,5 +56,5 @@
 - A load is refused if it carries a variable over to the next time that it runs, changes a record after appending or yielding it, or puts an iterator in a record.
 - `heapq.nlargest` and `nsmallest` may put values in another order if one is NaN and they're asked for all the values that there are.
 - A search is an `in` or a `not in`, here or in a function that's passed the list. It builds the filter's list if the loop around it may get longer with the log. `any`, `all` and `next` count too, when they're called for each record. Other scans inside a loop still read the log each time around.
-- Scripts that use `eval`, `exec`, `globals()`, `locals()`, `vars()`, `import *` or a name of the added helpers, such as `_log`, are refused. So is one that compares records with `is`, or whose functions use the list without being passed it.
+- Scripts that use `eval`, `exec`, `globals()`, `locals()`, `vars()`, `import *` or a name of the added helpers, such as `_log`, are refused. So is one that compares records with `is`, or that uses the log by name in a function whose call is left as it is.
 - A script has to be UTF-8, in syntax that the Python this was built with can read. The new one has plain line ends.
