@@ -1,8 +1,10 @@
-// Finds the lines that may end the script by its own words, before it gets to a calculation.
+// Finds the lines that may end the script by its own words before it gets to a calculation, and the
+// conditions that may skip one.
 //
 // A calculation that's run early keeps its errors for later. But a `while` loop may never finish,
 // on just the values that such a line is there to reject.
 import ./block { Block }
+import ./control
 import ./effects { Effects, Script }
 import ./tree { Id, Region, Tree }
 
@@ -46,6 +48,36 @@ pub fn in_same_statement(script: Script, statement: Id, scan: Id) -> Id? {
       if not is_other_branch and not comes_first { continue }
       if ending_in(script, tree.region(part), tree.region(statement)) is some(at) { return at }
     }
+  }
+
+  none
+}
+
+// Returns the step of the innermost `if` that has to let another step through.
+pub fn condition_above(tree: Tree, steps: Block, position: Size) -> Size? {
+  statement = steps.steps[position].statement
+  Size(
+    try steps.steps[..position].find_last_where(
+      step => tree.kind(step.statement) == :if_statement
+        and tree.contains(step.statement, statement)
+    )
+  )
+}
+
+// Returns the `if`, or the like, that decides whether a statement gets to one of its scans.
+pub fn condition_in(tree: Tree, statement: Id, scan: Id) -> Id? {
+  for inner in tree.path_up(scan).filter(id => id > statement) {
+    outer = tree.parent(inner)
+    is_decided = match tree.kind(outer) {
+      :if_statement | :choice | :while_loop | :logic => inner != outer + 1
+      :other => control.is_match(tree, outer) and inner != outer + 1
+      else => tree.is_comprehension(outer)
+        and tree.all_clauses(outer)
+          .flat_map(clause => tree.children_as(clause, :condition))
+          .any(test => tree.kind(inner) != :clause or tree.after(test) <= scan)
+    }
+
+    if is_decided { return outer }
   }
 
   none

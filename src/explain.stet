@@ -127,14 +127,7 @@ fn Report.describe_wait(self, reason: Reason) -> Text {
   }
 
   barrier = waiting.barrier else panic("only a barrier keeps a scan from being ready")
-  line = "line {tree.line(barrier.at)}"
-  why = match barrier.cause {
-    :changes_input(name) => "depends on `{tree.name(name)}`, which {line} sets or may change"
-    :changes_setting => "depends on how numbers are worked out, which {line} sets or may change"
-    :ends_script => "has a `while` loop, which has to wait in case {line} ends the script"
-  }
-
-  "{subject} {why}. That line can't be run early, and pass {pass} can't wait, since {other} comes first"
+  "{subject} {barrier.describe(tree)}. That line can't be run early, and pass {pass} can't wait, since {other} comes first"
 }
 
 fn Report.memory(self) -> List<Text> {

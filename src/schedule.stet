@@ -19,7 +19,17 @@ pub data Reading { variable: Var, step: Size, source: Size? }
 // A place that a calculation can't be moved above, and what may happen there.
 pub data Barrier { step: Size, at: Id, cause: Cause }
 
-pub type Cause = changes_input(Id) | changes_setting | ends_script
+pub type Cause = changes_input(Id) | changes_setting | ends_script | may_skip
+
+pub fn Barrier.describe(self, tree: Tree) -> Text {
+  line = "line {tree.line(@at)}"
+  match @cause {
+    :changes_input(name) => "depends on `{tree.name(name)}`, which {line} sets or may change"
+    :changes_setting => "depends on how numbers are worked out, which {line} sets or may change"
+    :ends_script => "has a `while` loop, which has to wait in case {line} ends the script"
+    :may_skip => "has a `while` loop, which has to wait in case the condition on {line} skips it"
+  }
+}
 
 pub data Calculation {
   use: Use,
@@ -168,12 +178,13 @@ fn Tracer.objection(self, calculation: Calculation, done: Effects) -> Text? {
     return "{tree.quote(at)} on line {tree.line(at)} may change how numbers are worked out"
   }
 
-  if endings.has_while(tree, done)
-      and endings.in_same_statement(@script, statement, use.node) is some(at) {
-    return "it has a `while` loop, which has to wait in case line {tree.line(at)} ends the script"
+  if not endings.has_while(tree, done) { return none }
+  if endings.in_same_statement(@script, statement, use.node) is some(at) {
+    return "it {Barrier { step, at, cause: :ends_script }.describe(tree)}"
   }
 
-  none
+  at = try endings.condition_in(tree, statement, use.node)
+  "it {Barrier { step, at, cause: :may_skip }.describe(tree)}"
 }
 
 // A pass runs between steps, so it can't see what its own step does first.
@@ -320,5 +331,13 @@ fn Tracer.wait_for_endings(self, edit calculation: Calculation, done: Effects, f
   last = looping.max() else return
   if endings.last_above(@script, @survey.block, last) is some((step, at)) {
     calculation.wait_for(Barrier { step, at, cause: :ends_script })
+  }
+
+  if endings.condition_above(tree, @survey.block, last) is some(step) {
+    calculation.wait_for(Barrier {
+      step,
+      at: @survey.block.steps[step].statement,
+      cause: :may_skip,
+    })
   }
 }

@@ -1,5 +1,5 @@
 #!/usr/bin/env python3
-"""Checks that a `while` loop is never run early, ahead of a line that would have ended the script."""
+"""Checks that a `while` loop is never run early, ahead of a line that would have ended the script or skipped it."""
 import subprocess
 import sys
 
@@ -107,6 +107,25 @@ for body, passes in [
 ]:
     expect_ending(f"START\n{body}", passes, START=START)
 
+# An `if` around it has to let it through, though nothing ends the script.
+VALUE = "sum(map(cooled, rows))"
+for body, passes in [
+    (f"if step > 0: {SUM}", 1),
+    (f"if step > 0:\n    print(len(rows))\n    {SUM}", 1),
+    (f"print(len(rows))\nif step > 0: {SUM}", 2),
+    (f"print(len(rows))\nif step <= 0: print('no step')\nelse: {SUM}", 2),
+    (f"if rows:\n    if step > 0: {SUM}", 2),
+    (f"if step > 0: {SUM}\nprint(len(rows))", 2),
+    (f"if step < 0: pass\nelif step: {SUM}\nprint(len(rows))", 2),
+    ("print(len(rows))\nif step > 0:\n    cold = [cooled(r) for r in rows]\n    print(len(cold))", 2),
+    ("print(len(rows))\nif step > 0:\n    limit = cool(80)\n    print(sum(r['temp'] > limit for r in rows))", 2),
+    (f"print(len(rows), {VALUE} if step else 0)", 2),
+    (f"print(len(rows), step and {VALUE})", 2),
+    (f"print(len(rows), [{VALUE} for n in [step] if n])", 2),
+    (f"match step:\n    case 3: {SUM}\nprint(len(rows))", 2),
+]:
+    expect_ending(f"START\nLOAD\n{body}", passes, START=START)
+
 # Nothing else waits.
 for body in [
     f"print(len(rows))\n{EXIT}\nprint(sum(r['temp'] for r in rows))",
@@ -114,6 +133,8 @@ for body in [
     f"{EXIT}\nprint(len(rows))\ndef unused(): sys.exit()\nfor n in 1, 2: break\nprint(cool(9))\n{SUM}",
     f"{EXIT}\nprint(len(rows))\nprint(check(sum(map(cooled, rows))))",
     f"{EXIT}\nprint(len(rows))\nimport logging\nlog = logging.getLogger()\nlog.error('a')\nlogging.error('b')\n{SUM}",
+    f"{EXIT}\nprint(len(rows))\nif {VALUE} and step: print('warm')",
+    f"{EXIT}\nif len(rows) > 2: print(max(r['id'] for r in rows))\n{SUM}",
     f"{EXIT}\nprint(len(rows))\nassert sum(map(cooled, rows))",
     f"{EXIT}\nprint(len(rows))\nprint(sum(check(cooled(r)) for r in rows))",
     f"{EXIT}\nprint(len(rows))\ncold = [cooled(r) for r in rows]\nassert step < 9\nprint(len(cold))",
