@@ -111,3 +111,15 @@ test "a list for each key is only named once" {
   expect explained("d = \{}\nfor r in rows:\n  if r in d: d[r].append(r)\n  else: d[r] = [r]")
     .ends_with("memory:\n  line 5: `d[r].append(r)` keeps every item that it's given.\n")
 }
+
+test "a call that's left as it is says why" {
+  (script, cause) = each(
+    ("def f(xs): return len(xs)\nfor n in 1, 2: f(rows)", "it's called each time around line 4"),
+    ("def f(xs): return len(xs)\n[f(rows) for n in 'ab']", "it's called each time around line 4"),
+    ("async def f(xs): return len(xs)\nalerts.run(f(rows))", "`f` is async"),
+    ("def f(xs): return len(xs) and g()\ndef g(): f([])\nf(rows)", "`f` is recursive"),
+    ("def f(xs, *more): return len(xs)\nf(rows)", "`f` takes `*` or `**` arguments"),
+    ("def f(xs, n): return len(xs)\nf(rows, **alerts.n)", "`f` takes `*` or `**` arguments"),
+  )
+  expect explained(script).contains("because {cause}, and each of its scans reads the log.")
+}

@@ -148,7 +148,7 @@ fn Lists.first_problem(self, script: Script, block: Block) -> (Var, Obstacle)? {
 
     for name in own_reads {
       if use_in_block(script, block, first.step, name) is none {
-        return (list, @cut_off(script, block, first, name) else needs_list(tree, name))
+        return (list, @cut_off(script, block, first, name) else needs_list(script, name))
       }
     }
   }
@@ -302,7 +302,9 @@ fn is_echoed(tree: Tree, id: Id) -> Bool {
     and tree.source[tree.nodes[id].end..].trim_chars(ascii_set(" )")).starts_with("=")
 }
 
-fn needs_list(tree: Tree, name: Id) -> Obstacle {
+// `callers` are the parameters that the list has already been passed through.
+fn needs_list(script: Script, name: Id, callers: [Id] = []) -> Obstacle {
+  tree = script.tree
   scope = tree.variables[tree.variable(name)].scope
   function = sharing.function_around(tree, name)
   if function != scope and tree.kind(function) == :function {
@@ -313,7 +315,15 @@ fn needs_list(tree: Tree, name: Id) -> Obstacle {
     )
   }
 
-  if uses.parameter_for(tree, name) is not none {
+  if uses.parameter_for(tree, name) is some(parameter) {
+    for inner in tree.variables[tree.variable(parameter)].reads {
+      is_scan = uses.use_of(script, inner) is some(use)
+        and (use.purpose != :passed or scans_in_function(script, inner) is not none)
+      if not is_scan and not callers.has(parameter) {
+        return needs_list(script, inner, callers + [parameter])
+      }
+    }
+
     return obstacle(
       tree,
       name,

@@ -185,7 +185,9 @@ def describe(node):
             return kind, type(node.op).__name__, ""
         case ast.FunctionDef() | ast.AsyncFunctionDef() | ast.ClassDef():
             return kind, node.name, ""
-        case ast.arg() | ast.keyword():
+        case ast.arg():
+            return kind, node.arg, node.mark
+        case ast.keyword():
             return kind, node.arg or "", ""
     return kind, "", ""
 
@@ -246,4 +248,6 @@ def parameters(signature):
         for parameter, default in pairs:
             if parameter:
                 parameter.default = default
+                is_rest = parameter in (signature.vararg, signature.kwarg)
+                parameter.mark = "*" if is_rest else "/" if parameter in signature.posonlyargs else ""
                 yield parameter, role

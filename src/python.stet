@@ -77,8 +77,10 @@ pub type Role =
 pub data Node {
   kind: Kind,
   role: Role,
-  name: Text,    // An identifier, an operator or a literal's value, if it has one.
-  origin: Text,  // The dotted name that's imported, or "global" or "nonlocal" for a shared name.
+  name: Text,  // An identifier, an operator or a literal's value, if it has one.
+  // The dotted name that's imported, or "global" or "nonlocal" for a shared name. A parameter has
+  // "*" if it takes the other arguments, and "/" if it can't be passed by name.
+  origin: Text,
   parent: Size,
   after: Size,
   line: Size,

@@ -3,6 +3,7 @@
 // A calculation that joins an earlier pass runs before the lines that prepare its inputs. If those
 // lines only work out values, it repeats them for itself. Otherwise it has to wait for them.
 import ./block { Block, repeater }
+import ./calls
 import ./effects { Effects, Script, Watch }
 import ./endings
 import ./plan { Plan, Scan }
@@ -146,7 +147,10 @@ fn Tracer.objection(self, calculation: Calculation, done: Effects) -> Text? {
   Calculation { use, step, .. } = calculation
   statement = @survey.block.steps[step].statement
   if use.purpose == :passed {
-    return "the scans inside a function aren't merged, so each reads the log"
+    function = tree.parent(uses.parameter_for(tree, use.name) else panic("it's passed to one"))
+    cause = calls.objection(@script, use.node, function, statement)
+      else "the function can't be planned as if it were written here"
+    return "{cause}, and each of its scans reads the log"
   }
 
   if @script.first_effect(done) is some(effect) { return effect }

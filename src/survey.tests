@@ -69,12 +69,11 @@ test "records can be converted in place, but only before anything else sees them
 
 test "the list can be passed to a function that only scans it" {
   expect surveyed("def f(xs): return sum(xs) / len(xs)\nf(rows)") == "function call"
-  expect surveyed(
-    each(
-      "def f(xs): xs.sort()",
-      "def f(xs): return xs",
-      "def f(xs): f(xs)",
-      "def f(xs): yield from xs",
-    ) + "\nf(rows)"
-  ) == "4: `f(rows)` does more with `rows` than scan it"
+  (function, refusal) = each(
+    ("def f(xs): xs.sort()", "3: `xs.sort()` needs `xs` as a real list"),
+    ("def f(xs): return xs", "3: `return xs` needs `xs` as a real list"),
+    ("def f(xs): f(xs)", "3: `f(xs)` does more with `xs` than scan it"),
+    ("def f(xs): yield from xs", "4: `f(rows)` does more with `rows` than scan it"),
+  )
+  expect surveyed("{function}\nf(rows)") == refusal
 }

@@ -93,7 +93,10 @@ pub fn Tree.library_name(self, id: Id) -> Text? {
   bindings = @variables[@variable(id)].bindings
   first = bindings.first() else return "{@name(id)}"
   origin = @nodes[first].origin
-  if origin.is_empty() or bindings.any(binding => @nodes[binding].origin != origin) { return none }
+  if @kind(first) != :import_name or bindings.any(binding => @nodes[binding].origin != origin) {
+    return none
+  }
+
   origin
 }
 
