@@ -33,7 +33,7 @@ pub fn explanation(script: Script, survey: Survey, schedule: Schedule) -> Text {
 
   log = survey.load.filling.binding
   scans = schedule.calculations.size + survey.lists.filters.size + survey.lists.conversions.size
-  var text = "The script loads `{tree.name(log)}` on line {tree.line(log)}, and has "
+  var text = "The script loads {tree.quote_name(log)} on line {tree.line(log)}, and has "
   text.add("{scans.with_noun("scan", "scans")} of it. ")
   text.add("The rewrite streams it in {passes.size.with_noun("pass", "passes")}")
   repeats = schedule.calculations.any(calculation => report.may_repeat(calculation))
@@ -44,9 +44,9 @@ pub fn explanation(script: Script, survey: Survey, schedule: Schedule) -> Text {
   }
 
   conversions = survey.lists.conversions.map(step => survey.block.steps[step].statement)
-  filters = conversions.map(id => "line {tree.line(id)}: {tree.quote(id)}")
+  filters = conversions.map(id => "line {tree.line(id)}: {quote_in_calls(tree, id)}")
     + survey.lists.filters.map(
-      filter => "line {tree.line(filter.source.node)}: `{tree.name(filter.filling.binding)}`"
+      filter => "line {tree.line(filter.source.node)}: {tree.quote_name(filter.filling.binding)}{tree.context(filter.filling.binding)}"
     )
   text
     + section("Done to each record on its way, with no pass of its own", filters)
@@ -61,8 +61,10 @@ fn section(title: Str, lines: [Text]) -> Text {
 fn Report.listing(self, calculation: Calculation) -> Text {
   tree = @script.tree
   line = "line {tree.line(calculation.use.node)}"
-  "  {line.pad_end(9)} {label(tree, calculation).pad_end(15)} {tree.quote(calculation.use.node)}\n"
+  "  {line.pad_end(9)} {label(tree, calculation).pad_end(15)} {quote_in_calls(tree, calculation.use.node)}\n"
 }
+
+fn quote_in_calls(tree: Tree, id: Id) -> Text { tree.quote(id) + tree.context(id) }
 
 fn label(tree: Tree, calculation: Calculation) -> Text {
   use = calculation.use
@@ -122,7 +124,7 @@ fn Report.describe_wait(self, reason: Reason) -> Text {
   pass = (@passes.find_where(members => members.has(earlier)) else panic("it's in a pass")) + 1
   if wait == :needs_result {
     cause = waiting.needs.get(earlier) else panic("the planner was given these needs")
-    through = if cause == awaited.use.node { "" } else { " uses `{tree.name(cause)}`, which" }
+    through = if cause == awaited.use.node { "" } else { " uses {tree.quote_name(cause)}, which" }
     return "{subject}{through} needs the final result of {other}, from pass {pass}"
   }
 
@@ -165,7 +167,9 @@ fn Report.records_by_key(self) -> List<Text> {
   Set.of(keepers.map(keeper => keeper.at))
     .keys()
     .sorted()
-    .map(id => "line {tree.line(id)}: {tree.quote(id)} keeps a record for each distinct key.")
+    .map(
+      id => "line {tree.line(id)}: {quote_in_calls(tree, id)} keeps a record for each distinct key."
+    )
 }
 
 // A function's code isn't edited, so it still builds every list that it did.
@@ -182,7 +186,7 @@ fn Report.memory_in_function(self, argument: Id) -> List<Text> {
 }
 
 fn keeps(tree: Tree, id: Id) -> Text {
-  "line {tree.line(id)}: {tree.quote(id)} keeps every item that it's given."
+  "line {tree.line(id)}: {quote_in_calls(tree, id)} keeps every item that it's given."
 }
 
 // Returns the part of a scan that collects its items.
@@ -277,7 +281,7 @@ fn Report.assumptions_of_load(self) -> List<Text> {
     for call in step.effects.unknown_code().filter(id => tree.kind(id) == :call) {
       for name in inputs.filter(name => @script.is_given(call, name)) {
         notes.add(
-          "line {tree.line(call)}: {tree.quote(call)} doesn't change `{tree.name(name)}`, which loading needs again."
+          "line {tree.line(call)}: {tree.quote(call)} doesn't change {tree.quote_name(name)}, which loading needs again."
         )
       }
     }

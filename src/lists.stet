@@ -141,7 +141,11 @@ fn Lists.first_problem(self, script: Script, block: Block) -> (Var, Obstacle)? {
           and not fillings.any(filling => filling.binding == id) {
         return (
           list,
-          obstacle(tree, id, "`{tree.name(id)}` is also given a value here that can't be streamed"),
+          obstacle(
+            tree,
+            id,
+            "{tree.quote_name(id)} is also given a value here that can't be streamed",
+          ),
         )
       }
     }
@@ -174,12 +178,12 @@ fn Lists.cut_off(self, script: Script, block: Block, filling: Filling, name: Id)
     return obstacle(
       tree,
       name,
-      "`{tree.name(name)}` is scanned here, above the line where it's {verb}",
+      "{tree.quote_name(name)} is scanned here, above the line where it's {verb}",
     )
   }
 
   (statement, why) = try enclosing.enclosure(tree, step.statement, name)
-  obstacle(tree, statement, "`{tree.name(name)}` is {verb} {why}")
+  obstacle(tree, statement, "{tree.quote_name(name)} is {verb} {why}")
 }
 
 // A filter runs when it's scanned, so its inputs have to stay the same until then.
@@ -190,7 +194,7 @@ fn Lists.changed_input(self, script: Script, block: Block, name: Id) -> (Var, Ob
     for input in filter.inputs + filter.called_inputs {
       (_, at) =
         block.last_change(tree, script.watch(input), filter.filling.step, step + 1) else continue
-      reason = "this may change `{tree.name(input)}`, which the filter for `{tree.name(filter.filling.binding)}` needs again"
+      reason = "this may change {tree.quote_name(input)}, which the filter for {tree.quote_name(filter.filling.binding)} needs again"
       return (filter.filling.list, obstacle(tree, at, reason))
     }
 
@@ -311,7 +315,7 @@ fn needs_list(script: Script, name: Id, callers: [Id] = []) -> Obstacle {
     return obstacle(
       tree,
       name,
-      "`{tree.name(name)}` is used in the function `{tree.name(function)}`, so pass it in as an argument",
+      "{tree.quote_name(name)} is used in the function {tree.quote_name(function)}, so pass it in as an argument",
     )
   }
 
@@ -327,11 +331,11 @@ fn needs_list(script: Script, name: Id, callers: [Id] = []) -> Obstacle {
     return obstacle(
       tree,
       name,
-      "{tree.quote(tree.parent(name))} does more with `{tree.name(name)}` than scan it",
+      "{tree.quote(tree.parent(name))} does more with {tree.quote_name(name)} than scan it",
     )
   }
 
   var shown = tree.parent(name)
   if tree.role(shown) == :callee or tree.kind(shown) == :keyword { shown = tree.parent(shown) }
-  obstacle(tree, name, "{tree.quote(shown)} needs `{tree.name(name)}` as a real list")
+  obstacle(tree, name, "{tree.quote(shown)} needs {tree.quote_name(name)} as a real list")
 }

@@ -404,7 +404,7 @@ fn Load.check_nothing_is_left_behind(self, tree: Tree, block: Block) {
         fail obstacle(
           tree,
           id,
-          "`{tree.name(id)}` is left over from loading, which no longer happens first",
+          "{tree.quote_name(id)} is left over from loading, which no longer happens first",
         )
       }
     }
@@ -424,7 +424,7 @@ fn Load.check_inputs_stay(self, script: Script, block: Block, called_inputs: [Id
           fail obstacle(
             tree,
             at,
-            "this changes `{tree.name(id)}`, which loading needs again for each pass",
+            "this changes {tree.quote_name(id)}, which loading needs again for each pass",
           )
         }
       }

@@ -25,7 +25,7 @@ pub type Cause = changes_input(Id) | changes_setting | ends_script | may_skip
 pub fn Barrier.describe(self, tree: Tree) -> Text {
   line = "line {tree.line(@at)}"
   match @cause {
-    :changes_input(name) => "depends on `{tree.name(name)}`, which {line} sets or may change"
+    :changes_input(name) => "depends on {tree.quote_name(name)}, which {line} sets or may change"
     :changes_setting => "depends on how numbers are worked out, which {line} sets or may change"
     :ends_script => "has a `while` loop, which has to wait in case {line} ends the script"
     :may_skip => "has a `while` loop, which has to wait in case the condition on {line} skips it"
@@ -161,7 +161,7 @@ fn Tracer.objection(self, calculation: Calculation, done: Effects) -> Text? {
   } else if use.purpose == :walk {
     return "it isn't a recognized calculation"
   } else if tree.bound_in(tree.region(use.node)) is [variable, ..] {
-    return "it also sets `{tree.variables[variable].name}`"
+    return "it also sets {tree.quote_variable(variable)}"
   }
 
   inner = @calculations_in(use.node).filter(position => @done[position].why_unmerged is none)
@@ -206,10 +206,10 @@ fn Tracer.objection_to_inputs(edit self, use: Use, step: Size, names: [Id]) -> T
       )
     if not is_local and changes.is_empty() { continue }
     if outer is some(repeating) {
-      return "it runs again each time around line {tree.line(repeating)}, where `{tree.name(name)}` may differ"
+      return "it runs again each time around line {tree.line(repeating)}, where {tree.quote_name(name)} may differ"
     }
 
-    return "it uses `{tree.name(name)}`, which may change inside the same statement, from line {tree.line(around.statement)}"
+    return "it uses {tree.quote_name(name)}, which may change inside the same statement, from line {tree.line(around.statement)}"
   }
 
   none

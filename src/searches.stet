@@ -25,7 +25,7 @@ pub fn planned(script: Script) -> (Survey, Schedule) {
       can_hold = filter is not none and tree.variable(use.name) != survey.load.filling.list
       if not is_repeated_search(script, survey, use, can_hold) { continue }
       shown = tree.quote(uses.comparison_around(tree, use.node) else use.node)
-      reason = "{shown} needs `{tree.name(use.name)}` as a real list"
+      reason = "{shown} needs {tree.quote_name(use.name)} as a real list"
       if can_hold and filter is some(searched) {
         _ = held.get_or_insert(searched.filling.step, obstacle(tree, use.name, reason))
       } else if refusal is none {

@@ -121,22 +121,22 @@ pub fn Totals.inputs(self, tree: Tree, for_loop: Id) -> List<Id> {
 pub fn Totals.objection(self, script: Script, for_loop: Id, done: Effects) -> Text? {
   tree = script.tree
   if tree.unset_input(for_loop, tree.after(for_loop)) is some(variable) {
-    return "it may read `{tree.variables[variable].name}` before that has a value"
+    return "it may read {tree.quote_variable(variable)} before that has a value"
   }
 
   for output in @outputs {
     if not tree.is_set_between(output, 0, for_loop) {
-      return "it leaves `{tree.variables[output].name}` set for later lines"
+      return "it leaves {tree.quote_variable(output)} set for later lines"
     }
 
     if is_read_after_error(script, output, for_loop) {
-      return "`{tree.variables[output].name}` may be read after an error stops it halfway"
+      return "{tree.quote_variable(output)} may be read after an error stops it halfway"
     }
   }
 
   own = tree.bound_in(tree.region(for_loop)) + @outputs
   name = try done.called_inputs.first_where(id => own.has(tree.variable(id)))
-  "it shares `{tree.name(name)}` with a function, on line {tree.line(name)}"
+  "it shares {tree.quote_name(name)} with a function, on line {tree.line(name)}"
 }
 
 fn is_read_after_error(script: Script, variable: Var, for_loop: Id) -> Bool {

@@ -1,5 +1,5 @@
 // A parsed script, and the ways to move around it.
-part variables
+part origins, variables
 
 import ./block
 import ./python { Kind, Node, Python, Role }
@@ -17,6 +17,7 @@ pub type Tree {
   pub readonly nodes: List<Node>,
   pub readonly variables: List<Variable> = [],
   variable_at: Map<Id, Var> = Map(),
+  origins: Origins = Origins {},
 }
 
 pub fn Tree.parse(script: [u8]) -> Tree {
@@ -97,7 +98,7 @@ pub fn Tree.methods_named(self, name: Str) -> List<Id> {
 
 // Returns the start of a node's text, to quote in a message.
 pub fn Tree.quote(self, id: Id) -> Text {
-  text = @text(id)
+  text = @original_text(id)
   shown = text.cut('\n').0.first_bytes(60)
   if shown.size < text.size { "`{shown} ...`" } else { "`{text}`" }
 }

@@ -77,3 +77,27 @@ test "a library's name is known through its import, unless the script takes it o
   expect tree.all(tree.region(0), :call).map(id => tree.called_name(id))
     == ["math.sqrt", "os.path.join", "len", ""]
 }
+
+// The body of `f` has been written out below it, with its parameter renamed.
+fn inlined() -> Tree {
+  original = "def f(n):\n  print(n + rows)\nf(1)\n"
+  Tree.parse_inlined("def f(n):\n  print(n + rows)\nprint(n_1 + rows)\n", Origins {
+    original,
+    pieces: [
+      Piece { at: 0, start: 0, end: 28, call: 0 },
+      Piece { at: 28, start: 12, end: 18, call: 1 },
+      Piece { at: 34, start: 18, end: 19, call: 1, line: 2 },
+      Piece { at: 37, start: 19, end: 28, call: 1 },
+    ],
+    contexts: ["", " in `f(1)` on line 3"],
+  })
+}
+
+test "code that has been written out is quoted as it was in its function" {
+  tree = inlined()
+  [call] = tree.all(tree.region(0), :call) else panic("the unused function's call is ignored")
+  expect tree.text(call) == "print(n_1 + rows)" and tree.quote(call) == "`print(n + rows)`"
+  expect tree.line(call) == 2 and tree.context(call) == " in `f(1)` on line 3"
+  expect tree.all(tree.region(0), :load).map(id => tree.quote_name(id))
+    == ["`print`", "`n`", "`rows`"]
+}

@@ -1,0 +1,122 @@
+// Lets the tree of a script whose calls have been written out speak of the script as its owner
+// wrote it: with the lines, the code and the names that are in the functions.
+part of tree
+
+// A run of the new text, from `at` to the next piece. It's a copy of the original from `start` on,
+// unless it has a line: then it stands for all of `start..end`.
+pub data Piece { at: Size, start: Size, end: Size, call: Size, line: Size? = none }
+
+// A variable that was given a new name, and how to quote it.
+pub data Local { quote: Text }
+
+pub data Origins {
+  original: Text = "",
+  pieces: List<Piece> = [],
+  // What leads to each call, as in " in `f(rows)` on line 8". The script itself is call 0.
+  contexts: List<Text> = [""],
+  locals: Map<Text, Local> = Map(),
+}
+
+pub fn Tree.parse_inlined(text: Str, take origins: Origins) -> Tree {
+  var tree = Tree.parse(text)
+  tree.origins = origins
+  (old_ends, new_ends) = (line_ends(tree.origins.original), line_ends(text))
+  for id in 1..tree.nodes.size {
+    start = tree.nodes[id].start
+    piece = tree.origins.piece_at(start)
+
+    // A decorated function starts above its own line.
+    below = tree.line(id) - line_at(new_ends, start)
+    line = piece.line else line_at(old_ends, piece.start + start - piece.at)
+    tree.nodes[id].line = line + below
+  }
+
+  tree.ignore_unused_functions()
+  tree
+}
+
+fn line_ends(text: Str) -> List<Int> {
+  var ends = List<Int>()
+  for at, byte in text.bytes {
+    if byte == '\n' { ends.push(at) }
+  }
+
+  ends
+}
+
+fn line_at(ends: [Int], at: Int) -> Int { ends.partition_point(end => end < at) + 1 }
+
+fn Origins.piece_at(self, at: Int) -> Piece {
+  @pieces[@pieces.partition_point(piece => piece.at <= at) - 1]
+}
+
+// Returns a node's text as it was in the original.
+fn Tree.original_text(self, id: Id) -> Str {
+  if @origins.pieces.is_empty() { return @text(id) }
+  node = @nodes[id]
+  (first, last) = (@origins.piece_at(node.start), @origins.piece_at(node.end - 1))
+  start = if first.line is none { first.start + node.start - first.at } else { first.start }
+  end = if last.line is none { last.start + node.end - last.at } else { last.end }
+  @origins.original[start..if first.call == last.call and start < end { end } else { first.end }]
+}
+
+// Returns the calls that lead to a node, innermost first, to put after a quote of it.
+pub fn Tree.context(self, id: Id) -> Str {
+  if @origins.pieces.is_empty() { return "" }
+  @origins.contexts[@origins.piece_at(@nodes[id].start).call]
+}
+
+pub fn Tree.quote_variable(self, variable: Var) -> Text {
+  name = @variables[variable].name
+  @origins.locals.get(name)?.quote else "`{name}`"
+}
+
+// A parameter may have been replaced by its argument, so each reading has a name of its own.
+pub fn Tree.quote_name(self, id: Id) -> Text {
+  if @kind(id) == :load and @original_text(id) != @text(id) {
+    @quote(id)
+  } else {
+    @quote_variable(@variable(id))
+  }
+}
+
+// A function whose calls have all been written out is only kept for the reader. Its code becomes
+// `pass`, apart from its strings, whose lines mustn't be indented.
+fn Tree.ignore_unused_functions(edit self) {
+  var unused = List<(Var, Id)>()
+  for variable, known in @variables {
+    [binding] = known.bindings else continue
+    function: Id = if @assigned(@parent(binding)) is none { binding } else { @after(binding) }
+    is_plain = @kind(function) is :function | :lambda and @child(function, :decorator) is none
+    if is_plain and @kind(known.scope) != :class { unused.push((variable, function)) }
+  }
+
+  loop {
+    still = unused.filter(
+      ((variable, _)) => @variables[variable].reads.all(
+        name => unused.any(((_, function)) => @contains(function, name))
+      )
+    )
+    if still.size == unused.size { break }
+    unused = still
+  }
+
+  for (_, function) in unused {
+    for id in function + 1..@after(function) {
+      is_running = @path_up(id).any(outer => @parent(outer) == function and @has_effect(outer))
+      if is_running { continue }
+      edit node = @nodes[id]
+      node.kind = if node.kind is :string | :format_string { :string } else { :pass }
+      node.name = ""
+    }
+  }
+
+  @variables.clear()
+  @variable_at.clear()
+  @resolve_names()
+}
+
+// Says whether a part of a function is a parameter whose default calls something or sets a name.
+fn Tree.has_effect(self, id: Id) -> Bool {
+  @kind(id) == :parameter and @nodes[id..@after(id)].any(node => node.kind is :call | :named_value)
+}
