@@ -148,7 +148,8 @@ fn Tracer.objection(self, calculation: Calculation, done: Effects) -> Text? {
   statement = @survey.block.steps[step].statement
   if use.purpose == :passed {
     function = tree.parent(uses.parameter_for(tree, use.name) else panic("it's passed to one"))
-    cause = calls.objection(@script, use.node, function, statement)
+    is_run_again = calls.is_in_loop(tree, @survey.block.steps[0].statement)
+    cause = calls.objection(@script, use.node, function, statement, is_run_again)
       else "the function can't be planned as if it were written here"
     return "{cause}, and each of its scans reads the log"
   }

@@ -80,9 +80,15 @@ fn check_hidden_loads(script: Script) {
 }
 
 // A script may load small tables too. The log is the list that's scanned most.
-fn busiest_load(script: Script) -> (Block, Load, Int)? {
+pub fn busiest_load(script: Script) -> (Block, Load, Int)? {
+  all = loads(script)
+  try all.min_by(load => -load.2)
+}
+
+// Returns each load with its block, and the number of scans of its list.
+pub fn loads(script: Script) -> List<(Block, Load, Int)> {
   tree = script.tree
-  var best: (Block, Load, Int)? = none, most = -1, blocks = Map<Id, Block>(), starts = Set<Id>()
+  var all = List<(Block, Load, Int)>(), blocks = Map<Id, Block>(), starts = Set<Id>()
   for statement in tree.all(tree.region(0), :assign) {
     start = block.start_of(tree, statement)
     if tree.kind(tree.parent(statement)) == :class or not starts.add(start) { continue }
@@ -99,14 +105,11 @@ fn busiest_load(script: Script) -> (Block, Load, Int)? {
       scans = Lists.find(script, steps, found)
         .reads(tree, steps)
         .count(name => uses.use_of(script, name) is not none)
-      if scans > most {
-        most = scans
-        best = (steps, found, scans)
-      }
+      all.push((steps, found, scans))
     }
   }
 
-  best
+  all
 }
 
 // `wider` is the block around any harmless `try` that the assignment is in.
