@@ -107,16 +107,28 @@ pub fn indenting_after(tree: Tree, statement: Id) -> List<Edit> {
 // Returns a statement's edited text, for a place whose lines begin with `indent`.
 pub fn statement_text(tree: Tree, id: Id, edits: [Edit], indent: Str) -> Text {
   node = tree.nodes[id]
-  own = leading_space(start_of_line(tree, id))
-  var all = copy edits
-  for at in node.start + 1..node.end {
+  apply(
+    tree.source,
+    node.start,
+    node.end,
+    edits + reindenting(tree, id, node.start, node.end, indent),
+  )
+}
+
+pub fn indentation_of_line(tree: Tree, id: Id) -> Str { leading_space(start_of_line(tree, id)) }
+
+// Moves some of a node's later lines to a place whose lines begin with `indent`.
+pub fn reindenting(tree: Tree, id: Id, from: Size, to: Size, indent: Str) -> List<Edit> {
+  own = indentation_of_line(tree, id)
+  var all = List<Edit>()
+  for at in from + 1..to {
     if tree.source[at - 1] != '\n' or tree.source[at] == '\n' { continue }
     if is_in_string(tree, tree.region(id), at) { continue }
     end = if tree.source[at..].starts_with(own) { at + own.size } else { at }
     all.push(Edit { start: at, end, text: indent })
   }
 
-  apply(tree.source, node.start, node.end, all)
+  all
 }
 
 // The brackets that let an expression span lines, or make it a tuple, may be outside its own text.

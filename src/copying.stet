@@ -1,0 +1,122 @@
+// Copies the original's text for one call, with that call's names, and notes where each piece of
+// the new text came from.
+part of inlining
+
+// New text that stands for a node, or for a part of it.
+data Replacement { change: Edit, node: Id }
+
+// Adds text that stands for a node.
+fn Inliner.add(edit self, call: Size, id: Id, text: Str, line: Size? = none) {
+  if text.is_empty() { return }
+  node = @tree.nodes[id]
+  @origins.pieces.push(Piece {
+    at: @text.size,
+    start: node.start,
+    end: node.end,
+    call,
+    line: line else node.line,
+  })
+
+  @text.add(text)
+}
+
+fn Inliner.start_line(edit self, spot: Spot, id: Id) {
+  if not @text.is_empty() { @add(spot.call, id, "\n{spot.indent}") }
+}
+
+fn Inliner.line(edit self, spot: Spot, id: Id, text: Str) {
+  @start_line(spot, id)
+  @add(spot.call, id, text)
+}
+
+// A replacement that's inside an earlier one is dropped.
+fn Inliner.copy(edit self, call: Size, from: Size, to: Size, replacements: [Replacement]) {
+  var at = from
+  inside = replacements.filter(each => from <= each.change.start and each.change.end <= to)
+  for Replacement { change, node } in inside.sorted_by(
+    each => (each.change.start, each.change.end > each.change.start, -each.change.end)
+  ) {
+    if change.start < at { continue }
+    @copy_plainly(call, at, change.start)
+    @add(call, node, change.text)
+    at = change.end
+  }
+
+  @copy_plainly(call, at, to)
+}
+
+fn Inliner.copy_plainly(edit self, call: Size, start: Size, end: Size) {
+  if start == end { return }
+  @origins.pieces.push(Piece { at: @text.size, start, end, call })
+  @text.add(@tree.source[start..end])
+}
+
+// Copies some of a node's text, for a place whose lines begin as the spot's do.
+fn Inliner.copy_part(edit self, spot: Spot, id: Id, from: Size, to: Size) {
+  if from == to { return }
+  indents = edits.reindenting(@tree, id, from, to, spot.indent)
+    .filter(change => @tree.source[change.start..change.end] != change.text)
+    .map(change => Replacement { change, node: id })
+  @copy(spot.call, from, to, @replacements(spot.call, id) + indents)
+}
+
+fn Inliner.copy_statement(edit self, spot: Spot, statement: Id) {
+  @start_line(spot, statement)
+  @copy_part(spot, statement, @tree.nodes[statement].start, @tree.nodes[statement].end)
+}
+
+// The brackets that let an expression span lines, or set a name, may be outside its own text.
+fn Inliner.copy_value(edit self, spot: Spot, id: Id) {
+  tree = @tree
+  is_open = not @values.has(Place { call: spot.call, id })
+    and (tree.kind(id) is :named_value | :yield_value
+      or (tree.text(id).has('\n') and not tree.is_comprehension(id)))
+  if is_open { @add(spot.call, id, "(") }
+  @copy_part(spot, id, tree.nodes[id].start, tree.nodes[id].end)
+  if is_open { @add(spot.call, id, ")") }
+}
+
+// Copies the comments and the blank lines that lie between two statements.
+fn Inliner.copy_comments(edit self, spot: Spot, from: Size, to: Size) {
+  lines = @tree.source[from..to].split('\n').list()
+  for position, line in lines {
+    comment = line.trim_start().trim_prefix(";").trim_start()
+    if comment.starts_with("#") {
+      @add(spot.call, 0, if position == 0 { "  {comment}" } else { "\n{spot.indent}{comment}" })
+    } else if comment.is_empty() and 0 < position < lines.size - 1 {
+      @add(spot.call, 0, "\n")
+    }
+  }
+}
+
+fn Inliner.text_of(self, call: Size, id: Id) -> Text {
+  node = @tree.nodes[id]
+  edits.apply(@tree.source, node.start, node.end, @replacements(call, id).map(each => each.change))
+}
+
+fn Inliner.name_of(self, call: Size, variable: Var) -> Name? {
+  try @names.get((@calls.owner(call, @tree.variables[variable].scope), variable))
+}
+
+fn Inliner.replacements(self, call: Size, code: Id) -> List<Replacement> {
+  tree = @tree
+  var found = List<Replacement>(), node = code
+  while node < tree.after(code) {
+    if @values.get(Place { call, id: node }) is some(value) {
+      found.push(Replacement { change: edits.replacing(tree, node, value), node })
+      node = tree.after(node)
+      continue
+    }
+
+    if @renaming(call, node) is some(change) { found.push(Replacement { change, node }) }
+    node += 1
+  }
+
+  found
+}
+
+fn Inliner.renaming(self, call: Size, id: Id) -> Edit? {
+  tree = @tree
+  if tree.kind(id) is not :load | :store { return none }
+  edits.replacing(tree, id, (try @name_of(call, tree.variable(id))).text)
+}

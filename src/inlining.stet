@@ -1,0 +1,291 @@
+// Writes each call's body out in its place, with its own variables, so that the rest of the program
+// can plan it like any other code. The functions themselves stay, for their other calls and for the
+// reader.
+part copying, hoisting
+
+import ./block
+import ./calls { Argument, Calls, Place }
+import ./control
+import ./edits { Edit }
+import ./effects { Script }
+import ./library
+import ./sharing
+import ./streams
+import ./tree { Id, Local, Origins, Piece, Region, Tree, Var }
+
+pub data Inlined { text: Text, origins: Origins }
+
+type Inliner {
+  tree: read Tree,
+  calls: read Calls,
+  text: Text = "",
+  origins: Origins,
+  taken: Set<Text>,
+  busy: Set<Place> = Set(),  // The nodes that can't just be copied, as they lead to a call.
+  names: Map<(Size, Var), Name> = Map(),  // Each call's variables, by its number.
+  values: Map<Place, Text> = Map(),  // The variable that an expression's value has been put in.
+}
+
+// What a call's variable is written as, and whether that keeps its value after the call.
+data Name { text: Text, is_fixed: Bool }
+
+// Whose code is being written, and how far in.
+data Spot { call: Size, indent: Text }
+
+fn Spot.deeper(self) -> Spot { Spot { ..self, indent: "{@indent}    " } }
+
+pub fn inlined(script: Script, found: Calls) -> Inlined {
+  tree = script.tree
+  var inliner = Inliner {
+    tree,
+    calls: found,
+    origins: Origins { original: tree.source },
+    taken: Set.of(tree.nodes.map(node => "{node.name}")),
+  }
+
+  for call in found.all[1..] { inliner.prepare(call) }
+  statements = tree.children(0)
+  inliner.copy(0, 0, tree.source[..tree.nodes[statements[0]].start].trim_end().size, [])
+  inliner.write_block(Spot { call: 0, indent: "" }, statements)
+  inliner.copy(0, tree.nodes[statements[statements.size - 1]].end, tree.source.size, [])
+  Inlined { text: inliner.text, origins: inliner.origins }
+}
+
+fn Inliner.prepare(edit self, call: calls.Call) {
+  tree = @tree
+  Place { call: caller, id } = call.at
+  context = " in {tree.quote(id)} on line {tree.line(id)}{@origins.contexts[caller]}"
+  @origins.contexts.push(context)
+  defaults = call.arguments
+    .map(argument => argument.value)
+    .filter(value => is_default(tree, value.id) and not is_constant(tree, value.id))
+  for place in [call.at] + defaults {
+    for outer in tree.path_up(place.id) { @busy.add(Place { ..place, id: outer }) }
+  }
+}
+
+fn is_default(tree: Tree, id: Id) -> Bool { tree.kind(tree.parent(id)) == :parameter }
+
+// Says whether an expression has the same value whenever it's worked out.
+fn is_constant(tree: Tree, id: Id) -> Bool {
+  tree.kind(id) is :constant | :string or names_function(tree, id)
+}
+
+fn names_function(tree: Tree, id: Id) -> Bool {
+  (tree.library_name(id) is not none and library.callee(tree, id) is :function(_))
+    or (tree.definition(id) is some(definition) and tree.kind(definition) == :function)
+}
+
+fn Inliner.is_busy(self, spot: Spot, id: Id) -> Bool { @busy.has(Place { call: spot.call, id }) }
+
+// Returns a name that nothing else in the script has.
+fn Inliner.new_name(edit self, base: Str, take local: Local) -> Text {
+  var number = 1
+  while not @taken.add("{base}_{number}") { number += 1 }
+  @origins.locals["{base}_{number}"] = local
+  "{base}_{number}"
+}
+
+// Returns a new variable for the value of an expression.
+fn Inliner.temporary(edit self, id: Id) -> Text {
+  tree = @tree
+  base = if tree.kind(id) == :call and tree.kind(id + 1) == :load {
+    tree.name(id + 1)
+  } else {
+    "value"
+  }
+
+  @new_name("_{base.trim_chars("_")}", Local { quote: tree.quote(id) })
+}
+
+fn Inliner.write_block(edit self, spot: Spot, statements: [Id]) {
+  tree = @tree
+  for position, statement in statements {
+    if position > 0 {
+      @copy_comments(spot, tree.nodes[statements[position - 1]].end, tree.nodes[statement].start)
+    }
+
+    @write_statement(spot, statement)
+  }
+}
+
+fn Inliner.write_statement(edit self, spot: Spot, statement: Id) {
+  tree = @tree
+  if spot.call != 0 and tree.kind(statement) == :return_statement {
+    return @write_return(spot, statement, tree.child(statement, :value))
+  }
+
+  if not @is_busy(spot, statement) { return @copy_statement(spot, statement) }
+  @hoist_statement(spot, statement)
+}
+
+// Returns the blocks of a statement such as an `if`, in the order that they're written.
+fn blocks_of(tree: Tree, statement: Id) -> List<List<Id>> {
+  has_cases = tree.kind(statement) == :try_statement or control.is_match(tree, statement)
+  cases = if has_cases { control.cases_of(tree, statement) } else { [] }
+  all = [tree.children_as(statement, :body)]
+    + cases.map(case => tree.children_as(case, :body))
+    + [tree.children_as(statement, :orelse), tree.children_as(statement, :finally)]
+  all.filter(statements => not statements.is_empty())
+}
+
+// Copies the first line of each of a statement's blocks, and writes the blocks themselves.
+fn Inliner.write_compound(edit self, spot: Spot, statement: Id, is_elif: Bool = false) {
+  tree = @tree
+  own = edits.indentation_of_line(tree, statement)
+  var from: Size = tree.nodes[statement].start
+  @start_line(spot, statement)
+  if block.is_elif(tree, statement) and not is_elif { from += "el".size }
+  for statements in blocks_of(tree, statement) {
+    first = statements[0]
+    to = from + tree.source[from..tree.nodes[first].start].trim_end_chars(ascii_set(" \t\n\\")).size
+    @copy_part(spot, statement, from, to)
+    if not block.is_elif(tree, first) {
+      indent = spot.indent + edits.indentation(tree, first).trim_prefix(own)
+      @write_block(Spot { ..spot, indent }, statements)
+    } else if @is_busy(spot, first + 1) {
+      @line(spot, first, "else:")
+      @write_statement(spot.deeper(), first)
+    } else {
+      @write_compound(spot, first, is_elif: true)
+    }
+
+    from = tree.nodes[statements[statements.size - 1]].end
+    if tree.source[from..].trim_start().starts_with(";") {
+      from += tree.source[from..].find_or_end(';') + 1
+    }
+  }
+}
+
+// Writes the lines that stand for a call. Its value is then in a variable.
+fn Inliner.write_call(edit self, spot: Spot, number: Size) {
+  tree = @tree
+  call = @calls.all[number]
+  function = call.function
+  for variable, known in tree.variables {
+    if known.scope == function and not known.bindings.any(id => tree.kind(id) == :parameter) {
+      _ = @rename(number, variable)
+    }
+  }
+
+  for argument in call.arguments { @pass(spot, number, argument) }
+  @line(spot, call.at.id, "# From {tree.quote(call.at.id)} on line {tree.line(call.at.id)}:")
+  @values[call.at] = if has_result(tree, function) { @temporary(call.at.id) } else { "None" }
+  inner = Spot { call: number, indent: spot.indent }
+  body = tree.children_as(function, :body)
+  if tree.kind(function) == :lambda { return @write_return(inner, body[0], body[0]) }
+
+  end = tree.nodes[function].end
+  has_docstring = tree.kind(body[0]) == :expression_statement and tree.kind(body[0] + 1) == :string
+  rest = if has_docstring and body.size > 1 { body[1..] } else { body[..] }
+  @copy_comments(
+    inner,
+    tree.nodes[if has_docstring { body[0] } else { function }].start,
+    tree.nodes[rest[0]].start,
+  )
+  @write_block(inner, rest)
+  @copy_comments(inner, end, end + tree.source[end..].find_or_end('\n'))
+}
+
+fn has_result(tree: Tree, function: Id) -> Bool {
+  tree.kind(function) == :lambda
+    or calls.own_nodes(tree, function, :return_statement)
+      .any(id => tree.child(id, :value) is not none)
+}
+
+fn Inliner.write_return(edit self, spot: Spot, statement: Id, value: Id?) {
+  given = value else return @line(spot, statement, "pass")
+  result = copy (@values.get(@calls.all[spot.call].at) else panic("the call was given a variable"))
+  @hoist(spot, given)
+  @line(spot, statement, "{result} = ")
+  @copy_value(spot, given)
+}
+
+fn Inliner.rename(edit self, call: Size, variable: Var) -> Text {
+  tree = @tree
+  text = @new_name(tree.variables[variable].name, Local { quote: tree.quote_variable(variable) })
+  @names[(call, variable)] = Name { text, is_fixed: is_set_once(tree, variable) }
+  text
+}
+
+fn is_set_once(tree: Tree, variable: Var) -> Bool {
+  known = tree.variables[variable]
+  [binding] = known.bindings else return known.bindings.is_empty()
+  sharing.function_around(tree, binding) == known.scope
+    and not tree.path_up(binding)
+      .any(id => id > known.scope and tree.kind(id) is :for_loop | :while_loop | :handler)
+}
+
+// Works out an argument, and gives it to its parameter.
+fn Inliner.pass(edit self, spot: Spot, number: Size, argument: Argument) {
+  tree = @tree
+  Argument { parameter, value } = argument
+  variable = tree.variable(parameter)
+  source = Spot { ..spot, call: value.call }
+  if not is_default(tree, value.id) { @hoist(source, value.id) }
+  if @name_for(number, argument) is some(name) {
+    @names[(number, variable)] = name
+    return
+  }
+
+  name = @rename(number, variable)
+  at = if is_default(tree, value.id) { @calls.all[number].at.id } else { value.id }
+  @start_line(spot, at)
+  @add(number, parameter, "{name} = ", tree.line(at))
+  @copy_value(source, value.id)
+}
+
+// A parameter can go by its argument's name, if neither changes while it's needed. The plan then
+// sees just what it would if there were no function.
+fn Inliner.name_for(self, number: Size, argument: Argument) -> Name? {
+  tree = @tree
+  Argument { parameter, value } = argument
+  call = @calls.all[number]
+  own = tree.variables[tree.variable(parameter)]
+  if own.bindings.size > 1 { return none }
+  if @values.get(value) is some(text) {
+    return if text == "None" { none } else { Name { text, is_fixed: true } }
+  }
+
+  if tree.kind(value.id) != :load and not names_function(tree, value.id) { return none }
+  text = @text_of(value.call, value.id)
+  is_hidden = tree.variables.any(
+    other => other.name == text.cut('.').0
+      and other.scope > call.function
+      and tree.contains(call.function, other.scope)
+  )
+  if is_hidden { return none }
+  if tree.kind(value.id) != :load { return Name { text, is_fixed: true } }
+
+  variable = tree.variable(value.id)
+  may_be_unset = tree.variables[variable].scope == sharing.function_around(tree, value.id)
+    and not tree.variables[variable].bindings.is_empty()
+    and not tree.is_set_since(0, value.id)
+  is_fixed = @name_of(value.call, variable)?.is_fixed else is_set_once(tree, variable)
+  is_needed_later = own.reads.any(name => is_captured(tree, name))
+    or (call.gives_list and not @calls.is_list(value.call, value.id))
+  if may_be_unset or not @is_stable(value.id) or (is_needed_later and not is_fixed) { return none }
+  Name { text, is_fixed }
+}
+
+// Says whether a name may be read after the code around it has ended.
+fn is_captured(tree: Tree, name: Id) -> Bool {
+  scope = tree.variables[tree.variable(name)].scope
+  (tree.kind(scope) == :function and streams.is_kept_for_later(tree, name))
+    or tree.path_up(name).any(
+      id => id > scope
+        and (tree.kind(id) == :function
+          or tree.kind(scope) == :lambda and tree.kind(id) is :lambda | :generator)
+    )
+}
+
+// Says whether a name is sure to have the same value after a call from its own statement.
+fn Inliner.is_stable(self, name: Id) -> Bool {
+  tree = @tree
+  known = tree.variables[tree.variable(name)]
+  running = [known.scope, sharing.function_around(tree, name), @calls.all[0].function]
+  known.bindings.all(
+    id => running.has(sharing.function_around(tree, id))
+      and tree.kind(tree.parent(id)) != :named_value
+  )
+}

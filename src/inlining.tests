@@ -1,0 +1,60 @@
+import ./survey
+
+const load = "rows = list(open('log'))"
+
+// Returns what follows the load, once the calls have been written out.
+fn written(functions: Str, body: Str) -> Text {
+  script = Script.new(Tree.parse("{functions}\n{load}\n{body}"))
+  (steps, found, _) = survey.loads(script)[0]
+  text = inlined(script, Calls.of(script, steps, found)).text
+  Tree.parse(text).source.cut_text("{load}\n").1 else panic("the load is copied")
+}
+
+test "each call has its own variables, and keeps its function's comments" {
+  functions = """
+    def share(xs, k=2):
+      "A docstring."
+      # The count.
+      n = len(xs)  # All of them.
+      return n / k
+    """
+  expect written(functions, "print(share(rows), share(k=input(), xs=rows))") == """
+    k_1 = 2
+    # From `share(rows)` on line 7:
+    # The count.
+    n_1 = len(rows)  # All of them.
+    _share_1 = n_1 / k_1
+    k_2 = input()
+    # From `share(k=input(), xs=rows)` on line 7:
+    # The count.
+    n_2 = len(rows)  # All of them.
+    _share_2 = n_2 / k_2
+    print(_share_1, _share_2)
+    """
+}
+
+test "a call in an elif only runs if that's reached" {
+  expect written("def n(xs): return len(xs)", "if a: b; c\nelif n(rows): d\nelif e: f") == """
+    if a:
+        b
+        c
+    else:
+        # From `n(rows)` on line 4:
+        _n_1 = len(rows)
+        if _n_1:
+            d
+        elif e:
+            f
+    """
+}
+
+test "a parameter has a variable of its own if its argument's name won't do" {
+  (function, call) = each(
+    ("def f(xs, k): k += len(xs)", "f(rows, a)"),
+    ("def f(xs, k): return [k for a in xs]", "f(rows, a)"),
+    ("def f(xs, k): return len(xs), lambda: k", "f(rows, a)\na = 2"),
+    ("def f(xs, k): return [x for x in xs if x > k]", "f(rows, a)\na = 2"),
+    ("def f(xs, k): g(len(xs), k)\ndef g(*_):\n  global a\n  a = 2", "f(rows, a)"),
+  )
+  expect written(function, "a = 1\n{call}").starts_with("a = 1\nk_1 = a\n")
+}
