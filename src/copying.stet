@@ -103,7 +103,7 @@ fn Inliner.replacements(self, call: Size, code: Id) -> List<Replacement> {
   var found = List<Replacement>(), node = code
   while node < tree.after(code) {
     if @values.get(Place { call, id: node }) is some(value) {
-      found.push(Replacement { change: edits.replacing(tree, node, value), node })
+      found.push(Replacement { change: replacing_value(tree, node, value), node })
       node = tree.after(node)
       continue
     }
@@ -112,7 +112,59 @@ fn Inliner.replacements(self, call: Size, code: Id) -> List<Replacement> {
     node += 1
   }
 
+  for field in tree.all(tree.region(code), :format_field) {
+    if found.any(each => tree.contains(field + 1, each.node)) {
+      found.append(echoing(tree, field).map(change => Replacement { change, node: field + 1 }))
+    }
+  }
+
   found
+}
+
+fn replacing_value(tree: Tree, id: Id, name: Str) -> Edit {
+  if tree.kind(id) != :format_field { return edits.replacing(tree, id, name) }
+  (start, end) = field_bounds(tree, id)
+  Edit { start, end, text: "\{{name}}" }
+}
+
+// Returns where a field of an f-string starts and ends, with its braces.
+fn field_bounds(tree: Tree, field: Id) -> (Size, Size) {
+  before = tree.source[..value_bounds(tree, field).0]
+  inner = tree.children_as(field, :other)
+    .flat_map(spec => tree.children(spec))
+    .filter(id => tree.kind(id) == :format_field)
+  from = if inner.last() is some(last) {
+    field_bounds(tree, last).1
+  } else {
+    value_bounds(tree, field).1
+  }
+
+  (
+    before.find_last('\{') else panic("a field has braces"),
+    from + tree.source[from..].find_or_end('}') + 1,
+  )
+}
+
+// A tuple or a generator with no brackets is said to include the characters on either side.
+fn value_bounds(tree: Tree, field: Id) -> (Size, Size) {
+  node = tree.nodes[field + 1]
+  is_bare = node.kind is :tuple | :generator and tree.source[node.start] == '\{'
+  if is_bare { (node.start + 1, node.end - 1) } else { (node.start, node.end) }
+}
+
+// `f"{x=}"` prints its own code, so the old code is written out before the field.
+fn echoing(tree: Tree, field: Id) -> List<Edit> {
+  from = value_bounds(tree, field).1
+  sign = tree.source.bytes.skip(from, ascii_set(" \t\n)"))
+  gap = tree.source[..sign].trim_end().size
+  if tree.source[sign] != '=' { return [] }
+  start = field_bounds(tree, field).0
+  end = tree.source.bytes.skip(sign + 1, ascii_set(" \t\n"))
+  code = tree.source[start + 1..end].replace("\{", "\{\{").replace("}", "}}")
+  [
+    Edit { start, end: start, text: code },
+    Edit { start: gap, end, text: if tree.source[end] == '}' { "!r" } else { "" } },
+  ]
 }
 
 fn Inliner.renaming(self, call: Size, id: Id) -> Edit? {

@@ -11,6 +11,7 @@ import ./effects { Script }
 import ./library
 import ./sharing
 import ./streams
+import ./uses
 import ./tree { Id, Local, Origins, Piece, Region, Tree, Var }
 
 pub data Inlined { text: Text, origins: Origins }

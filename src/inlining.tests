@@ -58,3 +58,28 @@ test "a parameter has a variable of its own if its argument's name won't do" {
   )
   expect written(function, "a = 1\n{call}").starts_with("a = 1\nk_1 = a\n")
 }
+
+// Returns the lines for a statement that calls `n`, without their comments.
+fn hoisted(statement: Str) -> Text {
+  written("def n(xs): return len(xs)", statement)
+    .lines()
+    .filter(line => not line.contains("#"))
+    .join("|")
+}
+
+test "what comes before a call in its statement is worked out first" {
+  expect hoisted("out.write(a, b(), *c, n(rows), d())")
+    == "_b_1 = b()|_value_1 = [*(c)]|_n_1 = len(rows)|out.write(a, _b_1, *_value_1, _n_1, d())"
+  expect hoisted("a[n(rows)] = b()") == "_b_1 = b()|_n_1 = len(rows)|a[_n_1] = _b_1"
+  expect hoisted("a[0] += n(rows)")
+    == "_value_1 = a[0]|_n_1 = len(rows)|_value_1 += _n_1|a[0] = _value_1"
+  expect hoisted("f'\{a:\{b}} \{n(rows) = }'")
+    == "_value_1 = f'''\{a:\{b}}'''|_n_1 = len(rows)|f'\{_value_1} n(rows) = \{_n_1!r}'"
+}
+
+test "a call that may be skipped is put under an if" {
+  expect hoisted("print(a or n(rows))")
+    == "_value_1 = a|if not _value_1:|    _n_1 = len(rows)|    _value_1 = _n_1|print(_value_1)"
+  expect hoisted("print(0 if a else n(rows))")
+    == "if a:|    _value_1 = 0|else:|    _n_1 = len(rows)|    _value_1 = _n_1|print(_value_1)"
+}

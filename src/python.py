@@ -181,7 +181,7 @@ def describe(node):
             return Kind("pass"), "", ""
         case ast.Compare():
             return kind, " ".join(type(op).__name__ for op in node.ops), ""
-        case ast.BinOp() | ast.UnaryOp() | ast.AugAssign():
+        case ast.BinOp() | ast.BoolOp() | ast.UnaryOp() | ast.AugAssign():
             return kind, type(node.op).__name__, ""
         case ast.FunctionDef() | ast.AsyncFunctionDef() | ast.ClassDef():
             return kind, node.name, ""

@@ -164,7 +164,7 @@ pub fn comparison_around(tree: Tree, id: Id) -> Id? {
 
 // Says whether all that matters about a value is whether it's true, which for a list means not
 // empty.
-fn is_tested(tree: Tree, id: Id) -> Bool {
+pub fn is_tested(tree: Tree, id: Id) -> Bool {
   parent = tree.parent(id)
   tree.role(id) == :condition
     or (tree.kind(parent) == :operation and tree.name(parent) == "Not")
