@@ -94,10 +94,6 @@ fn Inliner.text_of(self, call: Size, id: Id) -> Text {
   edits.apply(@tree.source, node.start, node.end, @replacements(call, id).map(each => each.change))
 }
 
-fn Inliner.name_of(self, call: Size, variable: Var) -> Name? {
-  try @names.get((@calls.owner(call, @tree.variables[variable].scope), variable))
-}
-
 fn Inliner.replacements(self, call: Size, code: Id) -> List<Replacement> {
   tree = @tree
   var found = List<Replacement>(), node = code
@@ -165,10 +161,4 @@ fn echoing(tree: Tree, field: Id) -> List<Edit> {
     Edit { start, end: start, text: code },
     Edit { start: gap, end, text: if tree.source[end] == '}' { "!r" } else { "" } },
   ]
-}
-
-fn Inliner.renaming(self, call: Size, id: Id) -> Edit? {
-  tree = @tree
-  if tree.kind(id) is not :load | :store { return none }
-  edits.replacing(tree, id, (try @name_of(call, tree.variable(id))).text)
 }

@@ -25,8 +25,7 @@ fn Inliner.hoist_statement(edit self, spot: Spot, statement: Id) {
   match tree.kind(statement) {
     :function => @hoist(spot, statement)
     :for_loop => @hoist(spot, tree.part(statement, :iterable))
-    :try_statement => {}
-    else => @hoist(spot, statement + 1)
+    else => if tree.role(statement + 1) != :body { @hoist(spot, statement + 1) }
   }
 
   @write_compound(spot, statement)

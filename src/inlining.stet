@@ -1,14 +1,14 @@
 // Writes each call's body out in its place, with its own variables, so that the rest of the program
 // can plan it like any other code. The functions themselves stay, for their other calls and for the
 // reader.
-part copying, hoisting
+part copying, hoisting, renaming
 
 import ./block
 import ./calls { Argument, Calls, Place }
-import ./control
 import ./edits { Edit }
 import ./effects { Script }
 import ./library
+import ./python { Node }
 import ./sharing
 import ./streams
 import ./uses
@@ -25,6 +25,8 @@ type Inliner {
   busy: Set<Place> = Set(),  // The nodes that can't just be copied, as they lead to a call.
   names: Map<(Size, Var), Name> = Map(),  // Each call's variables, by its number.
   values: Map<Place, Text> = Map(),  // The variable that an expression's value has been put in.
+  first_lines: Map<Id, List<Text>> = Map(),  // These go at the top of a function around the load.
+  declared: Set<Var> = Set(),
 }
 
 // What a call's variable is written as, and whether that keeps its value after the call.
@@ -44,7 +46,11 @@ pub fn inlined(script: Script, found: Calls) -> Inlined {
     taken: Set.of(tree.nodes.map(node => "{node.name}")),
   }
 
-  for call in found.all[1..] { inliner.prepare(call) }
+  for number in 1..found.all.size {
+    inliner.prepare(found.all[number])
+    inliner.make_room(number)
+  }
+
   statements = tree.children(0)
   inliner.copy(0, 0, tree.source[..tree.nodes[statements[0]].start].trim_end().size, [])
   inliner.write_block(Spot { call: 0, indent: "" }, statements)
@@ -106,6 +112,11 @@ fn Inliner.write_block(edit self, spot: Spot, statements: [Id]) {
       @copy_comments(spot, tree.nodes[statements[position - 1]].end, tree.nodes[statement].start)
     }
 
+    is_first = position == if has_docstring(tree, statements) { 1 } else { 0 }
+    if is_first and spot.call == 0 and tree.kind(tree.parent(statement)) == :function {
+      @write_first_lines(spot, tree.parent(statement))
+    }
+
     @write_statement(spot, statement)
   }
 }
@@ -122,8 +133,7 @@ fn Inliner.write_statement(edit self, spot: Spot, statement: Id) {
 
 // Returns the blocks of a statement such as an `if`, in the order that they're written.
 fn blocks_of(tree: Tree, statement: Id) -> List<List<Id>> {
-  has_cases = tree.kind(statement) == :try_statement or control.is_match(tree, statement)
-  cases = if has_cases { control.cases_of(tree, statement) } else { [] }
+  cases = tree.children_as(statement, :other).filter(id => tree.kind(id) is :handler | :other)
   all = [tree.children_as(statement, :body)]
     + cases.map(case => tree.children_as(case, :body))
     + [tree.children_as(statement, :orelse), tree.children_as(statement, :finally)]
@@ -177,15 +187,22 @@ fn Inliner.write_call(edit self, spot: Spot, number: Size) {
   if tree.kind(function) == :lambda { return @write_return(inner, body[0], body[0]) }
 
   end = tree.nodes[function].end
-  has_docstring = tree.kind(body[0]) == :expression_statement and tree.kind(body[0] + 1) == :string
-  rest = if has_docstring and body.size > 1 { body[1..] } else { body[..] }
-  @copy_comments(
-    inner,
-    tree.nodes[if has_docstring { body[0] } else { function }].start,
-    tree.nodes[rest[0]].start,
-  )
+  rest = if has_docstring(tree, body) { body[1..] } else { body[..] }
+  from = if has_docstring(tree, body) {
+    tree.nodes[body[0]].end
+  } else {
+    tree.nodes[function].start
+  }
+
+  @copy_comments(inner, from, tree.nodes[rest[0]].start)
   @write_block(inner, rest)
   @copy_comments(inner, end, end + tree.source[end..].find_or_end('\n'))
+}
+
+fn has_docstring(tree: Tree, body: [Id]) -> Bool {
+  body.size > 1
+    and tree.kind(body[0]) == :expression_statement
+    and tree.kind(body[0] + 1) == :string
 }
 
 fn has_result(tree: Tree, function: Id) -> Bool {
@@ -200,13 +217,6 @@ fn Inliner.write_return(edit self, spot: Spot, statement: Id, value: Id?) {
   @hoist(spot, given)
   @line(spot, statement, "{result} = ")
   @copy_value(spot, given)
-}
-
-fn Inliner.rename(edit self, call: Size, variable: Var) -> Text {
-  tree = @tree
-  text = @new_name(tree.variables[variable].name, Local { quote: tree.quote_variable(variable) })
-  @names[(call, variable)] = Name { text, is_fixed: is_set_once(tree, variable) }
-  text
 }
 
 fn is_set_once(tree: Tree, variable: Var) -> Bool {

@@ -83,3 +83,49 @@ test "a call that may be skipped is put under an if" {
   expect hoisted("print(0 if a else n(rows))")
     == "if a:|    _value_1 = 0|else:|    _n_1 = len(rows)|    _value_1 = _n_1|print(_value_1)"
 }
+
+test "a variable is renamed however it's set" {
+  functions = """
+    def f(xs):
+      import os.path, json as j; from a.b import c
+      n: Count = len(xs)
+      def g():
+        nonlocal n
+      try: pass
+      except (E) as e: pass
+      match n:
+        case [a, *b, \{1: 2 as d, **m}]: pass
+    """
+  expect written(functions, "f(rows)").lines()[1..] == [
+    "import os.path as _os_1; import os as os_1; import json as j_1",
+    "from a.b import c as c_1",
+    "n_1 = len(rows)",
+    "def g_1():",
+    "  global n_1",
+    "try: pass",
+    "except (E) as e_1: pass",
+    "match n_1:",
+    "  case [a_1, *b_1, \{1: 2 as d_1, **m_1}]: pass",
+  ]
+}
+
+test "the variables of the function that loads don't hide the script's" {
+  functions = """
+    def f(xs):
+      global total
+      total = len(xs) + limit
+    def main(limit):
+    """
+  script = Script.new(Tree.parse("{functions}\n  {load}\n  f(rows)\n  print(limit)"))
+  (steps, found, _) = survey.loads(script)[0]
+  expect inlined(script, Calls.of(script, steps, found)).text.ends_with("""
+    def main(limit):
+      limit_1 = limit
+      global total
+      {load}
+      # From `f(rows)` on line 6:
+      pass
+      total = len(rows) + limit
+      print(limit_1)
+    """)
+}

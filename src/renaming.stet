@@ -1,0 +1,160 @@
+// Gives the variables of a call that's written out their new names, wherever Python spells one, and
+// lets its code reach the same outer variables as it did from inside its function.
+part of inlining
+
+fn Inliner.rename(edit self, call: Size, variable: Var) -> Text {
+  tree = @tree
+  text = @new_name(tree.variables[variable].name, Local { quote: tree.quote_variable(variable) })
+  @names[(call, variable)] = Name { text, is_fixed: is_set_once(tree, variable) }
+  text
+}
+
+fn Inliner.name_of(self, call: Size, variable: Var) -> Name? {
+  try @names.get((@calls.owner(call, @tree.variables[variable].scope), variable))
+}
+
+// If the load is in a function, that function's variables mustn't hide those that a call uses, and
+// it has to declare the ones that a call sets.
+fn Inliner.make_room(edit self, number: Size) {
+  tree = @tree
+  host = @calls.all[0].function
+  if host == 0 { return }
+  region = tree.region(@calls.all[number].function)
+  for variable, used in tree.variables {
+    is_outer = not region.has(used.scope) and @calls.owner(number, used.scope) == 0
+    if not is_outer or not (used.reads + used.bindings).any(id => region.has(id)) { continue }
+    for hiding, other in tree.variables {
+      is_in_the_way = other.name == used.name
+        and other.scope > used.scope
+        and tree.kind(other.scope) == :function
+        and tree.contains(other.scope, host)
+      if not is_in_the_way or @names.has((0, hiding)) { continue }
+      name = @rename(0, hiding)
+      if tree.kind(other.bindings[0]) == :parameter {
+        @first_lines.get_or_insert(other.scope, []).push("{name} = {other.name}")
+      }
+    }
+
+    is_declared = calls.own_nodes(tree, host, :shared_name).any(id => tree.name(id) == used.name)
+    is_set = used.bindings.any(id => id != region.first and region.has(id))
+    if is_set and used.scope != host and not is_declared { @declared.add(variable) }
+  }
+}
+
+// Writes the lines that `make_room` found a function to need.
+fn Inliner.write_first_lines(edit self, spot: Spot, function: Id) {
+  var lines = copy (@first_lines.get(function) else [])
+  if function == @calls.all[0].function {
+    lines.append(@declared.map(variable => @declaration(0, variable)))
+  }
+
+  for text in lines { @line(spot, function, text) }
+}
+
+fn Inliner.declaration(self, call: Size, variable: Var) -> Text {
+  known = @tree.variables[variable]
+  scope = if @calls.owner(call, known.scope) == 0 { known.scope } else { @calls.all[0].function }
+  "{if scope == 0 { "global" } else { "nonlocal" }} {@name_of(call, variable)?.text else known.name}"
+}
+
+// Returns the change that one node needs in a call's copy of it.
+fn Inliner.renaming(self, call: Size, id: Id) -> Edit? {
+  tree = @tree
+  is_written_out = call != 0 and sharing.function_around(tree, id) == @calls.all[call].function
+  match tree.kind(id) {
+    :load | :store | :function | :class => {
+      name = try @name_of(call, tree.variable(id))
+      start = start_of_name(tree, id)
+      end = if tree.kind(id) == :load { tree.nodes[id].end } else { start + tree.name(id).size }
+      Edit { start, end, text: name.text }
+    }
+    :import_statement => @importing(call, id)
+    :other if tree.children(id).any(part => tree.kind(part) == :shared_name) => if is_written_out {
+      edits.replacing(tree, id, "pass")
+    } else {
+      @redeclaring(call, id)
+    }
+
+    // A hint's names aren't renamed, and one for a function's variable was never worked out.
+    :hint if call != 0 => edits.replacing(tree, id, "...")
+    :pass if is_written_out => edits.replacing(tree, id, "pass")
+    :assign if is_written_out and tree.kind(id + 1) == :store => {
+      start = tree.nodes[id + 1].end
+      between = tree.source[start..tree.nodes[tree.part(id, :value)].start]
+      if not between.trim_start().starts_with(":") { return none }
+      Edit { start, end: start + (try between.find_last('=')), text: " " }
+    }
+    else => none
+  }
+}
+
+// A handler's or a pattern's name has the position of all of that handler or pattern.
+fn start_of_name(tree: Tree, id: Id) -> Size {
+  Node { start, end, name, .. } = tree.nodes[id]
+  if tree.kind(id) is :function | :class {
+    from = tree.nodes[tree.children_as(id, :decorator).last() else id]
+    at = if from.start == start { start } else { from.end }
+    keyword = if tree.kind(id) == :class { "class" } else { "def" }
+    after = at + (tree.source[at..].find_bytes(keyword) else panic("it has one")) + keyword.size
+    return tree.source.bytes.skip(after, ascii_set(" \t\\\n"))
+  }
+
+  parent = tree.parent(id)
+  if tree.kind(parent) == :handler {
+    from = tree.nodes[id + 1].end
+    after = from + (tree.source[from..].find_bytes("as") else panic("it has a name")) + "as".size
+    return tree.source.bytes.skip(after, ascii_set(" \t\\\n"))
+  }
+
+  is_pattern =
+    tree.kind(id) == :store and tree.kind(parent) == :other and tree.nodes[parent].end == end
+  if is_pattern {
+    tree.source[..end].trim_end_chars(ascii_set(" \t\n,}")).size - name.size
+  } else {
+    start
+  }
+}
+
+// `import a.b` can't be given another name, so that imports `a` as well.
+fn Inliner.importing(self, call: Size, statement: Id) -> Edit? {
+  tree = @tree
+  names = tree.children(statement)
+  if names.all(id => @name_of(call, tree.variable(id)) is none) { return none }
+  var lines = List<Text>()
+  for id in names {
+    name = @name_of(call, tree.variable(id))?.text else tree.name(id)
+    origin = tree.nodes[id].origin
+    if tree.text(statement).starts_with("from") and origin.cut_last('.') is (module, some(member)) {
+      lines.push(
+        "from {if module.trim_chars(".").is_empty() { "{module}." } else { module }} import {member} as {name}"
+      )
+      continue
+    }
+
+    for word in tree.text(statement).split_in(ascii_set(" \t\n\\,")) {
+      if word.starts_with("{origin}.") { lines.push("import {word} as _{name}") }
+    }
+
+    lines.push("import {origin} as {name}")
+  }
+
+  edits.replacing(tree, statement, lines.join("; "))
+}
+
+// A `nonlocal` may name a variable that has been renamed, or has become one of the script's.
+fn Inliner.redeclaring(self, call: Size, statement: Id) -> Edit? {
+  tree = @tree
+  if tree.nodes[statement + 1].origin != "nonlocal" { return none }
+  var lines = List<Text>()
+  for id in tree.children(statement) {
+    for scope in tree.path_up(statement).filter(outer => tree.kind(outer) == :function) {
+      variable = tree.variables.find_where(
+        each => each.scope == scope and each.name == tree.name(id)
+      ) else continue
+      lines.push(@declaration(call, variable))
+      break
+    }
+  }
+
+  edits.replacing(tree, statement, lines.join("; "))
+}
