@@ -9,7 +9,7 @@ import ./loading { Load }
 import ./python { Kind }
 import ./sharing
 import ./streams
-import ./tree { Id, Tree, Var }
+import ./tree { Id, Tree, Var, Variable }
 
 // A function's code is a different place in each call, which is known by its position in Calls.all.
 pub data Place { call: Size, id: Id }
@@ -26,7 +26,7 @@ pub data Call {
 
 pub type Calls {
   script: read Script,
-  left: Set<Id>,  // The functions whose calls are left as they are, whatever they're like.
+  left: read Set<Id>,  // The functions whose calls are left as they are, whatever they're like.
   start: Id,  // The first node after the load.
   pub readonly is_run_again: Bool,  // Whether the load is in a loop.
   pub readonly all: List<Call>,  // The first stands for the script itself.
@@ -36,7 +36,7 @@ pub type Calls {
   outer_names: Map<Id, List<Id>> = Map(),
 }
 
-pub fn Calls.of(script: Script, steps: Block, load: Load, take left: Set<Id> = Set()) -> Calls {
+pub fn Calls.of(script: Script, steps: Block, load: Load, left: Set<Id>) -> Calls {
   tree = script.tree
   first = steps.steps[0].statement
   var calls = Calls {
@@ -153,6 +153,7 @@ fn Calls.visit_call(edit self, call: Size, id: Id, statement: Id) {
 
   if not uses_list
       or @left.has(function)
+      or not can_reach_its_variables(tree, function, @all[0].function)
       or @owner(call, function) != 0
       or not @is_defined(Place { call, id }, function)
       or objection(script, id, function, statement, @is_run_again) is not none {
@@ -193,6 +194,43 @@ fn Calls.is_defined(self, place: Place, function: Id) -> Bool {
   }
 
   function < tree.after(at.id)
+}
+
+// Returns the variables that a function shares with the code around `host`, the function that
+// loads.
+pub fn outer_variables(tree: Tree, function: Id, host: Id) -> List<Var> {
+  region = tree.region(function)
+  used = (tree.all(region, :load) + tree.all(region, :store)).map(id => tree.variable(id))
+  Set.of(used).keys().filter(variable => tree.contains(tree.variables[variable].scope, host))
+}
+
+// Returns the variables of the same name that would hide another from code in `host`.
+pub fn hiding(tree: Tree, variable: Var, host: Id) -> List<Var> {
+  var found = List<Var>()
+  for other, known in tree.variables {
+    if known.name == tree.variables[variable].name
+        and known.scope > tree.variables[variable].scope
+        and tree.kind(known.scope) == :function
+        and tree.contains(known.scope, host) {
+      found.push(other)
+    }
+  }
+
+  found
+}
+
+// A parameter that's in the way can only be renamed if all of its function's calls can be seen.
+fn can_reach_its_variables(tree: Tree, function: Id, host: Id) -> Bool {
+  outer_variables(tree, function, host).flat_map(used => hiding(tree, used, host)).all(other => {
+    Variable { scope, bindings, .. } = tree.variables[other]
+    tree.kind(bindings[0]) != :parameter
+      or (tree.kind(tree.parent(scope)) != :class
+        and tree.variables[tree.variable(scope)].reads.all(
+          name => tree.role(name) == :callee
+            and library.callee(tree, name) == :own(scope)
+            and tree.keyword(tree.parent(name), "") is none
+        ))
+  })
 }
 
 // Pairs each parameter with its argument or its default, unless the call would fail.

@@ -5,7 +5,9 @@ fn found(body: Str) -> Text {
   script =
     Script.new(Tree.parse("rows = list(open('log'))\ndef n(xs, k=1): return len(xs)\n{body}"))
   (steps, load, _) = survey.loads(script)[0]
-  Calls.of(script, steps, load).all[1..].map(call => "{script.tree.text(call.at.id)}").join("; ")
+  Calls.of(script, steps, load, Set()).all[1..]
+    .map(call => "{script.tree.text(call.at.id)}")
+    .join("; ")
 }
 
 test "a call is written out if it's given a list, or its function names one" {

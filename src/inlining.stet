@@ -25,8 +25,7 @@ type Inliner {
   busy: Set<Place> = Set(),  // The nodes that can't just be copied, as they lead to a call.
   names: Map<(Size, Var), Name> = Map(),  // Each call's variables, by its number.
   values: Map<Place, Text> = Map(),  // The variable that an expression's value has been put in.
-  first_lines: Map<Id, List<Text>> = Map(),  // These go at the top of a function around the load.
-  declared: Set<Var> = Set(),
+  declared: Set<Var> = Set(),  // The function that loads has to declare these.
 }
 
 // What a call's variable is written as, and whether that keeps its value after the call.
@@ -113,8 +112,8 @@ fn Inliner.write_block(edit self, spot: Spot, statements: [Id]) {
     }
 
     is_first = position == if has_docstring(tree, statements) { 1 } else { 0 }
-    if is_first and spot.call == 0 and tree.kind(tree.parent(statement)) == :function {
-      @write_first_lines(spot, tree.parent(statement))
+    if is_first and spot.call == 0 and tree.parent(statement) == @calls.all[0].function {
+      for variable in copy @declared { @line(spot, statement, @declaration(0, variable)) }
     }
 
     @write_statement(spot, statement)

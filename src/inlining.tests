@@ -6,7 +6,7 @@ const load = "rows = list(open('log'))"
 fn written(functions: Str, body: Str) -> Text {
   script = Script.new(Tree.parse("{functions}\n{load}\n{body}"))
   (steps, found, _) = survey.loads(script)[0]
-  text = inlined(script, Calls.of(script, steps, found)).text
+  text = inlined(script, Calls.of(script, steps, found, Set())).text
   Tree.parse(text).source.cut_text("{load}\n").1 else panic("the load is copied")
 }
 
@@ -118,9 +118,8 @@ test "the variables of the function that loads don't hide the script's" {
     """
   script = Script.new(Tree.parse("{functions}\n  {load}\n  f(rows)\n  print(limit)"))
   (steps, found, _) = survey.loads(script)[0]
-  expect inlined(script, Calls.of(script, steps, found)).text.ends_with("""
-    def main(limit):
-      limit_1 = limit
+  expect inlined(script, Calls.of(script, steps, found, Set())).text.ends_with("""
+    def main(limit_1):
       global total
       {load}
       # From `f(rows)` on line 6:

@@ -8,9 +8,9 @@ import system
 import ./effects { Script }
 import ./explain
 import ./loading { Obstacle }
+import ./planning { Planned }
 import ./python { InvalidScript, Python }
 import ./rewrite
-import ./searches
 import ./survey { NoLog }
 import ./tree { Tree }
 
@@ -36,8 +36,7 @@ type Failure { trouble: Trouble, message: Text }
 data Rewritten { text: Text, explanation: Text }
 
 fn rewritten(source: [u8]) -> Rewritten {
-  script = Script.new(Tree.parse(source))
-  (survey, schedule) = searches.planned(script)
+  Planned { script, survey, schedule } = planning.planned(Script.new(Tree.parse(source)))
   text = rewrite.streaming_version(script, survey, schedule)
   Python.check(text) catch e { panic("the rewrite isn't valid Python: {e.message}") }
   Rewritten { text, explanation: explain.explanation(script, survey, schedule) }

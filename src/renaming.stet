@@ -19,36 +19,17 @@ fn Inliner.make_room(edit self, number: Size) {
   tree = @tree
   host = @calls.all[0].function
   if host == 0 { return }
-  region = tree.region(@calls.all[number].function)
-  for variable, used in tree.variables {
-    is_outer = not region.has(used.scope) and @calls.owner(number, used.scope) == 0
-    if not is_outer or not (used.reads + used.bindings).any(id => region.has(id)) { continue }
-    for hiding, other in tree.variables {
-      is_in_the_way = other.name == used.name
-        and other.scope > used.scope
-        and tree.kind(other.scope) == :function
-        and tree.contains(other.scope, host)
-      if not is_in_the_way or @names.has((0, hiding)) { continue }
-      name = @rename(0, hiding)
-      if tree.kind(other.bindings[0]) == :parameter {
-        @first_lines.get_or_insert(other.scope, []).push("{name} = {other.name}")
-      }
+  function = @calls.all[number].function
+  for used in calls.outer_variables(tree, function, host) {
+    for hiding in calls.hiding(tree, used, host) {
+      if not @names.has((0, hiding)) { _ = @rename(0, hiding) }
     }
 
-    is_declared = calls.own_nodes(tree, host, :shared_name).any(id => tree.name(id) == used.name)
-    is_set = used.bindings.any(id => id != region.first and region.has(id))
-    if is_set and used.scope != host and not is_declared { @declared.add(variable) }
+    known = tree.variables[used]
+    is_declared = calls.own_nodes(tree, host, :shared_name).any(id => tree.name(id) == known.name)
+    is_set = known.bindings.any(id => id != function and tree.contains(function, id))
+    if is_set and known.scope != host and not is_declared { @declared.add(used) }
   }
-}
-
-// Writes the lines that `make_room` found a function to need.
-fn Inliner.write_first_lines(edit self, spot: Spot, function: Id) {
-  var lines = copy (@first_lines.get(function) else [])
-  if function == @calls.all[0].function {
-    lines.append(@declared.map(variable => @declaration(0, variable)))
-  }
-
-  for text in lines { @line(spot, function, text) }
 }
 
 fn Inliner.declaration(self, call: Size, variable: Var) -> Text {
@@ -62,11 +43,22 @@ fn Inliner.renaming(self, call: Size, id: Id) -> Edit? {
   tree = @tree
   is_written_out = call != 0 and sharing.function_around(tree, id) == @calls.all[call].function
   match tree.kind(id) {
-    :load | :store | :function | :class => {
+    :load | :store | :parameter | :function | :class => {
       name = try @name_of(call, tree.variable(id))
       start = start_of_name(tree, id)
       end = if tree.kind(id) == :load { tree.nodes[id].end } else { start + tree.name(id).size }
       Edit { start, end, text: name.text }
+    }
+    :keyword => {
+      :own(function) = library.called(tree, tree.parent(id)) else return none
+      parameter = try tree.children(function)
+        .first_where(each => tree.kind(each) == :parameter and tree.name(each) == tree.name(id))
+      name = try @names.get((0, tree.variable(parameter)))
+      Edit {
+        start: tree.nodes[id].start,
+        end: tree.nodes[id].start + tree.name(id).size,
+        text: name.text,
+      }
     }
     :import_statement => @importing(call, id)
     :other if tree.children(id).any(part => tree.kind(part) == :shared_name) => if is_written_out {

@@ -1,0 +1,161 @@
+#!/usr/bin/env python3
+"""Checks that each call that scans the log does what it did, in the passes that its code would take without it."""
+import sys
+
+sys.dont_write_bytecode = True
+from compared import IMPORTS, expect_refusal, expect_same, filled, note, report
+from harness import rewrite, run, times_opened, write_log
+
+FUNCTIONS = """
+def average(xs, column='temp'):
+    return sum(x[column] for x in xs) / len(xs)
+def above(xs, limit):
+    return len([x for x in xs if x['temp'] > limit])
+def said(word, value=None):
+    print(word)
+    return value
+def loud(xs, word):
+    print(word, len(xs))
+    return len(xs)
+"""
+
+
+def check(body, passes, is_held=False):
+    """With no records, many of the scripts fail, and have to fail in the same way."""
+    source = f"{IMPORTS}{FUNCTIONS}{filled(body)}\n"
+    rewritten = rewrite(source)
+    if rewritten.returncode != 0:
+        return note(source, False, rewritten.stderr)
+    for size in 0, 1100:
+        write_log(size)
+        old, new = run("old.py"), run("new.py")
+        note(source, old == new, f"gave\n{old}\nand then\n{new}")
+    assert old[0] == 0, f"{source}gave {old}"
+    found = times_opened() - 1, "Still held" in rewritten.stdout  # The load opens the log too.
+    note(source, found == (passes, is_held), f"took {found[0]} readings\n{rewritten.stdout}")
+
+
+# Calls share passes with each other and with their callers, to any depth.
+check("LOAD\nprint(average(rows), len(rows), average(column='fuel', xs=rows))", 1)
+check("LOAD\nprint(above(rows, average(rows)), above(rows, average(rows, 'fuel')), above(rows, 70))", 2)
+check("def f0(xs): return len(xs)\n" + "".join(f"def f{n + 1}(xs): return f{n}(xs) + max(x['temp'] for x in xs)\n" for n in range(30))
+      + "LOAD\nprint(f30(rows))", 1)
+check("size = lambda xs, k=2: k * len(xs)\ndef twice(f, xs): return f(xs) + f(xs)\nLOAD\nprint(twice(size, rows), twice(average, rows))", 1)
+check("""
+    def summary(xs, test, totals):
+        on = [x for x in xs if test(x)]
+        for x in on: totals[x['site']] = totals.get(x['site'], 0) + x['fuel']
+        print(len(on), totals, average(on))
+    def is_on(x): return x['state'] == 'on'
+    LOAD
+    mine = {}
+    summary(rows, is_on, mine)
+    summary(rows, bool, {})
+    """, 1)
+check("""
+    def convert(xs, column):
+        for x in xs: x[column] *= 2
+    LOAD
+    convert(rows, 'temp')
+    print(average(rows))
+    """, 2)  # A conversion looks at the log's start.
+
+# A pass can run inside a call, once that has its inputs.
+check("""
+    def ask(xs):
+        limit = said('limit?', 70)
+        print(above(xs, limit), above(xs, limit + 9))
+    LOAD
+    ask(rows)
+    print(len(rows))
+    """, 1)
+
+# A function can name the log or a filter, wherever they were made.
+NAMING = "def count(site): return sum(r['site'] == site for r in hot) / len(rows)\ndef unused(): return rows.sort()"
+USING = "LOAD\nhot = [r for r in rows if r['temp'] > 70]\nprint(count('A'), count('B'))"
+for body in ["NAMING\nUSING", "def main():\n    NAMING\n    USING\nmain()", "NAMING\ndef main():\n    global rows, hot\n    USING\nmain()"]:
+    check(filled(body, NAMING=NAMING, USING=USING), 1)
+
+# The log is the list that's scanned most, counting each call's scans.
+check("lines = list(open(sys.argv[0]))\nLOAD\nprint(bool(lines), lines[0], average(rows), above(rows, 70))", 1)
+
+# Everything happens as often as it did, and in the same order.
+for statement in [
+    "print(said('a', 1), loud(rows, said('b')), said('c'), loud(word=said('d'), xs=rows), sep=said('e', '-'))",
+    "print(*said('a', [1]), loud(rows, 'b'), **said('c', {}), end=str(loud(rows, 'd')))",
+    "print({said('a'): loud(rows, 'b'), **said('c', {}), loud(rows, 'd'): said('e')})",
+    "d = {0: 1, 1100: 2}\nd[loud(rows, 'a')] = said('b', 1)\nd[said('c', 0)] += loud(rows, 'd')\ndel d[loud(rows, 'e')]\nprint(d)",
+    "print('abc'[said('a', 0):loud(rows, 'b')], (n := 1) + loud(rows, n) + (n := 5), n)",
+    "print(said('a', 0) < loud(rows, 'b') < said('c', 9))",
+    "print([said(n) for n in range(loud(rows, 'a') % 7)])",
+    "for n in range(loud(rows, 'a') % 7): print(n)",
+    "with contextlib.nullcontext(loud(rows, 'a')) as n: print(n)",
+    "match loud(rows, 'a'):\n    case 0: print('none')\n    case n: print(n)",
+    "if loud(rows, 'a'): print(1); print(2)\nelse: raise ValueError(said('b'))",
+    "xs = []\ndef grow(ys):\n    xs.append(len(ys))\n    return xs\nprint(f'{xs} {xs!r:>{3}} {grow(rows) = } {1, 2}', f\"{loud(rows, 'a'):5}\")",
+    "n = 1\ndef bump(xs):\n    global n\n    n += len(xs)\n    return n\nprint(n, bump(rows), n)\nn += bump(rows)\nprint(n)",
+    "def late(xs, k):\n    global n\n    n = len(xs)\n    return k\nn = 1\nprint(late(rows, n), n)",
+    "def echo(xs):\n    n = len(xs)\n    print(f'{n=} {n = :>5} {len(xs)=}')\necho(rows)\necho(rows)",
+]:
+    check(f"LOAD\n{statement}", 1)
+
+# A default is worked out once, when its function is defined.
+check("""
+    limit = 70
+    def count(xs, limit=limit, seen=said('made', []), key=abs):
+        seen.append(sum(key(x['temp']) > limit for x in xs))
+        return seen
+    limit = 80
+    LOAD
+    print(count(rows), count([]), count(rows, limit))
+    """, 1)
+
+# Each call has its own variables, and sees the same outer ones as it did.
+check("""
+    limit, total = 70, 0
+    def tester(xs, limit):
+        n = len(xs)
+        def test(): return limit, n
+        return test, lambda: limit
+    def add(xs):
+        global total
+        total += sum(x['temp'] > limit for x in xs)
+    def main(limit):
+        '''The docstring.'''
+        sum = total = n = 1
+        LOAD
+        tests = tester(rows, limit)
+        limit += 1
+        tests += tester(rows, limit)
+        add(rows)
+        print([test() for test in tests], sum, total, n, limit)
+    main(limit=80)
+    print(total)
+    """, 1)
+
+# A call that's left as it is doesn't affect the function's other calls.
+check("LOAD\nprint(average(rows), len(rows))\nfor column in ['fuel']: print(average(rows, column))", 3)
+check("LOAD\nprint(average(rows), average([{'temp': 1}]), len(rows))", 1)
+check("def show(xs):\n    class Size(int): pass\n    print(Size, len(xs))\nLOAD\nshow(rows)\nprint(average(rows))", 2)
+write_log(40)
+expect_same("""
+    def tester(xs, n):
+        size = len(xs)
+        return lambda: (size, n)
+    tests = []
+    for n in 1, 2:
+        LOAD
+        tests += [tester(rows, n)]
+    print([test() for test in tests])
+    """, "keeps its variables for later")
+expect_refusal("def middle(xs):\n    print(len(xs))\n    return xs[len(xs) // 2]\nLOAD\nmiddle(xs=rows)",
+               "line 4: `xs[len(xs) // 2]` needs `xs` as a real list")
+expect_refusal("def count(): return len(rows)\nLOAD\nfor n in 1, 2: count()", "line 2: `rows` is used in the function `count`")
+
+# The new script can still be read.
+rewrite(IMPORTS + filled("def size(xs):\n    '''How many.'''\n    return len(xs)  # All.\nLOAD\nprint(size(rows))  # Said."))
+with open("new.py") as new:
+    text = new.read()
+note(text, all(part in text for part in ["def size(xs):", "'''How many.'''", "# All.", "# Said."]), "lost a comment")
+
+report()
