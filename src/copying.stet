@@ -24,6 +24,9 @@ fn Inliner.start_line(edit self, spot: Spot, id: Id) {
   if not @text.is_empty() { @add(spot.call, id, "\n{spot.indent}") }
 }
 
+// Says what the statement that's about to be written is for.
+fn Inliner.mark(edit self, duty: Duty) { @origins.duties[@text.size] = duty }
+
 fn Inliner.line(edit self, spot: Spot, id: Id, text: Str) {
   @start_line(spot, id)
   @add(spot.call, id, text)

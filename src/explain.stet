@@ -3,13 +3,13 @@ import ./block { repeater }
 import ./effects { Script }
 import ./keeping
 import ./library
-import ./lists
+import ./lists { Filter }
 import ./plan { Reason }
 import ./schedule { Calculation, Schedule }
 import ./sharing
 import ./streams
 import ./survey { Survey }
-import ./tree { Id, Tree }
+import ./tree { Id, Site, Tree }
 import ./uses { Use }
 import ./whole { Records }
 
@@ -32,7 +32,8 @@ pub fn explanation(script: Script, survey: Survey, schedule: Schedule) -> Text {
   report = Report { script, survey, schedule, passes }
 
   log = survey.load.filling.binding
-  scans = schedule.calculations.size + survey.lists.filters.size + survey.lists.conversions.size
+  scans =
+    schedule.calculations.size + survey.lists.selections().size + survey.lists.conversions.size
   var text = "The script loads {tree.quote_name(log)} on line {tree.line(log)}, and has "
   text.add("{scans.with_noun("scan", "scans")} of it. ")
   text.add("The rewrite streams it in {passes.size.with_noun("pass", "passes")}")
@@ -44,10 +45,8 @@ pub fn explanation(script: Script, survey: Survey, schedule: Schedule) -> Text {
   }
 
   conversions = survey.lists.conversions.map(step => survey.block.steps[step].statement)
-  filters = conversions.map(id => "line {tree.line(id)}: {quote_in_calls(tree, id)}")
-    + survey.lists.filters.map(
-      filter => "line {tree.line(filter.source.node)}: {tree.quote_name(filter.filling.binding)}{tree.context(filter.filling.binding)}"
-    )
+  filters =
+    conversions.map(id => "line {tree.line(id)}: {quote_in_calls(tree, id)}") + report.filters()
   text
     + section("Done to each record on its way, with no pass of its own", filters)
     + section("Still held in memory", report.memory() + report.records_by_key())
@@ -64,7 +63,50 @@ fn Report.listing(self, calculation: Calculation) -> Text {
   "  {line.pad_end(9)} {label(tree, calculation).pad_end(15)} {quote_in_calls(tree, calculation.use.node)}\n"
 }
 
-fn quote_in_calls(tree: Tree, id: Id) -> Text { tree.quote(id) + tree.context(id) }
+fn quote_in_calls(tree: Tree, id: Id) -> Text { tree.quote(id) + in_calls(tree.sites(id)) }
+
+fn in_calls(sites: [Site]) -> Text {
+  sites.map(site => " in {site.quote} on line {site.line}").join("")
+}
+
+// A returned filter that the caller has no name for goes by the call.
+fn Report.filters(self) -> List<Text> {
+  tree = @script.tree
+  named = @survey.lists.selections().map(filter => @as_returned(filter))
+  named.sorted_by(filter => filter.filling.step).map(filter => {
+    binding = filter.filling.binding
+    sites = tree.sites(binding)
+    if tree.duty(tree.parent(binding)) == :returns {
+      "line {sites[0].line}: {sites[0].quote}{in_calls(sites[1..])}"
+    } else {
+      "line {tree.line(filter.source.node)}: {tree.quote_name(binding)}{in_calls(sites)}"
+    }
+  })
+}
+
+// Follows a filter out of the calls that it was made in, as far as they return it.
+fn Report.as_returned(self, made: Filter) -> Filter {
+  tree = @script.tree
+  Survey { lists, block, .. } = @survey
+  var last = copy made
+  for alias in lists.filters.filter(
+    each => each.is_alias() and each.filling.step > made.filling.step
+  ) {
+    statement = tree.parent(alias.filling.binding)
+    leaves_call = match tree.duty(statement) {
+      some(:returns) => tree.sites(last.filling.binding) == tree.sites(statement)
+        or tree.duty(tree.parent(last.filling.binding)) == :returns
+          and tree.sites(last.filling.binding)[1..] == tree.sites(statement)
+      some(:receives) => tree.duty(tree.parent(last.filling.binding)) == :returns
+      else => false
+    }
+
+    source = lists.chain(tree, block, alias.source.name).last()?.filling
+    if leaves_call and source?.step == last.filling.step { last = alias }
+  }
+
+  last
+}
 
 fn label(tree: Tree, calculation: Calculation) -> Text {
   use = calculation.use

@@ -1,3 +1,5 @@
+import ./planning
+
 fn explained(body: Str) -> Text {
   script = Script.new(Tree.parse("import alerts\nrows = [float(x) for x in open('log')]\n{body}"))
   survey = Survey.of(script)
@@ -122,4 +124,28 @@ test "a call that's left as it is says why" {
     ("def f(xs, n): return len(xs)\nf(rows, **alerts.n)", "`f` takes `*` or `**` arguments"),
   )
   expect explained(script).contains("because {cause}, and each of its scans reads the log.")
+}
+
+test "a filter is listed once, by the last name that it's returned to" {
+  script = Script.new(Tree.parse("""
+    def high(xs):
+      found = []
+      for x in xs: found.append(x)
+      return found
+    def again(xs): return high(xs)
+    def same(xs): return xs
+    def show(xs):
+      top = again(xs)
+      print(len(top), len(same(top)), len(high(xs)))
+    rows = [float(x) for x in open('log')]
+    show([r for r in rows if r])
+    """))
+  planning.Planned { script: flat, survey, schedule } = planning.planned(script)
+  expect explanation(flat, survey, schedule).ends_with("""
+    Done to each record on its way, with no pass of its own:
+      line 11: `xs` in `show([r for r in rows if r])` on line 11
+      line 8: `top` in `show([r for r in rows if r])` on line 11
+      line 9: `high(xs)` in `show([r for r in rows if r])` on line 11
+
+    """)
 }

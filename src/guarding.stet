@@ -49,7 +49,7 @@ fn leaves_trace(script: Script, survey: Survey, schedule: Schedule) -> Bool {
   tree = script.tree
   steps = survey.block.steps
   first = survey.load.filling.step + 1
-  end = if survey.lists.filters.is_empty() and schedule.plan.passes.first() is some(pass) {
+  end = if survey.lists.selections().is_empty() and schedule.plan.passes.first() is some(pass) {
     pass.step
   } else {
     (schedule.calculations.last()?.step else 0) + 1

@@ -16,10 +16,13 @@ fn Inliner.hoist_statement(edit self, spot: Spot, statement: Id) {
 
   if blocks_of(tree, statement).is_empty() {
     @hoist(spot, statement)
-    is_just_a_call = tree.kind(statement) == :expression_statement
-      and @calls.number(spot.call, statement + 1) is not none
-    if not is_just_a_call { @copy_statement(spot, statement) }
-    return
+    whole = tree.child(statement, :value) else statement
+    number = @calls.number(spot.call, whole) else return @copy_statement(spot, statement)
+    return match tree.kind(statement) {
+      :expression_statement => {}
+      :assign => @write_receipt(spot, statement, number)
+      else => @copy_statement(spot, statement)
+    }
   }
 
   match tree.kind(statement) {
@@ -190,7 +193,9 @@ fn Inliner.keep_defaults(edit self, spot: Spot, function: Id) {
 // Puts an expression's value in a new variable.
 fn Inliner.keep(edit self, spot: Spot, id: Id, before: Str = "", after: Str = "") {
   name = @temporary(id)
-  @line(spot, id, "{name} = {before}")
+  @start_line(spot, id)
+  @mark(:passes)
+  @add(spot.call, id, "{name} = {before}")
   @copy_value(spot, id)
   @add(spot.call, id, after)
   @values[Place { call: spot.call, id }] = name

@@ -1,7 +1,7 @@
 // Writes each call's body out in its place, with its own variables, so that the rest of the program
 // can plan it like any other code. The functions themselves stay, for their other calls and for the
 // reader.
-part copying, hoisting, renaming
+part copying, hoisting, renaming, returning
 
 import ./block
 import ./calls { Argument, Calls, Place }
@@ -12,7 +12,7 @@ import ./python { Node }
 import ./sharing
 import ./streams
 import ./uses
-import ./tree { Id, Local, Origins, Piece, Region, Tree, Var }
+import ./tree { Duty, Id, Local, Origins, Piece, Site, Region, Tree, Var }
 
 pub data Inlined { text: Text, origins: Origins }
 
@@ -25,6 +25,8 @@ type Inliner {
   busy: Set<Place> = Set(),  // The nodes that can't just be copied, as they lead to a call.
   names: Map<(Size, Var), Name> = Map(),  // Each call's variables, by its number.
   values: Map<Place, Text> = Map(),  // The variable that an expression's value has been put in.
+  first_names: Map<(Size, Var), (Id, Name)> = Map(),  // A parameter's name until some node.
+  results: Map<Size, List<Text>> = Map(),  // The variables that each call puts its value in.
   declared: Set<Var> = Set(),  // The function that loads has to declare these.
 }
 
@@ -60,8 +62,7 @@ pub fn inlined(script: Script, found: Calls) -> Inlined {
 fn Inliner.prepare(edit self, call: calls.Call) {
   tree = @tree
   Place { call: caller, id } = call.at
-  context = " in {tree.quote(id)} on line {tree.line(id)}{@origins.contexts[caller]}"
-  @origins.contexts.push(context)
+  @origins.sites.push(Site { quote: tree.quote(id), line: tree.line(id), caller })
   defaults = call.arguments
     .map(argument => argument.value)
     .filter(value => is_default(tree, value.id) and not is_constant(tree, value.id))
@@ -180,7 +181,7 @@ fn Inliner.write_call(edit self, spot: Spot, number: Size) {
 
   for argument in call.arguments { @pass(spot, number, argument) }
   @line(spot, call.at.id, "# From {tree.quote(call.at.id)} on line {tree.line(call.at.id)}:")
-  @values[call.at] = if has_result(tree, function) { @temporary(call.at.id) } else { "None" }
+  @name_results(number)
   inner = Spot { call: number, indent: spot.indent }
   body = tree.children_as(function, :body)
   if tree.kind(function) == :lambda { return @write_return(inner, body[0], body[0]) }
@@ -204,20 +205,6 @@ fn has_docstring(tree: Tree, body: [Id]) -> Bool {
     and tree.kind(body[0] + 1) == :string
 }
 
-fn has_result(tree: Tree, function: Id) -> Bool {
-  tree.kind(function) == :lambda
-    or calls.own_nodes(tree, function, :return_statement)
-      .any(id => tree.child(id, :value) is not none)
-}
-
-fn Inliner.write_return(edit self, spot: Spot, statement: Id, value: Id?) {
-  given = value else return @line(spot, statement, "pass")
-  result = copy (@values.get(@calls.all[spot.call].at) else panic("the call was given a variable"))
-  @hoist(spot, given)
-  @line(spot, statement, "{result} = ")
-  @copy_value(spot, given)
-}
-
 fn is_set_once(tree: Tree, variable: Var) -> Bool {
   known = tree.variables[variable]
   [binding] = known.bindings else return known.bindings.is_empty()
@@ -233,16 +220,41 @@ fn Inliner.pass(edit self, spot: Spot, number: Size, argument: Argument) {
   variable = tree.variable(parameter)
   source = Spot { ..spot, call: value.call }
   if not is_default(tree, value.id) { @hoist(source, value.id) }
-  if @name_for(number, argument) is some(name) {
-    @names[(number, variable)] = name
-    return
+  renewal = renewal_of(tree, parameter)
+  borrowed = if tree.variables[variable].bindings.size == 1 or renewal is not none {
+    @name_for(number, argument)
+  } else {
+    none
   }
 
-  name = @rename(number, variable)
+  name = borrowed
+    else Name { text: @rename(number, variable), is_fixed: is_set_once(tree, variable) }
+  @names[(number, variable)] = name
+  if renewal is some(statement) {
+    @first_names[(number, variable)] = (tree.after(statement), name)
+    _ = @rename(number, variable)
+  }
+
+  if borrowed is not none { return }
   at = if is_default(tree, value.id) { @calls.all[number].at.id } else { value.id }
   @start_line(spot, at)
-  @add(number, parameter, "{name} = ", tree.line(at))
+  @mark(:passes)
+  @add(number, parameter, "{name.text} = ", tree.line(at))
   @copy_value(source, value.id)
+}
+
+// Returns a line such as `rows = sorted(rows)`, from which on a parameter is just another variable.
+fn renewal_of(tree: Tree, parameter: Id) -> Id? {
+  variable = tree.variable(parameter)
+  statement = tree.parent(try tree.variables[variable].bindings.get(1))
+  is_plain =
+    tree.assigned(statement) == variable and tree.parent(statement) == tree.parent(parameter)
+  is_later = tree.variables[variable].bindings[2..].all(id => id >= tree.after(statement))
+  if is_plain and is_later and not tree.variables[variable].reads.any(id => is_captured(tree, id)) {
+    statement
+  } else {
+    none
+  }
 }
 
 // A parameter can go by its argument's name, if neither changes while it's needed. The plan then
@@ -252,7 +264,6 @@ fn Inliner.name_for(self, number: Size, argument: Argument) -> Name? {
   Argument { parameter, value } = argument
   call = @calls.all[number]
   own = tree.variables[tree.variable(parameter)]
-  if own.bindings.size > 1 { return none }
   if @values.get(value) is some(text) {
     return if text == "None" { none } else { Name { text, is_fixed: true } }
   }
@@ -271,7 +282,7 @@ fn Inliner.name_for(self, number: Size, argument: Argument) -> Name? {
   may_be_unset = tree.variables[variable].scope == sharing.function_around(tree, value.id)
     and not tree.variables[variable].bindings.is_empty()
     and not tree.is_set_since(0, value.id)
-  is_fixed = @name_of(value.call, variable)?.is_fixed else is_set_once(tree, variable)
+  is_fixed = @name_at(value.call, value.id)?.is_fixed else is_set_once(tree, variable)
   is_needed_later = own.reads.any(name => is_captured(tree, name))
     or (call.gives_list and not @calls.is_list(value.call, value.id))
   if may_be_unset or not @is_stable(value.id) or (is_needed_later and not is_fixed) { return none }

@@ -14,6 +14,9 @@ import ./uses { Use }
 // A list that's made by selecting or converting records. Each scan of it runs the filter again.
 pub data Filter { filling: Filling, source: Use, inputs: List<Id>, called_inputs: List<Id> }
 
+// A call that's written out hands a list on with a line such as `xs = rows`, which selects nothing.
+pub fn Filter.is_alias(self) -> Bool { @source.node == @source.name }
+
 pub data Lists {
   load: Filling,
   conversions: List<Size>,  // The steps that finish off the records.
@@ -31,7 +34,10 @@ pub fn Lists.find(
   var fillings = List<Filling>()
   var lists = Lists { load: load.filling, conversions: conversions(script, block, load), held }
   for step in 0..block.steps.size {
-    if loading.filling(script, block, step) is some(found) { fillings.push(found) }
+    if (loading.filling(script, block, step) else handing_on(script.tree, block, step))
+        is some(found) {
+      fillings.push(found)
+    }
   }
 
   for filling in fillings.sorted_by(found => found.step) {
@@ -41,6 +47,19 @@ pub fn Lists.find(
 
   lists
 }
+
+fn handing_on(tree: Tree, block: Block, step: Size) -> Filling? {
+  statement = block.steps[step].statement
+  list = try tree.assigned(statement)
+  if tree.duty(statement) is none or tree.kind(tree.part(statement, :value)) != :load {
+    return none
+  }
+
+  Filling { list, binding: tree.part(statement, :target), step, edits: [] }
+}
+
+// Returns the filters that select or convert records.
+pub fn Lists.selections(self) -> List<Filter> { @filters.filter(filter => not filter.is_alias()) }
 
 // Gives up on one filter at a time, until all that are left can be streamed.
 pub fn Lists.streamable(
@@ -77,6 +96,11 @@ fn Lists.filter_at(self, script: Script, block: Block, filling: Filling) -> Filt
   [name] = tree.all(step.region, :load).filter(
     id => lists.has(tree.variable(id)) and not (is_loop and tree.variable(id) == filling.list)
   ) else return none
+  if tree.parent(name) == step.statement and not is_loop {
+    source = Use { name, node: name, purpose: :list, edits: [] }
+    return Filter { filling, source, inputs: [], called_inputs: [] }
+  }
+
   source = try uses.use_of(script, name)
   if source.node != if is_loop { step.statement } else { tree.part(step.statement, :value) } {
     return none
@@ -152,6 +176,12 @@ fn Lists.first_problem(self, script: Script, block: Block) -> (Var, Obstacle)? {
 
     for name in own_reads {
       if use_in_block(script, block, first.step, name) is none {
+        // A list that's handed on is needed for whatever its next name is.
+        if tree.kind(tree.parent(name)) == :assign
+            and @held.get(block.step_at(name) else 0) is some(cause) {
+          return (list, cause)
+        }
+
         return (list, @cut_off(script, block, first, name) else needs_list(script, name))
       }
     }

@@ -612,3 +612,33 @@ test "a function that needs a real list is refused at its own line" with scenari
     expect refused.stderr.contains("line 3: `rows.sort(")
   })
 }
+
+test "a function that returns a filter makes one" with scenarios {
+  expect_answer(
+    """
+      import csv, sys
+      def only(readings, state="on"):
+          return [r for r in readings if r["state"] == state]
+      with open(sys.argv[1]) as f:
+          rows = list(csv.DictReader(f))
+      running = only(rows)
+      faults = only(state="fault", readings=rows)
+      print(len(running), len(faults))
+      print(sum(float(r["fuel"]) for r in running))
+
+      """,
+    """
+      The script loads `rows` on line 5, and has 5 scans of it. The rewrite streams it in 1 pass.
+
+      Pass 1 is needed for the calculations that don't have to wait for others.
+        line 8    count           `len(running)`
+        line 8    count           `len(faults)`
+        line 9    sum             `sum(float(r["fuel"]) for r in running)`
+
+      Done to each record on its way, with no pass of its own:
+        line 6: `running`
+        line 7: `faults`
+
+      """,
+  )
+}

@@ -9,11 +9,19 @@ pub data Piece { at: Size, start: Size, end: Size, call: Size, line: Size? = non
 // A variable that was given a new name, and how to quote it.
 pub data Local { quote: Text }
 
+pub data Site { quote: Text = "", line: Size = 0, caller: Size = 0 }
+
+// What a statement is there for, where the plan needs to know.
+pub type Duty =
+  | passes    // Gives an argument to its parameter.
+  | returns   // Gives a call its value.
+  | receives  // Gives that value a name of the caller's.
+
 pub data Origins {
   original: Text = "",
   pieces: List<Piece> = [],
-  // What leads to each call, as in " in `f(rows)` on line 8". The script itself is call 0.
-  contexts: List<Text> = [""],
+  sites: List<Site> = [Site {}],    // One for each call, after one for the script itself.
+  duties: Map<Size, Duty> = Map(),  // By where each statement starts in the new text.
   locals: Map<Text, Local> = Map(),
 }
 
@@ -60,10 +68,18 @@ fn Tree.original_text(self, id: Id) -> Str {
   @origins.original[start..if first.call == last.call and start < end { end } else { first.end }]
 }
 
-// Returns the calls that lead to a node, innermost first, to put after a quote of it.
-pub fn Tree.context(self, id: Id) -> Str {
-  if @origins.pieces.is_empty() { return "" }
-  @origins.contexts[@origins.piece_at(@nodes[id].start).call]
+pub fn Tree.duty(self, statement: Id) -> Duty? { try @origins.duties.get(@nodes[statement].start) }
+
+// Returns the calls that lead to a node, innermost first.
+pub fn Tree.sites(self, id: Id) -> List<Site> {
+  var sites = List<Site>()
+  var call = if @origins.pieces.is_empty() { 0 } else { @origins.piece_at(@nodes[id].start).call }
+  while call != 0 {
+    sites.push(@origins.sites[call])
+    call = @origins.sites[call].caller
+  }
+
+  sites
 }
 
 pub fn Tree.quote_variable(self, variable: Var) -> Text {

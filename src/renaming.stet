@@ -13,6 +13,17 @@ fn Inliner.name_of(self, call: Size, variable: Var) -> Name? {
   try @names.get((@calls.owner(call, @tree.variables[variable].scope), variable))
 }
 
+fn Inliner.name_at(self, call: Size, id: Id) -> Name? {
+  variable = @tree.variable(id)
+  if @first_names.get((call, variable)) is some((end, name))
+      and id < end
+      and @tree.kind(id) == :load {
+    return name
+  }
+
+  @name_of(call, variable)
+}
+
 // If the load is in a function, that function's variables mustn't hide those that a call uses, and
 // it has to declare the ones that a call sets.
 fn Inliner.make_room(edit self, number: Size) {
@@ -44,7 +55,7 @@ fn Inliner.renaming(self, call: Size, id: Id) -> Edit? {
   is_written_out = call != 0 and sharing.function_around(tree, id) == @calls.all[call].function
   match tree.kind(id) {
     :load | :store | :parameter | :function | :class => {
-      name = try @name_of(call, tree.variable(id))
+      name = try @name_at(call, id)
       start = start_of_name(tree, id)
       end = if tree.kind(id) == :load { tree.nodes[id].end } else { start + tree.name(id).size }
       Edit { start, end, text: name.text }

@@ -52,7 +52,7 @@ fn draft(script: Script, survey: Survey, schedule: Schedule) -> Draft {
   changes.append(guarding.opening(script, survey, schedule, updates.need_owners()))
   changes.append(writer.load_edits())
   for step in survey.lists.conversions { changes.push(writer.conversion_edit(step)) }
-  for filter in survey.lists.filters { changes.push(writer.filter_edit(filter)) }
+  for filter in survey.lists.selections() { changes.push(writer.filter_edit(filter)) }
   for pass in schedule.plan.passes { changes.push(writer.pass_edit(pass)) }
   releases = guarding.Releases.of(script, survey, schedule)
   changes.append(copy releases.starts)
@@ -264,6 +264,7 @@ fn selector_definition(tree: Tree, filter: Filter, name: Str, indent: Str) -> Te
 fn Writer.filter_lines(self, filter: Filter, indent: Str) -> List<Text> {
   tree = @tree
   list = tree.name(filter.filling.binding)
+  if filter.is_alias() { return ["{list} = {tree.name(filter.source.name)}"] }
   start = "{list} = _guard.filtering({filter.filling.step}, "
   selector =
     @selectors.get(filter.filling.step) else return ["{start}{selection(tree, filter, indent)})"]

@@ -21,8 +21,9 @@ pub fn planned(script: Script) -> (Survey, Schedule) {
     for calculation in schedule.calculations {
       if calculation.why_unmerged is none { continue }
       use = calculation.use
-      filter = survey.lists.chain(tree, survey.block, use.name).pop()
-      can_hold = filter is not none and tree.variable(use.name) != survey.load.filling.list
+      filter =
+        survey.lists.chain(tree, survey.block, use.name).filter(each => not each.is_alias()).pop()
+      can_hold = filter is some(last) and last.filling.list != survey.load.filling.list
       if not is_repeated_search(script, survey, use, can_hold) { continue }
       shown = tree.quote(uses.comparison_around(tree, use.node) else use.node)
       reason = "{shown} needs {tree.quote_name(use.name)} as a real list"

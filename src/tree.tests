@@ -89,7 +89,7 @@ fn inlined() -> Tree {
       Piece { at: 34, start: 18, end: 19, call: 1, line: 2 },
       Piece { at: 37, start: 19, end: 28, call: 1 },
     ],
-    contexts: ["", " in `f(1)` on line 3"],
+    sites: [Site {}, Site { quote: "`f(1)`", line: 3 }],
   })
 }
 
@@ -97,7 +97,7 @@ test "code that has been written out is quoted as it was in its function" {
   tree = inlined()
   [call] = tree.all(tree.region(0), :call) else panic("the unused function's call is ignored")
   expect tree.text(call) == "print(n_1 + rows)" and tree.quote(call) == "`print(n + rows)`"
-  expect tree.line(call) == 2 and tree.context(call) == " in `f(1)` on line 3"
+  expect tree.line(call) == 2 and tree.sites(call).map(site => site.line) == [3]
   expect tree.all(tree.region(0), :load).map(id => tree.quote_name(id))
     == ["`print`", "`n`", "`rows`"]
 }

@@ -76,6 +76,42 @@ USING = "LOAD\nhot = [r for r in rows if r['temp'] > 70]\nprint(count('A'), coun
 for body in ["NAMING\nUSING", "def main():\n    NAMING\n    USING\nmain()", "NAMING\ndef main():\n    global rows, hot\n    USING\nmain()"]:
     check(filled(body, NAMING=NAMING, USING=USING), 1)
 
+check("LOAD\ndef count(xs=rows): return len(xs)\nprint(count(), count([1]), count())", 1)
+
+# A filter is streamed, however it's handed in or out.
+FILTERS = """
+def only(xs, site='A'): return [x for x in xs if x['site'] == site]
+def later(xs):
+    xs = xs[1:]
+    xs = only(xs, 'B')
+    return xs
+def split(xs, limit):
+    hot = []
+    for x in xs:
+        if x['temp'] > limit: hot.append(x)
+    return hot, [x for x in xs if x['temp'] <= limit], len(hot)
+def same(xs): return xs
+LOAD
+"""
+for body, passes in [
+    ("print(average([r for r in rows if r['temp'] > 70]), average(xs=rows[1:]), average(list(filter(None, rows))))", 1),
+    ("print(average(only(rows)), len(only(only(rows, 'B'))), only(rows)[:2], average(later(later(rows))))", 1),
+    ("site = 'A'\na = only(rows, site)\nsite = 'B'\nb = only(rows, site)\nprint(average(a), average(b))", 1),
+    ("rows = only(rows)\nrows = same(rows)\nprint(average(rows))", 1),
+    ("n = 0\nfor r in only(rows): n += r['temp']\nprint(n, len(rows))", 1),
+    ("for r in later(rows): print(r)", 1),
+    ("hot, cold, n = split(rows, average(rows))\nprint(n, average(hot), average(cold))", 2),
+    ("def both(xs):\n    usual = average(xs)\n    return usual, above(xs, usual)\nusual, n = both(rows)\nprint(n, above(rows, usual + 1))", 2),
+]:
+    check(FILTERS + body, passes)
+check(FILTERS + "a = only(rows)\nb = same(a)\nb.reverse()\nprint(a[:1], len(rows))", 1, is_held=True)
+check("def top(xs):\n    n = len(xs)\n    xs = sorted(xs, key=repr)\n    return xs[n // 2]\nLOAD\nprint(top(rows), top(rows[1:]))", 1, is_held=True)
+write_log(40)
+expect_same(FILTERS + "a = only(rows)\na.reverse()", "in `only(rows)` on line 14 keeps every item that it's given.\n"
+            "    It can't be streamed because of line 15: `a.reverse()` needs `a` as a real list.")
+expect_refusal(FILTERS + "a = same(rows)\na.reverse()", "line 15: `a.reverse()` needs `a` as a real list")
+expect_refusal("def f(xs, n):\n    if n: xs = xs[1:]\n    return len(xs)\nLOAD\nf(rows, 1)", "line 3: `xs` is also given a value")
+
 # The log is the list that's scanned most, counting each call's scans.
 check("lines = list(open(sys.argv[0]))\nLOAD\nprint(bool(lines), lines[0], average(rows), above(rows, 70))", 1)
 
