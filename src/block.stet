@@ -7,7 +7,20 @@ import ./tree { Id, Region, Tree }
 
 // A statement, or just the first line of a `with open(…)`, an `if` or a `try`, whose statements are
 // steps too.
-pub data Step { statement: Id, region: Region, effects: Effects }
+pub data Step { statement: Id, region: Region, effects: Effects, branches: List<Branch> = [] }
+
+// A block that a step is in, and that may not be run or not be finished. A step's outermost is
+// first.
+pub data Branch { owner: Id, region: Region }
+
+// Returns the branches of a step that some other code isn't in.
+pub fn Step.branches_without(self, id: Id) -> List<Branch> {
+  @branches.filter(branch => not branch.region.has(id))
+}
+
+pub fn Step.may_be_caught(self, tree: Tree) -> Bool {
+  @branches.any(branch => may_catch(tree, branch.owner))
+}
 
 pub type Block { pub readonly steps: List<Step> }
 
@@ -94,7 +107,9 @@ fn Step.of(script: Script, statement: Id, region: Region) -> Step {
 }
 
 fn header(script: Script, statement: Id) -> Step {
-  body: Id = script.tree.child(statement, :body) else statement + 1
+  tree = script.tree
+  body: Id =
+    tree.child(statement, :body) else cases_with_blocks(tree, statement).first() else statement + 1
   Step.of(script, statement, Region { first: statement, after: body })
 }
 
@@ -160,6 +175,64 @@ pub fn Block.entering_branch(self, script: Script, names: [Id]) -> Block? {
   }
 
   none
+}
+
+fn cases_with_blocks(tree: Tree, statement: Id) -> List<Id> {
+  tree.children_as(statement, :other)
+    .filter(id => tree.kind(id) is :handler | :other and tree.child(id, :body) is not none)
+}
+
+// Returns the blocks of a statement such as an `if`, in the order that they're written.
+pub fn blocks_of(tree: Tree, statement: Id) -> List<List<Id>> {
+  all = [tree.children_as(statement, :body)]
+    + cases_with_blocks(tree, statement).map(case => tree.children_as(case, :body))
+    + [tree.children_as(statement, :orelse), tree.children_as(statement, :finally)]
+  all.filter(statements => not statements.is_empty())
+}
+
+// A call's scans mustn't seem to change their own inputs, just because the call is in an `if` or a
+// `try`. So from the step `from` on, this makes steps of the lines inside such a statement. They're
+// followed by a step for the whole statement, which is all that later lines see of it.
+pub fn Block.entering_calls(self, script: Script, from: Size) -> Block {
+  Block { steps: @steps[..from] + @steps[from..].flat_map(step => with_inner_steps(script, step)) }
+}
+
+fn with_inner_steps(script: Script, step: Step) -> List<Step> {
+  tree = script.tree
+  owner = step.statement
+  is_entered = step.region == tree.region(owner)
+    and tree.duty(owner) == :encloses
+    and tree.kind(owner) is not :for_loop | :while_loop
+  if not is_entered { return [step] }
+
+  var steps: List<Step> = [Step { ..header(script, owner), branches: step.branches }]
+  for statements in blocks_of(tree, owner) {
+    case = tree.parent(statements[0])
+    region = Region {
+      first: if case == owner { statements[0] } else { case },
+      after: tree.after(statements[statements.size - 1]),
+    }
+
+    branches = (copy step.branches) + [Branch { owner, region }]
+    if case != owner { steps.push(Step { ..header(script, case), branches }) }
+    for inner in steps_of(script, statements) {
+      steps.append(with_inner_steps(script, Step { ..inner, branches: copy branches }))
+    }
+  }
+
+  steps + [step]
+}
+
+// Returns the first step of a step's statement.
+pub fn Block.start(self, step: Size) -> Size { @first_step_of(@steps[step].statement) }
+
+// Returns the last step, up to this one, that a pass can be put above.
+pub fn Block.anchor(self, step: Size) -> Size {
+  @first_step_of(@steps[step].branches.first()?.owner else return step)
+}
+
+fn Block.first_step_of(self, statement: Id) -> Size {
+  @steps.find_where(step => step.statement == statement) else panic("the statement is a step")
 }
 
 pub fn Block.step_at(self, id: Id) -> Size? {

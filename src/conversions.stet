@@ -29,6 +29,7 @@ fn is_conversion(script: Script, block: Block, position: Size, list: Id) -> Bool
   step = block.steps[position]
   for_loop = step.statement
   if tree.kind(for_loop) != :for_loop or tree.part(for_loop, :iterable) != list { return false }
+  if not step.branches.is_empty() { return false }
   record = tree.part(for_loop, :target)
   if tree.kind(record) != :store or tree.child(for_loop, :orelse) is not none { return false }
   if tree.variables[tree.variable(record)].bindings.count(id => step.region.has(id)) > 1 {

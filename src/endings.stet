@@ -58,7 +58,7 @@ pub fn condition_above(tree: Tree, steps: Block, position: Size) -> Size? {
   statement = steps.steps[position].statement
   Size(
     try steps.steps[..position].find_last_where(
-      step => tree.kind(step.statement) == :if_statement
+      step => (tree.kind(step.statement) == :if_statement or control.is_match(tree, step.statement))
         and tree.contains(step.statement, statement)
     )
   )

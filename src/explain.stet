@@ -28,7 +28,7 @@ pub fn explanation(script: Script, survey: Survey, schedule: Schedule) -> Text {
     if pass == plan.unmerged { passes.push([Size(position)]) }
   }
 
-  passes.sort_by(members => schedule.calculations[members[0]].step)
+  passes.sort_by(members => schedule.calculations[members[0]].anchor)
   report = Report { script, survey, schedule, passes }
 
   log = survey.load.filling.binding

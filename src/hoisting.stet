@@ -14,7 +14,7 @@ fn Inliner.hoist_statement(edit self, spot: Spot, statement: Id) {
     return @write_update(spot, statement)
   }
 
-  if blocks_of(tree, statement).is_empty() {
+  if block.blocks_of(tree, statement).is_empty() {
     @hoist(spot, statement)
     whole = tree.child(statement, :value) else statement
     number = @calls.number(spot.call, whole) else return @copy_statement(spot, statement)
@@ -108,11 +108,18 @@ fn Inliner.keep_field(edit self, spot: Spot, field: Id) {
   @values[Place { call: spot.call, id: field }] = name
 }
 
+// Starts an `if` that decides whether a call is made.
+fn Inliner.open(edit self, spot: Spot, id: Id, text: Str) {
+  @start_line(spot, id)
+  @mark(:encloses)
+  @add(spot.call, id, text)
+}
+
 fn Inliner.write_choice(edit self, spot: Spot, choice: Id) {
   tree = @tree
   name = @temporary(choice)
   @hoist(spot, choice + 1)
-  @line(spot, choice, "if ")
+  @open(spot, choice, "if ")
   @copy_value(spot, choice + 1)
   @add(spot.call, choice, ":")
   @assign(spot.deeper(), name, tree.part(choice, :body), uses.is_tested(tree, choice))
@@ -127,7 +134,7 @@ fn Inliner.write_logic(edit self, spot: Spot, logic: Id) {
   is_tested = uses.is_tested(tree, logic)
   @assign(spot, name, logic + 1, is_tested)
   for operand in tree.children(logic)[1..] {
-    @line(spot, logic, if tree.name(logic) == "And" { "if {name}:" } else { "if not {name}:" })
+    @open(spot, logic, if tree.name(logic) == "And" { "if {name}:" } else { "if not {name}:" })
     @assign(spot.deeper(), name, operand, is_tested)
   }
 
@@ -145,11 +152,11 @@ fn Inliner.assign(edit self, spot: Spot, name: Str, value: Id, is_tested: Bool =
 // The message is only worked out if the test fails, and neither is under `python -O`.
 fn Inliner.write_assert(edit self, spot: Spot, statement: Id) {
   tree = @tree
-  @line(spot, statement, "if __debug__:")
+  @open(spot, statement, "if __debug__:")
   var inner = spot.deeper()
   @hoist(inner, statement + 1)
   if tree.child(statement, :other) is some(message) and @is_busy(spot, message) {
-    @line(inner, statement, "if not (")
+    @open(inner, statement, "if not (")
     @copy_value(inner, statement + 1)
     @add(spot.call, statement, "):")
     @values[Place { call: spot.call, id: statement + 1 }] = "False"

@@ -131,23 +131,18 @@ fn Inliner.write_statement(edit self, spot: Spot, statement: Id) {
   @hoist_statement(spot, statement)
 }
 
-// Returns the blocks of a statement such as an `if`, in the order that they're written.
-fn blocks_of(tree: Tree, statement: Id) -> List<List<Id>> {
-  cases = tree.children_as(statement, :other).filter(id => tree.kind(id) is :handler | :other)
-  all = [tree.children_as(statement, :body)]
-    + cases.map(case => tree.children_as(case, :body))
-    + [tree.children_as(statement, :orelse), tree.children_as(statement, :finally)]
-  all.filter(statements => not statements.is_empty())
-}
-
 // Copies the first line of each of a statement's blocks, and writes the blocks themselves.
 fn Inliner.write_compound(edit self, spot: Spot, statement: Id, is_elif: Bool = false) {
   tree = @tree
   own = edits.indentation_of_line(tree, statement)
   var from: Size = tree.nodes[statement].start
   @start_line(spot, statement)
+  if block.blocks_of(tree, statement).any(inner => inner.any(id => @is_busy(spot, id))) {
+    @mark(:encloses)
+  }
+
   if block.is_elif(tree, statement) and not is_elif { from += "el".size }
-  for statements in blocks_of(tree, statement) {
+  for statements in block.blocks_of(tree, statement) {
     first = statements[0]
     to = from + tree.source[from..tree.nodes[first].start].trim_end_chars(ascii_set(" \t\n\\")).size
     @copy_part(spot, statement, from, to)

@@ -96,11 +96,13 @@ fn Lists.filter_at(self, script: Script, block: Block, filling: Filling) -> Filt
   [name] = tree.all(step.region, :load).filter(
     id => lists.has(tree.variable(id)) and not (is_loop and tree.variable(id) == filling.list)
   ) else return none
+  if not is_made_for_all_scans(tree, block, filling) { return none }
   if tree.parent(name) == step.statement and not is_loop {
     source = Use { name, node: name, purpose: :list, edits: [] }
     return Filter { filling, source, inputs: [], called_inputs: [] }
   }
 
+  if step.may_be_caught(tree) { return none }  // Its errors have to come at its own line.
   source = try uses.use_of(script, name)
   if source.node != if is_loop { step.statement } else { tree.part(step.statement, :value) } {
     return none
@@ -116,6 +118,15 @@ fn Lists.filter_at(self, script: Script, block: Block, filling: Filling) -> Filt
   loading.check_items_are_final(script, step.statement, filling.list) catch _ { return none }
   inputs = tree.inputs(step.region).filter(id => id != name and tree.variable(id) != filling.list)
   Filter { filling, source, inputs, called_inputs: done.called_inputs }
+}
+
+// Says whether a filter that's in a branch is only used in that branch.
+fn is_made_for_all_scans(tree: Tree, block: Block, filling: Filling) -> Bool {
+  step = block.steps[filling.step]
+  start = block.steps[block.step_at(filling.binding) else panic("a filling starts at a step")]
+  if not start.branches_without(step.statement).is_empty() { return false }
+  end = (step.branches.last() else return true).region.after
+  tree.variables[filling.list].reads.all(name => name < end or tree.is_set_since(end, name))
 }
 
 // Returns every place where one of the lists is read or set.
@@ -255,7 +266,8 @@ pub fn Lists.scans(self, script: Script, block: Block) -> List<Use> {
 fn guarded(tree: Tree, steps: Block, take use: Use) -> Use {
   if use.purpose == :passed { return use }  // _Listlike sees to this.
   step = steps.steps[steps.step_at(use.name) else panic("the use was checked")]
-  if tree.path_up(use.name).any(id => step.region.has(id) and block.may_catch(tree, id)) {
+  if step.may_be_caught(tree)
+      or tree.path_up(use.name).any(id => step.region.has(id) and block.may_catch(tree, id)) {
     use.edits.append([edits.before(tree, use.name, "_Uncaught("), edits.after(tree, use.name, ")")])
   }
 

@@ -16,6 +16,7 @@ pub type Duty =
   | passes    // Gives an argument to its parameter.
   | returns   // Gives a call its value.
   | receives  // Gives that value a name of the caller's.
+  | encloses  // Has a call's lines in one of its blocks.
 
 pub data Origins {
   original: Text = "",

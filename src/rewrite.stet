@@ -336,14 +336,13 @@ fn suggested_name(tree: Tree, calculation: Calculation) -> Text {
 fn Writer.definition(self, calculation: Calculation, first: Size, indent: Str) -> Text {
   tree = @tree
   use = calculation.use
-  repeated = calculation.preparation.keys()
-    .filter(step => step >= first)
-    .sorted()
-    .map(step => @survey.block.steps[step])
+  positions = calculation.preparation.keys().filter(step => step >= first).sorted()
+  repeated = positions.map(step => @survey.block.steps[step])
 
   // A hint may name what doesn't exist yet.
   hints = tree.all(tree.region(0), :hint).map(id => edits.replacing(tree, id, "..."))
-  changes = hints + @results
+  idle = positions.flat_map(step => @survey.idle_parts(@script, step))
+  changes = idle.map(id => edits.replacing(tree, id, "pass")) + hints + @results
   var lines = repeated.map(step => edits.statement_text(tree, step.statement, changes, indent))
   for filter in @survey.lists.chain(tree, @survey.block, use.name) {
     lines.append(@filter_lines(filter, indent))

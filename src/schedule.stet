@@ -35,6 +35,7 @@ pub fn Barrier.describe(self, tree: Tree) -> Text {
 pub data Calculation {
   use: Use,
   step: Size,
+  anchor: Size,  // Its pass can't come after this step, as it may be inside that one's statement.
   totals: Totals? = none,  // A loop that's a step of its own has these.
   why_unmerged: Text? = none,
   needs: Map<Size, Id> = Map(),  // Each calculation that it needs, and the name that brings it in.
@@ -49,7 +50,7 @@ pub type Schedule { pub readonly calculations: List<Calculation>, pub readonly p
     and every i in 0..@calculations.size { describes(@plan.scans[i], @calculations[i]) }
 
 spec fn describes(scan: Scan, calculation: Calculation) -> Bool {
-  scan.step == calculation.step
+  scan.step == calculation.anchor
     and scan.is_mergeable == (calculation.why_unmerged is none)
     and every other: Size { scan.needs.has(other) == calculation.needs.has(other) }
     and if calculation.barrier is some(barrier) {
@@ -67,7 +68,7 @@ pub fn Schedule.of(script: Script, survey: Survey) -> Schedule {
   }
 
   scans = tracer.done.map(calculation => Scan {
-    step: calculation.step,
+    step: calculation.anchor,
     ready: if calculation.barrier is some(barrier) { barrier.step + 1 } else { 0 },
     needs: calculation.needs.keys(),
     is_mergeable: calculation.why_unmerged is none,
@@ -83,15 +84,17 @@ type Tracer {
   watches: Map<(Holder, Bool), Watch> = Map(),
 }
 
-// A name whose value is needed at a step. `cause` is the calculation's own name that led to it.
-data Need { name: Id, step: Size, cause: Id, can_repeat: Bool }
+// A name whose value is needed at a step, for the statement `reader`. `cause` is the calculation's
+// own name that led to it.
+data Need { name: Id, step: Size, reader: Id, cause: Id, can_repeat: Bool }
 
 fn Tracer.trace(edit self, use: Use) -> Calculation {
   script = @script
   tree = script.tree
   step = @survey.block.step_at(use.name) else panic("the survey only has uses in the block")
-  var calculation = Calculation { use, step }
-  if use.purpose == :for_loop and use.node == @survey.block.steps[step].statement {
+  reader = @survey.block.steps[step].statement
+  var calculation = Calculation { use, step, anchor: @survey.block.anchor(step) }
+  if use.purpose == :for_loop and use.node == reader {
     calculation.totals = Totals.of(script, @survey, step)
   }
 
@@ -110,13 +113,34 @@ fn Tracer.trace(edit self, use: Use) -> Calculation {
   if calculation.why_unmerged is not none { return calculation }
 
   for inner in @calculations_in(use.node) { calculation.needs[inner] = @done[inner].use.node }
-  var pending = names.map(name => Need { name, step, cause: name, can_repeat: true })
-  pending.append(called_inputs.map(name => Need { name, step, cause: name, can_repeat: false }))
+  var pending = names.map(name => Need { name, step, reader, cause: name, can_repeat: true })
+  pending.append(called_inputs.map(name => Need {
+    name,
+    step,
+    reader,
+    cause: name,
+    can_repeat: false,
+  }))
 
   while pending.pop() is some(need) { pending.append(@follow(edit calculation, need)) }
   @wait_for_settings(edit calculation)
   @wait_for_endings(edit calculation, done, filters.map(filter => filter.filling.step))
+  Calculation { anchor, totals, barrier, .. } = calculation
+  if barrier is some(late) and late.step >= anchor {
+    why = if late.cause is :changes_input(name) {
+      changed_in_statement(tree, name, @survey.block.steps[anchor].statement)
+    } else {
+      "it {late.describe(tree)}"
+    }
+
+    return Calculation { use, step, anchor, totals, why_unmerged: why }
+  }
+
   calculation
+}
+
+fn changed_in_statement(tree: Tree, name: Id, statement: Id) -> Text {
+  "it uses {tree.quote_name(name)}, which may change inside the same statement, from line {tree.line(statement)}"
 }
 
 fn Tracer.calculations_in(self, id: Id) -> List<Size> {
@@ -210,7 +234,7 @@ fn Tracer.objection_to_inputs(edit self, use: Use, step: Size, names: [Id]) -> T
       return "it runs again each time around line {tree.line(repeating)}, where {tree.quote_name(name)} may differ"
     }
 
-    return "it uses {tree.quote_name(name)}, which may change inside the same statement, from line {tree.line(around.statement)}"
+    return changed_in_statement(tree, name, around.statement)
   }
 
   none
@@ -228,21 +252,31 @@ fn runs_after(tree: Tree, change: Id, expression: Id) -> Bool {
   })
 }
 
+// Returns the last step that may have changed a value, and the place where it does.
+fn Tracer.last_change(edit self, need: Need) -> (Size, Id)? {
+  tree = @script.tree
+  watch = @watch(need.name)
+  var until = need.step
+  loop {
+    (source, at) = try @survey.block.last_change(tree, watch, @survey.load.filling.step + 1, until)
+
+    // A merged loop is known to change nothing but its outputs, and a statement that has ended has
+    // already been looked at as a whole.
+    is_unchanged =
+      @merged_loop(source) is some(totals) and not totals.outputs.has(tree.variable(need.name))
+    has_ended = @survey.block.steps[source].branches.any(
+      branch => not tree.contains(branch.owner, need.reader)
+    )
+    if not is_unchanged and not has_ended { return (source, at) }
+    until = source
+  }
+}
+
 // Records where a value comes from, and returns what's needed to work it out.
 fn Tracer.follow(edit self, edit calculation: Calculation, need: Need) -> List<Need> {
   tree = @script.tree
   variable = tree.variable(need.name)
-  watch = @watch(need.name)
-  first = @survey.load.filling.step + 1
-  var last = @survey.block.last_change(tree, watch, first, need.step)
-
-  // A merged loop is known to change nothing but its outputs.
-  while last is some((position, _))
-      and @merged_loop(position) is some(totals)
-      and not totals.outputs.has(variable) {
-    last = @survey.block.last_change(tree, watch, first, position)
-  }
-
+  last = @last_change(need)
   calculation.readings.push(Reading {
     variable,
     step: need.step,
@@ -254,29 +288,60 @@ fn Tracer.follow(edit self, edit calculation: Calculation, need: Need) -> List<N
   merged_loop = @merged_loop(source)
   is_always_set = tree.always_sets(step.statement, variable) or merged_loop is not none
   has_value = is_always_set or tree.is_set_between(variable, 0, step.statement)
-  can_copy = need.can_repeat and has_value and not streams.is_kept_for_later(tree, need.name)
+  sees_copy = (need.can_repeat and not streams.is_kept_for_later(tree, need.name))
+    or @is_repeated_with_its_input(need, source, calculation)
+  can_copy = sees_copy and has_value and step.branches_without(need.reader).is_empty()
   if not can_copy or (merged_loop is none and not @can_repeat(source, calculation)) {
     calculation.wait_for(Barrier { step: source, at, cause: :changes_input(need.name) })
     return []
   }
 
-  var more = if is_always_set { List<Need>() } else { [Need { ..need, step: source }] }
+  start = @survey.block.start(source)
+  var more = if is_always_set { List<Need>() } else { [Need { ..need, step: start }] }
   if not calculation.preparation.add(source) { return more }
-  for inner in @calculations_in(step.statement) {
-    _ = calculation.needs.get_or_insert(inner, need.cause)
-  }
-
-  for name in @outside_calculations(tree.inputs(step.region), step.statement) {
-    more.push(Need { name, step: source, cause: need.cause, can_repeat: true })
-  }
+  Repetition { effects, inputs, calculations } = @repetition(source)
+  for inner in calculations { _ = calculation.needs.get_or_insert(inner, need.cause) }
+  own = Need { ..need, step: start, reader: step.statement }
+  more.append(inputs.map(name => Need { ..own, name, can_repeat: true }))
 
   // A function reads the script's own variables, and wouldn't see a calculation's copies.
-  more + step.effects.called_inputs.map(name => Need {
-    name,
-    step: source,
-    cause: need.cause,
-    can_repeat: false,
-  })
+  more + effects.called_inputs.map(name => Need { ..own, name, can_repeat: false })
+}
+
+// A function that a call defines, or is given, comes after the line that sets its input. So it's
+// repeated if that line is, and does see the calculation's copy.
+fn Tracer.is_repeated_with_its_input(
+  edit self,
+  need: Need,
+  source: Size,
+  calculation: Calculation,
+) -> Bool {
+  tree = @script.tree
+  defining = @survey.block.step_at(need.name) else return false
+  watch = @watch(need.name)
+  source < defining <= calculation.step
+    and not tree.sites(@survey.block.steps[defining].statement).is_empty()
+    and @survey.block.last_change(tree, watch, defining, calculation.step) is none
+}
+
+// What a calculation would run, if it repeated a step.
+data Repetition { effects: Effects, inputs: List<Id>, calculations: List<Size> }
+
+fn Tracer.repetition(self, position: Size) -> Repetition {
+  tree = @script.tree
+  step = @survey.block.steps[position]
+  idle = @survey.idle_parts(@script, position).map(id => tree.region(id))
+  Repetition {
+    effects: if idle.is_empty() {
+      step.effects
+    } else {
+      @script.effects([step.region], skipped: idle)
+    },
+    inputs: @outside_calculations(tree.inputs(step.region), step.statement)
+      .filter(name => not idle.any(part => part.has(name))),
+    calculations: @calculations_in(step.statement)
+      .filter(inner => not idle.any(part => part.has(@done[inner].use.node))),
+  }
 }
 
 fn Tracer.merged_loop(self, step: Size) -> Totals? {
@@ -294,12 +359,13 @@ fn Tracer.merged_loop(self, step: Size) -> Totals? {
 fn Tracer.can_repeat(self, position: Size, calculation: Calculation) -> Bool {
   tree = @script.tree
   step = @survey.block.steps[position]
+  Repetition { effects, calculations, .. } = @repetition(position)
   step.region == tree.region(step.statement)
     and tree.kind(step.statement) is not :with_statement | :class | :delete
-    and @script.first_effect(step.effects) is none
-    and @calculations_in(step.statement).all(inner => @done[inner].why_unmerged is none)
+    and @script.first_effect(effects) is none
+    and calculations.all(inner => @done[inner].why_unmerged is none)
     and tree.unset_input(step.statement, @survey.block.steps[calculation.step].region.after) is none
-    and not calculation.would_show_copy(@script, step.effects)
+    and not calculation.would_show_copy(@script, effects)
 }
 
 fn Calculation.would_show_copy(self, script: Script, code: Effects) -> Bool {

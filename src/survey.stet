@@ -1,6 +1,6 @@
 // Finds a script's log and every use of its records, and checks that the script can do without the
 // list.
-import ./block { Block }
+import ./block { Block, Step }
 import ./effects { Change, Script }
 import ./enclosing
 import ./lists { Lists }
@@ -37,6 +37,7 @@ pub fn Survey.of(script: Script, held: Map<Size, Obstacle> = Map()) -> Survey {
     block = inner
   }
 
+  block = block.entering_calls(script, load.filling.step + 1)
   lists = Lists.streamable(script, block, load, held) catch problem {
     if scans == 0 { check_hidden_loads(script) }  // This list may only be a function's result.
     fail problem
@@ -141,6 +142,27 @@ pub fn Survey.loading_inputs(self, tree: Tree) -> List<Id> {
       step => tree.inputs(@block.steps[step].region) + @block.steps[step].effects.called_inputs
     )
     .filter(name => tree.variable(name) != @load.filling.list)
+}
+
+// Returns the lines inside a step that a calculation leaves out if it repeats the step: those that
+// fill a filter, and those that only print where no handler could tell.
+pub fn Survey.idle_parts(self, script: Script, position: Size) -> List<Id> {
+  tree = script.tree
+  whole = @block.steps[position]
+  var idle = List<Id>()
+  for at in @block.start(position)..position {
+    Step { statement, region, effects, branches } = @block.steps[at]
+    only_prints = tree.kind(statement) == :expression_statement
+      and effects.others.all(other => other.1 == :acts)
+      and effects.changes.is_empty()
+      and tree.bound_in(region).is_empty()
+      and not branches[whole.branches.size..].any(branch => block.may_catch(tree, branch.owner))
+    if only_prints or @lists.filters.any(filter => filter.filling.step == at) {
+      idle.push(statement)
+    }
+  }
+
+  idle
 }
 
 fn Survey.check_settings(self, script: Script) {

@@ -62,6 +62,7 @@ fn start_of(script: Script, survey: Survey, loop_step: Size, variable: Var) -> S
   step = steps[position]
   value = try first_value(tree, step.statement, variable)
   if script.first_effect(step.effects) is not none
+      or not step.branches_without(steps[loop_step].statement).is_empty()
       or survey.uses.any(use => step.region.has(use.name)) {
     return none
   }

@@ -135,6 +135,41 @@ for statement in [
 ]:
     check(f"LOAD\n{statement}", 1)
 
+# A call that may be skipped, or whose error may be caught, still shares a pass.
+for statement, passes in [
+    ("if rows: print(average(rows), above(rows, 70))", 1),
+    ("if not sys.argv: print(average(rows, 'missing'))\nelif loud(rows, 'a'): print(average(rows[1:]))\nelse: print(above(rows, 1))", 1),
+    ("print(said('a', 1) and average(rows, 'fuel') < 0 and loud(rows, 'b') or loud(rows, 'c'))", 1),
+    ("if rows and average(rows) or not loud(rows, 'a'): print(loud(rows, 'b') if said('c') else average(rows))", 1),
+    ("assert loud(rows, 'a'), loud(rows, 'b')\nassert len(rows) > 1, average(rows, 'missing')", 1),
+    ("try: print(average(rows, 'missing'))\nexcept KeyError as e: print(e, average(rows))\nelse: loud(rows, 'a')\nfinally: loud(rows, 'b')", 1),
+    ("with contextlib.suppress(KeyError): print(loud(rows, 'a'), average(rows, 'missing'))", 1),
+    ("match said('a', 1):\n    case 0: loud(rows, 'b')\n    case _: print(average(rows))", 1),
+    ("if rows: print(above(rows, average(rows)), above(rows, average(rows, 'fuel')))", 2),
+    ("try: usual = average(rows)\nexcept ZeroDivisionError: usual = 0\nprint(above(rows, usual))", 2),
+    ("print(above(rows, len(rows) / 15))\nif rows:\n    print('some')\n    usual = average(rows[1:])\nelse: usual = 0\nprint(above(rows, usual))", 2),
+    # As with any scan, no pass can come in the middle of the statement.
+    ("if rows: print(above(rows, said('a', 70)))", 2),
+    ("match 70:\n    case n: print(above(rows, n))", 2),
+    ("n = 70\ntry:\n    n = 80\n    average(rows, 'missing')\n    n = 90\nexcept KeyError: print(above(rows, n))", 2),
+]:
+    check(f"LOAD\nprint(len(rows))\n{statement}\nprint(rows[-1:])", passes)
+check("LOAD\nhot = rows[1:]\nif len(rows) > 9999:\n    hot = rows[2:]\n    print(average(hot))\nprint(len(hot))", 1, is_held=True)
+check("LOAD\ntry: print(average([r for r in rows if int(r['site'])]))\nexcept ValueError: print('bad')", 1, is_held=True)
+
+# A function that a call defines or is given doesn't make its scan wait.
+check("""
+    def count(xs, test): return sum(1 for x in xs if test(x))
+    def best(xs, column):
+        def value(x): return x[column]
+        rank = lambda x: -value(x)
+        return min(xs, key=rank)
+    LOAD
+    print(len(rows))
+    limit = 80
+    print(count(rows, lambda r: r['temp'] > limit), best(rows, 'temp'), best(rows, 'fuel'))
+    """, 1)
+
 # A default is worked out once, when its function is defined.
 check("""
     limit = 70
