@@ -16,6 +16,7 @@ pub type Flow =
   | attempt(body: Flow, handler: Flow, orelse: Flow)
   | repeat(body: Flow, orelse: Flow)
   | protect(body: Flow, finally: Flow)
+  | call(body: Flow, returned: Flow, orelse: Flow)  // Catches a return, as `attempt` does a raise.
 
 // Each part runs if the one before it finished. Halving them keeps a long script's flow shallow.
 pub fn in_order(take parts: List<Flow>) -> Flow {
@@ -30,7 +31,7 @@ spec type Way = unfinished | choose(Bool, Way, Way)
 // How a way ended, and whether it had passed a certain place.
 spec data Run { ending: Ending, has_passed: Bool }
 
-// What a flow means. These are Python's rules for `if`, `try`, loops and `finally`.
+// What a flow means. These are Python's rules for `if`, `try`, loops, `finally` and calls.
 spec fn run(flow: Flow, way: Way, place: Place) -> Run? {
   :choose(takes_first, first, second) = way else return none
   match flow {
@@ -63,6 +64,14 @@ spec fn run(flow: Flow, way: Way, place: Place) -> Run? {
       if start.ending == :reads { return start }
       both = joined(start, try run(finally, second, place))
       if both.ending == :finishes { Run { ..both, ending: start.ending } } else { both }
+    }
+    :call(body, returned, orelse) => {
+      start = try run(body, first, place)
+      match start.ending {
+        :finishes => joined(start, try run(orelse, second, place))
+        :returns => joined(start, try run(returned, second, place))
+        else => start
+      }
     }
   }
 }
@@ -199,6 +208,12 @@ fn endings(flow: Flow) -> Endings {
         finishes: false,
       })
     }
+    :call(body, returned, orelse) => {
+      start = endings(body)
+      Endings { ..start, finishes: false, returns: false }
+        .union(endings(returned).only_if(start.returns))
+        .union(endings(orelse).only_if(start.finishes))
+    }
   }
 }
 
@@ -240,6 +255,14 @@ fn add_places(flow: Flow, wanted: Endings, edit found: Set<Place>) {
       add_places(body, Endings { ..before, reads: wanted.reads }, edit found)
       after = Endings { ..wanted, finishes: start.meets(wanted) }
       add_places(finally, after.only_if(start.meets(all_but_reading)), edit found)
+    }
+    :call(body, returned, orelse) => {
+      start = endings(body)
+      returns = endings(returned).meets(wanted)
+      finishes = endings(orelse).meets(wanted)
+      add_places(body, Endings { ..wanted, finishes, returns }, edit found)
+      add_places(returned, wanted.only_if(start.returns), edit found)
+      add_places(orelse, wanted.only_if(start.finishes), edit found)
     }
   }
 }

@@ -32,3 +32,10 @@ test "a handler doesn't catch what its else raises" {
   expect needs_guard([:attempt(raising, :end(:reads), :end(:finishes))])
   expect not needs_guard([:attempt(:either(:end(:raises), :end(:finishes)), :end(:reads), raising)])
 }
+
+test "a return only skips the rest of its own call" {
+  body = in_order([:place(here), :end(:returns)])
+  expect not needs_guard([:call(body, :end(:finishes), :end(:reads))])
+  expect needs_guard([:call(body, :end(:finishes), :end(:finishes)), :end(:reads)])
+  expect needs_guard([:call(body, :end(:reads), :end(:finishes))])
+}

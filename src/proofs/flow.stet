@@ -28,6 +28,15 @@ spec fn endings_via(flow: Flow, via: Place?) -> Endings {
         .union(after_finally(start, endings_via(finally, none)))
         .union(after_finally(endings_via(body, none), endings_via(finally, via)))
     }
+    :call(body, returned, orelse) => {
+      start = endings_via(body, via)
+      whole = endings_via(body, none)
+      Endings { ..start, finishes: false, returns: false }
+        .union(endings_via(returned, none).only_if(start.returns))
+        .union(endings_via(returned, via).only_if(whole.returns))
+        .union(endings_via(orelse, none).only_if(start.finishes))
+        .union(endings_via(orelse, via).only_if(whole.finishes))
+    }
   }
 }
 
@@ -68,6 +77,11 @@ proof fn covers_every_way(flow: Flow, way: Way, place: Place) {
     :protect(body, finally) => {
       covers_every_way(body, first, place)
       covers_every_way(finally, second, place)
+    }
+    :call(body, returned, orelse) => {
+      covers_every_way(body, first, place)
+      covers_every_way(returned, second, place)
+      covers_every_way(orelse, second, place)
     }
   }
 }
@@ -154,6 +168,24 @@ spec fn way_to(flow: Flow, goal: Goal, place: Place) -> Way {
 
       second = if overrides { rest } else { Goal { ..rest, ending: :finishes } }
       :choose(true, way_to(body, first, place), way_to(finally, second, place))
+    }
+    :call(body, returned, orelse) => {
+      if ending is not :finishes | :returns and can_reach(body, goal, place) {
+        return :choose(true, way_to(body, goal, place), :unfinished)
+      }
+
+      // The place is passed either in the body or in what follows it.
+      finishing = Goal { ending: :finishes, must_pass }
+      returning = Goal { ending: :returns, must_pass }
+      if can_reach(body, finishing, place) and can_reach(orelse, Goal { ending }, place) {
+        :choose(true, way_to(body, finishing, place), way_to(orelse, Goal { ending }, place))
+      } else if can_reach(body, returning, place) and can_reach(returned, Goal { ending }, place) {
+        :choose(true, way_to(body, returning, place), way_to(returned, Goal { ending }, place))
+      } else if endings_via(body, none).finishes and can_reach(orelse, goal, place) {
+        :choose(true, way_to(body, Goal { ending: :finishes }, place), way_to(orelse, goal, place))
+      } else {
+        :choose(true, way_to(body, Goal { ending: :returns }, place), way_to(returned, goal, place))
+      }
     }
   }
 }
