@@ -11,7 +11,7 @@ pub data Step { statement: Id, region: Region, effects: Effects, branches: List<
 
 // A block that a step is in, and that may not be run or not be finished. A step's outermost is
 // first.
-pub data Branch { owner: Id, region: Region }
+pub data Branch { owner: Id, region: Region, is_gate: Bool }
 
 // Returns the branches of a step that some other code isn't in.
 pub fn Step.branches_without(self, id: Id) -> List<Branch> {
@@ -193,34 +193,43 @@ pub fn blocks_of(tree: Tree, statement: Id) -> List<List<Id>> {
 // A call's scans mustn't seem to change their own inputs, just because the call is in an `if` or a
 // `try`. So from the step `from` on, this makes steps of the lines inside such a statement. They're
 // followed by a step for the whole statement, which is all that later lines see of it.
-pub fn Block.entering_calls(self, script: Script, from: Size) -> Block {
-  Block { steps: @steps[..from] + @steps[from..].flat_map(step => with_inner_steps(script, step)) }
+// The lines under a gate become steps too, and a pass can come between those.
+pub fn Block.entering_calls(self, script: Script, from: Size, only_gates: Bool = false) -> Block {
+  Block {
+    steps: @steps[..from]
+      + @steps[from..].flat_map(step => with_inner_steps(script, step, only_gates)),
+  }
 }
 
-fn with_inner_steps(script: Script, step: Step) -> List<Step> {
+fn with_inner_steps(script: Script, step: Step, only_gates: Bool) -> List<Step> {
   tree = script.tree
   owner = step.statement
+  is_gate = tree.is_gate(owner)
   is_entered = step.region == tree.region(owner)
-    and tree.duty(owner) == :encloses
+    and (is_gate or (tree.duty(owner) == :encloses and not only_gates))
     and tree.kind(owner) is not :for_loop | :while_loop
   if not is_entered { return [step] }
 
   var steps: List<Step> = [Step { ..header(script, owner), branches: step.branches }]
-  for statements in blocks_of(tree, owner) {
+  for statements in if is_gate {
+    [tree.children_as(owner, :body)]
+  } else {
+    blocks_of(tree, owner)
+  } {
     case = tree.parent(statements[0])
     region = Region {
       first: if case == owner { statements[0] } else { case },
       after: tree.after(statements[statements.size - 1]),
     }
 
-    branches = (copy step.branches) + [Branch { owner, region }]
+    branches = (copy step.branches) + [Branch { owner, region, is_gate }]
     if case != owner { steps.push(Step { ..header(script, case), branches }) }
     for inner in steps_of(script, statements) {
-      steps.append(with_inner_steps(script, Step { ..inner, branches: copy branches }))
+      steps.append(with_inner_steps(script, Step { ..inner, branches: copy branches }, only_gates))
     }
   }
 
-  steps + [step]
+  if is_gate { steps } else { steps + [step] }
 }
 
 // Returns the first step of a step's statement.
@@ -228,7 +237,14 @@ pub fn Block.start(self, step: Size) -> Size { @first_step_of(@steps[step].state
 
 // Returns the last step, up to this one, that a pass can be put above.
 pub fn Block.anchor(self, step: Size) -> Size {
-  @first_step_of(@steps[step].branches.first()?.owner else return step)
+  @first_step_of(
+    @steps[step].branches.first_where(branch => not branch.is_gate)?.owner else return step
+  )
+}
+
+// Returns the first step after a node.
+pub fn Block.step_after(self, tree: Tree, id: Id) -> Size {
+  @steps.find_where(step => step.statement >= tree.after(id)) else @steps.size
 }
 
 fn Block.first_step_of(self, statement: Id) -> Size {

@@ -293,12 +293,29 @@ pub fn objection(
     return "{name} keeps its variables for later, and the load is in a loop"
   }
 
-  returns = own_nodes(tree, function, :return_statement)
-  if returns.any(id => tree.after(id) != tree.after(function) or tree.parent(id) != function) {
-    return "{name} returns early"
-  }
+  undone = try own_nodes(tree, function, :return_statement)
+    .first_where(id => may_be_undone(tree, id, function))
+  "the `return` on line {tree.line(undone)} may be undone, or may undo an error"
+}
 
-  none
+// Says whether a `with` or a `finally` inside `outer` runs after a `return`.
+pub fn has_cleanup(tree: Tree, returning: Id, outer: Id) -> Bool {
+  tree.path_up(returning).any(
+    id => id > outer and (tree.kind(id) == :with_statement or tree.child(id, :finally) is not none)
+  )
+}
+
+// A flag can stand for a `return`, unless Python may drop that, or an error for it, with no
+// handler.
+fn may_be_undone(tree: Tree, returning: Id, function: Id) -> Bool {
+  tree.path_up(returning).filter(id => id > function).any(id => match tree.kind(id) {
+    _ if tree.role(id) == :finally => true
+    :try_statement =>
+      tree.children_as(id, :finally).any(last => not tree.all(tree.region(last), :jump).is_empty())
+    :with_statement => block.may_catch(tree, id) and has_cleanup(tree, returning, id)
+    :other => not control.is_match(tree, id)
+    else => false
+  })
 }
 
 // Says whether a part of a statement can be worked out on an earlier line, along with all that's

@@ -26,11 +26,28 @@ pub fn Readings.scans_in(self, tree: Tree, id: Id) -> List<Use> {
 }
 
 pub fn Readings.flow_of(self, script: Script, statements: [Id]) -> Flow {
-  in_order(statements.map(id => in_order([
-    reading_if(@passes.has(id)),
-    :place(before(id)),
-    @statement_flow(script, id),
-  ])))
+  tree = script.tree
+  var flows = List<Flow>()
+  for id in statements {
+    if tree.duty(id) is some(:gate(is_last)) {
+      // A gate has no place of its own, since its line is passed whether or not the call returned.
+      rest = @part_flow(script, id, :body)
+      returned = in_order([
+        @part_flow(script, id, :orelse),
+        :end(if is_last { :finishes } else { :returns }),
+      ])
+      above = flows.pop() else :end(:finishes)
+      flows.push(:call(above, returned, rest))
+    } else if tree.duty(id) != :leaves_loop {
+      flows.push(in_order([
+        reading_if(@passes.has(id)),
+        :place(before(id)),
+        @statement_flow(script, id),
+      ]))
+    }
+  }
+
+  in_order(flows)
 }
 
 fn reading_if(is_possible: Bool) -> Flow {
@@ -53,6 +70,7 @@ fn Readings.evaluation(self, tree: Tree, id: Id) -> Flow {
 fn Readings.statement_flow(self, script: Script, statement: Id) -> Flow {
   tree = script.tree
   if @loading.has(statement) { return @evaluation(tree, statement) }
+  if tree.duty(statement) is some(:leaves(_)) { return :end(:returns) }
   match tree.kind(statement) {
     :if_statement => in_order([
       @evaluation(tree, tree.part(statement, :condition)),

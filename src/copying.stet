@@ -27,6 +27,12 @@ fn Inliner.start_line(edit self, spot: Spot, id: Id) {
 // Says what the statement that's about to be written is for.
 fn Inliner.mark(edit self, duty: Duty) { @origins.duties[@text.size] = duty }
 
+fn Inliner.write_duty(edit self, spot: Spot, id: Id, duty: Duty, text: Str) {
+  @start_line(spot, id)
+  @mark(duty)
+  @add(spot.call, id, text)
+}
+
 fn Inliner.line(edit self, spot: Spot, id: Id, text: Str) {
   @start_line(spot, id)
   @add(spot.call, id, text)

@@ -49,7 +49,9 @@ fn leaves_trace(script: Script, survey: Survey, schedule: Schedule) -> Bool {
   tree = script.tree
   steps = survey.block.steps
   first = survey.load.filling.step + 1
-  end = if survey.lists.selections().is_empty() and schedule.plan.passes.first() is some(pass) {
+  end = if survey.lists.selections().is_empty()
+      and schedule.plan.passes.first() is some(pass)
+      and steps[pass.step].branches.is_empty() {
     pass.step
   } else {
     (schedule.calculations.last()?.step else 0) + 1
@@ -103,7 +105,11 @@ pub fn Releases.of(script: Script, survey: Survey, schedule: Schedule) -> Releas
   loading = (survey.lists.conversions + [survey.load.filling.step]).map(step => steps[step])
   scans = schedule.calculations.filter(each => each.why_unmerged is not none).map(each => each.use)
   if scans.any(use => may_scan_after_returning(script, use)) { return Releases {} }
-  readings = Readings { scans, loading, passes: schedule.plan.passes.map(pass => steps[pass.step]) }
+  passes = schedule.plan.passes.map(pass => steps[pass.step])
+    + schedule.plan.passes
+      .flat_map(pass => schedule.spares(script.tree, survey.block, pass))
+      .map(spare => script.tree.part(spare.gate, :orelse))
+  readings = Readings { scans, loading, passes }
   statements = guarded_statements(script.tree, survey)
   var releaser = Releaser { script, steps: Set.of(steps) }
   _ = releaser.visit_block(Scope.of(script, readings, statements), statements)

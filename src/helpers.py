@@ -235,7 +235,7 @@ class _Listlike(_Uncaught):
 class _Pass:
     """Reads the log once, and hands each batch of records to each calculation in turn."""
 
-    def __init__(self, log):
+    def __init__(self, log, is_spare=False):  # A spare is the copy of a pass that runs when an early return skips it.
         self.log, self.calculations = log, []
 
     def add(self, calculate):

@@ -108,18 +108,11 @@ fn Inliner.keep_field(edit self, spot: Spot, field: Id) {
   @values[Place { call: spot.call, id: field }] = name
 }
 
-// Starts an `if` that decides whether a call is made.
-fn Inliner.open(edit self, spot: Spot, id: Id, text: Str) {
-  @start_line(spot, id)
-  @mark(:encloses)
-  @add(spot.call, id, text)
-}
-
 fn Inliner.write_choice(edit self, spot: Spot, choice: Id) {
   tree = @tree
   name = @temporary(choice)
   @hoist(spot, choice + 1)
-  @open(spot, choice, "if ")
+  @write_duty(spot, choice, :encloses, "if ")
   @copy_value(spot, choice + 1)
   @add(spot.call, choice, ":")
   @assign(spot.deeper(), name, tree.part(choice, :body), uses.is_tested(tree, choice))
@@ -134,7 +127,12 @@ fn Inliner.write_logic(edit self, spot: Spot, logic: Id) {
   is_tested = uses.is_tested(tree, logic)
   @assign(spot, name, logic + 1, is_tested)
   for operand in tree.children(logic)[1..] {
-    @open(spot, logic, if tree.name(logic) == "And" { "if {name}:" } else { "if not {name}:" })
+    @write_duty(
+      spot,
+      logic,
+      :encloses,
+      if tree.name(logic) == "And" { "if {name}:" } else { "if not {name}:" },
+    )
     @assign(spot.deeper(), name, operand, is_tested)
   }
 
@@ -152,11 +150,11 @@ fn Inliner.assign(edit self, spot: Spot, name: Str, value: Id, is_tested: Bool =
 // The message is only worked out if the test fails, and neither is under `python -O`.
 fn Inliner.write_assert(edit self, spot: Spot, statement: Id) {
   tree = @tree
-  @open(spot, statement, "if __debug__:")
+  @write_duty(spot, statement, :encloses, "if __debug__:")
   var inner = spot.deeper()
   @hoist(inner, statement + 1)
   if tree.child(statement, :other) is some(message) and @is_busy(spot, message) {
-    @open(inner, statement, "if not (")
+    @write_duty(inner, statement, :encloses, "if not (")
     @copy_value(inner, statement + 1)
     @add(spot.call, statement, "):")
     @values[Place { call: spot.call, id: statement + 1 }] = "False"
@@ -200,9 +198,7 @@ fn Inliner.keep_defaults(edit self, spot: Spot, function: Id) {
 // Puts an expression's value in a new variable.
 fn Inliner.keep(edit self, spot: Spot, id: Id, before: Str = "", after: Str = "") {
   name = @temporary(id)
-  @start_line(spot, id)
-  @mark(:passes)
-  @add(spot.call, id, "{name} = {before}")
+  @write_duty(spot, id, :passes, "{name} = {before}")
   @copy_value(spot, id)
   @add(spot.call, id, after)
   @values[Place { call: spot.call, id }] = name

@@ -22,11 +22,13 @@ type Inliner {
   text: Text = "",
   origins: Origins,
   taken: Set<Text>,
-  busy: Set<Place> = Set(),  // The nodes that can't just be copied, as they lead to a call.
+  // The nodes that can't just be copied, as they lead to a call or a return.
+  busy: Set<Place> = Set(),
   names: Map<(Size, Var), Name> = Map(),  // Each call's variables, by its number.
   values: Map<Place, Text> = Map(),  // The variable that an expression's value has been put in.
   first_names: Map<(Size, Var), (Id, Name)> = Map(),  // A parameter's name until some node.
   results: Map<Size, List<Text>> = Map(),  // The variables that each call puts its value in.
+  flags: Map<Size, Text> = Map(),  // The variable that says whether a call has returned early.
   declared: Set<Var> = Set(),  // The function that loads has to declare these.
 }
 
@@ -34,7 +36,12 @@ type Inliner {
 data Name { text: Text, is_fixed: Bool }
 
 // Whose code is being written, and how far in.
-data Spot { call: Size, indent: Text }
+data Spot {
+  call: Size,
+  indent: Text,
+  is_last: Bool = true,  // Whether the function has nothing left to do after this block.
+  is_in_loop: Bool = false,
+}
 
 fn Spot.deeper(self) -> Spot { Spot { ..self, indent: "{@indent}    " } }
 
@@ -48,8 +55,14 @@ pub fn inlined(script: Script, found: Calls) -> Inlined {
   }
 
   for number in 1..found.all.size {
-    inliner.prepare(found.all[number])
+    inliner.prepare(number)
     inliner.make_room(number)
+  }
+
+  // The function that loads is marked, as it may only be called by code that imports the script.
+  host = found.all[0].function
+  for id in if host == 0 { [] } else { tree.path_up(tree.part(host, :body)) } {
+    inliner.busy.add(Place { call: 0, id })
   }
 
   statements = tree.children(0)
@@ -59,14 +72,16 @@ pub fn inlined(script: Script, found: Calls) -> Inlined {
   Inlined { text: inliner.text, origins: inliner.origins }
 }
 
-fn Inliner.prepare(edit self, call: calls.Call) {
+fn Inliner.prepare(edit self, number: Size) {
   tree = @tree
+  call = @calls.all[number]
   Place { call: caller, id } = call.at
   @origins.sites.push(Site { quote: tree.quote(id), line: tree.line(id), caller })
   defaults = call.arguments
     .map(argument => argument.value)
     .filter(value => is_default(tree, value.id) and not is_constant(tree, value.id))
-  for place in [call.at] + defaults {
+  returns = calls.own_nodes(tree, call.function, :return_statement)
+  for place in [call.at] + defaults + returns.map(each => Place { call: number, id: each }) {
     for outer in tree.path_up(place.id) { @busy.add(Place { ..place, id: outer }) }
   }
 }
@@ -117,16 +132,15 @@ fn Inliner.write_block(edit self, spot: Spot, statements: [Id]) {
       for variable in copy @declared { @line(spot, statement, @declaration(0, variable)) }
     }
 
-    @write_statement(spot, statement)
+    if @returns_in(spot, statement).is_empty() {
+      @write_statement(spot, statement)
+    } else if @write_returning(spot, statements[position..]) {
+      return
+    }
   }
 }
 
 fn Inliner.write_statement(edit self, spot: Spot, statement: Id) {
-  tree = @tree
-  if spot.call != 0 and tree.kind(statement) == :return_statement {
-    return @write_return(spot, statement, tree.child(statement, :value))
-  }
-
   if not @is_busy(spot, statement) { return @copy_statement(spot, statement) }
   @hoist_statement(spot, statement)
 }
@@ -148,7 +162,8 @@ fn Inliner.write_compound(edit self, spot: Spot, statement: Id, is_elif: Bool = 
     @copy_part(spot, statement, from, to)
     if not block.is_elif(tree, first) {
       indent = spot.indent + edits.indentation(tree, first).trim_prefix(own)
-      @write_block(Spot { ..spot, indent }, statements)
+      is_loop = tree.kind(statement) is :for_loop | :while_loop and tree.role(first) == :body
+      @write_branch(Spot { ..spot, indent, is_in_loop: spot.is_in_loop or is_loop }, statements)
     } else if @is_busy(spot, first + 1) {
       @line(spot, first, "else:")
       @write_statement(spot.deeper(), first)
@@ -176,8 +191,8 @@ fn Inliner.write_call(edit self, spot: Spot, number: Size) {
 
   for argument in call.arguments { @pass(spot, number, argument) }
   @line(spot, call.at.id, "# From {tree.quote(call.at.id)} on line {tree.line(call.at.id)}:")
-  @name_results(number)
   inner = Spot { call: number, indent: spot.indent }
+  @name_results(inner)
   body = tree.children_as(function, :body)
   if tree.kind(function) == :lambda { return @write_return(inner, body[0], body[0]) }
 

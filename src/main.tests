@@ -642,3 +642,32 @@ test "a function that returns a filter makes one" with scenarios {
       """,
   )
 }
+
+test "an early return costs no pass" with scenarios {
+  expect_answer(
+    """
+      import csv, sys
+      def fuel_by_site(rows):
+          if not rows:
+              return None
+          totals = \{}
+          for r in rows:
+              totals[r["site"]] = totals.get(r["site"], 0) + float(r["fuel"])
+          return totals
+      with open(sys.argv[1]) as f:
+          rows = list(csv.DictReader(f))
+      print(fuel_by_site(rows))
+      print(min(float(r["volts"]) for r in rows))
+
+      """,
+    """
+      The script loads `rows` on line 10, and has 3 scans of it. The rewrite streams it in 1 pass.
+
+      Pass 1 is needed for the calculations that don't have to wait for others.
+        line 3    count           `rows` in `fuel_by_site(rows)` on line 11
+        line 6    grouped total   `for r in rows: ...` in `fuel_by_site(rows)` on line 11
+        line 12   extreme         `min(float(r["volts"]) for r in rows)`
+
+      """,
+  )
+}

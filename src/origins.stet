@@ -6,8 +6,8 @@ part of tree
 // unless it has a line: then it stands for all of `start..end`.
 pub data Piece { at: Size, start: Size, end: Size, call: Size, line: Size? = none }
 
-// A variable that was given a new name, and how to quote it.
-pub data Local { quote: Text }
+// A variable that was given a new name, how to quote it, and the call if it's the function's own.
+pub data Local { quote: Text, call: Size? = none }
 
 pub data Site { quote: Text = "", line: Size = 0, caller: Size = 0 }
 
@@ -17,6 +17,11 @@ pub type Duty =
   | returns   // Gives a call its value.
   | receives  // Gives that value a name of the caller's.
   | encloses  // Has a call's lines in one of its blocks.
+  // An early `return` sets its call's flag, and the lines that it skips are under a gate, which is
+  // an `if` on that flag. There's no other gate to skip after the last.
+  | leaves(call: Size)
+  | leaves_loop
+  | gate(is_last: Bool)
 
 pub data Origins {
   original: Text = "",
@@ -71,6 +76,16 @@ fn Tree.original_text(self, id: Id) -> Str {
 
 pub fn Tree.duty(self, statement: Id) -> Duty? { try @origins.duties.get(@nodes[statement].start) }
 
+pub fn Tree.is_gate(self, id: Id) -> Bool {
+  @kind(id) == :if_statement and @duty(id) is some(:gate(_))
+}
+
+// Says whether a statement stands for a `return` from the function that has a variable.
+fn Tree.leaves_scope_of(self, statement: Id, variable: Var) -> Bool {
+  @duty(statement) is some(:leaves(call))
+    and @origins.locals.get(@variables[variable].name)?.call == call
+}
+
 // Returns the calls that lead to a node, innermost first.
 pub fn Tree.sites(self, id: Id) -> List<Site> {
   var sites = List<Site>()
@@ -105,7 +120,9 @@ fn Tree.ignore_unused_functions(edit self) {
     [binding] = known.bindings else continue
     function: Id = if @assigned(@parent(binding)) is none { binding } else { @after(binding) }
     is_plain = @kind(function) is :function | :lambda and @child(function, :decorator) is none
-    if is_plain and @kind(known.scope) != :class { unused.push((variable, function)) }
+    if is_plain and @kind(known.scope) != :class and @duty(function) != :encloses {
+      unused.push((variable, function))
+    }
   }
 
   loop {

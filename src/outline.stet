@@ -21,8 +21,14 @@ pub data Merged { function: Text, caller: Text? = none }
 pub fn Outline.of(tree: Tree) -> Outline {
   functions = tree.all(tree.region(0), :function).filter(id => is_added_to_pass(tree, id))
   names = Set.of(functions.map(id => "{tree.name(id)}"))
-  var outline = Outline {}, added = List<Id>()
+  var outline = Outline {}, added = List<Id>(), skipped: Id = 0
   for id, node in tree.nodes {
+    // A spare is a copy of a planned pass, in a block of its own.
+    if node.kind == :assign and tree.text(id) == "_pass = _Pass(_log, is_spare=True)" {
+      skipped = tree.after(node.parent)
+    }
+
+    if id < skipped { continue }
     if node.kind == :assign and tree.text(id) == "_pass = _Pass(_log)" {
       added.clear()
     } else if is_added_to_pass(tree, id) {

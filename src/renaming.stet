@@ -4,7 +4,8 @@ part of inlining
 
 fn Inliner.rename(edit self, call: Size, variable: Var) -> Text {
   tree = @tree
-  text = @new_name(tree.variables[variable].name, Local { quote: tree.quote_variable(variable) })
+  text =
+    @new_name(tree.variables[variable].name, Local { quote: tree.quote_variable(variable), call })
   @names[(call, variable)] = Name { text, is_fixed: is_set_once(tree, variable) }
   text
 }

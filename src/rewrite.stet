@@ -6,7 +6,7 @@ import ./lists { Filter }
 import ./loading { Loader }
 import ./outline { Merged, Outline }
 import ./plan { Pass }
-import ./schedule { Calculation, Schedule }
+import ./schedule { Calculation, Schedule, Spare }
 import ./streams
 import ./survey { Survey, reserved }
 import ./tree { Id, Tree, Var }
@@ -53,7 +53,7 @@ fn draft(script: Script, survey: Survey, schedule: Schedule) -> Draft {
   changes.append(writer.load_edits())
   for step in survey.lists.conversions { changes.push(writer.conversion_edit(step)) }
   for filter in survey.lists.selections() { changes.push(writer.filter_edit(filter)) }
-  for pass in schedule.plan.passes { changes.push(writer.pass_edit(pass)) }
+  for pass in schedule.plan.passes { changes.append(writer.pass_edits(pass)) }
   releases = guarding.Releases.of(script, survey, schedule)
   changes.append(copy releases.starts)
   changes.append(writer.results)
@@ -275,7 +275,7 @@ fn Writer.filter_lines(self, filter: Filter, indent: Str) -> List<Text> {
 }
 
 // Inserts a pass above the step of its first calculation.
-fn Writer.pass_edit(edit self, pass: Pass) -> Edit {
+fn Writer.pass_edits(edit self, pass: Pass) -> List<Edit> {
   tree = @tree
   Pass { step, members } = pass
   statement = @survey.block.steps[step].statement
@@ -300,8 +300,29 @@ fn Writer.pass_edit(edit self, pass: Pass) -> Edit {
     results.push(edits.replacing(tree, use.node, "{assignment}{function}()"))
   }
 
+  spares = @schedule.spares(tree, @survey.block, pass).map(spare => @spare_edit(spare))
   @results.append(results)
-  edits.above(tree, statement, "{text}{indent}_pass.run()\n\n{indent}")
+  spares + [edits.above(tree, statement, "{text}{indent}_pass.run()\n\n{indent}")]
+}
+
+// Inserts a pass in a gate's `else`. Its calculations start from the line after the gate.
+fn Writer.spare_edit(self, spare: Spare) -> Edit {
+  tree = @tree
+  statement = tree.part(spare.gate, :orelse)
+  indent = edits.indentation(tree, statement)
+  first = @survey.block.step_after(tree, spare.gate)
+  var text =
+    "_pass = _Pass(_log, is_spare=True)  # The call returned before it got to this pass.\n\n"
+  var written = Set<Text>()
+  for member in spare.members {
+    name = @functions.get(member) else panic("the pass has been written")
+    definition = @definition(@schedule.calculations[member], first, "{indent}    ")
+    if written.add(name) {
+      text.add("{indent}@_pass.add\n{indent}def {name}{definition}\n")
+    }
+  }
+
+  edits.above(tree, statement, "{text}{indent}_pass.run()\n{indent}")
 }
 
 fn Writer.merged(self) -> List<Merged?> {
@@ -343,7 +364,16 @@ fn Writer.definition(self, calculation: Calculation, first: Size, indent: Str) -
   hints = tree.all(tree.region(0), :hint).map(id => edits.replacing(tree, id, "..."))
   idle = positions.flat_map(step => @survey.idle_parts(@script, step))
   changes = idle.map(id => edits.replacing(tree, id, "pass")) + hints + @results
-  var lines = repeated.map(step => edits.statement_text(tree, step.statement, changes, indent))
+  var lines = repeated.map(step => {
+    gates = step.branches_without(use.node).map(gate => "{tree.text(gate.owner + 1)}")
+    if gates.is_empty() {
+      return edits.statement_text(tree, step.statement, changes, indent)
+    }
+
+    inner = "{indent}    "
+    "if {Set.of(gates).keys().join(" and ")}:\n{inner}{edits.statement_text(tree, step.statement, changes, inner)}"
+  })
+
   for filter in @survey.lists.chain(tree, @survey.block, use.name) {
     lines.append(@filter_lines(filter, indent))
   }

@@ -6,7 +6,7 @@ import ./block { Block, repeater }
 import ./calls
 import ./effects { Effects, Script, Watch }
 import ./endings
-import ./plan { Plan, Scan }
+import ./plan { Pass, Plan, Scan }
 import ./sharing { Holder, Share }
 import ./streams
 import ./survey { Survey }
@@ -58,6 +58,20 @@ spec fn describes(scan: Scan, calculation: Calculation) -> Bool {
     } else {
       scan.ready == 0
     }
+}
+
+// A pass that's under a gate is run in the gate's `else` too, for the scans that come after it.
+pub data Spare { gate: Id, members: List<Size> }
+
+pub fn Schedule.spares(self, tree: Tree, steps: Block, pass: Pass) -> List<Spare> {
+  steps.steps[pass.step].branches
+    .map(gate => Spare {
+      gate: gate.owner,
+      members: pass.members.filter(
+        member => not tree.contains(gate.owner, @calculations[member].use.node)
+      ),
+    })
+    .filter(spare => not spare.members.is_empty())
 }
 
 pub fn Schedule.of(script: Script, survey: Survey) -> Schedule {
@@ -265,7 +279,7 @@ fn Tracer.last_change(edit self, need: Need) -> (Size, Id)? {
     is_unchanged =
       @merged_loop(source) is some(totals) and not totals.outputs.has(tree.variable(need.name))
     has_ended = @survey.block.steps[source].branches.any(
-      branch => not tree.contains(branch.owner, need.reader)
+      branch => not branch.is_gate and not tree.contains(branch.owner, need.reader)
     )
     if not is_unchanged and not has_ended { return (source, at) }
     until = source
@@ -286,11 +300,13 @@ fn Tracer.follow(edit self, edit calculation: Calculation, need: Need) -> List<N
   (source, at) = last else return []
   step = @survey.block.steps[source]
   merged_loop = @merged_loop(source)
-  is_always_set = tree.always_sets(step.statement, variable) or merged_loop is not none
+  missed = step.branches_without(need.reader)
+  is_always_set =
+    missed.is_empty() and (tree.always_sets(step.statement, variable) or merged_loop is not none)
   has_value = is_always_set or tree.is_set_between(variable, 0, step.statement)
   sees_copy = (need.can_repeat and not streams.is_kept_for_later(tree, need.name))
     or @is_repeated_with_its_input(need, source, calculation)
-  can_copy = sees_copy and has_value and step.branches_without(need.reader).is_empty()
+  can_copy = sees_copy and has_value and missed.all(branch => branch.is_gate)
   if not can_copy or (merged_loop is none and not @can_repeat(source, calculation)) {
     calculation.wait_for(Barrier { step: source, at, cause: :changes_input(need.name) })
     return []
@@ -302,7 +318,9 @@ fn Tracer.follow(edit self, edit calculation: Calculation, need: Need) -> List<N
   Repetition { effects, inputs, calculations } = @repetition(source)
   for inner in calculations { _ = calculation.needs.get_or_insert(inner, need.cause) }
   own = Need { ..need, step: start, reader: step.statement }
-  more.append(inputs.map(name => Need { ..own, name, can_repeat: true }))
+  gates = step.branches_without(@survey.block.steps[calculation.step].statement)
+  flags = gates.flat_map(gate => tree.all(tree.region(gate.owner + 1), :load))
+  more.append((inputs + flags).map(name => Need { ..own, name, can_repeat: true }))
 
   // A function reads the script's own variables, and wouldn't see a calculation's copies.
   more + effects.called_inputs.map(name => Need { ..own, name, can_repeat: false })
@@ -405,10 +423,11 @@ fn Tracer.wait_for_endings(self, edit calculation: Calculation, done: Effects, f
   }
 
   if endings.condition_above(tree, @survey.block, last) is some(step) {
+    at = @survey.block.steps[step].statement
     calculation.wait_for(Barrier {
       step,
-      at: @survey.block.steps[step].statement,
-      cause: :may_skip,
+      at,
+      cause: if tree.is_gate(at) { :ends_script } else { :may_skip },
     })
   }
 }

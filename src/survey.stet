@@ -32,12 +32,13 @@ pub fn Survey.of(script: Script, held: Map<Size, Obstacle> = Map()) -> Survey {
   }
 
   load.check(script, outermost)
-  var block = outermost
+  first = load.filling.step + 1
+  var block = outermost.entering_calls(script, first, only_gates: true)
   while block.entering_branch(script, Lists.find(script, block, load).names(tree)) is some(inner) {
-    block = inner
+    block = inner.entering_calls(script, first, only_gates: true)
   }
 
-  block = block.entering_calls(script, load.filling.step + 1)
+  block = block.entering_calls(script, first)
   lists = Lists.streamable(script, block, load, held) catch problem {
     if scans == 0 { check_hidden_loads(script) }  // This list may only be a function's result.
     fail problem

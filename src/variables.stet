@@ -215,6 +215,7 @@ fn Tree.sets(self, target: Id, variable: Var) -> Bool {
 // Says whether a variable has been set whenever the line after a statement is reached.
 pub fn Tree.always_sets(self, statement: Id, variable: Var) -> Bool {
   match @kind(statement) {
+    :assign if @leaves_scope_of(statement, variable) => true
     :assign | :update => @children_as(statement, :target).any(target => @sets(target, variable))
     :import_statement => @sets(statement, variable)
     :function | :class => @variable(statement) == variable

@@ -170,6 +170,53 @@ check("""
     print(count(rows, lambda r: r['temp'] > limit), best(rows, 'temp'), best(rows, 'fuel'))
     """, 1)
 
+# A `return` skips just what it did, wherever it is, and costs no pass.
+for body in [
+    "if not xs: return None\nreturn average(xs)",
+    "if len(xs) > k: return\nprint(average(xs))",
+    "if not xs:\n    print('none')\n    return 0\nif k: return 1\nn = 0\nfor x in xs: n += x['temp']\nreturn n",
+    "if k: return len(xs)\nelif xs: return average(xs)\nprint('none')",
+    "if k: n = 1\nelse: return 2\nreturn above(xs, n + 70)",
+    "if not xs: return 0\nfor x in xs:\n    if x['temp'] > 89 + k: return x\nreturn len(xs)",
+    "for x in xs:\n    for n in 1, 2:\n        if x['temp'] > 88 + n + k: return x, n\n        if n: break\nelse: return 'none'",
+    "for n in 1, 2:\n    while True:\n        if n == k: return n\n        break\n    print(n)\nreturn len(xs)",
+    "try: n = 70 / k\nexcept ZeroDivisionError: return 'zero'\nreturn above(xs, n)",
+    "try:\n    if k: return len(xs)\nexcept KeyError: pass\nelse: print('else')\nfinally: print('finally')\nprint(xs[:1])",
+    "try:\n    try: return len(xs)\n    finally: 1 / k\nexcept ZeroDivisionError: print('undone')\nprint('on')",
+    "try:\n    try: return len(xs)\n    finally: 1 / k\nexcept ZeroDivisionError: print('undone')",
+    "with open('out', 'a') as out:\n    if k: return 0\n    print(len(xs), file=out)\nreturn average(xs)",
+    "match k:\n    case 0: return len(xs)\n    case _: print('other')\nreturn average(xs)\nprint('never')",
+    "if not k: return 0\nhot = [x for x in xs if x['temp'] / k > 70]\nreturn len(hot), average(hot)",
+    "def show(ys):\n    if k: return\n    print(len(ys))\nshow(xs)\nif not xs: return\nshow(xs[1:])",
+]:
+    check(filled("def f(xs, k):\n    BODY\nLOAD\nprint(f(rows, 0))\nprint(f(rows, 1), f(rows, 0), len(rows))", BODY=body), 1)
+for undoing in ["try: 1 / k\nfinally: return len(xs)", "with contextlib.suppress(ZeroDivisionError):\n    try: return len(xs)\n    finally: 1 / k"]:
+    expect_same(filled("def f(xs, k):\n    BODY\nLOAD\nprint(f(rows, 0), f(rows, 1))", BODY=undoing), "may be undone")
+
+# A pass that's inside a call still runs for the later scans, if the call returns before it.
+EARLY = """
+def usual(xs, k):
+    if k or not xs:
+        print('skipped')
+        return 70
+    mean = average(xs)
+    print(above(xs, mean))
+    return mean
+def ask(xs, k):
+    if k == 1: return 75
+    limit = said('limit?', 80)
+    return inner(xs, k, limit) + 1
+def inner(xs, k, limit):
+    if k == 2: return limit
+    print(above(xs, said('again?', limit)))
+    limit += 1
+    return limit
+LOAD
+"""
+for k in 0, 1, 2:
+    check(EARLY + f"print(above(rows, usual(rows, {k})), above(rows, usual(rows, 0)), above(rows, usual(rows, 1)))", 2)
+    check(EARLY + f"n = 1\nn += ask(rows, {k})\nn += 1\nprint(above(rows, n))", 1)
+
 # A default is worked out once, when its function is defined.
 check("""
     limit = 70

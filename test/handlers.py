@@ -35,7 +35,7 @@ CATCHERS = [
 # No handler can hide a bad record that the original would have stopped at, or a failed check.
 EDIT = "subprocess.run([sys.executable, '-c', 'print(1, file=open(\"log.csv\", \"r+\"))'])"
 for catcher in CATCHERS:
-    for scan in ["print(max(ns))", "for n in ns: print(n)", "show(ns)", "print(sum(n > max(ns) for n in range(3)))"]:
+    for scan in ["print(max(ns))", "for n in ns: print(n)", "show(ns)", "show(ns, **{})", "print(sum(n > max(ns) for n in range(3)))"]:
         expect_stop(f"def show(xs): print(max(xs))\nLOAD\nns = [int(r['site']) for r in rows]\n{filled(catcher, BODY=scan)}",
                     "a record couldn't be read or filtered")
     for body, complaint in [

@@ -55,6 +55,10 @@ for body in [
     "for n, r in enumerate(rows[1:]): print(n, r)",
     "for a, b in zip(rows, rows[1:]): print(a, b)",
     "def show(xs): print(len(xs), xs[0], xs[-1], sum(x['fuel'] for x in xs))\nshow(rows)",
+    "def show(xs, *_): print(len(xs), xs[0], xs[-1], sum(x['fuel'] for x in xs))\nshow(rows)",
+    "def show(xs): print(len([x for x in xs]))\nshow(rows)",
+    "def show(xs):\n    for x in xs[1:]: print(x)\nshow(rows)",
+    "def on(xs): return [x for x in xs if x['fuel']]\nkept = on(on(rows))\nprint(len(kept))",
     "sys.stdout.writelines(r['id'] + '\\n' for r in rows)",
     "print({} in rows)",
     "for r in rows: print(['id'] + [r['id']])",
@@ -78,8 +82,9 @@ for body in [
     "kept = []\ndef keep(r): kept.append(r)\nfor r in rows: keep(r)",
     "kept = []\ndef keep(r): kept.append(r)\nprint(any(map(keep, rows)))",
     f"fuel = [{FUEL}]\nprint(sum(r['fuel'] in fuel for r in rows))",
-    "def show(xs): print(len([x for x in xs]))\nshow(rows)",
-    "def show(xs):\n    for x in xs[1:]: print(x)\nshow(rows)",
+    "def show(xs, *_): print(len([x for x in xs]))\nshow(rows)",
+    "def show(xs, *_):\n    for x in xs[1:]: print(x)\nshow(rows)",
+    "def show(xs, *_): print(sorted(xs, key=len)[0])\nshow(rows)",
     "def show(xs): print(sorted(xs, key=len)[0])\nshow(rows)",
     "print(len(rows[1:][1:]), json.dumps(rows[1:])[0])",
 ]:

@@ -25,7 +25,7 @@ DICTS = "rows = list(csv.DictReader(open('log.csv')))"
 LINES = "rows = open('log.csv').readlines()"
 
 
-def check(body):
+def check(body, calls=""):
     """The part of the script between « and » is what has to be quoted."""
     marked = f"{IMPORTS}{filled(body)}\n"
     expected = [(str(marked.count("\n", 0, found.start()) + 1), found[1]) for found in re.finditer("«(.*?)»", marked)]
@@ -34,7 +34,7 @@ def check(body):
     assert rewritten.returncode == 0, source + rewritten.stderr
     peak = int(subprocess.run([sys.executable, "-S", "-c", MEASURING], capture_output=True, check=True).stderr)
     assert (peak > SIZE * PADDING) == bool(expected), f"{source}took {peak} bytes"
-    listed = re.findall(r"^  line (\d+): `(.*)` keeps a record for each distinct key\.$", rewritten.stdout, re.M)
+    listed = re.findall(r"^  line (\d+): `(.*)`" + re.escape(calls) + r" keeps a record for each distinct key\.$", rewritten.stdout, re.M)
     note(source, listed == expected and ("Still held" in rewritten.stdout) == bool(expected), rewritten.stdout)
 
 
@@ -90,8 +90,8 @@ for body in [
     "d = {}\ndef keep(x): «d[x['id']] = x»\nfor r in rows: keep(r)",
     "d = {}\ndef keep(x): «d[x['id']] = x»\nprint(any(map(keep, rows)))",
     "class Kept(Index):\n    def put(self, x): «self.found[x['id']] = x»\nkept = Kept()\nfor r in rows: kept.put(r)",
-    "def index(xs): return «{x['id']: x for x in xs}»\nd = index(rows)",
-    "def index(xs):\n    d = {}\n    for x in xs: «d[x['id']] = x»\n    return d\nd = index(rows)",
+    "def index(xs, *_): return «{x['id']: x for x in xs}»\nd = index(rows)",
+    "def index(xs, *_):\n    d = {}\n    for x in xs: «d[x['id']] = x»\n    return d\nd = index(rows)",
     "on = [r for r in rows if r['site']]\nd = «{r['id']: r for r in on}»",
     "on = []\nfor r in rows: on.append({'id': r['id'], 'notes': r['notes']})\nd = «{r['id']: r for r in on}»",
     "pairs = [(r['id'], r) for r in rows]\nd = «dict(pairs)»",
@@ -101,6 +101,9 @@ for body in [
     "d = {}\nfor r in rows: print(r['id'])\nids = [r['id'] for r in rows]\nfor r in ids: d[r] = r",
 ]:
     check(f"{HELPERS}{DICTS}\n{body}")
+
+for body in ["\n\n    return «{x['id']: x for x in xs}»", "    d = {}\n    for x in xs: «d[x['id']] = x»\n    return d"]:
+    check(f"{DICTS}\ndef index(xs):\n{body}\nd = index(rows)", " in `index(rows)` on line 7")
 
 for body in [
     "s = «set(rows)»",

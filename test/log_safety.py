@@ -203,6 +203,8 @@ for body in [
     "def render(xs): return ''.join(xs)\nPath(log).write_text(render(rows))",
 ]:
     expect_original(f"{START}{LOAD}{body}\n")
+    if "(xs):" in body:
+        expect_original(f"{START}{LOAD}{body.replace('(xs):', '(xs, *_):')}\n")  # These are left as they are.
 for ending in ["return sum(1 for r in rows if os.fspath(r))", f"if log: return\n{SCAN}", f"1 / 0\n{SCAN}"]:
     main = f"def main():\n{indent(LOAD + ending, '    ')}\n"
     expect_original(f"{START}{main}try: main()\nexcept ZeroDivisionError: pass\nos.remove(log)\n")
@@ -218,6 +220,8 @@ for body in [
     f"try:\n    os.remove(log)\n    sys.exit()\nfinally:\n    {SCAN}",
 ]:
     expect_stop(f"{START}{LOAD}{body}\n")
+    if "(xs):" in body:
+        expect_stop(f"{START}{LOAD}{body.replace('(xs):', '(xs, *_):')}\n")
 
 # A scan that's kept for later would come after the last one in the text. Only a filter can be built for it.
 EACH = "(sum(n < r for r in xs) for n in '12')"

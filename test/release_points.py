@@ -84,6 +84,8 @@ for seed in range(first, last):
     source = random_script(random.Random(seed))
     try:
         counts.append(check(source))
+        if seed % 3 == 0:
+            check(source := source.replace("(rows, at):", "(rows, at, *_):"))  # These are left as they are.
     except AssertionError as failure:
         failure.add_note(f"seed {seed}\n{source}")
         raise

@@ -285,14 +285,16 @@ case("""
     print('done')
     """, 2)
 
-# Each scan inside a function reads the log, but it's only counted once.
-case("""
+# Each scan inside a function that's left as it is reads the log, but it's only counted once.
+SHOWING = """
     def mean(title, xs): return title, bool(xs) and sum(x['temp'] for x in xs) / len(xs)
-    def show(xs): print(mean('hot', xs), xs[-1], xs[:2], xs[2400:])
+    def show(xs, *_): print(mean('hot', xs), xs[-1], xs[:2], xs[2400:])
     hot = [r for r in rows if r['temp'] > 60]
     try: show(hot)
     except IndexError: print("none")
-    """, 5)
+    """
+case(SHOWING, 5)
+case(SHOWING.replace(", *_", ""), 1)
 
 # An error comes where it did before, and only if that line is reached.
 case("""

@@ -61,6 +61,7 @@ for made in FILTERS:
     for repeat, item in REPEATS + INDIRECT_REPEATS:
         assert "needs `off` as a real list" in check(made + repeat.format(f"{item} in off")), made + repeat
 check(FILTER + "print(matches(rows, off))")
+check(FILTER + "print(matches(rows, off, **{}))")
 check(FILTER + "ids = sorted(r['id'] for r in rows)\nfor i in ids: print(any(x == i for x in off))")
 
 # A list's length and its ends took no time to look up, so they mustn't cost a reading for each record.
@@ -70,6 +71,7 @@ for lookup in ["len(xs)", "bool(xs)", "xs[0]", "xs[-1]", "xs[:2]", "xs[-2:]"]:
         here = lookup.replace("xs", listed)
         for body in [
             f"def report(xs):\n    for x in xs: print({lookup})\nreport({listed})",
+            f"def report(xs, *_):\n    for x in xs: print({lookup})\nreport({listed})",
             f"def look(xs): return {lookup}\nfor r in rows: print(look({listed}))",
             f"for r in rows: print({here})",
             f"for r in rows:\n    try: print({here})\n    except IndexError: pass",

@@ -126,6 +126,18 @@ for body, passes in [
 ]:
     expect_ending(f"START\nLOAD\n{body}", passes, START=START)
 
+# A function's loop waits for its own early return, and for no other function's.
+SAFE = f"def safe(rows):\n    if step <= 0: return\n    {SUM}\nLOAD"
+for body, passes in [
+    ("print(len(rows))\nsafe(rows)", 2),
+    ("safe(rows)\nprint(len(rows))", 1),
+    ("print(len(rows))\ntry: safe(rows)\nexcept KeyError: pass", 2),
+    (f"def plain(rows): {SUM}\nif step > 0: plain(rows)\nprint(len(rows))", 2),
+    (f"def plain(rows): {SUM}\nprint(len(rows))\n{EXIT}\nplain(rows)", 2),
+    (f"def size(rows):\n    if not rows: return\n    print(len(rows))\n{EXIT}\nsize(rows)\n{SUM}", 1),
+]:
+    expect_ending(f"START\n{SAFE}\n{body}", passes, START=START)
+
 # Nothing else waits.
 for body in [
     f"print(len(rows))\n{EXIT}\nprint(sum(r['temp'] for r in rows))",
