@@ -624,6 +624,15 @@ class _Watch:
 _Watch.start()
 
 
+def _py_local(read):
+    """Reads what was a function's variable before the call was written out, and fails as that did."""
+    try:
+        return read()
+    except _py.NameError:
+        name = [*read.__code__.co_names, *read.__code__.co_freevars][0].rpartition("_")[0]
+    raise _py.UnboundLocalError(f"cannot access local variable {name!r} where it is not associated with a value")
+
+
 def _split_lines(file):
     return (part for line in file for part in line.splitlines())
 

@@ -191,7 +191,9 @@ fn Inliner.keep_defaults(edit self, spot: Spot, function: Id) {
     .filter_map(id => tree.child(id, :value))
   if not defaults.any(id => @is_busy(spot, id)) { return }
   for id in defaults {
-    if not is_constant(tree, id) { @keep(spot, id) }
+    if is_constant(tree, id) { continue }
+    @keep(spot, id)
+    _ = @in_use.pop()
   }
 }
 

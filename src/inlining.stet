@@ -12,7 +12,7 @@ import ./python { Node }
 import ./sharing
 import ./streams
 import ./uses
-import ./tree { Duty, Id, Local, Origins, Piece, Site, Region, Tree, Var }
+import ./tree { Duty, Id, Local, Origins, Piece, Site, Region, Tree, Var, Variable }
 
 pub data Inlined { text: Text, origins: Origins }
 
@@ -29,6 +29,7 @@ type Inliner {
   first_names: Map<(Size, Var), (Id, Name)> = Map(),  // A parameter's name until some node.
   results: Map<Size, List<Text>> = Map(),  // The variables that each call puts its value in.
   flags: Map<Size, Text> = Map(),  // The variable that says whether a call has returned early.
+  in_use: List<Text> = [],  // The new variables that haven't been ended yet.
   declared: Set<Var> = Set(),  // The function that loads has to declare these.
 }
 
@@ -105,7 +106,15 @@ fn Inliner.new_name(edit self, base: Str, take local: Local) -> Text {
   var number = 1
   while not @taken.add("{base}_{number}") { number += 1 }
   @origins.locals["{base}_{number}"] = local
+  @in_use.push("{base}_{number}")
   "{base}_{number}"
+}
+
+// Ends the variables that have been made since there were `count`, apart from some.
+fn Inliner.end_variables(edit self, spot: Spot, id: Id, count: Size, kept: [Text] = []) {
+  ended = @in_use.split_off(count).filter(name => not kept.has(name))
+  @in_use.extend(kept)
+  if not ended.is_empty() { @write_duty(spot, id, :ends(ended), "pass") }
 }
 
 // Returns a new variable for the value of an expression.
@@ -133,7 +142,13 @@ fn Inliner.write_block(edit self, spot: Spot, statements: [Id]) {
     }
 
     if @returns_in(spot, statement).is_empty() {
+      count = @in_use.size
       @write_statement(spot, statement)
+      if not block.is_ending(tree, statement) and tree.kind(statement) != :function {
+        @end_variables(spot, statement, count)
+      }
+
+      if spot.call == 0 { @in_use.truncate(count) }
     } else if @write_returning(spot, statements[position..]) {
       return
     }
@@ -183,6 +198,7 @@ fn Inliner.write_call(edit self, spot: Spot, number: Size) {
   tree = @tree
   call = @calls.all[number]
   function = call.function
+  count = @in_use.size
   for variable, known in tree.variables {
     if known.scope == function and not known.bindings.any(id => tree.kind(id) == :parameter) {
       _ = @rename(number, variable)
@@ -194,8 +210,19 @@ fn Inliner.write_call(edit self, spot: Spot, number: Size) {
   inner = Spot { call: number, indent: spot.indent }
   @name_results(inner)
   body = tree.children_as(function, :body)
-  if tree.kind(function) == :lambda { return @write_return(inner, body[0], body[0]) }
+  if tree.kind(function) == :lambda {
+    @write_return(inner, body[0], body[0])
+  } else {
+    @write_body(inner, function)
+  }
 
+  @end_variables(spot, call.at.id, count, @results_of(number))
+}
+
+// The docstring stays with the function itself.
+fn Inliner.write_body(edit self, inner: Spot, function: Id) {
+  tree = @tree
+  body = tree.children_as(function, :body)
   end = tree.nodes[function].end
   rest = if has_docstring(tree, body) { body[1..] } else { body[..] }
   from = if has_docstring(tree, body) {
@@ -300,9 +327,9 @@ fn Inliner.name_for(self, number: Size, argument: Argument) -> Name? {
 }
 
 // Says whether a name may be read after the code around it has ended.
-fn is_captured(tree: Tree, name: Id) -> Bool {
+pub fn is_captured(tree: Tree, name: Id) -> Bool {
   scope = tree.variables[tree.variable(name)].scope
-  (tree.kind(scope) == :function and streams.is_kept_for_later(tree, name))
+  (tree.kind(scope) != :lambda and streams.is_kept_for_later(tree, name))
     or tree.path_up(name).any(
       id => id > scope
         and (tree.kind(id) == :function

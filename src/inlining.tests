@@ -7,7 +7,13 @@ fn written(functions: Str, body: Str) -> Text {
   script = Script.new(Tree.parse("{functions}\n{load}\n{body}"))
   (steps, found, _) = survey.loads(script)[0]
   text = inlined(script, Calls.of(script, steps, found, Set())).text
-  Tree.parse(text).source.cut_text("{load}\n").1 else panic("the load is copied")
+  body_text = Tree.parse(text).source.cut_text("{load}\n").1 else panic("the load is copied")
+  without_ends(body_text)
+}
+
+// Leaves out the lines that end a call's variables.
+fn without_ends(text: Str) -> Text {
+  text.lines().filter(line => line.trim() != "pass").join("\n")
 }
 
 test "each call has its own variables, and keeps its function's comments" {
@@ -118,12 +124,11 @@ test "the variables of the function that loads don't hide the script's" {
     """
   script = Script.new(Tree.parse("{functions}\n  {load}\n  f(rows)\n  print(limit)"))
   (steps, found, _) = survey.loads(script)[0]
-  expect inlined(script, Calls.of(script, steps, found, Set())).text.ends_with("""
+  expect without_ends(inlined(script, Calls.of(script, steps, found, Set())).text).ends_with("""
     def main(limit_1):
       global total
       {load}
       # From `f(rows)` on line 6:
-      pass
       total = len(rows) + limit
       print(limit_1)
     """)

@@ -7,7 +7,7 @@ part of tree
 pub data Piece { at: Size, start: Size, end: Size, call: Size, line: Size? = none }
 
 // A variable that was given a new name, how to quote it, and the call if it's the function's own.
-pub data Local { quote: Text, call: Size? = none }
+pub data Local { quote: Text, call: Size? = none, may_be_unset: Bool = false }
 
 pub data Site { quote: Text = "", line: Size = 0, caller: Size = 0 }
 
@@ -22,6 +22,7 @@ pub type Duty =
   | leaves(call: Size)
   | leaves_loop
   | gate(is_last: Bool)
+  | ends(List<Text>)  // A `pass` that comes after the last use of these variables.
 
 pub data Origins {
   original: Text = "",
@@ -76,14 +77,17 @@ fn Tree.original_text(self, id: Id) -> Str {
 
 pub fn Tree.duty(self, statement: Id) -> Duty? { try @origins.duties.get(@nodes[statement].start) }
 
+pub fn Tree.local(self, variable: Var) -> Local? {
+  try @origins.locals.get(@variables[variable].name)
+}
+
 pub fn Tree.is_gate(self, id: Id) -> Bool {
   @kind(id) == :if_statement and @duty(id) is some(:gate(_))
 }
 
 // Says whether a statement stands for a `return` from the function that has a variable.
 fn Tree.leaves_scope_of(self, statement: Id, variable: Var) -> Bool {
-  @duty(statement) is some(:leaves(call))
-    and @origins.locals.get(@variables[variable].name)?.call == call
+  @duty(statement) is some(:leaves(call)) and @local(variable)?.call == call
 }
 
 // Returns the calls that lead to a node, innermost first.
@@ -99,8 +103,7 @@ pub fn Tree.sites(self, id: Id) -> List<Site> {
 }
 
 pub fn Tree.quote_variable(self, variable: Var) -> Text {
-  name = @variables[variable].name
-  @origins.locals.get(name)?.quote else "`{name}`"
+  @local(variable)?.quote else "`{@variables[variable].name}`"
 }
 
 // A parameter may have been replaced by its argument, so each reading has a name of its own.

@@ -4,8 +4,10 @@ part of inlining
 
 fn Inliner.rename(edit self, call: Size, variable: Var) -> Text {
   tree = @tree
-  text =
-    @new_name(tree.variables[variable].name, Local { quote: tree.quote_variable(variable), call })
+  Variable { name, scope, reads, .. } = tree.variables[variable]
+  may_be_unset =
+    reads.any(id => sharing.function_around(tree, id) == scope and not tree.is_set_since(scope, id))
+  text = @new_name(name, Local { quote: tree.quote_variable(variable), call, may_be_unset })
   @names[(call, variable)] = Name { text, is_fixed: is_set_once(tree, variable) }
   text
 }

@@ -4,6 +4,7 @@ import ./effects { Effects, Script }
 import ./guarding
 import ./lists { Filter }
 import ./loading { Loader }
+import ./locals
 import ./outline { Merged, Outline }
 import ./plan { Pass }
 import ./schedule { Calculation, Schedule, Spare }
@@ -66,8 +67,11 @@ fn draft(script: Script, survey: Survey, schedule: Schedule) -> Draft {
   }
 
   changes.append(copy releases.ends)
+  changes.append(locals.tidying(script, survey, schedule, changes))
   var text = edits.apply(tree.source, 0, tree.source.size, changes)
   if updates.need_checks() { text = updates.applied(parsed(text)) }
+  unsure = locals.unsure(tree)
+  if not unsure.is_empty() { text = locals.checked(parsed(text), unsure) }
   Draft { text, merged: writer.merged() }
 }
 

@@ -251,6 +251,37 @@ check("""
     print(total)
     """, 1)
 
+# A call's variables end with it.
+check("""
+    def save(xs, name):
+        out = open(name, 'x')
+        out.write(f'{len(xs)} readings')
+    import os
+    LOAD
+    name = f'saved{os.getpid()}'
+    save(rows, name)
+    open(name + 'b', 'x').write(str(above(rows, 70)))
+    print(open(name).read(), open(name + 'b').read())
+    """, 1)
+check("""
+    import operator
+    def size(xs): return operator.abs(len(xs))
+    LOAD
+    n = size(rows)
+    for r in rows: n = r['temp'] + n
+    print(n)
+    """, 2)
+for reading in "return found", "found += 1", "del found", "print(f'{found}')":
+    check(filled("""
+        def last(xs, k):
+            if len(xs) > k: found = k
+            READING
+        for k in 0, 9999:
+            LOAD
+            try: print(last(rows, k))
+            except NameError as error: print(repr(error))
+        """, READING=reading), 3)  # It's loaded twice.
+
 # A call that's left as it is doesn't affect the function's other calls.
 check("LOAD\nprint(average(rows), len(rows))\nfor column in ['fuel']: print(average(rows, column))", 3)
 check("LOAD\nprint(average(rows), average([{'temp': 1}]), len(rows))", 1)
