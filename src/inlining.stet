@@ -17,6 +17,7 @@ import ./tree { Duty, Id, Local, Origins, Piece, Site, Region, Tree, Var, Variab
 pub data Inlined { text: Text, origins: Origins }
 
 type Inliner {
+  script: read Script,
   tree: read Tree,
   calls: read Calls,
   text: Text = "",
@@ -49,6 +50,7 @@ fn Spot.deeper(self) -> Spot { Spot { ..self, indent: "{@indent}    " } }
 pub fn inlined(script: Script, found: Calls) -> Inlined {
   tree = script.tree
   var inliner = Inliner {
+    script,
     tree,
     calls: found,
     origins: Origins { original: tree.source },
@@ -342,8 +344,29 @@ fn Inliner.is_stable(self, name: Id) -> Bool {
   tree = @tree
   known = tree.variables[tree.variable(name)]
   running = [known.scope, sharing.function_around(tree, name), @calls.all[0].function]
-  known.bindings.all(
-    id => running.has(sharing.function_around(tree, id))
-      and tree.kind(tree.parent(id)) != :named_value
-  )
+  statement: Id = tree.path_up(name).first_where(
+    id => tree.role(id) is :body | :orelse | :finally and tree.kind(tree.parent(id)) != :choice
+  ) else 0
+  known.bindings.all(id => {
+    setter = sharing.function_around(tree, id)
+    tree.kind(tree.parent(id)) != :named_value
+      and (running.has(setter)
+        or not (may_run_unseen(tree, setter) or @script.may_run(statement, id)))
+  })
+}
+
+// Says whether a function may run with no call of it in sight. `callees` are those that it calls.
+fn may_run_unseen(tree: Tree, function: Id, callees: [Id] = []) -> Bool {
+  if function == 0 or callees.has(function) { return false }
+  tree.kind(function) == :lambda
+    or tree.kind(tree.parent(function)) == :class
+    or tree.text(function).starts_with("async")
+    or not tree.all(tree.region(function), :yield_value).is_empty()
+    or tree.variables[tree.variable(function)].reads.any(
+      name => tree.role(name) != :callee
+        or streams.is_kept_for_later(tree, name)
+        or may_run_unseen(tree, sharing.function_around(tree, name), callees + [function])
+    )
+    or tree.child(function, :decorator) is not none
+    or tree.variables[tree.variable(function)].bindings.size > 1
 }
