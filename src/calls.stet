@@ -312,7 +312,6 @@ fn may_be_undone(tree: Tree, returning: Id, function: Id) -> Bool {
     _ if tree.role(id) == :finally => true
     :try_statement =>
       tree.children_as(id, :finally).any(last => not tree.all(tree.region(last), :jump).is_empty())
-    :with_statement => block.may_catch(tree, id) and has_cleanup(tree, returning, id)
     :other => not control.is_match(tree, id)
     else => false
   })

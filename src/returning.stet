@@ -109,8 +109,19 @@ fn Inliner.write_returning(edit self, spot: Spot, statements: [Id]) -> Bool {
 fn Inliner.write_branch(edit self, spot: Spot, statements: [Id]) {
   tree = @tree
   first = statements[0]
-  is_handler = tree.kind(tree.parent(first)) == :handler
-  owner = tree.parent(if is_handler { tree.parent(first) } else { first })
+  around = tree.parent(first)
+  if tree.kind(around) == :with_statement
+      and block.may_catch(tree, around)
+      and @returns_in(spot, around).any(id => calls.has_cleanup(tree, id, around)) {
+    @write_duty(spot, around, :encloses, "try:")
+    @write_block(spot.deeper(), statements)
+    @line(spot, around, "except:")
+    @clear_results(spot.deeper(), around)
+    return @line(spot.deeper(), around, "raise")
+  }
+
+  is_handler = tree.kind(around) == :handler
+  owner = if is_handler { tree.parent(around) } else { around }
   tried = if tree.kind(owner) == :try_statement { tree.children_as(owner, :body) } else { [] }
   returns = tried.flat_map(id => @returns_in(spot, id))
   if is_handler and returns.any(id => calls.has_cleanup(tree, id, owner)) {

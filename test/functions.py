@@ -184,14 +184,15 @@ for body in [
     "try:\n    if k: return len(xs)\nexcept KeyError: pass\nelse: print('else')\nfinally: print('finally')\nprint(xs[:1])",
     "try:\n    try: return len(xs)\n    finally: 1 / k\nexcept ZeroDivisionError: print('undone')\nprint('on')",
     "try:\n    try: return len(xs)\n    finally: 1 / k\nexcept ZeroDivisionError: print('undone')",
+    "with contextlib.suppress(ZeroDivisionError):\n    try: return len(xs)\n    finally: 1 / k\nprint('on')",
+    "with contextlib.suppress(ZeroDivisionError):\n    try: return len(xs)\n    finally: 1 / k",
     "with open('out', 'a') as out:\n    if k: return 0\n    print(len(xs), file=out)\nreturn average(xs)",
     "match k:\n    case 0: return len(xs)\n    case _: print('other')\nreturn average(xs)\nprint('never')",
     "if not k: return 0\nhot = [x for x in xs if x['temp'] / k > 70]\nreturn len(hot), average(hot)",
     "def show(ys):\n    if k: return\n    print(len(ys))\nshow(xs)\nif not xs: return\nshow(xs[1:])",
 ]:
     check(filled("def f(xs, k):\n    BODY\nLOAD\nprint(f(rows, 0))\nprint(f(rows, 1), f(rows, 0), len(rows))", BODY=body), 1)
-for undoing in ["try: 1 / k\nfinally: return len(xs)", "with contextlib.suppress(ZeroDivisionError):\n    try: return len(xs)\n    finally: 1 / k"]:
-    expect_same(filled("def f(xs, k):\n    BODY\nLOAD\nprint(f(rows, 0), f(rows, 1))", BODY=undoing), "may be undone")
+expect_same("def f(xs, k):\n    try: 1 / k\n    finally: return len(xs)\nLOAD\nprint(f(rows, 0), f(rows, 1))", "may undo an error")
 
 # A pass that's inside a call still runs for the later scans, if the call returns before it.
 EARLY = """
