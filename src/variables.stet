@@ -189,10 +189,10 @@ pub fn Tree.is_set_between(self, variable: Var, first: Id, id: Id) -> Bool {
       else => false
     }
   ) else 0
-  bindings.any(binding => max(first, deleted) <= binding < id and @reaches(binding, id))
+  bindings.any(binding => max(first, deleted) <= binding < id and @reaches(binding, id, first))
 }
 
-fn Tree.reaches(self, binding: Id, id: Id) -> Bool {
+fn Tree.reaches(self, binding: Id, id: Id, first: Id) -> Bool {
   var inner = binding
   while not @contains(@parent(inner), id) { inner = @parent(inner) }
   outer = @parent(inner)
@@ -204,7 +204,7 @@ fn Tree.reaches(self, binding: Id, id: Id) -> Bool {
     return @role(branch) == :body and @sets(inner, @variable(binding))
   }
 
-  @role(inner) == @role(branch) and @always_sets(inner, @variable(binding))
+  @role(inner) == @role(branch) and @always_sets(inner, @variable(binding), first)
 }
 
 // Says whether a target, such as `(a, b)`, includes a variable.
@@ -212,8 +212,10 @@ fn Tree.sets(self, target: Id, variable: Var) -> Bool {
   @variables[variable].bindings.any(binding => @contains(target, binding))
 }
 
-// Says whether a variable has been set whenever the line after a statement is reached.
-pub fn Tree.always_sets(self, statement: Id, variable: Var) -> Bool {
+// Says whether a variable has been set whenever the line after a statement is reached. Only the
+// lines from the node `first` on count.
+pub fn Tree.always_sets(self, statement: Id, variable: Var, first: Id = 0) -> Bool {
+  if @after(statement) <= first { return false }
   match @kind(statement) {
     :assign if @leaves_scope_of(statement, variable) => true
     :assign | :update => @children_as(statement, :target).any(target => @sets(target, variable))
@@ -221,20 +223,21 @@ pub fn Tree.always_sets(self, statement: Id, variable: Var) -> Bool {
     :function | :class => @variable(statement) == variable
     :jump | :return_statement => true
     :raise => @text(statement).starts_with("raise")
-    :handler => @block_sets(statement, :body, variable)
+    :handler => @block_sets(statement, :body, variable, first)
     :with_statement =>
-      not block.may_catch(self, statement) and @block_sets(statement, :body, variable)
-    :if_statement =>
-      @block_sets(statement, :body, variable) and @block_sets(statement, :orelse, variable)
-    :try_statement => (@block_sets(statement, :body, variable)
-        or @block_sets(statement, :orelse, variable))
-      and @children_as(statement, :other).all(handler => @always_sets(handler, variable))
+      not block.may_catch(self, statement) and @block_sets(statement, :body, variable, first)
+    :if_statement => (@block_sets(statement, :body, variable, first)
+        or first > (@child(statement, :orelse) else first))
+      and @block_sets(statement, :orelse, variable, first)
+    :try_statement => (@block_sets(statement, :body, variable, first)
+        or @block_sets(statement, :orelse, variable, first))
+      and @children_as(statement, :other).all(handler => @always_sets(handler, variable, first))
     else => false
   }
 }
 
-fn Tree.block_sets(self, statement: Id, role: Role, variable: Var) -> Bool {
-  @children_as(statement, role).any(inner => @always_sets(inner, variable))
+fn Tree.block_sets(self, statement: Id, role: Role, variable: Var, first: Id) -> Bool {
+  @children_as(statement, role).any(inner => @always_sets(inner, variable, first))
 }
 
 // Returns a variable that a statement reads, that may have no value before it, and that's set

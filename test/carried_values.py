@@ -51,6 +51,15 @@ for later in [
 ]:
     expect_same(f"LOAD\nlast = -1\nfor r in rows: last = r['temp']\n{later}")
 
+# Nor does a line above the loop, in a statement that they're both in.
+LOOP = "last = -1\nfor r in rows: last = r['temp']"
+for around in [
+    "with open('out', 'a') as out:\n    LOOP\n    if not sys.argv: last = 0",
+    "if sys.argv:\n    LOAD\n    LOOP\nelse: last = 0",
+    "if not sys.argv: last = 0\nelse:\n    LOAD\n    LOOP\n    if not sys.argv: last = 0",
+]:
+    expect_same("LOAD\n" * ("LOAD" not in around) + filled(around, LOOP=LOOP) + "\nprint(last)")
+
 # A loop that an error stops leaves what it had got to, wherever the error is caught.
 FAILING = "LOAD\nfor r in rows: total += 1 / (total < 3)"
 for catching in ["try:\n    BODY\nexcept ZeroDivisionError: pass", "with contextlib.suppress(ZeroDivisionError):\n    BODY"]:
