@@ -1,6 +1,8 @@
 // Finds the calls of the script's own functions that scan the log, and says which of them have to
 // be left as they are. The others are planned as if the function's body were written in their
 // place.
+part empties
+
 import ./block { Block }
 import ./control
 import ./effects { Script }
@@ -30,6 +32,7 @@ pub type Calls {
   start: Id,  // The first node after the load.
   pub readonly is_run_again: Bool,  // Whether the load is in a loop.
   pub readonly all: List<Call>,  // The first stands for the script itself.
+  log: Id,  // Where the log's variable is set.
   numbers: Map<Place, Size> = Map(),
   // The variables that may hold the log or a filter. One too many only writes out another call.
   lists: Set<(Size, Var)>,
@@ -43,6 +46,7 @@ pub fn Calls.of(script: Script, steps: Block, load: Load, left: Set<Id>) -> Call
     script,
     left,
     start: steps.steps[load.filling.step].region.after,
+    log: load.filling.binding,
     is_run_again: is_in_loop(tree, first),
     all: [Call { at: Place { call: 0, id: 0 }, function: sharing.function_around(tree, first) }],
     lists: Set.of([(Size(0), load.filling.list)]),

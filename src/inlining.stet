@@ -83,7 +83,7 @@ fn Inliner.prepare(edit self, number: Size) {
   defaults = call.arguments
     .map(argument => argument.value)
     .filter(value => is_default(tree, value.id) and not is_constant(tree, value.id))
-  returns = calls.own_nodes(tree, call.function, :return_statement)
+  returns = @calls.returns(number)
   for place in [call.at] + defaults + returns.map(each => Place { call: number, id: each }) {
     for outer in tree.path_up(place.id) { @busy.add(Place { ..place, id: outer }) }
   }

@@ -74,6 +74,8 @@ fn Inliner.renaming(self, call: Size, id: Id) -> Edit? {
         text: name.text,
       }
     }
+    :return_statement if is_written_out and not @calls.returns(call).has(id) =>
+      edits.replacing(tree, id, "pass")
     :import_statement => @importing(call, id)
     :other if tree.children(id).any(part => tree.kind(part) == :shared_name) => if is_written_out {
       edits.replacing(tree, id, "pass")

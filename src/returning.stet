@@ -7,7 +7,7 @@ fn Inliner.name_results(edit self, spot: Spot) {
   tree = @tree
   number = spot.call
   call = @calls.all[number]
-  returns = calls.own_nodes(tree, call.function, :return_statement)
+  returns = @calls.returns(number)
   var count = 1
   if tree.kind(call.function) != :lambda and returns.all(id => tree.child(id, :value) is none) {
     count = 0
@@ -43,8 +43,7 @@ fn Inliner.flag(self, spot: Spot) -> Text {
 
 fn Inliner.returns_in(self, spot: Spot, id: Id) -> List<Id> {
   if spot.call == 0 or not @is_busy(spot, id) { return [] }
-  calls.own_nodes(@tree, @calls.all[spot.call].function, :return_statement)
-    .filter(each => @tree.contains(id, each))
+  @calls.returns(spot.call).filter(each => @tree.contains(id, each))
 }
 
 // Says whether a `return` skips nothing inside `outer`.
