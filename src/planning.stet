@@ -1,4 +1,5 @@
 // Plans a script with its calls written out, as far as that lets it be streamed.
+import ./block
 import ./calls { Calls }
 import ./effects { Script }
 import ./inlining
@@ -64,8 +65,31 @@ fn with_calls_written_out(original: Script, left: Set<Id>) -> (Script, List<Id>)
   best
 }
 
-// Python only allows so many blocks inside each other.
 fn written_out(original: Script, found: Calls) -> Script? {
   inlining.Inlined { text, origins } = inlining.inlined(original, found)
-  Script.new(Tree.parse_inlined(text, origins) catch _ { return none })
+  tree = Tree.parse_inlined(text, origins) catch _ { return none }
+  if is_too_deep(tree) { none } else { Script.new(tree) }
+}
+
+// Python allows 100 levels of indentation, and 20 loops, handlers and the like inside each other.
+// The guard and the passes need some of those.
+fn is_too_deep(tree: Tree) -> Bool {
+  var levels: List<Int> = [0], blocks: List<Int> = [0]
+  for id in 1..tree.nodes.size {
+    outer = tree.parent(id)
+    is_indented = tree.role(id) is :body | :orelse | :finally and not block.is_elif(tree, id)
+    levels.push(levels[outer] + if is_indented { 1 } else { 0 })
+    blocks.push(blocks[outer] + blocks_opened(tree, id))
+  }
+
+  levels.any(count => count > 80) or blocks.any(count => count > 17)
+}
+
+fn blocks_opened(tree: Tree, id: Id) -> Int {
+  match tree.kind(id) {
+    :for_loop | :while_loop | :handler => 1
+    :try_statement => if tree.child(id, :finally) is none { 1 } else { 2 }
+    :with_statement => tree.children_as(id, :other).size
+    else => 0
+  }
 }

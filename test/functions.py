@@ -306,6 +306,14 @@ expect_refusal("def middle(xs):\n    print(len(xs))\n    return xs[len(xs) // 2]
                "line 4: `xs[len(xs) // 2]` needs `xs` as a real list")
 expect_refusal("def count(): return len(rows)\nLOAD\nfor n in 1, 2: count()", "line 2: `rows` is used in the function `count`")
 
+# Calls are left as they are, if writing them out would nest the code too deeply for Python.
+for depth in range(15, 22):
+    nested = "def f{1}(xs):\n    try: return f{0}(xs) + 1\n    except ValueError: return 0\n"
+    check("def f0(xs): return len(xs)\n" + "".join(nested.format(n, n + 1) for n in range(depth)) + f"LOAD\nprint(f{depth}(rows))", 1)
+for depth in 70, 96, 97, 98, 99:
+    leaving = "".join(f"    if k == {n}: return {n}\n    print({n})\n" for n in range(depth))
+    check(f"def size(xs, k):\n{leaving}    return len(xs)\nLOAD\nprint(size(rows, -1))", 1)
+
 # The new script can still be read.
 rewrite(IMPORTS + filled("def size(xs):\n    '''How many.'''\n    return len(xs)  # All.\nLOAD\nprint(size(rows))  # Said."))
 with open("new.py") as new:
