@@ -20,7 +20,7 @@ pub fn tidying(script: Script, survey: Survey, schedule: Schedule, others: [Edit
   var changes = List<Edit>()
   for id in tree.all(tree.region(0), :pass) {
     node = tree.nodes[id]
-    var start = start_of_line(tree, node.start)
+    var first = node.start
     if tree.duty(id) is some(:ends(names)) {
       // A merged loop works out its totals' first values again, which may be after the call.
       step = survey.block.step_at(id) else survey.block.steps.size
@@ -41,11 +41,12 @@ pub fn tidying(script: Script, survey: Survey, schedule: Schedule, others: [Edit
 
       if tree.child(node.parent, node.role) == id { continue }
     } else if node.role == :orelse and tree.is_gate(node.parent) {
-      start = start_of_line(tree, start)
+      first = start_of_line(tree, first)
     } else {
       continue
     }
 
+    start = start_of_line(tree, first)
     if not others.any(other => start < other.start < node.end) {
       changes.push(Edit { start, end: node.end, text: "" })
     }
