@@ -1,6 +1,7 @@
 #!/usr/bin/env python3
 """Checks the memory that twenty scans of a large log take, and the time to rewrite a long script.
 
+Each script is tried flat, and split into functions.
 To try a larger log, pass its number of records.
 """
 import subprocess
@@ -20,6 +21,20 @@ for r in running{n}:
     fuel{n}[r['site']] = fuel{n}.get(r['site'], 0) + float(r['fuel'])
 print(fuel{n})
 """
+FUNCTIONS = """
+def average(records, column):
+    return sum(float(r[column]) for r in records) / len(records)
+def running(records, limit):
+    return [r for r in records if r['state'] == 'on' and int(r['temp']) > limit]
+def print_section(records, n):
+    on = running(records, 60 + n % 9)
+    usual = average(on, 'temp')
+    print(sum(1 for r in records if float(r['temp']) > usual))
+    fuel = {}
+    for r in on:
+        fuel[r['site']] = fuel.get(r['site'], 0) + float(r['fuel'])
+    print(fuel)
+"""
 MEASURING = """
 import resource, runpy, sys
 runpy.run_path(sys.argv[1])
@@ -29,6 +44,10 @@ print(resource.getrusage(resource.RUSAGE_SELF).ru_maxrss >> (20 if sys.platform 
 
 def report(sections):
     return START + "".join(SECTION.format(n=n) for n in range(sections))
+
+
+def report_in_functions(sections):
+    return FUNCTIONS + START + "".join(f"print_section(rows, {n})\n" for n in range(sections))
 
 
 def measure(name):
@@ -45,6 +64,12 @@ assert "has 20 scans of it. The rewrite streams it in 2 passes." in rewrite(repo
 assert old_output == new_output
 assert new_memory < 40 < old_memory / 3
 
-start = time.monotonic()
-assert "has 1,000 scans of it. The rewrite streams it in 2 passes." in rewrite(report(200)).stdout
-print(f"rewriting 1,600 lines: {time.monotonic() - start:.1f} s")
+assert "has 20 scans of it. The rewrite streams it in 2 passes." in rewrite(report_in_functions(4)).stdout
+output, memory = measure("new.py")
+assert output == old_output
+assert memory < 40
+
+for source in report(200), report_in_functions(200):
+    start = time.monotonic()
+    assert "has 1,000 scans of it. The rewrite streams it in 2 passes." in rewrite(source).stdout
+    print(f"rewriting {len(source.splitlines())} lines: {time.monotonic() - start:.1f} s")
