@@ -34,7 +34,7 @@ fn tested_list(tree: Tree, returning: Id) -> Id? {
         and tree.text(tree.part(start, :value)) == "[]"
         and tree.kind(filling) == :for_loop
         and tree.child(filling, :orelse) is none
-        and tree.variables[list].reads.has(last + 1)
+        and tree.variables[list].reads.any(name => name == last + 1)
         and tree.kind(last) == :return_statement
         and tree.variable(test + 2) != list => tree.part(filling, :iterable)
     else => return none
