@@ -1,7 +1,7 @@
 # Notes
 
 ## Open questions
-None.
+- Which comes first, if a filter's inputs change before its last scan: streaming it, or the number of passes? In a flat script its list is held, so its scans need no pass. A function that returns it has its own copies of those inputs, so it's streamed, as the ticket asks, and its scans may then take passes that the flat script didn't. That's the one known exception to rule 13.
 
 ## Rules that must always hold
 1. The rewritten script prints what the original printed, given a log that the original could load and filter.
@@ -24,7 +24,11 @@ None.
 - A call that's given the log or a filter, or whose function uses one by name, is planned as if the function's body were written there, with its own variables. Each argument is worked out, and each effect happens, as often as before and in the same order.
 - A function that returns a filter makes a filter. An early `return` costs no pass, unless a `while` loop has to wait for it. What a function can't do without a real list is refused at its own line.
 - A call is left as it is if a loop or a comprehension repeats it, or if its function is decorated, recursive, a generator, a method or async, or takes `*` or `**` arguments. If the script is accepted, the call's reason gives that cause.
-- Scans and filters are listed once for each call, with " in `CALL` on line N" for each call that leads to them, innermost first. So are lines under "Still held in memory". A returned filter is listed once, by the caller's name and line for it.
+- A call is also left as it is if its function defines a class, or a function whose name the script may show, or keeps its variables for later while the load is in a loop, or has a `return` that a `finally`, an `except*` or an async block may undo. So is one in the third part of a chained comparison, a later item of a `with`, a handler's type or a case's guard, and one whose arguments don't fit. So are a function's calls if the script is only accepted that way, and all calls if they'd be nested too deeply for Python.
+- A function that may return one of several lists holds them, as an `if` outside one would, and is refused if one is the log itself. An `if not rows: return []` above a filter of `rows` doesn't count. A filter that's made in a `try` or a `with` that the load isn't in, other than a file's, is held in a function too.
+- No pass runs in the middle of an `if`, a `try` or such a `with` around a call. A scan that needs a value from there reads the log by itself.
+- A call that's written out shows no line of its own in a traceback. If it raises, its variables last until the script's do, so a file that it left open isn't closed yet.
+- Scans and filters are listed once for each call, with " in `CALL` on line N" for each call that leads to them, innermost first. So are lines under "Still held in memory". A returned filter is listed once, by the caller's name and line for it, or as the call if it has no name. One that's written in a call goes by its parameter's name.
 - Printing is an unrecognized effect, so a loop that prints keeps a pass to itself.
 - A scan that was merged into a pass which has already run isn't "still to come".
 - A pass's reason is true if the dependency that it names is a cautious guess, in one of the four ways listed below.
@@ -34,8 +38,8 @@ None.
 - A calculation's error is raised on its original line, and only if that line is reached. An error in loading or in a filter comes when a scan reaches the bad record, which may be later than before, or never.
 - The first thousand records are also read where the load used to be. Lines that are added to a file of the log after it's first read are left out.
 - A scan may still be to come if any way through the script leads to one, whatever its conditions are. Any call may raise, any handler may catch that, and any `with` but a file's may swallow it. If the list is passed to an `async def`, a scan may be to come until the load's block ends.
-- The guard is released before a statement, at the end of a `with`'s body, or right after the expression that has the last scans. So it still holds in a condition or a `with` item that's reached without passing one of those, in a `with` that an exception leaves before its last scan, and all through an `async for`, an `async with` or a `try` with `except*` that has a scan. A function only releases it if its call is the statement's one scan, and no scan can follow however the call ends.
-- A script that's stopped, to save its log or by one of its checks, runs no handlers, `finally` blocks or exit functions. Its other files are flushed, unless that may write over their contents while a record may still be bad. A bad record stops it in that way if the scan is in a function that's passed the list, or in a `try` or a `with` that the load isn't in, other than a file's.
+- The guard is released before a statement, at the end of a `with`'s body, or right after the expression that has the last scans. So it still holds in a condition or a `with` item that's reached without passing one of those, in a `with` that an exception leaves before its last scan, and all through an `async for`, an `async with` or a `try` with `except*` that has a scan. A call that's left as it is only releases it if it's the statement's one scan, and no scan can follow however the call ends.
+- A script that's stopped, to save its log or by one of its checks, runs no handlers, `finally` blocks or exit functions. Its other files are flushed, unless that may write over their contents while a record may still be bad. A bad record stops it in that way if the scan is in a call that's left as it is, or in a `try` or a `with` that the load isn't in, other than a file's.
 - The check for bad records counts a link, and any folder that's moved or deleted as a whole, as having contents. It counts a temporary file that the script has written too, but not a module that Python saves in `__pycache__`.
 - A handler for a bad record's error can change files as it did in the original, if the script had only printed and set variables of the load's own block since the load. Otherwise the check stops it.
 - A filter that's never scanned, and is made after the log has been changed, can't be checked. The script stops before a second change to the log, and goes on with any other file, as rule 1 asks.
@@ -50,7 +54,7 @@ None.
 - If `+=`, `-=`, `*=`, `|=`, `&=` or `^=` is about to be done to a list, a dict or a set that's in a record or in a filter's item, the script stops, even if no later scan would see it. Adding an empty list doesn't count, and nor does finishing a record while it's loaded.
 - A whole record is an item of the load, unless that's plainly one field, or a dict or the like that a filter makes. So is a copy of one, a line that's stripped, split or parsed, anything that holds one, and what a library returns when it's given one. A value that a scan builds field by field isn't, and records that are only a dict's keys, as in a `Counter`, aren't listed.
 - Looking up a key in a `defaultdict` counts as changing it. `.get` doesn't.
-- A scan that depends on an enclosing loop's variable reads the log each time around, and so does each scan in a function that's passed the list, and each that makes a new collection. The list's length and its ends are only read once. A loop inside an `if` is only merged if the script's last scans are all in that branch, and one inside a `try` only if the load is too.
+- A scan that depends on an enclosing loop's variable reads the log each time around, and so does each scan in a call that's left as it is, and each that makes a new collection. The list's length and its ends are only read once. A loop inside an `if` is only merged if the script's last scans are all in that branch, and one inside a `try` only if the load is too, unless that statement has a call that's written out.
 - A scan in a generator or a lambda that's kept for later needs a real list, even if it's handed on through `enumerate` or `map`.
 - A filter's list is still built if something needs it as a list, or if its inputs may change before its last scan. Decimal's settings count as an input of any arithmetic, and the locale and the time zone of any work on dates. A script that changes one of those after its load has used it is refused.
 - A load is refused if it carries a variable over to the next time that it runs, changes a record after appending or yielding it, or puts an iterator in a record.
