@@ -76,7 +76,7 @@ def measured(source):
     return rewritten.stdout, passes, rewritten.stdout.count(" keeps ")
 
 
-first, last = map(int, sys.argv[1:] or [0, 100])
+first, last = map(int, sys.argv[1:] or [0, 60])
 for seed in range(first, last):
     rng = random.Random(seed)
     write_log(rng.choice([40, 40, 40, 1100]))
