@@ -1,7 +1,7 @@
 # Notes
 
 ## Open questions
-- Which comes first, if a filter's inputs change before its last scan: streaming it, or the number of passes? In a flat script its list is held, so its scans need no pass. A function that returns it has its own copies of those inputs, so it's streamed, as the ticket asks, and its scans may then take passes that the flat script didn't. That's the one known exception to rule 13.
+- What should a sort that's cut on the spot do about a key that's NaN? Python's answer then depends on every item, so no script can give it from a few. For now rule 1 comes before rules 5 and 6: that sort holds all its items, and may read the log once more, though the explanation can't say so. If it has effects, reading again would repeat them, so the script stops. The other choice is never to stream a sort that has effects.
 
 ## Rules that must always hold
 1. The rewritten script prints what the original printed, given a log that the original could load and filter.
@@ -16,7 +16,7 @@
 10. A refusal gives the real cause, and the line to change.
 11. A log that the original couldn't load or filter never costs a file's contents that the original would have kept, within the limit that README.md gives.
 12. A list that's changed inside a record by `+=` never gives a wrong report.
-13. Moving scans into a function whose calls can be merged never costs a pass, and never makes the rewrite hold records that it didn't hold before.
+13. Moving scans into a function whose calls can be merged never costs a pass, and never makes the rewrite hold records that it didn't hold before. The exception is that streaming comes first: a filter that a function returns is streamed, even where the flat script would have held it and so saved a pass.
 14. Calls never get mixed up: each one returns, prints and raises what it did in the original, from its own arguments.
 
 ## Other rules
@@ -58,6 +58,10 @@
 - A scan in a generator or a lambda that's kept for later needs a real list, even if it's handed on through `enumerate` or `map`.
 - A filter's list is still built if something needs it as a list, or if its inputs may change before its last scan. Decimal's settings count as an input of any arithmetic, and the locale and the time zone of any work on dates. A script that changes one of those after its load has used it is refused.
 - A load is refused if it carries a variable over to the next time that it runs, changes a record after appending or yielding it, or puts an iterator in a record.
+- A `sorted(…)` that's cut on the spot by `[:N]`, `[-N:]`, `[0]` or `[-1]` is an extreme, even in a call that's left as it is. N is a whole number, a name, or an attribute of one. Any other cut, such as `[0:5]`, `[:n + 1]` or `[:options["top"]]`, leaves it a list. So does one that plainly takes nearly everything, such as `[-0:]`, or `[:n]` where `n` is only ever `None` or negative. If that only shows when the script runs, the sort holds its items then.
+- Such a sort also stays a list if taking one item at a time could show: if it may change N, if the code that makes its items may change them or what the key reads, if that code would run between the key's effects, or if it compares by `cmp_to_key` or the script's own `__lt__`. So it does with `*` or `**` arguments, and in a call that's left as it is if it's of a slice or in an `f"{…=}"`.
+- It only drops items while its keys are sure to be in one order: numbers other than NaN, text, dates and times, paths, addresses, UUIDs, and tuples, lists and ordered dataclasses of those. At any other key, or a comparison that fails, it sorts all its items as the original did. After its first thousand items that takes another reading, or stops the script if the sort has effects.
+- It doesn't compare an item that it has dropped with a later one. So it may give an answer where the original failed to compare those two, as with `(temp, record)` pairs whose only ties are far apart.
 - `heapq.nlargest` and `nsmallest` may put values in another order if one is NaN and they're asked for all the values that there are.
 - A search is an `in` or a `not in`, here or in a function that's passed the list. It builds the filter's list if the loop around it may get longer with the log. `any`, `all` and `next` count too, when they're called for each record. Other scans inside a loop still read the log each time around.
 - Scripts that use `eval`, `exec`, `globals()`, `locals()`, `vars()`, `import *` or a name of the added helpers, such as `_log`, are refused. So is one that compares records with `is`, or that uses the log by name in a function whose call is left as it is.
