@@ -5,6 +5,7 @@ import ./keeping
 import ./library
 import ./lists { Filter }
 import ./plan { Reason }
+import ./ranking
 import ./schedule { Calculation, Schedule }
 import ./sharing
 import ./streams
@@ -185,10 +186,6 @@ fn Report.memory(self) -> List<Text> {
     if @survey.lists.held.get(calculation.step) is some(why) {
       notes.push("  It can't be streamed because of line {why.line}: {why.reason}.")
     }
-
-    if tree.called_name(kept) == "sorted" and tree.kind(tree.parent(kept)) == :subscript {
-      notes.push("  For the first few, heapq.nsmallest or heapq.nlargest would keep only those.")
-    }
   }
 
   notes
@@ -221,7 +218,10 @@ fn Report.memory_in_function(self, argument: Id) -> List<Text> {
   for use in lists.scans_in_function(@script, argument) else panic("the survey checked it") {
     on_the_way = tree.path_up(use.name).filter(id => tree.contains(use.node, id))
     built = on_the_way.first_where(id => streams.listing(tree, id) is not none)
-    if (built else kept_items(@script, use)) is some(kept) { notes.push(keeps(tree, kept)) }
+    sort: Id? = if ranking.is_ranking(tree, use) { use.node + 1 } else { none }
+    if (built else sort else kept_items(@script, use)) is some(kept) {
+      notes.push(keeps(tree, kept))
+    }
   }
 
   notes

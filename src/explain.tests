@@ -13,15 +13,16 @@ test "each pass has its reason" {
     for r in rows:
       if r > average: above += 1
     for r in rows: alerts.send(r)
-    print(max(rows), sorted(rows)[:3])
+    print(max(rows), sorted(rows)[:3], sorted(rows)[3:])
     """)
     == """
-      The script loads `rows` on line 2, and has 6 scans of it. The rewrite streams it in 3 passes.
+      The script loads `rows` on line 2, and has 7 scans of it. The rewrite streams it in 3 passes.
 
       Pass 1 is needed for the calculations that don't have to wait for others.
         line 3    sum             `sum(rows)`
         line 3    count           `len(rows)`
         line 8    extreme         `max(rows)`
+        line 8    extreme         `sorted(rows)[:3]`
         line 8    list            `sorted(rows)`
 
       Pass 2 is needed because the count on line 5 uses `average`, which needs the final result of the sum on line 3, from pass 1.
@@ -32,7 +33,6 @@ test "each pass has its reason" {
 
       Still held in memory:
         line 8: `sorted(rows)` keeps every item that it's given.
-          For the first few, heapq.nsmallest or heapq.nlargest would keep only those.
 
       Assumed:
         line 7: `alerts.send(r)` doesn't change the records that it's given.

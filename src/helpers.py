@@ -239,7 +239,7 @@ class _Pass:
         self.log, self.calculations = log, []
 
     def add(self, calculate):
-        self.calculations.append(_Calculation(calculate))
+        self.calculations.append(_Calculation(calculate, self.log))
         return self.calculations[-1].result
 
     def run(self, is_frozen=False):
@@ -258,16 +258,17 @@ class _Calculation:
     class Failure(_py.BaseException):
         """A reason to stop the script, if it gets as far as asking for the result."""
 
-    def __init__(self, calculate):
+    def __init__(self, calculate, log):
         self.inbox, self.paused = _queue.SimpleQueue(), _queue.SimpleQueue()
         self.is_done, self.value, self.error = False, None, None
-        _threading.Thread(target=_contextvars.copy_context().run, args=(self.work, calculate), daemon=True).start()
+        _threading.Thread(target=_contextvars.copy_context().run, args=(self.work, calculate, log), daemon=True).start()
         self.paused.get()
 
-    def work(self, calculate):
+    def work(self, calculate, log):
         _Watch.state.is_calculating, _Watch.state.early_filters = True, []
+        readings = [_py.iter(self.next_batch, None), log.batches()]  # Only a sort that starts again needs its own.
         try:
-            self.value = calculate(_itertools.chain.from_iterable(_py.iter(self.next_batch, None)))
+            self.value = _py_sorted.retrying(lambda: calculate(_itertools.chain.from_iterable(readings.pop(0))))
         except _py.BaseException as error:
             self.error = error
         for records in _py.reversed(_Watch.state.early_filters):  # The log may be gone by the time that they're made.
@@ -479,6 +480,7 @@ class _Watch:
     class State(_threading.local):
         loading = None  # The guard whose load this thread is running.
         failure = None
+        sorting = None  # Which of its items a sort keeps: "few" at first, and "all" if it has started again.
         is_in_open = is_stopping = is_calculating = is_checking = False
 
     WHOLE, END = -1, _math.inf  # Where a change starts.
@@ -622,6 +624,96 @@ class _Watch:
 
 
 _Watch.start()
+
+
+class _py_sorted:
+    """Stands in for a `sorted` that's cut on the spot, and keeps only the items that the cut wants.
+
+    That gives the same answer so long as the keys are all in one order. If one is NaN, say, the answer
+    depends on every item, so it's left to `sorted` itself.
+    """
+    SIMPLE = _py.int, _py.float, _py.str, _py.bytes, _py.object, _py.type(None), _py.dict, _collections.OrderedDict
+    MODULES = "datetime", "decimal", "fractions", "ipaddress", "pathlib", "uuid"
+
+    class Unordered(_py.BaseException):
+        """The items that have been dropped are needed after all."""
+
+    def __init__(self, items, key=None, reverse=False):
+        self.items, self.key, self.reverse = _py.iter(items), key, reverse
+
+    @_py.staticmethod
+    def retrying(calculate):
+        """Runs code that has no effects, and runs it again if its sort needs all of its items."""
+        outer = _Watch.state.sorting
+        try:
+            for _Watch.state.sorting in "few", "all":
+                with _contextlib.suppress(_py_sorted.Unordered):
+                    return calculate()
+        finally:
+            _Watch.state.sorting = outer
+
+    def __getitem__(self, cut):
+        few = cut if _py.isinstance(cut, _py.slice) else _py.slice(-1, None) if cut else _py.slice(1)
+        count = _py_sorted.count_of(few)
+        if count is None or not _py.isinstance(self.reverse, _py.int) or _Watch.state.sorting == "all":
+            return _py.sorted(self.items, key=self.key, reverse=self.reverse)[cut]
+        size = _py.max(count, _Log.BATCH_SIZE)
+        first = self.take(size)
+        kept = self.best(first, few)
+        if kept is None:
+            kept = self.ranked(first + self.take(None))
+        while batch := self.take(size):
+            if (kept := self.best(kept + batch, few)) is None:  # The earlier ones go first, so ties stay in order.
+                raise _py_sorted.Unordered
+        return [item for _, item in kept][cut]
+
+    @_py.staticmethod
+    def count_of(few):
+        """Returns the N of [:N] or [-N:], or None if a slice may take nearly everything."""
+        match few.start, few.stop, few.step:
+            case None, _py.int(stop), None if 0 <= stop <= _sys.maxsize:
+                return stop
+            case _py.int(start), None, None if 0 < -start <= _sys.maxsize:
+                return -start
+
+    def take(self, size):
+        """Returns the next items, each after its key."""
+        key, pairs = self.key, []
+        for item in _itertools.islice(self.items, size):
+            try:
+                pairs.append((item if key is None else key(item), item))
+            except (_py.Exception, _py.SystemExit):
+                _count(self.items)  # `sorted` has all of its items before any key, so their errors come first.
+                raise
+        return pairs
+
+    def ranked(self, pairs):
+        return _py.sorted(pairs, key=lambda pair: pair[0], reverse=self.reverse)
+
+    def best(self, pairs, few):
+        """Returns the pairs that are worth keeping, or None if there's no telling."""
+        with _contextlib.suppress(_py.Exception):  # `sorted` may fail at some other comparison, or at none.
+            if _py_sorted.are_ordered([key for key, _ in pairs]):
+                ranked = self.ranked(pairs)
+                return ranked[few] or ranked[:1]  # Even [:0] fails if the keys can't be compared.
+
+    @_py.staticmethod
+    def are_ordered(keys):
+        """Says whether all comparisons of such keys are sure to agree with each other, unless they fail."""
+        for kind in {*_py.map(_py.type, keys)}:
+            own = [key for key in keys if _py.type(key) is kind]
+            judge = _py.next(base for base in kind.__mro__ if {"__lt__", "__gt__"} & _py.vars(base).keys())
+            if judge in (_py.tuple, _py.list):
+                is_ordered = _py_sorted.are_ordered([part for key in own for part in key])
+            elif _py.getattr(_py.vars(judge).get("__dataclass_params__"), "order", False):
+                names = [name for name, field in judge.__dataclass_fields__.items() if field.compare]
+                is_ordered = _py_sorted.are_ordered([_py.getattr(key, name, None) for key in own for name in names])
+            else:
+                is_known = judge in _py_sorted.SIMPLE or judge.__module__.partition(".")[0] in _py_sorted.MODULES
+                is_ordered = is_known and not _py.any(key != key for key in own)
+            if not is_ordered:
+                return False
+        return True
 
 
 def _py_local(read):

@@ -7,6 +7,7 @@ import ./loading { Loader }
 import ./locals
 import ./outline { Merged, Outline }
 import ./plan { Pass }
+import ./ranking
 import ./schedule { Calculation, Schedule, Spare }
 import ./streams
 import ./survey { Survey, reserved }
@@ -62,7 +63,8 @@ fn draft(script: Script, survey: Survey, schedule: Schedule) -> Draft {
     if calculation.why_unmerged is none { continue }
 
     // Two scans in one expression, as in `zip(xs, xs[1:])`, ask for the same edits around them.
-    fresh = calculation.use.edits.filter(change => not changes.has(change))
+    own = ranking.retrying(script, calculation.use) + calculation.use.edits
+    fresh = own.filter(change => not changes.has(change))
     changes.append(fresh)
   }
 

@@ -2,6 +2,7 @@
 import ./edits { Edit }
 import ./effects { Effects, Script }
 import ./library
+import ./ranking
 import ./sharing
 import ./streams
 import ./tree { Id, Tree }
@@ -11,6 +12,7 @@ pub table Purpose | label: Str        | is_collection: Bool {
   sum             | "sum"             | false
   average         | "average"         | false
   extreme         | "extreme"         | false
+  ranking         | "extreme"         | true
   search          | "search"          | false
   item            | "lookup"          | false
   few             | "lookup"          | true
@@ -74,7 +76,8 @@ pub fn use_of(script: Script, name: Id) -> Use? {
   }
 
   if may_do_more_than_loop(script, at, is_list) { return built else sliced }
-  (node, purpose, own) = consumer(tree, at, is_list) else return built else sliced
+  (node, purpose, own) =
+    ranking.consumer(script, at) else consumer(tree, at, is_list) else return built else sliced
 
   // Skipping a list on the way is only safe if all of it is read at once, by code that just reads.
   may_stop = purpose is :search | :item | :few | :for_loop | :walk
@@ -95,7 +98,7 @@ fn may_do_more_than_loop(script: Script, id: Id, is_list: Bool) -> Bool {
     or tree.all(tree.region(0), :function).any(function => tree.name(function) == name)
 }
 
-fn has_effects(script: Script, id: Id) -> Bool {
+pub fn has_effects(script: Script, id: Id) -> Bool {
   region = script.tree.region(id)
   done = script.effects([region])
   script.first_effect(done) is not none

@@ -20,6 +20,47 @@ test "counts, sums, extremes and grouped totals are recognized" {
   expect described("few = rows[:5]") == "lookup: _item(rows, _py.slice(5))"
 }
 
+test "a sort that's cut on the spot is an extreme" {
+  cut = each("[:5]", "[-5:]", "[0]", "[-1]", "[:0]", "[:n]", "[-args.top:]", "[ : (n) ]")
+  expect described("n = 3; print(sorted(rows, reverse=True, key=len){cut})")
+    == "extreme: _py_sorted(rows, reverse=True, key=len){cut}"
+  expect described("n = 3; sorted([r for r in rows]){cut}")
+    == "extreme: _py_sorted((r for r in rows)){cut}"
+}
+
+test "a sort that's cut in any other way is a list" {
+  cut = each(
+    "[1]",
+    "[-2]",
+    "[n]",
+    "[5:]",
+    "[n:]",
+    "[0:5]",
+    "[:-5]",
+    "[:-n]",
+    "[::n]",
+    "[:5:2]",
+    "[-5:-1]",
+    "[:]",
+    "[:n + 1]",
+    "[:d['n']]",
+    "[:f().n]",
+    "[:2.0]",
+    "[-0:]",
+    "[-zero:]",
+    "[:minus]",
+    "[:nothing]",
+  )
+  expect described("zero = 0; minus = -1; unset = None; nothing = unset; sorted(rows){cut}")
+    == "list: sorted(rows)"
+}
+
+test "so is one with other arguments, or that's itself a key" {
+  call = each("sorted(rows, len)", "sorted(rows, **options)", "sorted(rows, cmp=f)")
+  expect described("{call}[:5]") == "list: {call}"
+  expect described("d[sorted(rows)]") == "list: sorted(rows)"
+}
+
 test "a list that's only built to be counted or added up is skipped" {
   expect described("len([r for r in rows[1:] if r])")
     == "count: _count((r for r in _itertools.islice(rows, 1, None) if r))"

@@ -61,13 +61,18 @@ for body in [
     "def on(xs): return [x for x in xs if x['fuel']]\nkept = on(on(rows))\nprint(len(kept))",
     "sys.stdout.writelines(r['id'] + '\\n' for r in rows)",
     "print({} in rows)",
+    f"print(sorted({FUEL})[0], sorted([{FUEL}])[-1], sorted(rows[1:], key=len, reverse=True)[-5:])",
+    "def show(xs): print(sorted(xs, key=len)[0])\nshow(rows)",
+    "for n in 0, 3: print(sorted((r['fuel'], i, r) for i, r in enumerate(rows))[:n])",
     "for r in rows: print(['id'] + [r['id']])",
     "def cells(r):\n    found = []\n    found.append(r['id'])\n    return found\nfor r in rows: print(cells(r))",
 ]:
     check(LOAD + body, is_held=False)
 
 for body in [
-    f"print(sorted({FUEL})[0])",
+    f"print(sorted({FUEL})[1])",
+    f"print(sorted({FUEL})[-0:][0])",
+    "def top(xs, n=None): return sorted(xs, key=len)[:n]\nprint(len(top(rows)))",
     f"print(statistics.median({FUEL}))",
     f"fuel = [{FUEL}]\nfuel.sort()",
     f"print(any([{FUEL}]))",
@@ -85,7 +90,7 @@ for body in [
     "def show(xs, *_): print(len([x for x in xs]))\nshow(rows)",
     "def show(xs, *_):\n    for x in xs[1:]: print(x)\nshow(rows)",
     "def show(xs, *_): print(sorted(xs, key=len)[0])\nshow(rows)",
-    "def show(xs): print(sorted(xs, key=len)[0])\nshow(rows)",
+    "def show(xs): print(sorted(xs, key=len)[1])\nshow(rows)",
     "print(len(rows[1:][1:]), json.dumps(rows[1:])[0])",
 ]:
     check(LOAD + body, is_held=True)
