@@ -303,7 +303,8 @@ fn Writer.pass_edits(edit self, pass: Pass) -> List<Edit> {
     @functions[member] = function
     outputs = output_names(tree, calculation)
     assignment = if outputs.is_empty() { "" } else { "{outputs.join(", ")} = " }
-    results.push(edits.replacing(tree, use.node, "{assignment}{function}()"))
+    copying = if use.purpose == :ranking { ".copy()" } else { "" }
+    results.push(edits.replacing(tree, use.node, "{assignment}{function}(){copying}"))
   }
 
   spares = @schedule.spares(tree, @survey.block, pass).map(spare => @spare_edit(spare))

@@ -28,7 +28,7 @@ pub data Share { holder: Holder, down: Size = 0, up: Size = 0, is_copy: Bool = f
 
 pub data Flow { at: Id, to: Holder, from: Share }
 
-fn items(shares: [Share]) -> List<Share> {
+pub fn items(shares: [Share]) -> List<Share> {
   shares.map(share => if share.up > 0 {
     Share { ..share, up: share.up - 1, is_copy: share.is_copy and share.up > 1 }
   } else {

@@ -33,9 +33,12 @@ pub data Use {
 }
 
 // Says whether a result can be handed out many times, since it has no new collection in it.
+// A ranking's own list doesn't count, as each request for it makes a copy.
 pub fn Use.is_reusable(self, script: Script) -> Bool {
   if @purpose == :count { return true }  // Its node may be the list that's counted.
-  not @purpose.is_collection and not script.makes_collection(sharing.shares(script.tree, @node))
+  result = sharing.shares(script.tree, @node)
+  if @purpose == :ranking { return not script.makes_collection(sharing.items(result)) }
+  not @purpose.is_collection and not script.makes_collection(result)
 }
 
 // Returns none if the use needs a real list.

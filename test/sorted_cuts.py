@@ -75,6 +75,13 @@ check("print(sorted(zip(rows, rows[1:]), key=lambda p: temp(p[0]) - temp(p[1]))[
 check("def on(xs): return [x for x in xs if x['state'] == 'on']\n"
       "def top(xs, n=5, by=temp): return sorted(on(xs), key=by)[:n]\nprint(top(rows), top(rows, 1 + 1, by=len))", 1)
 
+# One that's asked for many times shares a pass where `max` would, and each request gets a list of its own.
+check("for n in 1, 2, 3: print(sorted(rows, key=temp)[:3], sorted(rows, key=temp)[-1], len(rows))", 1)
+check("for n in 1, 2, 3:\n    top = sorted(map(temp, rows))[-3:]\n    top.pop()\n    print(top)", 1)
+check("a = sorted(map(temp, rows))[:3]\nb = sorted(map(temp, rows))[:3]\na.clear()\nprint(a, b)", 1)
+check("print(sum(r in sorted(rows, key=temp)[:3] for r in rows))", 2, sizes=(0, 1100))
+check("for n in 1, 2:\n    top = sorted([temp(r)] for r in rows)[:3]\n    top[0].append(n)\n    print(top)", 2)
+
 # Keys that aren't in one order are left to `sorted`. It only reads the log again if it has dropped items.
 for key in "odd(r, AT, nan)", "(0, odd(r, AT, nan))", "Pair('A', [odd(r, AT, nan)])", "Reading(odd(r, AT, nan))":
     for at, readings in (1, 1), (999, 1), (1000, 9), (2099, 9):
