@@ -480,7 +480,7 @@ class _Watch:
     class State(_threading.local):
         loading = None  # The guard whose load this thread is running.
         failure = None
-        sorting = None  # Which of its items a sort keeps: "few" at first, and "all" if it has started again.
+        sorting = None  # In code that can be run again, which items a sort keeps: "few" at first, and then "all".
         is_in_open = is_stopping = is_calculating = is_checking = False
 
     WHOLE, END = -1, _math.inf  # Where a change starts.
@@ -639,7 +639,7 @@ class _py_sorted:
         """The items that have been dropped are needed after all."""
 
     def __init__(self, items, key=None, reverse=False):
-        self.items, self.key, self.reverse = _py.iter(items), key, reverse
+        self.items, self.key, self.reverse = _itertools.chain(items), key, reverse  # A chain that has ended stays so.
 
     @_py.staticmethod
     def retrying(calculate):
@@ -664,6 +664,9 @@ class _py_sorted:
             kept = self.ranked(first + self.take(None))
         while batch := self.take(size):
             if (kept := self.best(kept + batch, few)) is None:  # The earlier ones go first, so ties stay in order.
+                if _Watch.state.sorting is None:
+                    _Watch.stop("a sort met a key that's NaN or can't be compared, and starting it again would repeat "
+                                "its effects. Leave such items out, or give the sorted list a name before cutting it")
                 raise _py_sorted.Unordered
         return [item for _, item in kept][cut]
 

@@ -18,8 +18,12 @@ pub fn consumer(script: Script, items: Id) -> (Id, Purpose, List<Edit>)? {
 
   cut = tree.part(node, :key)
   if not is_few(tree, cut) and tree.text(cut) is not "0" | "-1" { return none }
-  if uses.has_effects(script, node) { return none }
-  if has_own_order(tree, script.effects([tree.region(call)])) { return none }
+  done = script.effects([tree.region(call)])
+  if has_own_order(tree, done) { return none }
+  if has_effects(script, node) and not keeps_order_of_effects(script, done, items, cut) {
+    return none
+  }
+
   purpose: Purpose = if tree.kind(cut) == :slice { :ranking } else { :extreme }
   (node, purpose, [edits.replacing(tree, call + 1, "_py_sorted")])
 }
@@ -58,16 +62,63 @@ fn is_count(tree: Tree, id: Id, least: Int) -> Bool {
 // Nothing says that the script's own comparisons agree with each other, so those may have to be
 // made just as `sorted` makes them.
 fn has_own_order(tree: Tree, done: Effects) -> Bool {
-  done.functions.any(function => tree.name(function) is "__lt__" | "__gt__")
+  comparisons = tree.methods_named("__lt__") + tree.methods_named("__gt__")
+  comparisons.any(method => done.covers(method))
+    or done.regions.flat_map(region => tree.all(region, :load)).any(name => {
+      made = tree.definition(name) else name
+      tree.path_up(made).any(id => tree.called_name(id) == "functools.cmp_to_key")
+        or comparisons.any(method => tree.parent(method) == made)
+    })
+}
+
+fn has_effects(script: Script, id: Id) -> Bool {
+  region = script.tree.region(id)
+  script.first_effect(script.effects([region])) is not none
+    or not script.tree.bound_in(region).is_empty()
+}
+
+// The original made all the items, then all their keys, and then worked out N. The stand-in starts
+// with N, and makes each key straight after its item. `done` is what the call does.
+fn keeps_order_of_effects(script: Script, done: Effects, items: Id, cut: Id) -> Bool {
+  tree = script.tree
+  call = tree.parent(items)
+  if has_effects(script, cut) or may_change_input(script, done, cut) { return false }
+  if runs_no_code(script, items) { return true }
+
+  // This has every change to an object, as even one that the items' code makes may be to an item.
+  others = script.effects([tree.region(call)], skipped: [tree.region(items)])
+  script.first_effect(others) is none
+    and not tree.children_as(call, :other)
+      .any(keyword => has_effects(script, keyword) or may_change_input(script, done, keyword))
+}
+
+fn may_change_input(script: Script, done: Effects, reader: Id) -> Bool {
+  tree = script.tree
+  region = tree.region(reader)
+  (tree.inputs(region) + script.effects([region]).called_inputs).any(
+    name => not script.watch(name).possible_changes(tree, done).is_empty()
+  )
+}
+
+// Recognizes the likes of `rows`, `rows[1:]` and `enumerate(rows)`.
+fn runs_no_code(script: Script, items: Id) -> Bool {
+  tree = script.tree
+  match tree.kind(items) {
+    :load | :constant => not script.may_be_iterator(items)
+    :subscript => runs_no_code(script, items + 1)
+    else => tree.called_name(items) == "enumerate"
+      and tree.children_as(items, :argument).all(argument => runs_no_code(script, argument))
+  }
 }
 
 pub fn is_ranking(tree: Tree, use: Use) -> Bool {
   use.purpose is :ranking | :extreme and tree.kind(use.node) == :subscript
 }
 
-// Returns the edits that let a sort which isn't merged start again, as a merged one can.
+// Returns the edits that let a sort which isn't merged start again, unless that would repeat
+// effects.
 pub fn retrying(script: Script, use: Use) -> List<Edit> {
   tree = script.tree
-  if not is_ranking(tree, use) { return [] }
+  if not is_ranking(tree, use) or has_effects(script, use.node) { return [] }
   [edits.before(tree, use.node, "_py_sorted.retrying(lambda: "), edits.after(tree, use.node, ")")]
 }

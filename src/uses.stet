@@ -101,7 +101,7 @@ fn may_do_more_than_loop(script: Script, id: Id, is_list: Bool) -> Bool {
     or tree.all(tree.region(0), :function).any(function => tree.name(function) == name)
 }
 
-pub fn has_effects(script: Script, id: Id) -> Bool {
+fn has_effects(script: Script, id: Id) -> Bool {
   region = script.tree.region(id)
   done = script.effects([region])
   script.first_effect(done) is not none

@@ -63,6 +63,7 @@ for body in [
     "print({} in rows)",
     f"print(sorted({FUEL})[0], sorted([{FUEL}])[-1], sorted(rows[1:], key=len, reverse=True)[-5:])",
     "def show(xs): print(sorted(xs, key=len)[0])\nshow(rows)",
+    "print(sorted(rows, key=lambda r: print(r) or r['fuel'])[:5], sorted(hash(r['id']) for r in rows)[-1])",
     "for n in 0, 3: print(sorted((r['fuel'], i, r) for i, r in enumerate(rows))[:n])",
     "for r in rows: print(['id'] + [r['id']])",
     "def cells(r):\n    found = []\n    found.append(r['id'])\n    return found\nfor r in rows: print(cells(r))",

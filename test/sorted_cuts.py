@@ -3,7 +3,7 @@
 import sys
 
 sys.dont_write_bytecode = True
-from compared import IMPORTS, filled, note, report
+from compared import IMPORTS, expect_stop, filled, note, report
 from harness import rewrite, run, times_opened, write_log
 
 START = """
@@ -14,6 +14,9 @@ Pair = collections.namedtuple('Pair', 'site value')
 @dataclasses.dataclass(order=True)
 class Reading:
     value: float
+def said(value):
+    print('at', value)
+    return value
 nan = float('nan')
 """
 CUTS = "[:5]", "[-5:]", "[0]", "[-1]"
@@ -98,5 +101,37 @@ check("print(sorted((temp(r), r) for r in rows)[-3:])", 1, fails=True)
 check("print(sorted((1 // (int(r['id']) - 2050) for r in rows), key=lambda x: x[0])[:3])", 1, fails=True)
 check("print(sorted(rows, key=lambda r: next(c for c in r['id'] if c != '7'))[:3])", 1, fails=True)
 check("if len(rows) < 0: print(sorted(rows)[0])", 1)
+check("print(sorted(map(lambda r: next(iter(range(r['id'] != '1500'))) + temp(r) * int(r['id']), rows))[-3:])", 1)
+
+# One that has effects keeps a pass to itself, and they happen once each, in their old order.
+for arguments in [
+    "rows, key=lambda r: said(r['temp'])", "rows[1:], key=lambda r: getattr(r, 'get')('temp'), reverse=said(True)",
+    "enumerate(rows, 1), key=lambda p: said(-p[0])", "said(r['temp']) for r in rows",
+    "(said(r) for r in rows), key=temp", "(t for r in rows if (t := temp(r)) > 70), key=abs",
+    "rows, key=lambda r: said(odd(r, 999, nan))",
+]:
+    check(f"print(len(rows), sorted({arguments})[-3:])", 2)
+check("seen = []\ndef count(r):\n    seen[:] = [r['id']]\n    return temp(r)\nprint(sorted(rows, key=count)[0], seen)", 1)
+for value in "nan", "None":
+    expect_stop(f"{START}LOAD\nprint(sorted(rows, key=lambda r: sys.stdout.flush() or odd(r, 1000, {value}))[:3])",
+                "a sort met a key that's NaN")
+
+# It stays a list if taking one item at a time would show.
+for body in [
+    "print(sorted((said(r) for r in rows), key=lambda r: said(r['temp']))[:3])",
+    "print(sorted([r for r in rows], key=lambda r: said(r['temp']))[:3])",
+    "try: print(sorted((1 // (temp(r) - 70) for r in rows), key=said)[:3])\nexcept ZeroDivisionError: pass",
+    "n = 1\ndef widen(r):\n    global n\n    n = int(r['id']) % 7\n    return temp(r)\nprint(sorted(rows, key=widen)[:n])",
+    "last = 0\nprint(sorted(((last := temp(r)) for r in rows), key=lambda t: abs(t - last))[:3])",
+    "groups = {}\ndef group(r):\n    groups.setdefault(r['id'] > '1999', []).append(1)\n    return groups[r['id'] > '1999']\n"
+    "print(len(sorted(map(group, rows), key=len)[-1]))",
+    "class Options:\n    @property\n    def top(self): return said(3)\nargs = Options()\n"
+    "print(sorted(rows, key=lambda r: said(r['temp']))[:args.top])",
+    "print(sorted(rows, key=functools.cmp_to_key(lambda a, b: 1 if temp(a) > temp(b) else -1))[:3])",
+    "order = functools.cmp_to_key(lambda a, b: temp(a) - temp(b))\nprint(sorted(rows, key=order)[:3])",
+    "class Rough:\n    def __init__(self, r): self.t = temp(r)\n    def __lt__(self, other): return self.t < other.t - 3\n"
+    "print(sorted(rows, key=Rough)[:3])",
+]:
+    check(body, 1, is_held=True)
 
 report()
