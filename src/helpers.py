@@ -642,6 +642,11 @@ class _py_sorted:
         self.items, self.key, self.reverse = _itertools.chain(items), key, reverse  # A chain that has ended stays so.
 
     @_py.staticmethod
+    def given(records):
+        """Chooses the sort in a function that may be given other things besides the log."""
+        return _py_sorted if _py.isinstance(records, _Listlike) else _py.sorted
+
+    @_py.staticmethod
     def retrying(calculate):
         """Runs code that has no effects, and runs it again if its sort needs all of its items."""
         outer = _Watch.state.sorting

@@ -342,7 +342,7 @@ fn is_put_off(tree: Tree, id: Id, use: Use) -> Bool {
 }
 
 // `f"{x=}"` prints its own code, so that can't be edited.
-fn is_echoed(tree: Tree, id: Id) -> Bool {
+pub fn is_echoed(tree: Tree, id: Id) -> Bool {
   tree.kind(tree.parent(id)) == :format_field
     and tree.role(id) == :value
     and tree.source[tree.nodes[id].end..].trim_chars(ascii_set(" )")).starts_with("=")

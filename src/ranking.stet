@@ -2,6 +2,7 @@
 // helpers.py stands in for it, and keeps only the items that the cut wants.
 import ./edits { Edit }
 import ./effects { Effects, Script }
+import ./lists
 import ./tree { Id, Tree }
 import ./uses { Purpose, Use }
 
@@ -121,4 +122,17 @@ pub fn retrying(script: Script, use: Use) -> List<Edit> {
   tree = script.tree
   if not is_ranking(tree, use) or has_effects(script, use.node) { return [] }
   [edits.before(tree, use.node, "_py_sorted.retrying(lambda: "), edits.after(tree, use.node, ")")]
+}
+
+// Returns the edits for a sort in a function whose call is left as it is, if it can be streamed.
+// The function may have other callers, so only the log's stand-in gets the new sort, and a slice,
+// which would mean something else for their values, rules it out.
+pub fn in_function(script: Script, use: Use) -> List<Edit>? {
+  tree = script.tree
+  if not is_ranking(tree, use) { return none }
+  is_awkward = tree.path_up(use.name)
+    .any(id => lists.is_echoed(tree, id) or (id > use.node and tree.kind(id) == :subscript))
+  if is_awkward { return none }
+  choice = edits.replacing(tree, use.node + 2, "_py_sorted.given({tree.name(use.name)})")
+  retrying(script, use) + [choice] + use.edits
 }

@@ -13,6 +13,7 @@ import ./streams
 import ./survey { Survey, reserved }
 import ./tree { Id, Tree, Var }
 import ./updates { Updates }
+import ./uses { Use }
 
 const helpers: [u8] = embed "helpers.py"
 
@@ -63,9 +64,10 @@ fn draft(script: Script, survey: Survey, schedule: Schedule) -> Draft {
     if calculation.why_unmerged is none { continue }
 
     // Two scans in one expression, as in `zip(xs, xs[1:])`, ask for the same edits around them.
-    own = ranking.retrying(script, calculation.use) + calculation.use.edits
-    fresh = own.filter(change => not changes.has(change))
-    changes.append(fresh)
+    for own in edits_in_place(script, calculation.use) {
+      fresh = own.filter(change => not changes.has(change))
+      changes.append(fresh)
+    }
   }
 
   changes.append(copy releases.ends)
@@ -75,6 +77,13 @@ fn draft(script: Script, survey: Survey, schedule: Schedule) -> Draft {
   unsure = locals.unsure(tree)
   if not unsure.is_empty() { text = locals.checked(parsed(text), unsure) }
   Draft { text, merged: writer.merged() }
+}
+
+// Returns the edits for a scan that isn't merged, and for each sort in the functions that it calls.
+fn edits_in_place(script: Script, use: Use) -> List<List<Edit>> {
+  inner =
+    lists.with_inner_scans(script, use)[1..].filter_map(scan => ranking.in_function(script, scan))
+  [ranking.retrying(script, use) + use.edits] + inner
 }
 
 fn parsed(text: Str) -> Tree {

@@ -64,6 +64,8 @@ for body in [
     f"print(sorted({FUEL})[0], sorted([{FUEL}])[-1], sorted(rows[1:], key=len, reverse=True)[-5:])",
     "def show(xs): print(sorted(xs, key=len)[0])\nshow(rows)",
     "print(sorted(rows, key=lambda r: print(r) or r['fuel'])[:5], sorted(hash(r['id']) for r in rows)[-1])",
+    "def show(xs, *_): print(sorted(xs, key=len)[0])\nshow(rows)",
+    "def show(xs, n): print(sorted([x['fuel'] for x in xs])[-n:])\nfor n in 1, 3: show(rows, n)",
     "for n in 0, 3: print(sorted((r['fuel'], i, r) for i, r in enumerate(rows))[:n])",
     "for r in rows: print(['id'] + [r['id']])",
     "def cells(r):\n    found = []\n    found.append(r['id'])\n    return found\nfor r in rows: print(cells(r))",
@@ -90,7 +92,8 @@ for body in [
     f"fuel = [{FUEL}]\nprint(sum(r['fuel'] in fuel for r in rows))",
     "def show(xs, *_): print(len([x for x in xs]))\nshow(rows)",
     "def show(xs, *_):\n    for x in xs[1:]: print(x)\nshow(rows)",
-    "def show(xs, *_): print(sorted(xs, key=len)[0])\nshow(rows)",
+    "def show(xs, *_): print(sorted(xs, key=len)[1])\nshow(rows)",
+    "def show(xs, *_): print(sorted(xs[1:], key=len)[0])\nshow(rows)",
     "def show(xs): print(sorted(xs, key=len)[1])\nshow(rows)",
     "print(len(rows[1:][1:]), json.dumps(rows[1:])[0])",
 ]:

@@ -134,4 +134,16 @@ for body in [
 ]:
     check(body, 1, is_held=True)
 
+# A call that's left as it is reads the log for each sort, and the function's other calls are as they were.
+TOP = "def top(xs, n, key=temp): return sorted(xs, key=key)[:n]\n"
+LOW = "def low(xs, at): return sorted([odd(x, at, nan) for x in xs])[-3:]\n"
+check(TOP + "for n in 1, 2: print(top(rows, n), top(rows, n, len), top('cab', n, str))", 4)
+check(TOP + "def both(xs): return top(xs, 1), sorted(map(temp, xs))[0]\nfor _ in 1, 2: print(both(rows))", 4)
+check(TOP + "print(top(rows, 1), len(rows), [top(rows, n) for n in (2, None)])", 3)
+check(LOW + "for at in 5, 1500: print(low(rows, at))", 3)
+check(LOW + "for _ in 'a': print(low(rows, 5))\nprint([low][0](({'id': str(n), 'temp': n % 9} for n in range(2100)), 1500))", 1)
+check("def rises(xs, *_): return sorted(zip(xs, xs), key=lambda p: temp(p[0]))[-2:]\nprint(rises(rows))", 2)
+check("def show(xs, *_): print(f'{sorted(xs, key=temp)[:2]=}')\nshow(rows)", 2, is_held=True)
+check("def save(xs, *_): open('log.csv', 'a').write(str(sorted(xs, key=temp)[:2]) * 0)\nsave(rows)", 2)
+
 report()
