@@ -3,6 +3,7 @@
 import ./edits { Edit }
 import ./effects { Effects, Script }
 import ./lists
+import ./sharing { Reach }
 import ./tree { Id, Tree }
 import ./uses { Purpose, Use }
 
@@ -86,9 +87,8 @@ fn keeps_order_of_effects(script: Script, done: Effects, items: Id, cut: Id) -> 
   if has_effects(script, cut) or may_change_input(script, done, cut) { return false }
   if runs_no_code(script, items) { return true }
 
-  // This has every change to an object, as even one that the items' code makes may be to an item.
-  others = script.effects([tree.region(call)], skipped: [tree.region(items)])
-  script.first_effect(others) is none
+  script.effects([tree.region(call)], skipped: [tree.region(items)]).others.is_empty()
+    and not may_change_item(script, done, items)
     and not tree.children_as(call, :other)
       .any(keyword => has_effects(script, keyword) or may_change_input(script, done, keyword))
 }
@@ -99,6 +99,16 @@ fn may_change_input(script: Script, done: Effects, reader: Id) -> Bool {
   (tree.inputs(region) + script.effects([region]).called_inputs).any(
     name => not script.watch(name).possible_changes(tree, done).is_empty()
   )
+}
+
+// An item that's changed after it's been made would have been ranked by its old value.
+fn may_change_item(script: Script, done: Effects, items: Id) -> Bool {
+  holders = sharing.shares(script.tree, items)
+    .map(share => share.holder)
+    .filter(holder => not holder.is_sort())
+  origins = holders.flat_map(holder => sharing.origins(script.flows, holder))
+  parts = Reach.of(script.flows, origins, :included)
+  done.changes.any(change => change.manner is :writes | :extends and parts.may_be(change.object))
 }
 
 // Recognizes the likes of `rows`, `rows[1:]` and `enumerate(rows)`.

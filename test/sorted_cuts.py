@@ -112,6 +112,8 @@ for arguments in [
 ]:
     check(f"print(len(rows), sorted({arguments})[-3:])", 2)
 check("seen = []\ndef count(r):\n    seen[:] = [r['id']]\n    return temp(r)\nprint(sorted(rows, key=count)[0], seen)", 1)
+check("fuel = collections.defaultdict(int, A=3)\nprint(sorted(fuel[r['site']] + temp(r) for r in rows)[-3:], fuel)", 1)
+check("seen = set()\ndef note(r):\n    seen.add(r['temp'] % 2)\n    return int(r['id'])\nprint(sorted(map(note, rows))[:3], seen)", 1)
 for value in "nan", "None":
     expect_stop(f"{START}LOAD\nprint(sorted(rows, key=lambda r: sys.stdout.flush() or odd(r, 1000, {value}))[:3])",
                 "a sort met a key that's NaN")
@@ -125,6 +127,8 @@ for body in [
     "last = 0\nprint(sorted(((last := temp(r)) for r in rows), key=lambda t: abs(t - last))[:3])",
     "groups = {}\ndef group(r):\n    groups.setdefault(r['id'] > '1999', []).append(1)\n    return groups[r['id'] > '1999']\n"
     "print(len(sorted(map(group, rows), key=len)[-1]))",
+    "sizes = [0]\nprint(sorted((sizes.insert(0, -temp(r)) or sizes if r['id'] > '998' else [-70] for r in rows))[0])",
+    "fuel = collections.defaultdict(int)\nprint(sorted((r for r in rows if not fuel[r['id']]), key=lambda r: int(r['id']) - len(fuel))[-3:])",
     "class Options:\n    @property\n    def top(self): return said(3)\nargs = Options()\n"
     "print(sorted(rows, key=lambda r: said(r['temp']))[:args.top])",
     "print(sorted(rows, key=functools.cmp_to_key(lambda a, b: 1 if temp(a) > temp(b) else -1))[:3])",
