@@ -1,7 +1,7 @@
 #!/usr/bin/env python3
-"""Checks the memory that twenty scans of a large log take, and the time to rewrite a long script.
+"""Checks the memory that twenty scans or a top five of a large log take, and the time to rewrite a long script.
 
-Each script is tried flat, and split into functions.
+The scans are tried flat, and split into functions.
 To try a larger log, pass its number of records.
 """
 import subprocess
@@ -35,6 +35,7 @@ def print_section(records, n):
         fuel[r['site']] = fuel.get(r['site'], 0) + float(r['fuel'])
     print(fuel)
 """
+TOP_FIVE = "print(len(rows), sorted(rows, key=lambda r: float(r['temp']), reverse=True)[:5])\n"
 MEASURING = """
 import resource, runpy, sys
 runpy.run_path(sys.argv[1])
@@ -68,6 +69,11 @@ assert "has 20 scans of it. The rewrite streams it in 2 passes." in rewrite(repo
 output, memory = measure("new.py")
 assert output == old_output
 assert memory < 40
+
+assert "streams it in 1 pass." in rewrite(START + TOP_FIVE).stdout
+(old_output, old_memory), (new_output, new_memory) = measure("old.py"), measure("new.py")
+assert old_output == new_output
+assert new_memory < 40 < old_memory / 3
 
 for source in report(200), report_in_functions(200):
     start = time.monotonic()
