@@ -59,7 +59,7 @@
 - A filter's list is still built if something needs it as a list, or if its inputs may change before its last scan. Decimal's settings count as an input of any arithmetic, and the locale and the time zone of any work on dates. A script that changes one of those after its load has used it is refused.
 - A load is refused if it carries a variable over to the next time that it runs, changes a record after appending or yielding it, or puts an iterator in a record.
 - A `sorted(…)` that's cut on the spot by `[:N]`, `[-N:]`, `[0]` or `[-1]` is an extreme, even in a call that's left as it is. N is a whole number, a name, or an attribute of one. Any other cut, such as `[0:5]`, `[:n + 1]` or `[:options["top"]]`, leaves it a list. So does one that plainly takes nearly everything, such as `[-0:]`, or `[:n]` where `n` is only ever `None` or negative. If that only shows when the script runs, the sort holds its items then.
-- Such a sort also stays a list if taking one item at a time could show: if it may change N, if the code that makes its items may change them or what the key reads, if that code would run between the key's effects, or if it compares by `cmp_to_key` or the script's own `__lt__`. So it does with `*` or `**` arguments, and in a call that's left as it is if it's of a slice or in an `f"{…=}"`.
+- Such a sort also stays a list if taking one item at a time could show: if it may change N, if the code that makes its items may change them or what the key reads, if that code would run between the key's effects, or if it compares by `cmp_to_key` or the script's own `__lt__`. So it does with `*` or `**` arguments, and in a call that's left as it is if it's of a slice or in an `f"{…=}"`. A list comprehension inside it is still built if either has effects, as it is inside `max`.
 - It only drops items while its keys are sure to be in one order: numbers other than NaN, text, dates and times, paths, addresses, UUIDs, and tuples, lists and ordered dataclasses of those. At any other key, or a comparison that fails, it sorts all its items as the original did. After its first thousand items that takes another reading, or stops the script if the sort has effects.
 - It doesn't compare an item that it has dropped with a later one. So it may give an answer where the original failed to compare those two, as with `(temp, record)` pairs whose only ties are far apart.
 - `heapq.nlargest` and `nsmallest` may put values in another order if one is NaN and they're asked for all the values that there are.
