@@ -211,7 +211,8 @@ fn Report.records_by_key(self) -> List<Text> {
     )
 }
 
-// A function's code isn't edited, so it still builds every list that it did.
+// Apart from its cut sorts, a function's code isn't edited, so it still builds the lists that it
+// did.
 fn Report.memory_in_function(self, argument: Id) -> List<Text> {
   tree = @script.tree
   var notes = List<Text>()

@@ -12,7 +12,7 @@ import ./tree { Id, Tree }
 // The script is the one that the survey and the schedule are of.
 pub data Planned { script: Script, survey: Survey, schedule: Schedule }
 
-// A function's code is never edited if its calls are left as they are, so it can do a few things
+// A function's code is hardly edited if its calls are left as they are, so it can do a few things
 // that other code can't. If leaving it doesn't help, the first refusal has the real cause.
 pub fn planned(original: Script) -> Planned {
   var left = Set<Id>(), refusal: Obstacle? = none
