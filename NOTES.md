@@ -18,6 +18,7 @@
 12. A list that's changed inside a record by `+=` never gives a wrong report.
 13. Moving scans into a function whose calls can be merged never costs a pass, and never makes the rewrite hold records that it didn't hold before. The exception is that streaming comes first: a filter that a function returns is streamed, even where the flat script would have held it and so saved a pass.
 14. Calls never get mixed up: each one returns, prints and raises what it did in the original, from its own arguments.
+15. Every reading gives the records that the original loaded, or the script is refused.
 
 ## Other rules
 - A script that can't do without its list, as when it sorts the list in place or changes its records, is refused. Nothing is written, and the line is named.
@@ -32,7 +33,9 @@
 - Printing is an unrecognized effect, so a loop that prints keeps a pass to itself.
 - A scan that was merged into a pass which has already run isn't "still to come".
 - A pass's reason is true if the dependency that it names is a cautious guess, in one of the four ways listed below.
-- A script isn't refused because unrecognized code, such as `bisect.insort(skipped, …)`, may change its records or what its load uses. README.md says what's assumed.
+- A script isn't refused because unrecognized code below its load, such as `bisect.insort(skipped, …)`, may change its records or what the load uses. README.md says what's assumed.
+- A line between the log's opening and its load is repeated for each reading if it may move the file or a reader, or change a value, such as the header, that the load both makes and needs. The script is refused if that line has effects, or calls a function that uses such a value by name.
+- Unrecognized code there may be given the header, and the load then uses a copy of it as that code left it. The script is refused if a reader or a repeated line needs that header too.
 - `except OSError` catches "only failures to open a file", as do `IOError`, `EnvironmentError`, `FileNotFoundError`, `PermissionError`, `IsADirectoryError` and `NotADirectoryError`. A failure to read that comes after the first thousand records may miss such a handler.
 - One log is streamed: the loaded list that's scanned most. Other files are loaded as before.
 - A calculation's error is raised on its original line, and only if that line is reached. An error in loading or in a filter comes when a scan reaches the bad record, which may be later than before, or never.

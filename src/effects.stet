@@ -50,24 +50,21 @@ pub fn Script.new(take tree: Tree) -> Script {
 
   for id in 1..script.tree.nodes.size {
     if script.change_at(id) is some(change) { script.changes.push(change) }
-    if script.tree.kind(id) == :call and script.effect_of_call(id) == :unknown {
-      script.given_away.append(given_to(script.tree, id))
-    }
-
-    // A method such as `xs.append` that's handed on can be called from anywhere.
-    if script.tree.kind(id) == :attribute
-        and script.tree.role(id) != :callee
-        and library.callee(script.tree, id)
-          is :method(:stores | :stores_items | :rearranges, receiver) {
-      script.given_away.append(sharing.shares(script.tree, receiver))
-    }
-
+    script.given_away.append(script.given_away_at(id))
     if script.is_consumed(id) {
       script.changes.push(Change.of(script.tree, id, :consumes, id))
     }
   }
 
   script
+}
+
+fn Script.given_away_at(self, id: Id) -> List<Share> {
+  tree = @tree
+  if tree.kind(id) == :call and @effect_of_call(id) == :unknown { return given_to(tree, id) }
+
+  // A method that's handed on can be called from anywhere.
+  if library.is_handed_on(tree, id) { sharing.shares(tree, id + 1) } else { [] }
 }
 
 // Returns a call's arguments, and its receiver if it has one.
@@ -81,6 +78,19 @@ fn given_to(tree: Tree, call: Id) -> List<Share> {
 pub fn Script.is_given(self, call: Id, name: Id) -> Bool {
   given = given_to(@tree, call).filter(share => @collections.may_be([share]))
   Reach.of(@flows, [sharing.holder_of(@tree, name)], :included).may_be(given)
+}
+
+// Says whether some code gives a name's value to unrecognized code, in a form that can be changed.
+pub fn Script.hands_over(self, code: Effects, name: Id) -> Bool {
+  given = code.regions
+    .flat_map(region => @tree.all(region, :call) + @tree.all(region, :attribute))
+    .flat_map(id => @given_away_at(id))
+    .filter(share => @may_hold_changeable([share]))
+  Reach.of(@flows, [sharing.holder_of(@tree, name)], :included).may_hold(given)
+}
+
+pub fn Script.may_hold_changeable(self, value: [Share]) -> Bool {
+  @collections.may_hold(value) or @parsed.may_hold(value)
 }
 
 pub fn Script.gives_away(self, objects: Reach) -> Bool { objects.may_hold(@given_away) }

@@ -356,7 +356,7 @@ fn Inliner.is_stable(self, name: Id) -> Bool {
 }
 
 // Says whether a function may run with no call of it in sight. `callees` are those that it calls.
-fn may_run_unseen(tree: Tree, function: Id, callees: [Id] = []) -> Bool {
+pub fn may_run_unseen(tree: Tree, function: Id, callees: [Id] = []) -> Bool {
   if function == 0 or callees.has(function) { return false }
   tree.kind(function) == :lambda
     or tree.kind(tree.parent(function)) == :class

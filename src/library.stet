@@ -135,7 +135,11 @@ pub fn callee(tree: Tree, id: Id) -> Callee {
   }
 
   if tree.kind(id) == :attribute and methods.get(tree.name(id)) is some(behavior) {
-    return :method(behavior, tree.part(id, :value))
+    receiver = tree.part(id, :value)
+
+    // `list.sort(xs)` changes its argument.
+    is_misleading = behavior is :stores | :stores_items | :rearranges and is_class(tree, receiver)
+    return if is_misleading { :unknown } else { :method(behavior, receiver) }
   }
 
   definition = tree.definition(id) else id
@@ -148,6 +152,11 @@ pub fn callee(tree: Tree, id: Id) -> Callee {
       else => :unknown
     }
   }
+}
+
+// Recognizes the likes of `list` and `collections.Counter`.
+fn is_class(tree: Tree, id: Id) -> Bool {
+  tree.library_name(id) is some(name) and functions.get(name) is some(:copies | :fills)
 }
 
 pub fn called(tree: Tree, call: Id) -> Callee { callee(tree, tree.part(call, :callee)) }
@@ -183,6 +192,13 @@ pub fn is_parsing(tree: Tree, call: Id) -> Bool {
 pub fn is_appending(tree: Tree, call: Id) -> Bool {
   called(tree, call) is :method(_, _)
     and tree.name(tree.part(call, :callee)) is "append" | "appendleft" | "extend" | "insert"
+}
+
+// Recognizes a method that changes its receiver, such as `xs.append`, where it isn't called.
+pub fn is_handed_on(tree: Tree, id: Id) -> Bool {
+  tree.kind(id) == :attribute
+    and tree.role(id) != :callee
+    and callee(tree, id) is :method(:stores | :stores_items | :rearranges, _)
 }
 
 pub fn is_opening(tree: Tree, id: Id) -> Bool {

@@ -1,8 +1,11 @@
 // Recognizes the code that loads the log, and checks that it can be run again for each pass.
+part preparing
+
 import ./block { Block, Step }
 import ./edits { Edit }
 import ./effects { Effects, Script }
 import ./enclosing
+import ./inlining
 import ./library
 import ./sharing { Reach }
 import ./streams
@@ -182,11 +185,10 @@ pub fn load_at(script: Script, block: Block, assignment: Size) -> Load? {
       ((id, effect)) => effect == :reads_file or tree.library_name(id) == "sys.stdin"
     )
   )
-  if reads_input and unopened.is_empty() {
-    Load { loader, filling: filled, steps, readers }
-  } else {
-    none
-  }
+  if not reads_input or not unopened.is_empty() { return none }
+  var load = Load { loader, filling: filled, steps, readers }
+  load.complete(script, block)
+  load
 }
 
 // Returns the load that begins with an assignment, and the block in which its lines are steps.
@@ -280,21 +282,16 @@ fn runs_once(tree: Tree, regions: [Region], id: Id) -> Bool {
 // Returns the names that loading takes from the rest of the script.
 pub fn Load.inputs(self, tree: Tree, block: Block) -> List<Id> {
   first = block.steps[@steps[0]].statement
-  @regions(block).flat_map(region => tree.inputs(region)).filter(id => {
-    variable = tree.variable(id)
-    variable != @filling.list
-      and not @readers.has(variable)
-      and tree.library_name(id) is none
-      and not (tree.is_set_since(first, id)
-        and @regions(block).any(region => tree.bound_in(region).has(variable)))
-  })
+  bound = @regions(block).flat_map(region => tree.bound_in(region))
+  @values_read(tree, @regions(block))
+    .filter(id => not (bound.has(tree.variable(id)) and tree.is_set_since(first, id)))
 }
 
 // Fails unless running the load again gives the same records and does nothing else.
 pub fn Load.check(self, script: Script, block: Block) {
   tree = script.tree
   statement = block.steps[@filling.step].statement
-  done = script.effects(@regions(block), @readers + [@filling.list], @final_handlers(script, block))
+  done = @repeated_effects(script, block)
   for (id, _) in done.others {
     if tree.library_name(id) == "sys.stdin" {
       fail obstacle(tree, id, "standard input can't be read a second time")
@@ -314,6 +311,7 @@ pub fn Load.check(self, script: Script, block: Block) {
     check_yield_is_final(script, id)
   }
 
+  @check_calls(tree, block, done.called_inputs)
   @check_nothing_is_left_behind(tree, block)
   @check_inputs_stay(script, block, done.called_inputs)
   @check_memory(script, done.regions)
@@ -416,10 +414,12 @@ fn Load.check_inputs_stay(self, script: Script, block: Block, called_inputs: [Id
   tree = script.tree
   for id in @inputs(tree, block) + called_inputs {
     watch = script.watch(id)
+    first_use = @steps.first_where(step => block.steps[step].effects.covers(id))
+      else panic("the load reads it")
     for step in @steps[0]..block.steps.size {
       for at in watch.visible_changes(tree, block.steps[step].effects) {
         is_kept = step >= @filling.step and tree.kind(at) == :store and not called_inputs.has(id)
-        is_unused = step < @filling.step and at < id and not @steps.has(step)
+        is_unused = step < first_use and not @steps.has(step)
         if not is_kept and not is_unused {
           fail obstacle(
             tree,
@@ -457,7 +457,7 @@ fn Load.check_memory(self, script: Script, regions: [Region]) {
           tree.name(callee) != "readline" and tree.child(call, :argument) is none
         :function(:copies) => not is_for_one_record
           and block.repeater(tree, call, region.first) is none
-          and tree.children_as(call, :argument).any(id => script.may_be_iterator(id))
+          and tree.children_as(call, :argument).any(id => is_from_file(script, id))
         else => false
       }
 

@@ -823,3 +823,60 @@ test "so is one that's cut in another way" with scenarios {
       """,
   )
 }
+
+test "a load whose header is tidied first is streamed" with scenarios {
+  expect_answer(
+    """
+      import csv, os, sys
+      with open(sys.argv[1]) as f:
+          reader = csv.reader(f)
+          header = next(reader)
+          header = [h.upper() for h in header]
+          rows = [dict(zip(header, r)) for r in reader]
+      keep = [r for r in rows if r.get("STATE") == "on"]
+      print(len(rows), len(keep))
+      with open("kept.csv", "w") as out:
+          writer = csv.DictWriter(out, header)
+          writer.writeheader()
+          for r in keep:
+              writer.writerow(r)
+      os.replace("kept.csv", sys.argv[1])
+
+      """,
+    """
+      The script loads `rows` on line 6, and has 4 scans of it. The rewrite streams it in 2 passes.
+
+      Pass 1 is needed for the calculations that don't have to wait for others.
+        line 8    count           `len(rows)`
+        line 8    count           `len(keep)`
+
+      Pass 2 is needed by itself, because `writer.writerow(r)` on line 13 has effects that aren't recognized.
+        line 12   loop            `for r in keep: ...`
+
+      Done to each record on its way, with no pass of its own:
+        line 7: `keep`
+
+      """,
+  )
+}
+
+test "so is one that skips a line after making its reader" with scenarios {
+  expect_answer(
+    """
+      import csv, sys
+      with open(sys.argv[1]) as f:
+          reader = csv.reader(f)
+          next(f)
+          rows = list(reader)
+      print(len(rows))
+
+      """,
+    """
+      The script loads `rows` on line 5, and has 1 scan of it. The rewrite streams it in 1 pass.
+
+      Pass 1 is needed for the calculations that don't have to wait for others.
+        line 6    count           `len(rows)`
+
+      """,
+  )
+}

@@ -173,9 +173,21 @@ fn Writer.load_edits(edit self) -> List<Edit> {
   }
 
   indent = edits.indentation(tree, statement)
-  var text = "def {reader}({kept_values(tree, set_again).join(", ")}):\n", inner = "{indent}    "
+  var parameters = kept_values(tree, set_again), restoring = List<Text>()
+  for variable in load.copied(@script, @survey.block) {
+    name = tree.variables[variable].name
+    saved = @new_name(name)
+    parameters.push("{saved}=_Frozen(True).copy({name})")
+    restoring.push("{name} = {saved}  # The lines above the load may have changed it.")
+  }
+
+  var text = "def {reader}({parameters.join(", ")}):\n", inner = "{indent}    "
   for at in load.steps {
     step = steps[at]
+    if at == load.filling.step {
+      for line in restoring { text.add("{inner}{line}\n") }
+    }
+
     if step.region == tree.region(step.statement) {
       text.add("{inner}{edits.statement_text(tree, step.statement, yielding, inner)}\n")
     } else {

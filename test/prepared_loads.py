@@ -102,6 +102,7 @@ for opening, filling in [
 UNRECOGNIZED = [
     "bisect.insort(header, 'a')", "Tidier().rename(header)", "Tidier().rename_by_name()",
     "print(difflib.get_close_matches('tmp', header))", "for names in itertools.repeat(header, 1): names.pop()",
+    "list.reverse(header)", "turn = header.reverse\nturn()",
 ]
 for lines in UNRECOGNIZED:
     start = "import bisect, difflib, itertools\n" + START[START.index("class"):].replace("next(f)", "pass")
@@ -115,6 +116,7 @@ for start, load, lines in [
     ("def skip(): next(f)", PLAIN, "skip()"),
     ("def rename(): header[0] = 'ID'", PLAIN, "rename()"),
     ("import random", TAKEN, "random.shuffle(header)"),
+    ("pass", TAKEN, "turn = header.reverse; turn()"),
     ("import random", GIVEN, "random.shuffle(header)"),
     ("import copy", PLAIN, "header = copy.copy(header[1:])"),
     ("skipped = []", PLAIN, "skipped.append(next(f))"),
