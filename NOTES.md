@@ -60,6 +60,7 @@
 - A scan that depends on an enclosing loop's variable reads the log each time around, and so does each scan in a call that's left as it is, and each that makes a new collection. The list's length and its ends are only read once. A loop inside an `if` is only merged if the script's last scans are all in that branch, and one inside a `try` only if the load is too, unless that statement has a call that's written out.
 - A scan in a generator or a lambda that's kept for later needs a real list, even if it's handed on through `enumerate` or `map`.
 - A filter's list is still built if something needs it as a list, or if its inputs may change before its last scan. Decimal's settings count as an input of any arithmetic, and the locale and the time zone of any work on dates. A script that changes one of those after its load has used it is refused.
+- A load can set its variables by `:=` or in branches. Each reading starts with the values that they had above it, or with none.
 - A load is refused if it carries a variable over to the next time that it runs, changes a record after appending or yielding it, or puts an iterator in a record.
 - A `sorted(…)` that's cut on the spot by `[:N]`, `[-N:]`, `[0]` or `[-1]` is an extreme, even in a call that's left as it is. N is a whole number, a name, or an attribute of one. Any other cut, such as `[0:5]`, `[:n + 1]` or `[:options["top"]]`, leaves it a list. So does one that plainly takes nearly everything, such as `[-0:]`, or `[:n]` where `n` is only ever `None` or negative. If that only shows when the script runs, the sort holds its items then.
 - Such a sort also stays a list if taking one item at a time could show: if it may change N, if the code that makes its items may change them or what the key reads, if that code would run between the key's effects, or if it compares by `cmp_to_key` or the script's own `__lt__`. So it does with `*` or `**` arguments, and in a call that's left as it is if it's of a slice or in an `f"{…=}"`. A list comprehension inside it is still built if either has effects, as it is inside `max`.

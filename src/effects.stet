@@ -402,10 +402,17 @@ pub fn Script.watch_key(self, name: Id) -> (Holder, Bool) {
   (sharing.holder_of(@tree, name), is_unknown_import(@tree, name))
 }
 
-pub fn Script.watch(self, name: Id) -> Watch {
+// What the variable is given in `skipped` isn't the value that's watched.
+pub fn Script.watch(self, name: Id, skipped: Region? = none) -> Watch {
   tree = @tree
   variable = tree.variable(name)
-  var origins = sharing.origins(@flows, sharing.holder_of(tree, name))
+  holder = sharing.holder_of(tree, name)
+  var origins = if skipped is some(region) {
+    sharing.origins(@flows.filter(flow => not region.has(flow.at)), holder)
+  } else {
+    sharing.origins(@flows, holder)
+  }
+
   if is_unknown_import(tree, name) { origins.push(:outside) }
   aliases = Reach.of(@flows, origins, :included)
 

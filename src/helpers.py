@@ -733,6 +733,14 @@ def _py_local(read):
     raise _py.UnboundLocalError(f"cannot access local variable {name!r} where it is not associated with a value")
 
 
+def _py_value(read):
+    """Returns a variable's value, or NameError itself if it has none."""
+    try:
+        return read()
+    except _py.NameError:
+        return _py.NameError
+
+
 def _split_lines(file):
     return (part for line in file for part in line.splitlines())
 

@@ -165,16 +165,25 @@ pub fn load_at(script: Script, block: Block, assignment: Size) -> Load? {
     }
   }
 
-  var steps = List<Size>(), readers = List<Var>(), unopened = List<Var>()
+  // A reader that's only opened in a branch is still `wanted`, as it may have been opened above.
+  var steps = List<Size>(), readers = List<Var>(), unopened = List<Var>(), wanted = List<Var>()
   for step in reverse 0..=filled.step {
     region = block.steps[step].region
     names = tree.all(region, :load) + tree.all(region, :store)
-    if step != filled.step and not names.any(id => unopened.has(tree.variable(id))) { continue }
+    reopens = tree.assigned(region.first) is some(reader) and wanted.has(reader)
+    if step != filled.step
+        and not reopens
+        and not names.any(id => unopened.has(tree.variable(id))) {
+      continue
+    }
+
     steps.insert(0, step)
     unopened.retain(reader => not tree.bound_in(region).has(reader))
+    wanted.retain(reader => not opens(tree, region.first, reader))
     for id in tree.inputs(region) {
       if script.may_be_iterator(id) and tree.library_name(id) is none {
         unopened.push_unique(tree.variable(id))
+        wanted.push_unique(tree.variable(id))
         readers.push_unique(tree.variable(id))
       }
     }
@@ -189,6 +198,18 @@ pub fn load_at(script: Script, block: Block, assignment: Size) -> Load? {
   var load = Load { loader, filling: filled, steps, readers }
   load.complete(script, block)
   load
+}
+
+// Says whether a statement gives a reader a new value, unless it ends the script.
+fn opens(tree: Tree, statement: Id, reader: Var) -> Bool {
+  match tree.kind(statement) {
+    :if_statement if tree.child(statement, :orelse) is none => false
+    :if_statement | :try_statement => block.blocks_of(tree, statement)
+      .all(inner => inner.any(id => opens(tree, id, reader) or block.is_ending(tree, id)))
+    :with_statement =>
+      tree.children_as(statement, :other).any(item => tree.bound_in(tree.region(item)).has(reader))
+    else => tree.always_sets(statement, reader)
+  }
 }
 
 // Returns the load that begins with an assignment, and the block in which its lines are steps.
@@ -280,11 +301,31 @@ fn runs_once(tree: Tree, regions: [Region], id: Id) -> Bool {
 }
 
 // Returns the names that loading takes from the rest of the script.
-pub fn Load.inputs(self, tree: Tree, block: Block) -> List<Id> {
+fn Load.inputs(self, tree: Tree, block: Block) -> List<Id> {
   first = block.steps[@steps[0]].statement
-  bound = @regions(block).flat_map(region => tree.bound_in(region))
+  prepared = @prepared(tree, block)
   @values_read(tree, @regions(block))
-    .filter(id => not (bound.has(tree.variable(id)) and tree.is_set_since(first, id)))
+    .filter(id => not (prepared.has(tree.variable(id)) and tree.is_set_since(first, id)))
+}
+
+// Returns the inputs that are set again, so that the load has to keep any values that they have.
+pub fn Load.kept(self, tree: Tree, block: Block) -> List<Var> {
+  later = block.steps[@steps[0]..]
+  Set.of(@inputs(tree, block).map(id => tree.variable(id)))
+    .keys()
+    .filter(
+      variable => tree.variables[variable].bindings.any(
+        id => later.any(step => step.effects.covers(id))
+      ) and not is_first_set_in(tree, variable, block.steps[@filling.step].statement)
+    )
+}
+
+// Says whether a statement sets a variable that can have no value from any other line.
+fn is_first_set_in(tree: Tree, variable: Var, statement: Id) -> Bool {
+  known = tree.variables[variable]
+  tree.contains(statement, known.bindings[0])
+    and known.bindings.all(id => sharing.function_around(tree, id) == known.scope)
+    and block.repeater(tree, statement, known.scope) is none
 }
 
 // Fails unless running the load again gives the same records and does nothing else.
@@ -398,7 +439,7 @@ fn Load.check_nothing_is_left_behind(self, tree: Tree, block: Block) {
     for id in tree.variables[variable].reads {
       is_loading = @readers.has(variable) and @regions(block).any(region => region.has(id))
       if is_loading or tree.name(tree.parent(id)) == "close" { continue }
-      if tree.may_read_from(id, step.statement) {
+      if tree.may_read_from(id, step.statement) and not is_set_by_condition(tree, id) {
         fail obstacle(
           tree,
           id,
@@ -409,14 +450,46 @@ fn Load.check_nothing_is_left_behind(self, tree: Tree, block: Block) {
   }
 }
 
+// Recognizes the second x of `if x := …: f(x)` or `[f(x) for … if (x := …)]`.
+fn is_set_by_condition(tree: Tree, name: Id) -> Bool {
+  tree.path_up(name).any(inner => {
+    outer = tree.parent(inner)
+    tests = if tree.role(inner) == :body {
+      [outer]
+    } else if tree.is_comprehension(outer) and tree.kind(inner) != :clause {
+      tree.all_clauses(outer)
+    } else {
+      List<Id>()
+    }
+
+    tests
+      .flat_map(test => tree.children_as(test, :condition))
+      .any(condition => sets_if_true(tree, condition, tree.variable(name)))
+  })
+}
+
+fn sets_if_true(tree: Tree, condition: Id, variable: Var) -> Bool {
+  match tree.kind(condition) {
+    :named_value => tree.variable(tree.part(condition, :target)) == variable
+    :compare =>
+      tree.kind(condition + 1) == :named_value and sets_if_true(tree, condition + 1, variable)
+    :logic => tree.name(condition) == "And"
+      and tree.children(condition).any(part => sets_if_true(tree, part, variable))
+    else => false
+  }
+}
+
 // The load keeps the values that its own names had, but not those of the functions that it calls.
 fn Load.check_inputs_stay(self, script: Script, block: Block, called_inputs: [Id]) {
   tree = script.tree
   for id in @inputs(tree, block) + called_inputs {
-    watch = script.watch(id)
+    // Each reading starts from the first value, and may carry others from one record to the next.
+    first_value = script.watch(id, skipped: block.steps[@filling.step].region)
+    any_value = script.watch(id)
     first_use = @steps.first_where(step => block.steps[step].effects.covers(id))
       else panic("the load reads it")
     for step in @steps[0]..block.steps.size {
+      watch = if step <= @filling.step { first_value } else { any_value }
       for at in watch.visible_changes(tree, block.steps[step].effects) {
         is_kept = step >= @filling.step and tree.kind(at) == :store and not called_inputs.has(id)
         is_unused = step < first_use and not @steps.has(step)

@@ -880,3 +880,25 @@ test "so is one that skips a line after making its reader" with scenarios {
       """,
   )
 }
+
+test "and one that sets a variable by :=" with scenarios {
+  expect_answer(
+    """
+      import re, sys
+      rows = []
+      with open(sys.argv[1]) as f:
+          for line in f:
+              if m := re.match(r"(\\d+),(\\w+)", line):
+                  rows.append(m.groups())
+      print(len(rows))
+
+      """,
+    """
+      The script loads `rows` on line 2, and has 1 scan of it. The rewrite streams it in 1 pass.
+
+      Pass 1 is needed for the calculations that don't have to wait for others.
+        line 7    count           `len(rows)`
+
+      """,
+  )
+}

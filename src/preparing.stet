@@ -123,7 +123,7 @@ fn Load.changes_value(self, script: Script, block: Block, gap: Size) -> Bool {
   filling = block.steps[@filling.step]
   early = @values_of_readers(tree, block)
   (early + @values_read(tree, [filling.region])).any(name => {
-    watch = script.watch(name)
+    watch = script.watch(name, skipped: filling.region)
     is_worked_on = @steps.any(
       step => watch.visible_changes(tree, block.steps[step].effects)
         .any(at => step != @filling.step or tree.kind(at) != :store)

@@ -155,14 +155,6 @@ fn Writer.load_edits(edit self) -> List<Edit> {
   statement = steps[load.filling.step].statement
   list = tree.variables[load.filling.list].name
   reader = @new_name("read_{list}")
-  set_again = load.inputs(tree, @survey.block)
-    .map(id => tree.variable(id))
-    .filter(
-      variable => tree.variables[variable].bindings.any(
-        id => steps[load.steps[0]..].any(step => step.effects.covers(id))
-      )
-    )
-
   var yielding = copy load.filling.edits, made = List<Edit>()
   if load.loader is some(loader) {
     generator = @new_name("stream_{tree.name(loader.function)}")
@@ -173,7 +165,17 @@ fn Writer.load_edits(edit self) -> List<Edit> {
   }
 
   indent = edits.indentation(tree, statement)
-  var parameters = kept_values(tree, set_again), restoring = List<Text>()
+  var parameters = List<Text>(), unsetting = "", restoring = List<Text>()
+  for variable in load.kept(tree, @survey.block) {
+    name = tree.variables[variable].name
+    if tree.is_set_between(variable, 0, statement) {
+      parameters.push("{name}={name}")
+    } else {
+      parameters.push("{name}=_py_value(lambda: {name})")
+      unsetting.add("{indent}    if {name} is _py.NameError: del {name}\n")
+    }
+  }
+
   for variable in load.copied(@script, @survey.block) {
     name = tree.variables[variable].name
     saved = @new_name(name)
@@ -181,7 +183,7 @@ fn Writer.load_edits(edit self) -> List<Edit> {
     restoring.push("{name} = {saved}  # The lines above the load may have changed it.")
   }
 
-  var text = "def {reader}({parameters.join(", ")}):\n", inner = "{indent}    "
+  var text = "def {reader}({parameters.join(", ")}):\n{unsetting}", inner = "{indent}    "
   for at in load.steps {
     step = steps[at]
     if at == load.filling.step {

@@ -20,7 +20,7 @@ pub data Survey {
 pub data NoLog {}
 
 // The names that the rewrite adds, apart from those that it picks to suit the script.
-pub const reserved = "_Calculation _Filter _Frozen _Guard _Listlike _Log _Owned _Pass _Uncaught _Watch _atexit _collections _contextlib _contextvars _count _guard _item _itertools _log _math _os _pass _py _py_gc _py_key _py_local _py_part _py_sorted _py_stat _py_types _py_whole _queue _recall _split_lines _sys _threading _weakref"
+pub const reserved = "_Calculation _Filter _Frozen _Guard _Listlike _Log _Owned _Pass _Uncaught _Watch _atexit _collections _contextlib _contextvars _count _guard _item _itertools _log _math _os _pass _py _py_gc _py_key _py_local _py_part _py_sorted _py_stat _py_types _py_value _py_whole _queue _recall _split_lines _sys _threading _weakref"
 
 // `held` has the steps whose filters are known to need their lists, and why.
 pub fn Survey.of(script: Script, held: Map<Size, Obstacle> = Map()) -> Survey {

@@ -52,6 +52,12 @@ for fillings, settings in (SETTING, UNSET + SET), (KEEPING, SET):
 # An input that's only read on some lines needn't have a value yet.
 expect_same("rows = [line or later for line in open('log.csv')]\nlater = 1\nprint(len(rows))")
 
+# A header is kept apart from the reader that it came from. A record isn't, as it may be converted before its next use.
+CARRYING = "rows = []\nreader = csv.reader(open('log.csv'))\nfor n, r in enumerate(reader):\n    BODY\nfor r in rows: r[0] += '!'\nprint(rows[-1])"
+for above in "", "v = None\n":
+    expect_same(above + filled(CARRYING, BODY="if n == 0: v = r\nelse: rows.append(r + v)"))
+    expect_refusal(above + filled(CARRYING, BODY="if n: r[1] = v[0]\nrows.append(r)\nv = r"), "this changes `v`")
+
 # The file can be chosen in a branch too.
 for opening in [
     "f = open('log.csv')\nif not sys.argv: f = open('other.csv')",
