@@ -19,6 +19,7 @@
 13. Moving scans into a function whose calls can be merged never costs a pass, and never makes the rewrite hold records that it didn't hold before. The exception is that streaming comes first: a filter that a function returns is streamed, even where the flat script would have held it and so saved a pass.
 14. Calls never get mixed up: each one returns, prints and raises what it did in the original, from its own arguments.
 15. Every reading gives the records that the original loaded, or the script is refused.
+16. No file is moved earlier, or more often, than in the original.
 
 ## Other rules
 - A script that can't do without its list, as when it sorts the list in place or changes its records, is refused. Nothing is written, and the line is named.
@@ -30,6 +31,7 @@
 - No pass runs in the middle of an `if`, a `try` or such a `with` around a call. A scan that needs a value from there reads the log by itself.
 - A call that's written out shows no line of its own in a traceback. If it raises, its variables last until the script's do, so a file that it left open isn't closed yet.
 - Scans and filters are listed once for each call, with " in `CALL` on line N" for each call that leads to them, innermost first. So are lines under "Still held in memory". A returned filter is listed once, by the caller's name and line for it, or as the call if it has no name. One that's written in a call goes by its parameter's name.
+- A `replace` with one argument is taken to move a file, as `rename` does, unless it's plainly a text's or a date's, or is given a number or a date's keyword. In a script that imports pathlib, so is one that's handed on, or whose `*` or `**` arguments may be just one.
 - Printing is an unrecognized effect, so a loop that prints keeps a pass to itself.
 - A scan that was merged into a pass which has already run isn't "still to come".
 - A pass's reason is true if the dependency that it names is a cautious guess, in one of the four ways listed below.

@@ -135,11 +135,7 @@ pub fn callee(tree: Tree, id: Id) -> Callee {
   }
 
   if tree.kind(id) == :attribute and methods.get(tree.name(id)) is some(behavior) {
-    receiver = tree.part(id, :value)
-
-    // `list.sort(xs)` changes its argument.
-    is_misleading = behavior is :stores | :stores_items | :rearranges and is_class(tree, receiver)
-    return if is_misleading { :unknown } else { :method(behavior, receiver) }
+    return if is_misleading(tree, id, behavior) { :unknown } else { :method(behavior, id + 1) }
   }
 
   definition = tree.definition(id) else id
@@ -152,6 +148,52 @@ pub fn callee(tree: Tree, id: Id) -> Callee {
       else => :unknown
     }
   }
+}
+
+// Says whether a method may do more than its name is listed for.
+fn is_misleading(tree: Tree, method: Id, behavior: Behavior) -> Bool {
+  match tree.name(method) {
+    "replace" => may_move_file(tree, method)
+    // From Python 3.14 on, a Path has a `copy(target)`.
+    "copy" => tree.library_name(method) is none
+      and tree.role(method) == :callee
+      and tree.after(method) < tree.after(tree.parent(method))
+    // `list.sort(xs)` changes its argument.
+    else => behavior is :stores | :stores_items | :rearranges and is_class(tree, method + 1)
+  }
+}
+
+// A Path's `replace` takes just a target. A text's takes two arguments, and a date's takes numbers.
+fn may_move_file(tree: Tree, method: Id) -> Bool {
+  if tree.library_name(method + 1) is some(owner) { return owner.starts_with("pathlib.") }
+  if is_text_or_date(tree, method + 1) { return false }
+  if tree.role(method) != :callee { return imports_pathlib(tree) }
+  [_, given] = tree.children(tree.parent(method)) else return false
+  match tree.kind(given) {
+    :keyword if tree.name(given) != "" => tree.name(given) == "target"
+    :keyword | :starred => imports_pathlib(tree) and may_have_one_item(tree, given + 1)
+    else =>
+      tree.kind(tree.definition(given) else given) != :constant and tree.called_name(given) != "int"
+  }
+}
+
+fn is_text_or_date(tree: Tree, id: Id) -> Bool {
+  if tree.definition(id) is some(earlier) and earlier < id { return is_text_or_date(tree, earlier) }
+  if tree.kind(id) != :call { return tree.kind(id) is :string | :format_string }
+  maker = tree.called_name(id)
+  maker == "str"
+    or maker.starts_with("datetime.")
+    or (tree.kind(id + 1) == :attribute
+      and tree.name(id + 1) is "date" | "lower" | "strip" | "upper")
+}
+
+fn imports_pathlib(tree: Tree) -> Bool {
+  tree.nodes.any(node => node.kind == :import_name and node.origin.starts_with("pathlib"))
+}
+
+fn may_have_one_item(tree: Tree, id: Id) -> Bool {
+  made = tree.definition(id) else id
+  tree.kind(made) != :tuple or tree.children(made).count(part => tree.kind(part) != :starred) < 2
 }
 
 // Recognizes the likes of `list` and `collections.Counter`.

@@ -14,6 +14,13 @@ expect last_callee("from math import sqrt as root\nroot(2)") == :function(:compu
 expect last_callee("from alerts import sqrt\nsqrt(2)") == :unknown
 expect last_callee("max = pick\nmax(rows)") == :unknown
 expect last_callee("rows.append(1)") is :method(:stores, _)
+
+expect last_callee(each("list.append(xs, 1)", "lambda p: p.replace(q)", "lambda p: p.copy(q)"))
+  == :unknown
+
+expect last_callee("lambda x: " + each("x.replace(a, b)", "x.replace(day=1)", "x.copy()"))
+  is :method(_, _)
+
 expect last_callee("f = lambda r: r\nf(1)") is :own(_)
 expect last_callee("@retry\ndef f(): pass\nf()") == :unknown
 

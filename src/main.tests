@@ -902,3 +902,55 @@ test "and one that sets a variable by :=" with scenarios {
       """,
   )
 }
+
+test "a loop that moves files by replace has a pass to itself" with scenarios {
+  expect_answer(
+    """
+      import csv, sys
+      from pathlib import Path
+      with open(sys.argv[1]) as f:
+          rows = list(csv.DictReader(f))
+      print(len(rows), "readings")
+      if input("Archive? ") != "y":
+          sys.exit()
+      for r in rows:
+          if r["state"] == "off":
+              Path(r["id"]).replace("done/" + r["id"])
+
+      """,
+    """
+      The script loads `rows` on line 4, and has 2 scans of it. The rewrite streams it in 2 passes.
+
+      Pass 1 is needed for the calculations that don't have to wait for others.
+        line 5    count           `len(rows)`
+
+      Pass 2 is needed by itself, because `Path(r["id"]).replace("done/" + r["id"])` on line 10 has effects that aren't recognized.
+        line 8    loop            `for r in rows: ...`
+
+      """,
+  )
+}
+
+test "replacing part of a text or a date is merged" with scenarios {
+  expect_answer(
+    """
+      import csv, sys
+      from datetime import datetime
+      with open(sys.argv[1]) as f:
+          rows = list(csv.DictReader(f))
+      def hour(r):
+          return datetime.fromisoformat(r["time"]).replace(minute=0)
+      print(max(hour(r) for r in rows))
+      print(sum(float(r["temp"].replace(",", ".")) for r in rows))
+
+      """,
+    """
+      The script loads `rows` on line 4, and has 2 scans of it. The rewrite streams it in 1 pass.
+
+      Pass 1 is needed for the calculations that don't have to wait for others.
+        line 7    extreme         `max(hour(r) for r in rows)`
+        line 8    sum             `sum(float(r["temp"].replace(",", ".")) for r in rows)`
+
+      """,
+  )
+}

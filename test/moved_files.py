@@ -84,12 +84,13 @@ from datetime import date, datetime
 from pathlib import Path
 day = date(2027, 1, 9)
 pair, parts = 'AB', {'day': 1}
+swap = 'A', 'B'
 """
 for replacing in [
     "r['site'].replace('A', 'B')", "r['site'].replace('A', 'B', 1)", "str.replace(r['site'], 'A', 'B')", "str(r).replace(*pair)",
     "day.replace(day=r['temp'] % 9 + 1)", "day.replace(1900 + r['temp'])", "day.replace(r['temp'])", "day.replace(**parts)",
     "datetime.fromisoformat('2027-01-09').replace(r['temp'])", "[day][0].replace(2000)", "[day][0].replace(2000, 2)",
-    "[day][0].replace()", "max(map('AB'.replace, r['site'], 'C'))",
+    "[day][0].replace()", "r['site'].replace(*swap)", "max(map('AB'.replace, r['site'], 'C'))",
 ]:
     expect_same(f"{DATES}LOAD\nprint(len(rows), max({replacing} for r in rows))", "in 1 pass.")
 expect_same("pair = 'AB'\nLOAD\nprint(len(rows), max(r['site'].replace(*pair) for r in rows))", "in 1 pass.")
