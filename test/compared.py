@@ -46,6 +46,18 @@ def expect_stop(body, saying):
     note(source, (code, output) == (1, "") and "".join(complaint).startswith(f"single-pass: {saying}"), f"gave {found}")
 
 
+def expect_no_wrong_report(body):
+    """The script is refused, stops with a line of its own, or prints what the original does."""
+    source = f"{IMPORTS}{filled(body)}\n"
+    rewritten, old = rewrite(source), run("old.py")
+    assert old[0] == 0, f"{source}gave {old}"
+    if rewritten.returncode != 0:
+        return note(source, rewritten.returncode == 1 and ": line " in rewritten.stderr, rewritten.stderr)
+    code, output, complaint = new = run("new.py")
+    has_stopped = code == 1 and old[1].startswith(output) and "".join(complaint).startswith("single-pass: ")
+    note(source, new == old or has_stopped, f"gave\n{old}\nand then\n{new}")
+
+
 def report():
     if found := [fault for fault in faults if fault]:
         sys.exit("\n".join(found) + f"\n{len(found)} of {len(faults)} rewrites are at fault")
