@@ -197,8 +197,12 @@ fn may_have_one_item(tree: Tree, id: Id) -> Bool {
 }
 
 // Recognizes the likes of `list` and `collections.Counter`.
-fn is_class(tree: Tree, id: Id) -> Bool {
+pub fn is_class(tree: Tree, id: Id) -> Bool {
   tree.library_name(id) is some(name) and functions.get(name) is some(:copies | :fills)
+}
+
+pub fn makes_dict(name: Str) -> Bool {
+  name is "dict" | "collections.OrderedDict" | "collections.defaultdict"
 }
 
 pub fn called(tree: Tree, call: Id) -> Callee { callee(tree, tree.part(call, :callee)) }
@@ -216,7 +220,10 @@ fn is_record_class(tree: Tree, class: Id) -> Bool {
 // Returns the arguments that a library's function will call.
 pub fn callbacks(tree: Tree, call: Id) -> List<Id> {
   var found = List<Id>()
-  if tree.keyword(call, "key") is some(key) and tree.called_name(call) != "dict" { found.push(key) }
+  if tree.keyword(call, "key") is some(key) and not makes_dict(tree.called_name(call)) {
+    found.push(key)
+  }
+
   if tree.called_name(call) is "map" | "filter" | "collections.defaultdict"
       and tree.child(call, :argument) is some(first) {
     found.push(first)

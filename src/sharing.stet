@@ -24,7 +24,15 @@ pub fn Holder.is_sort(self) -> Bool { self is not :variable(_) | :loop_item(_) |
 
 // A value that's made by taking items out of a holder `down` times, and wrapping them `up` times.
 // If it `is_copy`, the first wrapping is of the same sort as what the items were last taken from.
-pub data Share { holder: Holder, down: Size = 0, up: Size = 0, is_copy: Bool = false }
+// A guess is one of several ways to read some code. It's cause to wait or to check, but not to
+// refuse.
+pub data Share {
+  holder: Holder,
+  down: Size = 0,
+  up: Size = 0,
+  is_copy: Bool = false,
+  is_guess: Bool = false,
+}
 
 pub data Flow { at: Id, to: Holder, from: Share }
 
@@ -46,6 +54,10 @@ fn copied(shares: [Share]) -> List<Share> {
   } else {
     Share { ..share, down: share.down + 1, up: 1, is_copy: true }
   })
+}
+
+fn guessed(shares: [Share]) -> List<Share> {
+  shares.map(share => Share { ..share, is_guess: true })
 }
 
 fn only(holder: Holder) -> List<Share> { [Share { holder }] }
@@ -91,6 +103,7 @@ pub fn shares(tree: Tree, id: Id) -> List<Share> {
       collected(shares_of(tree, id, :value) + items(shares_of(tree, id, :iterable)))
     :generator => streamed(shares_of(tree, id, :value))
     :call => shares_of_call(tree, id)
+    :other if tree.text(id).starts_with("await") => shares_of(tree, id, :value)
     else => []
   }
 }
@@ -110,7 +123,40 @@ pub fn shares_of_arguments(tree: Tree, call: Id) -> List<Share> {
 }
 
 fn shares_of_keywords(tree: Tree, call: Id) -> List<Share> {
-  tree.children_as(call, :other).flat_map(keyword => shares_of(tree, keyword, :value))
+  tree.children_as(call, :other).flat_map(keyword => {
+    given = shares_of(tree, keyword, :value)
+    if tree.name(keyword) == "" { items(given) } else { given }
+  })
+}
+
+// Returns the values that a dict takes from an argument, which may be a mapping or hold pairs.
+fn entries(tree: Tree, id: Id) -> List<Share> {
+  given = items(shares(tree, id))
+  if is_mapping(tree, id) { given } else { given + guessed(items(given)) }
+}
+
+fn is_mapping(tree: Tree, id: Id) -> Bool {
+  if tree.kind(id) != :load {
+    return tree.kind(id) is :dict | :dict_comprehension
+      or library.makes_dict(tree.called_name(id))
+      or tree.called_name(id) == "collections.Counter"
+  }
+
+  tree.variables[tree.variable(id)].bindings.all(
+    binding => tree.assigned(tree.parent(binding)) is not none
+      and tree.kind(binding + 1) != :load
+      and is_mapping(tree, binding + 1)
+  )
+}
+
+// Recognizes the likes of `zip(a, b)`, `d.items()` and a list that's written out.
+fn is_sequence(tree: Tree, id: Id) -> Bool {
+  if is_mapping(tree, id) { return false }
+  if tree.kind(id) != :call {
+    return tree.is_comprehension(id) or tree.kind(id) is :list | :tuple
+  }
+
+  library.called(tree, id) is :function(:copies | :streams | :zips | :maps) | :method(:pairs, _)
 }
 
 fn shares_of_call(tree: Tree, call: Id) -> List<Share> {
@@ -120,6 +166,9 @@ fn shares_of_call(tree: Tree, call: Id) -> List<Share> {
     :function(_) | :method(_, _) if library.is_parsing(tree, call) => only(:parsed)
     :function(behavior) => shares_of_function(tree, call, behavior)
     :method(behavior, receiver) => match behavior {
+      _ if library.is_class(tree, receiver) and behavior is :picks | :pairs =>
+        at_any_depth(shares_of_arguments(tree, call))
+      :rearranges if name == "popitem" => wrapped(items(shares(tree, receiver)))
       :picks | :stores | :rearranges =>
         items(shares(tree, receiver)) + shares_of_default(tree, call)
       :copies if name == "copy" => copied(shares(tree, receiver)) + only(:collection)
@@ -135,6 +184,19 @@ fn shares_of_call(tree: Tree, call: Id) -> List<Share> {
   }
 }
 
+// Returns what a function may make of its arguments, where it isn't followed in detail.
+fn at_any_depth(given: [Share]) -> List<Share> {
+  inside = items(given)
+  guessed(
+    items(inside)
+      + inside
+      + wrapped(items(inside))
+      + wrapped(inside)
+      + wrapped(wrapped(inside))
+      + wrapped(given)
+  )
+}
+
 // Recognizes `Settings(…)` and `Settings.load(…)`.
 fn names_class(tree: Tree, call: Id) -> Bool {
   callee = tree.part(call, :callee)
@@ -148,14 +210,16 @@ fn shares_of_default(tree: Tree, call: Id) -> List<Share> {
 }
 
 fn shares_of_function(tree: Tree, call: Id, behavior: Behavior) -> List<Share> {
+  name = tree.called_name(call)
   var inside = shares_of_keywords(tree, call)
-  for argument in tree.children_as(call, :argument) {
+  for position, argument in tree.children_as(call, :argument) {
+    if behavior == :fills and position == 0 { continue }
     given = shares(tree, argument)
-    is_pairs = tree.called_name(call) == "dict"
-      and (tree.is_comprehension(argument) or tree.kind(argument) == :call)
     inside.append(
-      if is_pairs {
-        items(items(given))
+      if library.makes_dict(name) {
+        if is_sequence(tree, argument) { items(items(given)) } else { entries(tree, argument) }
+      } else if tree.kind(argument) == :starred and behavior == :picks {
+        given + guessed(items(given))
       } else if library.is_iterated(tree, argument) {
         items(given)
       } else {
@@ -165,6 +229,8 @@ fn shares_of_function(tree: Tree, call: Id, behavior: Behavior) -> List<Share> {
   }
 
   match behavior {
+    // An `itemgetter` may pick several items, and an `attrgetter` may go several levels down.
+    :picks if name == "" => inside + at_any_depth(shares_of_arguments(tree, call))
     :picks => inside
     :copies => collected(inside)
     :streams => streamed(inside)
@@ -172,8 +238,9 @@ fn shares_of_function(tree: Tree, call: Id, behavior: Behavior) -> List<Share> {
     :maps => streamed(shares_of_callback(tree, call, inside))
     :parses => streamed(only(:collection))
     :opens => only(:iterator)
-    :fills => collected(shares_of_callback(tree, call, [])) + only(:defaultdict)
-    :reduces if tree.called_name(call) == "sum" and has_start(tree, call) => copied(inside)
+    :fills => collected(shares_of_callback(tree, call, []) + inside) + only(:defaultdict)
+    :reduces if name == "sum" and has_start(tree, call) => copied(inside)
+    :reduces if name is "statistics.median_high" | "statistics.median_low" => inside
     else => []
   }
 }
@@ -189,9 +256,11 @@ fn shares_of_callback(tree: Tree, call: Id, given: [Share]) -> List<Share> {
     :own(function) => only(:returned_by(function))
     :function(:computes | :reduces) => []
     :function(:splits) | :method(:splits, _) => only(:collection)
+    :function(:copies) if tree.library_name(callback) is some(name) and library.makes_dict(name) =>
+      collected(items(given) + guessed(items(items(given))))
     :function(:copies) => collected(items(given))
-    :method(_, receiver) => items(shares(tree, receiver))
-    else => items(given)
+    :method(_, receiver) if not library.is_class(tree, receiver) => items(shares(tree, receiver))
+    else => items(given) + at_any_depth(given)
   })
 }
 
@@ -215,7 +284,16 @@ fn Finder.visit(edit self, id: Id) {
     :assign | :named_value | :with_item => for target in tree.children_as(id, :target) {
       @assign(target, shares_of(tree, id, :value))
     }
-    :update => @assign(tree.part(id, :target), wrapped(items(shares_of(tree, id, :value))))
+    :update => {
+      value = tree.part(id, :value)
+      added = if tree.name(id) == "BitOr" {
+        entries(tree, value)
+      } else {
+        items(shares(tree, value))
+      }
+
+      @assign(tree.part(id, :target), wrapped(added))
+    }
     :for_loop | :clause => @assign(tree.part(id, :target), items(shares_of(tree, id, :iterable)))
     :parameter => @assign(id, shares_of(tree, id, :value) + shares_from_callers(tree, id))
     :lambda => @add(id, :returned_by(id), shares_of(tree, id, :body))
@@ -265,6 +343,8 @@ fn Finder.assign(edit self, target: Id, value: [Share]) {
   match tree.kind(target) {
     :tuple | :list => for part in tree.children(target) { @assign(part, items(value)) }
     :starred => @assign(tree.part(target, :value), collected(value))
+    :store_part if tree.child(target, :key) is some(key) and tree.kind(key) == :slice =>
+      @store(tree.part(target, :value), items(value))
     :store_part => @store(tree.part(target, :value), value)
     else => {
       @add(target, :loop_item(target), if loop_of(tree, target) is none { [] } else { value })
@@ -301,17 +381,23 @@ fn Finder.add_stores(edit self) {
   var sources = Map<Holder, List<Share>>()
   for flow in @flows { sources.get_or_insert(flow.to, []).push(flow.from) }
   for (container, value) in copy @stores {
-    var pending = shares(@tree, container).filter(share => share.up == 0), seen = Set<Holder>()
+    var pending = shares(@tree, container).filter(share => share.up == 0)
+    var seen = Set<(Holder, Bool)>()
     while pending.pop() is some(place) {
-      if place.holder.is_sort() or not seen.add(place.holder) { continue }
+      if place.holder.is_sort() or not seen.add((place.holder, place.is_guess)) { continue }
       @add(container, place.holder, value.map(from => Share {
         ..from,
         up: from.up + place.down + 1,
+        is_guess: from.is_guess or place.is_guess,
       }))
 
       for source in sources.get(place.holder) else continue {
         if source.up <= place.down {
-          pending.push(Share { holder: source.holder, down: source.down + place.down - source.up })
+          pending.push(Share {
+            holder: source.holder,
+            down: source.down + place.down - source.up,
+            is_guess: source.is_guess or place.is_guess,
+          })
         }
       }
     }
@@ -326,17 +412,30 @@ fn Finder.visit_call(edit self, call: Id) {
       @store(receiver, shares(tree, last))
     }
     :method(:stores_items, receiver) => {
-      @store(receiver, items(shares_of(tree, call, :argument)) + shares_of_keywords(tree, call))
+      is_update = tree.name(call + 1) == "update"
+      added = arguments.flat_map(id => if is_update {
+        entries(tree, id)
+      } else {
+        items(shares(tree, id))
+      })
+
+      @store(receiver, added + shares_of_keywords(tree, call))
     }
     :own(function) => @pass_arguments(call, function)
-    :function(_) => for callback in library.callbacks(tree, call) {
-      :own(function) = library.callee(tree, callback) else continue
-      given = items(shares_of(tree, call, :argument))
-      for parameter in tree.children_as(function, :argument) {
-        @add(call, :variable(tree.variable(parameter)), given)
-      }
-    }
+    :function(_) => @pass_items(call, shares_of(tree, call, :argument))
+    :method(:rearranges, receiver) => @pass_items(call, shares(tree, receiver))
     else => {}
+  }
+}
+
+// A library's function calls its callbacks with the items that it's given.
+fn Finder.pass_items(edit self, call: Id, given: [Share]) {
+  tree = @tree
+  for callback in library.callbacks(tree, call) {
+    :own(function) = library.callee(tree, callback) else continue
+    for parameter in tree.children_as(function, :argument) {
+      @add(call, :variable(tree.variable(parameter)), items(given))
+    }
   }
 }
 
@@ -345,13 +444,13 @@ fn Finder.pass_arguments(edit self, call: Id, function: Id) {
   arguments = tree.children_as(call, :argument)
   is_spread = arguments.any(id => tree.kind(id) == :starred) or tree.keyword(call, "") is not none
   for position, parameter in tree.children(function).filter(id => tree.kind(id) == :parameter) {
-    value = if is_spread {
-      items(shares_of_keywords(tree, call)) + shares_of_arguments(tree, call)
+    value = if tree.nodes[parameter].origin == "*" {
+      wrapped(shares_of_arguments(tree, call))
+    } else if is_spread {
+      shares_of_arguments(tree, call)
     } else if tree.keyword(call, tree.name(parameter)) is some(named) {
       shares(tree, named)
-    } else if tree.role(parameter) != :argument {
-      wrapped(shares_of_arguments(tree, call))
-    } else if arguments.get(position) is some(argument) {
+    } else if tree.role(parameter) == :argument and arguments.get(position) is some(argument) {
       shares(tree, argument)
     } else {
       []
@@ -399,7 +498,9 @@ pub fn Sort.may_hold(self, value: [Share]) -> Bool { value.any(share => @depths_
 // Whether a part of an object counts as the object.
 pub type Parts =
   | included
-  | until_stored  // A record's fields are nearly always numbers or text, which can't be changed.
+  // A record's fields are nearly always numbers or text, which can't be changed. This is for
+  // refusals, so it leaves guesses out too.
+  | until_stored
 
 // The holders that may reach some objects, and how deep those lie in each.
 pub type Reach { depths: Map<Holder, Int>, parts: Parts }
@@ -420,6 +521,7 @@ pub fn Reach.of(flows: [Flow], holders: [Holder], parts: Parts, depth: Int = 0) 
 }
 
 fn Reach.depth(self, share: Share) -> Int? {
+  if share.is_guess and @parts == :until_stored { return none }
   left = (try @depths.get(share.holder)) - share.down
   if left >= 0 { return left + share.up }
   match @parts {

@@ -18,6 +18,8 @@ test "a record is followed through collections and calls" {
       "def second(a, b): return b\nsecond(1, b=rows[0])",
       "def each(xs):\n  yield from xs\nnext(each(rows))",
       "next(map(lambda r: (1, r), rows))[1]",
+      "import collections\ncollections.OrderedDict((1, r) for r in rows)[1]",
+      "def first(*all): return all[0]\nfirst(*rows)",
       "tags = rows[0]['tags']\ntags",
     )
   )
