@@ -54,7 +54,8 @@
 - A line that only works out a value is repeated inside a calculation that needs it early. Any other line that may change an input makes the calculation wait for it. So does one that makes a table which the result holds and the script changes, or that sets a variable which a lambda keeps for later.
 - A calculation that has a `while` loop, itself or in a function that it calls, waits for each line above it that may exit, return or raise by the script's own words. Those include `assert`, a parser's `error`, a `break` or `continue` that skips it, the script's functions and methods that exit or raise, and the other branch of an `if` around it. If that line is in the calculation's own statement, it isn't merged. A loop in a filter or a repeated line waits for what's above that line.
 - Such a calculation is never run before each `if` around it has let it through, even if that costs a pass. A conditional expression, `and`, `or`, `match` and a `while` statement count as an `if`. If the condition is in the calculation's own statement, it isn't merged.
-- Dependencies are found cautiously, in four ways. All that a statement sets needs all that it reads. Two names that share an object anywhere do so on every line. A change to a collection may change whatever was taken from it, and a record's field counts as the record. Unrecognized code may change whatever it was given, or one of the script's functions changes. "Needs" and "may change" in the explanation mean no more than that.
+- Dependencies are found cautiously, in four ways. All that a statement sets needs all that it reads. Two names that share an object anywhere do so on every line. A change to a collection may change whatever was taken from it, and a record's field counts as the record. Unrecognized code may change whatever it was given, or one of the script's functions changes, and may hand that back, so a change to anything that came from such code may be to it. "Needs" and "may change" in the explanation mean no more than that.
+- An argument of `dict`, `OrderedDict`, `defaultdict`, `update` or `|=` counts both as a mapping and as pairs, unless it's plainly one of those. A class's own collections count as given to unrecognized code.
 - `+=` and the like on a part of some JSON, or on an option, may count as changing a collection. A property or an operator of the script's own classes counts as a call.
 - If `+=`, `-=`, `*=`, `|=`, `&=` or `^=` is about to be done to a list, a dict or a set that's in a record or in a filter's item, the script stops, even if no later scan would see it. Adding an empty list doesn't count, and nor does finishing a record while it's loaded.
 - A whole record is an item of the load, unless that's plainly one field, or a dict or the like that a filter makes. So is a copy of one, a line that's stripped, split or parsed, anything that holds one, and what a library returns when it's given one. A value that a scan builds field by field isn't, and records that are only a dict's keys, as in a `Counter`, aren't listed.

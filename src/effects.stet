@@ -17,7 +17,9 @@ pub type Script {
   collections: Sort,
   parsed: Sort,
   instances: Sort,
+  with_fields: Sort,
   outside: Reach,
+  handed_back: Reach,  // This has all that's outside, and what may only have been there.
 }
 
 pub type Manner =
@@ -27,7 +29,13 @@ pub type Manner =
   | consumes
 
 // A place where an object may be changed.
-pub data Change { at: Id, manner: Manner, subject: Id, object: List<Share> }
+pub data Change {
+  at: Id,
+  manner: Manner,
+  subject: Id,
+  object: List<Share>,
+  may_be_handed_back: Bool = false,
+}
 
 fn Change.of(tree: Tree, at: Id, manner: Manner, subject: Id) -> Change {
   Change { at, manner, subject, object: sharing.shares(tree, subject) }
@@ -41,7 +49,9 @@ pub fn Script.new(take tree: Tree) -> Script {
     collections: Sort.of(flows, :collection),
     parsed: Sort.of(flows, :parsed),
     outside: Reach.of(flows, [:outside], :included),
+    handed_back: Reach.of([], [], :included),
     instances: Sort.of(flows, :instance),
+    with_fields: Sort.of(flows, :fields),
     settings: Settings.of(tree),
     implicit_methods: tree.all(tree.region(0), :function).filter(id => is_implicit(tree, id)),
     tree,
@@ -56,6 +66,14 @@ pub fn Script.new(take tree: Tree) -> Script {
     }
   }
 
+  exposed = (script.given_away + sharing.class_variables(script.tree))
+    .map(share => Share { holder: share.holder, down: share.down })
+    .filter(place => script.may_hold_changeable([place]))
+  script.handed_back = sharing.handed_back(script.tree, script.flows, exposed)
+  for edit change in script.changes {
+    change.may_be_handed_back = script.handed_back.may_be(change.object)
+  }
+
   script
 }
 
@@ -64,7 +82,22 @@ fn Script.given_away_at(self, id: Id) -> List<Share> {
   if tree.kind(id) == :call and @effect_of_call(id) == :unknown { return given_to(tree, id) }
 
   // A method that's handed on can be called from anywhere.
-  if library.is_handed_on(tree, id) { sharing.shares(tree, id + 1) } else { [] }
+  if library.is_handed_on(tree, id) { return sharing.shares(tree, id + 1) }
+
+  left = match tree.kind(id) {
+    :function | :lambda if sharing.escapes(tree, id) => [Share { holder: :returned_by(id) }]
+    :assign if @stores_outside(id) => sharing.shares(tree, tree.part(id, :value))
+    else => List<Share>()
+  }
+
+  left.filter(share => @may_hold_changeable([share]))
+}
+
+fn Script.stores_outside(self, assignment: Id) -> Bool {
+  tree = @tree
+  tree.children_as(assignment, :target)
+    .flat_map(target => tree.all(tree.region(target), :store_part))
+    .any(part => @may_be_outside(part + 1))
 }
 
 // Returns a call's arguments, and its receiver if it has one.
@@ -83,14 +116,14 @@ pub fn Script.is_given(self, call: Id, name: Id) -> Bool {
 // Says whether some code gives a name's value to unrecognized code, in a form that can be changed.
 pub fn Script.hands_over(self, code: Effects, name: Id) -> Bool {
   given = code.regions
-    .flat_map(region => @tree.all(region, :call) + @tree.all(region, :attribute))
+    .flat_map(region => List.filled_by(region.after - region.first, n => Id(region.first + n)))
     .flat_map(id => @given_away_at(id))
     .filter(share => @may_hold_changeable([share]))
   Reach.of(@flows, [sharing.holder_of(@tree, name)], :included).may_hold(given)
 }
 
 pub fn Script.may_hold_changeable(self, value: [Share]) -> Bool {
-  @collections.may_hold(value) or @parsed.may_hold(value)
+  @collections.may_hold(value) or @parsed.may_hold(value) or @with_fields.may_hold(value)
 }
 
 pub fn Script.gives_away(self, objects: Reach) -> Bool { objects.may_hold(@given_away) }
@@ -383,6 +416,7 @@ pub type Watch {
   aliases: Reach,
   is_changed_from_afar: Bool,  // Whether a function or a generator of the script's changes it.
   is_exposed: Bool,
+  may_be_handed_back: Bool,  // Whether it, or a part of it, may come back from unrecognized code.
 }
 
 // An unknown module's values are among those that unrecognized code can reach.
@@ -424,8 +458,18 @@ pub fn Script.watch(self, name: Id, skipped: Region? = none) -> Watch {
   )
 
   // Unrecognized code can change what it was given, and can call the script's functions.
-  is_exposed = origins.has(:outside) or is_changed_from_afar or aliases.may_hold(@given_away)
-  Watch { variable, aliases, is_changed_from_afar, is_exposed }
+  may_be_handed_back = @handed_back.may_hold([Share { holder }])
+  is_exposed = origins.has(:outside)
+    or is_changed_from_afar
+    or aliases.may_hold(@given_away)
+    or (may_be_handed_back
+      and (origins.any(
+        each => each is :returned_by(_) and @handed_back.may_be([Share { holder: each }])
+      )
+        or @changes.any(
+          change => change.may_be_handed_back and sharing.function_around(tree, change.at) != scope
+        )))
+  Watch { variable, aliases, is_changed_from_afar, is_exposed, may_be_handed_back }
 }
 
 // Returns the places in some code that set the watched variable or change its object.
@@ -439,9 +483,12 @@ pub fn Watch.possible_changes(self, tree: Tree, effects: Effects) -> List<Id> {
   var places = @visible_changes(tree, effects)
   if @is_exposed { places.append(effects.unknown_code()) }
 
-  // An iterator runs its code when it's used.
   for change in effects.changes {
+    // An iterator runs its code when it's used.
     if @is_changed_from_afar and change.manner == :consumes { places.push(change.at) }
+    if @may_be_handed_back and change.may_be_handed_back and change.manner == :writes {
+      places.push(change.at)
+    }
   }
 
   places

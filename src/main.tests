@@ -954,3 +954,32 @@ test "replacing part of a text or a date is merged" with scenarios {
       """,
   )
 }
+
+test "a count waits for an average that's stored through a dict of pairs" with scenarios {
+  expect_answer(
+    """
+      import csv, sys
+      with open(sys.argv[1]) as f:
+          rows = list(csv.DictReader(f))
+      limits = \{"A": \{"max": 0}, "B": \{"max": 0}}
+      average = sum(float(r["temp"]) for r in rows) / len(rows)
+      pairs = sorted(limits.items())
+      ordered = dict(pairs)
+      for s in ordered.values():
+          s["max"] = average
+      print(sum(1 for r in rows if float(r["temp"]) > limits[r["site"]]["max"]))
+
+      """,
+    """
+      The script loads `rows` on line 3, and has 3 scans of it. The rewrite streams it in 2 passes.
+
+      Pass 1 is needed for the calculations that don't have to wait for others.
+        line 5    sum             `sum(float(r["temp"]) for r in rows)`
+        line 5    count           `len(rows)`
+
+      Pass 2 is needed because the count on line 10 depends on `limits`, which line 9 sets or may change. That line can't be run early, and pass 1 can't wait, since the sum on line 5 comes first.
+        line 10   count           `sum(1 for r in rows if float(r["temp"]) > limits[r["site"]][ ...`
+
+      """,
+  )
+}

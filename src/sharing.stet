@@ -3,6 +3,8 @@
 //
 // A holder's depth is the number of collections between it and the object. If `r` is the object,
 // `[r]` has depth 1. The order of the statements is ignored, which errs on the side of sharing.
+part unseen
+
 import ./control
 import ./library { Behavior }
 import ./python
@@ -10,14 +12,15 @@ import ./tree { Id, Tree, Var }
 
 pub type Holder =
   | variable(Var)
-  | loop_item(Id)  // A for loop's variable, inside that loop. Scripts reuse such names freely.
-  | returned_by(Id)
+  | loop_item(Id)    // A for loop's variable, inside that loop. Scripts reuse such names freely.
+  | returned_by(Id)  // A function, or a call of a method whose receiver may be anything.
   // These stand for sorts of object, so that the same search finds which variables may hold one.
   | iterator
   | defaultdict
   | collection
   | parsed    // JSON or a command line, any part of which may be a collection.
   | instance  // Of one of the script's own classes.
+  | fields    // A dataclass or the like, which has no methods.
   | outside   // Whatever unrecognized code returns or can reach.
 
 pub fn Holder.is_sort(self) -> Bool { self is not :variable(_) | :loop_item(_) | :returned_by(_) }
@@ -102,6 +105,8 @@ pub fn shares(tree: Tree, id: Id) -> List<Share> {
     :dict | :dict_comprehension =>
       collected(shares_of(tree, id, :value) + items(shares_of(tree, id, :iterable)))
     :generator => streamed(shares_of(tree, id, :value))
+    :call if library.called(tree, id) is :method(_, _) =>
+      shares_of_call(tree, id) + only(:returned_by(id))
     :call => shares_of_call(tree, id)
     :other if tree.text(id).starts_with("await") => shares_of(tree, id, :value)
     else => []
@@ -179,7 +184,7 @@ fn shares_of_call(tree: Tree, call: Id) -> List<Share> {
       else => []
     }
     :own(function) => only(:returned_by(function))
-    :record_class => wrapped(shares_of_arguments(tree, call))
+    :record_class => wrapped(shares_of_arguments(tree, call)) + only(:fields)
     :unknown => only(:outside) + if names_class(tree, call) { only(:instance) } else { [] }
   }
 }
@@ -272,7 +277,9 @@ pub fn all_flows(tree: Tree) -> List<Flow> {
   finder.flows
 }
 
-type Finder { tree: read Tree, flows: List<Flow> = [], stores: List<(Id, List<Share>)> = [] }
+type Finder { tree: read Tree, flows: List<Flow> = [], stores: List<Store> = [] }
+
+data Store { at: Id, places: List<Share>, value: List<Share> }
 
 fn Finder.add(edit self, at: Id, to: Holder, value: [Share]) {
   for from in value { @flows.push(Flow { at, to, from }) }
@@ -373,19 +380,21 @@ fn outlives_its_loop(tree: Tree, target: Id) -> Bool {
 }
 
 fn Finder.store(edit self, container: Id, value: [Share]) {
-  if not value.is_empty() { @stores.push((container, copy value)) }
+  if not value.is_empty() {
+    @stores.push(Store { at: container, places: shares(@tree, container), value })
+  }
 }
 
 // What's stored in an object is in it under all its names, including those that it had earlier.
 fn Finder.add_stores(edit self) {
   var sources = Map<Holder, List<Share>>()
   for flow in @flows { sources.get_or_insert(flow.to, []).push(flow.from) }
-  for (container, value) in copy @stores {
-    var pending = shares(@tree, container).filter(share => share.up == 0)
+  for Store { at, places, value } in copy @stores {
+    var pending = places.filter(share => share.up == 0)
     var seen = Set<(Holder, Bool)>()
     while pending.pop() is some(place) {
       if place.holder.is_sort() or not seen.add((place.holder, place.is_guess)) { continue }
-      @add(container, place.holder, value.map(from => Share {
+      @add(at, place.holder, value.map(from => Share {
         ..from,
         up: from.up + place.down + 1,
         is_guess: from.is_guess or place.is_guess,

@@ -88,6 +88,9 @@ for making in [
     "class Box: inner = {'max': 0}\nchanged = Box().inner\nread = Box.inner",
 ]:
     expect_same(f"{START}{making}\nLOAD\n{AVERAGE}\nchanged['max'] = average\nprint(sum(r['temp'] > read['max'] for r in rows))")
+BOX = "class Box:\n    inner = {'max': 0}\n    def find(self): return self.inner\n    def set(self, n): self.inner['max'] = n\nbox = Box()"
+for reading in "Box.inner", "box.find()":
+    expect_same(f"{BOX}\nread = {reading}\nLOAD\n{AVERAGE}\nbox.set(average)\nprint(sum(r['temp'] > read['max'] for r in rows))")
 expect_same(f"{START}@dataclasses.dataclass\nclass Limit: top: int\nlimit = Limit(0)\nsame = random.choice([limit])\n"
             f"LOAD\n{AVERAGE}\nsame.top = average\nprint(sum(r['temp'] > limit.top for r in rows))")
 
