@@ -20,6 +20,7 @@
 14. Calls never get mixed up: each one returns, prints and raises what it did in the original, from its own arguments.
 15. Every reading gives the records that the original loaded, or the script is refused.
 16. No file is moved earlier, or more often, than in the original.
+17. A change that the script's own line makes to a record never gives a wrong report, within what README.md assumes.
 
 ## Other rules
 - A script that can't do without its list, as when it sorts the list in place or changes its records, is refused. Nothing is written, and the line is named.
@@ -58,6 +59,7 @@
 - An argument of `dict`, `OrderedDict`, `defaultdict`, `update` or `|=` counts both as a mapping and as pairs, unless it's plainly one of those. A class's own collections count as given to unrecognized code.
 - `+=` and the like on a part of some JSON, or on an option, may count as changing a collection. A property or an operator of the script's own classes counts as a call.
 - If `+=`, `-=`, `*=`, `|=`, `&=` or `^=` is about to be done to a list, a dict or a set that's in a record or in a filter's item, the script stops, even if no later scan would see it. Adding an empty list doesn't count, and nor does finishing a record while it's loaded.
+- If one of the script's own lines is about to change a record, or a collection in one, that has come back through unrecognized code or a route that's only guessed at, the script stops, even if no later scan would see it. If the records hold the header itself, a later change to that is refused.
 - A whole record is an item of the load, unless that's plainly one field, or a dict or the like that a filter makes. So is a copy of one, a line that's stripped, split or parsed, anything that holds one, and what a library returns when it's given one. A value that a scan builds field by field isn't, and records that are only a dict's keys, as in a `Counter`, aren't listed.
 - Looking up a key in a `defaultdict` counts as changing it. `.get` doesn't.
 - A scan that depends on an enclosing loop's variable reads the log each time around, and so does each scan in a call that's left as it is, and each that makes a new collection. The list's length and its ends are only read once. A loop inside an `if` is only merged if the script's last scans are all in that branch, and one inside a `try` only if the load is too, unless that statement has a call that's written out.

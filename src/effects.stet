@@ -11,7 +11,8 @@ pub type Script {
   pub readonly changes: List<Change> = [],
   pub readonly settings: Settings,
   implicit_methods: List<Id>,
-  given_away: List<Share> = [],  // What's passed to unrecognized code.
+  has_dataclass_keys: Bool,                   // Whether a dataclass can be both hashed and changed.
+  pub readonly given_away: List<Share> = [],  // What's passed to unrecognized code.
   iterators: Sort,
   defaultdicts: Sort,
   collections: Sort,
@@ -53,6 +54,9 @@ pub fn Script.new(take tree: Tree) -> Script {
     instances: Sort.of(flows, :instance),
     with_fields: Sort.of(flows, :fields),
     settings: Settings.of(tree),
+    has_dataclass_keys: tree.nodes.any(
+      node => node.kind == :keyword and node.name is "eq" | "unsafe_hash"
+    ),
     implicit_methods: tree.all(tree.region(0), :function).filter(id => is_implicit(tree, id)),
     tree,
     flows,
@@ -70,9 +74,10 @@ pub fn Script.new(take tree: Tree) -> Script {
     .map(share => Share { holder: share.holder, down: share.down })
     .filter(place => script.may_hold_changeable([place]))
   script.handed_back = sharing.handed_back(script.tree, script.flows, exposed)
-  for edit change in script.changes {
-    change.may_be_handed_back = script.handed_back.may_be(change.object)
-  }
+  script.changes = script.changes.map(change => Change {
+    ..change,
+    may_be_handed_back: script.may_be_handed_back(change.subject),
+  })
 
   script
 }
@@ -87,6 +92,7 @@ fn Script.given_away_at(self, id: Id) -> List<Share> {
   left = match tree.kind(id) {
     :function | :lambda if sharing.escapes(tree, id) => [Share { holder: :returned_by(id) }]
     :assign if @stores_outside(id) => sharing.shares(tree, tree.part(id, :value))
+    :call if tree.kind(tree.parent(id)) == :raise => sharing.shares_of_arguments(tree, id)
     else => List<Share>()
   }
 
@@ -132,6 +138,30 @@ pub fn Script.may_be_iterator(self, id: Id) -> Bool { @iterators.may_be(sharing.
 
 pub fn Script.may_hold_iterator(self, value: [Share]) -> Bool { @iterators.may_hold(value) }
 pub fn Script.may_be_outside(self, id: Id) -> Bool { @outside.may_be(sharing.shares(@tree, id)) }
+
+// Says whether an object that's about to be changed may have come back from unrecognized code.
+pub fn Script.may_be_handed_back(self, id: Id) -> Bool {
+  tree = @tree
+  if @handed_back.may_be(sharing.shares(tree, id)) { return true }
+
+  // A class isn't followed to its objects, nor a dict to its keys.
+  owner: Id = if tree.kind(id) == :attribute { id + 1 } else { id }
+  around = tree.parent(owner)
+  if tree.kind(around) is not :attribute | :store_part
+      or tree.child(around, :key) is not none
+      or library.changes_receiver(tree.name(around)) {
+    return false
+  }
+
+  object = sharing.shares(tree, owner)
+  @has_dataclass_keys or not (@with_fields.may_be(object) or @parsed.may_be(object))
+}
+
+// Says whether an object may be given away as a dict's key, or to one of the script's operators.
+pub fn Script.may_give_away_unseen(self) -> Bool {
+  @has_dataclass_keys
+    or @implicit_methods.any(method => @tree.children_as(method, :argument).size > 1)
+}
 
 // Looping over an iterator uses it up, and unrecognized code may have returned one.
 fn Script.is_consumed(self, id: Id) -> Bool {
@@ -459,6 +489,7 @@ pub fn Script.watch(self, name: Id, skipped: Region? = none) -> Watch {
 
   // Unrecognized code can change what it was given, and can call the script's functions.
   may_be_handed_back = @handed_back.may_hold([Share { holder }])
+    or (@has_dataclass_keys and @with_fields.may_hold([Share { holder }]))
   is_exposed = origins.has(:outside)
     or is_changed_from_afar
     or aliases.may_hold(@given_away)

@@ -171,6 +171,19 @@ class _Owned:
         return _Owned.check_sort(target, operand) if _py.id(target) in _Owned.known else operand
 
     @_py.staticmethod
+    def check_object(target):
+        """Comes before an assignment to a part of what may be one of them."""
+        changed = target.maps[0] if _py.type(target) is _collections.ChainMap else target
+        if _py.id(changed) in _Owned.known and not _py.isinstance(changed, _py.tuple):
+            _Calculation.fail("a record was changed, and later passes wouldn't see that")
+        return target
+
+    @_py.staticmethod
+    def check_receiver(target):
+        """Comes before an `append` or the like, which may also be the name of a dataclass's field."""
+        return target if _py.hasattr(_py.type(target), "__dataclass_fields__") else _Owned.check_object(target)
+
+    @_py.staticmethod
     def add(values):
         known, plain, kind = _Owned.known, _Owned.PLAIN, _py.type
         if _py.len(known) > _Owned.room:

@@ -243,6 +243,24 @@ pub fn is_appending(tree: Tree, call: Id) -> Bool {
     and tree.name(tree.part(call, :callee)) is "append" | "appendleft" | "extend" | "insert"
 }
 
+// These methods of Python's collections change them too, but count as unrecognized code.
+const rarer_changes = "__delattr__ __delitem__ __iadd__ __ior__ __setattr__ __setitem__ difference_update extendleft intersection_update move_to_end rotate symmetric_difference_update"
+
+pub fn changes_receiver(method: Str) -> Bool {
+  methods.get(method) is some(:stores | :stores_items | :rearranges)
+    or rarer_changes.words().has(method)
+}
+
+// Recognizes the likes of `setattr(x, …)` and `dict.update(x, …)`.
+pub fn changes_argument(tree: Tree, call: Id) -> Bool {
+  name = tree.called_name(call)
+  name is "setattr" | "delattr" | "operator.setitem" | "operator.delitem" | "operator.iadd"
+      | "operator.ior"
+    or (tree.kind(call + 1) == :attribute
+      and changes_receiver(tree.name(call + 1))
+      and is_class(tree, call + 2))
+}
+
 // Recognizes a method that changes its receiver, such as `xs.append`, where it isn't called.
 pub fn is_handed_on(tree: Tree, id: Id) -> Bool {
   tree.kind(id) == :attribute

@@ -7,7 +7,7 @@ import ./effects { Effects, Script }
 import ./enclosing
 import ./inlining
 import ./library
-import ./sharing { Reach }
+import ./sharing { Holder, Reach, Share, Sort }
 import ./streams
 import ./tree { Id, Region, Tree, Var }
 import ./uses
@@ -355,6 +355,7 @@ pub fn Load.check(self, script: Script, block: Block) {
   @check_calls(tree, block, done.called_inputs)
   @check_nothing_is_left_behind(tree, block)
   @check_inputs_stay(script, block, done.called_inputs)
+  @check_shared_values(script, block)
   @check_memory(script, done.regions)
 }
 

@@ -189,3 +189,24 @@ fn Load.check_calls(self, tree: Tree, block: Block, called_inputs: [Id]) {
     )
   }
 }
+
+// If the records hold the header itself, each reading's have their own, and would miss a change to
+// the script's.
+fn Load.check_shared_values(self, script: Script, block: Block) {
+  tree = script.tree
+  later = block.steps[@filling.step + 1..].flat_map(step => copy step.effects.changes)
+  for variable in @prepared(tree, block).filter(each => not @readers.has(each)) {
+    holders = [Holder.variable(variable)]
+    records = [Share { holder: :variable(@filling.list) }]
+    if not Sort.exactly(script.flows, holders, depth: 0).may_hold(records) { continue }
+    aliases =
+      Reach.of(script.flows.filter(flow => flow.to != records[0].holder), holders, :included)
+    change = later.first_where(each => each.manner == :writes and aliases.may_be(each.object))
+      else continue
+    fail obstacle(
+      tree,
+      change.at,
+      "{tree.quote(change.at)} may change {tree.quote_variable(variable)}, which is a part of the records",
+    )
+  }
+}

@@ -13,7 +13,7 @@ import ./tree { Id, Tree, Var }
 pub type Holder =
   | variable(Var)
   | loop_item(Id)    // A for loop's variable, inside that loop. Scripts reuse such names freely.
-  | returned_by(Id)  // A function, or a call of a method whose receiver may be anything.
+  | returned_by(Id)  // A function, a `yield` or a method's call.
   // These stand for sorts of object, so that the same search finds which variables may hold one.
   | iterator
   | defaultdict
@@ -108,6 +108,7 @@ pub fn shares(tree: Tree, id: Id) -> List<Share> {
     :call if library.called(tree, id) is :method(_, _) =>
       shares_of_call(tree, id) + only(:returned_by(id))
     :call => shares_of_call(tree, id)
+    :yield_value => only(:returned_by(id))
     :other if tree.text(id).starts_with("await") => shares_of(tree, id, :value)
     else => []
   }
@@ -185,6 +186,7 @@ fn shares_of_call(tree: Tree, call: Id) -> List<Share> {
     }
     :own(function) => only(:returned_by(function))
     :record_class => wrapped(shares_of_arguments(tree, call)) + only(:fields)
+    :unknown if tree.called_name(call) == "vars" => only(:outside) + shares_of_arguments(tree, call)
     :unknown => only(:outside) + if names_class(tree, call) { only(:instance) } else { [] }
   }
 }
@@ -470,11 +472,23 @@ fn Finder.pass_arguments(edit self, call: Id, function: Id) {
 }
 
 // Where objects of some sort may be. Each holder has a bit for each depth at which it may hold one.
-pub type Sort { depths: Map<Holder, u64> }
+pub type Sort { depths: Map<Holder, u64>, has_copies: Bool = true }
 
 pub fn Sort.of(flows: [Flow], holder: Holder) -> Sort {
   own = if holder == :parsed { u64.max_value() } else { 1 }
-  var sort = Sort { depths: Map.of_pairs([(holder, own)]) }, has_grown = true
+  spread(Sort { depths: Map.of_pairs([(holder, own)]) }, flows)
+}
+
+// Finds the very objects that some holders have at a depth, and not their parts or their copies.
+pub fn Sort.exactly(flows: [Flow], holders: [Holder], depth: Size) -> Sort {
+  spread(
+    Sort { depths: Map.of(holders, holder => (holder, u64(1) << depth)), has_copies: false },
+    flows,
+  )
+}
+
+fn spread(take start: Sort, flows: [Flow]) -> Sort {
+  var sort = start, has_grown = true
   while has_grown {
     has_grown = false
     for flow in flows {
@@ -493,7 +507,7 @@ fn Sort.depths_in(self, share: Share) -> u64 {
   depths = @depths.get(share.holder) else return 0
 
   // A copy has the sorts that the original has, at the same depths.
-  skipped = if share.is_copy { 1 } else { 0 }
+  skipped = if share.is_copy and @has_copies { 1 } else { 0 }
   (down, up) = (share.down - skipped, share.up - skipped)
   if down < 64 and up < 64 { (depths >> down) <<% up } else { 0 }
 }

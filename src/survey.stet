@@ -205,12 +205,12 @@ fn Survey.check_records(self, script: Script) {
     fail obstacle(tree, list, "each record has an iterator in it, so make that a list")
   }
 
-  loading_steps = @loading_steps()
   direct = script.changes.filter(
-    change => records.may_be(change.object) and not is_own_field(tree, records, change.subject)
+    change => records.may_be(change.object)
+      and not is_own_field(tree, change.subject, value => records.may_be(value))
   )
   for change in direct + @changes_to_stored_fields(script) {
-    if change.manner == :writes and not @is_only_run_by(tree, loading_steps, change.at) {
+    if change.manner == :writes and not @is_only_loading(tree, change.at) {
       reason = "{tree.quote(change.at)} may change a record, which is only possible while it's being loaded"
       fail obstacle(tree, change.at, reason)
     }
@@ -230,7 +230,8 @@ fn Survey.check_records(self, script: Script) {
   }
 }
 
-fn Survey.is_only_run_by(self, tree: Tree, steps: [Size], id: Id) -> Bool {
+pub fn Survey.is_only_loading(self, tree: Tree, id: Id) -> Bool {
+  steps = @loading_steps()
   var is_run = false
   for position, step in @block.steps {
     if not step.effects.covers(id) or tree.kind(step.statement) == :function { continue }
@@ -243,23 +244,30 @@ fn Survey.is_only_run_by(self, tree: Tree, steps: [Size], id: Id) -> Bool {
 
 // A summary such as `{"top": r, "values": []}` may hold a record in one field, and the script's own
 // list in another. This says whether `summary["values"]` is a field that's never given a record.
-fn is_own_field(tree: Tree, records: Reach, id: Id) -> Bool {
-  if tree.kind(id) is not :subscript | :store_part or records.may_be(sharing.shares(tree, id + 1)) {
+pub fn is_own_field(tree: Tree, id: Id, may_be_record: fn([Share]) -> Bool) -> Bool {
+  if tree.kind(id) is not :subscript | :store_part or may_be_record(sharing.shares(tree, id + 1)) {
     return false
   }
 
   key = tree.child(id, :key) else return false
   if tree.kind(key) != :string { return false }
 
-  var values = List<Id>()
+  var values = List<Id>(), others = List<Id>()
   for same in tree.all(tree.region(0), :string) {
-    if tree.role(same) != :key or tree.name(same) != tree.name(key) { continue }
+    if tree.name(same) != tree.name(key) { continue }
     owner = tree.parent(same)
+    if tree.name(owner + 1) == "setdefault" { others.extend(tree.children_as(owner, :argument)) }
+    if tree.role(same) != :key { continue }
     if tree.kind(owner) == :dict { values.push(tree.after(same)) }
     if tree.kind(owner) == :store_part and tree.kind(tree.parent(owner)) == :assign {
       values.push(tree.part(tree.parent(owner), :value))
     }
   }
 
-  not values.is_empty() and not values.any(value => records.may_be(sharing.shares(tree, value)))
+  for keyword in tree.all(tree.region(0), :keyword) {
+    if tree.name(keyword) == tree.name(key) { others.push(keyword + 1) }
+  }
+
+  not values.is_empty()
+    and not (values + others).any(value => may_be_record(sharing.shares(tree, value)))
 }

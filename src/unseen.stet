@@ -23,6 +23,7 @@ pub fn handed_back(tree: Tree, flows: [Flow], exposed: [Share]) -> Reach {
       }
       :class if variables_of(tree, id).any(share => exposed.has(share)) =>
         finder.add(id, :variable(tree.variable(id)), wrapped(only(:outside)))
+      :yield_value => finder.add(id, :returned_by(id), only(:outside))
       :handler if tree.child(id, :target) is some(error) => finder.assign(error, only(:outside))
       :call
         if library.called(tree, id) is :method(_, receiver)

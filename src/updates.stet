@@ -31,12 +31,13 @@ pub fn Updates.of(script: Script, survey: Survey) -> Updates {
     is_converting = survey.lists.conversions.any(step => steps[step].region.has(update))
     is_loading = survey.loading_steps().any(step => steps[step].effects.covers(update))
     may_be_edited = tree.text(target).has('\n') or lists.any(name => tree.contains(target, name))
-    is_unknown = unknown.may_be(object) and script.gives_away(parts)
+    may_be_unknown = unknown.may_be(object) or script.may_be_handed_back(target)
+    is_unknown = may_be_unknown and script.gives_away(parts)
     check: Check = if is_converting or not (parts.may_be(object) or is_unknown) {
       :unneeded
     } else if is_loading
         or may_be_edited
-        or unknown.may_be(object)
+        or may_be_unknown
         or own.any(sort => sort.may_be(object)) {
       :check_owner
     } else {
