@@ -21,6 +21,15 @@ for value in "nan", "None":
     expect_stop(f"{START}LOAD\nprint(sorted(rows, key=lambda r: sys.stdout.flush() or odd(r, 1000, {value}))[:3])",
                 "a sort met a key that's NaN")
 
+# One NaN, after the first thousand records, doesn't stop a top five whose key logs.
+check("""
+    import logging
+    def logged(r):
+        logging.debug('reading %s', r['id'])
+        return odd(r, 1500, nan)
+    print(sorted(rows, key=logged, reverse=True)[:5])
+    """, 1, is_held=True, sizes=[2500])
+
 # It stays a list if taking one item at a time would show.
 for body in [
     "print(sorted((said(r) for r in rows), key=lambda r: said(r['temp']))[:3])",
