@@ -63,7 +63,6 @@ for body in [
     "print({} in rows)",
     f"print(sorted({FUEL})[0], sorted([{FUEL}])[-1], sorted(rows[1:], key=len, reverse=True)[-5:])",
     "def show(xs): print(sorted(xs, key=len)[0])\nshow(rows)",
-    "print(sorted(rows, key=lambda r: print(r) or r['fuel'])[:5], sorted(hash(r['id']) for r in rows)[-1])",
     "def show(xs, *_): print(sorted(xs, key=len)[0])\nshow(rows)",
     "def show(xs, n): print(sorted([x['fuel'] for x in xs])[-n:])\nfor n in 1, 3: show(rows, n)",
     "for n in 0, 3: print(sorted((r['fuel'], i, r) for i, r in enumerate(rows))[:n])",
@@ -74,6 +73,8 @@ for body in [
 
 for body in [
     f"print(sorted({FUEL})[1])",
+    "print(sorted(rows, key=lambda r: print(r) or r['fuel'])[:5])",
+    "print(sorted(hash(r['id']) for r in rows)[-1])",
     f"print(sorted({FUEL})[-0:][0])",
     "def top(xs, n=None): return sorted(xs, key=len)[:n]\nprint(len(top(rows)))",
     f"print(statistics.median({FUEL}))",

@@ -31,15 +31,20 @@ def plan(source):
     return re.findall(r"^Pass \d+|^  line \d+ +\w+|^Still held", rewritten.stdout, re.M), rewritten.stdout
 
 
+def counterpart(sort):
+    """Looking in the defaultdict is an effect, so such a sort is planned like one that isn't cut."""
+    return f"sorted{sort[1]}[0:]{sort[2]}" if "d[r[" in sort[1] else "max" + sort[1].replace(", reverse=True", "")
+
+
 first, last = map(int, sys.argv[1:] or [0, 50])
 for seed in range(first, last):
     rng = random.Random(seed)
     write_log(rng.choice([40, 1100, 1100]))
     form = tangled_script(rng, LOAD, CUTS)
-    if rng.random() < 0.6 and not re.search(r"RANKED.*d\[r.*CUT", form):  # One with effects would stop, as sorted_cuts.py checks.
+    if rng.random() < 0.6:
         form = form.replace(LOAD, LOAD_WITH_NAN)
     source = form.replace("RANKED", "sorted").replace("CUT", "")
-    with_max = plan(re.sub(r"CUT(\[-?\d\]|\[.*?\]\[.*?\])|, reverse=True", "", form.replace("RANKED", "max")))
+    with_max = plan(re.sub(r"RANKED(.*?)CUT(\[-?\d\]|\[.*?\]\[.*?\])", counterpart, form))
     with_cuts = plan(source)
     old, new = run("old.py"), run("new.py")
     assert old == new, f"seed {seed}\n{source}gave\n{str(old)[-900:]}\nand then\n{str(new)[-900:]}"

@@ -3,23 +3,30 @@
 import sys
 
 sys.dont_write_bytecode = True
-from compared import expect_stop, report
-from cuts import START, check
+from compared import report
+from cuts import check
 
-# One that has effects keeps a pass to itself, and they happen once each, in their old order.
+# One that has effects stays a list, and they happen once each, in their old order.
 for arguments in [
     "rows, key=lambda r: said(r['temp'])", "rows[1:], key=lambda r: getattr(r, 'get')('temp'), reverse=said(True)",
     "enumerate(rows, 1), key=lambda p: said(-p[0])", "said(r['temp']) for r in rows",
     "(said(r) for r in rows), key=temp", "(t for r in rows if (t := temp(r)) > 70), key=abs",
     "rows, key=lambda r: said(odd(r, 999, nan))",
 ]:
-    check(f"print(len(rows), sorted({arguments})[-3:])", 2)
-check("seen = []\ndef count(r):\n    seen[:] = [r['id']]\n    return temp(r)\nprint(sorted(rows, key=count)[0], seen)", 1)
-check("fuel = collections.defaultdict(int, A=3)\nprint(sorted(fuel[r['site']] + temp(r) for r in rows)[-3:], fuel)", 1)
-check("seen = set()\ndef note(r):\n    seen.add(r['temp'] % 2)\n    return int(r['id'])\nprint(sorted(map(note, rows))[:3], seen)", 1)
-for value in "nan", "None":
-    expect_stop(f"{START}LOAD\nprint(sorted(rows, key=lambda r: sys.stdout.flush() or odd(r, 1000, {value}))[:3])",
-                "a sort met a key that's NaN")
+    check(f"print(len(rows), sorted({arguments})[-3:])", 2, is_held=True)
+check("seen = []\ndef count(r):\n    seen[:] = [r['id']]\n    return temp(r)\nprint(sorted(rows, key=count)[0], seen)", 1, is_held=True)
+check("fuel = collections.defaultdict(int, A=3)\nprint(sorted(fuel[r['site']] + temp(r) for r in rows)[-3:], fuel)", 1, is_held=True)
+check("seen = set()\ndef note(r):\n    seen.add(r['temp'] % 2)\n    return int(r['id'])\nprint(sorted(map(note, rows))[:3], seen)", 1, is_held=True)
+
+# So no key can stop it, whatever its effects are or may be, and wherever it is.
+RANKER = "class Ranker:\n    def rank(self, value): return value\n"
+for key in "sys.stdout.flush() or KEY", "getattr(KEY, 'real', None)", "Ranker().rank(KEY)", "(t := KEY)":
+    for value in "nan", "None":
+        sort = f"sorted({key} for r in rows)[:3]".replace("KEY", f"odd(r, 1000, {value})")
+        check(f"{RANKER}print({sort})", 1, is_held=True, sizes=[2100], fails=value == "None")
+    sort = f"sorted(xs, key=lambda r: {key}, reverse=True)[0]".replace("KEY", "odd(r, 1500, nan)")
+    for parameters in ["xs", "xs, *_"] * (":=" not in key):
+        check(f"{RANKER}def top({parameters}): return {sort}\nprint(top(rows))", 1, is_held=True, sizes=[2100])
 
 # One NaN, after the first thousand records, doesn't stop a top five whose key logs.
 check("""
@@ -30,7 +37,7 @@ check("""
     print(sorted(rows, key=logged, reverse=True)[:5])
     """, 1, is_held=True, sizes=[2500])
 
-# It stays a list if taking one item at a time would show.
+# Nor can it show that items and keys are made in another order, or compared in another way.
 for body in [
     "print(sorted((said(r) for r in rows), key=lambda r: said(r['temp']))[:3])",
     "print(sorted([r for r in rows], key=lambda r: said(r['temp']))[:3])",
@@ -51,9 +58,11 @@ for body in [
     check(body, 1, is_held=True)
 
 # A call that's left as it is reads the log for each sort, and the function's other calls are as they were.
-TOP = "def top(xs, n, key=temp): return sorted(xs, key=key)[:n]\n"
+TOP = "def top(xs, n): return sorted(xs, key=str)[:n]\n"
 LOW = "def low(xs, at): return sorted([odd(x, at, nan) for x in xs])[-3:]\n"
-check(TOP + "for n in 1, 2: print(top(rows, n), top(rows, n, len), top('cab', n, str))", 4)
+check(TOP + "for n in 1, 2: print(top(rows, n), top('cab', n))", 2)
+check("def top(xs, n, key=temp): return sorted(xs, key=key)[:n]\n"  # A key that's passed in may have effects.
+      "for n in 1, 2: print(top(rows, n), top(rows, n, len), top('cab', n, str))", 4, is_held=True)
 check(TOP + "def both(xs): return top(xs, 1), sorted(map(temp, xs))[0]\nfor _ in 1, 2: print(both(rows))", 4)
 check(TOP + "print(top(rows, 1), len(rows), [top(rows, n) for n in (2, None)])", 3)
 check(LOW + "for at in 5, 1500: print(low(rows, at))", 3)
