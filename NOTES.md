@@ -1,7 +1,7 @@
 # Notes
 
 ## Open questions
-- What should a sort that's cut on the spot do about a key that's NaN? Python's answer then depends on every item, so no script can give it from a few. For now rule 1 comes before rules 5 and 6: that sort holds all its items, and may read the log once more, though the explanation can't say so. If it has effects, reading again would repeat them, so the script stops. The other choice is never to stream a sort that has effects.
+None.
 
 ## Rules that must always hold
 1. The rewritten script prints what the original printed, given a log that the original could load and filter.
@@ -68,8 +68,8 @@
 - A load can set its variables by `:=` or in branches. Each reading starts with the values that they had above it, or with none.
 - A load is refused if it carries a variable over to the next time that it runs, changes a record after appending or yielding it, or puts an iterator in a record.
 - A `sorted(…)` that's cut on the spot by `[:N]`, `[-N:]`, `[0]` or `[-1]` is an extreme, even in a call that's left as it is. N is a whole number, a name, or an attribute of one. Any other cut, such as `[0:5]`, `[:n + 1]` or `[:options["top"]]`, leaves it a list. So does one that plainly takes nearly everything, such as `[-0:]`, or `[:n]` where `n` is only ever `None` or negative. If that only shows when the script runs, the sort holds its items then.
-- Such a sort also stays a list if taking one item at a time could show: if it may change N, if the code that makes its items may change them or what the key reads, if that code would run between the key's effects, or if it compares by `cmp_to_key` or the script's own `__lt__`. So it does with `*` or `**` arguments, and in a call that's left as it is if it's of a slice or in an `f"{…=}"`. A list comprehension inside it is still built if either has effects, as it is inside `max`.
-- It only drops items while its keys are sure to be in one order: numbers other than NaN, text, dates and times, paths, addresses, UUIDs, and tuples, lists and ordered dataclasses of those. At any other key, or a comparison that fails, it sorts all its items as the original did. After its first thousand items that takes another reading, or stops the script if the sort has effects.
+- Such a sort also stays a list, and is listed as held, if it has effects or may have, as when it calls unrecognized code or a key that's passed to a call that's left as it is. So it does if it compares by `cmp_to_key` or the script's own `__lt__`, if it has `*` or `**` arguments, and in a call that's left as it is if it's of a slice or in an `f"{…=}"`.
+- It only drops items while its keys are sure to be in one order: numbers other than NaN, text, dates and times, paths, addresses, UUIDs, and tuples, lists and ordered dataclasses of those. At any other key, or a comparison that fails, it sorts all its items as the original did. After its first thousand items that takes another reading. Rule 1 comes before rules 5 and 6 there, and the explanation can't say so.
 - It doesn't compare an item that it has dropped with a later one. So it may give an answer where the original failed to compare those two, as with `(temp, record)` pairs whose only ties are far apart.
 - `heapq.nlargest` and `nsmallest` may put values in another order if one is NaN and they're asked for all the values that there are.
 - A search is an `in` or a `not in`, here or in a function that's passed the list. It builds the filter's list if the loop around it may get longer with the log. `any`, `all` and `next` count too, when they're called for each record. Other scans inside a loop still read the log each time around.

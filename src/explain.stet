@@ -217,7 +217,7 @@ fn Report.memory_in_function(self, argument: Id) -> List<Text> {
   tree = @script.tree
   var notes = List<Text>()
   for use in lists.scans_in_function(@script, argument) else panic("the survey checked it") {
-    if ranking.in_function(@script, use) is not none { continue }
+    if ranking.in_function(tree, use) is not none { continue }
     on_the_way = tree.path_up(use.name).filter(id => tree.contains(use.node, id))
     built = on_the_way.first_where(id => streams.listing(tree, id) is not none)
     sort: Id? = if ranking.is_ranking(tree, use) { use.node + 1 } else { none }

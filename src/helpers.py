@@ -493,7 +493,7 @@ class _Watch:
     class State(_threading.local):
         loading = None  # The guard whose load this thread is running.
         failure = None
-        sorting = None  # In code that can be run again, which items a sort keeps: "few" at first, and then "all".
+        sorting = "few"  # Which items a sort keeps. It's "all" when one has started again.
         is_in_open = is_stopping = is_calculating = is_checking = False
 
     WHOLE, END = -1, _math.inf  # Where a change starts.
@@ -682,9 +682,6 @@ class _py_sorted:
             kept = self.ranked(first + self.take(None))
         while batch := self.take(size):
             if (kept := self.best(kept + batch, few)) is None:  # The earlier ones go first, so ties stay in order.
-                if _Watch.state.sorting is None:
-                    _Watch.stop("a sort met a key that's NaN or can't be compared, and starting it again would repeat "
-                                "its effects. Leave such items out, or give the sorted list a name before cutting it")
                 raise _py_sorted.Unordered
         return [item for _, item in kept][cut]
 

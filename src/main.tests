@@ -983,3 +983,28 @@ test "a count waits for an average that's stored through a dict of pairs" with s
       """,
   )
 }
+
+test "a cut sort whose key has effects is held" with scenarios {
+  expect_answer(
+    """
+      import csv, logging, sys
+      def temp(r):
+          logging.debug("reading %s", r["id"])
+          return float(r["temp"])
+      with open(sys.argv[1]) as f:
+          rows = list(csv.DictReader(f))
+      print(sorted(rows, key=temp, reverse=True)[:5])
+
+      """,
+    """
+      The script loads `rows` on line 6, and has 1 scan of it. The rewrite streams it in 1 pass.
+
+      Pass 1 is needed by itself, because `logging.debug("reading %s", r["id"])` on line 3 has effects that aren't recognized.
+        line 7    list            `sorted(rows, key=temp, reverse=True)`
+
+      Still held in memory:
+        line 7: `sorted(rows, key=temp, reverse=True)` keeps every item that it's given.
+
+      """,
+  )
+}

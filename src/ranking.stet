@@ -3,7 +3,6 @@
 import ./edits { Edit }
 import ./effects { Effects, Script }
 import ./lists
-import ./sharing { Reach }
 import ./tree { Id, Tree }
 import ./uses { Purpose, Use }
 
@@ -20,9 +19,7 @@ pub fn consumer(script: Script, items: Id) -> (Id, Purpose, List<Edit>)? {
 
   cut = tree.part(node, :key)
   if not is_few(tree, cut) and tree.text(cut) is not "0" | "-1" { return none }
-  done = script.effects([tree.region(call)])
-  if has_own_order(tree, done) { return none }
-  if has_effects(script, node) and not keeps_order_of_effects(script, done, items, cut) {
+  if has_effects(script, node) or has_own_order(tree, script.effects([tree.region(call)])) {
     return none
   }
 
@@ -73,76 +70,31 @@ fn has_own_order(tree: Tree, done: Effects) -> Bool {
     })
 }
 
+// A key such as NaN makes the sort start again, which would repeat any effects.
 fn has_effects(script: Script, id: Id) -> Bool {
   region = script.tree.region(id)
   script.first_effect(script.effects([region])) is not none
     or not script.tree.bound_in(region).is_empty()
 }
 
-// The original made all the items, then all their keys, and then worked out N. The stand-in starts
-// with N, and makes each key straight after its item. `done` is what the call does.
-fn keeps_order_of_effects(script: Script, done: Effects, items: Id, cut: Id) -> Bool {
-  tree = script.tree
-  call = tree.parent(items)
-  if has_effects(script, cut) or may_change_input(script, done, cut) { return false }
-  if runs_no_code(script, items) { return true }
-
-  script.effects([tree.region(call)], skipped: [tree.region(items)]).others.is_empty()
-    and not may_change_item(script, done, items)
-    and not tree.children_as(call, :other)
-      .any(keyword => has_effects(script, keyword) or may_change_input(script, done, keyword))
-}
-
-fn may_change_input(script: Script, done: Effects, reader: Id) -> Bool {
-  tree = script.tree
-  region = tree.region(reader)
-  (tree.inputs(region) + script.effects([region]).called_inputs).any(
-    name => not script.watch(name).possible_changes(tree, done).is_empty()
-  )
-}
-
-// An item that's changed after it's been made would have been ranked by its old value.
-fn may_change_item(script: Script, done: Effects, items: Id) -> Bool {
-  holders = sharing.shares(script.tree, items)
-    .map(share => share.holder)
-    .filter(holder => not holder.is_sort())
-  origins = holders.flat_map(holder => sharing.origins(script.flows, holder))
-  parts = Reach.of(script.flows, origins, :included)
-  done.changes.any(change => change.manner is :writes | :extends and parts.may_be(change.object))
-}
-
-// Recognizes the likes of `rows`, `rows[1:]` and `enumerate(rows)`.
-fn runs_no_code(script: Script, items: Id) -> Bool {
-  tree = script.tree
-  match tree.kind(items) {
-    :load | :constant => not script.may_be_iterator(items)
-    :subscript => runs_no_code(script, items + 1)
-    else => tree.called_name(items) == "enumerate"
-      and tree.children_as(items, :argument).all(argument => runs_no_code(script, argument))
-  }
-}
-
 pub fn is_ranking(tree: Tree, use: Use) -> Bool {
   use.purpose is :ranking | :extreme and tree.kind(use.node) == :subscript
 }
 
-// Returns the edits that let a sort which isn't merged start again, unless that would repeat
-// effects.
-pub fn retrying(script: Script, use: Use) -> List<Edit> {
-  tree = script.tree
-  if not is_ranking(tree, use) or has_effects(script, use.node) { return [] }
+// Returns the edits that let a sort which isn't merged start again.
+pub fn retrying(tree: Tree, use: Use) -> List<Edit> {
+  if not is_ranking(tree, use) { return [] }
   [edits.before(tree, use.node, "_py_sorted.retrying(lambda: "), edits.after(tree, use.node, ")")]
 }
 
 // Returns the edits for a sort in a function whose call is left as it is, if it can be streamed.
 // The function may have other callers, so only the log's stand-in gets the new sort, and a slice,
 // which would mean something else for their values, rules it out.
-pub fn in_function(script: Script, use: Use) -> List<Edit>? {
-  tree = script.tree
+pub fn in_function(tree: Tree, use: Use) -> List<Edit>? {
   if not is_ranking(tree, use) { return none }
   is_awkward = tree.path_up(use.name)
     .any(id => lists.is_echoed(tree, id) or (id > use.node and tree.kind(id) == :subscript))
   if is_awkward { return none }
   choice = edits.replacing(tree, use.node + 2, "_py_sorted.given({tree.name(use.name)})")
-  retrying(script, use) + [choice] + use.edits
+  retrying(tree, use) + [choice] + use.edits
 }

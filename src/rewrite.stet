@@ -85,9 +85,9 @@ fn draft(script: Script, survey: Survey, schedule: Schedule) -> Draft {
 
 // Returns the edits for a scan that isn't merged, and for each sort in the functions that it calls.
 fn edits_in_place(script: Script, use: Use) -> List<List<Edit>> {
-  inner =
-    lists.with_inner_scans(script, use)[1..].filter_map(scan => ranking.in_function(script, scan))
-  [ranking.retrying(script, use) + use.edits] + inner
+  inner = lists.with_inner_scans(script, use)[1..]
+    .filter_map(scan => ranking.in_function(script.tree, scan))
+  [ranking.retrying(script.tree, use) + use.edits] + inner
 }
 
 fn parsed(text: Str) -> Tree {

@@ -25,8 +25,8 @@ for key in "sys.stdout.flush() or KEY", "getattr(KEY, 'real', None)", "Ranker().
         sort = f"sorted({key} for r in rows)[:3]".replace("KEY", f"odd(r, 1000, {value})")
         check(f"{RANKER}print({sort})", 1, is_held=True, sizes=[2100], fails=value == "None")
     sort = f"sorted(xs, key=lambda r: {key}, reverse=True)[0]".replace("KEY", "odd(r, 1500, nan)")
-    for parameters in ["xs", "xs, *_"] * (":=" not in key):
-        check(f"{RANKER}def top({parameters}): return {sort}\nprint(top(rows))", 1, is_held=True, sizes=[2100])
+    for parameters, readings in [("xs", 1), ("xs, *_", 2)] * (":=" not in key):  # `sorted` asks a stand-in for its length.
+        check(f"{RANKER}def top({parameters}): return {sort}\nprint(top(rows))", readings, is_held=True, sizes=[2100])
 
 # One NaN, after the first thousand records, doesn't stop a top five whose key logs.
 check("""
@@ -62,7 +62,7 @@ TOP = "def top(xs, n): return sorted(xs, key=str)[:n]\n"
 LOW = "def low(xs, at): return sorted([odd(x, at, nan) for x in xs])[-3:]\n"
 check(TOP + "for n in 1, 2: print(top(rows, n), top('cab', n))", 2)
 check("def top(xs, n, key=temp): return sorted(xs, key=key)[:n]\n"  # A key that's passed in may have effects.
-      "for n in 1, 2: print(top(rows, n), top(rows, n, len), top('cab', n, str))", 4, is_held=True)
+      "for n in 1, 2: print(top(rows, n), top(rows, n, len), top('cab', n, str))", 5, is_held=True)
 check(TOP + "def both(xs): return top(xs, 1), sorted(map(temp, xs))[0]\nfor _ in 1, 2: print(both(rows))", 4)
 check(TOP + "print(top(rows, 1), len(rows), [top(rows, n) for n in (2, None)])", 3)
 check(LOW + "for at in 5, 1500: print(low(rows, at))", 3)
