@@ -108,6 +108,15 @@ for rest in "return [x for x in xs if x['temp'] > 70]", "found = []\n    for x i
     careful = f"def some(xs):\n    if not xs:\n        print('none')\n        return []\n    {rest}\n{FILTERS}"
     check(careful + "a = some(some(only(rows, 'Z')))\nrows = some(rows)\nprint(len(a), average(some(rows)))", 1)
     check(careful + "a = only(rows)\na = None\nprint(some(a), len(rows))", 1, is_held=True)
+check("""
+    def running(rows):
+        if not rows:
+            return []
+        on = [r for r in rows if r['state'] == 'on']
+        return on
+    LOAD
+    print(len(running(rows)))
+    """, 1)
 check(FILTERS + "a = only(rows)\nb = same(a)\nb.reverse()\nprint(a[:1], len(rows))", 1, is_held=True)
 check("def top(xs):\n    n = len(xs)\n    xs = sorted(xs, key=repr)\n    return xs[n // 2]\nLOAD\nprint(top(rows), top(rows[1:]))", 1, is_held=True)
 write_log(40)
