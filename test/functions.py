@@ -104,10 +104,22 @@ for body, passes in [
     ("def both(xs):\n    usual = average(xs)\n    return usual, above(xs, usual)\nusual, n = both(rows)\nprint(n, above(rows, usual + 1))", 2),
 ]:
     check(FILTERS + body, passes)
-for rest in "return [x for x in xs if x['temp'] > 70]", "found = []\n    for x in xs: found.append(x)\n    return found":
+HOT = "[x for x in xs if x['temp'] > 70]"
+for rest in [
+    f"return {HOT}", f"found = {HOT}\n    return found", f"found: list = {HOT}\n    return found", f"xs = {HOT}\n    return xs",
+    "found = []\n    for x in xs: found.append(x)\n    return found",
+]:
     careful = f"def some(xs):\n    if not xs:\n        print('none')\n        return []\n    {rest}\n{FILTERS}"
     check(careful + "a = some(some(only(rows, 'Z')))\nrows = some(rows)\nprint(len(a), average(some(rows)))", 1)
     check(careful + "a = only(rows)\na = None\nprint(some(a), len(rows))", 1, is_held=True)
+
+# The early return does make a difference if another value is returned, or the filter's name is the script's.
+for start, rest in [
+    ("pass", f"found = {HOT}\n    return other"), ("global other", f"other = {HOT}\n    return other"),
+    ("global other", "other = []\n    for x in xs: other.append(x)\n    return other"),
+]:
+    write_log(0)
+    expect_same(f"def some(xs):\n    {start}\n    if not xs: return []\n    {rest}\nother = [1]\nLOAD\nprint(len(some(rows)), len(other))")
 check("""
     def running(rows):
         if not rows:
