@@ -25,18 +25,14 @@ fn tested_list(tree: Tree, returning: Id) -> Id? {
   if not is_for_empty { return none }
 
   source = match tree.children_as(function, :body).filter(id => id > test) {
-    [last]
-      if tree.kind(last) == :return_statement
-        and tree.kind(try tree.child(last, :value)) == :list_comprehension =>
-          tree.part(tree.all_clauses(last + 1)[0], :iterable)
+    [last] if tree.kind(last) == :return_statement => try filtered_by(tree, last)
+    [making, last] if returns_list_of(tree, last, making) => try filtered_by(tree, making)
     [start, filling, last]
-      if tree.assigned(start) is some(list)
+      if returns_list_of(tree, last, start)
         and tree.text(tree.part(start, :value)) == "[]"
         and tree.kind(filling) == :for_loop
         and tree.child(filling, :orelse) is none
-        and tree.variables[list].reads.any(name => name == last + 1)
-        and tree.kind(last) == :return_statement
-        and tree.variable(test + 2) != list => tree.part(filling, :iterable)
+        and tree.assigned(start) != tree.variable(test + 2) => tree.part(filling, :iterable)
     else => return none
   }
 
@@ -45,6 +41,21 @@ fn tested_list(tree: Tree, returning: Id) -> Id? {
   } else {
     none
   }
+}
+
+// Returns the xs of `return [… for x in xs]` or `found = [… for x in xs]`.
+fn filtered_by(tree: Tree, statement: Id) -> Id? {
+  value = try tree.child(statement, :value)
+  if tree.kind(value) != :list_comprehension { return none }
+  tree.part(tree.all_clauses(value)[0], :iterable)
+}
+
+// Says whether a statement returns the variable that another sets, and that's the function's own.
+fn returns_list_of(tree: Tree, statement: Id, assignment: Id) -> Bool {
+  list = tree.variables[tree.assigned(assignment) else return false]
+  tree.kind(statement) == :return_statement
+    and list.reads.has(statement + 1)
+    and list.scope == tree.parent(statement)
 }
 
 // Says whether a value can be looped over, as None can't. `users` are the values that it's a part

@@ -1008,3 +1008,32 @@ test "a cut sort whose key has effects is held" with scenarios {
       """,
   )
 }
+
+test "a filter that's returned by name is streamed" with scenarios {
+  expect_answer(
+    """
+      import csv, sys
+      with open(sys.argv[1]) as f:
+          rows = list(csv.DictReader(f))
+      def running(rows):
+          if not rows:
+              return []
+          on = [r for r in rows if r["state"] == "on"]
+          return on
+      on = running(rows)
+      print(len(on))
+
+      """,
+    """
+      The script loads `rows` on line 3, and has 3 scans of it. The rewrite streams it in 1 pass.
+
+      Pass 1 is needed for the calculations that don't have to wait for others.
+        line 5    count           `rows` in `running(rows)` on line 9
+        line 10   count           `len(on)`
+
+      Done to each record on its way, with no pass of its own:
+        line 9: `on`
+
+      """,
+  )
+}
