@@ -57,6 +57,9 @@ for use in ["import queue\nqueue.Queue().queue.extend(rows)", "first, *rest = sa
     expect_refusal(f"LOAD\n{use}", "as a real list")
 expect_same("import os, tempfile\nrows = list(open('log.csv'))\ntempfile.TemporaryFile('w').writelines(rows)\nprint(os.linesep.join(rows))")
 
+# A field that ends in = prints its own code, so that can't be edited, though its scan needs no list.
+expect_refusal("LOAD\nprint(f'{len(rows)=}')", "line 3: `len(rows)` is printed as code by the `=` after it")
+
 # A load can append to something that has no name.
 expect_same("rows = [[].append(1) or line for line in open('log.csv')]\nprint(len(rows))")
 
