@@ -59,6 +59,13 @@ expect_same("import os, tempfile\nrows = list(open('log.csv'))\ntempfile.Tempora
 
 # A field that ends in = prints its own code, so that can't be edited, though its scan needs no list.
 expect_refusal("LOAD\nprint(f'{len(rows)=}')", "line 3: `len(rows)` is printed as code by the `=` after it")
+for scan in "len(rows)", "rows[0]", "1 + max(r['temp'] for r in rows)", "not rows", "size(rows, 1)", "rows":
+    start = "def size(xs, *_): return len(xs)\nLOAD\n"
+    for field in f"{scan}=", f" ({scan}) = !s:>9":
+        expect_refusal(f'{start}print(f"{{{field}}}")', "as a real list" if scan == "rows" else f"line 4: `{scan}` is printed as code")
+    if scan != "rows":
+        expect_same(f'{start}print(f"the value={{{scan}}}")')  # The advice works.
+expect_same("LOAD\nhot = [r for r in rows if r['temp'] > 70]\nprint(f'{len(hot)=}')", "line 4: `len(hot)` is printed as code")
 
 # A load can append to something that has no name.
 expect_same("rows = [[].append(1) or line for line in open('log.csv')]\nprint(len(rows))")
