@@ -64,6 +64,7 @@ None.
 - Looking up a key in a `defaultdict` counts as changing it. `.get` doesn't.
 - A scan that depends on an enclosing loop's variable reads the log each time around, and so does each scan in a call that's left as it is, and each that makes a new collection. The list's length and its ends are only read once. A loop inside an `if` is only merged if the script's last scans are all in that branch, and one inside a `try` only if the load is too, unless that statement has a call that's written out.
 - A scan in a generator or a lambda that's kept for later needs a real list, even if it's handed on through `enumerate` or `map`.
+- A scan in an `f"{…=}"` can't be edited, since its code is printed. It's refused if it's of the log, and holds a filter.
 - A filter's list is still built if something needs it as a list, or if its inputs may change before its last scan. Decimal's settings count as an input of any arithmetic, and the locale and the time zone of any work on dates. A script that changes one of those after its load has used it is refused.
 - A load can set its variables by `:=` or in branches. Each reading starts with the values that they had above it, or with none.
 - A load is refused if it carries a variable over to the next time that it runs, changes a record after appending or yielding it, or puts an iterator in a record.

@@ -361,6 +361,15 @@ fn needs_list(script: Script, name: Id, callers: [Id] = []) -> Obstacle {
     )
   }
 
+  if uses.use_of(script, name) is not none
+      and tree.path_up(name).first_where(id => is_echoed(tree, id)) is some(field) {
+    return obstacle(
+      tree,
+      name,
+      "{tree.quote(field)} is printed as code by the `=` after it, and the rewrite has to edit that code, so write the label out",
+    )
+  }
+
   if uses.parameter_for(tree, name) is some(parameter) {
     for inner in tree.variables[tree.variable(parameter)].reads {
       is_scan = uses.use_of(script, inner) is some(use)

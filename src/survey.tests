@@ -20,8 +20,9 @@ test "a script that can't do without its list is refused" {
   expect surveyed("rows = []") == "3: `rows` is also given a value here that can't be streamed"
   expect surveyed("def f(): return len(rows)")
     == "3: `rows` is used in the function `f`, so pass it in as an argument"
-  expect surveyed(each("f = lambda: len(rows)", "print(f'\{len(rows) = }')"))
-    == "3: `len(rows)` needs `rows` as a real list"
+  expect surveyed("f = lambda: len(rows)") == "3: `len(rows)` needs `rows` as a real list"
+  expect surveyed("print(f'\{len(rows) = }')")
+    == "3: `len(rows)` is printed as code by the `=` after it, and the rewrite has to edit that code, so write the label out"
   expect surveyed("eval('rows')") == "3: `eval('rows')` can use or set any variable"
   expect surveyed("_log = 1") == "3: the rewrite needs the name `_log` for itself"
 }
