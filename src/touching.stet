@@ -103,7 +103,12 @@ fn Suspects.of(script: Script, survey: Survey) -> Suspects {
 fn Suspects.has(self, script: Script, subject: Id) -> Bool {
   tree = script.tree
   object = sharing.shares(tree, subject)
-  if tree.library_name(subject) is not none or is_self(tree, subject) { return false }
+  if tree.library_name(subject) is not none
+      or is_self(tree, subject)
+      or is_own_attribute(tree, subject) {
+    return false
+  }
+
   if @are_given_away and script.may_be_handed_back(subject) { return true }
   if @parts is some(parts) {
     return parts.may_be(object)
@@ -119,4 +124,18 @@ fn is_self(tree: Tree, id: Id) -> Bool {
   tree.kind(id) == :load
     and tree.name(id) == "self"
     and tree.kind(tree.parent(tree.variables[tree.variable(id)].scope)) == :class
+}
+
+// Recognizes a `self.totals` that's only ever set to a new collection.
+fn is_own_attribute(tree: Tree, id: Id) -> Bool {
+  if tree.kind(id) != :attribute or not is_self(tree, id + 1) { return false }
+  settings = tree.all(tree.region(0), :store_part)
+    .filter(part => tree.name(part) == tree.name(id))
+    .map(part => tree.parent(part))
+  not settings.is_empty() and settings.all(statement => {
+    if tree.kind(statement) != :assign { return tree.kind(statement) == :update }
+    value = tree.part(statement, :value)
+    tree.kind(value) is :dict | :list | :set
+      or (tree.kind(value) == :call and library.called(tree, value) is :function(:copies | :fills))
+  })
 }

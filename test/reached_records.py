@@ -1,9 +1,10 @@
 #!/usr/bin/env python3
 """Checks that a change to a record never gives a wrong report, whatever collection or library it came through."""
 import sys
+from pathlib import Path
 
 sys.dont_write_bytecode = True
-from compared import expect_no_wrong_report, expect_same, report
+from compared import expect_no_wrong_report, expect_same, note, report
 from harness import write_log
 from routes import ROUTES, START
 
@@ -30,6 +31,7 @@ for reaching in "found = rows[1]", "found = random.choice(rows[:1])", "heap = []
         "class Marker:\n    def mark(self, x): x['id'] = ''\nMarker().mark(found)",
         "class Marker:\n    def __add__(self, x): x['id'] = ''\nMarker() + found",
         "summary = {'top': found, 'own': []}\nsummary.update(own=found)\nsummary['own'].clear()",
+        "class Marker:\n    def __init__(self): self.x = {}\n    def mark(self): self.x.clear()\nm = Marker()\nm.x = found\nm.mark()",
         "try: found.clear()\nexcept BaseException: pass",
     ]:
         expect_no_wrong_report(f"{START}{TAGGED}\n{reaching}\n{change}\nprint(sum(len(str(r)) for r in rows))")
@@ -56,5 +58,15 @@ for body in [
     "sites = Sites()\nfor r in rows: sites.note(r)\nprint(sites.n, f'{sites.all.pop()=}')",
 ]:
     expect_same(f"{START}LOAD\nfor r in rows: r['temp'] += 1\n{body}\nprint(sum(r['state'] == 'on' for r in rows))")
+
+# Looking at objects takes time, so these usual ways to keep totals aren't looked at.
+for body in [
+    GROUPS + "groups = dict(groups)\ngroups['A'].pop()",
+    "summary = {'top': rows[0], 'all': []}\nfor r in rows: summary['all'].append(dict(r).pop('id'))",
+    "class Sites:\n    def __init__(self): self.n, self.last = 0, None; self.all = {}\n"
+    "    def note(self, r):\n        self.n += 1\n        self.all[r['site']] = r\nsites = Sites()\nfor r in rows: sites.note(r)",
+]:
+    expect_same(f"LOAD\n{body}")
+    note(body, "tracks_owners=True" not in Path("new.py").read_text(), "\nis checked")
 
 report()
