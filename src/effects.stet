@@ -11,7 +11,8 @@ pub type Script {
   pub readonly changes: List<Change> = [],
   pub readonly settings: Settings,
   implicit_methods: List<Id>,
-  has_dataclass_keys: Bool,                   // Whether a dataclass can be both hashed and changed.
+  // Whether a dataclass can be both hashed and changed.
+  has_dataclass_keys: Bool,
   pub readonly given_away: List<Share> = [],  // What's passed to unrecognized code.
   iterators: Sort,
   defaultdicts: Sort,
@@ -82,6 +83,7 @@ pub fn Script.new(take tree: Tree) -> Script {
   script
 }
 
+// Returns what a node passes to unrecognized code, or leaves where that can reach it.
 fn Script.given_away_at(self, id: Id) -> List<Share> {
   tree = @tree
   if tree.kind(id) == :call and @effect_of_call(id) == :unknown { return given_to(tree, id) }
@@ -121,10 +123,12 @@ pub fn Script.is_given(self, call: Id, name: Id) -> Bool {
 
 // Says whether some code gives a name's value to unrecognized code, in a form that can be changed.
 pub fn Script.hands_over(self, code: Effects, name: Id) -> Bool {
-  given = code.regions
-    .flat_map(region => List.filled_by(region.after - region.first, n => Id(region.first + n)))
-    .flat_map(id => @given_away_at(id))
-    .filter(share => @may_hold_changeable([share]))
+  var given = List<Share>()
+  for region in code.regions {
+    for id in region.first..region.after { given.append(@given_away_at(id)) }
+  }
+
+  given.retain(share => @may_hold_changeable([share]))
   Reach.of(@flows, [sharing.holder_of(@tree, name)], :included).may_hold(given)
 }
 
@@ -487,20 +491,26 @@ pub fn Script.watch(self, name: Id, skipped: Region? = none) -> Watch {
     id => sharing.function_around(tree, id) != scope or streams.is_kept_for_later(tree, id)
   )
 
+  own = [Share { holder }]
+  may_be_handed_back =
+    @handed_back.may_hold(own) or (@has_dataclass_keys and @with_fields.may_hold(own))
+
   // Unrecognized code can change what it was given, and can call the script's functions.
-  may_be_handed_back = @handed_back.may_hold([Share { holder }])
-    or (@has_dataclass_keys and @with_fields.may_hold([Share { holder }]))
   is_exposed = origins.has(:outside)
     or is_changed_from_afar
     or aliases.may_hold(@given_away)
-    or (may_be_handed_back
-      and (origins.any(
-        each => each is :returned_by(_) and @handed_back.may_be([Share { holder: each }])
-      )
-        or @changes.any(
-          change => change.may_be_handed_back and sharing.function_around(tree, change.at) != scope
-        )))
+    or (may_be_handed_back and @may_change_handed_back(origins, scope))
   Watch { variable, aliases, is_changed_from_afar, is_exposed, may_be_handed_back }
+}
+
+// Says whether unrecognized code may change a value that it wasn't seen to be given: either it gave
+// that value in answer to a lookup, or it may run a function that changes what it hands back.
+fn Script.may_change_handed_back(self, origins: [Holder], scope: Id) -> Bool {
+  lookups = origins.filter(holder => holder is :returned_by(_)).map(holder => Share { holder })
+  @handed_back.may_be(lookups)
+    or @changes.any(
+      change => change.may_be_handed_back and sharing.function_around(@tree, change.at) != scope
+    )
 }
 
 // Returns the places in some code that set the watched variable or change its object.

@@ -169,29 +169,13 @@ fn Writer.load_edits(edit self) -> List<Edit> {
   }
 
   indent = edits.indentation(tree, statement)
-  var parameters = List<Text>(), unsetting = "", restoring = List<Text>()
-  for variable in load.kept(tree, @survey.block) {
-    name = tree.variables[variable].name
-    if tree.is_set_between(variable, 0, statement) {
-      parameters.push("{name}={name}")
-    } else {
-      parameters.push("{name}=_py_value(lambda: {name})")
-      unsetting.add("{indent}    if {name} is _py.NameError: del {name}\n")
-    }
-  }
-
-  for variable in load.copied(@script, @survey.block) {
-    name = tree.variables[variable].name
-    saved = @new_name(name)
-    parameters.push("{saved}=_Frozen(True).copy({name})")
-    restoring.push("{name} = {saved}  # The lines above the load may have changed it.")
-  }
-
-  var text = "def {reader}({parameters.join(", ")}):\n{unsetting}", inner = "{indent}    "
+  Inputs { parameters, first_lines, last_lines } = @inputs_of_load(statement)
+  var text = "def {reader}({parameters.join(", ")}):\n", inner = "{indent}    "
+  for line in first_lines { text.add("{inner}{line}\n") }
   for at in load.steps {
     step = steps[at]
     if at == load.filling.step {
-      for line in restoring { text.add("{inner}{line}\n") }
+      for line in last_lines { text.add("{inner}{line}\n") }
     }
 
     if step.region == tree.region(step.statement) {
@@ -208,6 +192,36 @@ fn Writer.load_edits(edit self) -> List<Edit> {
   copying = @copying(load.filling.step, @survey.loading_inputs(tree))
   log = "_Log({reader}, _guard{if reads_all { ", reads_all=True" } else { "" }}{copying})"
   made + [edits.replacing(tree, statement, "{text}{indent}{list} = _log = {log}")]
+}
+
+// How the load's generator gets the script's values. Its last lines come just before the filling.
+data Inputs {
+  parameters: List<Text> = [],
+  first_lines: List<Text> = [],
+  last_lines: List<Text> = [],
+}
+
+fn Writer.inputs_of_load(edit self, statement: Id) -> Inputs {
+  tree = @tree
+  var inputs = Inputs {}
+  for variable in @survey.load.kept(tree, @survey.block) {
+    name = tree.variables[variable].name
+    if tree.is_set_between(variable, 0, statement) {
+      inputs.parameters.push("{name}={name}")
+    } else {
+      inputs.parameters.push("{name}=_py_value(lambda: {name})")
+      inputs.first_lines.push("if {name} is _py.NameError: del {name}")
+    }
+  }
+
+  for variable in @survey.load.copied(@script, @survey.block) {
+    name = tree.variables[variable].name
+    saved = @new_name(name)
+    inputs.parameters.push("{saved}=_Frozen(True).copy({name})")
+    inputs.last_lines.push("{name} = {saved}  # The lines above the load may have changed it.")
+  }
+
+  inputs
 }
 
 // The function itself stays, since other code may call it.
