@@ -1,5 +1,7 @@
 # Reviews
 
+Since these were written, bugs 1 to 4 and 7 of the first review have been mended, and so have bugs 1 and 2 of the second, and the false refusal for `col` in its bug 8. So have the gaps about a cut sort that stops, `operator.setitem`, an `append` through a summary, and a method that changes `rows[0]`. The rest are open.
+
 ## 2027-01-09, of commit 91a0834
 
 I rewrote about 170 hand-written scripts, ran each before and after, and compared the output, the exit code and the files left. They covered ways to load, cut sorts, calls, shared and changed values, and saving the log back. I also measured memory on 500,000 records, and tried scripts of up to 1,000 lines, a script cut short, an empty one, and an output that's a link to the script or is on a full disk.
