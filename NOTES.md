@@ -28,7 +28,7 @@ None.
 - A function that returns a filter makes a filter. An early `return` costs no pass, unless a `while` loop has to wait for it. What a function can't do without a real list is refused at its own line.
 - A call is left as it is if a loop or a comprehension repeats it, or if its function is decorated, recursive, a generator, a method or async, or takes `*` or `**` arguments. If the script is accepted, the call's reason gives that cause.
 - A call is also left as it is if its function defines a class, or a function whose name the script may show, or keeps its variables for later while the load is in a loop, or has a `return` that a `finally`, an `except*` or an async block may undo. So is one in the third part of a chained comparison, a later item of a `with`, a handler's type or a case's guard, and one whose arguments don't fit. So are a function's calls if the script is only accepted that way, and all calls if they'd be nested too deeply for Python.
-- A function that may return one of several lists holds them, as an `if` outside one would, and is refused if one is the log itself. An `if not rows: return []` above a filter of `rows` doesn't count, whether that filter is returned directly or by name. A filter that's made in a `try` or a `with` that the load isn't in, other than a file's, is held in a function too.
+- A function that may return one of several lists holds them, as an `if` outside one would, and is refused if one is the log itself. An `if not rows: return []` doesn't count if all that follows is a list comprehension over `rows`, or a loop over it that appends, and the return of that list. Any other filter there, such as `list(filter(…))`, is held, and so is one below any other test, such as `len(rows) == 0`. A filter that's made in a `try` or a `with` that the load isn't in, other than a file's, is held in a function too.
 - No pass runs in the middle of an `if`, a `try` or such a `with` around a call. A scan that needs a value from there reads the log by itself.
 - A call that's written out shows no line of its own in a traceback. If it raises, its variables last until the script's do, so a file that it left open isn't closed yet.
 - Scans and filters are listed once for each call, with " in `CALL` on line N" for each call that leads to them, innermost first. So are lines under "Still held in memory". A returned filter is listed once, by the caller's name and line for it, or as the call if it has no name. One that's written in a call goes by its parameter's name.
