@@ -40,8 +40,9 @@ test "the new script is printed or saved" with scenarios {
 
 test "the original is never overwritten" with scenarios {
   with_tool(() => {
-    expect run_command("report.py -o ./report.py")
-      == failure(2, "./report.py is the script itself, so choose another name")
+    out = each("report.py", "./report.py")
+    expect run_command("report.py -o {out}")
+      == failure(2, "{out} is the script itself, so choose another name")
     expect read_file("report.py") == report
   })
 }
@@ -61,7 +62,22 @@ test "nothing is written for a script that can't be read or streamed" with scena
     expect run_command("sorts.py -o new.py")
       == failure(1, "sorts.py can't be streamed: line 3: `rows.sort()` needs `rows` as a real list")
     expect read_file("new.py") is none
-    expect run_command("report.py -o no/new.py").exit_code == 3
+  })
+}
+
+test "nothing is written or explained if the output's folder is missing" with scenarios {
+  with_tool(() => {
+    lost = run_command("report.py -o missing/new.py")
+    expect lost.exit_code == 3 and lost.stdout == "" and read_file("missing/new.py") is none
+  })
+}
+
+test "a script with an unclosed bracket on its last line isn't valid" with scenarios {
+  with_tool(() => {
+    write_file("report.py", "{report}print(len(rows)\n")
+    expect run_command("report.py -o new.py")
+      == failure(2, "report.py isn't valid Python: line 3: '(' was never closed")
+    expect read_file("new.py") is none
   })
 }
 

@@ -120,3 +120,29 @@ test "a load inside a try that catches a bad record is refused for that" with sc
     "line 2: `temps` is loaded inside this `try`",
   )
 }
+
+test "a load from standard input is refused" with scenarios {
+  expect_refusal(
+    """
+      import csv, sys
+      rows = list(csv.DictReader(sys.stdin))
+      print(len(rows))
+
+      """,
+    "line 2: standard input can't be read a second time",
+  )
+}
+
+test "a line that prints the log's first line above the load is refused" with scenarios {
+  expect_refusal(
+    """
+      import csv, sys
+      with open(sys.argv[1]) as f:
+          print(next(f))
+          rows = list(csv.DictReader(f))
+      print(len(rows))
+
+      """,
+    "loading is repeated for each pass, but `print(next(f))` on line 3",
+  )
+}

@@ -1,6 +1,6 @@
 // Which scans the command lets share a pass, and which it makes wait.
 import server/scenarios
-import /src/main { expect_answer }
+import /src/main { expect_answer, expect_refusal }
 
 test "a count waits for an average that's stored through a dict of pairs" with scenarios {
   expect_answer(
@@ -167,6 +167,78 @@ test "a loop that moves files by replace has a pass to itself" with scenarios {
 
       Pass 2 is needed by itself, because `Path(r["id"]).replace("done/" + r["id"])` on line 10 has effects that aren't recognized.
         line 8    loop            `for r in rows: ...`
+
+      """,
+  )
+}
+
+test "a scan whose code an f-string prints is refused" with scenarios {
+  expect_refusal(
+    """
+      import csv, sys
+      with open(sys.argv[1]) as f:
+          rows = list(csv.DictReader(f))
+      print(f"\{len(rows)=}")
+
+      """,
+    "line 4: `len(rows)` is printed as code",
+  )
+}
+
+test "a loop that hands records to a library has a pass to itself, and an assumption"
+    with scenarios {
+  expect_answer(
+    """
+      import csv, sys
+      import alerts
+      with open(sys.argv[1]) as f:
+          rows = list(csv.DictReader(f))
+      for r in rows:
+          r["temp"] = float(r["temp"])
+      print(max(r["temp"] for r in rows))
+      for r in rows:
+          alerts.send(r)
+
+      """,
+    """
+      The script loads `rows` on line 4, and has 3 scans of it. The rewrite streams it in 2 passes.
+
+      Pass 1 is needed for the calculations that don't have to wait for others.
+        line 7    extreme         `max(r["temp"] for r in rows)`
+
+      Pass 2 is needed by itself, because `alerts.send(r)` on line 9 has effects that aren't recognized.
+        line 8    loop            `for r in rows: ...`
+
+      Done to each record on its way, with no pass of its own:
+        line 5: `for r in rows: ...`
+
+      Assumed:
+        line 9: `alerts.send(r)` doesn't change the records that it's given.
+
+      """,
+  )
+}
+
+test "a count that looks up a key in a defaultdict has a pass to itself" with scenarios {
+  expect_answer(
+    """
+      import csv, sys
+      from collections import defaultdict
+      with open(sys.argv[1]) as f:
+          rows = list(csv.DictReader(f))
+      limits = defaultdict(int, A=80)
+      print(len(rows))
+      print(sum(1 for r in rows if int(r["temp"]) > limits[r["site"]]))
+
+      """,
+    """
+      The script loads `rows` on line 4, and has 2 scans of it. The rewrite streams it in 2 passes.
+
+      Pass 1 is needed for the calculations that don't have to wait for others.
+        line 6    count           `len(rows)`
+
+      Pass 2 is needed by itself, because `limits[r["site"]]` on line 7 may add a key to a defaultdict.
+        line 7    count           `sum(1 for r in rows if int(r["temp"]) > limits[r["site"]])`
 
       """,
   )
