@@ -29,6 +29,13 @@ def rewrite(source):
     return subprocess.run([os.environ["PROGRAM"], "old.py", "-o", "new.py"], capture_output=True, text=True)
 
 
+def accepted(source):
+    """Rewrites a script that mustn't be refused, and returns the explanation."""
+    rewritten = rewrite(source)
+    assert rewritten.returncode == 0, source + rewritten.stderr
+    return rewritten.stdout
+
+
 def run(name):
     """Returns a script's exit code, its output and its last complaint."""
     done = subprocess.run([sys.executable, "-S", "-W", "ignore", "-c", COUNTING, name], capture_output=True,

@@ -2,66 +2,44 @@
 """Checks that a bad record never costs a file that the original would have kept."""
 import contextlib
 import os
-import shutil
-import subprocess
 import sys
 from pathlib import Path
 
 sys.dont_write_bytecode = True
 from compared import filled, note, report
-from harness import rewrite, run, times_opened, write_log
+from folders import WORK, Folder
+from harness import accepted, run, times_opened, write_log
 
-WORK = Path("work")
 os.environ["PYTHONPATH"] = "."
 IMPORTS = "import atexit, contextlib, csv, io, mmap, os, shutil, sys\nfrom pathlib import Path\n"
 write_log(2500)
-GOOD = Path("log.csv").read_text()
-BAD = GOOD.replace(GOOD.splitlines()[2001], "2000,A,on,1.5,n/a")
-
-
-def contents():
-    return {str(path.relative_to(WORK)): path.read_bytes() for path in WORK.rglob("*")
-            if path.is_file() and path.parent.name != "__pycache__"}
-
-
-def prepare(log):
-    shutil.rmtree(WORK, ignore_errors=True)
-    (WORK / "old").mkdir(parents=True)
-    for file, text in {"log.csv": log, "first.csv": GOOD, "report.txt": "Yesterday's report\n", "old/report.txt": "Older\n",
-                       "draft.txt": "A draft\n", "empty.txt": ""}.items():
-        (WORK / file).write_text(text)
-    os.symlink("report.txt", WORK / "link.txt")
-    (WORK / "other.py").write_text("columns = ['temp']\n")
-
-
-def outcome(name, log):
-    """Returns a script's exit code, its output, its last complaint and the files that it leaves."""
-    prepare(log)
-    done = subprocess.run([sys.executable, "-S", "-W", "ignore", f"../{name}", "log.csv"], cwd=WORK,
-                          capture_output=True, text=True, timeout=60)
-    return done.returncode, done.stdout, done.stderr.splitlines()[-1:], contents()
+GOOD_LOG = Path("log.csv").read_bytes()
+BAD_LOG = GOOD_LOG.replace(GOOD_LOG.splitlines()[2001], b"2000,A,on,1.5,n/a")
+OTHERS = {"first.csv": GOOD_LOG, "report.txt": b"Yesterday's report\n", "old/report.txt": b"Older\n",
+          "draft.txt": b"A draft\n", "empty.txt": b"", "other.py": b"columns = ['temp']\n"}
+GOOD, BAD = (Folder({"log.csv": log, **OTHERS}, links={"link.txt": "report.txt"}) for log in (GOOD_LOG, BAD_LOG))
 
 
 def rewritten(body):
     source = f"{IMPORTS}{filled(body)}\n"
-    made = rewrite(source)
-    assert made.returncode == 0, source + made.stderr
+    accepted(source)
     return source
 
 
 def expect_kept(body):
     """A good log gives what it did. A bad one stops the script, and leaves each file as the original does."""
     source = rewritten(body)
-    old, new = outcome("old.py", GOOD), outcome("new.py", GOOD)
-    assert old[0] == 0, f"{source}gave {old[:3]}"
-    old_files, (code, _, complaint, files) = outcome("old.py", BAD)[3], outcome("new.py", BAD)
-    lost = [name for name in old_files if files.get(name) != old_files[name]]
-    note(source, old == new and code == 1 and not lost, f"gave {new[0]} and {new[2]}, then {code} and {complaint}, and lost {lost}")
+    old, new = GOOD.run("old.py"), GOOD.run("new.py")
+    assert old.code == 0, f"{source}gave {old[:3]}"
+    failed, stopped = BAD.run("old.py"), BAD.run("new.py")
+    lost = [name for name in failed.files if stopped.files.get(name) != failed.files[name]]
+    note(source, new.is_like(old) and stopped.code == 1 and not lost,
+         f"gave {new.code} and {new.complaints}, then {stopped.code} and {stopped.complaints}, and lost {lost}")
 
 
 def readings(body):
     source = rewritten(body)
-    prepare(GOOD)
+    GOOD.prepare()
     with contextlib.chdir(WORK):
         assert run("../new.py")[0] == 0, source
         return times_opened()
@@ -76,9 +54,9 @@ def expect_readings(start, change, count):
 def expect_no_wait(body):
     """The script's answers never reach the bad record, and nothing else looks for it."""
     source = rewritten(body)
-    (code, output, _, files), expected = outcome("new.py", BAD), outcome("old.py", GOOD)
-    files = {name: GOOD.encode() if text == BAD.encode() else text for name, text in files.items()}
-    note(source, (code, output, files) == (0, expected[1], expected[3]), f"gave {code}")
+    (code, output, _, files), expected = BAD.run("new.py"), GOOD.run("old.py")
+    files = {name: GOOD_LOG if data == BAD_LOG else data for name, data in files.items()}
+    note(source, (code, output, files) == (0, expected.output, expected.files), f"gave {code}")
 
 
 expect_kept("""
@@ -162,8 +140,8 @@ for body in [
 # A script that has had the error itself is just where the original was, unless it had done more than print.
 for scan in ["print('start')\nhottest = max(r['temp'] for r in rows)", "n = 0\nfor r in rows: print(r['id'][:n], end='')"]:
     source = rewritten(filled(f"try:\n    LOAD\n    SCAN\nexcept ValueError: {WRITE}\nelse: print(hottest)", SCAN=scan))
-    old, new = outcome("old.py", BAD), outcome("new.py", BAD)
-    note(source, (old[0], old[3]) == (new[0], new[3]), f"gave {new[0]} and {new[2]}")
+    old, new = BAD.run("old.py"), BAD.run("new.py")
+    note(source, (old.code, old.files) == (new.code, new.files), f"gave {new.code} and {new.complaints}")
 for trace, seeing in [
     ("done.append(1)", f"if done: {WRITE}"),
     ("start()", f"if done: {WRITE}"),

@@ -6,79 +6,53 @@ other random scripts, pass the first and the last seed.
 """
 import bz2
 import gzip
-import os
 import random
-import shutil
-import subprocess
 import sys
 from pathlib import Path
 from textwrap import indent
 
 sys.dont_write_bytecode = True
-from harness import rewrite, write_log
+from folders import Folder
+from harness import accepted, rewrite, write_log
 
-WORK = Path("work")
 write_log(1500)
 LOG = Path("log.csv").read_bytes()
 
 
-def prepare(log):
-    """Makes a folder with a log in several forms, and with several names for logs/a.csv."""
-    shutil.rmtree(WORK, ignore_errors=True)
-    for folder in "logs", "reports/logs":
-        (WORK / folder).mkdir(parents=True)
+def folder_with(log):
+    """Has a log in several forms, and several names for logs/a.csv."""
     files = {"logs/a.csv": log, "logs/b.csv": log, "logs/a.gz": gzip.compress(log, 1, mtime=0),
              "logs/a.bz2": bz2.compress(log, 1), "other.txt": b"other\n", "reports/logs/a.csv": b"not the log\n"}
-    for name, contents in files.items():
-        (WORK / name).write_bytes(contents)
-    os.link(WORK / "logs/a.csv", WORK / "hard.csv")
-    os.symlink("logs/a.csv", WORK / "link.csv")
-    os.symlink("logs", WORK / "linked")
+    return Folder(files, "logs/a.csv", links={"link.csv": "logs/a.csv", "linked": "logs"}, hard_links={"hard.csv": "logs/a.csv"})
 
 
-def contents():
-    return {str(path.relative_to(WORK)): path.read_bytes() for path in WORK.rglob("*") if path.is_file()}
+def run_rewritten(source, log):
+    accepted(source)
+    return folder_with(log).run("new.py")
 
 
-def outcome(name, log):
-    """Returns a script's exit code, its output, its complaints and the files that it leaves."""
-    prepare(log)
-    done = subprocess.run([sys.executable, "-S", "-W", "ignore", f"../{name}", "logs/a.csv"], cwd=WORK,
-                          capture_output=True, text=True, timeout=30)
-    return done.returncode, done.stdout, done.stderr.splitlines(), contents()
-
-
-def rewritten_outcome(source, log):
-    rewritten = rewrite(source)
-    assert rewritten.returncode == 0, source + rewritten.stderr
-    return outcome("new.py", log)
-
-
-def has_stopped(found, log):
+def has_saved_log(found, log):
     """Says whether a script stopped with one line of its own, and left the log under all its names."""
-    code, _, complaints, files = found
-    prepare(log)
-    return (code == 1 and len(complaints) == 1 and complaints[0].startswith("single-pass: ")
-            and all(files.get(name) == before for name, before in contents().items() if name != "other.txt"))
+    return (found.code == 1 and len(found.complaints) == 1 and found.complaints[0].startswith("single-pass: ")
+            and all(found.files.get(name) == before for name, before in folder_with(log).prepare().items() if name != "other.txt"))
 
 
 def is_original(found, log):
-    code, output, complaints, files = outcome("old.py", log)
-    return (found[0], found[1], found[2][-1:], found[3]) == (code, output, complaints[-1:], files)
+    return found.is_like(folder_with(log).run("old.py"))
 
 
-def expect_stop(source, log=LOG):
-    found = rewritten_outcome(source, log)
-    assert has_stopped(found, log), f"{source}\nshould have stopped, but gave {found[0]} and {found[2]}"
+def expect_log_saved(source, log=LOG):
+    found = run_rewritten(source, log)
+    assert has_saved_log(found, log), f"{source}\nshould have stopped, but gave {found.code} and {found.complaints}"
 
 
 def expect_original(source, log=LOG, code=0):
-    found = rewritten_outcome(source, log)
-    assert is_original(found, log) and found[0] == code, f"{source}\ngave {found[0]}, {found[1][-99:]!r} and {found[2]}"
+    found = run_rewritten(source, log)
+    assert is_original(found, log) and found.code == code, f"{source}\ngave {found.code}, {found.output[-99:]!r} and {found.complaints}"
 
 
 # A script that saves its log back, archives it or leaves its folder, and scans it afterwards.
-expect_stop("""import sys
+expect_log_saved("""import sys
 with open(sys.argv[1]) as f:
     lines = f.readlines()
 print(len(lines))
@@ -88,7 +62,7 @@ with open(sys.argv[1], "w") as f:
             f.write(line)
 """)
 CSV = "import csv, os, sys\nwith open(sys.argv[1]) as f:\n    rows = list(csv.DictReader(f))\n"
-expect_stop(CSV + 'os.rename(sys.argv[1], "done.csv")\nprint(len(rows))\n')
+expect_log_saved(CSV + 'os.rename(sys.argv[1], "done.csv")\nprint(len(rows))\n')
 expect_original(CSV + 'os.chdir("reports")\nprint(len(rows))\n')
 
 START = """\
@@ -124,7 +98,7 @@ for harm in [
     "for line in fileinput.input(log, inplace=True): print(line.upper())",
     "try: os.remove(log)\nexcept BaseException: print('hidden')",
 ]:
-    expect_stop(f"{START}{LOAD}{harm}\n{SCAN}")
+    expect_log_saved(f"{START}{LOAD}{harm}\n{SCAN}")
     expect_original(f"{START}{LOAD}{SCAN}{harm}\n")
 
 # These work at any time.
@@ -170,14 +144,14 @@ for load, name in [
     (SEVERAL, "logs/a.csv"),
     (SEVERAL, "logs/b.csv"),
 ]:
-    expect_stop(f"{START}{load}os.remove('{name}')\n{SCAN}")
+    expect_log_saved(f"{START}{load}os.remove('{name}')\n{SCAN}")
     expect_original(f"{START}{load}os.chdir('reports')\n{SCAN}os.remove('../{name}')\n")
     expect_original(f"{START}{load}open('{name}', 'a').write('more\\n')\n{SCAN}{SCAN}", LOG.rstrip())
 
 # The log counts from when it's opened, and so does a file that was already open for writing.
-expect_stop(f"{START}with open(log) as f:\n    os.remove(log)\n    rows = list(f)\n{SCAN}")
+expect_log_saved(f"{START}with open(log) as f:\n    os.remove(log)\n    rows = list(f)\n{SCAN}")
 expect_original(f"{START}f = open(log)\nos.chdir('reports')\nrows = list(f)\n{SCAN}")
-expect_stop(f"{START}out = open(log, 'a')\n{LOAD}out.truncate(0)\n{SCAN}")
+expect_log_saved(f"{START}out = open(log, 'a')\n{LOAD}out.truncate(0)\n{SCAN}")
 
 # The last scan can be anywhere.
 SAVE = "def save(xs):\n    with open('new', 'w') as out: out.writelines(xs)\n    os.replace('new', log)\n"
@@ -219,9 +193,9 @@ for body in [
     f"{SAVE}def report(xs):\n    save(xs)\n    print(len(xs))\nreport(rows)",
     f"try:\n    os.remove(log)\n    sys.exit()\nfinally:\n    {SCAN}",
 ]:
-    expect_stop(f"{START}{LOAD}{body}\n")
+    expect_log_saved(f"{START}{LOAD}{body}\n")
     if "(xs):" in body:
-        expect_stop(f"{START}{LOAD}{body.replace('(xs):', '(xs, *_):')}\n")
+        expect_log_saved(f"{START}{LOAD}{body.replace('(xs):', '(xs, *_):')}\n")
 
 # A scan that's kept for later would come after the last one in the text. Only a filter can be built for it.
 EACH = "(sum(n < r for r in xs) for n in '12')"
@@ -237,7 +211,7 @@ expect_original(f"{START}{LOAD}kept = enumerate(r for r in sorted(rows))\nos.rem
 
 # Threads that harm the log at once give one line, and each thread's own load is guarded by itself.
 POOL = "from concurrent.futures import ThreadPoolExecutor\npool = ThreadPoolExecutor(4)\n"
-expect_stop(f"{START}{POOL}{LOAD}list(pool.map(os.remove, [log, 'hard.csv'] * 4))\n{SCAN}")
+expect_log_saved(f"{START}{POOL}{LOAD}list(pool.map(os.remove, [log, 'hard.csv'] * 4))\n{SCAN}")
 job = indent(LOAD + "n = len(rows)\nn += sum(len(r) > n for r in rows)\nos.remove(log)\nreturn n", "    ")
 expect_original(f"{START}{POOL}def job(log):\n{job}\nprint(*pool.map(job, [log, 'logs/b.csv', 'other.txt']))\n")
 
@@ -250,16 +224,16 @@ for body in [
     f"{LOAD}ns = [int(r) for r in rows]\nprint(len(rows))\nos.remove(log)\nprint(max(ns))",
     f"{LOAD}ns = [int(r) for r in rows]\nprint(any(ns))\nos.remove(log)",
 ]:
-    expect_stop(f"{START}{body}\n", BAD)
+    expect_log_saved(f"{START}{body}\n", BAD)
     expect_original(f"{START}{body}\n", BAD[:-4])
 expect_original(f"{START}try:\n    {NUMBERS}    print(max(rows))\nexcept ValueError: os.rename(log, 'bad')\n", BAD)
 expect_original(f"{START}{LOAD}n = 0\nids = [r[n] for r in rows]\nprint(max(ids))\nn = 999\nos.remove(log)\n")
 
 # A filter that's made after the log has changed can't be tried, and might have saved what's left.
 for first_change in "os.rename(log, 'done')", "os.link(log, 'done'); os.truncate(log, 2)":
-    found = rewritten_outcome(f"{START}{LOAD}print(len(rows))\n{first_change}\nns = [int(r) for r in rows]\n"
-                              "try: os.remove('done')\nfinally: os.remove('done')\n", BAD)
-    assert found[0] == 1 and found[3]["done"].startswith(b"1\n") and "can't be checked" in found[2][0], found[:3]
+    found = run_rewritten(f"{START}{LOAD}print(len(rows))\n{first_change}\nns = [int(r) for r in rows]\n"
+                          "try: os.remove('done')\nfinally: os.remove('done')\n", BAD)
+    assert found.code == 1 and found.files["done"].startswith(b"1\n") and "can't be checked" in found.complaints[0], found[:3]
 
 
 def random_block(rng, depth, jumps):
@@ -287,5 +261,5 @@ for seed in range(first, last):
               f"def show(rows):\n{show.replace('show(rows)', 'pass').replace('both(rows)', 'pass')}\n"
               f"def both(rows):\n{both.replace('both(rows)', 'show(rows)')}\n"
               f"def main():\n{indent(LOAD, '  ')}{main}\nmain()\n")
-    found = rewritten_outcome(source, b"a\nb\n")
-    assert has_stopped(found, b"a\nb\n") or is_original(found, b"a\nb\n"), f"seed {seed}\n{source}\ngave {found[:3]}"
+    found = run_rewritten(source, b"a\nb\n")
+    assert has_saved_log(found, b"a\nb\n") or is_original(found, b"a\nb\n"), f"seed {seed}\n{source}\ngave {found[:3]}"

@@ -1,39 +1,26 @@
 #!/usr/bin/env python3
 """Checks that no file is moved earlier, or more often, than in the original."""
 import re
-import shutil
-import subprocess
 import sys
 from pathlib import Path
 
 sys.dont_write_bytecode = True
 from compared import IMPORTS, expect_refusal, expect_same, filled, note, report
-from harness import rewrite, write_log
+from folders import Folder
+from harness import accepted, write_log
 
-WORK = Path("work")
-LOG = "id,site,state,fuel,temp\n1,A,on,5,70\n2,A,off,3,90\n3,B,on,4,80\n"
-
-
-def outcome(name, answer):
-    """Returns a script's exit code, its output and the files that it leaves."""
-    shutil.rmtree(WORK, ignore_errors=True)
-    (WORK / "done").mkdir(parents=True)
-    for file, text in {"log.csv": LOG, "2": "new", "done/2": "old"}.items():
-        (WORK / file).write_text(text)
-    done = subprocess.run([sys.executable, "-S", f"../{name}"], cwd=WORK, input=answer, capture_output=True, text=True)
-    return done.returncode, done.stdout, {str(path): path.read_text() for path in WORK.rglob("*") if path.is_file()}
+FOLDER = Folder({"log.csv": b"id,site,state,fuel,temp\n1,A,on,5,70\n2,A,off,3,90\n3,B,on,4,80\n", "2": b"new", "done/2": b"old"})
 
 
 def expect_same_files(body, answers="y"):
     """Returns the explanation."""
     source = f"{IMPORTS}from pathlib import Path\n{filled(body)}\n"
-    rewritten = rewrite(source)
-    assert rewritten.returncode == 0, source + rewritten.stderr
+    explanation = accepted(source)
     for answer in answers:
-        old, new = outcome("old.py", answer), outcome("new.py", answer)
-        assert old[0] == 0, f"{source}gave {old}"
-        note(source, old == new, f"gave\n{old}\nand then\n{new}")
-    return rewritten.stdout
+        old, new = FOLDER.run("old.py", answer), FOLDER.run("new.py", answer)
+        assert old.code == 0, f"{source}gave {old}"
+        note(source, new.is_like(old), f"gave\n{old}\nand then\n{new}")
+    return explanation
 
 
 expect_same_files("""
@@ -71,7 +58,7 @@ PLACES = [
 for move in MOVES:
     for place, name in PLACES:
         body = START + place.replace("MOVE", move).replace("NAME", name)
-        explanations = expect_same_files(body, "yn"), rewrite(Path("old.py").read_text().replace("replace", "rename")).stdout
+        explanations = expect_same_files(body, "yn"), accepted(Path("old.py").read_text().replace("replace", "rename"))
         by_replace, by_rename = (re.sub("`.*?`", "", each) for each in explanations)
         note(body, by_replace == by_rename, "\n".join(explanations))
     expect_refusal(f"from pathlib import Path\n{START}rows = [(line, {move.replace('NAME', 'line')}) for line in open('log.csv')]",
