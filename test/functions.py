@@ -3,8 +3,8 @@
 import sys
 
 sys.dont_write_bytecode = True
-from compared import IMPORTS, expect_refusal, expect_same, filled, note, report
-from harness import rewrite, run, times_opened, write_log
+from compared import IMPORTS, expect_readings, expect_refusal, expect_same, filled, note, report
+from harness import rewrite, write_log
 
 FUNCTIONS = """
 def average(xs, column='temp'):
@@ -21,18 +21,7 @@ def loud(xs, word):
 
 
 def check(body, passes, is_held=False):
-    """With no records, many of the scripts fail, and have to fail in the same way."""
-    source = f"{IMPORTS}{FUNCTIONS}{filled(body)}\n"
-    rewritten = rewrite(source)
-    if rewritten.returncode != 0:
-        return note(source, False, rewritten.stderr)
-    for size in 0, 1100:
-        write_log(size)
-        old, new = run("old.py"), run("new.py")
-        note(source, old == new, f"gave\n{old}\nand then\n{new}")
-    assert old[0] == 0, f"{source}gave {old}"
-    found = times_opened() - 1, "Still held" in rewritten.stdout  # The load opens the log too.
-    note(source, found == (passes, is_held), f"took {found[0]} readings\n{rewritten.stdout}")
+    expect_readings(FUNCTIONS + filled(body), passes, is_held, sizes=(0, 1100))
 
 
 # Calls share passes with each other and with their callers, to any depth.

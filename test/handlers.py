@@ -8,13 +8,14 @@ from compared import expect_same, expect_stop, filled, report
 from harness import write_log
 
 write_log(1100)
+BAD_SITE = "a record couldn't be read or filtered: ValueError(\"invalid literal for int() with base 10: 'A'\")"
 
 expect_stop("""
     LOAD
     sites = [int(r['site']) for r in rows]
     try: print(max(sites))
     except: print('no readings')
-    """, "a record couldn't be read or filtered")
+    """, BAD_SITE)
 
 expect_same("""
     temps = []
@@ -37,11 +38,11 @@ EDIT = "subprocess.run([sys.executable, '-c', 'print(1, file=open(\"log.csv\", \
 for catcher in CATCHERS:
     for scan in ["print(max(ns))", "for n in ns: print(n)", "show(ns)", "show(ns, **{})", "print(sum(n > max(ns) for n in range(3)))"]:
         expect_stop(f"def show(xs): print(max(xs))\nLOAD\nns = [int(r['site']) for r in rows]\n{filled(catcher, BODY=scan)}",
-                    "a record couldn't be read or filtered")
+                    BAD_SITE)
     for body, complaint in [
-        ("LOAD\nfor r in rows: operator.setitem(r, 'temp', 0)", "a record was changed"),
-        ("rows = list(open(os.devnull))\nprint(len(rows))", f"{os.devnull} has to be a regular file"),
-        (f"LOAD\n{EDIT}\nprint(len(rows))", "the log changed"),
+        ("LOAD\nfor r in rows: operator.setitem(r, 'temp', 0)", "a record was changed, and later passes wouldn't see that"),
+        ("rows = list(open(os.devnull))\nprint(len(rows))", f"{os.devnull} has to be a regular file, since it's read more than once"),
+        (f"LOAD\n{EDIT}\nprint(len(rows))", "the log changed while this script was reading it: KeyError('fuel')"),
     ]:
         expect_stop(f"import operator, os, subprocess\n{filled(catcher, BODY=body)}", complaint)
         write_log(1100)

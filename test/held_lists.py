@@ -1,37 +1,26 @@
 #!/usr/bin/env python3
 """Checks that a rewritten script's memory grows with its log just when the explanation says so."""
-import subprocess
 import sys
 
 sys.dont_write_bytecode = True
-from harness import rewrite, write_log
+from harness import accepted, write_log
+from memory import peak_bytes
 
 IMPORTS = "import collections, csv, heapq, json, math, statistics, sys\n"
 LOAD = "rows = [dict(r, fuel=float(r['fuel'])) for r in csv.DictReader(open('log.csv'))]\n"
 FUEL = "r['fuel'] for r in rows"
 
-# Small batches let a short log show it. The script's output is thrown away.
-MEASURING = IMPORTS + """
-import contextlib, contextvars, os, queue, threading, tracemalloc, weakref
-script = compile(open('new.py').read().replace('BATCH_SIZE = 1000', 'BATCH_SIZE = 50'), 'new.py', 'exec')
-sys.stdout = open(os.devnull, 'w', buffering=1)
-tracemalloc.start()
-exec(script, {})
-print(tracemalloc.get_traced_memory()[1], file=sys.stderr)
-"""
-
 
 def peak(size):
     write_log(size)
-    return int(subprocess.run([sys.executable, "-S", "-c", MEASURING], capture_output=True, check=True).stderr)
+    return peak_bytes(batch_size=50)
 
 
 def check(source, is_held):
-    rewritten = rewrite(IMPORTS + source)
-    assert rewritten.returncode == 0, source + rewritten.stderr
+    explanation = accepted(IMPORTS + source)
     growth = (peak(6000) - peak(1000)) / 5000
-    found = growth > 6, "Still held in memory" in rewritten.stdout  # A list takes 8 bytes an item.
-    assert found == (is_held, is_held), f"{source}\ntook {growth:.0f} bytes a record\n{rewritten.stdout}"
+    found = growth > 6, "Still held in memory" in explanation  # A list takes 8 bytes an item.
+    assert found == (is_held, is_held), f"{source}\ntook {growth:.0f} bytes a record\n{explanation}"
 
 
 for load in [

@@ -4,23 +4,16 @@
 What a script really keeps is seen by running it. Each record has a long field that no total uses.
 """
 import re
-import subprocess
 import sys
 from pathlib import Path
 
 sys.dont_write_bytecode = True
 from compared import IMPORTS, filled, note, report
-from harness import rewrite
+from harness import accepted
+from memory import peak_bytes
 
 SIZE, PADDING = 600, 2000
 Path("log.csv").write_text("id,site,fuel,notes\n" + "".join(f"{n},{'ABC'[n % 3]},{n / 4},{'x' * PADDING}\n" for n in range(SIZE)))
-MEASURING = IMPORTS + """
-import contextvars, copy, dataclasses, queue, threading, tracemalloc, weakref
-script = compile(open('new.py').read().replace('BATCH_SIZE = 1000', 'BATCH_SIZE = 10'), 'new.py', 'exec')
-tracemalloc.start()
-exec(script, {'__name__': '__main__'})
-print(tracemalloc.get_traced_memory()[1], file=sys.stderr)
-"""
 DICTS = "rows = list(csv.DictReader(open('log.csv')))"
 LINES = "rows = open('log.csv').readlines()"
 
@@ -30,12 +23,11 @@ def check(body, calls=""):
     marked = f"{IMPORTS}{filled(body)}\n"
     expected = [(str(marked.count("\n", 0, found.start()) + 1), found[1]) for found in re.finditer("«(.*?)»", marked)]
     source = re.sub("[«»]", "", marked)
-    rewritten = rewrite(source)
-    assert rewritten.returncode == 0, source + rewritten.stderr
-    peak = int(subprocess.run([sys.executable, "-S", "-c", MEASURING], capture_output=True, check=True).stderr)
+    explanation = accepted(source)
+    peak = peak_bytes(batch_size=10)
     assert (peak > SIZE * PADDING) == bool(expected), f"{source}took {peak} bytes"
-    listed = re.findall(r"^  line (\d+): `(.*)`" + re.escape(calls) + r" keeps a record for each distinct key\.$", rewritten.stdout, re.M)
-    note(source, listed == expected and ("Still held" in rewritten.stdout) == bool(expected), rewritten.stdout)
+    listed = re.findall(r"^  line (\d+): `(.*)`" + re.escape(calls) + r" keeps a record for each distinct key\.$", explanation, re.M)
+    note(source, listed == expected and ("Still held" in explanation) == bool(expected), explanation)
 
 
 # Each way to keep a value by key is tried with each value.

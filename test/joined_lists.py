@@ -5,24 +5,13 @@ import sys
 from pathlib import Path
 
 sys.dont_write_bytecode = True
-from compared import IMPORTS, expect_same, filled, note, report
-from harness import rewrite, run
+from compared import expect_no_wrong_report, expect_same, filled, report
 
 JSON = "rows = [json.loads(line) for line in open('log.csv')]"
 
 
 def write_log(records):
     Path("log.csv").write_text("".join(json.dumps(record) + "\n" for record in records))
-
-
-def expect_no_wrong_report(body):
-    """The new script prints what the original does, or stops with a line of its own."""
-    source = f"{IMPORTS}{filled(body, JSON=JSON)}\n"
-    rewritten, old = rewrite(source), run("old.py")
-    assert old[0] == 0 and rewritten.returncode == 0, f"{source}gave {old[2]} and {rewritten.stderr}"
-    code, output, complaint = new = run("new.py")
-    has_stopped = code == 1 and old[1].startswith(output) and "".join(complaint).startswith("single-pass: ")
-    note(source, new == old or has_stopped, f"gave {old[1][-60:]!r}, and then {code}, {output[-60:]!r} and {complaint}")
 
 
 write_log({"site": "A", "alarms": ["hot"]} for _ in range(1500))
@@ -37,7 +26,7 @@ expect_no_wrong_report("""
             alarms[r["site"]] += r["alarms"]
     print(alarms)
     print(max(len(r["alarms"]) for r in rows))
-    """)
+    """, may_refuse=False)
 
 # The sites' second records are in the same batch as their first, or only in a later one.
 def readings(sites):
@@ -93,7 +82,7 @@ for sites in 3, 1100:
         ("Site(r)", "joined[site].join(r)"),
         ("r['alarms']", "\n        try: joined[site] += r['alarms']\n        except: pass"),
     ]:
-        expect_no_wrong_report(f"{CLASSES}JSON\n{joining(first, update)}\n{SIZES}")
+        expect_no_wrong_report(f"{CLASSES}JSON\n{joining(first, update)}\n{SIZES}", may_refuse=False, JSON=JSON)
 
     # Whatever made the record, and wherever the update is.
     JOIN = joining("r['alarms']", "joined[site] += r['alarms']")
@@ -109,7 +98,7 @@ for sites in 3, 1100:
         LOADER,
         LOADER.replace("if first:", "if first and r['fuel'] < 9:") + "for r in rows: r['count'] = len(r['alarms'])",
     ]:
-        expect_no_wrong_report(f"{body}\n{SIZES}")
+        expect_no_wrong_report(f"{body}\n{SIZES}", may_refuse=False, JSON=JSON)
 
     # Numbers, texts and the script's own lists are added to as before, in one pass.
     for first, update in [

@@ -45,7 +45,7 @@ def readings(body):
         return times_opened()
 
 
-def expect_readings(start, change, count):
+def expect_more_readings(start, change, count):
     """Checks how many more times the log is read for a change to a file."""
     found = readings(f"{start}\n{change}") - readings(start)
     note(f"{start}\n{change}\n", found == count, f"took {found} more readings")
@@ -200,7 +200,7 @@ for start, count in [
     (f"{FILTERS}\nprint(len(off))\nfor i in ids: print(i)", 0),
 ]:
     for change in f"{WRITE}\nos.remove('draft.txt')\nos.remove('log.csv')", THREADS:
-        expect_readings(start, change, count)
+        expect_more_readings(start, change, count)
 
 # Nothing else waits.
 for harmless in [
@@ -214,7 +214,7 @@ for harmless in [
 ]:
     for making in f"{ROWS}\n{HOT}", SEVERAL:
         expect_no_wait(f"{making}\n{harmless}\n{FIRST}")
-        expect_readings(f"{making}\n{FIRST}", f"{harmless}\n{FIRST}", making != SEVERAL)
+        expect_more_readings(f"{making}\n{FIRST}", f"{harmless}\n{FIRST}", making != SEVERAL)
 expect_no_wait(f"{ROWS}\n{HOT}\nPath('empty.txt').write_text('new')\n{FIRST}")
 
 # A filter that's never scanned can't be checked once the log has gone, and the report is still written.

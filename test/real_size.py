@@ -4,12 +4,12 @@
 The scans are tried flat, and split into functions.
 To try a larger log, pass its number of records.
 """
-import subprocess
 import sys
 import time
 
 sys.dont_write_bytecode = True
 from harness import rewrite, write_log
+from memory import output_and_megabytes
 
 START = "import csv\nwith open('log.csv') as f:\n    rows = list(csv.DictReader(f))\n"
 SECTION = """
@@ -36,11 +36,6 @@ def print_section(records, n):
     print(fuel)
 """
 TOP_FIVE = "print(len(rows), sorted(rows, key=lambda r: float(r['temp']), reverse=True)[:5])\n"
-MEASURING = """
-import resource, runpy, sys
-runpy.run_path(sys.argv[1])
-print(resource.getrusage(resource.RUSAGE_SELF).ru_maxrss >> (20 if sys.platform == "darwin" else 10), file=sys.stderr)
-"""
 
 
 def report(sections):
@@ -54,9 +49,9 @@ def report_in_functions(sections):
 def measure(name):
     """Returns a script's output, and its peak memory in megabytes."""
     start = time.monotonic()
-    done = subprocess.run([sys.executable, "-c", MEASURING, name], capture_output=True, text=True, check=True)
-    print(f"{name}: {time.monotonic() - start:.1f} s, {int(done.stderr)} MB")
-    return done.stdout, int(done.stderr)
+    output, megabytes = output_and_megabytes(name)
+    print(f"{name}: {time.monotonic() - start:.1f} s, {megabytes} MB")
+    return output, megabytes
 
 
 write_log(int(sys.argv[1]) if sys.argv[1:] else 400_000)

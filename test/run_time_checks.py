@@ -5,7 +5,8 @@ import sys
 from pathlib import Path
 
 sys.dont_write_bytecode = True
-from harness import rewrite, run, write_log
+from compared import expect_stop, report
+from harness import accepted, rewrite, run, write_log
 
 START = "import csv, other\nrows = list(csv.DictReader(open('log.csv')))\n"
 TWO_PASSES = "n = len(rows)\nother.{}()\nprint(n, sum(1 for r in rows if n))\n"
@@ -18,25 +19,16 @@ def edit():
     subprocess.run([sys.executable, '-c', code], check=True)
 def mark(r): r['seen'] = True
 """)
-
-
-def outcome(source):
-    write_log(2500)
-    rewritten = rewrite(source)
-    assert rewritten.returncode == 0, source + rewritten.stderr
-    return run("new.py")
-
-
-def expect_stop(source, message):
-    found = outcome(source)
-    assert found == (1, "", [f"single-pass: {message}"]), (source, found)
-
+write_log(2500)
 
 # A log that's still being written is cut off at the same place in each pass.
-assert outcome(START + TWO_PASSES.format("append")) == (0, "2500 2500\n", [])
+accepted(START + TWO_PASSES.format("append"))
+assert run("new.py") == (0, "2500 2500\n", [])
+write_log(2500)
 
 # A change that another program makes can only be noticed afterwards.
 expect_stop(START + TWO_PASSES.format("edit"), "the log changed while this script was reading it")
+write_log(2500)
 
 for loop in [
     "for r in rows: other.mark(r)",
@@ -54,3 +46,5 @@ expect_stop(
 rewrite("import sys\nrows = list(open(sys.argv[1]))\nprint(len(rows))")
 piped = subprocess.run([sys.executable, "new.py", "/dev/stdin"], input="a\n", capture_output=True, text=True)
 assert piped.returncode == 1 and "has to be a regular file" in piped.stderr, piped
+
+report()

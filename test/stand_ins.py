@@ -43,7 +43,7 @@ for loading in ["rows = FILE.readlines()", "rows = FILE.read().splitlines()[1:]"
     expect_refusal(script.replace("FILE", "zipfile.ZipFile('logs.zip').open('log.csv', mode='r')"), "loading is repeated")
     expect_refusal(script.replace("FILE", "io.StringIO('a')"), "no code that loads a file")
 expect_stop(f"{START}path = zipfile.Path('logs.zip', 'log.csv')\nwith path.open() as f: rows = list(f)\nprint(len(rows))",
-            "logs.zip/log.csv has to be a regular file")
+            "logs.zip/log.csv has to be a regular file, since it's read more than once")
 
 # A record that's an iterator can only be read once, and no two readings would agree on it.
 for record in ["map(str, line)", "(c for c in line)", "{'cells': zip('ab', line)}"]:
