@@ -36,15 +36,11 @@ pub fn may_catch(tree: Tree, id: Id) -> Bool {
     or (tree.kind(id) == :with_statement and not is_with_open(tree, id))
 }
 
-pub fn is_elif(tree: Tree, id: Id) -> Bool {
-  tree.kind(id) == :if_statement and tree.text(id).starts_with("elif")
-}
-
 // Says whether a statement exits, raises or returns. `callers` are the functions that led to it.
 pub fn is_ending(tree: Tree, statement: Id, callers: [Id] = []) -> Bool {
   match tree.kind(statement) {
     :return_statement => true
-    :raise => tree.text(statement).starts_with("raise")
+    :raise => not tree.is_assert(statement)
     :if_statement => ends_by_leaving(tree, statement, :body, callers)
       and ends_by_leaving(tree, statement, :orelse, callers)
     :expression_statement if tree.kind(statement + 1) == :call =>
@@ -61,7 +57,7 @@ fn never_returns(tree: Tree, call: Id, callers: [Id]) -> Bool {
   if library.called(tree, call) is :own(function) {
     region = tree.region(function)
     return not callers.has(function)
-      and not tree.text(function).starts_with("async")
+      and not tree.is_async(function)
       and (tree.all(region, :return_statement) + tree.all(region, :yield_value)).is_empty()
       and ends_by_leaving(tree, function, :body, callers + [function])
   }
@@ -108,8 +104,7 @@ fn Step.of(script: Script, statement: Id, region: Region) -> Step {
 
 fn header(script: Script, statement: Id) -> Step {
   tree = script.tree
-  body: Id =
-    tree.child(statement, :body) else cases_with_blocks(tree, statement).first() else statement + 1
+  body: Id = tree.child(statement, :body) else tree.cases(statement).first() else statement + 1
   Step.of(script, statement, Region { first: statement, after: body })
 }
 
@@ -167,7 +162,7 @@ pub fn Block.entering_branch(self, script: Script, names: [Id]) -> Block? {
   for role in [Role.body, Role.orelse] {
     branch = tree.children_as(step.statement, role)
     if inside.all(name => branch.any(id => tree.contains(id, name)))
-        and not is_elif(tree, branch[0]) {
+        and not tree.is_elif(branch[0]) {
       return Block {
         steps: @steps[..position] + [header(script, step.statement)] + steps_of(script, branch),
       }
@@ -177,15 +172,10 @@ pub fn Block.entering_branch(self, script: Script, names: [Id]) -> Block? {
   none
 }
 
-fn cases_with_blocks(tree: Tree, statement: Id) -> List<Id> {
-  tree.children_as(statement, :other)
-    .filter(id => tree.kind(id) is :handler | :other and tree.child(id, :body) is not none)
-}
-
 // Returns the blocks of a statement such as an `if`, in the order that they're written.
 pub fn blocks_of(tree: Tree, statement: Id) -> List<List<Id>> {
   all = [tree.children_as(statement, :body)]
-    + cases_with_blocks(tree, statement).map(case => tree.children_as(case, :body))
+    + tree.cases(statement).map(case => tree.children_as(case, :body))
     + [tree.children_as(statement, :orelse), tree.children_as(statement, :finally)]
   all.filter(statements => not statements.is_empty())
 }
@@ -275,8 +265,7 @@ pub fn repeater(tree: Tree, id: Id, statement: Id) -> Id? {
     is_repeated = match tree.kind(outer) {
       :for_loop => tree.role(inner) == :body
       :while_loop | :lambda => true
-      else => tree.is_comprehension(outer)
-        and not tree.contains(tree.part(tree.all_clauses(outer)[0], :iterable), id)
+      else => tree.is_comprehension(outer) and not tree.contains(tree.first_iterable(outer), id)
     }
 
     if is_repeated { return outer }

@@ -4,12 +4,10 @@
 part empties
 
 import ./block { Block }
-import ./control
 import ./effects { Script }
 import ./library
 import ./loading { Load }
 import ./python { Kind }
-import ./sharing
 import ./streams
 import ./tree { Id, Tree, Var, Variable }
 
@@ -48,7 +46,7 @@ pub fn Calls.of(script: Script, steps: Block, load: Load, left: Set<Id>) -> Call
     start: steps.steps[load.filling.step].region.after,
     log: load.filling.binding,
     is_run_again: is_in_loop(tree, first),
-    all: [Call { at: Place { call: 0, id: 0 }, function: sharing.function_around(tree, first) }],
+    all: [Call { at: Place { call: 0, id: 0 }, function: tree.function_around(first) }],
     lists: Set.of([(Size(0), load.filling.list)]),
   }
 
@@ -60,7 +58,7 @@ pub fn Calls.of(script: Script, steps: Block, load: Load, left: Set<Id>) -> Call
 }
 
 pub fn is_in_loop(tree: Tree, statement: Id) -> Bool {
-  block.repeater(tree, statement, sharing.function_around(tree, statement)) is not none
+  block.repeater(tree, statement, tree.function_around(statement)) is not none
 }
 
 pub fn Calls.number(self, call: Size, id: Id) -> Size? {
@@ -85,7 +83,7 @@ pub fn Calls.matter(self) -> Bool {
   @all.size > 1
     or @lists.any(
       ((_, list)) => tree.variables[list].reads.any(
-        name => sharing.function_around(tree, name) != @all[0].function
+        name => tree.function_around(name) != @all[0].function
       )
     )
 }
@@ -142,7 +140,7 @@ fn Calls.visit_call(edit self, call: Size, id: Id, statement: Id) {
   tree = script.tree
   function = @function_named(call, tree.part(id, :callee)) else return
   given = matched(tree, id, function) else return
-  definer = @owner(call, sharing.function_around(tree, function))
+  definer = @owner(call, tree.function_around(function))
   arguments = given.map(((parameter, value)) => Argument {
     parameter,
     value: Place { call: if tree.contains(id, value) { call } else { definer }, id: value },
@@ -192,7 +190,7 @@ fn Calls.function_named(self, call: Size, id: Id) -> Id? {
 fn Calls.is_defined(self, place: Place, function: Id) -> Bool {
   tree = @script.tree
   var at = place
-  while sharing.function_around(tree, at.id) != sharing.function_around(tree, function) {
+  while tree.function_around(at.id) != tree.function_around(function) {
     if at.call == 0 { return true }
     at = @all[at.call].at
   }
@@ -247,7 +245,7 @@ fn matched(tree: Tree, call: Id, function: Id) -> List<(Id, Id)>? {
 
   for keyword in tree.children_as(call, :other) {
     parameter: Id =
-      try all.first_where(id => tree.name(id) == tree.name(keyword) and tree.nodes[id].origin == "")
+      try all.first_where(id => tree.name(id) == tree.name(keyword) and tree.nodes[id].detail == "")
     if pairs.any(pair => pair.0 == parameter) { return none }
     pairs.push((parameter, tree.part(keyword, :value)))
   }
@@ -275,13 +273,13 @@ pub fn objection(
   }
 
   name = tree.quote(tree.part(call, :callee))
-  if tree.text(function).starts_with("async") { return "{name} is async" }
+  if tree.is_async(function) { return "{name} is async" }
   if not own_nodes(tree, function, :yield_value).is_empty() { return "{name} is a generator" }
   if outer_names(script, function).any(id => tree.definition(id) == function) {
     return "{name} is recursive"
   }
 
-  is_spread = parameters(tree, function).any(id => tree.nodes[id].origin == "*")
+  is_spread = parameters(tree, function).any(id => tree.nodes[id].detail == "*")
     or tree.children(call).any(id => tree.kind(id) == :starred)
     or tree.keyword(call, "") is not none
   if is_spread { return "{name} takes `*` or `**` arguments" }
@@ -316,7 +314,7 @@ fn may_be_undone(tree: Tree, returning: Id, function: Id) -> Bool {
     _ if tree.role(id) == :finally => true
     :try_statement =>
       tree.children_as(id, :finally).any(last => not tree.all(tree.region(last), :jump).is_empty())
-    :other => not control.is_match(tree, id)
+    :other => true
     else => false
   })
 }
@@ -334,9 +332,8 @@ fn can_come_first(tree: Tree, id: Id) -> Bool {
   match tree.kind(outer) {
     :compare => tree.children(outer)[..2].has(id)
     :with_statement => id == outer + 1 or tree.role(id) == :body
-    :handler => tree.role(id) == :body
-    :other => control.is_match(tree, outer)
-      and (id == outer + 1 or tree.role(id) == :body or control.is_match(tree, id))
+    :handler | :case => tree.role(id) == :body
+    :other => false
     else => true
   }
 }
@@ -384,7 +381,7 @@ fn parameters(tree: Tree, function: Id) -> List<Id> {
 
 // Returns a function's nodes of some kind, apart from those of the functions inside it.
 pub fn own_nodes(tree: Tree, function: Id, kind: Kind) -> List<Id> {
-  tree.all(tree.region(function), kind).filter(id => sharing.function_around(tree, id) == function)
+  tree.all(tree.region(function), kind).filter(id => tree.function_around(id) == function)
 }
 
 // Returns the names that a function reads from outside, itself or in the functions that it calls.

@@ -88,14 +88,12 @@ fn Readings.statement_flow(self, script: Script, statement: Id) -> Flow {
         @part_flow(script, statement, :finally),
       )
     }
-    :other if is_match(tree, statement) =>
-      in_order([@evaluation(tree, statement + 1), @cases_flow(script, statement, :end(:finishes))])
+    :match_statement => in_order([
+      @evaluation(tree, tree.part(statement, :value)),
+      @cases_flow(script, statement, :end(:finishes)),
+    ])
     else => @simple_flow(script, statement)
   }
-}
-
-pub fn is_match(tree: Tree, statement: Id) -> Bool {
-  tree.kind(statement) == :other and tree.text(statement).starts_with("match")
 }
 
 fn Readings.part_flow(self, script: Script, outer: Id, part: Role) -> Flow {
@@ -132,15 +130,10 @@ fn Readings.with_flow(self, script: Script, statement: Id) -> Flow {
   inside
 }
 
-// Returns the handlers of a `try`, or the cases of a `match`.
-pub fn cases_of(tree: Tree, statement: Id) -> List<Id> {
-  tree.children_as(statement, :other).filter(id => id != statement + 1)
-}
-
 // One of the cases runs, or else `unmatched` does.
 fn Readings.cases_flow(self, script: Script, statement: Id, take unmatched: Flow) -> Flow {
   tree = script.tree
-  cases = cases_of(tree, statement)
+  cases = tree.cases(statement)
   tests = cases.flat_map(case => tree.children(case)).filter(id => tree.role(id) != :body)
   bodies = cases.map(case => @part_flow(script, case, :body))
   in_order(tests.map(id => @evaluation(tree, id)) + [one_of(unmatched, bodies)])

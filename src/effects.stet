@@ -261,8 +261,8 @@ fn Script.effect_at(self, id: Id) -> Effect? {
   tree = @tree
   match tree.kind(id) {
     :call => @effect_of_call(id)
-    :other => :unknown
-    :import_name if not library.is_known_module(tree.nodes[id].origin) => :unknown
+    :match_statement | :case | :other => :unknown
+    :import_name if not library.is_known_module(tree.nodes[id].detail) => :unknown
     :function if tree.children_as(id, :decorator).any(each => tree.text(each) != "property") =>
       :unknown
     :load | :attribute if tree.library_name(id) == "sys.stdin" => :acts
@@ -342,7 +342,7 @@ pub fn Script.effects(
 // Returns what may be done to objects once a region has run, whether or not that's in its block.
 // `whole` is the effects of the whole script.
 pub fn Script.effects_after(self, whole: Effects, region: Region) -> Effects {
-  function = sharing.function_around(@tree, region.first)
+  function = @tree.function_around(region.first)
   next_call = if function == 0 {
     List<Change>()
   } else {
@@ -414,7 +414,7 @@ fn is_implicit(tree: Tree, function: Id) -> Bool {
 // Says whether a node hands control to code outside its region.
 pub fn Script.leaves(self, id: Id, region: Region) -> Bool {
   match @tree.kind(id) {
-    :return_statement | :yield_value => not region.has(sharing.function_around(@tree, id))
+    :return_statement | :yield_value => not region.has(@tree.function_around(id))
     :jump => not @tree.path_up(id).any(inner => {
       outer = @tree.parent(inner)
       region.has(outer)
@@ -487,9 +487,8 @@ pub fn Script.watch(self, name: Id, skipped: Region? = none) -> Watch {
   scope = tree.variables[variable].scope
   places = tree.variables[variable].bindings
     + @changes.filter(change => aliases.may_be(change.object)).map(change => change.at)
-  is_changed_from_afar = places.any(
-    id => sharing.function_around(tree, id) != scope or streams.is_kept_for_later(tree, id)
-  )
+  is_changed_from_afar =
+    places.any(id => tree.function_around(id) != scope or streams.is_kept_for_later(tree, id))
 
   own = [Share { holder }]
   may_be_handed_back =
@@ -509,7 +508,7 @@ fn Script.may_change_handed_back(self, origins: [Holder], scope: Id) -> Bool {
   lookups = origins.filter(holder => holder is :returned_by(_)).map(holder => Share { holder })
   @handed_back.may_be(lookups)
     or @changes.any(
-      change => change.may_be_handed_back and sharing.function_around(@tree, change.at) != scope
+      change => change.may_be_handed_back and @tree.function_around(change.at) != scope
     )
 }
 

@@ -47,7 +47,7 @@ fn tested_list(tree: Tree, returning: Id) -> Id? {
 fn filtered_by(tree: Tree, statement: Id) -> Id? {
   value = try tree.child(statement, :value)
   if tree.kind(value) != :list_comprehension { return none }
-  tree.part(tree.all_clauses(value)[0], :iterable)
+  tree.first_iterable(value)
 }
 
 // Says whether a statement returns the variable that another sets, and that's the function's own.

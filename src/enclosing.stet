@@ -4,7 +4,6 @@
 // reading or never, and the lines below it only run if the load did.
 import ./block
 import ./python
-import ./sharing
 import ./tree { Id, Tree }
 
 const failures_to_open = [
@@ -67,7 +66,7 @@ pub fn enclosure(tree: Tree, filler: Id, scan: Id) -> (Id, Text)? {
     if outer == 0 or is_in_branch(tree, outer, tree.role(inner), scan) { break }
     if block.is_with_open(tree, outer) { continue }
     if tree.kind(outer) == :try_statement and tree.role(inner) is :body | :orelse {
-      may_return = tree.contains(sharing.function_around(tree, outer), scan)
+      may_return = tree.contains(tree.function_around(outer), scan)
       if objection_to_try(tree, outer, may_return) is some(objection) {
         return (outer, "inside this `try` but scanned outside that block, and {objection}")
       }
@@ -76,7 +75,7 @@ pub fn enclosure(tree: Tree, filler: Id, scan: Id) -> (Id, Text)? {
     }
 
     var statement = outer
-    while tree.kind(statement) == :handler or block.is_elif(tree, statement) {
+    while tree.kind(statement) == :handler or tree.is_elif(statement) {
       statement = tree.parent(statement)
     }
 

@@ -4,7 +4,6 @@
 // A calculation that's run early keeps its errors for later. But a `while` loop may never finish,
 // on just the values that such a line is there to reject.
 import ./block { Block }
-import ./control
 import ./effects { Effects, Script }
 import ./tree { Id, Region, Tree }
 
@@ -58,7 +57,7 @@ pub fn condition_above(tree: Tree, steps: Block, position: Size) -> Size? {
   statement = steps.steps[position].statement
   Size(
     try steps.steps[..position].find_last_where(
-      step => (tree.kind(step.statement) == :if_statement or control.is_match(tree, step.statement))
+      step => tree.kind(step.statement) is :if_statement | :match_statement | :case
         and tree.contains(step.statement, statement)
     )
   )
@@ -69,8 +68,8 @@ pub fn condition_in(tree: Tree, statement: Id, scan: Id) -> Id? {
   for inner in tree.path_up(scan).filter(id => id > statement) {
     outer = tree.parent(inner)
     is_decided = match tree.kind(outer) {
-      :if_statement | :choice | :while_loop | :logic => inner != outer + 1
-      :other => control.is_match(tree, outer) and inner != outer + 1
+      :if_statement | :choice | :while_loop | :logic | :match_statement | :case =>
+        inner != outer + 1
       else => tree.is_comprehension(outer)
         and tree.all_clauses(outer)
           .flat_map(clause => tree.children_as(clause, :condition))

@@ -121,7 +121,7 @@ fn may_scan_after_returning(script: Script, use: Use) -> Bool {
   tree = script.tree
   lists.with_inner_scans(script, use).any(
     inner => uses.parameter_for(tree, inner.name) is some(parameter)
-      and tree.text(tree.parent(parameter)).starts_with("async")
+      and tree.is_async(tree.parent(parameter))
   )
 }
 
@@ -186,7 +186,7 @@ fn Releaser.visit_block(
 ) -> Bool {
   tree = @script.tree
   for id in statements {
-    if scope.guarded.has(before(id)) or block.is_elif(tree, id) {
+    if scope.guarded.has(before(id)) or tree.is_elif(id) {
       @visit(scope, id, has_cleanup)
       continue
     }
@@ -206,7 +206,7 @@ fn Releaser.visit(edit self, scope: Scope, statement: Id, has_cleanup: Bool) {
   if scope.readings.loading.has(statement) { return }
   body = tree.children_as(statement, :body)
   orelse = tree.children_as(statement, :orelse)
-  cases = control.cases_of(tree, statement).map(id => tree.children_as(id, :body))
+  cases = tree.cases(statement).map(id => tree.children_as(id, :body))
   match tree.kind(statement) {
     :if_statement | :while_loop | :for_loop => {
       header = tree.child(statement, :condition) else tree.part(statement, :iterable)
@@ -227,9 +227,7 @@ fn Releaser.visit(edit self, scope: Scope, statement: Id, has_cleanup: Bool) {
 
       _ = @visit_block(scope, finally, has_cleanup)
     }
-    :other if control.is_match(tree, statement) => for case in cases {
-      _ = @visit_block(scope, case, has_cleanup)
-    }
+    :match_statement => for case in cases { _ = @visit_block(scope, case, has_cleanup) }
     :assign | :update | :expression_statement => @visit_last_scans(scope, statement)
     :return_statement | :raise => @visit_last_scans(scope, statement, has_cleanup)
     else => {}

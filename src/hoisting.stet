@@ -4,9 +4,7 @@ part of inlining
 
 fn Inliner.hoist_statement(edit self, spot: Spot, statement: Id) {
   tree = @tree
-  if tree.text(statement).starts_with("assert") and tree.kind(statement) == :raise {
-    return @write_assert(spot, statement)
-  }
+  if tree.is_assert(statement) { return @write_assert(spot, statement) }
 
   if tree.kind(statement) == :update
       and @is_busy(spot, tree.part(statement, :value))
@@ -46,13 +44,9 @@ fn Inliner.hoist(edit self, spot: Spot, id: Id) {
     :logic if may_skip_call => @write_logic(spot, id)
     :choice if may_skip_call => @write_choice(spot, id)
     :assign => @hoist_in_order(spot, tree.children_as(id, :value) + tree.children_as(id, :target))
-    _ if tree.is_comprehension(id) => @hoist(spot, first_iterable(tree, id))
+    _ if tree.is_comprehension(id) => @hoist(spot, tree.first_iterable(id))
     else => @hoist_in_order(spot, parts)
   }
-}
-
-fn first_iterable(tree: Tree, comprehension: Id) -> Id {
-  tree.part(tree.all_clauses(comprehension)[0], :iterable)
 }
 
 fn Inliner.hoist_in_order(edit self, spot: Spot, parts: [Id]) {
@@ -82,7 +76,7 @@ fn Inliner.work_out(edit self, spot: Spot, id: Id) {
     or (tree.kind(id) == :attribute
       and (tree.role(id) == :callee or tree.library_name(id) is not none))
     or (tree.kind(id) == :call and library.called(tree, id) is :function(:streams | :zips | :maps))
-  if tree.kind(id) == :generator { return @work_out(spot, first_iterable(tree, id)) }
+  if tree.kind(id) == :generator { return @work_out(spot, tree.first_iterable(id)) }
   if is_frame {
     for part in tree.children(id) { @work_out(spot, part) }
     return

@@ -9,7 +9,6 @@ import ./edits { Edit }
 import ./effects { Script }
 import ./library
 import ./python { Node }
-import ./sharing
 import ./streams
 import ./uses
 import ./tree { Duty, Id, Local, Origins, Piece, Site, Region, Tree, Var, Variable }
@@ -172,12 +171,12 @@ fn Inliner.write_compound(edit self, spot: Spot, statement: Id, is_elif: Bool = 
     @mark(:encloses)
   }
 
-  if block.is_elif(tree, statement) and not is_elif { from += "el".size }
+  if tree.is_elif(statement) and not is_elif { from += "el".size }
   for statements in block.blocks_of(tree, statement) {
     first = statements[0]
     to = from + tree.source[from..tree.nodes[first].start].trim_end_chars(ascii_set(" \t\n\\")).size
     @copy_part(spot, statement, from, to)
-    if not block.is_elif(tree, first) {
+    if not tree.is_elif(first) {
       indent = spot.indent + edits.indentation(tree, first).trim_prefix(own)
       is_loop = tree.kind(statement) is :for_loop | :while_loop and tree.role(first) == :body
       @write_branch(Spot { ..spot, indent, is_in_loop: spot.is_in_loop or is_loop }, statements)
@@ -247,7 +246,7 @@ fn has_docstring(tree: Tree, body: [Id]) -> Bool {
 fn is_set_once(tree: Tree, variable: Var) -> Bool {
   known = tree.variables[variable]
   [binding] = known.bindings else return known.bindings.is_empty()
-  sharing.function_around(tree, binding) == known.scope
+  tree.function_around(binding) == known.scope
     and not tree.path_up(binding)
       .any(id => id > known.scope and tree.kind(id) is :for_loop | :while_loop | :handler)
 }
@@ -318,7 +317,7 @@ fn Inliner.name_for(self, number: Size, argument: Argument) -> Name? {
   if tree.kind(value.id) != :load { return Name { text, is_fixed: true } }
 
   variable = tree.variable(value.id)
-  may_be_unset = tree.variables[variable].scope == sharing.function_around(tree, value.id)
+  may_be_unset = tree.variables[variable].scope == tree.function_around(value.id)
     and not tree.variables[variable].bindings.is_empty()
     and not tree.is_set_since(0, value.id)
   is_fixed = @name_at(value.call, value.id)?.is_fixed else is_set_once(tree, variable)
@@ -343,12 +342,12 @@ pub fn is_captured(tree: Tree, name: Id) -> Bool {
 fn Inliner.is_stable(self, name: Id) -> Bool {
   tree = @tree
   known = tree.variables[tree.variable(name)]
-  running = [known.scope, sharing.function_around(tree, name), @calls.all[0].function]
+  running = [known.scope, tree.function_around(name), @calls.all[0].function]
   statement: Id = tree.path_up(name).first_where(
     id => tree.role(id) is :body | :orelse | :finally and tree.kind(tree.parent(id)) != :choice
   ) else 0
   known.bindings.all(id => {
-    setter = sharing.function_around(tree, id)
+    setter = tree.function_around(id)
     tree.kind(tree.parent(id)) != :named_value
       and (running.has(setter)
         or not (may_run_unseen(tree, setter) or @script.may_run(statement, id)))
@@ -360,12 +359,12 @@ pub fn may_run_unseen(tree: Tree, function: Id, callees: [Id] = []) -> Bool {
   if function == 0 or callees.has(function) { return false }
   tree.kind(function) == :lambda
     or tree.kind(tree.parent(function)) == :class
-    or tree.text(function).starts_with("async")
+    or tree.is_async(function)
     or not tree.all(tree.region(function), :yield_value).is_empty()
     or tree.variables[tree.variable(function)].reads.any(
       name => tree.role(name) != :callee
         or streams.is_kept_for_later(tree, name)
-        or may_run_unseen(tree, sharing.function_around(tree, name), callees + [function])
+        or may_run_unseen(tree, tree.function_around(name), callees + [function])
     )
     or tree.child(function, :decorator) is not none
     or tree.variables[tree.variable(function)].bindings.size > 1

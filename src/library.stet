@@ -188,7 +188,7 @@ fn is_text_or_date(tree: Tree, id: Id) -> Bool {
 }
 
 fn imports_pathlib(tree: Tree) -> Bool {
-  tree.nodes.any(node => node.kind == :import_name and node.origin.starts_with("pathlib"))
+  tree.nodes.any(node => node.kind == :import_name and node.detail.starts_with("pathlib"))
 }
 
 fn may_have_one_item(tree: Tree, id: Id) -> Bool {
@@ -288,7 +288,7 @@ pub fn opens_to_read(tree: Tree, call: Id) -> Bool {
 pub fn is_iterated(tree: Tree, id: Id) -> Bool {
   parent = tree.parent(id)
   if tree.role(id) == :iterable or tree.kind(parent) == :starred { return true }
-  if tree.kind(parent) == :yield_value { return tree.text(parent).starts_with("yield from") }
+  if tree.kind(parent) == :yield_value { return tree.is_yield_from(parent) }
   if tree.kind(parent) == :assign and tree.role(id) == :value {
     return tree.children_as(parent, :target).all(target => tree.kind(target) is :tuple | :list)
   }

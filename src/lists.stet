@@ -6,7 +6,6 @@ import ./effects { Script }
 import ./enclosing
 import ./library
 import ./loading { Filling, Load, Obstacle, obstacle }
-import ./sharing
 import ./streams
 import ./tree { Id, Tree, Var }
 import ./uses { Use }
@@ -209,7 +208,7 @@ fn Lists.first_problem(self, script: Script, block: Block) -> (Var, Obstacle)? {
 fn Lists.cut_off(self, script: Script, block: Block, filling: Filling, name: Id) -> Obstacle? {
   tree = script.tree
   step = block.steps[filling.step]
-  around = sharing.function_around(tree, name)
+  around = tree.function_around(name)
   is_in_function =
     around != tree.variables[filling.list].scope and not tree.contains(around, step.statement)
   if is_in_function or (block.step_at(name) else -1) > filling.step { return none }
@@ -335,8 +334,8 @@ fn is_put_off(tree: Tree, id: Id, use: Use) -> Bool {
     :lambda => tree.kind(call) != :call
       or library.called(tree, call) is not :function(:picks | :copies)
       or not library.callbacks(tree, call).has(id)
-    :generator => not tree.contains(tree.part(tree.all_clauses(id)[0], :iterable), use.node)
-      and not streams.is_consumed(tree, id)
+    :generator =>
+      not tree.contains(tree.first_iterable(id), use.node) and not streams.is_consumed(tree, id)
     else => false
   }
 }
@@ -352,7 +351,7 @@ pub fn is_echoed(tree: Tree, id: Id) -> Bool {
 fn needs_list(script: Script, name: Id, callers: [Id] = []) -> Obstacle {
   tree = script.tree
   scope = tree.variables[tree.variable(name)].scope
-  function = sharing.function_around(tree, name)
+  function = tree.function_around(name)
   if function != scope and tree.kind(function) == :function {
     return obstacle(
       tree,

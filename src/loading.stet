@@ -243,7 +243,7 @@ pub fn hidden_load(script: Script, assignment: Id) -> Obstacle? {
   }
 
   (statement, why) = try enclosing.enclosure(tree, own, scan)
-  whole = Block.around(script, tree.part(sharing.function_around(tree, assignment), :body))
+  whole = Block.around(script, tree.part(tree.function_around(assignment), :body))
   _ = try load_from(script, whole, assignment, enters_any: true)
   obstacle(tree, statement, "`{list.name}` is loaded {why}")
 }
@@ -291,7 +291,7 @@ pub fn Load.is_tried(self, script: Script, block: Block) -> Bool {
 fn runs_once(tree: Tree, regions: [Region], id: Id) -> Bool {
   outer = (regions.first_where(region => region.has(id)) else panic("it's in a region")).first
   if block.repeater(tree, id, outer) is not none { return false }
-  function = sharing.function_around(tree, id)
+  function = tree.function_around(id)
   if function < outer or function == 0 { return true }
   [name] = regions
       .flat_map(region => tree.all(region, :load))
@@ -324,7 +324,7 @@ pub fn Load.kept(self, tree: Tree, block: Block) -> List<Var> {
 fn is_first_set_in(tree: Tree, variable: Var, statement: Id) -> Bool {
   known = tree.variables[variable]
   tree.contains(statement, known.bindings[0])
-    and known.bindings.all(id => sharing.function_around(tree, id) == known.scope)
+    and known.bindings.all(id => tree.function_around(id) == known.scope)
     and block.repeater(tree, statement, known.scope) is none
 }
 
@@ -386,7 +386,7 @@ pub fn check_items_are_final(script: Script, statement: Id, list: Var) {
 // Nor can one that's yielded, until its variable is given another.
 fn check_yield_is_final(script: Script, yielding: Id) {
   tree = script.tree
-  function = sharing.function_around(tree, yielding)
+  function = tree.function_around(yielding)
   held =
     sharing.shares(tree, tree.child(yielding, :value) else return).filter(share => share.down == 0)
   for name in tree.all(tree.region(yielding), :load) {

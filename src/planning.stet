@@ -1,5 +1,4 @@
 // Plans a script with its calls written out, as far as that lets it be streamed.
-import ./block
 import ./calls { Calls }
 import ./effects { Script }
 import ./inlining
@@ -77,7 +76,7 @@ fn is_too_deep(tree: Tree) -> Bool {
   var levels: List<Int> = [0], blocks: List<Int> = [0]
   for id in 1..tree.nodes.size {
     outer = tree.parent(id)
-    is_indented = tree.role(id) is :body | :orelse | :finally and not block.is_elif(tree, id)
+    is_indented = tree.role(id) is :body | :orelse | :finally and not tree.is_elif(id)
     levels.push(levels[outer] + if is_indented { 1 } else { 0 })
     blocks.push(blocks[outer] + blocks_opened(tree, id))
   }

@@ -90,7 +90,7 @@ fn uses_of(tree: Tree, variable: Var) -> List<Id> {
 // Says whether some unrecognized code may run a function or a method that uses a variable by name.
 fn may_use_unseen(tree: Tree, code: Effects, variable: Var) -> Bool {
   not code.unknown_code().is_empty() and uses_of(tree, variable).any(id => {
-    function = sharing.function_around(tree, id)
+    function = tree.function_around(id)
     function != tree.variables[variable].scope and inlining.may_run_unseen(tree, function)
   })
 }

@@ -26,7 +26,7 @@ KINDS = {
         "yield_value": "Yield YieldFrom", "list": "List", "tuple": "Tuple", "set": "Set",
         "dict": "Dict", "list_comprehension": "ListComp", "set_comprehension": "SetComp",
         "dict_comprehension": "DictComp", "generator": "GeneratorExp", "clause": "comprehension",
-        "hint": "Hint",
+        "match_statement": "Match", "case": "match_case", "hint": "Hint",
     }.items()
     for ast_class in ast_classes.split()
 }
@@ -36,11 +36,14 @@ ROLES = {
     for role, fields in {
         "body": "body", "orelse": "orelse", "finally": "finalbody",
         "target": "target targets optional_vars", "condition": "test ifs", "iterable": "iter",
-        "value": "value values elt elts left right operand context_expr", "callee": "func",
+        "value": "value values elt elts left right operand context_expr subject", "callee": "func",
         "argument": "args bases", "key": "key keys slice", "decorator": "decorator_list",
+        "pattern": "pattern",
     }.items()
     for field in fields.split()
 }
+
+KEYWORDS = {ast.AsyncFunctionDef: "async", ast.Assert: "assert", ast.Await: "await"}
 
 SKIPPED_FIELDS = {"ctx", "op", "ops", "annotation"}
 
@@ -149,8 +152,8 @@ def flatten(tree):
         node, role, parent = pending.pop()
         placed = getattr(node, "context_expr", None) or node
         line, span = (1, (0, 0)) if not rows else (rows[parent][6], rows[parent][7:])
-        kind, name, origin = describe(node)
-        rows.append([kind, role, name, origin, parent, len(rows) + 1,
+        kind, name, detail = describe(node)
+        rows.append([kind, role, name, detail, parent, len(rows) + 1,
                      getattr(placed, "lineno", line), *getattr(placed, "span", span)])
         pending.extend((child, role, len(rows) - 1) for child, role in reversed(list(children(node))))
 
@@ -160,7 +163,7 @@ def flatten(tree):
 
 
 def describe(node):
-    """Returns a node's kind, name and origin. A tuple is a node that ast doesn't have."""
+    """Returns a node's kind, name and detail. A tuple is a node that ast doesn't have."""
     if isinstance(node, tuple):
         return node
     kind = KINDS.get(type(node).__name__, Kind.other)
@@ -184,12 +187,12 @@ def describe(node):
         case ast.BinOp() | ast.BoolOp() | ast.UnaryOp() | ast.AugAssign():
             return kind, type(node.op).__name__, ""
         case ast.FunctionDef() | ast.AsyncFunctionDef() | ast.ClassDef():
-            return kind, node.name, ""
+            return kind, node.name, KEYWORDS.get(type(node), "")
         case ast.arg():
             return kind, node.arg, node.mark
         case ast.keyword():
             return kind, node.arg or "", ""
-    return kind, "", ""
+    return kind, "", KEYWORDS.get(type(node), "")
 
 
 def children(node):

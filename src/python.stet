@@ -23,6 +23,8 @@ pub type Kind =
   | with_item
   | try_statement
   | handler
+  | match_statement
+  | case
   | import_statement
   | import_name
   | shared_name
@@ -71,6 +73,7 @@ pub type Role =
   | argument
   | key
   | decorator
+  | pattern
   | other
 
 // Nodes are listed with each before its children, so a node's descendants are those up to `after`.
@@ -78,9 +81,10 @@ pub data Node {
   kind: Kind,
   role: Role,
   name: Text,  // An identifier, an operator or a literal's value, if it has one.
-  // The dotted name that's imported, or "global" or "nonlocal" for a shared name. A parameter has
-  // "*" if it takes the other arguments, and "/" if it can't be passed by name.
-  origin: Text,
+  // What else tells it from others of its kind: the dotted name that's imported, or the keyword
+  // "global", "nonlocal", "async", "assert" or "await". A parameter has "*" if it takes the other
+  // arguments, and "/" if it can't be passed by name.
+  detail: Text,
   parent: Size,
   after: Size,
   line: Size,

@@ -6,7 +6,7 @@ fn Inliner.rename(edit self, call: Size, variable: Var) -> Text {
   tree = @tree
   Variable { name, scope, reads, .. } = tree.variables[variable]
   may_be_unset =
-    reads.any(id => sharing.function_around(tree, id) == scope and not tree.is_set_since(scope, id))
+    reads.any(id => tree.function_around(id) == scope and not tree.is_set_since(scope, id))
   text = @new_name(name, Local { quote: tree.quote_variable(variable), call, may_be_unset })
   @names[(call, variable)] = Name { text, is_fixed: is_set_once(tree, variable) }
   text
@@ -55,7 +55,7 @@ fn Inliner.declaration(self, call: Size, variable: Var) -> Text {
 // Returns the change that one node needs in a call's copy of it.
 fn Inliner.renaming(self, call: Size, id: Id) -> Edit? {
   tree = @tree
-  is_written_out = call != 0 and sharing.function_around(tree, id) == @calls.all[call].function
+  is_written_out = call != 0 and tree.function_around(id) == @calls.all[call].function
   match tree.kind(id) {
     :load | :store | :parameter | :function | :class => {
       name = try @name_at(call, id)
@@ -131,7 +131,7 @@ fn Inliner.importing(self, call: Size, statement: Id) -> Edit? {
   var lines = List<Text>()
   for id in names {
     name = @name_of(call, tree.variable(id))?.text else tree.name(id)
-    origin = tree.nodes[id].origin
+    origin = tree.nodes[id].detail
     if tree.text(statement).starts_with("from") and origin.cut_last('.') is (module, some(member)) {
       lines.push(
         "from {if module.trim_chars(".").is_empty() { "{module}." } else { module }} import {member} as {name}"
@@ -152,7 +152,7 @@ fn Inliner.importing(self, call: Size, statement: Id) -> Edit? {
 // A `nonlocal` may name a variable that has been renamed, or has become one of the script's.
 fn Inliner.redeclaring(self, call: Size, statement: Id) -> Edit? {
   tree = @tree
-  if tree.nodes[statement + 1].origin != "nonlocal" { return none }
+  if tree.nodes[statement + 1].detail != "nonlocal" { return none }
   var lines = List<Text>()
   for id in tree.children(statement) {
     for scope in tree.path_up(statement).filter(outer => tree.kind(outer) == :function) {

@@ -5,7 +5,6 @@
 // `[r]` has depth 1. The order of the statements is ignored, which errs on the side of sharing.
 part unseen
 
-import ./control
 import ./library { Behavior }
 import ./python
 import ./tree { Id, Tree, Var }
@@ -109,7 +108,7 @@ pub fn shares(tree: Tree, id: Id) -> List<Share> {
       shares_of_call(tree, id) + only(:returned_by(id))
     :call => shares_of_call(tree, id)
     :yield_value => only(:returned_by(id))
-    :other if tree.text(id).starts_with("await") => shares_of(tree, id, :value)
+    :other if tree.is_await(id) => shares_of(tree, id, :value)
     else => []
   }
 }
@@ -307,15 +306,15 @@ fn Finder.visit(edit self, id: Id) {
     :parameter => @assign(id, shares_of(tree, id, :value) + shares_from_callers(tree, id))
     :lambda => @add(id, :returned_by(id), shares_of(tree, id, :body))
     :return_statement =>
-      @add(id, :returned_by(function_around(tree, id)), shares_of(tree, id, :value))
+      @add(id, :returned_by(tree.function_around(id)), shares_of(tree, id, :value))
     :yield_value => {
       value = shares_of(tree, id, :value)
-      yielded = if tree.text(id).starts_with("yield from") { items(value) } else { value }
-      @add(id, :returned_by(function_around(tree, id)), streamed(yielded))
+      yielded = if tree.is_yield_from(id) { items(value) } else { value }
+      @add(id, :returned_by(tree.function_around(id)), streamed(yielded))
     }
     :call => @visit_call(id)
-    :other if control.is_match(tree, id) => for case in control.cases_of(tree, id) {
-      @capture(case + 1, shares(tree, id + 1))
+    :match_statement => for case in tree.cases(id) {
+      @capture(tree.part(case, :pattern), shares_of(tree, id, :value))
     }
     else => {}
   }
@@ -330,11 +329,6 @@ fn Finder.capture(edit self, pattern: Id, value: [Share]) {
       @capture(part, Set.of(value + items(value)).keys())
     }
   }
-}
-
-// Returns the def or lambda that a node is in, or 0.
-pub fn function_around(tree: Tree, id: Id) -> Id {
-  tree.path_up(tree.parent(id)).first_where(outer => tree.kind(outer) is :function | :lambda) else 0
 }
 
 // A method or a decorated function is called in ways that aren't followed, and a default such as
@@ -455,7 +449,7 @@ fn Finder.pass_arguments(edit self, call: Id, function: Id) {
   arguments = tree.children_as(call, :argument)
   is_spread = arguments.any(id => tree.kind(id) == :starred) or tree.keyword(call, "") is not none
   for position, parameter in tree.children(function).filter(id => tree.kind(id) == :parameter) {
-    value = if tree.nodes[parameter].origin == "*" {
+    value = if tree.nodes[parameter].detail == "*" {
       wrapped(shares_of_arguments(tree, call))
     } else if is_spread {
       shares_of_arguments(tree, call)

@@ -11,10 +11,7 @@ pub fn listing(tree: Tree, id: Id) -> Listing? {
   if node.kind == :list_comprehension {
     opening = Edit { start: node.start, end: node.start + 1, text: "(" }
     closing = Edit { start: node.end - 1, end: node.end, text: ")" }
-    return Listing {
-      source: tree.part(tree.all_clauses(id)[0], :iterable),
-      edits: [opening, closing],
-    }
+    return Listing { source: tree.first_iterable(id), edits: [opening, closing] }
   }
 
   if node.kind == :subscript {
@@ -85,7 +82,7 @@ pub fn slice_bounds(tree: Tree, subscript: Id) -> (Str, Str)? {
 // Returns the expression that takes this one's items as it's asked for its own, such as a `map`.
 pub fn lazy_reader(tree: Tree, id: Id) -> Id? {
   parent = tree.parent(id)
-  if tree.is_outermost_iterable(id) and tree.kind(tree.parent(parent)) == :generator {
+  if tree.is_first_iterable(id) and tree.kind(tree.parent(parent)) == :generator {
     return tree.parent(parent)
   }
 

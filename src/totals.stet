@@ -4,7 +4,6 @@
 // own totals afresh, and hands them over where the loop used to be.
 import ./block
 import ./effects { Effects, Script }
-import ./sharing
 import ./survey { Survey }
 import ./tree { Id, Tree, Var, Variable }
 
@@ -50,7 +49,7 @@ fn start_of(script: Script, survey: Survey, loop_step: Size, variable: Var) -> S
   known = tree.variables[variable]
   mentions = known.bindings + known.reads
   is_in_function = mentions.any(id => {
-    around = sharing.function_around(tree, id)
+    around = tree.function_around(id)
     around != known.scope and tree.kind(around) == :function
   })
 
@@ -143,7 +142,7 @@ pub fn Totals.objection(self, script: Script, for_loop: Id, done: Effects) -> Te
 fn is_read_after_error(script: Script, variable: Var, for_loop: Id) -> Bool {
   tree = script.tree
   Variable { scope, reads, .. } = tree.variables[variable]
-  is_outside = scope != sharing.function_around(tree, for_loop)
+  is_outside = scope != tree.function_around(for_loop)
   for catcher in scope..tree.after(scope) {
     if not block.may_catch(tree, catcher) { continue }
     catches = tree.contains(catcher, for_loop) or (is_outside and script.may_run(catcher, for_loop))

@@ -1,5 +1,5 @@
 // A parsed script, and the ways to move around it.
-part origins, variables
+part origins, syntax, variables
 
 import ./block
 import ./python { Kind, Node, Python, Role }

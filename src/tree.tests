@@ -23,6 +23,21 @@ test "positions are right inside f-strings" {
 
 expect texts("@cache\ndef f(): pass", :function) == ["@cache\ndef f(): pass"]
 
+test "forms that share a kind are told apart" {
+  tree = Tree.parse("@a\nasync def f(): assert await g\ndef asynchronous(): raise awaited")
+  expect tree.all(tree.region(0), :function).map(id => tree.is_async(id)) == [true, false]
+  expect tree.all(tree.region(0), :raise).map(id => tree.is_assert(id)) == [true, false]
+  expect tree.all(tree.region(0), :other).map(id => tree.is_await(id)) == [true]
+}
+
+test "a match has a subject and cases, and a try has handlers" {
+  tree = Tree.parse("match a:\n  case 1 if b: pass\n  case c: pass\ntry: d\nexcept E: pass")
+  [matching, trying] = tree.children(0) else panic("there are two statements")
+  expect tree.text(tree.part(matching, :value)) == "a"
+  expect tree.cases(matching).map(id => "{tree.text(tree.part(id, :pattern))}") == ["1", "c"]
+  expect tree.cases(trying).map(id => tree.kind(id)) == [:handler]
+}
+
 test "what Python wouldn't run is refused" {
   expect Tree.parse("x = 1\nreturn x") fails InvalidScript {
     message: "line 2: 'return' outside function",

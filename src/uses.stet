@@ -54,11 +54,7 @@ pub fn use_of(script: Script, name: Id) -> Use? {
       continue
     }
 
-    maker = if tree.is_outermost_iterable(at) {
-      tree.parent(tree.parent(at))
-    } else {
-      tree.parent(at)
-    }
+    maker = if tree.is_first_iterable(at) { tree.parent(tree.parent(at)) } else { tree.parent(at) }
 
     listing = streams.listing(tree, maker) else break
     if listing.source != at { break }
@@ -138,7 +134,7 @@ fn consumer(tree: Tree, id: Id, is_list: Bool) -> (Id, Purpose, List<Edit>)? {
   if not library.is_iterated(tree, id) { return none }
   if tree.kind(parent) == :for_loop { return (parent, :for_loop, []) }
   if tree.kind(parent) == :call { return (parent, try purpose_of_call(tree, parent, id), []) }
-  if not tree.is_outermost_iterable(id) { return (id, :walk, []) }
+  if not tree.is_first_iterable(id) { return (id, :walk, []) }
   comprehension = tree.parent(parent)
   (
     comprehension,

@@ -14,20 +14,6 @@ pub data Variable {
 
 pub fn Tree.variable(self, id: Id) -> Var { @variable_at.get(id) else panic("the node is a name") }
 
-pub fn Tree.is_comprehension(self, id: Id) -> Bool {
-  @kind(id) is :list_comprehension | :set_comprehension | :dict_comprehension | :generator
-}
-
-// The first thing that a comprehension loops over is worked out once, outside it.
-pub fn Tree.is_outermost_iterable(self, id: Id) -> Bool {
-  clause = @parent(id)
-  @role(id) == :iterable and @kind(clause) == :clause and @all_clauses(@parent(clause))[0] == clause
-}
-
-pub fn Tree.all_clauses(self, comprehension: Id) -> List<Id> {
-  @children(comprehension).filter(child => @kind(child) == :clause)
-}
-
 fn Tree.is_binding(self, id: Id) -> Bool {
   @kind(id) is :store | :parameter | :function | :class | :import_name
 }
@@ -45,7 +31,7 @@ fn Tree.scopes(self) -> List<Id> {
     is_inside = @kind(parent) is :function | :lambda | :class
       and (@role(id) == :body or @kind(id) == :parameter)
     var scope = if is_inside or @is_comprehension(parent) { parent } else { scopes[parent] }
-    if @kind(parent) == :parameter or @is_outermost_iterable(id) { scope = scopes[scope] }
+    if @kind(parent) == :parameter or @is_first_iterable(id) { scope = scopes[scope] }
     if @kind(parent) == :named_value and @role(id) == :target {
       while @is_comprehension(scope) { scope = scopes[scope] }
     }
@@ -60,7 +46,7 @@ fn Tree.resolve_names(edit self) {
   scopes = @scopes()
   var declared = Map<(Id, Text), Text>()  // Each is "local", "global" or "nonlocal".
   for id, node in @nodes {
-    if node.kind == :shared_name { declared[(scopes[id], node.name)] = node.origin }
+    if node.kind == :shared_name { declared[(scopes[id], node.name)] = node.detail }
     if @is_binding(id) { _ = declared.get_or_insert((scopes[id], node.name), "local") }
   }
 
@@ -92,8 +78,8 @@ pub fn Tree.library_name(self, id: Id) -> Text? {
   if @kind(id) != :load { return none }
   bindings = @variables[@variable(id)].bindings
   first = bindings.first() else return "{@name(id)}"
-  origin = @nodes[first].origin
-  if @kind(first) != :import_name or bindings.any(binding => @nodes[binding].origin != origin) {
+  origin = @nodes[first].detail
+  if @kind(first) != :import_name or bindings.any(binding => @nodes[binding].detail != origin) {
     return none
   }
 
@@ -222,7 +208,7 @@ pub fn Tree.always_sets(self, statement: Id, variable: Var, first: Id = 0) -> Bo
     :import_statement => @sets(statement, variable)
     :function | :class => @variable(statement) == variable
     :jump | :return_statement => true
-    :raise => @text(statement).starts_with("raise")
+    :raise => not @is_assert(statement)
     :handler => @block_sets(statement, :body, variable, first)
     :with_statement =>
       not block.may_catch(self, statement) and @block_sets(statement, :body, variable, first)

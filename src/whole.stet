@@ -92,11 +92,11 @@ fn Records.visit(edit self, id: Id) {
     }
     :for_loop | :clause => @assign(tree.part(id, :target), items(@ways_of(id, :iterable)))
     :lambda => @add(:returned_by(id), @ways_of(id, :body))
-    :return_statement => @add(:returned_by(sharing.function_around(tree, id)), @returned(id))
+    :return_statement => @add(:returned_by(tree.function_around(id)), @returned(id))
     :yield_value => {
       given = @ways_of(id, :value)
-      yielded = if tree.text(id).starts_with("yield from") { given } else { inside(item, given) }
-      @add(:returned_by(sharing.function_around(tree, id)), yielded)
+      yielded = if tree.is_yield_from(id) { given } else { inside(item, given) }
+      @add(:returned_by(tree.function_around(id)), yielded)
     }
     :call => @visit_call(id)
     else => {}
@@ -108,7 +108,7 @@ fn Records.returned(self, returning: Id) -> List<Way> {
   tree = @script.tree
   given = tree.child(returning, :value) else return []
   is_parsed = (tree.kind(given) == :tuple or has_fields(tree, given))
-    and tree.all(tree.region(sharing.function_around(tree, returning)), :call)
+    and tree.all(tree.region(tree.function_around(returning)), :call)
       .any(call => tree.name(call + 1) is "split" | "loads" and not itself(@ways(call)).is_empty())
   if is_parsed { record() } else { @ways(given) }
 }
