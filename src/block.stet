@@ -43,8 +43,7 @@ pub fn is_ending(tree: Tree, statement: Id, callers: [Id] = []) -> Bool {
     :raise => not tree.is_assert(statement)
     :if_statement => ends_by_leaving(tree, statement, :body, callers)
       and ends_by_leaving(tree, statement, :orelse, callers)
-    :expression_statement if tree.kind(statement + 1) == :call =>
-      never_returns(tree, statement + 1, callers)
+    :expression_statement => never_returns(tree, tree.part(statement, :value), callers)
     else => false
   }
 }
@@ -54,6 +53,7 @@ pub fn ends_by_leaving(tree: Tree, outer: Id, branch: Role, callers: [Id] = []) 
 }
 
 fn never_returns(tree: Tree, call: Id, callers: [Id]) -> Bool {
+  if tree.kind(call) != :call { return false }
   if library.called(tree, call) is :own(function) {
     region = tree.region(function)
     return not callers.has(function)
@@ -68,10 +68,9 @@ fn never_returns(tree: Tree, call: Id, callers: [Id]) -> Bool {
 // Recognizes a call of one of Python's own ways to exit.
 pub fn is_exit(tree: Tree, call: Id) -> Bool {
   if tree.kind(call) != :call { return false }
-  callee = tree.part(call, :callee)
-  if tree.kind(callee) == :attribute and tree.definition(callee + 1) is some(made) {
+  if tree.receiver(call) is some(receiver) and tree.definition(receiver) is some(made) {
     return tree.called_name(made) == "argparse.ArgumentParser"
-      and tree.name(callee) is "error" | "exit"
+      and tree.called_word(call) is "error" | "exit"
   }
 
   tree.called_name(call) is "sys.exit" | "exit" | "quit" | "os._exit"
@@ -104,7 +103,9 @@ fn Step.of(script: Script, statement: Id, region: Region) -> Step {
 
 fn header(script: Script, statement: Id) -> Step {
   tree = script.tree
-  body: Id = tree.child(statement, :body) else tree.cases(statement).first() else statement + 1
+  body: Id = tree.child(statement, :body)
+    else tree.cases(statement).first()
+    else tree.inside(statement).first
   Step.of(script, statement, Region { first: statement, after: body })
 }
 

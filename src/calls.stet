@@ -125,8 +125,8 @@ fn Calls.visit(edit self, call: Size, id: Id, statement: Id) {
       tree.region(id),
       :attribute,
     ) {
-      if tree.name(method) == "append" and tree.kind(method + 1) == :load {
-        @lists.add(@key(call, method + 1))
+      if tree.name(method) == "append" and tree.kind(tree.part(method, :value)) == :load {
+        @lists.add(@key(call, tree.part(method, :value)))
       }
     }
     :return_statement if tree.child(id, :value) is some(value) and @is_list(call, value) =>
@@ -331,7 +331,7 @@ fn can_come_first(tree: Tree, id: Id) -> Bool {
 
   match tree.kind(outer) {
     :compare => tree.children(outer)[..2].has(id)
-    :with_statement => id == outer + 1 or tree.role(id) == :body
+    :with_statement => id == tree.head(outer) or tree.role(id) == :body
     :handler | :case => tree.role(id) == :body
     :other => false
     else => true

@@ -157,7 +157,7 @@ fn Readings.simple_flow(self, script: Script, statement: Id) -> Flow {
     one_of(:end(if block.is_ending(tree, statement) { :raises } else { :finishes }), jumps)
   }
 
-  is_one_word = region.after == statement + 1
+  is_one_word = tree.children(statement).is_empty()
   if is_one_word { ending } else { in_order([@evaluation(tree, statement), ending]) }
 }
 

@@ -118,8 +118,9 @@ fn Inliner.replacements(self, call: Size, code: Id) -> List<Replacement> {
   }
 
   for field in tree.all(tree.region(code), :format_field) {
-    if found.any(each => tree.contains(field + 1, each.node)) {
-      found.append(echoing(tree, field).map(change => Replacement { change, node: field + 1 }))
+    value = tree.part(field, :value)
+    if found.any(each => tree.contains(value, each.node)) {
+      found.append(echoing(tree, field).map(change => Replacement { change, node: value }))
     }
   }
 
@@ -152,7 +153,7 @@ fn field_bounds(tree: Tree, field: Id) -> (Size, Size) {
 
 // A tuple or a generator with no brackets is said to include the characters on either side.
 fn value_bounds(tree: Tree, field: Id) -> (Size, Size) {
-  node = tree.nodes[field + 1]
+  node = tree.nodes[tree.part(field, :value)]
   is_bare = node.kind is :tuple | :generator and tree.source[node.start] == '\{'
   if is_bare { (node.start + 1, node.end - 1) } else { (node.start, node.end) }
 }

@@ -89,7 +89,7 @@ fn Script.given_away_at(self, id: Id) -> List<Share> {
   if tree.kind(id) == :call and @effect_of_call(id) == :unknown { return given_to(tree, id) }
 
   // A method that's handed on can be called from anywhere.
-  if library.is_handed_on(tree, id) { return sharing.shares(tree, id + 1) }
+  if library.is_handed_on(tree, id) { return sharing.shares(tree, tree.part(id, :value)) }
 
   left = match tree.kind(id) {
     :function | :lambda if sharing.escapes(tree, id) => [Share { holder: :returned_by(id) }]
@@ -105,14 +105,13 @@ fn Script.stores_outside(self, assignment: Id) -> Bool {
   tree = @tree
   tree.children_as(assignment, :target)
     .flat_map(target => tree.all(tree.region(target), :store_part))
-    .any(part => @may_be_outside(part + 1))
+    .any(part => @may_be_outside(tree.part(part, :value)))
 }
 
 // Returns a call's arguments, and its receiver if it has one.
 fn given_to(tree: Tree, call: Id) -> List<Share> {
-  callee = tree.part(call, :callee)
   sharing.shares_of_arguments(tree, call)
-    + if tree.kind(callee) == :attribute { sharing.shares(tree, callee + 1) } else { [] }
+    + if tree.receiver(call) is some(receiver) { sharing.shares(tree, receiver) } else { [] }
 }
 
 // Says whether a call is handed a name's collection, or one that's inside it.
@@ -149,7 +148,7 @@ pub fn Script.may_be_handed_back(self, id: Id) -> Bool {
   if @handed_back.may_be(sharing.shares(tree, id)) { return true }
 
   // A class isn't followed to its objects, nor a dict to its keys.
-  owner: Id = if tree.kind(id) == :attribute { id + 1 } else { id }
+  owner = if tree.kind(id) == :attribute { tree.part(id, :value) } else { id }
   around = tree.parent(owner)
   if tree.kind(around) is not :attribute | :store_part
       or tree.child(around, :key) is not none
@@ -187,7 +186,7 @@ fn Script.change_at(self, id: Id) -> Change? {
     :call => match library.called(tree, id) {
       :method(:stores | :stores_items | :rearranges, receiver) =>
         Change.of(tree, id, :writes, receiver)
-      :method(:reads, receiver) if tree.name(tree.part(id, :callee)) != "read_text" =>
+      :method(:reads, receiver) if tree.called_word(id) != "read_text" =>
         Change.of(tree, id, :consumes, receiver)
       else => none
     }
@@ -396,7 +395,7 @@ fn Script.functions_run_by(self, id: Id) -> List<Id> {
   if tree.kind(id) == :load and library.callee(tree, id) is :own(function) { return [function] }
   @implicit_methods.filter(method => match tree.name(method) {
     "__getattr__" | "__getattribute__" | "__setattr__" =>
-      tree.kind(id) != :load and @instances.may_be(sharing.shares(tree, id + 1))
+      tree.kind(id) != :load and @instances.may_be(sharing.shares(tree, tree.part(id, :value)))
     name if name.starts_with("__") =>
       tree.kind(tree.parent(id)) != :attribute and @instances.may_hold(sharing.shares(tree, id))
     name => tree.kind(id) != :load and tree.name(id) == name

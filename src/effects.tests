@@ -52,7 +52,7 @@ fn may_change_limit(source: Str) -> Bool {
   script = Script.new(Tree.parse("{source}\nlimit"))
   statements = script.tree.children(0)
   effects = script.effects([script.tree.region(statements[statements.size - 2])])
-  not script.watch(last_statement(script.tree) + 1)
+  not script.watch(script.tree.part(last_statement(script.tree), :value))
     .possible_changes(script.tree, effects)
     .is_empty()
 }

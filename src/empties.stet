@@ -17,12 +17,11 @@ fn tested_list(tree: Tree, returning: Id) -> Id? {
   function = tree.parent(test)
   is_for_empty = tree.kind(test) == :if_statement
     and tree.kind(function) == :function
-    and tree.name(test + 1) == "Not"
-    and tree.kind(test + 2) == :load
     and tree.child(test, :orelse) is none
-    and tree.after(returning) == tree.after(test)
+    and tree.next_sibling(returning) is none
     and tree.text(try tree.child(returning, :value)) == "[]"
   if not is_for_empty { return none }
+  list = try negated_variable(tree, tree.part(test, :condition))
 
   source = match tree.children_as(function, :body).filter(id => id > test) {
     [last] if tree.kind(last) == :return_statement => try filtered_by(tree, last)
@@ -32,15 +31,18 @@ fn tested_list(tree: Tree, returning: Id) -> Id? {
         and tree.text(tree.part(start, :value)) == "[]"
         and tree.kind(filling) == :for_loop
         and tree.child(filling, :orelse) is none
-        and tree.assigned(start) != tree.variable(test + 2) => tree.part(filling, :iterable)
+        and tree.assigned(start) != list => tree.part(filling, :iterable)
     else => return none
   }
 
-  if tree.kind(source) == :load and tree.variable(source) == tree.variable(test + 2) {
-    source
-  } else {
-    none
-  }
+  if tree.kind(source) == :load and tree.variable(source) == list { source } else { none }
+}
+
+// Returns the xs of `not xs`.
+fn negated_variable(tree: Tree, condition: Id) -> Var? {
+  if tree.kind(condition) != :operation or tree.name(condition) != "Not" { return none }
+  operand = tree.part(condition, :value)
+  if tree.kind(operand) == :load { tree.variable(operand) } else { none }
 }
 
 // Returns the xs of `return [… for x in xs]` or `found = [… for x in xs]`.
@@ -54,7 +56,8 @@ fn filtered_by(tree: Tree, statement: Id) -> Id? {
 fn returns_list_of(tree: Tree, statement: Id, assignment: Id) -> Bool {
   list = tree.variables[tree.assigned(assignment) else return false]
   tree.kind(statement) == :return_statement
-    and list.reads.has(statement + 1)
+    and tree.child(statement, :value) is some(value)
+    and list.reads.has(value)
     and list.scope == tree.parent(statement)
 }
 

@@ -69,7 +69,7 @@ pub fn condition_in(tree: Tree, statement: Id, scan: Id) -> Id? {
     outer = tree.parent(inner)
     is_decided = match tree.kind(outer) {
       :if_statement | :choice | :while_loop | :logic | :match_statement | :case =>
-        inner != outer + 1
+        inner != tree.head(outer)
       else => tree.is_comprehension(outer)
         and tree.all_clauses(outer)
           .flat_map(clause => tree.children_as(clause, :condition))
@@ -93,14 +93,12 @@ fn ending_in(script: Script, code: Region, step: Region) -> Id? {
       is_leaving = region == code and script.leaves(id, step)
       if is_leaving or tree.kind(id) == :raise or may_exit(tree, id) { return id }
       for function in functions_named(tree, id) {
-        if seen.add(function) {
-          pending.push(Region { first: function + 1, after: tree.after(function) })
-        }
+        if seen.add(function) { pending.push(tree.inside(function)) }
       }
 
       is_definition = tree.kind(id) == :function
         or (tree.kind(id) == :lambda and tree.kind(tree.parent(id)) == :assign)
-      id = if is_definition { tree.after(id) } else { id + 1 }
+      id = if is_definition { tree.after(id) } else { tree.inside(id).first }
     }
   }
 
@@ -110,11 +108,10 @@ fn ending_in(script: Script, code: Region, step: Region) -> Id? {
 // A parser may have come from a function or a parameter, so any `error` but a logger's counts.
 fn may_exit(tree: Tree, call: Id) -> Bool {
   if block.is_exit(tree, call) { return true }
-  tree.kind(call) == :call
-    and tree.kind(call + 1) == :attribute
-    and tree.name(call + 1) is "error" | "exit"
+  tree.called_word(call) is "error" | "exit"
+    and tree.receiver(call) is some(receiver)
     and tree.called_name(call) == ""
-    and tree.called_name(tree.definition(call + 2) else call + 2) != "logging.getLogger"
+    and tree.called_name(tree.definition(receiver) else receiver) != "logging.getLogger"
 }
 
 // Returns the script's functions that a name or an attribute may stand for. Naming a class stands

@@ -220,7 +220,7 @@ fn Report.memory_in_function(self, argument: Id) -> List<Text> {
     if ranking.in_function(tree, use) is not none { continue }
     on_the_way = tree.path_up(use.name).filter(id => tree.contains(use.node, id))
     built = on_the_way.first_where(id => streams.listing(tree, id) is not none)
-    sort: Id? = if ranking.is_ranking(tree, use) { use.node + 1 } else { none }
+    sort: Id? = if ranking.is_ranking(tree, use) { tree.part(use.node, :value) } else { none }
     if (built else sort else kept_items(@script, use)) is some(kept) {
       notes.push(keeps(tree, kept))
     }

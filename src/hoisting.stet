@@ -8,7 +8,7 @@ fn Inliner.hoist_statement(edit self, spot: Spot, statement: Id) {
 
   if tree.kind(statement) == :update
       and @is_busy(spot, tree.part(statement, :value))
-      and (tree.kind(statement + 1) != :store or not @is_stable(statement + 1)) {
+      and not @is_stable_variable(tree.part(statement, :target)) {
     return @write_update(spot, statement)
   }
 
@@ -26,7 +26,7 @@ fn Inliner.hoist_statement(edit self, spot: Spot, statement: Id) {
   match tree.kind(statement) {
     :function => @hoist(spot, statement)
     :for_loop => @hoist(spot, tree.part(statement, :iterable))
-    else => if tree.role(statement + 1) != :body { @hoist(spot, statement + 1) }
+    else => if tree.head(statement) is some(head) { @hoist(spot, head) }
   }
 
   @write_compound(spot, statement)
@@ -61,7 +61,7 @@ fn Inliner.work_out(edit self, spot: Spot, id: Id) {
   is_unpacked = tree.role(id) == :iterable and tree.kind(tree.parent(id)) == :dict
     or (tree.kind(tree.parent(id)) == :keyword and tree.name(tree.parent(id)) == "")
   if is_unpacked or tree.kind(id) == :starred {
-    value: Id = if is_unpacked { id } else { id + 1 }
+    value = if is_unpacked { id } else { tree.part(id, :value) }
     @hoist(spot, value)
     return if is_unpacked {
       @keep(spot, value, "\{**(", ")}")
@@ -85,9 +85,13 @@ fn Inliner.work_out(edit self, spot: Spot, id: Id) {
   @hoist(spot, id)
   is_settled = @values.has(Place { call: spot.call, id })
     or tree.kind(id) is :constant | :string | :lambda
-    or (tree.kind(id) is :load | :store and @is_stable(id))
+    or @is_stable_variable(id)
   if is_settled { return }
   if tree.kind(id) == :format_field { @keep_field(spot, id) } else { @keep(spot, id) }
+}
+
+fn Inliner.is_stable_variable(self, id: Id) -> Bool {
+  @tree.kind(id) is :load | :store and @is_stable(id)
 }
 
 // A field of an f-string is turned into text before the next one is worked out.
@@ -95,19 +99,21 @@ fn Inliner.keep_field(edit self, spot: Spot, field: Id) {
   tree = @tree
   (start, end) = field_bounds(tree, field)
   quotes = if tree.source[start..end].contains("'''") { "\"\"\"" } else { "'''" }
-  name = @temporary(field + 1)
-  @line(spot, field + 1, "{name} = f{quotes}")
+  value = tree.part(field, :value)
+  name = @temporary(value)
+  @line(spot, value, "{name} = f{quotes}")
   @copy(spot.call, start, end, @replacements(spot.call, field))
-  @add(spot.call, field + 1, quotes)
+  @add(spot.call, value, quotes)
   @values[Place { call: spot.call, id: field }] = name
 }
 
 fn Inliner.write_choice(edit self, spot: Spot, choice: Id) {
   tree = @tree
   name = @temporary(choice)
-  @hoist(spot, choice + 1)
+  condition = tree.part(choice, :condition)
+  @hoist(spot, condition)
   @write_duty(spot, choice, :encloses, "if ")
-  @copy_value(spot, choice + 1)
+  @copy_value(spot, condition)
   @add(spot.call, choice, ":")
   @assign(spot.deeper(), name, tree.part(choice, :body), uses.is_tested(tree, choice))
   @line(spot, choice, "else:")
@@ -119,8 +125,9 @@ fn Inliner.write_logic(edit self, spot: Spot, logic: Id) {
   tree = @tree
   name = @temporary(logic)
   is_tested = uses.is_tested(tree, logic)
-  @assign(spot, name, logic + 1, is_tested)
-  for operand in tree.children(logic)[1..] {
+  operands = tree.children_as(logic, :value)
+  @assign(spot, name, operands[0], is_tested)
+  for operand in operands[1..] {
     @write_duty(
       spot,
       logic,
@@ -146,12 +153,13 @@ fn Inliner.write_assert(edit self, spot: Spot, statement: Id) {
   tree = @tree
   @write_duty(spot, statement, :encloses, "if __debug__:")
   var inner = spot.deeper()
-  @hoist(inner, statement + 1)
+  condition = tree.part(statement, :condition)
+  @hoist(inner, condition)
   if tree.child(statement, :other) is some(message) and @is_busy(spot, message) {
     @write_duty(inner, statement, :encloses, "if not (")
-    @copy_value(inner, statement + 1)
+    @copy_value(inner, condition)
     @add(spot.call, statement, "):")
-    @values[Place { call: spot.call, id: statement + 1 }] = "False"
+    @values[Place { call: spot.call, id: condition }] = "False"
     inner = inner.deeper()
     @hoist(inner, message)
   }

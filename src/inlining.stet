@@ -121,8 +121,8 @@ fn Inliner.end_variables(edit self, spot: Spot, id: Id, count: Size, kept: [Text
 // Returns a new variable for the value of an expression.
 fn Inliner.temporary(edit self, id: Id) -> Text {
   tree = @tree
-  base = if tree.kind(id) == :call and tree.kind(id + 1) == :load {
-    tree.name(id + 1)
+  base = if tree.child(id, :callee) is some(callee) and tree.kind(callee) == :load {
+    tree.name(callee)
   } else {
     "value"
   }
@@ -180,7 +180,7 @@ fn Inliner.write_compound(edit self, spot: Spot, statement: Id, is_elif: Bool = 
       indent = spot.indent + edits.indentation(tree, first).trim_prefix(own)
       is_loop = tree.kind(statement) is :for_loop | :while_loop and tree.role(first) == :body
       @write_branch(Spot { ..spot, indent, is_in_loop: spot.is_in_loop or is_loop }, statements)
-    } else if @is_busy(spot, first + 1) {
+    } else if @is_busy(spot, tree.part(first, :condition)) {
       @line(spot, first, "else:")
       @write_statement(spot.deeper(), first)
     } else {
@@ -237,11 +237,7 @@ fn Inliner.write_body(edit self, inner: Spot, function: Id) {
   @copy_comments(inner, end, end + tree.source[end..].find_or_end('\n'))
 }
 
-fn has_docstring(tree: Tree, body: [Id]) -> Bool {
-  body.size > 1
-    and tree.kind(body[0]) == :expression_statement
-    and tree.kind(body[0] + 1) == :string
-}
+fn has_docstring(tree: Tree, body: [Id]) -> Bool { body.size > 1 and tree.is_lone_string(body[0]) }
 
 fn is_set_once(tree: Tree, variable: Var) -> Bool {
   known = tree.variables[variable]

@@ -58,9 +58,10 @@ fn collector(tree: Tree, records: Records, id: Id) -> Keeper? {
   is_collector = match tree.kind(id) {
     :dict_comprehension | :set_comprehension => true
     :set => not tree.all(tree.region(id), :starred).is_empty()
-    :call if tree.name(id + 1) == "update" => return store(tree, records, id).map(found => found.0)
+    :call if tree.called_word(id) == "update" =>
+      return store(tree, records, id).map(found => found.0)
     :call => tree.child(id, :argument) is not none
-      and tree.name(id + 1) is "dict" | "OrderedDict" | "set" | "frozenset" | "union"
+      and tree.called_word(id) is "dict" | "OrderedDict" | "set" | "frozenset" | "union"
       and parts(records.ways_of(id, :argument)).size > 0
     else => false
   }
@@ -90,7 +91,7 @@ fn store(tree: Tree, records: Records, id: Id) -> (Keeper, Id)? {
       :method(_, receiver) = library.called(tree, id) else return none
       is_counter =
         is_made_by(tree, receiver, made => tree.called_name(made) == "collections.Counter")
-      members = match tree.name(id + 1) {
+      members = match tree.called_word(id) {
         "add" | "setdefault" => records.ways(try tree.children_as(id, :argument).last())
         "update" if not is_counter =>
           merged(tree, receiver, records.ways_of(id, :argument)) + records.ways_of_keywords(id)
@@ -140,13 +141,14 @@ fn assignment(
       none
     }
     :store_part => {
+      owner = tree.part(target, :value)
       is_by_key = if tree.child(target, :key) is none {
-        is_looked_up(tree, target + 1)
+        is_looked_up(tree, owner)
       } else {
-        not is_made_by(tree, target + 1, made => is_list(tree, made))
+        not is_made_by(tree, owner, made => is_list(tree, made))
       }
 
-      if is_by_key { (try keeper(statement, given), target + 1) } else { none }
+      if is_by_key { (try keeper(statement, given), owner) } else { none }
     }
     :store if is_extension(tree, tree.part(statement, :value), target) =>
       (try keeper(statement, parts(given)), target)
@@ -156,7 +158,7 @@ fn assignment(
 
 // Recognizes the values in `x = x | …`, `x = {**x, …}` and `x = x.union(…)`.
 fn is_extension(tree: Tree, value: Id, target: Id) -> Bool {
-  is_union = tree.kind(value) == :call and tree.name(value + 1) == "union"
+  is_union = tree.called_word(value) == "union"
   (is_union or tree.kind(value) is :dict | :set or tree.name(value) == "BitOr")
     and tree.all(tree.region(value), :load)
       .any(name => tree.variable(name) == tree.variable(target))
@@ -164,21 +166,22 @@ fn is_extension(tree: Tree, value: Id, target: Id) -> Bool {
 
 fn is_list(tree: Tree, id: Id) -> Bool {
   tree.kind(id) is :list | :list_comprehension
-    or (tree.kind(id) == :operation and is_list(tree, id + 1))
+    or (tree.kind(id) == :operation and is_list(tree, tree.part(id, :value)))
 }
 
 // Says whether an object is one of many that are kept by key, so that its attributes are too.
 fn is_looked_up(tree: Tree, object: Id) -> Bool {
   match tree.kind(object) {
     :subscript | :store_part => tree.child(object, :key) is not none
-    :call => tree.name(object + 1) is "get" | "setdefault"
+    :call => tree.called_word(object) is "get" | "setdefault"
     :load => tree.variables[tree.variable(object)].bindings.any(binding => {
       around = tree.parent(binding)
       sources = if tree.kind(binding) == :parameter {
         tree.all(tree.region(0), :call)
           .filter(call => whole.functions_called(tree, call).has(around))
           .flat_map(
-            call => tree.children(call + 1) + tree.children_as(call, :argument).first_items(1)
+            call => tree.children(tree.part(call, :callee))
+              + tree.children_as(call, :argument).first_items(1)
           )
       } else {
         tree.children(around)

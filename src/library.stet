@@ -135,7 +135,8 @@ pub fn callee(tree: Tree, id: Id) -> Callee {
   }
 
   if tree.kind(id) == :attribute and methods.get(tree.name(id)) is some(behavior) {
-    return if is_misleading(tree, id, behavior) { :unknown } else { :method(behavior, id + 1) }
+    if is_misleading(tree, id, behavior) { return :unknown }
+    return :method(behavior, tree.part(id, :value))
   }
 
   definition = tree.definition(id) else id
@@ -157,21 +158,24 @@ fn is_misleading(tree: Tree, method: Id, behavior: Behavior) -> Bool {
     // From Python 3.14 on, a Path has a `copy(target)`.
     "copy" => tree.library_name(method) is none
       and tree.role(method) == :callee
-      and tree.after(method) < tree.after(tree.parent(method))
+      and tree.next_sibling(method) is not none
     // `list.sort(xs)` changes its argument.
-    else => behavior is :stores | :stores_items | :rearranges and is_class(tree, method + 1)
+    else => behavior is :stores | :stores_items | :rearranges
+      and is_class(tree, tree.part(method, :value))
   }
 }
 
 // A Path's `replace` takes just a target. A text's takes two arguments, and a date's takes numbers.
 fn may_move_file(tree: Tree, method: Id) -> Bool {
-  if tree.library_name(method + 1) is some(owner) { return owner.starts_with("pathlib.") }
-  if is_text_or_date(tree, method + 1) { return false }
+  receiver = tree.part(method, :value)
+  if tree.library_name(receiver) is some(owner) { return owner.starts_with("pathlib.") }
+  if is_text_or_date(tree, receiver) { return false }
   if tree.role(method) != :callee { return imports_pathlib(tree) }
   [_, given] = tree.children(tree.parent(method)) else return false
   match tree.kind(given) {
     :keyword if tree.name(given) != "" => tree.name(given) == "target"
-    :keyword | :starred => imports_pathlib(tree) and may_have_one_item(tree, given + 1)
+    :keyword | :starred =>
+      imports_pathlib(tree) and may_have_one_item(tree, tree.part(given, :value))
     else =>
       tree.kind(tree.definition(given) else given) != :constant and tree.called_name(given) != "int"
   }
@@ -183,8 +187,8 @@ fn is_text_or_date(tree: Tree, id: Id) -> Bool {
   maker = tree.called_name(id)
   maker == "str"
     or maker.starts_with("datetime.")
-    or (tree.kind(id + 1) == :attribute
-      and tree.name(id + 1) is "date" | "lower" | "strip" | "upper")
+    or (tree.receiver(id) is not none
+      and tree.called_word(id) is "date" | "lower" | "strip" | "upper")
 }
 
 fn imports_pathlib(tree: Tree) -> Bool {
@@ -234,13 +238,12 @@ pub fn callbacks(tree: Tree, call: Id) -> List<Id> {
 
 // Says whether a call makes values that could be of any shape.
 pub fn is_parsing(tree: Tree, call: Id) -> Bool {
-  tree.called_name(call) is "json.load" | "json.loads"
-    or tree.name(tree.part(call, :callee)) == "parse_args"
+  tree.called_name(call) is "json.load" | "json.loads" or tree.called_word(call) == "parse_args"
 }
 
 pub fn is_appending(tree: Tree, call: Id) -> Bool {
   called(tree, call) is :method(_, _)
-    and tree.name(tree.part(call, :callee)) is "append" | "appendleft" | "extend" | "insert"
+    and tree.called_word(call) is "append" | "appendleft" | "extend" | "insert"
 }
 
 // These methods of Python's collections change them too, but count as unrecognized code.
@@ -256,9 +259,9 @@ pub fn changes_argument(tree: Tree, call: Id) -> Bool {
   name = tree.called_name(call)
   name is "setattr" | "delattr" | "operator.setitem" | "operator.delitem" | "operator.iadd"
       | "operator.ior"
-    or (tree.kind(call + 1) == :attribute
-      and changes_receiver(tree.name(call + 1))
-      and is_class(tree, call + 2))
+    or (tree.receiver(call) is some(receiver)
+      and changes_receiver(tree.called_word(call))
+      and is_class(tree, receiver))
 }
 
 // Recognizes a method that changes its receiver, such as `xs.append`, where it isn't called.
@@ -298,7 +301,7 @@ pub fn is_iterated(tree: Tree, id: Id) -> Bool {
     :function(:picks) if tree.called_name(parent) == "next" => tree.child(parent, :argument) == id
     :function(:picks) => tree.children_as(parent, :argument).size == 1
     :function(behavior) => behavior is :reduces | :copies | :streams | :zips | :maps | :parses
-    :method(:acts, _) => tree.name(tree.part(parent, :callee)) is "writelines" | "writerows"
+    :method(:acts, _) => tree.called_word(parent) is "writelines" | "writerows"
     :method(behavior, _) => behavior is :reduces | :copies | :stores_items
     else => false
   }

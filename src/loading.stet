@@ -472,8 +472,10 @@ fn is_set_by_condition(tree: Tree, name: Id) -> Bool {
 fn sets_if_true(tree: Tree, condition: Id, variable: Var) -> Bool {
   match tree.kind(condition) {
     :named_value => tree.variable(tree.part(condition, :target)) == variable
-    :compare =>
-      tree.kind(condition + 1) == :named_value and sets_if_true(tree, condition + 1, variable)
+    :compare => {
+      left = tree.part(condition, :value)
+      tree.kind(left) == :named_value and sets_if_true(tree, left, variable)
+    }
     :logic => tree.name(condition) == "And"
       and tree.children(condition).any(part => sets_if_true(tree, part, variable))
     else => false

@@ -121,7 +121,8 @@ fn Tree.ignore_unused_functions(edit self) {
   var unused = List<(Var, Id)>()
   for variable, known in @variables {
     [binding] = known.bindings else continue
-    function: Id = if @assigned(@parent(binding)) is none { binding } else { @after(binding) }
+    statement = @parent(binding)
+    function = if @assigned(statement) is none { binding } else { @part(statement, :value) }
     is_plain = @kind(function) is :function | :lambda and @child(function, :decorator) is none
     if is_plain and @kind(known.scope) != :class and @duty(function) != :encloses {
       unused.push((variable, function))
@@ -139,7 +140,7 @@ fn Tree.ignore_unused_functions(edit self) {
   }
 
   for (_, function) in unused {
-    for id in function + 1..@after(function) {
+    for id in @inside(function).first..@after(function) {
       is_running = @path_up(id).any(outer => @parent(outer) == function and @has_effect(outer))
       if is_running { continue }
       edit node = @nodes[id]

@@ -24,7 +24,7 @@ pub fn consumer(script: Script, items: Id) -> (Id, Purpose, List<Edit>)? {
   }
 
   purpose: Purpose = if tree.kind(cut) == :slice { :ranking } else { :extreme }
-  (node, purpose, [edits.replacing(tree, call + 1, "_py_sorted")])
+  (node, purpose, [edits.replacing(tree, tree.part(call, :callee), "_py_sorted")])
 }
 
 fn is_sort_of(tree: Tree, call: Id, items: Id) -> Bool {
@@ -39,7 +39,7 @@ fn is_few(tree: Tree, cut: Id) -> Bool {
   [bound] = tree.children(cut) else return false
   rest = tree.text(cut).strip_prefix(":") else {
     // [-0:] takes them all.
-    return is_negation(tree, bound) and is_count(tree, bound + 1, least: 1)
+    return is_negation(tree, bound) and is_count(tree, tree.part(bound, :value), least: 1)
   }
 
   not rest.trim_start().starts_with(":") and is_count(tree, bound, least: 0)
@@ -55,7 +55,8 @@ fn is_count(tree: Tree, id: Id, least: Int) -> Bool {
   while tree.kind(whole) == :attribute { whole = tree.part(whole, :value) }
   while tree.definition(value) is some(earlier) and earlier < value { value = earlier }
   if tree.kind(value) == :constant { return tree.name(value).to_int() is some(n) and n >= least }
-  tree.kind(whole) == :load and not (is_negation(tree, value) and tree.kind(value + 1) == :constant)
+  tree.kind(whole) == :load
+    and not (is_negation(tree, value) and tree.kind(tree.part(value, :value)) == :constant)
 }
 
 // Nothing says that the script's own comparisons agree with each other, so those may have to be
@@ -95,6 +96,8 @@ pub fn in_function(tree: Tree, use: Use) -> List<Edit>? {
   is_awkward = tree.path_up(use.name)
     .any(id => lists.is_echoed(tree, id) or (id > use.node and tree.kind(id) == :subscript))
   if is_awkward { return none }
-  choice = edits.replacing(tree, use.node + 2, "_py_sorted.given({tree.name(use.name)})")
+  sorting = tree.part(use.node, :value)
+  choice =
+    edits.replacing(tree, tree.part(sorting, :callee), "_py_sorted.given({tree.name(use.name)})")
   retrying(tree, use) + [choice] + use.edits
 }

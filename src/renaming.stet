@@ -86,8 +86,8 @@ fn Inliner.renaming(self, call: Size, id: Id) -> Edit? {
     // A hint's names aren't renamed, and one for a function's variable was never worked out.
     :hint if call != 0 => edits.replacing(tree, id, "...")
     :pass if is_written_out => edits.replacing(tree, id, "pass")
-    :assign if is_written_out and tree.kind(id + 1) == :store => {
-      start = tree.nodes[id + 1].end
+    :assign if is_written_out and tree.kind(tree.part(id, :target)) == :store => {
+      start = tree.nodes[tree.part(id, :target)].end
       between = tree.source[start..tree.nodes[tree.part(id, :value)].start]
       if not between.trim_start().starts_with(":") { return none }
       Edit { start, end: start + (try between.find_last('=')), text: " " }
@@ -109,7 +109,8 @@ fn start_of_name(tree: Tree, id: Id) -> Size {
 
   parent = tree.parent(id)
   if tree.kind(parent) == :handler {
-    from = tree.nodes[id + 1].end
+    caught = tree.part(parent, :other)
+    from = tree.nodes[caught].end
     after = from + (tree.source[from..].find_bytes("as") else panic("it has a name")) + "as".size
     return tree.source.bytes.skip(after, ascii_set(" \t\\\n"))
   }
@@ -152,7 +153,7 @@ fn Inliner.importing(self, call: Size, statement: Id) -> Edit? {
 // A `nonlocal` may name a variable that has been renamed, or has become one of the script's.
 fn Inliner.redeclaring(self, call: Size, statement: Id) -> Edit? {
   tree = @tree
-  if tree.nodes[statement + 1].detail != "nonlocal" { return none }
+  if tree.children(statement).any(name => tree.nodes[name].detail != "nonlocal") { return none }
   var lines = List<Text>()
   for id in tree.children(statement) {
     for scope in tree.path_up(statement).filter(outer => tree.kind(outer) == :function) {

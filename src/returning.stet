@@ -198,7 +198,7 @@ fn Inliner.write_receipt(edit self, spot: Spot, statement: Id, number: Size) {
     return @copy_part(spot, statement, tree.nodes[statement].start, tree.nodes[statement].end)
   }
 
-  for position, name in tree.children(statement + 1) {
+  for position, name in tree.children(tree.part(statement, :target)) {
     @start_line(spot, statement)
     @mark(:receives)
     @copy_value(spot, name)

@@ -99,8 +99,7 @@ fn helper_edits(tree: Tree) -> List<Edit> {
   text = helpers.utf8() else panic("helpers.py is UTF-8")
   statements = tree.children(0)
   position = statements.find_where(
-    id => tree.kind(id) != :import_statement
-      and (tree.kind(id) != :expression_statement or tree.kind(id + 1) != :string)
+    id => tree.kind(id) != :import_statement and not tree.is_lone_string(id)
   ) else panic("the script loads a log")
   next = statements[position]
   if edits.own_line(tree, next) is some(move) {
@@ -413,7 +412,9 @@ fn Writer.definition(self, calculation: Calculation, first: Size, indent: Str) -
   idle = positions.flat_map(step => @survey.idle_parts(@script, step))
   changes = idle.map(id => edits.replacing(tree, id, "pass")) + hints + @results
   var lines = repeated.map(step => {
-    gates = step.branches_without(use.node).map(gate => "{tree.text(gate.owner + 1)}")
+    gates = step.branches_without(use.node)
+      .filter_map(gate => tree.head(gate.owner))
+      .map(test => "{tree.text(test)}")
     if gates.is_empty() {
       return edits.statement_text(tree, step.statement, changes, indent)
     }

@@ -319,7 +319,9 @@ fn Tracer.follow(edit self, edit calculation: Calculation, need: Need) -> List<N
   for inner in calculations { _ = calculation.needs.get_or_insert(inner, need.cause) }
   own = Need { ..need, step: start, reader: step.statement }
   gates = step.branches_without(@survey.block.steps[calculation.step].statement)
-  flags = gates.flat_map(gate => tree.all(tree.region(gate.owner + 1), :load))
+  flags = gates
+    .filter_map(gate => tree.head(gate.owner))
+    .flat_map(test => tree.all(tree.region(test), :load))
   more.append((inputs + flags).map(name => Need { ..own, name, can_repeat: true }))
 
   // A function reads the script's own variables, and wouldn't see a calculation's copies.

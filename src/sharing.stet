@@ -147,11 +147,11 @@ fn is_mapping(tree: Tree, id: Id) -> Bool {
       or tree.called_name(id) == "collections.Counter"
   }
 
-  tree.variables[tree.variable(id)].bindings.all(
-    binding => tree.assigned(tree.parent(binding)) is not none
-      and tree.kind(binding + 1) != :load
-      and is_mapping(tree, binding + 1)
-  )
+  tree.variables[tree.variable(id)].bindings.all(binding => {
+    if tree.assigned(tree.parent(binding)) is none { return false }
+    value = tree.part(tree.parent(binding), :value)
+    tree.kind(value) != :load and is_mapping(tree, value)
+  })
 }
 
 // Recognizes the likes of `zip(a, b)`, `d.items()` and a list that's written out.
@@ -165,7 +165,7 @@ fn is_sequence(tree: Tree, id: Id) -> Bool {
 }
 
 fn shares_of_call(tree: Tree, call: Id) -> List<Share> {
-  name = tree.name(tree.part(call, :callee))
+  name = tree.called_word(call)
   match library.called(tree, call) {
     :function(:splits) | :method(:splits, _) => only(:collection)
     :function(_) | :method(_, _) if library.is_parsing(tree, call) => only(:parsed)
@@ -205,8 +205,7 @@ fn at_any_depth(given: [Share]) -> List<Share> {
 
 // Recognizes `Settings(…)` and `Settings.load(…)`.
 fn names_class(tree: Tree, call: Id) -> Bool {
-  callee = tree.part(call, :callee)
-  name: Id = if tree.kind(callee) == :attribute { callee + 1 } else { callee }
+  name = tree.receiver(call) else tree.part(call, :callee)
   tree.definition(name) is some(found) and tree.kind(found) == :class
 }
 
@@ -417,7 +416,7 @@ fn Finder.visit_call(edit self, call: Id) {
       @store(receiver, shares(tree, last))
     }
     :method(:stores_items, receiver) => {
-      is_update = tree.name(call + 1) == "update"
+      is_update = tree.called_word(call) == "update"
       added = arguments.flat_map(id => if is_update {
         entries(tree, id)
       } else {

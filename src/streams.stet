@@ -19,11 +19,9 @@ pub fn listing(tree: Tree, id: Id) -> Listing? {
     if skipped.parse_digits(10) is none or not stop.is_empty() { return none }
 
     // It may be text.
-    if tree.kind(id + 1) != :load and listing(tree, id + 1) is none { return none }
-    return Listing {
-      source: id + 1,
-      edits: as_call(tree, id, "_itertools.islice", "{skipped}, None"),
-    }
+    source = tree.part(id, :value)
+    if tree.kind(source) != :load and listing(tree, source) is none { return none }
+    return Listing { source, edits: as_call(tree, id, "_itertools.islice", "{skipped}, None") }
   }
 
   if tree.called_name(id) == "list" and tree.children(id) is [callee, source] {
@@ -122,7 +120,7 @@ pub fn is_kept_for_later(tree: Tree, id: Id) -> Bool {
 pub fn streaming(tree: Tree, id: Id) -> List<Edit> {
   if listing(tree, id) is some(list) { return list.edits + streaming(tree, list.source) }
   var found = List<Edit>()
-  for inner in id + 1..tree.after(id) {
+  for inner in tree.inside(id).first..tree.after(id) {
     if lazy_reader(tree, inner) == id { found.append(streaming(tree, inner)) }
   }
 

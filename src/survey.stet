@@ -245,7 +245,8 @@ pub fn Survey.is_only_loading(self, tree: Tree, id: Id) -> Bool {
 // A summary such as `{"top": r, "values": []}` may hold a record in one field, and the script's own
 // list in another. This says whether `summary["values"]` is a field that's never given a record.
 pub fn is_own_field(tree: Tree, id: Id, may_be_record: fn([Share]) -> Bool) -> Bool {
-  if tree.kind(id) is not :subscript | :store_part or may_be_record(sharing.shares(tree, id + 1)) {
+  if tree.kind(id) is not :subscript | :store_part
+      or may_be_record(sharing.shares(tree, tree.part(id, :value))) {
     return false
   }
 
@@ -256,16 +257,16 @@ pub fn is_own_field(tree: Tree, id: Id, may_be_record: fn([Share]) -> Bool) -> B
   for same in tree.all(tree.region(0), :string) {
     if tree.name(same) != tree.name(key) { continue }
     owner = tree.parent(same)
-    if tree.name(owner + 1) == "setdefault" { others.extend(tree.children_as(owner, :argument)) }
+    if tree.called_word(owner) == "setdefault" { others.extend(tree.children_as(owner, :argument)) }
     if tree.role(same) != :key { continue }
-    if tree.kind(owner) == :dict { values.push(tree.after(same)) }
+    if tree.kind(owner) == :dict { values.push(tree.value_for(same)) }
     if tree.kind(owner) == :store_part and tree.kind(tree.parent(owner)) == :assign {
       values.push(tree.part(tree.parent(owner), :value))
     }
   }
 
   for keyword in tree.all(tree.region(0), :keyword) {
-    if tree.name(keyword) == tree.name(key) { others.push(keyword + 1) }
+    if tree.name(keyword) == tree.name(key) { others.push(tree.part(keyword, :value)) }
   }
 
   not values.is_empty()

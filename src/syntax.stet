@@ -19,6 +19,35 @@ pub fn Tree.is_yield_from(self, id: Id) -> Bool {
   @kind(id) == :yield_value and @text(id).starts_with("yield from")
 }
 
+// Recognizes a statement that's just a string, as a docstring is.
+pub fn Tree.is_lone_string(self, statement: Id) -> Bool {
+  @kind(statement) == :expression_statement and @kind(@part(statement, :value)) == :string
+}
+
+// Returns the last word of what a call calls, such as the `append` of `xs.append(x)` or the `len`
+// of `len(xs)`, whoever defined it. For any other node, this is "".
+pub fn Tree.called_word(self, id: Id) -> Str {
+  if @kind(id) == :call { @name(@part(id, :callee)) } else { "" }
+}
+
+// Returns the x of `x.method(…)`.
+pub fn Tree.receiver(self, id: Id) -> Id? {
+  callee = try @child(id, :callee)
+  if @kind(callee) == :attribute { @part(callee, :value) } else { none }
+}
+
+// Returns the part that's worked out before any other: the condition of an `if`, the subject of a
+// `match`, the first item of a `with` or the first operand of an `and`. A `try` has none.
+pub fn Tree.head(self, id: Id) -> Id? {
+  first: Id = try @children(id).first()
+  if @role(first) == :body { none } else { first }
+}
+
+// Returns the value that goes with a key in `{key: value}`.
+pub fn Tree.value_for(self, key: Id) -> Id {
+  @next_sibling(key) else panic("each key of a dict is followed by its value")
+}
+
 // Returns the def or lambda that a node is in, or 0.
 pub fn Tree.function_around(self, id: Id) -> Id {
   @path_up(@parent(id)).first_where(outer => @kind(outer) is :function | :lambda) else 0

@@ -58,11 +58,11 @@ fn touches(tree: Tree) -> List<Touch> {
   var found = List<Touch>()
   for at, node in tree.nodes {
     subject: Id = if node.kind == :store_part {
-      at + 1
+      tree.part(at, :value)
     } else if node.kind == :call and library.changes_argument(tree, at) {
       tree.child(at, :argument) else continue
     } else if node.kind == :attribute and library.changes_receiver(node.name) {
-      at + 1
+      tree.part(at, :value)
     } else {
       continue
     }
@@ -128,7 +128,7 @@ fn is_self(tree: Tree, id: Id) -> Bool {
 
 // Recognizes a `self.totals` that's only ever set to a new collection.
 fn is_own_attribute(tree: Tree, id: Id) -> Bool {
-  if tree.kind(id) != :attribute or not is_self(tree, id + 1) { return false }
+  if tree.kind(id) != :attribute or not is_self(tree, tree.part(id, :value)) { return false }
   settings = tree.all(tree.region(0), :store_part)
     .filter(part => tree.name(part) == tree.name(id))
     .map(part => tree.parent(part))

@@ -37,8 +37,11 @@ pub fn Tree.text(self, id: Id) -> Str { @source[@nodes[id].start..@nodes[id].end
 pub fn Tree.region(self, id: Id) -> Region { Region { first: id, after: @after(id) } }
 pub fn Tree.contains(self, outer: Id, inner: Id) -> Bool { @region(outer).has(inner) }
 
+// Returns a node's descendants.
+pub fn Tree.inside(self, id: Id) -> Region { Region { first: id + 1, after: @after(id) } }
+
 pub fn Tree.children(self, id: Id) -> List<Id> {
-  var children = List<Id>(), child: Id = id + 1
+  var children = List<Id>(), child = @inside(id).first
   while child < @after(id) {
     children.push(child)
     child = @after(child)
@@ -52,8 +55,17 @@ pub fn Tree.children_as(self, id: Id, role: Role) -> List<Id> {
 }
 
 pub fn Tree.child(self, id: Id, role: Role) -> Id? {
-  children = @children(id)
-  Id(try children.first_where(child => @role(child) == role))
+  var child = @inside(id).first
+  while child < @after(id) {
+    if @role(child) == role { return child }
+    child = @after(child)
+  }
+
+  none
+}
+
+pub fn Tree.next_sibling(self, id: Id) -> Id? {
+  if @after(id) < @after(@parent(id)) { @after(id) } else { none }
 }
 
 // Returns a child that Python's grammar guarantees.

@@ -23,6 +23,18 @@ test "positions are right inside f-strings" {
 
 expect texts("@cache\ndef f(): pass", :function) == ["@cache\ndef f(): pass"]
 
+test "a call knows its last word and its receiver" {
+  tree = Tree.parse("a.b.add(len(c))")
+  calls = tree.all(tree.region(0), :call)
+  expect calls.map(id => "{tree.called_word(id)}") == ["add", "len"]
+  expect calls.filter_map(id => tree.receiver(id)).map(id => "{tree.text(id)}") == ["a.b"]
+}
+
+test "a statement's head is what's worked out first" {
+  tree = Tree.parse("if a: pass\nwith b, c: pass\ntry: d\nfinally: pass")
+  expect tree.children(0).filter_map(id => tree.head(id)).map(id => "{tree.text(id)}") == ["a", "b"]
+}
+
 test "forms that share a kind are told apart" {
   tree = Tree.parse("@a\nasync def f(): assert await g\ndef asynchronous(): raise awaited")
   expect tree.all(tree.region(0), :function).map(id => tree.is_async(id)) == [true, false]
@@ -75,7 +87,7 @@ fn is_left_for_later(script: Str) -> Bool {
   tree = Tree.parse(script)
   loops =
     tree.all(tree.region(0), :for_loop).filter(id => tree.text(id).starts_with("for r in rows"))
-  tree.later_read(tree.variable(loops[0] + 1), loops[0]) is not none
+  tree.later_read(tree.variable(tree.part(loops[0], :target)), loops[0]) is not none
 }
 
 test "a loop's variable may be read after it" {

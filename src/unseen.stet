@@ -27,8 +27,9 @@ pub fn handed_back(tree: Tree, flows: [Flow], exposed: [Share]) -> Reach {
       :handler if tree.child(id, :target) is some(error) => finder.assign(error, only(:outside))
       :call
         if library.called(tree, id) is :method(_, receiver)
-          and (lookups.words().has(tree.name(id + 1)) or own_methods.has(tree.name(id + 1))) =>
-            finder.add(id, :returned_by(id), shares(tree, receiver))
+          and (lookups.words().has(tree.called_word(id))
+            or own_methods.has(tree.called_word(id))) =>
+              finder.add(id, :returned_by(id), shares(tree, receiver))
       else => {}
     }
   }

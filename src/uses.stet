@@ -88,11 +88,11 @@ pub fn use_of(script: Script, name: Id) -> Use? {
 fn may_do_more_than_loop(script: Script, id: Id, is_list: Bool) -> Bool {
   tree = script.tree
   parent = tree.parent(id)
-  if is_searched(tree, id) { return tree.after(id) < tree.after(parent) }  // It's compared again.
+  if is_searched(tree, id) { return tree.next_sibling(id) is not none }  // It's compared again.
   if tree.kind(parent) != :call { return false }
   :method(behavior, receiver) = library.called(tree, parent) else return false
   if not script.may_be_outside(receiver) { return false }
-  name = tree.name(tree.part(parent, :callee))
+  name = tree.called_word(parent)
   (is_list and behavior is :copies | :stores_items)
     or tree.all(tree.region(0), :function).any(function => tree.name(function) == name)
 }

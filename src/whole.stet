@@ -108,8 +108,9 @@ fn Records.returned(self, returning: Id) -> List<Way> {
   tree = @script.tree
   given = tree.child(returning, :value) else return []
   is_parsed = (tree.kind(given) == :tuple or has_fields(tree, given))
-    and tree.all(tree.region(tree.function_around(returning)), :call)
-      .any(call => tree.name(call + 1) is "split" | "loads" and not itself(@ways(call)).is_empty())
+    and tree.all(tree.region(tree.function_around(returning)), :call).any(
+      call => tree.called_word(call) is "split" | "loads" and not itself(@ways(call)).is_empty()
+    )
   if is_parsed { record() } else { @ways(given) }
 }
 
@@ -123,8 +124,10 @@ fn Records.assign(edit self, target: Id, ways: [Way]) {
     :tuple | :list => for position, part in tree.children(target) {
       @assign(part, items(ways, "{position}"))
     }
-    :store_part | :subscript | :attribute =>
-      @assign(target + 1, inside(Level { is_value: true, key: part_key(tree, target) }, ways))
+    :store_part | :subscript | :attribute => @assign(
+      tree.part(target, :value),
+      inside(Level { is_value: true, key: part_key(tree, target) }, ways),
+    )
     :load => @add(sharing.holder_of(tree, target), ways)
     :store | :parameter => for holder in [
       Holder.loop_item(target),
@@ -165,7 +168,7 @@ fn Records.visit_call(edit self, call: Id) {
 // Returns the script's function that a call runs, or its methods that have the right name.
 pub fn functions_called(tree: Tree, call: Id) -> List<Id> {
   if library.called(tree, call) is :own(function) { return [function] }
-  if tree.kind(call + 1) == :attribute { tree.methods_named(tree.name(call + 1)) } else { [] }
+  if tree.receiver(call) is none { [] } else { tree.methods_named(tree.called_word(call)) }
 }
 
 fn Records.held_by(self, holder: Holder) -> List<Way> { (@found.get(holder) else return []).keys() }
@@ -194,9 +197,9 @@ pub fn Records.ways(self, id: Id) -> List<Way> {
     :load => @ways_of_name(id)
     :subscript if streams.slice_bounds(tree, id) is some((from, to)) => {
       is_most = not from.starts_with("-") and (to.is_empty() or to.starts_with("-"))
-      @ways(id + 1).filter(way => is_most or not way.is_empty())
+      @ways(tree.part(id, :value)).filter(way => is_most or not way.is_empty())
     }
-    :subscript | :attribute => parts(@ways(id + 1), part_key(tree, id))
+    :subscript | :attribute => parts(@ways(tree.part(id, :value)), part_key(tree, id))
     :logic | :named_value | :starred | :format_string | :format_field => @ways_of(id, :value)
     :choice => @ways_of(id, :body) + @ways_of(id, :orelse)
     :operation => {
@@ -288,10 +291,10 @@ fn Records.ways_of_display(self, id: Id) -> List<Way> {
 
 fn Records.ways_of_call(self, call: Id) -> List<Way> {
   tree = @script.tree
-  name = tree.name(call + 1)
+  name = tree.called_word(call)
   given = @ways_of(call, :argument)
   named = @ways_of_keywords(call)
-  receiver = if tree.kind(call + 1) == :attribute { @ways(call + 2) } else { [] }
+  receiver = if tree.receiver(call) is some(owner) { @ways(owner) } else { [] }
   if conversions.words().has(name) and not itself(given + receiver).is_empty() { return record() }
   if library.is_opening(tree, call) and @loading.covers(call) { return inside(item, record()) }
   match library.called(tree, call) {
