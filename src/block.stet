@@ -48,8 +48,20 @@ pub fn is_ending(tree: Tree, statement: Id, callers: [Id] = []) -> Bool {
   }
 }
 
+// Says whether the last statement of a block is such an ending.
 pub fn ends_by_leaving(tree: Tree, outer: Id, branch: Role, callers: [Id] = []) -> Bool {
   tree.children_as(outer, branch).last() is some(last) and is_ending(tree, last, callers)
+}
+
+// This is for a function, whose last `return` is often inside the `with open(…)` that it reads
+// from. It asks `ends_by_leaving` of that block.
+pub fn never_runs_off_end(tree: Tree, outer: Id) -> Bool {
+  last: Id = tree.children_as(outer, :body).last() else return false
+  if is_with_open(tree, last) {
+    never_runs_off_end(tree, last)
+  } else {
+    ends_by_leaving(tree, outer, :body)
+  }
 }
 
 fn never_returns(tree: Tree, call: Id, callers: [Id]) -> Bool {

@@ -38,14 +38,10 @@ fn Inliner.line(edit self, spot: Spot, id: Id, text: Str) {
   @add(spot.call, id, text)
 }
 
-// A replacement that's inside an earlier one is dropped.
 fn Inliner.copy(edit self, call: Size, from: Size, to: Size, replacements: [Replacement]) {
   var at = from
-  inside = replacements.filter(each => from <= each.change.start and each.change.end <= to)
-  for Replacement { change, node } in inside.sorted_by(
-    each => (each.change.start, each.change.end > each.change.start, -each.change.end)
-  ) {
-    if change.start < at { continue }
+  for position in edits.in_effect(from, to, replacements.map(each => each.change)) {
+    Replacement { change, node } = replacements[position]
     @copy_plainly(call, at, change.start)
     @add(call, node, change.text)
     at = change.end

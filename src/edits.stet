@@ -15,13 +15,33 @@ pub fn after(tree: Tree, id: Id, text: Str) -> Edit {
   Edit { start: tree.nodes[id].end, end: tree.nodes[id].end, text }
 }
 
-// Returns a part of the source with the edits that fall in it. An edit inside another is dropped,
-// and of two that replace the same text, the first wins.
+// Returns the positions of the edits that take effect in a part of the source, in the order of the
+// text. An edit inside another is dropped, and of two that replace the same text, the first wins.
+pub fn in_effect(start: Size, end: Size, edits: [Edit]) -> List<Size> {
+  var order = List<Size>(), at = start
+  for position, change in edits {
+    if start <= change.start and change.end <= end { order.push(position) }
+  }
+
+  order.sort_by(position => edits[position].precedence())
+  var kept = List<Size>()
+  for position in order {
+    if edits[position].start < at { continue }
+    kept.push(position)
+    at = edits[position].end
+  }
+
+  kept
+}
+
+// An insertion comes before a replacement at the same place, and a longer one before a shorter.
+fn Edit.precedence(self) -> (Size, Bool, Int) { (@start, @end > @start, -@end) }
+
+// Returns a part of the source with the edits that take effect in it.
 pub fn apply(source: Str, start: Size, end: Size, edits: [Edit]) -> Text {
-  inside = edits.filter(change => start <= change.start and change.end <= end)
   var text = "", at = start
-  for change in inside.sorted_by(change => (change.start, change.end > change.start, -change.end)) {
-    if change.start < at { continue }
+  for position in in_effect(start, end, edits) {
+    change = edits[position]
     text.add(source[at..change.start])
 
     // A name can't follow a keyword as closely as the bracket in `not[…]` can.

@@ -424,6 +424,12 @@ pub fn Script.leaves(self, id: Id, region: Region) -> Bool {
   }
 }
 
+// Says whether it would show if an expression were run twice, or only in part.
+pub fn Script.has_effects(self, id: Id) -> Bool {
+  region = @tree.region(id)
+  @first_effect(@effects([region])) is not none or not @tree.bound_in(region).is_empty()
+}
+
 // Describes the first thing that stops the code from being run at another time, or twice.
 pub fn Script.first_effect(self, effects: Effects, may_read_files: Bool = false) -> Text? {
   for (id, effect) in effects.others {

@@ -19,7 +19,9 @@ pub fn consumer(script: Script, items: Id) -> (Id, Purpose, List<Edit>)? {
 
   cut = tree.part(node, :key)
   if not is_few(tree, cut) and tree.text(cut) is not "0" | "-1" { return none }
-  if has_effects(script, node) or has_own_order(tree, script.effects([tree.region(call)])) {
+
+  // A key such as NaN makes the sort start again, which would repeat any effects.
+  if script.has_effects(node) or has_own_order(tree, script.effects([tree.region(call)])) {
     return none
   }
 
@@ -69,13 +71,6 @@ fn has_own_order(tree: Tree, done: Effects) -> Bool {
       tree.path_up(made).any(id => tree.called_name(id) == "functools.cmp_to_key")
         or comparisons.any(method => tree.parent(method) == made)
     })
-}
-
-// A key such as NaN makes the sort start again, which would repeat any effects.
-fn has_effects(script: Script, id: Id) -> Bool {
-  region = script.tree.region(id)
-  script.first_effect(script.effects([region])) is not none
-    or not script.tree.bound_in(region).is_empty()
 }
 
 pub fn is_ranking(tree: Tree, use: Use) -> Bool {

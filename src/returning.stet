@@ -12,7 +12,7 @@ fn Inliner.name_results(edit self, spot: Spot) {
   if tree.kind(call.function) != :lambda and returns.all(id => tree.child(id, :value) is none) {
     count = 0
   } else if unpacked_into(tree, call.at.id) is some(names)
-      and ends_by_leaving(tree, call.function)
+      and block.never_runs_off_end(tree, call.function)
       and returns.all(
         id => tree.child(id, :value) is some(value) and has_parts(tree, value, names.size)
       ) {
@@ -29,7 +29,9 @@ fn Inliner.name_results(edit self, spot: Spot) {
     @flags[number] = @new_name(base, Local { quote: tree.quote(call.at.id) })
   }
 
-  if @flags.has(number) or not ends_by_leaving(tree, call.function) { @clear_results(spot, first) }
+  if @flags.has(number) or not block.never_runs_off_end(tree, call.function) {
+    @clear_results(spot, first)
+  }
 }
 
 fn Inliner.clear_results(edit self, spot: Spot, id: Id) {
@@ -153,16 +155,6 @@ fn unpacked_into(tree: Tree, call: Id) -> List<Id>? {
 fn has_parts(tree: Tree, value: Id, count: Int) -> Bool {
   parts = tree.children(value)
   tree.kind(value) == :tuple and parts.size == count and parts.all(id => tree.kind(id) != :starred)
-}
-
-// Says whether a function never gets to its end.
-fn ends_by_leaving(tree: Tree, outer: Id) -> Bool {
-  last: Id = tree.children_as(outer, :body).last() else return false
-  if block.is_with_open(tree, last) {
-    ends_by_leaving(tree, last)
-  } else {
-    block.is_ending(tree, last)
-  }
 }
 
 fn Inliner.write_return(edit self, spot: Spot, statement: Id, value: Id?) {

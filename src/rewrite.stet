@@ -323,33 +323,26 @@ fn Writer.filter_lines(self, filter: Filter, indent: Str) -> List<Text> {
 // Inserts a pass above the step of its first calculation.
 fn Writer.pass_edits(edit self, pass: Pass) -> List<Edit> {
   tree = @tree
-  Pass { step, members } = pass
-  statement = @survey.block.steps[step].statement
+  statement = @survey.block.steps[pass.step].statement
   indent = edits.indentation(tree, statement)
-  var text = "_pass = _Pass(_log)  # These calculations share one reading of the log.\n\n"
-  var written = Map<Text, Text>()
-  var results = List<Edit>()
-  for member in members {
+  definitions = @definitions(pass.members, pass.step, indent)
+  var named = Map<Text, Text>()
+  for position, member in pass.members {
     calculation = @schedule.calculations[member]
-    use = calculation.use
-    definition = @definition(calculation, step, "{indent}    ")
-    if not use.is_reusable(@script) or not written.has(definition) {
-      name = @new_name(suggested_name(tree, calculation))
-      text.add("{indent}@_pass.add\n{indent}def {name}{definition}\n")
-      written[definition] = name
+    definition = definitions[position]
+    if not calculation.use.is_reusable(@script) or not named.has(definition) {
+      named[definition] = @new_name(suggested_name(tree, calculation))
     }
 
-    function = written.get(definition) else panic("it was just written")
-    @functions[member] = function
-    outputs = output_names(tree, calculation)
-    assignment = if outputs.is_empty() { "" } else { "{outputs.join(", ")} = " }
-    copying = if use.purpose == :ranking { ".copy()" } else { "" }
-    results.push(edits.replacing(tree, use.node, "{assignment}{function}(){copying}"))
+    @functions[member] = named.get(definition) else panic("it was just named")
   }
 
+  // A pass's own functions can't ask for its results, so those edits come last.
   spares = @schedule.spares(tree, @survey.block, pass).map(spare => @spare_edit(spare))
-  @results.append(results)
-  spares + [edits.above(tree, statement, "{text}{indent}_pass.run()\n\n{indent}")]
+  @results.append(pass.members.map(member => @result_edit(member)))
+  opening = "_pass = _Pass(_log)  # These calculations share one reading of the log."
+  text = @pass_text(opening, pass.members, definitions, indent)
+  spares + [edits.above(tree, statement, "{text}\n{indent}")]
 }
 
 // Inserts a pass in a gate's `else`. Its calculations start from the line after the gate.
@@ -357,19 +350,40 @@ fn Writer.spare_edit(self, spare: Spare) -> Edit {
   tree = @tree
   statement = tree.part(spare.gate, :orelse)
   indent = edits.indentation(tree, statement)
-  first = @survey.block.step_after(tree, spare.gate)
-  var text =
-    "_pass = _Pass(_log, is_spare=True)  # The call returned before it got to this pass.\n\n"
-  var written = Set<Text>()
-  for member in spare.members {
-    name = @functions.get(member) else panic("the pass has been written")
-    definition = @definition(@schedule.calculations[member], first, "{indent}    ")
+  definitions = @definitions(spare.members, @survey.block.step_after(tree, spare.gate), indent)
+  opening = "_pass = _Pass(_log, is_spare=True)  # The call returned before it got to this pass."
+  text = @pass_text(opening, spare.members, definitions, indent)
+  edits.above(tree, statement, "{text}{indent}")
+}
+
+fn Writer.definitions(self, members: [Size], first: Size, indent: Str) -> List<Text> {
+  members.map(member => @definition(@schedule.calculations[member], first, "{indent}    "))
+}
+
+// Returns the lines that make a pass and run it. Calculations may share a function.
+fn Writer.pass_text(self, opening: Str, members: [Size], definitions: [Text], indent: Str) -> Text {
+  var text = "{opening}\n\n", written = Set<Text>()
+  for position, member in members {
+    name = @function_of(member)
     if written.add(name) {
-      text.add("{indent}@_pass.add\n{indent}def {name}{definition}\n")
+      text.add("{indent}@_pass.add\n{indent}def {name}{definitions[position]}\n")
     }
   }
 
-  edits.above(tree, statement, "{text}{indent}_pass.run()\n{indent}")
+  "{text}{indent}_pass.run()\n"
+}
+
+fn Writer.function_of(self, member: Size) -> Text {
+  @functions.get(member) else panic("its pass has named it")
+}
+
+// Replaces a calculation with a call for its result.
+fn Writer.result_edit(self, member: Size) -> Edit {
+  calculation = @schedule.calculations[member]
+  outputs = output_names(@tree, calculation)
+  assignment = if outputs.is_empty() { "" } else { "{outputs.join(", ")} = " }
+  copying = if calculation.use.purpose == :ranking { ".copy()" } else { "" }
+  edits.replacing(@tree, calculation.use.node, "{assignment}{@function_of(member)}(){copying}")
 }
 
 fn Writer.merged(self) -> List<Merged?> {

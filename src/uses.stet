@@ -58,7 +58,7 @@ pub fn use_of(script: Script, name: Id) -> Use? {
 
     listing = streams.listing(tree, maker) else break
     if listing.source != at { break }
-    if built is not none and has_effects(script, maker) { return built }
+    if built is not none and minds_generator(script, maker) { return built }
     if tree.kind(maker) == :subscript {
       whole = [edits.before(tree, maker, "[*")]
         + listing.edits
@@ -80,7 +80,7 @@ pub fn use_of(script: Script, name: Id) -> Use? {
 
   // Skipping a list on the way is only safe if all of it is read at once, by code that just reads.
   may_stop = purpose is :search | :item | :few | :for_loop | :walk
-  if built is not none and (may_stop or has_effects(script, node)) { return built }
+  if built is not none and (may_stop or minds_generator(script, node)) { return built }
   Use { name, node, purpose, edits: own + changes }
 }
 
@@ -97,18 +97,17 @@ fn may_do_more_than_loop(script: Script, id: Id, is_list: Bool) -> Bool {
     or tree.all(tree.region(0), :function).any(function => tree.name(function) == name)
 }
 
-fn has_effects(script: Script, id: Id) -> Bool {
-  region = script.tree.region(id)
-  done = script.effects([region])
-  script.first_effect(done) is not none
-    or not script.tree.bound_in(region).is_empty()
-    or may_stop_iteration(script.tree, done)
+// Says whether code could tell if it were given a generator in place of a list. That turns a
+// StopIteration from inside it into a RuntimeError, which the script's handler doesn't expect.
+fn minds_generator(script: Script, id: Id) -> Bool {
+  script.has_effects(id) or may_catch_stop_iteration(script, id)
 }
 
-// A generator would turn it into a RuntimeError, which the script's handler doesn't expect.
-fn may_stop_iteration(tree: Tree, done: Effects) -> Bool {
-  done.regions.any(region => tree.all(region, :call).any(call => tree.called_name(call) == "next"))
-    and tree.variables.any(variable => variable.name == "StopIteration")
+fn may_catch_stop_iteration(script: Script, id: Id) -> Bool {
+  tree = script.tree
+  tree.variables.any(variable => variable.name == "StopIteration")
+    and script.effects([tree.region(id)]).regions
+      .any(region => tree.all(region, :call).any(call => tree.called_name(call) == "next"))
 }
 
 fn consumer(tree: Tree, id: Id, is_list: Bool) -> (Id, Purpose, List<Edit>)? {
