@@ -11,14 +11,14 @@ import ./python { Kind }
 import ./streams
 import ./tree { Id, Tree, Var, Variable }
 
-// A function's code is a different place in each call, which is known by its position in Calls.all.
-pub data Place { call: Size, id: Id }
+// A function's code runs once for each call, which is known by its position in Calls.all.
+pub data NodeInCall { call: Size, id: Id }
 
 // A default belongs to the call that ran its `def`.
-pub data Argument { parameter: Id, value: Place }
+pub data Argument { parameter: Id, value: NodeInCall }
 
 pub data Call {
-  at: Place,
+  at: NodeInCall,
   function: Id,
   arguments: List<Argument> = [],  // In the order that they're worked out.
   gives_list: Bool = false,
@@ -31,7 +31,7 @@ pub type Calls {
   pub readonly is_run_again: Bool,  // Whether the load is in a loop.
   pub readonly all: List<Call>,  // The first stands for the script itself.
   log: Id,  // Where the log's variable is set.
-  numbers: Map<Place, Size> = Map(),
+  numbers: Map<NodeInCall, Size> = Map(),
   // The variables that may hold the log or a filter. One too many only writes out another call.
   lists: Set<(Size, Var)>,
   outer_names: Map<Id, List<Id>> = Map(),
@@ -46,7 +46,7 @@ pub fn Calls.of(script: Script, steps: Block, load: Load, left: Set<Id>) -> Call
     start: steps.steps[load.filling.step].region.after,
     log: load.filling.binding,
     is_run_again: is_in_loop(tree, first),
-    all: [Call { at: Place { call: 0, id: 0 }, function: tree.function_around(first) }],
+    all: [Call { at: NodeInCall { call: 0, id: 0 }, function: tree.function_around(first) }],
     lists: Set.of([(Size(0), load.filling.list)]),
   }
 
@@ -62,7 +62,7 @@ pub fn is_in_loop(tree: Tree, statement: Id) -> Bool {
 }
 
 pub fn Calls.number(self, call: Size, id: Id) -> Size? {
-  Size(try @numbers.get(Place { call, id }))
+  Size(try @numbers.get(NodeInCall { call, id }))
 }
 
 // Returns the call whose variables are those of a scope, as seen from another call.
@@ -143,7 +143,7 @@ fn Calls.visit_call(edit self, call: Size, id: Id, statement: Id) {
   definer = @owner(call, tree.function_around(function))
   arguments = given.map(((parameter, value)) => Argument {
     parameter,
-    value: Place { call: if tree.contains(id, value) { call } else { definer }, id: value },
+    value: NodeInCall { call: if tree.contains(id, value) { call } else { definer }, id: value },
   })
 
   functions = [function] + given.filter_map(((_, value)) => @function_named(call, value))
@@ -157,18 +157,18 @@ fn Calls.visit_call(edit self, call: Size, id: Id, statement: Id) {
       or @left.has(function)
       or not can_reach_its_variables(tree, function, @all[0].function)
       or @owner(call, function) != 0
-      or not @is_defined(Place { call, id }, function)
+      or not @is_defined(NodeInCall { call, id }, function)
       or objection(script, id, function, statement, @is_run_again) is not none {
     return
   }
 
   number = @all.size
-  @numbers[Place { call, id }] = number
+  @numbers[NodeInCall { call, id }] = number
   for Argument { parameter, value } in arguments {
     if @is_list(value.call, value.id) { @lists.add((number, tree.variable(parameter))) }
   }
 
-  @all.push(Call { at: Place { call, id }, function, arguments })
+  @all.push(Call { at: NodeInCall { call, id }, function, arguments })
   body = tree.children_as(function, :body)
   for inner in body { @visit(number, inner, inner) }
   if tree.kind(function) == :lambda { @all[number].gives_list = @is_list(number, body[0]) }
@@ -187,9 +187,9 @@ fn Calls.function_named(self, call: Size, id: Id) -> Id? {
 }
 
 // A call that comes before its function's `def` has to fail as it did.
-fn Calls.is_defined(self, place: Place, function: Id) -> Bool {
+fn Calls.is_defined(self, node: NodeInCall, function: Id) -> Bool {
   tree = @script.tree
-  var at = place
+  var at = node
   while tree.function_around(at.id) != tree.function_around(function) {
     if at.call == 0 { return true }
     at = @all[at.call].at

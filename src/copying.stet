@@ -73,7 +73,7 @@ fn Inliner.copy_statement(edit self, spot: Spot, statement: Id) {
 // The brackets that let an expression span lines, or set a name, may be outside its own text.
 fn Inliner.copy_value(edit self, spot: Spot, id: Id) {
   tree = @tree
-  is_open = not @values.has(Place { call: spot.call, id })
+  is_open = not @values.has(NodeInCall { call: spot.call, id })
     and (tree.kind(id) is :named_value | :yield_value
       or (tree.text(id).has('\n') and not tree.is_comprehension(id)))
   if is_open { @add(spot.call, id, "(") }
@@ -103,7 +103,7 @@ fn Inliner.replacements(self, call: Size, code: Id) -> List<Replacement> {
   tree = @tree
   var found = List<Replacement>(), node = code
   while node < tree.after(code) {
-    if @values.get(Place { call, id: node }) is some(value) {
+    if @values.get(NodeInCall { call, id: node }) is some(value) {
       found.push(Replacement { change: replacing_value(tree, node, value), node })
       node = tree.after(node)
       continue

@@ -56,25 +56,26 @@ pub fn apply(source: Str, start: Size, end: Size, edits: [Edit]) -> Text {
   text + source[at..end]
 }
 
-fn start_of_line(tree: Tree, id: Id) -> Str {
+// Returns what comes before a node on its line.
+fn text_before(tree: Tree, id: Id) -> Str {
   earlier = tree.source[..tree.nodes[id].start]
   earlier.cut_last('\n').1 else earlier
 }
 
-pub fn starts_line(tree: Tree, id: Id) -> Bool { start_of_line(tree, id).is_blank() }
+pub fn starts_line(tree: Tree, id: Id) -> Bool { text_before(tree, id).is_blank() }
 
 fn leading_space(line: Str) -> Str { line[..line.size - line.trim_start().size] }
 
 // Returns a statement's indentation, or what it would be on a line of its own.
 pub fn indentation(tree: Tree, statement: Id) -> Text {
   first = tree.children_as(tree.parent(statement), tree.role(statement))[0]
-  line = start_of_line(tree, first)
+  line = text_before(tree, first)
   if line.is_blank() { line } else { leading_space(line) + "    " }
 }
 
 // Moves a statement that follows a colon or a semicolon to a line of its own.
 pub fn own_line(tree: Tree, statement: Id) -> Edit? {
-  line = start_of_line(tree, statement)
+  line = text_before(tree, statement)
   if line.is_blank() { return none }
   end = tree.nodes[statement].start
   var start = end
@@ -85,7 +86,7 @@ pub fn own_line(tree: Tree, statement: Id) -> Edit? {
 // Inserts lines before a statement and the comment above it. They end with its indentation.
 pub fn above(tree: Tree, statement: Id, lines: Str) -> Edit {
   var at = tree.nodes[statement].start
-  own = start_of_line(tree, statement)
+  own = text_before(tree, statement)
   while own.is_blank() and at > own.size {
     earlier = tree.source[..at - own.size - 1]
     line = earlier.cut_last('\n').1 else earlier
@@ -135,7 +136,7 @@ pub fn statement_text(tree: Tree, id: Id, edits: [Edit], indent: Str) -> Text {
   )
 }
 
-pub fn indentation_of_line(tree: Tree, id: Id) -> Str { leading_space(start_of_line(tree, id)) }
+pub fn indentation_of_line(tree: Tree, id: Id) -> Str { leading_space(text_before(tree, id)) }
 
 // Moves some of a node's later lines to a place whose lines begin with `indent`.
 pub fn reindenting(tree: Tree, id: Id, from: Size, to: Size, indent: Str) -> List<Edit> {

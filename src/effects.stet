@@ -1,25 +1,25 @@
 // Finds out what a piece of a script does besides working out a value.
 import ./library
 import ./settings { Settings }
-import ./sharing { Flow, Holder, Reach, Share, Sort }
+import ./sharing { Transfer, Holder, Reach, Share, Whereabouts }
 import ./streams
 import ./tree { Id, Region, Tree, Var }
 
 pub type Script {
   pub readonly tree: Tree,
-  pub readonly flows: List<Flow>,
+  pub readonly transfers: List<Transfer>,
   pub readonly changes: List<Change> = [],
   pub readonly settings: Settings,
   implicit_methods: List<Id>,
   // Whether a dataclass can be both hashed and changed.
   has_dataclass_keys: Bool,
   pub readonly given_away: List<Share> = [],  // What's passed to unrecognized code.
-  iterators: Sort,
-  defaultdicts: Sort,
-  collections: Sort,
-  parsed: Sort,
-  instances: Sort,
-  with_fields: Sort,
+  iterators: Whereabouts,
+  defaultdicts: Whereabouts,
+  collections: Whereabouts,
+  parsed: Whereabouts,
+  instances: Whereabouts,
+  with_fields: Whereabouts,
   outside: Reach,
   handed_back: Reach,  // This has all that's outside, and what may only have been there.
 }
@@ -44,23 +44,23 @@ fn Change.of(tree: Tree, at: Id, manner: Manner, subject: Id) -> Change {
 }
 
 pub fn Script.new(take tree: Tree) -> Script {
-  flows = sharing.all_flows(tree)
+  transfers = sharing.all_transfers(tree)
   var script = Script {
-    iterators: Sort.of(flows, :iterator),
-    defaultdicts: Sort.of(flows, :defaultdict),
-    collections: Sort.of(flows, :collection),
-    parsed: Sort.of(flows, :parsed),
-    outside: Reach.of(flows, [:outside], :included),
+    iterators: Whereabouts.of(transfers, :iterator),
+    defaultdicts: Whereabouts.of(transfers, :defaultdict),
+    collections: Whereabouts.of(transfers, :collection),
+    parsed: Whereabouts.of(transfers, :parsed),
+    outside: Reach.of(transfers, [:outside], :included),
     handed_back: Reach.of([], [], :included),
-    instances: Sort.of(flows, :instance),
-    with_fields: Sort.of(flows, :fields),
+    instances: Whereabouts.of(transfers, :instance),
+    with_fields: Whereabouts.of(transfers, :fields),
     settings: Settings.of(tree),
     has_dataclass_keys: tree.nodes.any(
       node => node.kind == :keyword and node.name is "eq" | "unsafe_hash"
     ),
     implicit_methods: tree.all(tree.region(0), :function).filter(id => is_implicit(tree, id)),
     tree,
-    flows,
+    transfers,
   }
 
   for id in 1..script.tree.nodes.size {
@@ -74,7 +74,7 @@ pub fn Script.new(take tree: Tree) -> Script {
   exposed = (script.given_away + sharing.class_variables(script.tree))
     .map(share => Share { holder: share.holder, down: share.down })
     .filter(place => script.may_hold_changeable([place]))
-  script.handed_back = sharing.handed_back(script.tree, script.flows, exposed)
+  script.handed_back = sharing.handed_back(script.tree, script.transfers, exposed)
   script.changes = script.changes.map(change => Change {
     ..change,
     may_be_handed_back: script.may_be_handed_back(change.subject),
@@ -117,7 +117,7 @@ fn given_to(tree: Tree, call: Id) -> List<Share> {
 // Says whether a call is handed a name's collection, or one that's inside it.
 pub fn Script.is_given(self, call: Id, name: Id) -> Bool {
   given = given_to(@tree, call).filter(share => @collections.may_be([share]))
-  Reach.of(@flows, [sharing.holder_of(@tree, name)], :included).may_be(given)
+  Reach.of(@transfers, [sharing.holder_of(@tree, name)], :included).may_be(given)
 }
 
 // Says whether some code gives a name's value to unrecognized code, in a form that can be changed.
@@ -128,7 +128,7 @@ pub fn Script.hands_over(self, code: Effects, name: Id) -> Bool {
   }
 
   given.retain(share => @may_hold_changeable([share]))
-  Reach.of(@flows, [sharing.holder_of(@tree, name)], :included).may_hold(given)
+  Reach.of(@transfers, [sharing.holder_of(@tree, name)], :included).may_hold(given)
 }
 
 pub fn Script.may_hold_changeable(self, value: [Share]) -> Bool {
@@ -242,12 +242,12 @@ pub fn Script.would_show_copy(
   result: [Share],
   restarted: [Holder],
 ) -> Bool {
-  made = @flows.filter(flow => code.covers(flow.at) and not restarted.has(flow.to))
-  if not made.any(flow => @makes_collection([flow.from])) { return false }
-  flows = made + @flows.filter(flow => not flow.from.holder.is_sort())
-  [Holder.collection, Holder.parsed].any(sort => {
-    copies = Sort.of(flows, sort)
-    copies.may_hold(result.filter(share => share.holder != sort))
+  made = @transfers.filter(transfer => code.covers(transfer.at) and not restarted.has(transfer.to))
+  if not made.any(transfer => @makes_collection([transfer.from])) { return false }
+  transfers = made + @transfers.filter(transfer => not transfer.from.holder.is_category())
+  [Holder.collection, Holder.parsed].any(category => {
+    copies = Whereabouts.of(transfers, category)
+    copies.may_hold(result.filter(share => share.holder != category))
       and @changes.any(
         change => not @tree.contains(scan, change.at) and copies.may_be(change.object)
       )
@@ -332,7 +332,7 @@ pub fn Script.effects(
   var outer =
     inputs.filter(id => not owned.has(tree.variable(id))).map(id => sharing.holder_of(tree, id))
   outer.push(:outside)
-  existing = Reach.of(@flows.filter(flow => effects.covers(flow.at)), outer, :included)
+  existing = Reach.of(@transfers.filter(transfer => effects.covers(transfer.at)), outer, :included)
   effects.changes =
     @changes.filter(change => effects.covers(change.at) and existing.may_be(change.object))
   effects
@@ -481,13 +481,13 @@ pub fn Script.watch(self, name: Id, skipped: Region? = none) -> Watch {
   variable = tree.variable(name)
   holder = sharing.holder_of(tree, name)
   var origins = if skipped is some(region) {
-    sharing.origins(@flows.filter(flow => not region.has(flow.at)), holder)
+    sharing.origins(@transfers.filter(transfer => not region.has(transfer.at)), holder)
   } else {
-    sharing.origins(@flows, holder)
+    sharing.origins(@transfers, holder)
   }
 
   if is_unknown_import(tree, name) { origins.push(:outside) }
-  aliases = Reach.of(@flows, origins, :included)
+  aliases = Reach.of(@transfers, origins, :included)
 
   scope = tree.variables[variable].scope
   places = tree.variables[variable].bindings

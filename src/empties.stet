@@ -7,7 +7,7 @@ pub fn Calls.returns(self, number: Size) -> List<Id> {
   all = own_nodes(@script.tree, @all[number].function, :return_statement)
   is_needless = all is [early, _]
     and tested_list(@script.tree, early) is some(list)
-    and @is_surely_list(Place { call: number, id: list })
+    and @is_surely_list(NodeInCall { call: number, id: list })
   if is_needless { all[1..] } else { all }
 }
 
@@ -63,10 +63,10 @@ fn returns_list_of(tree: Tree, statement: Id, assignment: Id) -> Bool {
 
 // Says whether a value can be looped over, as None can't. `users` are the values that it's a part
 // of.
-fn Calls.is_surely_list(self, place: Place, users: [Place] = []) -> Bool {
+fn Calls.is_surely_list(self, node: NodeInCall, users: [NodeInCall] = []) -> Bool {
   tree = @script.tree
-  Place { call, id } = place
-  if users.has(place) or tree.kind(id) == :list or streams.listing(tree, id) is not none {
+  NodeInCall { call, id } = node
+  if users.has(node) or tree.kind(id) == :list or streams.listing(tree, id) is not none {
     return true
   }
 
@@ -75,7 +75,7 @@ fn Calls.is_surely_list(self, place: Place, users: [Place] = []) -> Bool {
     return block.ends_by_leaving(tree, function, :body)
       and own_nodes(tree, function, :return_statement).all(
         each => tree.child(each, :value) is some(value)
-          and @is_surely_list(Place { call: inner, id: value }, users + [place])
+          and @is_surely_list(NodeInCall { call: inner, id: value }, users + [node])
       )
   }
 
@@ -87,9 +87,9 @@ fn Calls.is_surely_list(self, place: Place, users: [Place] = []) -> Bool {
     given = if tree.assigned(statement) is none {
       @all[owner].arguments.first_where(each => each.parameter == binding)?.value
     } else {
-      Place { call: owner, id: tree.part(statement, :value) }
+      NodeInCall { call: owner, id: tree.part(statement, :value) }
     }
 
-    given is some(value) and @is_surely_list(value, users + [place])
+    given is some(value) and @is_surely_list(value, users + [node])
   })
 }

@@ -83,7 +83,7 @@ fn Inliner.work_out(edit self, spot: Spot, id: Id) {
   }
 
   @hoist(spot, id)
-  is_settled = @values.has(Place { call: spot.call, id })
+  is_settled = @values.has(NodeInCall { call: spot.call, id })
     or tree.kind(id) is :constant | :string | :lambda
     or @is_stable_variable(id)
   if is_settled { return }
@@ -104,7 +104,7 @@ fn Inliner.keep_field(edit self, spot: Spot, field: Id) {
   @line(spot, value, "{name} = f{quotes}")
   @copy(spot.call, start, end, @replacements(spot.call, field))
   @add(spot.call, value, quotes)
-  @values[Place { call: spot.call, id: field }] = name
+  @values[NodeInCall { call: spot.call, id: field }] = name
 }
 
 fn Inliner.write_choice(edit self, spot: Spot, choice: Id) {
@@ -118,7 +118,7 @@ fn Inliner.write_choice(edit self, spot: Spot, choice: Id) {
   @assign(spot.deeper(), name, tree.part(choice, :body), uses.is_tested(tree, choice))
   @line(spot, choice, "else:")
   @assign(spot.deeper(), name, tree.part(choice, :orelse), uses.is_tested(tree, choice))
-  @values[Place { call: spot.call, id: choice }] = name
+  @values[NodeInCall { call: spot.call, id: choice }] = name
 }
 
 fn Inliner.write_logic(edit self, spot: Spot, logic: Id) {
@@ -137,7 +137,7 @@ fn Inliner.write_logic(edit self, spot: Spot, logic: Id) {
     @assign(spot.deeper(), name, operand, is_tested)
   }
 
-  @values[Place { call: spot.call, id: logic }] = name
+  @values[NodeInCall { call: spot.call, id: logic }] = name
 }
 
 // A list that's only tested isn't needed as a real one.
@@ -159,7 +159,7 @@ fn Inliner.write_assert(edit self, spot: Spot, statement: Id) {
     @write_duty(inner, statement, :encloses, "if not (")
     @copy_value(inner, condition)
     @add(spot.call, statement, "):")
-    @values[Place { call: spot.call, id: condition }] = "False"
+    @values[NodeInCall { call: spot.call, id: condition }] = "False"
     inner = inner.deeper()
     @hoist(inner, message)
   }
@@ -176,10 +176,10 @@ fn Inliner.write_update(edit self, spot: Spot, update: Id) {
   @line(spot, target, "{name} = ")
   @copy_value(spot, target)
   @hoist(spot, value)
-  place = Place { call: spot.call, id: target }
-  @values[place] = name
+  node = NodeInCall { call: spot.call, id: target }
+  @values[node] = name
   @copy_statement(spot, update)
-  _ = @values.swap_remove(place)
+  _ = @values.swap_remove(node)
   @start_line(spot, target)
   @copy_value(spot, target)
   @add(spot.call, target, " = {name}")
@@ -205,5 +205,5 @@ fn Inliner.keep(edit self, spot: Spot, id: Id, before: Str = "", after: Str = ""
   @write_duty(spot, id, :passes, "{name} = {before}")
   @copy_value(spot, id)
   @add(spot.call, id, after)
-  @values[Place { call: spot.call, id }] = name
+  @values[NodeInCall { call: spot.call, id }] = name
 }

@@ -4,7 +4,7 @@
 part copying, hoisting, renaming, returning
 
 import ./block
-import ./calls { Argument, Calls, Place }
+import ./calls { Argument, Calls, NodeInCall }
 import ./edits { Edit }
 import ./effects { Script }
 import ./library
@@ -23,9 +23,10 @@ type Inliner {
   origins: Origins,
   taken: Set<Text>,
   // The nodes that can't just be copied, as they lead to a call or a return.
-  busy: Set<Place> = Set(),
+  busy: Set<NodeInCall> = Set(),
   names: Map<(Size, Var), Name> = Map(),  // Each call's variables, by its number.
-  values: Map<Place, Text> = Map(),  // The variable that an expression's value has been put in.
+  // The variable that an expression's value has been put in.
+  values: Map<NodeInCall, Text> = Map(),
   first_names: Map<(Size, Var), (Id, Name)> = Map(),  // A parameter's name until some node.
   results: Map<Size, List<Text>> = Map(),  // The variables that each call puts its value in.
   flags: Map<Size, Text> = Map(),  // The variable that says whether a call has returned early.
@@ -64,7 +65,7 @@ pub fn inlined(script: Script, found: Calls) -> Inlined {
   // The function that loads is marked, as it may only be called by code that imports the script.
   host = found.all[0].function
   for id in if host == 0 { [] } else { tree.path_up(tree.part(host, :body)) } {
-    inliner.busy.add(Place { call: 0, id })
+    inliner.busy.add(NodeInCall { call: 0, id })
   }
 
   statements = tree.children(0)
@@ -77,14 +78,14 @@ pub fn inlined(script: Script, found: Calls) -> Inlined {
 fn Inliner.prepare(edit self, number: Size) {
   tree = @tree
   call = @calls.all[number]
-  Place { call: caller, id } = call.at
+  NodeInCall { call: caller, id } = call.at
   @origins.sites.push(Site { quote: tree.quote(id), line: tree.line(id), caller })
   defaults = call.arguments
     .map(argument => argument.value)
     .filter(value => is_default(tree, value.id) and not is_constant(tree, value.id))
   returns = @calls.returns(number)
-  for place in [call.at] + defaults + returns.map(each => Place { call: number, id: each }) {
-    for outer in tree.path_up(place.id) { @busy.add(Place { ..place, id: outer }) }
+  for node in [call.at] + defaults + returns.map(each => NodeInCall { call: number, id: each }) {
+    for outer in tree.path_up(node.id) { @busy.add(NodeInCall { ..node, id: outer }) }
   }
 }
 
@@ -100,7 +101,9 @@ fn names_function(tree: Tree, id: Id) -> Bool {
     or (tree.definition(id) is some(definition) and tree.kind(definition) == :function)
 }
 
-fn Inliner.is_busy(self, spot: Spot, id: Id) -> Bool { @busy.has(Place { call: spot.call, id }) }
+fn Inliner.is_busy(self, spot: Spot, id: Id) -> Bool {
+  @busy.has(NodeInCall { call: spot.call, id })
+}
 
 // Returns a name that nothing else in the script has.
 fn Inliner.new_name(edit self, base: Str, take local: Local) -> Text {

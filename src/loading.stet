@@ -7,7 +7,7 @@ import ./effects { Effects, Script }
 import ./enclosing
 import ./inlining
 import ./library
-import ./sharing { Holder, Reach, Share, Sort }
+import ./sharing { Holder, Reach, Share, Whereabouts }
 import ./streams
 import ./tree { Id, Region, Tree, Var }
 import ./uses
@@ -400,7 +400,7 @@ fn check_yield_is_final(script: Script, yielding: Id) {
       later.push(outer)
     }
 
-    record = Reach.of(script.flows, [holder], :until_stored)
+    record = Reach.of(script.transfers, [holder], :until_stored)
     for change in later.flat_map(id => script.effects([tree.region(id)]).changes) {
       if change.manner == :writes and record.may_be(change.object) {
         fail obstacle(

@@ -41,12 +41,12 @@ pub fn tidying(script: Script, survey: Survey, schedule: Schedule, others: [Edit
 
       if tree.child(node.parent, node.role) == id { continue }
     } else if node.role == :orelse and tree.is_gate(node.parent) {
-      first = start_of_line(tree, first)
+      first = line_end_before(tree, first)
     } else {
       continue
     }
 
-    start = start_of_line(tree, first)
+    start = line_end_before(tree, first)
     if not others.any(other => start < other.start < node.end) {
       changes.push(Edit { start, end: node.end, text: "" })
     }
@@ -56,7 +56,7 @@ pub fn tidying(script: Script, survey: Survey, schedule: Schedule, others: [Edit
 }
 
 // Returns the position of the line end before some text.
-fn start_of_line(tree: Tree, at: Size) -> Size {
+fn line_end_before(tree: Tree, at: Size) -> Size {
   tree.source[..at].find_last('\n') else panic("a call isn't on the first line")
 }
 

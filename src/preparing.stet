@@ -198,9 +198,12 @@ fn Load.check_shared_values(self, script: Script, block: Block) {
   for variable in @prepared(tree, block).filter(each => not @readers.has(each)) {
     holders = [Holder.variable(variable)]
     records = [Share { holder: :variable(@filling.list) }]
-    if not Sort.exactly(script.flows, holders, depth: 0).may_hold(records) { continue }
-    aliases =
-      Reach.of(script.flows.filter(flow => flow.to != records[0].holder), holders, :included)
+    if not Whereabouts.exactly(script.transfers, holders, depth: 0).may_hold(records) { continue }
+    aliases = Reach.of(
+      script.transfers.filter(transfer => transfer.to != records[0].holder),
+      holders,
+      :included,
+    )
     change = later.first_where(each => each.manner == :writes and aliases.may_be(each.object))
       else continue
     fail obstacle(

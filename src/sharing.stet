@@ -13,7 +13,7 @@ pub type Holder =
   | variable(Var)
   | loop_item(Id)    // A for loop's variable, inside that loop. Scripts reuse such names freely.
   | returned_by(Id)  // A function, a `yield` or a method's call.
-  // These stand for sorts of object, so that the same search finds which variables may hold one.
+  // These are categories of object, so that the same search finds which variables may hold one.
   | iterator
   | defaultdict
   | collection
@@ -22,10 +22,12 @@ pub type Holder =
   | fields    // A dataclass or the like, which has no methods.
   | outside   // Whatever unrecognized code returns or can reach.
 
-pub fn Holder.is_sort(self) -> Bool { self is not :variable(_) | :loop_item(_) | :returned_by(_) }
+pub fn Holder.is_category(self) -> Bool {
+  self is not :variable(_) | :loop_item(_) | :returned_by(_)
+}
 
 // A value that's made by taking items out of a holder `down` times, and wrapping them `up` times.
-// If it `is_copy`, the first wrapping is of the same sort as what the items were last taken from.
+// If it `is_copy`, the first wrapping is of the category that the items were last taken from.
 // A guess is one of several ways to read some code. It's cause to wait or to check, but not to
 // refuse.
 pub data Share {
@@ -36,7 +38,8 @@ pub data Share {
   is_guess: Bool = false,
 }
 
-pub data Flow { at: Id, to: Holder, from: Share }
+// A place in the script that may pass a value to a holder.
+pub data Transfer { at: Id, to: Holder, from: Share }
 
 pub fn items(shares: [Share]) -> List<Share> {
   shares.map(share => if share.up > 0 {
@@ -270,19 +273,19 @@ fn shares_of_callback(tree: Tree, call: Id, given: [Share]) -> List<Share> {
 }
 
 // Returns every way in which the script passes an object from one holder to another.
-pub fn all_flows(tree: Tree) -> List<Flow> {
+pub fn all_transfers(tree: Tree) -> List<Transfer> {
   var finder = Finder { tree }
   for id in 0..tree.nodes.size { finder.visit(id) }
   finder.add_stores()
-  finder.flows
+  finder.transfers
 }
 
-type Finder { tree: read Tree, flows: List<Flow> = [], stores: List<Store> = [] }
+type Finder { tree: read Tree, transfers: List<Transfer> = [], stores: List<Store> = [] }
 
 data Store { at: Id, places: List<Share>, value: List<Share> }
 
 fn Finder.add(edit self, at: Id, to: Holder, value: [Share]) {
-  for from in value { @flows.push(Flow { at, to, from }) }
+  for from in value { @transfers.push(Transfer { at, to, from }) }
 }
 
 fn Finder.visit(edit self, id: Id) {
@@ -383,12 +386,12 @@ fn Finder.store(edit self, container: Id, value: [Share]) {
 // What's stored in an object is in it under all its names, including those that it had earlier.
 fn Finder.add_stores(edit self) {
   var sources = Map<Holder, List<Share>>()
-  for flow in @flows { sources.get_or_insert(flow.to, []).push(flow.from) }
+  for transfer in @transfers { sources.get_or_insert(transfer.to, []).push(transfer.from) }
   for Store { at, places, value } in copy @stores {
     var pending = places.filter(share => share.up == 0)
     var seen = Set<(Holder, Bool)>()
     while pending.pop() is some(place) {
-      if place.holder.is_sort() or not seen.add((place.holder, place.is_guess)) { continue }
+      if place.holder.is_category() or not seen.add((place.holder, place.is_guess)) { continue }
       @add(at, place.holder, value.map(from => Share {
         ..from,
         up: from.up + place.down + 1,
@@ -464,52 +467,55 @@ fn Finder.pass_arguments(edit self, call: Id, function: Id) {
   }
 }
 
-// Where objects of some sort may be. Each holder has a bit for each depth at which it may hold one.
-pub type Sort { depths: Map<Holder, u64>, has_copies: Bool = true }
+// Where objects of some category may be. A holder has a bit for each depth at which it may have
+// one.
+pub type Whereabouts { depths: Map<Holder, u64>, has_copies: Bool = true }
 
-pub fn Sort.of(flows: [Flow], holder: Holder) -> Sort {
+pub fn Whereabouts.of(transfers: [Transfer], holder: Holder) -> Whereabouts {
   own = if holder == :parsed { u64.max_value() } else { 1 }
-  spread(Sort { depths: Map.of_pairs([(holder, own)]) }, flows)
+  spread(Whereabouts { depths: Map.of_pairs([(holder, own)]) }, transfers)
 }
 
 // Finds the very objects that some holders have at a depth, and not their parts or their copies.
-pub fn Sort.exactly(flows: [Flow], holders: [Holder], depth: Size) -> Sort {
+pub fn Whereabouts.exactly(transfers: [Transfer], holders: [Holder], depth: Size) -> Whereabouts {
   spread(
-    Sort { depths: Map.of(holders, holder => (holder, u64(1) << depth)), has_copies: false },
-    flows,
+    Whereabouts { depths: Map.of(holders, holder => (holder, u64(1) << depth)), has_copies: false },
+    transfers,
   )
 }
 
-fn spread(take start: Sort, flows: [Flow]) -> Sort {
-  var sort = start, has_grown = true
+fn spread(take start: Whereabouts, transfers: [Transfer]) -> Whereabouts {
+  var found = start, has_grown = true
   while has_grown {
     has_grown = false
-    for flow in flows {
-      known = sort.depths.get(flow.to) else 0
-      found = known | sort.depths_in(flow.from)
-      if found == known { continue }
-      sort.depths[flow.to] = found
+    for transfer in transfers {
+      known = found.depths.get(transfer.to) else 0
+      depths = known | found.depths_in(transfer.from)
+      if depths == known { continue }
+      found.depths[transfer.to] = depths
       has_grown = true
     }
   }
 
-  sort
+  found
 }
 
-fn Sort.depths_in(self, share: Share) -> u64 {
+fn Whereabouts.depths_in(self, share: Share) -> u64 {
   depths = @depths.get(share.holder) else return 0
 
-  // A copy has the sorts that the original has, at the same depths.
+  // A copy has the categories that the original has, at the same depths.
   skipped = if share.is_copy and @has_copies { 1 } else { 0 }
   (down, up) = (share.down - skipped, share.up - skipped)
   if down < 64 and up < 64 { (depths >> down) <<% up } else { 0 }
 }
 
-pub fn Sort.may_be(self, value: [Share]) -> Bool {
+pub fn Whereabouts.may_be(self, value: [Share]) -> Bool {
   value.any(share => (@depths_in(share) & 1) == 1)
 }
 
-pub fn Sort.may_hold(self, value: [Share]) -> Bool { value.any(share => @depths_in(share) != 0) }
+pub fn Whereabouts.may_hold(self, value: [Share]) -> Bool {
+  value.any(share => @depths_in(share) != 0)
+}
 
 // Whether a part of an object counts as the object.
 pub type Parts =
@@ -521,14 +527,14 @@ pub type Parts =
 // The holders that may reach some objects, and how deep those lie in each.
 pub type Reach { depths: Map<Holder, Int>, parts: Parts }
 
-pub fn Reach.of(flows: [Flow], holders: [Holder], parts: Parts, depth: Int = 0) -> Reach {
+pub fn Reach.of(transfers: [Transfer], holders: [Holder], parts: Parts, depth: Int = 0) -> Reach {
   var reach = Reach { depths: Map.of(holders, holder => (holder, depth)), parts }, has_grown = true
   while has_grown {
     has_grown = false
-    for flow in flows {
-      found = reach.depth(flow.from) else continue
-      if reach.depths.get(flow.to) is some(known) and known <= found { continue }
-      reach.depths[flow.to] = found
+    for transfer in transfers {
+      found = reach.depth(transfer.from) else continue
+      if reach.depths.get(transfer.to) is some(known) and known <= found { continue }
+      reach.depths[transfer.to] = found
       has_grown = true
     }
   }
@@ -553,13 +559,13 @@ pub fn Reach.may_hold(self, value: [Share]) -> Bool {
 }
 
 // Returns a holder and all those that it may have taken something from.
-pub fn origins(flows: [Flow], holder: Holder) -> List<Holder> {
+pub fn origins(transfers: [Transfer], holder: Holder) -> List<Holder> {
   var found = Set.of([holder]), has_grown = true
   while has_grown {
     has_grown = false
-    for flow in flows {
-      if flow.from.holder.is_sort() and flow.from.holder != :outside { continue }
-      if found.has(flow.to) and found.add(flow.from.holder) { has_grown = true }
+    for transfer in transfers {
+      if transfer.from.holder.is_category() and transfer.from.holder != :outside { continue }
+      if found.has(transfer.to) and found.add(transfer.from.holder) { has_grown = true }
     }
   }
 

@@ -5,7 +5,7 @@ import ./effects { Change, Script }
 import ./enclosing
 import ./lists { Lists }
 import ./loading { Load, Obstacle, obstacle }
-import ./sharing { Holder, Reach, Share, Sort }
+import ./sharing { Holder, Reach, Share, Whereabouts }
 import ./tree { Id, Tree }
 import ./uses { Use }
 
@@ -182,7 +182,7 @@ pub fn Survey.holders(self) -> List<Holder> {
 }
 
 pub fn Survey.records(self, script: Script) -> Reach {
-  Reach.of(script.flows, @holders(), :until_stored, depth: 1)
+  Reach.of(script.transfers, @holders(), :until_stored, depth: 1)
 }
 
 // Returns the changes to a record's list or dict that has been stored in some other collection.
@@ -191,8 +191,8 @@ pub fn Survey.records(self, script: Script) -> Reach {
 fn Survey.changes_to_stored_fields(self, script: Script) -> List<Change> {
   lists = @holders()
   if not script.may_be_collection(lists.map(holder => Share { holder, down: 2 })) { return [] }
-  fields = Reach.of(script.flows, lists, :included, depth: 1)
-  own = Sort.of(script.flows.filter(flow => not lists.has(flow.to)), :collection)
+  fields = Reach.of(script.transfers, lists, :included, depth: 1)
+  own = Whereabouts.of(script.transfers.filter(transfer => not lists.has(transfer.to)), :collection)
   script.changes.filter(change => fields.may_be(change.object) and not own.may_be(change.object))
 }
 

@@ -6,7 +6,7 @@ import ./edits { Edit }
 import ./effects { Script }
 import ./library
 import ./lists
-import ./sharing { Reach, Share, Sort }
+import ./sharing { Reach, Share, Whereabouts }
 import ./survey { Survey, reserved }
 import ./tree { Id, Tree }
 
@@ -75,17 +75,17 @@ fn touches(tree: Tree) -> List<Touch> {
 
 // The places that a record, or a collection in one, may have got to.
 type Suspects {
-  records: Sort,
+  records: Whereabouts,
   parts: Reach?,  // This is none if the records have only numbers and text in them.
   are_given_away: Bool,
 }
 
 fn Suspects.of(script: Script, survey: Survey) -> Suspects {
   holders = survey.holders()
-  records = Sort.exactly(script.flows, holders, depth: 1)
+  records = Whereabouts.exactly(script.transfers, holders, depth: 1)
   has_parts = script.may_hold_changeable(holders.map(holder => Share { holder, down: 2 }))
   parts: Reach? = if has_parts {
-    Reach.of(script.flows, holders, :included, depth: 1)
+    Reach.of(script.transfers, holders, :included, depth: 1)
   } else {
     none
   }

@@ -8,8 +8,8 @@ const lookups = "copy find group index keys match read replace search values"
 
 // Returns the holders that may reach what unrecognized code has handed back. `exposed` are the
 // objects that it can put things in.
-pub fn handed_back(tree: Tree, flows: [Flow], exposed: [Share]) -> Reach {
-  var finder = Finder { tree, flows: copy flows }
+pub fn handed_back(tree: Tree, transfers: [Transfer], exposed: [Share]) -> Reach {
+  var finder = Finder { tree, transfers: copy transfers }
   own_methods = Set.of(
     tree.all(tree.region(0), :function)
       .filter(id => tree.kind(tree.parent(id)) == :class)
@@ -39,7 +39,7 @@ pub fn handed_back(tree: Tree, flows: [Flow], exposed: [Share]) -> Reach {
   }
 
   finder.add_stores()
-  Reach.of(finder.flows, [:outside], :included)
+  Reach.of(finder.transfers, [:outside], :included)
 }
 
 // These can be reached through any of a class's objects.

@@ -4,7 +4,7 @@
 // planned as a sum, and _Owned in helpers.py looks at the value each time.
 import ./edits { Edit }
 import ./effects { Script }
-import ./sharing { Flow, Holder, Reach, Share, Sort }
+import ./sharing { Transfer, Holder, Reach, Share, Whereabouts }
 import ./survey { Survey }
 import ./tree { Id, Tree }
 
@@ -38,7 +38,7 @@ pub fn Updates.of(script: Script, survey: Survey) -> Updates {
     } else if is_loading
         or may_be_edited
         or may_be_unknown
-        or own.any(sort => sort.may_be(object)) {
+        or own.any(found => found.may_be(object)) {
       :check_owner
     } else {
       :check_sort
@@ -56,25 +56,27 @@ pub fn Updates.need_owners(self) -> Bool { @checks.any((_, check) => check == :c
 
 // Returns the holders that may reach the records, or whatever the records were made from.
 fn parts_of_records(script: Script, survey: Survey) -> Reach {
-  holders = survey.holders().flat_map(list => sharing.origins(script.flows, list))
-  Reach.of(script.flows, holders, :included)
+  holders = survey.holders().flat_map(list => sharing.origins(script.transfers, list))
+  Reach.of(script.transfers, holders, :included)
 }
 
 // Unrecognized code may return what it's given, or pass it to any of the script's functions.
 fn from_unknown_code(script: Script) -> Reach {
   tree = script.tree
   parameters = tree.all(tree.region(0), :parameter).map(id => Holder.variable(tree.variable(id)))
-  Reach.of(script.flows, parameters + [:outside], :included)
+  Reach.of(script.transfers, parameters + [:outside], :included)
 }
 
 // Returns where the collections that the script makes for itself may be. A copy is one of those.
-fn own_collections(script: Script, survey: Survey) -> List<Sort> {
+fn own_collections(script: Script, survey: Survey) -> List<Whereabouts> {
   lists = survey.holders()
-  flows = script.flows.filter(flow => not lists.has(flow.to))
-  copies = flows
-    .filter(flow => flow.from.is_copy)
-    .map(flow => Flow { ..flow, from: Share { holder: :collection, up: flow.from.up - 1 } })
-  [Sort.of(flows + copies, :collection), Sort.of(flows, :parsed)]
+  transfers = script.transfers.filter(transfer => not lists.has(transfer.to))
+  copies = transfers.filter(transfer => transfer.from.is_copy).map(transfer => Transfer {
+    ..transfer,
+    from: Share { holder: :collection, up: transfer.from.up - 1 },
+  })
+
+  [Whereabouts.of(transfers + copies, :collection), Whereabouts.of(transfers, :parsed)]
 }
 
 // Returns the updates that would change a collection, if that's what their target is.
