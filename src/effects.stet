@@ -1,122 +1,40 @@
 // Finds out what a piece of a script does besides working out a value.
+import ./changes { Change, all_changes }
 import ./library
+import ./objects { Objects }
 import ./settings { Settings }
-import ./sharing { Transfer, Holder, Reach, Share, Whereabouts }
+import ./sharing { Exposure, Transfer, Holder, Reach, Share, Whereabouts }
 import ./streams
 import ./tree { Id, Region, Tree, Var }
 
 pub type Script {
   pub readonly tree: Tree,
   pub readonly transfers: List<Transfer>,
-  pub readonly changes: List<Change> = [],
+  pub readonly objects: Objects,
+  pub readonly exposure: Exposure,
+  pub readonly changes: List<Change>,
   pub readonly settings: Settings,
   implicit_methods: List<Id>,
-  // Whether a dataclass can be both hashed and changed.
-  has_dataclass_keys: Bool,
-  pub readonly given_away: List<Share> = [],  // What's passed to unrecognized code.
-  iterators: Whereabouts,
-  defaultdicts: Whereabouts,
-  collections: Whereabouts,
-  parsed: Whereabouts,
-  instances: Whereabouts,
-  with_fields: Whereabouts,
-  outside: Reach,
-  handed_back: Reach,  // This has all that's outside, and what may only have been there.
-}
-
-pub type Manner =
-  | writes
-  | extends  // An update such as `+=`, of a value that's more likely a number than a collection.
-  | looks_up
-  | consumes
-
-// A place where an object may be changed.
-pub data Change {
-  at: Id,
-  manner: Manner,
-  subject: Id,
-  object: List<Share>,
-  may_be_handed_back: Bool = false,
-}
-
-fn Change.of(tree: Tree, at: Id, manner: Manner, subject: Id) -> Change {
-  Change { at, manner, subject, object: sharing.shares(tree, subject) }
 }
 
 pub fn Script.new(take tree: Tree) -> Script {
   transfers = sharing.all_transfers(tree)
-  var script = Script {
-    iterators: Whereabouts.of(transfers, :iterator),
-    defaultdicts: Whereabouts.of(transfers, :defaultdict),
-    collections: Whereabouts.of(transfers, :collection),
-    parsed: Whereabouts.of(transfers, :parsed),
-    outside: Reach.of(transfers, [:outside], :included),
-    handed_back: Reach.of([], [], :included),
-    instances: Whereabouts.of(transfers, :instance),
-    with_fields: Whereabouts.of(transfers, :fields),
+  objects = Objects.of(transfers)
+  exposure = Exposure.of(tree, transfers, objects)
+  Script {
+    changes: all_changes(tree, objects, exposure),
     settings: Settings.of(tree),
-    has_dataclass_keys: tree.nodes.any(
-      node => node.kind == :keyword and node.name is "eq" | "unsafe_hash"
-    ),
     implicit_methods: tree.all(tree.region(0), :function).filter(id => is_implicit(tree, id)),
     tree,
     transfers,
+    objects,
+    exposure,
   }
-
-  for id in 1..script.tree.nodes.size {
-    if script.change_at(id) is some(change) { script.changes.push(change) }
-    script.given_away.append(script.given_away_at(id))
-    if script.is_consumed(id) {
-      script.changes.push(Change.of(script.tree, id, :consumes, id))
-    }
-  }
-
-  exposed = (script.given_away + sharing.class_variables(script.tree))
-    .map(share => Share { holder: share.holder, down: share.down })
-    .filter(place => script.may_hold_changeable([place]))
-  script.handed_back = sharing.handed_back(script.tree, script.transfers, exposed)
-  script.changes = script.changes.map(change => Change {
-    ..change,
-    may_be_handed_back: script.may_be_handed_back(change.subject),
-  })
-
-  script
-}
-
-// Returns what a node passes to unrecognized code, or leaves where that can reach it.
-fn Script.given_away_at(self, id: Id) -> List<Share> {
-  tree = @tree
-  if tree.kind(id) == :call and @effect_of_call(id) == :unknown { return given_to(tree, id) }
-
-  // A method that's handed on can be called from anywhere.
-  if library.is_handed_on(tree, id) { return sharing.shares(tree, tree.part(id, :value)) }
-
-  left = match tree.kind(id) {
-    :function | :lambda if sharing.escapes(tree, id) => [Share { holder: :returned_by(id) }]
-    :assign if @stores_outside(id) => sharing.shares(tree, tree.part(id, :value))
-    :call if tree.kind(tree.parent(id)) == :raise => sharing.shares_of_arguments(tree, id)
-    else => List<Share>()
-  }
-
-  left.filter(share => @may_hold_changeable([share]))
-}
-
-fn Script.stores_outside(self, assignment: Id) -> Bool {
-  tree = @tree
-  tree.children_as(assignment, :target)
-    .flat_map(target => tree.all(tree.region(target), :store_part))
-    .any(part => @may_be_outside(tree.part(part, :value)))
-}
-
-// Returns a call's arguments, and its receiver if it has one.
-fn given_to(tree: Tree, call: Id) -> List<Share> {
-  sharing.shares_of_arguments(tree, call)
-    + if tree.receiver(call) is some(receiver) { sharing.shares(tree, receiver) } else { [] }
 }
 
 // Says whether a call is handed a name's collection, or one that's inside it.
 pub fn Script.is_given(self, call: Id, name: Id) -> Bool {
-  given = given_to(@tree, call).filter(share => @collections.may_be([share]))
+  given = sharing.given_to(@tree, call).filter(share => @objects.collections.may_be([share]))
   Reach.of(@transfers, [sharing.holder_of(@tree, name)], :included).may_be(given)
 }
 
@@ -124,112 +42,27 @@ pub fn Script.is_given(self, call: Id, name: Id) -> Bool {
 pub fn Script.hands_over(self, code: Effects, name: Id) -> Bool {
   var given = List<Share>()
   for region in code.regions {
-    for id in region.first..region.after { given.append(@given_away_at(id)) }
+    for id in region.first..region.after {
+      given.append(sharing.given_away_at(@tree, @objects, id))
+    }
   }
 
-  given.retain(share => @may_hold_changeable([share]))
+  given.retain(share => @objects.may_hold_changeable([share]))
   Reach.of(@transfers, [sharing.holder_of(@tree, name)], :included).may_hold(given)
 }
 
-pub fn Script.may_hold_changeable(self, value: [Share]) -> Bool {
-  @collections.may_hold(value) or @parsed.may_hold(value) or @with_fields.may_hold(value)
+pub fn Script.may_be_iterator(self, id: Id) -> Bool {
+  @objects.iterators.may_be(sharing.shares(@tree, id))
 }
 
-pub fn Script.gives_away(self, objects: Reach) -> Bool { objects.may_hold(@given_away) }
-
-pub fn Script.may_be_iterator(self, id: Id) -> Bool { @iterators.may_be(sharing.shares(@tree, id)) }
-
-pub fn Script.may_hold_iterator(self, value: [Share]) -> Bool { @iterators.may_hold(value) }
-pub fn Script.may_be_outside(self, id: Id) -> Bool { @outside.may_be(sharing.shares(@tree, id)) }
-
-// Says whether an object that's about to be changed may have come back from unrecognized code.
-pub fn Script.may_be_handed_back(self, id: Id) -> Bool {
-  tree = @tree
-  if @handed_back.may_be(sharing.shares(tree, id)) { return true }
-
-  // A class isn't followed to its objects, nor a dict to its keys.
-  owner = if tree.kind(id) == :attribute { tree.part(id, :value) } else { id }
-  around = tree.parent(owner)
-  if tree.kind(around) is not :attribute | :store_part
-      or tree.child(around, :key) is not none
-      or library.changes_receiver(tree.name(around)) {
-    return false
-  }
-
-  object = sharing.shares(tree, owner)
-  @has_dataclass_keys or not (@with_fields.may_be(object) or @parsed.may_be(object))
+pub fn Script.may_be_unrecognized(self, id: Id) -> Bool {
+  @objects.unrecognized.may_be(sharing.shares(@tree, id))
 }
 
 // Says whether an object may be given away as a dict's key, or to one of the script's operators.
 pub fn Script.may_give_away_unseen(self) -> Bool {
-  @has_dataclass_keys
+  @exposure.has_dataclass_keys
     or @implicit_methods.any(method => @tree.children_as(method, :argument).size > 1)
-}
-
-// Looping over an iterator uses it up, and unrecognized code may have returned one.
-fn Script.is_consumed(self, id: Id) -> Bool {
-  library.is_iterated(@tree, id)
-    and (@may_be_iterator(id) or (@tree.kind(id) == :load and @may_be_outside(id)))
-}
-
-fn Script.change_at(self, id: Id) -> Change? {
-  tree = @tree
-  match tree.kind(id) {
-    :store_part => Change.of(tree, id, :writes, tree.part(id, :value))
-    :update => Change.of(tree, id, try @manner_of_update(id), tree.part(id, :target))
-    :subscript => {
-      change = Change.of(tree, id, :looks_up, tree.part(id, :value))
-      if @defaultdicts.may_be(change.object) { change } else { none }
-    }
-    :call if tree.called_name(id) is "setattr" | "delattr" =>
-      Change.of(tree, id, :writes, try tree.child(id, :argument))
-    :call => match library.called(tree, id) {
-      :method(:stores | :stores_items | :rearranges, receiver) =>
-        Change.of(tree, id, :writes, receiver)
-      :method(:reads, receiver) if tree.called_word(id) != "read_text" =>
-        Change.of(tree, id, :consumes, receiver)
-      else => none
-    }
-    else => none
-  }
-}
-
-// Returns none if an update such as `+=` can only make a new value.
-fn Script.manner_of_update(self, update: Id) -> Manner? {
-  tree = @tree
-  (target, value) = (tree.part(update, :target), tree.part(update, :value))
-  object = sharing.shares(tree, target)
-  if @outside.may_be(object) { return :writes }
-  may_repeat_items = tree.name(update) == "Mult" and tree.name(value).to_int() is not none
-  if tree.kind(value) == :constant and not may_repeat_items { return none }
-
-  // A field may only seem to be a collection because the one beside it is.
-  whole = sharing.shares(tree, value).filter(share => share.down <= share.up)
-  if @collections.may_be(if may_be_field(tree, target) { whole } else { object + whole }) {
-    return :writes
-  }
-
-  if @may_be_collection(object) { :extends } else { none }
-}
-
-// Recognizes `x['a']`, and a name that's set by unpacking or from a named field.
-fn may_be_field(tree: Tree, target: Id) -> Bool {
-  tree.kind(target) != :store or tree.variables[tree.variable(target)].bindings.any(binding => {
-    around = tree.parent(binding)
-    is_named = tree.kind(around) == :assign
-      and tree.nodes[around..tree.after(around)].any(node => node.kind is :string | :attribute)
-    is_named or tree.kind(around) == :tuple
-  })
-}
-
-pub fn Script.may_be_collection(self, value: [Share]) -> Bool {
-  @collections.may_be(value) or @parsed.may_be(value)
-}
-
-// Says whether a value may hold a collection that its own code, or a function that it calls, makes.
-pub fn Script.makes_collection(self, value: [Share]) -> Bool {
-  made = value.filter(share => share.holder is not :variable(_) | :loop_item(_) or share.is_copy)
-  @collections.may_hold(made) or made.any(share => share == Share { holder: :parsed })
 }
 
 // Says whether it would show if a scan ran some code for itself: the scan's result would hold its
@@ -243,7 +76,7 @@ pub fn Script.would_show_copy(
   restarted: [Holder],
 ) -> Bool {
   made = @transfers.filter(transfer => code.covers(transfer.at) and not restarted.has(transfer.to))
-  if not made.any(transfer => @makes_collection([transfer.from])) { return false }
+  if not made.any(transfer => @objects.makes_collection([transfer.from])) { return false }
   transfers = made + @transfers.filter(transfer => not transfer.from.holder.is_category())
   [Holder.collection, Holder.parsed].any(category => {
     copies = Whereabouts.of(transfers, category)
@@ -259,7 +92,7 @@ pub type Effect = reads_file | acts | unknown
 fn Script.effect_at(self, id: Id) -> Effect? {
   tree = @tree
   match tree.kind(id) {
-    :call => @effect_of_call(id)
+    :call => effect_of_call(tree, @objects, id)
     :match_statement | :case | :other => :unknown
     :import_name if not library.is_known_module(tree.nodes[id].detail) => :unknown
     :function if tree.children_as(id, :decorator).any(each => tree.text(each) != "property") =>
@@ -269,20 +102,19 @@ fn Script.effect_at(self, id: Id) -> Effect? {
   }
 }
 
-fn Script.effect_of_call(self, call: Id) -> Effect? {
-  tree = @tree
+pub fn effect_of_call(tree: Tree, objects: Objects, call: Id) -> Effect? {
   callee = library.called(tree, call)
   if callee is :function(:opens) | :method(:opens, _) {
     return if library.opens_to_read(tree, call) { :reads_file } else { :acts }
   }
 
-  if @is_unknown(callee) { return :unknown }
+  if is_unknown(tree, objects, callee) { return :unknown }
   if callee is :function(:acts) | :method(:acts, _) { return :acts }
   if callee is :method(:reads, _) { return :reads_file }
   if callee is :own(_) { return none }
   for callback in library.callbacks(tree, call) {
     called_back = library.callee(tree, callback)
-    if @is_unknown(called_back) { return :unknown }
+    if is_unknown(tree, objects, called_back) { return :unknown }
     match called_back {
       :function(:acts | :opens) | :method(:acts | :opens | :reads, _) => return :acts
       :method(:stores | :stores_items | :rearranges, _) => return :unknown
@@ -294,8 +126,9 @@ fn Script.effect_of_call(self, call: Id) -> Effect? {
 }
 
 // A method's name only says what it does if its receiver is an ordinary value.
-fn Script.is_unknown(self, callee: library.Callee) -> Bool {
-  if callee is :method(_, receiver) { @may_be_outside(receiver) } else { callee == :unknown }
+fn is_unknown(tree: Tree, objects: Objects, callee: library.Callee) -> Bool {
+  :method(_, receiver) = callee else return callee == :unknown
+  objects.unrecognized.may_be(sharing.shares(tree, receiver))
 }
 
 // What some regions do, along with the script's functions that they call.
@@ -331,7 +164,7 @@ pub fn Script.effects(
   inputs = regions.flat_map(region => tree.inputs(region)) + effects.called_inputs
   var outer =
     inputs.filter(id => not owned.has(tree.variable(id))).map(id => sharing.holder_of(tree, id))
-  outer.push(:outside)
+  outer.push(:unrecognized)
   existing = Reach.of(@transfers.filter(transfer => effects.covers(transfer.at)), outer, :included)
   effects.changes =
     @changes.filter(change => effects.covers(change.at) and existing.may_be(change.object))
@@ -394,10 +227,10 @@ fn Script.functions_run_by(self, id: Id) -> List<Id> {
   if tree.kind(id) is not :load | :attribute | :store_part { return [] }
   if tree.kind(id) == :load and library.callee(tree, id) is :own(function) { return [function] }
   @implicit_methods.filter(method => match tree.name(method) {
-    "__getattr__" | "__getattribute__" | "__setattr__" =>
-      tree.kind(id) != :load and @instances.may_be(sharing.shares(tree, tree.part(id, :value)))
-    name if name.starts_with("__") =>
-      tree.kind(tree.parent(id)) != :attribute and @instances.may_hold(sharing.shares(tree, id))
+    "__getattr__" | "__getattribute__" | "__setattr__" => tree.kind(id) != :load
+      and @objects.instances.may_be(sharing.shares(tree, tree.part(id, :value)))
+    name if name.starts_with("__") => tree.kind(tree.parent(id)) != :attribute
+      and @objects.instances.may_hold(sharing.shares(tree, id))
     name => tree.kind(id) != :load and tree.name(id) == name
   })
 }
@@ -486,7 +319,7 @@ pub fn Script.watch(self, name: Id, skipped: Region? = none) -> Watch {
     sharing.origins(@transfers, holder)
   }
 
-  if is_unknown_import(tree, name) { origins.push(:outside) }
+  if is_unknown_import(tree, name) { origins.push(:unrecognized) }
   aliases = Reach.of(@transfers, origins, :included)
 
   scope = tree.variables[variable].scope
@@ -495,14 +328,12 @@ pub fn Script.watch(self, name: Id, skipped: Region? = none) -> Watch {
   is_changed_from_afar =
     places.any(id => tree.function_around(id) != scope or streams.is_kept_for_later(tree, id))
 
-  own = [Share { holder }]
-  may_be_handed_back =
-    @handed_back.may_hold(own) or (@has_dataclass_keys and @with_fields.may_hold(own))
+  may_be_handed_back = @exposure.may_hold_handed_back(@objects, holder)
 
   // Unrecognized code can change what it was given, and can call the script's functions.
-  is_exposed = origins.has(:outside)
+  is_exposed = origins.has(:unrecognized)
     or is_changed_from_afar
-    or aliases.may_hold(@given_away)
+    or aliases.may_hold(@exposure.given_away)
     or (may_be_handed_back and @may_change_handed_back(origins, scope))
   Watch { variable, aliases, is_changed_from_afar, is_exposed, may_be_handed_back }
 }
@@ -511,7 +342,7 @@ pub fn Script.watch(self, name: Id, skipped: Region? = none) -> Watch {
 // that value in answer to a lookup, or it may run a function that changes what it hands back.
 fn Script.may_change_handed_back(self, origins: [Holder], scope: Id) -> Bool {
   lookups = origins.filter(holder => holder is :returned_by(_)).map(holder => Share { holder })
-  @handed_back.may_be(lookups)
+  @exposure.handed_back.may_be(lookups)
     or @changes.any(
       change => change.may_be_handed_back and @tree.function_around(change.at) != scope
     )

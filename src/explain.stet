@@ -319,7 +319,7 @@ fn Report.assumptions_of_load(self) -> List<Text> {
   tree = @script.tree
   steps = @survey.block.steps
   inputs = @survey.loading_inputs(tree)
-    .filter(name => @script.may_be_collection(sharing.shares(tree, name)))
+    .filter(name => @script.objects.may_be_collection(sharing.shares(tree, name)))
   var notes = Set<Text>()
   for step in steps[@survey.load.filling.step + 1..] {
     for call in step.effects.unknown_code().filter(id => tree.kind(id) == :call) {

@@ -400,7 +400,7 @@ fn check_yield_is_final(script: Script, yielding: Id) {
       later.push(outer)
     }
 
-    record = Reach.of(script.transfers, [holder], :until_stored)
+    record = Reach.of(script.transfers, [holder], :until_stored, follows_guesses: false)
     for change in later.flat_map(id => script.effects([tree.region(id)]).changes) {
       if change.manner == :writes and record.may_be(change.object) {
         fail obstacle(

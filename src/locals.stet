@@ -66,9 +66,9 @@ fn should_free(script: Script, variable: Var) -> Bool {
   value = [Share { holder: :variable(variable) }]
   local = tree.local(variable) else return false
   matters = local.may_be_unset
-    or script.may_hold_iterator(value)
-    or tree.variables[variable].bindings.any(id => script.may_be_outside(id))
-    or (local.call is not none and script.may_be_collection(value))
+    or script.objects.iterators.may_hold(value)
+    or tree.variables[variable].bindings.any(id => script.may_be_unrecognized(id))
+    or (local.call is not none and script.objects.may_be_collection(value))
   matters and not tree.variables[variable].reads.any(name => inlining.is_captured(tree, name))
 }
 

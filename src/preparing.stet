@@ -45,7 +45,7 @@ fn Load.add_readers(edit self, script: Script, region: Region) {
     or tree.all(region, :attribute).any(id => library.is_handed_on(tree, id))
   for name in tree.all(region, :store) {
     if not tree.is_local_to(tree.variable(name), region)
-        and (takes_method or script.may_hold_iterator(sharing.shares(tree, name))) {
+        and (takes_method or script.objects.iterators.may_hold(sharing.shares(tree, name))) {
       @readers.push_unique(tree.variable(name))
     }
   }
@@ -129,7 +129,7 @@ fn Load.changes_value(self, script: Script, block: Block, gap: Size) -> Bool {
         .any(at => step != @filling.step or tree.kind(at) != :store)
     )
     is_exposed = early.has(name)
-      and script.may_hold_changeable(sharing.shares(tree, name))
+      and script.objects.may_hold_changeable(sharing.shares(tree, name))
       and (script.hands_over(code, name) or may_use_unseen(tree, code, tree.variable(name)))
     is_worked_on and (is_exposed or not watch.visible_changes(tree, code).is_empty())
   })
@@ -142,7 +142,7 @@ pub fn Load.copied(self, script: Script, block: Block) -> List<Var> {
   prepared = @prepared(tree, block)
   names = @values_read(tree, [block.steps[@filling.step].region]).filter(
     name => prepared.has(tree.variable(name))
-      and script.may_hold_changeable(sharing.shares(tree, name))
+      and script.objects.may_hold_changeable(sharing.shares(tree, name))
       and @gaps().any(
         gap => not script.watch(name).possible_changes(tree, block.steps[gap].effects).is_empty()
           or may_use_unseen(tree, block.steps[gap].effects, tree.variable(name))

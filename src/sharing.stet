@@ -3,9 +3,11 @@
 //
 // A holder's depth is the number of collections between it and the object. If `r` is the object,
 // `[r]` has depth 1. The order of the statements is ignored, which errs on the side of sharing.
-part unseen
+part exposure
 
+import ./effects { effect_of_call }
 import ./library { Behavior }
+import ./objects { Objects }
 import ./python
 import ./tree { Id, Tree, Var }
 
@@ -17,10 +19,10 @@ pub type Holder =
   | iterator
   | defaultdict
   | collection
-  | parsed    // JSON or a command line, any part of which may be a collection.
-  | instance  // Of one of the script's own classes.
-  | fields    // A dataclass or the like, which has no methods.
-  | outside   // Whatever unrecognized code returns or can reach.
+  | parsed        // JSON or a command line, any part of which may be a collection.
+  | instance      // Of one of the script's own classes.
+  | fields        // A dataclass or the like, which has no methods.
+  | unrecognized  // Whatever unrecognized code returns or can reach.
 
 pub fn Holder.is_category(self) -> Bool {
   self is not :variable(_) | :loop_item(_) | :returned_by(_)
@@ -89,7 +91,7 @@ pub fn shares(tree: Tree, id: Id) -> List<Share> {
     if name == "sys.argv" { return shares_of_module(tree, id) + only(:collection) }
     if library.is_known(name) { return shares_of_module(tree, id) }
 
-    return if name == "sys.stdin" { only(:iterator) } else { only(:outside) }
+    return if name == "sys.stdin" { only(:iterator) } else { only(:unrecognized) }
   }
 
   match tree.kind(id) {
@@ -188,8 +190,9 @@ fn shares_of_call(tree: Tree, call: Id) -> List<Share> {
     }
     :own(function) => only(:returned_by(function))
     :record_class => wrapped(shares_of_arguments(tree, call)) + only(:fields)
-    :unknown if tree.called_name(call) == "vars" => only(:outside) + shares_of_arguments(tree, call)
-    :unknown => only(:outside) + if names_class(tree, call) { only(:instance) } else { [] }
+    :unknown if tree.called_name(call) == "vars" =>
+      only(:unrecognized) + shares_of_arguments(tree, call)
+    :unknown => only(:unrecognized) + if names_class(tree, call) { only(:instance) } else { [] }
   }
 }
 
@@ -340,7 +343,7 @@ fn shares_from_callers(tree: Tree, parameter: Id) -> List<Share> {
   is_followed =
     tree.kind(tree.parent(function)) != :class and tree.child(function, :decorator) is none
   is_kept = shares_of(tree, parameter, :value).any(share => share.holder == :collection)
-  if is_followed and not is_kept { [] } else { only(:outside) }
+  if is_followed and not is_kept { [] } else { only(:unrecognized) }
 }
 
 fn Finder.assign(edit self, target: Id, value: [Share]) {
@@ -520,15 +523,20 @@ pub fn Whereabouts.may_hold(self, value: [Share]) -> Bool {
 // Whether a part of an object counts as the object.
 pub type Parts =
   | included
-  // A record's fields are nearly always numbers or text, which can't be changed. This is for
-  // refusals, so it leaves guesses out too.
-  | until_stored
+  | until_stored  // A record's fields are nearly always numbers or text, which can't be changed.
 
 // The holders that may reach some objects, and how deep those lie in each.
-pub type Reach { depths: Map<Holder, Int>, parts: Parts }
+pub type Reach { depths: Map<Holder, Int>, parts: Parts, follows_guesses: Bool }
 
-pub fn Reach.of(transfers: [Transfer], holders: [Holder], parts: Parts, depth: Int = 0) -> Reach {
-  var reach = Reach { depths: Map.of(holders, holder => (holder, depth)), parts }, has_grown = true
+pub fn Reach.of(
+  transfers: [Transfer],
+  holders: [Holder],
+  parts: Parts,
+  depth: Int = 0,
+  follows_guesses: Bool = true,
+) -> Reach {
+  depths = Map.of(holders, holder => (holder, depth))
+  var reach = Reach { depths, parts, follows_guesses }, has_grown = true
   while has_grown {
     has_grown = false
     for transfer in transfers {
@@ -543,7 +551,7 @@ pub fn Reach.of(transfers: [Transfer], holders: [Holder], parts: Parts, depth: I
 }
 
 fn Reach.depth(self, share: Share) -> Int? {
-  if share.is_guess and @parts == :until_stored { return none }
+  if share.is_guess and not @follows_guesses { return none }
   left = (try @depths.get(share.holder)) - share.down
   if left >= 0 { return left + share.up }
   match @parts {
@@ -564,7 +572,7 @@ pub fn origins(transfers: [Transfer], holder: Holder) -> List<Holder> {
   while has_grown {
     has_grown = false
     for transfer in transfers {
-      if transfer.from.holder.is_category() and transfer.from.holder != :outside { continue }
+      if transfer.from.holder.is_category() and transfer.from.holder != :unrecognized { continue }
       if found.has(transfer.to) and found.add(transfer.from.holder) { has_grown = true }
     }
   }

@@ -1,7 +1,8 @@
 // Says whether a script's last expression may be one of the records in `rows`.
 fn may_be_a_record(script: Str) -> Bool {
   tree = Tree.parse("rows = 0\n{script}")
-  records = Reach.of(all_transfers(tree), [:variable(0)], :until_stored, depth: 1)
+  records =
+    Reach.of(all_transfers(tree), [:variable(0)], :until_stored, depth: 1, follows_guesses: false)
   statement = tree.all(tree.region(0), :expression_statement).last() else panic("it ends with one")
   records.may_be(shares(tree, tree.part(statement, :value)))
 }

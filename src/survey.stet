@@ -1,7 +1,8 @@
 // Finds a script's log and every use of its records, and checks that the script can do without the
 // list.
 import ./block { Block, Step }
-import ./effects { Change, Script }
+import ./changes { Change }
+import ./effects { Script }
 import ./enclosing
 import ./lists { Lists }
 import ./loading { Load, Obstacle, obstacle }
@@ -182,7 +183,7 @@ pub fn Survey.holders(self) -> List<Holder> {
 }
 
 pub fn Survey.records(self, script: Script) -> Reach {
-  Reach.of(script.transfers, @holders(), :until_stored, depth: 1)
+  Reach.of(script.transfers, @holders(), :until_stored, depth: 1, follows_guesses: false)
 }
 
 // Returns the changes to a record's list or dict that has been stored in some other collection.
@@ -190,7 +191,10 @@ pub fn Survey.records(self, script: Script) -> Reach {
 // those.
 fn Survey.changes_to_stored_fields(self, script: Script) -> List<Change> {
   lists = @holders()
-  if not script.may_be_collection(lists.map(holder => Share { holder, down: 2 })) { return [] }
+  if not script.objects.may_be_collection(lists.map(holder => Share { holder, down: 2 })) {
+    return []
+  }
+
   fields = Reach.of(script.transfers, lists, :included, depth: 1)
   own = Whereabouts.of(script.transfers.filter(transfer => not lists.has(transfer.to)), :collection)
   script.changes.filter(change => fields.may_be(change.object) and not own.may_be(change.object))
@@ -201,7 +205,7 @@ fn Survey.check_records(self, script: Script) {
   tree = script.tree
   records = @records(script)
   list = @load.filling.binding
-  if script.may_hold_iterator(sharing.shares(tree, list)) {
+  if script.objects.iterators.may_hold(sharing.shares(tree, list)) {
     fail obstacle(tree, list, "each record has an iterator in it, so make that a list")
   }
 

@@ -83,14 +83,14 @@ type Suspects {
 fn Suspects.of(script: Script, survey: Survey) -> Suspects {
   holders = survey.holders()
   records = Whereabouts.exactly(script.transfers, holders, depth: 1)
-  has_parts = script.may_hold_changeable(holders.map(holder => Share { holder, down: 2 }))
+  has_parts = script.objects.may_hold_changeable(holders.map(holder => Share { holder, down: 2 }))
   parts: Reach? = if has_parts {
     Reach.of(script.transfers, holders, :included, depth: 1)
   } else {
     none
   }
 
-  given = (copy script.given_away) + sharing.class_variables(script.tree)
+  given = (copy script.exposure.given_away) + sharing.class_variables(script.tree)
   Suspects {
     are_given_away: records.may_hold(given)
       or (parts is some(all) and all.may_hold(given))
@@ -109,7 +109,10 @@ fn Suspects.has(self, script: Script, subject: Id) -> Bool {
     return false
   }
 
-  if @are_given_away and script.may_be_handed_back(subject) { return true }
+  if @are_given_away and script.exposure.may_be_handed_back(tree, script.objects, subject) {
+    return true
+  }
+
   if @parts is some(parts) {
     return parts.may_be(object)
       and not survey.is_own_field(tree, subject, value => parts.may_be(value))

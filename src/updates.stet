@@ -31,8 +31,9 @@ pub fn Updates.of(script: Script, survey: Survey) -> Updates {
     is_converting = survey.lists.conversions.any(step => steps[step].region.has(update))
     is_loading = survey.loading_steps().any(step => steps[step].effects.covers(update))
     may_be_edited = tree.text(target).has('\n') or lists.any(name => tree.contains(target, name))
-    may_be_unknown = unknown.may_be(object) or script.may_be_handed_back(target)
-    is_unknown = may_be_unknown and script.gives_away(parts)
+    may_be_unknown =
+      unknown.may_be(object) or script.exposure.may_be_handed_back(tree, script.objects, target)
+    is_unknown = may_be_unknown and parts.may_hold(script.exposure.given_away)
     check: Check = if is_converting or not (parts.may_be(object) or is_unknown) {
       :unneeded
     } else if is_loading
@@ -64,7 +65,7 @@ fn parts_of_records(script: Script, survey: Survey) -> Reach {
 fn from_unknown_code(script: Script) -> Reach {
   tree = script.tree
   parameters = tree.all(tree.region(0), :parameter).map(id => Holder.variable(tree.variable(id)))
-  Reach.of(script.transfers, parameters + [:outside], :included)
+  Reach.of(script.transfers, parameters + [:unrecognized], :included)
 }
 
 // Returns where the collections that the script makes for itself may be. A copy is one of those.

@@ -37,8 +37,11 @@ pub data Use {
 pub fn Use.is_reusable(self, script: Script) -> Bool {
   if @purpose == :count { return true }  // Its node may be the list that's counted.
   result = sharing.shares(script.tree, @node)
-  if @purpose == :ranking { return not script.makes_collection(sharing.items(result)) }
-  not @purpose.is_collection and not script.makes_collection(result)
+  if @purpose == :ranking {
+    return not script.objects.makes_collection(sharing.items(result))
+  }
+
+  not @purpose.is_collection and not script.objects.makes_collection(result)
 }
 
 // Returns none if the use needs a real list.
@@ -91,7 +94,7 @@ fn may_do_more_than_loop(script: Script, id: Id, is_list: Bool) -> Bool {
   if is_searched(tree, id) { return tree.next_sibling(id) is not none }  // It's compared again.
   if tree.kind(parent) != :call { return false }
   :method(behavior, receiver) = library.called(tree, parent) else return false
-  if not script.may_be_outside(receiver) { return false }
+  if not script.may_be_unrecognized(receiver) { return false }
   name = tree.called_word(parent)
   (is_list and behavior is :copies | :stores_items)
     or tree.all(tree.region(0), :function).any(function => tree.name(function) == name)

@@ -239,7 +239,7 @@ fn Records.loaded(self) -> List<Way> {
   (ways, made) = @filled(@survey.lists.load)
   is_one_field = not made.is_empty()
     and made.all(
-      id => is_field(tree, id) and not @script.may_be_collection(sharing.shares(tree, id))
+      id => is_field(tree, id) and not @script.objects.may_be_collection(sharing.shares(tree, id))
     )
   if is_one_field { [] } else { ways + inside(item, record()) }
 }
