@@ -314,9 +314,9 @@ pub fn Script.watch(self, name: Id, skipped: Region? = none) -> Watch {
   variable = tree.variable(name)
   holder = sharing.holder_of(tree, name)
   var origins = if skipped is some(region) {
-    sharing.origins(@transfers.filter(transfer => not region.has(transfer.at)), holder)
+    sharing.origins(@transfers.filter(transfer => not region.has(transfer.at)), [holder])
   } else {
-    sharing.origins(@transfers, holder)
+    sharing.origins(@transfers, [holder])
   }
 
   if is_unknown_import(tree, name) { origins.push(:unrecognized) }

@@ -297,7 +297,7 @@ fn kept_by_function(script: Script, use: Use) -> Id? {
 // The rewritten script can only check this for the record that a loop has just been given.
 fn Report.assumptions(self) -> List<Text> {
   tree = @script.tree
-  records = @survey.records(@script)
+  records = @survey.trail.plain
   var notes = Set<Text>()
   for step in @survey.block.steps {
     for call in step.effects.unknown_code() {

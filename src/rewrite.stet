@@ -8,12 +8,11 @@ import ./locals
 import ./outline { Merged, Outline }
 import ./plan { Pass }
 import ./ranking
+import ./record_checks { RecordChecks }
 import ./schedule { Calculation, Schedule, Spare }
 import ./streams
 import ./survey { Survey, reserved }
-import ./touching { Touches }
 import ./tree { Id, Tree, Var }
-import ./updates { Updates }
 import ./uses { Use }
 
 const helpers: [u8] = embed "helpers.py"
@@ -52,10 +51,8 @@ fn draft(script: Script, survey: Survey, schedule: Schedule) -> Draft {
 
   var changes = survey.block.steps.filter_map(step => edits.own_line(tree, step.statement))
   changes.append(helper_edits(tree))
-  updates = Updates.of(script, survey)
-  touches = Touches.of(script, survey)
-  tracks_owners = updates.need_owners() or touches.need_checks()
-  changes.append(guarding.opening(script, survey, schedule, tracks_owners))
+  checks = RecordChecks.of(script, survey)
+  changes.append(guarding.opening(script, survey, schedule, checks.need_owners()))
   changes.append(writer.load_edits())
   for step in survey.lists.conversions { changes.push(writer.conversion_edit(step)) }
   for filter in survey.lists.selections() { changes.push(writer.filter_edit(filter)) }
@@ -76,8 +73,7 @@ fn draft(script: Script, survey: Survey, schedule: Schedule) -> Draft {
   changes.append(copy releases.ends)
   changes.append(locals.tidying(script, survey, schedule, changes))
   var text = edits.apply(tree.source, 0, tree.source.size, changes)
-  if touches.need_checks() { text = touches.applied(parsed(text)) }
-  if updates.need_checks() { text = updates.applied(parsed(text)) }
+  if checks.are_needed() { text = checks.applied(parsed(text)) }
   unsure = locals.unsure(tree)
   if not unsure.is_empty() { text = locals.checked(parsed(text), unsure) }
   Draft { text, merged: writer.merged() }

@@ -566,9 +566,9 @@ pub fn Reach.may_hold(self, value: [Share]) -> Bool {
   value.any(share => @depth(share) is not none)
 }
 
-// Returns a holder and all those that it may have taken something from.
-pub fn origins(transfers: [Transfer], holder: Holder) -> List<Holder> {
-  var found = Set.of([holder]), has_grown = true
+// Returns some holders and all those that they may have taken something from.
+pub fn origins(transfers: [Transfer], holders: [Holder]) -> List<Holder> {
+  var found = Set.of(holders), has_grown = true
   while has_grown {
     has_grown = false
     for transfer in transfers {

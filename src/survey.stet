@@ -1,12 +1,12 @@
 // Finds a script's log and every use of its records, and checks that the script can do without the
 // list.
 import ./block { Block, Step }
-import ./changes { Change }
 import ./effects { Script }
 import ./enclosing
 import ./lists { Lists }
 import ./loading { Load, Obstacle, obstacle }
-import ./sharing { Holder, Reach, Share, Whereabouts }
+import ./sharing
+import ./trail { Trail }
 import ./tree { Id, Tree }
 import ./uses { Use }
 
@@ -14,6 +14,7 @@ pub data Survey {
   block: Block,
   load: Load,
   lists: Lists,
+  trail: Trail,
   // A use comes after those inside it, and otherwise they're in the script's order.
   uses: List<Use>,
 }
@@ -45,7 +46,8 @@ pub fn Survey.of(script: Script, held: Map<Size, Obstacle> = Map()) -> Survey {
     fail problem
   }
 
-  survey = Survey { uses: lists.scans(script, block), block, load, lists }
+  trail = Trail.of(script, lists.variables())
+  survey = Survey { uses: lists.scans(script, block), block, load, lists, trail }
   survey.check_records(script)
   survey.check_settings(script)
   survey
@@ -178,43 +180,16 @@ fn Survey.check_settings(self, script: Script) {
   }
 }
 
-pub fn Survey.holders(self) -> List<Holder> {
-  @lists.variables().map(list => Holder.variable(list))
-}
-
-pub fn Survey.records(self, script: Script) -> Reach {
-  Reach.of(script.transfers, @holders(), :until_stored, depth: 1, follows_guesses: false)
-}
-
-// Returns the changes to a record's list or dict that has been stored in some other collection.
-// Where the script keeps its own lists beside such a field, a change is taken to be to one of
-// those.
-fn Survey.changes_to_stored_fields(self, script: Script) -> List<Change> {
-  lists = @holders()
-  if not script.objects.may_be_collection(lists.map(holder => Share { holder, down: 2 })) {
-    return []
-  }
-
-  fields = Reach.of(script.transfers, lists, :included, depth: 1)
-  own = Whereabouts.of(script.transfers.filter(transfer => not lists.has(transfer.to)), :collection)
-  script.changes.filter(change => fields.may_be(change.object) and not own.may_be(change.object))
-}
-
 // Each pass reads new copies of the records, so they can't be changed or told apart by identity.
 fn Survey.check_records(self, script: Script) {
   tree = script.tree
-  records = @records(script)
   list = @load.filling.binding
   if script.objects.iterators.may_hold(sharing.shares(tree, list)) {
     fail obstacle(tree, list, "each record has an iterator in it, so make that a list")
   }
 
-  direct = script.changes.filter(
-    change => records.may_be(change.object)
-      and not is_own_field(tree, change.subject, value => records.may_be(value))
-  )
-  for change in direct + @changes_to_stored_fields(script) {
-    if change.manner == :writes and not @is_only_loading(tree, change.at) {
+  for change in @trail.plain_changes(script) {
+    if not @is_only_loading(tree, change.at) {
       reason = "{tree.quote(change.at)} may change a record, which is only possible while it's being loaded"
       fail obstacle(tree, change.at, reason)
     }
@@ -223,7 +198,7 @@ fn Survey.check_records(self, script: Script) {
   for id, node in tree.nodes {
     is_identity = node.kind == :compare and node.name.contains("Is")
     if not is_identity and tree.called_name(id) != "id" { continue }
-    compared = tree.children(id).count(part => records.may_be(sharing.shares(tree, part)))
+    compared = tree.children(id).count(part => @trail.plain.may_be(sharing.shares(tree, part)))
     if compared >= if is_identity { 2 } else { 1 } {
       fail obstacle(
         tree,
@@ -244,35 +219,4 @@ pub fn Survey.is_only_loading(self, tree: Tree, id: Id) -> Bool {
   }
 
   is_run
-}
-
-// A summary such as `{"top": r, "values": []}` may hold a record in one field, and the script's own
-// list in another. This says whether `summary["values"]` is a field that's never given a record.
-pub fn is_own_field(tree: Tree, id: Id, may_be_record: fn([Share]) -> Bool) -> Bool {
-  if tree.kind(id) is not :subscript | :store_part
-      or may_be_record(sharing.shares(tree, tree.part(id, :value))) {
-    return false
-  }
-
-  key = tree.child(id, :key) else return false
-  if tree.kind(key) != :string { return false }
-
-  var values = List<Id>(), others = List<Id>()
-  for same in tree.all(tree.region(0), :string) {
-    if tree.name(same) != tree.name(key) { continue }
-    owner = tree.parent(same)
-    if tree.called_word(owner) == "setdefault" { others.extend(tree.children_as(owner, :argument)) }
-    if tree.role(same) != :key { continue }
-    if tree.kind(owner) == :dict { values.push(tree.value_for(same)) }
-    if tree.kind(owner) == :store_part and tree.kind(tree.parent(owner)) == :assign {
-      values.push(tree.part(tree.parent(owner), :value))
-    }
-  }
-
-  for keyword in tree.all(tree.region(0), :keyword) {
-    if tree.name(keyword) == tree.name(key) { others.push(tree.part(keyword, :value)) }
-  }
-
-  not values.is_empty()
-    and not (values + others).any(value => may_be_record(sharing.shares(tree, value)))
 }
