@@ -1,6 +1,7 @@
 // Says what each pass of the rewritten script does, and why it's needed.
 import ./block { repeater }
 import ./effects { Script }
+import ./holding
 import ./keeping
 import ./library
 import ./lists { Filter }
@@ -177,7 +178,7 @@ fn Report.describe_wait(self, reason: Reason) -> Text {
 
 fn Report.memory(self) -> List<Text> {
   tree = @script.tree
-  var notes = @survey.load.kept_lists(@script, @survey.block).map(id => keeps(tree, id))
+  var notes = holding.held_lists(@script, @survey.block, @survey.load).map(id => keeps(tree, id))
   for calculation in @schedule.calculations {
     use = calculation.use
     if use.purpose == :passed { notes.append(@memory_in_function(use.name)) }

@@ -10,8 +10,8 @@ import ./effects { Script }
 import ./library
 import ./python { Node }
 import ./streams
-import ./uses
 import ./tree { Duty, Id, Local, Origins, Piece, Site, Region, Tree, Var, Variable }
+import ./uses
 
 pub data Inlined { text: Text, origins: Origins }
 

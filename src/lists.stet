@@ -4,8 +4,11 @@ import ./conversions { conversions }
 import ./edits
 import ./effects { Script }
 import ./enclosing
+import ./fillers { Filling }
 import ./library
-import ./loading { Filling, Load, Obstacle, obstacle }
+import ./loading { Load }
+import ./obstacles { Obstacle, obstacle }
+import ./settings
 import ./streams
 import ./tree { Id, Tree, Var }
 import ./uses { Use }
@@ -33,7 +36,7 @@ pub fn Lists.find(
   var fillings = List<Filling>()
   var lists = Lists { load: load.filling, conversions: conversions(script, block, load), held }
   for step in 0..block.steps.size {
-    if (loading.filling(script, block, step) else handing_on(script.tree, block, step))
+    if (fillers.filling(script, block, step) else handing_on(script.tree, block, step))
         is some(found) {
       fillings.push(found)
     }
@@ -114,7 +117,7 @@ fn Lists.filter_at(self, script: Script, block: Block, filling: Filling) -> Filt
     return none
   }
 
-  loading.check_items_are_final(script, step.statement, filling.list) catch _ { return none }
+  fillers.check_items_are_final(script, step.statement, filling.list) catch _ { return none }
   inputs = tree.inputs(step.region).filter(id => id != name and tree.variable(id) != filling.list)
   Filter { filling, source, inputs, called_inputs: done.called_inputs }
 }
@@ -239,7 +242,7 @@ fn Lists.changed_input(self, script: Script, block: Block, name: Id) -> (Var, Ob
     }
 
     steps = block.steps[filter.filling.step..step + 1]
-    if loading.changed_setting(script, steps[0].effects, steps[1..]) is some(problem) {
+    if settings.changed_setting(script, steps[0].effects, steps[1..]) is some(problem) {
       return (filter.filling.list, problem)
     }
   }

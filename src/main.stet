@@ -7,7 +7,7 @@ import printf
 import system
 import ./effects { Script }
 import ./explain
-import ./loading { Obstacle }
+import ./obstacles { Obstacle }
 import ./planning { Planned }
 import ./python { InvalidScript, Python }
 import ./rewrite

@@ -2,7 +2,7 @@
 import ./calls { Calls }
 import ./effects { Script }
 import ./inlining
-import ./loading { Obstacle }
+import ./obstacles { Obstacle }
 import ./schedule { Schedule }
 import ./searches
 import ./survey { Survey }

@@ -1,9 +1,9 @@
 // Writes the streaming version of a script.
 import ./edits { Edit }
 import ./effects { Effects, Script }
+import ./fillers { Loader }
 import ./guarding
 import ./lists { Filter }
-import ./loading { Loader }
 import ./locals
 import ./outline { Merged, Outline }
 import ./plan { Pass }

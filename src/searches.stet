@@ -2,7 +2,7 @@
 import ./block
 import ./effects { Script }
 import ./lists
-import ./loading { Obstacle, obstacle }
+import ./obstacles { Obstacle, obstacle }
 import ./schedule { Schedule }
 import ./survey { Survey }
 import ./tree { Id, Tree }

@@ -1,7 +1,9 @@
 // Finds the changes to settings that a calculation can depend on without naming them, such as
 // Decimal's precision.
-import ./effects { Effects }
+import ./block { Step }
+import ./effects { Effects, Script }
 import ./library
+import ./obstacles { Obstacle, obstacle }
 import ./tree { Id, Region, Tree }
 
 // These are the names that give access to a setting, change it and depend on it.
@@ -59,4 +61,16 @@ fn Setting.is_used_in(self, tree: Tree, region: Region) -> Bool {
   }
 
   false
+}
+
+// Finds a later step that changes a setting which some code would need when it's run again.
+pub fn changed_setting(script: Script, code: Effects, later: [Step]) -> Obstacle? {
+  for step in later {
+    at = script.settings.change_for(script.tree, code, step.effects) else continue
+    line = script.tree.line(code.regions[0].first)
+    reason = "this changes how numbers are worked out, and line {line} is run again for each pass"
+    return obstacle(script.tree, at, reason)
+  }
+
+  none
 }

@@ -4,7 +4,9 @@ import ./block { Block, Step }
 import ./effects { Script }
 import ./enclosing
 import ./lists { Lists }
-import ./loading { Load, Obstacle, obstacle }
+import ./loading { Load }
+import ./obstacles { Obstacle, obstacle }
+import ./settings
 import ./sharing
 import ./trail { Trail }
 import ./tree { Id, Tree }
@@ -173,7 +175,7 @@ fn Survey.check_settings(self, script: Script) {
   steps = @block.steps
   last = @uses.filter_map(use => @block.step_at(use.name)).max() else return
   for at in @loading_steps().filter(step => step < last) {
-    if loading.changed_setting(script, steps[at].effects, steps[at + 1..last + 1])
+    if settings.changed_setting(script, steps[at].effects, steps[at + 1..last + 1])
         is some(problem) {
       fail problem
     }

@@ -4,8 +4,8 @@
 // a record counts, and so does a line that has been parsed, but a field doesn't.
 
 import ./effects { Effects, Script }
+import ./fillers { Filling }
 import ./library
-import ./loading { Filling }
 import ./python
 import ./sharing { Holder }
 import ./streams
