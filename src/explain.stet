@@ -319,7 +319,7 @@ fn Report.assumptions(self) -> List<Text> {
 fn Report.assumptions_of_load(self) -> List<Text> {
   tree = @script.tree
   steps = @survey.block.steps
-  inputs = @survey.loading_inputs(tree)
+  inputs = @survey.names_read_again(tree)
     .filter(name => @script.objects.may_be_collection(sharing.shares(tree, name)))
   var notes = Set<Text>()
   for step in steps[@survey.load.filling.step + 1..] {

@@ -1,5 +1,5 @@
-// Recognizes the code that loads the log, and checks that it can be run again for each pass.
-part preparing
+// Recognizes the code that loads the log, and says what that needs from the rest of the script.
+part load_checks, load_steps
 
 import ./block { Block, Step }
 import ./effects { Effects, Script }
@@ -37,51 +37,7 @@ pub fn load_at(script: Script, block: Block, assignment: Size) -> Load? {
     }
   }
 
-  // A reader that's only opened in a branch is still `wanted`, as it may have been opened above.
-  var steps = List<Size>(), readers = List<Var>(), unopened = List<Var>(), wanted = List<Var>()
-  for step in reverse 0..=filled.step {
-    region = block.steps[step].region
-    names = tree.all(region, :load) + tree.all(region, :store)
-    reopens = tree.assigned(region.first) is some(reader) and wanted.has(reader)
-    if step != filled.step
-        and not reopens
-        and not names.any(id => unopened.has(tree.variable(id))) {
-      continue
-    }
-
-    steps.insert(0, step)
-    unopened.retain(reader => not tree.bound_in(region).has(reader))
-    wanted.retain(reader => not opens(tree, region.first, reader))
-    for id in tree.inputs(region) {
-      if script.may_be_iterator(id) and tree.library_name(id) is none {
-        unopened.push_unique(tree.variable(id))
-        wanted.push_unique(tree.variable(id))
-        readers.push_unique(tree.variable(id))
-      }
-    }
-  }
-
-  reads_input = steps.any(
-    step => block.steps[step].effects.others.any(
-      ((id, effect)) => effect == :reads_file or tree.library_name(id) == "sys.stdin"
-    )
-  )
-  if not reads_input or not unopened.is_empty() { return none }
-  var load = Load { loader, filling: filled, steps, readers }
-  load.complete(script, block)
-  load
-}
-
-// Says whether a statement gives a reader a new value, unless it ends the script.
-fn opens(tree: Tree, statement: Id, reader: Var) -> Bool {
-  match tree.kind(statement) {
-    :if_statement if tree.child(statement, :orelse) is none => false
-    :if_statement | :try_statement => block.blocks_of(tree, statement)
-      .all(inner => inner.any(id => opens(tree, id, reader) or block.is_ending(tree, id)))
-    :with_statement =>
-      tree.children_as(statement, :other).any(item => tree.bound_in(tree.region(item)).has(reader))
-    else => tree.always_sets(statement, reader)
-  }
+  with_its_steps(script, block, loader, filled)
 }
 
 // Returns the load that begins with an assignment, and the block in which its lines are steps.
@@ -172,16 +128,45 @@ fn runs_once(tree: Tree, regions: [Region], id: Id) -> Bool {
   tree.role(name) == :callee and runs_once(tree, regions, name)
 }
 
-// Returns the names that loading takes from the rest of the script.
+// Returns the regions of the steps that come before the list is filled.
+fn Load.preparation(self, block: Block) -> List<Region> {
+  @regions(block).first_items(@steps.size - 1)
+}
+
+// Returns the variables that those steps set.
+fn Load.prepared(self, tree: Tree, block: Block) -> List<Var> {
+  @preparation(block).flat_map(region => tree.bound_in(region))
+}
+
+// Returns the other steps that come between the load's own.
+fn Load.gaps(self) -> List<Size> {
+  var gaps = List<Size>()
+  for step in @steps[0]..@filling.step {
+    if not @steps.has(step) { gaps.push(step) }
+  }
+
+  gaps
+}
+
+// Says whether a name is of a plain value, and not of a reader, the list or a library.
+fn Load.is_value(self, tree: Tree, name: Id) -> Bool {
+  tree.variable(name) != @filling.list
+    and not @readers.has(tree.variable(name))
+    and tree.library_name(name) is none
+}
+
+// Returns the values that the load takes from the rest of the script.
 fn Load.inputs(self, tree: Tree, block: Block) -> List<Id> {
   first = block.steps[@steps[0]].statement
   prepared = @prepared(tree, block)
-  @values_read(tree, @regions(block))
+  @regions(block)
+    .flat_map(region => tree.inputs(region))
+    .filter(id => @is_value(tree, id))
     .filter(id => not (prepared.has(tree.variable(id)) and tree.is_set_since(first, id)))
 }
 
-// Returns the inputs that are set again, so that the load has to keep any values that they have.
-pub fn Load.kept(self, tree: Tree, block: Block) -> List<Var> {
+// Returns the inputs that are set again, so that each reading needs the values that they had.
+pub fn Load.reassigned_inputs(self, tree: Tree, block: Block) -> List<Var> {
   later = block.steps[@steps[0]..]
   Set.of(@inputs(tree, block).map(id => tree.variable(id)))
     .keys()
@@ -200,109 +185,19 @@ fn is_first_set_in(tree: Tree, variable: Var, statement: Id) -> Bool {
     and block.repeater(tree, statement, known.scope) is none
 }
 
-// Fails unless running the load again gives the same records and does nothing else.
-pub fn Load.check(self, script: Script, block: Block) {
+// Unrecognized code can't be repeated. But if only the last step needs what it may have changed,
+// that step can be given a copy of the script's own value. This returns those variables.
+pub fn Load.values_to_copy(self, script: Script, block: Block) -> List<Var> {
   tree = script.tree
-  statement = block.steps[@filling.step].statement
-  done = @repeated_effects(script, block)
-  for (id, _) in done.others {
-    if tree.library_name(id) == "sys.stdin" {
-      fail obstacle(tree, id, "standard input can't be read a second time")
-    }
-  }
-
-  if script.first_effect(done, may_read_files: true) is some(effect) {
-    fail obstacle(tree, statement, "loading is repeated for each pass, but {effect}")
-  }
-
-  fillers.check_items_are_final(script, statement, @filling.list)
-  if @loader is some(loader) and loader.list is some(list) {
-    fillers.check_items_are_final(script, loader.function, list)
-  }
-
-  for id in done.regions.flat_map(region => tree.all(region, :yield_value)) {
-    fillers.check_yield_is_final(script, id)
-  }
-
-  @check_calls(tree, block, done.called_inputs)
-  @check_nothing_is_left_behind(tree, block)
-  @check_inputs_stay(script, block, done.called_inputs)
-  @check_shared_values(script, block)
-  holding.check_streams(script, self, done.regions)
-}
-
-// The filling step no longer runs in its place, so it sets no variables and leaves the file unread.
-fn Load.check_nothing_is_left_behind(self, tree: Tree, block: Block) {
-  step = block.steps[@filling.step]
-  for variable in tree.bound_in(step.region) + @readers {
-    if variable == @filling.list { continue }
-    for id in tree.variables[variable].reads {
-      is_loading = @readers.has(variable) and @regions(block).any(region => region.has(id))
-      if is_loading or tree.name(tree.parent(id)) == "close" { continue }
-      if tree.may_read_from(id, step.statement) and not is_set_by_condition(tree, id) {
-        fail obstacle(
-          tree,
-          id,
-          "{tree.quote_name(id)} is left over from loading, which no longer happens first",
-        )
-      }
-    }
-  }
-}
-
-// Recognizes the second x of `if x := …: f(x)` or `[f(x) for … if (x := …)]`.
-fn is_set_by_condition(tree: Tree, name: Id) -> Bool {
-  tree.path_up(name).any(inner => {
-    outer = tree.parent(inner)
-    tests = if tree.role(inner) == :body {
-      [outer]
-    } else if tree.is_comprehension(outer) and tree.kind(inner) != :clause {
-      tree.all_clauses(outer)
-    } else {
-      List<Id>()
-    }
-
-    tests
-      .flat_map(test => tree.children_as(test, :condition))
-      .any(condition => sets_if_true(tree, condition, tree.variable(name)))
-  })
-}
-
-fn sets_if_true(tree: Tree, condition: Id, variable: Var) -> Bool {
-  match tree.kind(condition) {
-    :named_value => tree.variable(tree.part(condition, :target)) == variable
-    :compare => {
-      left = tree.part(condition, :value)
-      tree.kind(left) == :named_value and sets_if_true(tree, left, variable)
-    }
-    :logic => tree.name(condition) == "And"
-      and tree.children(condition).any(part => sets_if_true(tree, part, variable))
-    else => false
-  }
-}
-
-// The load keeps the values that its own names had, but not those of the functions that it calls.
-fn Load.check_inputs_stay(self, script: Script, block: Block, called_inputs: [Id]) {
-  tree = script.tree
-  for id in @inputs(tree, block) + called_inputs {
-    // Each reading starts from the first value, and may carry others from one record to the next.
-    first_value = script.watch(id, skipped: block.steps[@filling.step].region)
-    any_value = script.watch(id)
-    first_use = @steps.first_where(step => block.steps[step].effects.covers(id))
-      else panic("the load reads it")
-    for step in @steps[0]..block.steps.size {
-      watch = if step <= @filling.step { first_value } else { any_value }
-      for at in watch.visible_changes(tree, block.steps[step].effects) {
-        is_kept = step >= @filling.step and tree.kind(at) == :store and not called_inputs.has(id)
-        is_unused = step < first_use and not @steps.has(step)
-        if not is_kept and not is_unused {
-          fail obstacle(
-            tree,
-            at,
-            "this changes {tree.quote_name(id)}, which loading needs again for each pass",
-          )
-        }
-      }
-    }
-  }
+  prepared = @prepared(tree, block)
+  names = tree.inputs(block.steps[@filling.step].region).filter(
+    name => @is_value(tree, name)
+      and prepared.has(tree.variable(name))
+      and script.objects.may_hold_changeable(sharing.shares(tree, name))
+      and @gaps().any(
+        gap => not script.watch(name).possible_changes(tree, block.steps[gap].effects).is_empty()
+          or may_use_unseen(tree, block.steps[gap].effects, tree.variable(name))
+      )
+  )
+  Set.of(names.map(name => tree.variable(name))).keys()
 }

@@ -12,7 +12,7 @@ import ./tree { Id, Tree, Var }
 // rest of the rewrite's edits.
 pub fn tidying(script: Script, survey: Survey, schedule: Schedule, others: [Edit]) -> List<Edit> {
   tree = script.tree
-  inputs = survey.loading_inputs(tree)
+  inputs = survey.names_read_again(tree)
     + survey.lists.filters.flat_map(filter => filter.inputs + filter.called_inputs)
   needed = Set.of(inputs.map(name => tree.variable(name)) + survey.lists.variables())
   var numbers = Map<Text, Var>()

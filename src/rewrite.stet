@@ -164,7 +164,7 @@ fn Writer.load_edits(edit self) -> List<Edit> {
   }
 
   indent = edits.indentation(tree, statement)
-  Inputs { parameters, first_lines, last_lines } = @inputs_of_load(statement)
+  Handover { parameters, first_lines, last_lines } = @handover_to_load(statement)
   var text = "def {reader}({parameters.join(", ")}):\n", inner = "{indent}    "
   for line in first_lines { text.add("{inner}{line}\n") }
   for at in load.steps {
@@ -184,39 +184,39 @@ fn Writer.load_edits(edit self) -> List<Edit> {
   // A handler has to hear of any file that's missing, and not only of the first.
   reads_all =
     load.is_tried(@script, @survey.block) and load.has_several_files(@script, @survey.block)
-  copying = @copying(load.filling.step, @survey.loading_inputs(tree))
+  copying = @copying(load.filling.step, @survey.names_read_again(tree))
   log = "_Log({reader}, _guard{if reads_all { ", reads_all=True" } else { "" }}{copying})"
   made + [edits.replacing(tree, statement, "{text}{indent}{list} = _log = {log}")]
 }
 
 // How the load's generator gets the script's values. Its last lines come just before the filling.
-data Inputs {
+data Handover {
   parameters: List<Text> = [],
   first_lines: List<Text> = [],
   last_lines: List<Text> = [],
 }
 
-fn Writer.inputs_of_load(edit self, statement: Id) -> Inputs {
+fn Writer.handover_to_load(edit self, statement: Id) -> Handover {
   tree = @tree
-  var inputs = Inputs {}
-  for variable in @survey.load.kept(tree, @survey.block) {
+  var handover = Handover {}
+  for variable in @survey.load.reassigned_inputs(tree, @survey.block) {
     name = tree.variables[variable].name
     if tree.is_set_between(variable, 0, statement) {
-      inputs.parameters.push("{name}={name}")
+      handover.parameters.push("{name}={name}")
     } else {
-      inputs.parameters.push("{name}=_py_value(lambda: {name})")
-      inputs.first_lines.push("if {name} is _py.NameError: del {name}")
+      handover.parameters.push("{name}=_py_value(lambda: {name})")
+      handover.first_lines.push("if {name} is _py.NameError: del {name}")
     }
   }
 
-  for variable in @survey.load.copied(@script, @survey.block) {
+  for variable in @survey.load.values_to_copy(@script, @survey.block) {
     name = tree.variables[variable].name
     saved = @new_name(name)
-    inputs.parameters.push("{saved}=_Frozen(True).copy({name})")
-    inputs.last_lines.push("{name} = {saved}  # The lines above the load may have changed it.")
+    handover.parameters.push("{saved}=_Frozen(True).copy({name})")
+    handover.last_lines.push("{name} = {saved}  # The lines above the load may have changed it.")
   }
 
-  inputs
+  handover
 }
 
 // The function itself stays, since other code may call it.
@@ -254,7 +254,7 @@ fn Writer.conversion_edit(edit self, step: Size) -> Edit {
     .join("")
   definition =
     "def {name}({list}):\n{indent}    for {record} in {list}:\n{body}{inner}yield {record}\n"
-  copying = @copying(step, @survey.loading_inputs(tree))
+  copying = @copying(step, @survey.names_read_again(tree))
   edits.replacing(
     tree,
     for_loop,

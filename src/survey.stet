@@ -141,8 +141,9 @@ fn load_with_its_scans(
 // Returns the steps that are run again for each reading of the log.
 pub fn Survey.loading_steps(self) -> List<Size> { @load.steps + @lists.conversions }
 
-// Returns the names that those steps read, themselves or in the functions that they call.
-pub fn Survey.loading_inputs(self, tree: Tree) -> List<Id> {
+// Returns every name that those steps read, themselves or in the functions that they call. Besides
+// the load's inputs, that's its readers, its own values and what its conversions need.
+pub fn Survey.names_read_again(self, tree: Tree) -> List<Id> {
   @loading_steps()
     .flat_map(
       step => tree.inputs(@block.steps[step].region) + @block.steps[step].effects.called_inputs
