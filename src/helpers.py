@@ -1,4 +1,8 @@
 # ---- Added by single-pass: what it takes to stream the log. ----
+# _Log and _Filter stand in for the script's lists, and a _Pass feeds one reading to several calculations.
+# The rest stops the script before it can give a wrong report or lose a file, in one of two ways:
+# - _Watch.stop ends it at once. That's for a fault in the log or the files, wherever the script has got to.
+# - _Calculation.stop_if_reached is for a fault in the script's own code, which a pass may be running early.
 import atexit as _atexit
 import builtins as _py
 import collections as _collections
@@ -158,24 +162,24 @@ class _Owned:
     known, room = {}, 0  # Each is kept by its id, which nothing else can have meanwhile.
 
     @_py.staticmethod
-    def check_sort(target, operand):
+    def check_by_type(target, operand):
         """Comes before a `+=` or the like whose target is one of them, if it's a collection at all."""
         if _py.type(target) not in _Owned.PLAIN and _py.isinstance(target, _Owned.CHANGEABLE) and operand not in ([], ()):
-            _Calculation.fail("an update such as += would change a collection inside a record, and other scans "
-                              "wouldn't see that. Make it start from a copy")
+            _Calculation.stop_if_reached("an update such as += would change a collection inside a record, and other scans "
+                                         "wouldn't see that. Make it start from a copy")
         return operand
 
     @_py.staticmethod
-    def check_owner(target, operand):
+    def check_by_identity(target, operand):
         """Comes before one whose target may also be a collection of the script's own."""
-        return _Owned.check_sort(target, operand) if _py.id(target) in _Owned.known else operand
+        return _Owned.check_by_type(target, operand) if _py.id(target) in _Owned.known else operand
 
     @_py.staticmethod
     def check_object(target):
         """Comes before an assignment to a part of what may be one of them."""
         changed = target.maps[0] if _py.type(target) is _collections.ChainMap else target
         if _py.id(changed) in _Owned.known and not _py.isinstance(changed, _py.tuple):
-            _Calculation.fail("a record was changed, and later passes wouldn't see that")
+            _Calculation.stop_if_reached("a record was changed, and later passes wouldn't see that")
         return target
 
     @_py.staticmethod
@@ -214,7 +218,7 @@ class _Uncaught:
         try:
             yield from self.records
         except _py.Exception as error:
-            _Calculation.fail(f"a record couldn't be read or filtered: {error!r}")
+            _Calculation.stop_if_reached(f"a record couldn't be read or filtered: {error!r}")
 
 
 class _Listlike(_Uncaught):
@@ -248,7 +252,11 @@ class _Listlike(_Uncaught):
 class _Pass:
     """Reads the log once, and hands each batch of records to each calculation in turn."""
 
-    def __init__(self, log, is_spare=False):  # A spare is the copy of a pass that runs when an early return skips it.
+    def __init__(self, log, is_spare=False):
+        """A spare is the copy of a pass that runs when an early return skips it, and works just the same.
+
+        `is_spare` is only a mark, by which single-pass (in outline.stet) tells it from the planned passes.
+        """
         self.log, self.calculations = log, []
 
     def add(self, calculate):
@@ -271,6 +279,14 @@ class _Calculation:
     class Failure(_py.BaseException):
         """A reason to stop the script, if it gets as far as asking for the result."""
 
+    class Current(_threading.local):
+        """What's known of the calculation that this thread is running, if any."""
+        is_running = False
+        failure = None
+        early_filters = None  # The filters that it applies for itself, ahead of the lines that make them.
+
+    current = Current()
+
     def __init__(self, calculate, log):
         self.inbox, self.paused = _queue.SimpleQueue(), _queue.SimpleQueue()
         self.is_done, self.value, self.error = False, None, None
@@ -278,16 +294,16 @@ class _Calculation:
         self.paused.get()
 
     def work(self, calculate, log):
-        _Watch.state.is_calculating, _Watch.state.early_filters = True, []
+        self.current.is_running, self.current.early_filters = True, []
         readings = [_py.iter(self.next_batch, None), log.batches()]  # Only a sort that starts again needs its own.
         try:
             self.value = _py_sorted.retrying(lambda: calculate(_itertools.chain.from_iterable(readings.pop(0))))
         except _py.BaseException as error:
             self.error = error
-        for records in _py.reversed(_Watch.state.early_filters):  # The log may be gone by the time that they're made.
+        for records in _py.reversed(self.current.early_filters):  # The log may be gone by the time that they're made.
             with _contextlib.suppress(_py.BaseException):
                 _count(records)
-        self.is_done, self.error = True, _Watch.state.failure or self.error
+        self.is_done, self.error = True, self.current.failure or self.error
         self.paused.put(None)
 
     def next_batch(self):
@@ -301,16 +317,17 @@ class _Calculation:
 
     def result(self):
         if _py.isinstance(self.error, _Calculation.Failure):
-            _Calculation.fail(*self.error.args)
+            _Calculation.stop_if_reached(*self.error.args)
         if self.error is not None:
             raise self.error
         return self.value
 
     @_py.staticmethod
-    def fail(reason):
-        if _Watch.state.is_calculating:
-            _Watch.state.failure = _Calculation.Failure(reason)  # A handler in the calculation may catch it.
-            raise _Watch.state.failure
+    def stop_if_reached(reason):
+        """Stops the script when it asks for this calculation's result, or at once outside a calculation."""
+        if _Calculation.current.is_running:
+            _Calculation.current.failure = _Calculation.Failure(reason)  # A handler in the calculation may catch it.
+            raise _Calculation.current.failure
         _Watch.stop(reason)
 
 
@@ -361,8 +378,8 @@ class _Guard:
             self.outcomes[number] = None
 
         passed_on = noted()
-        if _Watch.state.is_calculating and _py.all(each.number != number for each in self.filters):
-            _Watch.state.early_filters.append(passed_on)
+        if _Calculation.current.is_running and _py.all(each.number != number for each in self.filters):
+            _Calculation.current.early_filters.append(passed_on)
         return passed_on
 
     def unfinished(self):
@@ -491,10 +508,10 @@ class _Watch:
     """
 
     class State(_threading.local):
-        loading = None  # The guard whose load this thread is running.
-        failure = None
-        sorting = "few"  # Which items a sort keeps. It's "all" when one has started again.
-        is_in_open = is_stopping = is_calculating = is_checking = False
+        """What this thread is doing with files. Those of a load, a check or a stop aren't watched."""
+        loading = None  # The guard whose load it's running.
+        is_checking = is_stopping = False
+        is_in_open = False  # If so, the file's writes will be watched one by one.
 
     WHOLE, END = -1, _math.inf  # Where a change starts.
     real_open = _py.staticmethod(_py.open)
@@ -651,6 +668,11 @@ class _py_sorted:
     class Unordered(_py.BaseException):
         """The items that have been dropped are needed after all."""
 
+    class Mode(_threading.local):
+        keeps_all = False  # This is true while a thread starts its sort again.
+
+    mode = Mode()
+
     def __init__(self, items, key=None, reverse=False):
         self.items, self.key, self.reverse = _itertools.chain(items), key, reverse  # A chain that has ended stays so.
 
@@ -662,18 +684,18 @@ class _py_sorted:
     @_py.staticmethod
     def retrying(calculate):
         """Runs code that has no effects, and runs it again if its sort needs all of its items."""
-        outer = _Watch.state.sorting
+        outer = _py_sorted.mode.keeps_all
         try:
-            for _Watch.state.sorting in "few", "all":
+            for _py_sorted.mode.keeps_all in False, True:
                 with _contextlib.suppress(_py_sorted.Unordered):
                     return calculate()
         finally:
-            _Watch.state.sorting = outer
+            _py_sorted.mode.keeps_all = outer
 
     def __getitem__(self, cut):
         few = cut if _py.isinstance(cut, _py.slice) else _py.slice(-1, None) if cut else _py.slice(1)
         count = _py_sorted.count_of(few)
-        if count is None or not _py.isinstance(self.reverse, _py.int) or _Watch.state.sorting == "all":
+        if count is None or not _py.isinstance(self.reverse, _py.int) or self.mode.keeps_all:
             return _py.sorted(self.items, key=self.key, reverse=self.reverse)[cut]
         size = _py.max(count, _Log.BATCH_SIZE)
         first = self.take(size)

@@ -111,9 +111,8 @@ table symbol(operator: Str) -> Str {
 }
 
 fn Update.of_variable(self, name: Str, check: Check) -> Text {
-  function = if check == :by_type { "check_sort" } else { "check_owner" }
   value = @operand(@tree.part(@at, :value))
-  "{name} {symbol(@tree.name(@at))} _Owned.{function}({name}, {value})"
+  "{name} {symbol(@tree.name(@at))} _Owned.check_{check.name}({name}, {value})"
 }
 
 fn Update.operand(self, id: Id) -> Text {

@@ -26,5 +26,5 @@ test "a script's attribute is checked even if it's named like a helper" {
 
 test "an update keeps the checks that are inside it" {
   expect last_line("{through_library}found.a *= found.b.pop()")
-    == "_py_whole = _Owned.check_object(found); _py_part = _py_whole.a; _py_part *= _Owned.check_owner(_py_part, _Owned.check_receiver(found.b).pop()); _py_whole.a = _py_part"
+    == "_py_whole = _Owned.check_object(found); _py_part = _py_whole.a; _py_part *= _Owned.check_by_identity(_py_part, _Owned.check_receiver(found.b).pop()); _py_whole.a = _py_part"
 }
