@@ -36,7 +36,7 @@ class _Log:
         for _ in self.batches():  # A missing file is reported here, as it was before.
             if not reads_all:
                 break
-        guard.log = self
+        guard.record_check.log = self
 
     def __iter__(self):
         for batch in self.batches():
@@ -53,20 +53,21 @@ class _Log:
     def batches(self, is_frozen=False):
         _Log.check_unchanged(*_Log.last_lent)  # A loop that ends with a break skips its own check.
         records = _itertools.islice(self.frozen_read() if is_frozen else self.read(), self.size)
-        is_comparable = not (is_frozen and self.inputs_change) or self.guard.has_given_up  # A copy may print differently.
+        record_check = self.guard.record_check
+        is_comparable = not (is_frozen and self.inputs_change) or record_check.has_lost_log  # A copy may print differently.
         for index in _itertools.count():
             try:
                 batch = self.guard.load(_itertools.islice(records, self.BATCH_SIZE))
             except _py.Exception as error:
                 if index in self.checksums:  # These records could be read before.
-                    self.guard.stop(f"the log changed while this script was reading it: {error!r}")
-                self.guard.errors.append(error)
+                    _Watch.stop(record_check.real_cause(f"the log changed while this script was reading it: {error!r}"))
+                record_check.errors.append(error)
                 raise
-            if self.guard.tracks_owners:
+            if record_check.tracks_owners:
                 _Owned.add(batch)
             checksum = _py.hash(_py.repr(batch))
             if is_comparable and self.checksums.setdefault(index, checksum) != checksum:
-                self.guard.stop("the log changed while this script was reading it")
+                _Watch.stop(record_check.real_cause("the log changed while this script was reading it"))
             if _py.len(batch) < self.BATCH_SIZE:
                 self.size = index * self.BATCH_SIZE + _py.len(batch)
                 yield batch
@@ -92,22 +93,22 @@ class _Filter:
     def __init__(self, records, number, select, inputs_change=False):
         self.records, self.number, self.select, self.guard = records, number, select, records.guard
         self.frozen_select, self.known = _Frozen(inputs_change).function(select), {}
-        self.guard.filters.append(self)
+        self.guard.record_check.filters.append(self)
 
     def __iter__(self):
-        for record in self.guard.filtering(self.number, self.select(self.records)):
+        for record in self.guard.record_check.filtering(self.number, self.select(self.records)):
             yield from _Log.lend([record])
 
     def made_from(self, log):
         source = self.records.made_from(log) if _py.isinstance(self.records, _Filter) else log
-        return self.guard.filtering(self.number, self.frozen_select(source))
+        return self.guard.record_check.filtering(self.number, self.frozen_select(source))
 
     def check(self, log):
         _Watch.state.is_checking = True
         try:
             _count(self.made_from(log))
         except _py.BaseException as error:
-            self.guard.outcomes[self.number] = error
+            self.guard.record_check.outcomes[self.number] = error
 
 
 class _Frozen:
@@ -334,18 +335,91 @@ class _Calculation:
 class _Guard:
     """Keeps the log's files where they were and as they were, until it's released.
 
-    The original got no further than its load or a filter if a record was bad, and so kept every file.
-    Even after the release, then, no file's contents are given up until those have been through every record.
+    Any change that it allows still has to get past its RecordCheck.
     """
     active = []
 
+    class RecordCheck:
+        """Lets no file's contents go until the load and the filters have been through every record.
+
+        The original got no further than its load or a filter if a record was bad, and so kept every file.
+        """
+
+        def __init__(self, leaves_trace, tracks_owners):
+            self.leaves_trace, self.tracks_owners = leaves_trace, tracks_owners
+            self.log, self.filters, self.lock = None, [], _threading.Lock()
+            self.errors = []  # Each error that a bad record has caused.
+            self.outcomes = {}  # By its number, the error that ended the load or a filter, or None for a filter that finished.
+            self.raised = None  # The type of such an error, once the script has had it as the original did.
+            self.has_lost_log = False  # Once the script has changed its log, a later filter can't be checked.
+
+        def filtering(self, number, records):
+            """Passes on a filter's records, and notes how they end."""
+            def noted():
+                try:
+                    for record in _Owned.adding(records) if self.tracks_owners else records:
+                        yield record
+                except (_py.Exception, _py.SystemExit) as error:
+                    self.outcomes[number] = error
+                    self.errors.append(error)
+                    raise
+                self.outcomes[number] = None
+
+            passed_on = noted()
+            if _Calculation.current.is_running and _py.all(each.number != number for each in self.filters):
+                _Calculation.current.early_filters.append(passed_on)
+            return passed_on
+
+        def unfinished(self):
+            log = [self.log] if self.log and self.log.size is None else []
+            return [each for each in log + self.filters if each.number not in self.outcomes]
+
+        def first_error(self):
+            """Returns the error that the original would have stopped at, of those that are known."""
+            errors = (self.outcomes.get(each.number) for each in [_Log, *self.filters])
+            return _py.next((error for error in errors if error is not None), None)
+
+        def has_passed(self):
+            return not self.unfinished() and self.first_error() is None
+
+        def finish(self):
+            """Takes the load and the filters through every record in one reading, unless they all have been."""
+            with self.lock:
+                if not self.unfinished() or _Log.number in self.outcomes:
+                    return
+                reading = _Pass(self.log)
+                for each in self.unfinished():
+                    if each is not self.log:
+                        reading.add(each.check)
+                _Watch.state.is_checking = True
+                try:
+                    reading.run(is_frozen=True)
+                except (_py.Exception, _py.SystemExit) as error:
+                    self.outcomes[_Log.number] = error
+                finally:
+                    _Watch.state.is_checking = False
+
+        def before_loss(self, verb, is_log):
+            """Stops the script if a record is bad."""
+            if is_log or not self.has_lost_log:
+                self.finish()
+            error = self.first_error()
+            if _py.type(error) is self.raised:
+                self.log, self.filters, self.outcomes = None, [], {}
+            elif error is not None:
+                _Watch.stop(f"stopped before {verb} a file, since a record couldn't be read or filtered: {error!r}")
+            self.has_lost_log = self.has_lost_log or is_log
+
+        def real_cause(self, fault):
+            """Only this check reads a log that the script has changed, so a fault in that isn't the log's."""
+            if self.has_lost_log:
+                return "stopped before changing the log again, since a filter made after the first change can't be checked"
+            return fault
+
     def __init__(self, has_several_files=False, leaves_trace=False, tracks_owners=False):
-        self.has_several_files, self.leaves_trace, self.tracks_owners = has_several_files, leaves_trace, tracks_owners
-        self.is_released = self.has_given_up = False
-        self.folder = self.log = self.raised = None
-        self.filters, self.checking = [], _threading.Lock()
-        self.errors = []  # Each error that a bad record has caused.
-        self.outcomes = {}  # By its number, the error that ended the load or a filter, or None for a filter that finished.
+        self.record_check = _Guard.RecordCheck(leaves_trace, tracks_owners)
+        self.has_several_files, self.is_released = has_several_files, False
+        self.folder = None  # The working folder at the time of the load.
         self.paths = {}  # The real path of each name that the load opens.
         self.sizes = {}  # Each file's size when it was loaded, by its identity.
         self.parts = {}  # The log's name, by the identity of each file, link and folder that leads to it.
@@ -356,43 +430,14 @@ class _Guard:
 
     def __exit__(self, raised, error, _):
         self.is_released = True
-        if error in self.errors and not self.leaves_trace:
-            self.raised = raised
-        if self.is_checked():
+        if error in self.record_check.errors and not self.record_check.leaves_trace:
+            self.record_check.raised = raised
+        if self.record_check.has_passed():
             _Guard.active.remove(self)
 
     def release(self, value=None):
         self.is_released = True
         return value
-
-    def filtering(self, number, records):
-        """Passes on a filter's records, and notes how they end."""
-        def noted():
-            try:
-                for record in _Owned.adding(records) if self.tracks_owners else records:
-                    yield record
-            except (_py.Exception, _py.SystemExit) as error:
-                self.outcomes[number] = error
-                self.errors.append(error)
-                raise
-            self.outcomes[number] = None
-
-        passed_on = noted()
-        if _Calculation.current.is_running and _py.all(each.number != number for each in self.filters):
-            _Calculation.current.early_filters.append(passed_on)
-        return passed_on
-
-    def unfinished(self):
-        log = [self.log] if self.log and self.log.size is None else []
-        return [each for each in log + self.filters if each.number not in self.outcomes]
-
-    def first_error(self):
-        """Returns the error that the original would have stopped at, of those that are known."""
-        errors = (self.outcomes.get(each.number) for each in [_Log, *self.filters])
-        return _py.next((error for error in errors if error is not None), None)
-
-    def is_checked(self):
-        return not self.unfinished() and self.first_error() is None
 
     def load(self, records):
         """Runs the load's own code. The files that it opens meanwhile are the log."""
@@ -413,7 +458,7 @@ class _Guard:
                     self.parts[_Watch.identity(_os.lstat(part))] = name
             if name in self.paths or _os.path.isdir(whole) or not _os.path.exists(whole):
                 return path
-        self.stop(f"{path} has to be a regular file, since it's read more than once")
+        _Watch.stop(self.record_check.real_cause(f"{path} has to be a regular file, since it's read more than once"))
 
     @_py.staticmethod
     def working_folder():
@@ -453,51 +498,21 @@ class _Guard:
         raw.name, raw.readinto = _os.fspath(path), read_loaded_part
         return file
 
-    def check(self, status, verb, start):
+    def before_change(self, status, verb, start):
         """Stops the script if it mustn't change a file from the byte `start` on."""
         identity = _Watch.identity(status)
-        has_unknown_files = self.has_several_files and self.log in self.unfinished()
+        has_unknown_files = self.has_several_files and self.record_check.log in self.record_check.unfinished()
         if start >= status.st_size or (verb == "emptying" and not status.st_size and identity not in self.parts):
             if has_unknown_files:
                 self.sizes.setdefault(identity, status.st_size)  # It may turn out to be one of the log's.
             return
         if has_unknown_files:
-            self.finish()  # Only a full reading finds them all.
+            self.record_check.finish()  # Only a full reading finds them all.
         is_log = identity in self.parts and start < self.sizes.get(identity, _math.inf)
         if is_log and not self.is_released:
             _Watch.stop(f"stopped before {verb} the log {self.parts[identity]!r}, since a scan of it may still be to come")
-        if not is_log and not status.st_size and not _py_stat.S_ISDIR(status.st_mode):
-            return
-        if is_log or not self.has_given_up:
-            self.finish()
-        error = self.first_error()
-        if _py.type(error) is self.raised:
-            self.log, self.filters, self.outcomes = None, [], {}  # The script has had this error, as the original did.
-        elif error is not None:
-            _Watch.stop(f"stopped before {verb} a file, since a record couldn't be read or filtered: {error!r}")
-        self.has_given_up = self.has_given_up or is_log
-
-    def finish(self):
-        """Takes the load and the filters through every record in one reading, unless they all have been."""
-        with self.checking:
-            if not self.unfinished() or _Log.number in self.outcomes:
-                return
-            reading = _Pass(self.log)
-            for each in self.unfinished():
-                if each is not self.log:
-                    reading.add(each.check)
-            _Watch.state.is_checking = True
-            try:
-                reading.run(is_frozen=True)
-            except (_py.Exception, _py.SystemExit) as error:
-                self.outcomes[_Log.number] = error
-            finally:
-                _Watch.state.is_checking = False
-
-    def stop(self, reason):
-        if self.has_given_up:
-            reason = "stopped before changing the log again, since a filter made after the first change can't be checked"
-        _Watch.stop(reason)
+        if is_log or status.st_size or _py_stat.S_ISDIR(status.st_mode):
+            self.record_check.before_loss(verb, is_log)
 
 
 class _Watch:
@@ -619,7 +634,7 @@ class _Watch:
         except (_py.OSError, _py.ValueError):
             return  # There's nothing there to lose.
         for guard in [*_Guard.active]:
-            guard.check(status, verb, start)
+            guard.before_change(status, verb, start)
 
     @_py.staticmethod
     def stop(reason):
@@ -641,7 +656,7 @@ class _Watch:
     def is_unsafe_to_flush(raw):
         """Says whether a file's buffer may write over its contents, while a record may still be bad."""
         start = _Watch.END if "a" in raw.mode else 0 if raw.readable() else raw.tell()
-        return start < _os.fstat(raw.fileno()).st_size and not _py.all(guard.is_checked() for guard in [*_Guard.active])
+        return start < _os.fstat(raw.fileno()).st_size and not _py.all(guard.record_check.has_passed() for guard in [*_Guard.active])
 
     @_py.staticmethod
     def identity(status):

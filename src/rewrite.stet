@@ -307,7 +307,7 @@ fn Writer.filter_lines(self, filter: Filter, indent: Str) -> List<Text> {
   tree = @tree
   list = tree.name(filter.filling.binding)
   if filter.is_alias() { return ["{list} = {tree.name(filter.source.name)}"] }
-  start = "{list} = _guard.filtering({filter.filling.step}, "
+  start = "{list} = _guard.record_check.filtering({filter.filling.step}, "
   selector =
     @selectors.get(filter.filling.step) else return ["{start}{selection(tree, filter, indent)})"]
   [
